@@ -1,0 +1,41 @@
+// The one way off the island: a ferry to Ardvane, a bus from there to Kinlorran, and a coach from
+// there to Glasgow.
+import ./clock { Minute, Span }
+
+// The places are in order along the route.
+pub table Place | label: Str  | description: Str {
+  island        | "Hallasay"  | "the island"
+  port          | "Ardvane"   | "the ferry port"
+  town          | "Kinlorran" | "the county town"
+  city          | "Glasgow"   | "the city"
+}
+
+// A passenger has to be at the pier or the stop `boarding` minutes before the departure.
+pub table Mode | inner: Place | outer: Place | minutes: Int | boarding: Int {
+  ferry        | :island      | :port        | 65           | 20
+  bus          | :port        | :town        | 35           | 10
+  coach        | :town        | :city        | 150          | 10
+}
+
+pub type Direction = outward | homeward
+
+// One part of the route, in one direction.
+pub data Hop { mode: Mode, direction: Direction }
+
+pub fn Hop.from(self) -> Place {
+  if @direction == :outward { @mode.inner } else { @mode.outer }
+}
+
+pub fn Hop.to(self) -> Place {
+  if @direction == :outward { @mode.outer } else { @mode.inner }
+}
+
+// One sailing, or one run of the bus or the coach.
+pub data Leg { hop: Hop, departs: Minute }
+
+pub fn Leg.arrives(self) -> Int { @departs + @hop.mode.minutes }
+
+// The last minute at which a passenger can turn up for it.
+pub fn Leg.boards(self) -> Int { @departs - @hop.mode.boarding }
+
+pub fn Leg.span(self) -> Span { Span { from: @departs, until: @arrives() } }

@@ -1,0 +1,56 @@
+// The two sample months, and the weather in them.
+import ./clock { Span, minute_of, minutes_a_day, time }
+
+pub table Season | label: Str | month: Str | month_before: Str | month_after: Str | days: Int {
+  summer         | "Summer"   | "June"     | "May"             | "July"           | 30
+  winter         | "Winter"   | "February" | "January"         | "March"          | 28
+}
+
+// Each kind of winter has all the gales of the ones above it.
+pub table Weather | label: Str {
+  mild            | "Mild"
+  ordinary        | "Ordinary"
+  wild            | "Wild"
+}
+
+// A gale stops the boat for both halves of a round trip, so she's never left on the wrong side.
+type Part = morning | afternoon | all_day
+
+data Gale { date: Int, part: Part, comes_in: Weather }
+
+const february_gales = [
+  Gale { date: 2, part: :afternoon, comes_in: :wild },
+  Gale { date: 4, part: :afternoon, comes_in: :ordinary },
+  Gale { date: 8, part: :all_day, comes_in: :wild },
+  Gale { date: 9, part: :all_day, comes_in: :mild },
+  Gale { date: 10, part: :morning, comes_in: :ordinary },
+  Gale { date: 14, part: :all_day, comes_in: :ordinary },
+  Gale { date: 18, part: :all_day, comes_in: :wild },
+  Gale { date: 19, part: :afternoon, comes_in: :ordinary },
+  Gale { date: 20, part: :all_day, comes_in: :wild },
+  Gale { date: 24, part: :morning, comes_in: :mild },
+  Gale { date: 26, part: :afternoon, comes_in: :wild },
+]
+
+fn Gale.span(self) -> Span {
+  (from, until) = match @part {
+    :morning => (0, Int(time("12:00")))
+    :afternoon => (Int(time("12:00")), minutes_a_day)
+    :all_day => (0, minutes_a_day)
+  }
+
+  Span { from: minute_of(@date - 1, from), until: minute_of(@date - 1, until) }
+}
+
+// The times at which no ferry sails.
+pub fn gales(season: Season, weather: Weather) -> List<Span> {
+  if season == :summer { return [] }
+  february_gales.filter(gale => Int(gale.comes_in) <= Int(weather)).map(gale => gale.span())
+}
+
+// A day's date, such as "9 February". Both months follow one of 31 days.
+pub fn Season.date(self, day: Int) -> Text {
+  if day < 0 { return "{day + 32} {@month_before}" }
+  if day >= @days { return "{day + 1 - @days} {@month_after}" }
+  "{day + 1} {@month}"
+}
