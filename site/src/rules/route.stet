@@ -10,6 +10,8 @@ pub table Place | label: Str  | description: Str {
   city          | "Glasgow"   | "the city"
 }
 
+pub type Destination = Place where it != :island
+
 // A passenger has to be at the pier or the stop `boarding` minutes before the departure.
 pub table Mode | inner: Place | outer: Place | minutes: Int | boarding: Int {
   ferry        | :island      | :port        | 65           | 20
@@ -39,3 +41,23 @@ pub fn Leg.arrives(self) -> Int { @departs + @hop.mode.minutes }
 pub fn Leg.boards(self) -> Int { @departs - @hop.mode.boarding }
 
 pub fn Leg.span(self) -> Span { Span { from: @departs, until: @arrives() } }
+
+// Whether each hop begins where the one before it ended, all the way from `start` to `end`.
+spec fn joins(hops: [Hop], start: Place, end: Place) -> Bool {
+  hops.size > 0
+    and hops[0].from() == start
+    and hops[hops.size - 1].to() == end
+    and every i in 1..hops.size { hops[i - 1].to() == hops[i].from() }
+}
+
+pub fn hops_to(place: Destination) -> List<Hop> {
+  claim joins(result, :island, place)
+
+  List.filled_by(Int(place), i => Hop { mode: Mode.all[i], direction: :outward })
+}
+
+pub fn hops_home(place: Destination) -> List<Hop> {
+  claim joins(result, place, :island)
+
+  List.filled_by(Int(place), i => Hop { mode: Mode.all[Int(place) - 1 - i], direction: :homeward })
+}
