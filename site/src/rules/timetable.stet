@@ -5,7 +5,7 @@ import ./season { Season, Weather, gales }
 import ./services { services }
 
 // Trips can run over either end of the month, so the timetable does too.
-const margin_days = 7
+pub const margin_days = 7
 
 pub type Timetable {
   pub readonly printed: List<Leg>,

@@ -1,0 +1,55 @@
+// A trip goes from the island to one place, and comes home again.
+import ./clock { Span, day_of }
+import ./journey { earliest, is_workable, latest }
+import ./route { Destination, Leg, Place, hops_home, hops_to }
+
+// It takes this long to get from the stop to the door.
+pub const walking_minutes = 10
+
+// `stay` is the time that has to be spent at the place.
+pub data Trip { place: Destination, stay: Span, outward: List<Leg>, homeward: List<Leg> }
+  where outward.size > 0 and homeward.size > 0
+
+pub fn Trip.arrives(self) -> Int { @outward[@outward.size - 1].arrives() }
+
+// From the moment that the ferry leaves the island until the one home has berthed.
+pub fn Trip.away(self) -> Span {
+  Span { from: @outward[0].departs, until: @homeward[@homeward.size - 1].arrives() }
+}
+
+pub spec fn Trip.is_possible(self, running: [Leg]) -> Bool {
+  is_workable(@outward, hops_to(@place), running)
+    and is_workable(@homeward, hops_home(@place), running)
+    and @arrives() + walking_minutes <= @stay.from
+    and @stay.until <= @homeward[0].boards()
+}
+
+// Any other trip for this stay leaves at least as early and is home at least as late. So whatever
+// rules this one out, such as a shift or a night away, rules out the others too.
+pub fn shortest_trip(running: [Leg], place: Destination, stay: Span) -> Trip? {
+  claim if result is some(trip) {
+    trip.is_possible(running) and trip.place == place and trip.stay == stay
+  }
+
+  claim every rival: Trip {
+    if rival.place == place and rival.stay == stay and rival.is_possible(running) {
+      result is some(trip)
+        and rival.away().from <= trip.away().from
+        and trip.away().until <= rival.away().until
+    }
+  }
+
+  outward = try latest(running, hops_to(place), stay.from - walking_minutes)
+  homeward = try earliest(running, hops_home(place), stay.until)
+  Trip { place, stay, outward, homeward }
+}
+
+// The nights away beyond those of the stay itself.
+pub fn Trip.extra_nights(self) -> Int { @away().nights().size - @stay.nights().size }
+
+// Where the travellers sleep on one of the trip's nights.
+pub fn Trip.bed(self, night: Int) -> Place {
+  legs = @outward + @homeward
+  leg = legs.last_where(leg => day_of(leg.departs) <= night) else return :island
+  leg.hop.to()
+}
