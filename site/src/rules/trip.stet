@@ -44,9 +44,6 @@ pub fn shortest_trip(running: [Leg], place: Destination, stay: Span) -> Trip? {
   Trip { place, stay, outward, homeward }
 }
 
-// The nights away beyond those of the stay itself.
-pub fn Trip.extra_nights(self) -> Int { @away().nights().size - @stay.nights().size }
-
 // Where the travellers sleep on one of the trip's nights.
 pub fn Trip.bed(self, night: Int) -> Place {
   legs = @outward + @homeward

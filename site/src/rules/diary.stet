@@ -1,0 +1,123 @@
+// The household's trips in one month. The page's rules are claims on the Diary type, and other
+// files can only change one by calling `book`, so whatever plans the trips can't break them.
+import ./clock { Span }
+import ./household { Person }
+import ./rota { Shift }
+import ./route { Leg }
+import ./trip { Trip }
+
+// A trip, who's on it, and what it's for. It serves several of a commitment's occasions if there's
+// no getting home between them.
+pub data Booking { commitment_id: Int, party: List<Person>, occasions: List<Span>, trip: Trip }
+
+pub spec fn Booking.is_possible(self, running: [Leg]) -> Bool {
+  @trip.is_possible(running) and every occasion in @occasions {
+    @trip.stay.from <= occasion.from and occasion.until <= @trip.stay.until
+  }
+}
+
+// The nights away beyond those that the occasions themselves take.
+pub fn Booking.extra_nights(self) -> Int {
+  @trip.away().nights().count(night => not @occasions.any(it => it.includes_night(night)))
+}
+
+pub fn Booking.takes_doctor_from(self, shift: Shift) -> Bool {
+  @party.has(:doctor) and @trip.away().overlaps(shift.span)
+}
+
+fn Booking.clashes_with(self, other: Booking) -> Bool {
+  @party.any(person => other.party.has(person)) and @trip.away().overlaps(other.trip.away())
+}
+
+pub type Refusal =
+  | clash(Booking)
+  | on_duty(shifts: List<Shift>)
+  | relief_used_up(needed: Int, left: Int)
+
+pub type Diary {
+  pub readonly running: Frozen<List<Leg>>,
+  pub readonly rota: Frozen<List<Shift>>,
+  pub readonly relief_limit: Size,
+  pub readonly bookings: List<Booking> = [],
+  pub readonly covered: Set<Shift> = Set(),
+}
+  // Every trip has a way there in time, and a way back afterward.
+  claim every booking in @bookings { booking.is_possible(@running.value) }
+  // Every shift that the doctor is away for has cover.
+  claim every booking in @bookings {
+    every shift in @rota.value {
+      if booking.takes_doctor_from(shift) { @covered.has(shift) }
+    }
+  }
+  // No other shift has, and the cover is within what the post pays for.
+  claim every shift in @covered {
+    @rota.value.has(shift) and any booking in @bookings { booking.takes_doctor_from(shift) }
+  }
+  claim @covered.size <= @relief_limit
+  // Nobody is on two trips at once.
+  claim every later in 0..@bookings.size {
+    every earlier in 0..later { not @bookings[later].clashes_with(@bookings[earlier]) }
+  }
+
+pub fn Diary.new(running: [Leg], rota: [Shift], relief_limit: Size) -> Diary {
+  claim result.running.value == running and result.rota.value == rota
+  claim result.relief_limit == relief_limit and result.bookings.is_empty()
+
+  Diary { running: Frozen.of(running), rota: Frozen.of(rota), relief_limit }
+}
+
+// The shifts that a booking would need cover for, and that don't have it yet.
+pub fn Diary.uncovered(self, booking: Booking) -> List<Shift> {
+  @rota.value.filter(shift => booking.takes_doctor_from(shift) and not @covered.has(shift))
+}
+
+pub fn Diary.refusal(self, booking: Booking, may_use_relief: Bool) -> Refusal? {
+  spec needed = @uncovered(booking).size
+  spec is_free = every other in @bookings { not booking.clashes_with(other) }
+  spec has_cover = needed == 0 or (may_use_relief and @covered.size + needed <= @relief_limit)
+  claim (result is none) == (is_free and has_cover)
+
+  if @bookings.first_where(other => booking.clashes_with(other)) is some(other) {
+    return :clash(other)
+  }
+
+  shifts = @uncovered(booking)
+  left = @relief_limit - @covered.size
+  if shifts.is_empty() { return none }
+  if not may_use_relief { return :on_duty(shifts) }
+  if shifts.size > left { return :relief_used_up(needed: shifts.size, left) }
+  none
+}
+
+pub fn Diary.book(edit self, booking: Booking) {
+  proved require booking.is_possible(@running.value)
+  require @refusal(booking, may_use_relief: true) is none
+  claim @bookings == old @bookings + [booking]
+  claim @running == old @running and @rota == old @rota and @relief_limit == old @relief_limit
+
+  for shift in @uncovered(booking) { @covered.add(shift) }
+  @bookings.push(booking)
+}
+
+// The nights on which someone isn't on the island at midnight.
+pub fn Diary.nights_away(self, person: Person) -> Set<Int> {
+  claim every night: Int {
+    result.has(night) == any booking in @bookings {
+      booking.party.has(person) and booking.trip.away().reaches_midnight(night)
+    }
+  }
+
+  trips = @bookings.filter(booking => booking.party.has(person))
+  Set.of(trips.flat_map(booking => booking.trip.away().nights()))
+}
+
+// The harm that the rules are there to prevent, minute by minute: an island with no doctor.
+pub proof fn the_island_always_has_a_doctor(diary: Diary, minute: Int) {
+  spec is_away = any booking in diary.bookings {
+    booking.party.has(:doctor) and booking.trip.away().from <= minute < booking.trip.away().until
+  }
+
+  claim every shift in diary.rota.value {
+    if is_away and shift.span.from <= minute < shift.span.until { diary.covered.has(shift) }
+  }
+}
