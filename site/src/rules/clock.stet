@@ -1,6 +1,7 @@
 // Time in a sample month, which is four weeks long and begins on a Monday. A moment is a count of
 // minutes from the start of that Monday, which is day 0. A trip can begin before the month or end
 // after it, so days and minutes may be negative.
+import json { Json }
 
 pub const minutes_a_day = 1440
 pub const weeks_a_month = 4
@@ -19,6 +20,8 @@ pub table Weekday | label: Str  | short: Str {
   saturday        | "Saturday"  | "Sat"
   sunday          | "Sunday"    | "Sun"
 }
+
+pub Weekday is Json
 
 pub fn weekday_of(day: Int) -> Weekday { Weekday.all[day.floor_mod(7)] }
 

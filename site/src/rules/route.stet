@@ -1,5 +1,6 @@
 // The one way off the island: a ferry to Ardvane, a bus from there to Kinlorran, and a coach from
 // there to Glasgow.
+import json { Json }
 import ./clock { Minute, Span }
 
 // The places are in order along the route.
@@ -9,6 +10,8 @@ pub table Place | label: Str  | description: Str {
   town          | "Kinlorran" | "the county town"
   city          | "Glasgow"   | "the city"
 }
+
+pub Place is Json
 
 pub type Destination = Place where it != :island
 

@@ -1,4 +1,5 @@
 // The two sample months, and the weather in them.
+import json { Json }
 import ./clock { Span, minute_of, minutes_a_day, time }
 
 pub table Season | label: Str | month: Str | month_before: Str | month_after: Str | days: Int {
@@ -6,12 +7,16 @@ pub table Season | label: Str | month: Str | month_before: Str | month_after: St
   winter         | "Winter"   | "February" | "January"         | "March"          | 28
 }
 
+pub Season is Json
+
 // Each kind of winter has all the gales of the ones above it.
 pub table Weather | label: Str {
   mild            | "Mild"
   ordinary        | "Ordinary"
   wild            | "Wild"
 }
+
+pub Weather is Json
 
 // A gale stops the boat for both halves of a round trip, so she's never left on the wrong side.
 type Part = morning | afternoon | all_day
