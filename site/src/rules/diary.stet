@@ -99,6 +99,8 @@ pub fn Diary.book(edit self, booking: Booking) {
   @bookings.push(booking)
 }
 
+pub spec fn Diary.occasions_kept(self) -> Int { @bookings.sum(booking => booking.occasions.size) }
+
 // The nights on which someone isn't on the island at midnight.
 pub fn Diary.nights_away(self, person: Person) -> Set<Int> {
   claim every night: Int {

@@ -1,0 +1,77 @@
+import ./clock { day_of, time }
+import ./commitment { Commitment }
+import ./household { Household, Person }
+import ./samples
+import ./schedule { Schedule }
+import ./season { Weather }
+
+const everyone = Household { has_partner: true, has_teenager: true, has_children: true }
+
+fn plan(commitments: [Commitment], season: Season, weather: Weather = :ordinary) -> Month {
+  plan_month(Answers { household: everyone, commitments, weather }, season)
+}
+
+fn Month.missed_dates(self) -> List<Int> { @misses.map(miss => day_of(miss.occasion.from) + 1) }
+
+fn Month.night_dates(self, person: Person) -> List<Int> {
+  var dates = List<Int>()
+  for night in @diary.nights_away(person) { dates.push(night + 1) }
+  dates.sorted()
+}
+
+test "a teenager can go to school daily in June, and not at all in February" {
+  june = plan([samples.high_school], :summer)
+  expect june.diary.bookings.size == 20 and june.night_dates(:teenager) == []
+  expect plan([samples.high_school], :winter).misses.size == 20
+}
+
+test "days with no way home between them become one trip" {
+  february = plan([samples.high_school.bent([:extra_nights(7)])], :winter)
+  expect february.misses == []
+
+  // The third week starts a day early and ends a day late, because of gales.
+  expect february.diary.bookings.map(booking => booking.extra_nights()) == [5, 5, 7, 5]
+}
+
+test "a trip stops growing at the limit on nights" {
+  february = plan([samples.office.bent([:extra_nights(2)])], :winter, :mild)
+  expect february.missed_dates() == [3, 10, 17, 24]
+  expect february.night_dates(:partner) == [1, 2, 8, 9, 15, 16, 22, 23]
+}
+
+test "the doctor only leaves a shift if relief has been asked for" {
+  expect plan([samples.training], :summer).missed_dates() == [18]
+
+  // The first boat leaves before Wednesday's night on call is over.
+  relief = plan([samples.training.bent([:relief])], :summer).relief()
+  expect relief.map(shift => (shift.day + 1, shift.duty.name)) == [(17, "night"), (18, "surgery")]
+}
+
+test "relief goes to the earliest occasions, until it's used up" {
+  weekly = Commitment {
+    ..samples.training,
+    schedule: Schedule { ..samples.training.schedule, weeks: :all_four },
+  }
+
+  june = plan([weekly.bent([:relief])], :summer)
+  expect june.missed_dates() == [18, 25] and june.relief().size == 4
+}
+
+test "of two commitments that clash, the first is kept" {
+  meeting = Commitment { ..samples.clinic, id: 20 }
+  june = plan([meeting, samples.clinic], :summer)
+  expect june.kept(20) == 1 and june.kept(samples.clinic.id) == 0
+}
+
+test "the timetable reaches the earliest and the latest stay" (season: Season, weather: Weather) {
+  schedule = Schedule {
+    weekdays: [:monday, :sunday],
+    weeks: :all_four,
+    from: time("00:00"),
+    until: time("23:59"),
+    nights: 4,
+  }
+
+  long = Commitment { ..samples.head_office, schedule }.bent([:extra_nights(28)])
+  expect plan([long], season, weather).kept(long.id) == 8
+}
