@@ -101,6 +101,15 @@ pub fn Diary.book(edit self, booking: Booking) {
 
 pub spec fn Diary.occasions_kept(self) -> Int { @bookings.sum(booking => booking.occasions.size) }
 
+// The trip that has someone off the island at the midnight that ends this day.
+pub fn Diary.trip_on(self, person: Person, night: Int) -> read Booking? {
+  @bookings.first_where(it => it.party.has(person) and it.trip.away().includes_night(night))
+}
+
+pub fn Diary.is_away(self, person: Person, night: Int) -> Bool {
+  @trip_on(person, night) is not none
+}
+
 // The nights on which someone isn't on the island at midnight.
 pub fn Diary.nights_away(self, person: Person) -> Set<Int> {
   claim every night: Int {

@@ -14,9 +14,7 @@ fn plan(commitments: [Commitment], season: Season, weather: Weather = :ordinary)
 fn Month.missed_dates(self) -> List<Int> { @misses.map(miss => day_of(miss.occasion.from) + 1) }
 
 fn Month.night_dates(self, person: Person) -> List<Int> {
-  var dates = List<Int>()
-  for night in @diary.nights_away(person) { dates.push(night + 1) }
-  dates.sorted()
+  @diary.nights_away(person).map(night => night + 1).sorted()
 }
 
 test "a teenager can go to school daily in June, and not at all in February" {

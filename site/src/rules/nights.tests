@@ -1,0 +1,93 @@
+import ./answers { Answers }
+import ./clock { Span, day_of }
+import ./commitment { Commitment }
+import ./month { plan_month }
+import ./route { Destination }
+import ./samples
+import ./schedule { Schedule }
+import ./season { Season, Weather }
+import ./timetable { Timetable }
+
+const everyone = Household { has_partner: true, has_teenager: true, has_children: true }
+
+fn plan(commitment: Commitment, season: Season, weather: Weather = :ordinary) -> Month {
+  plan_month(Answers { household: everyone, commitments: [commitment], weather }, season)
+}
+
+fn dates(nights: [Night], cause: Cause) -> List<Int> {
+  nights.filter(night => night.cause == cause).map(night => night.day + 1)
+}
+
+test "a winter weekend in Glasgow has nights of all three kinds" {
+  // They'd come home on Monday 8 or 15 February, but a wild winter has a gale on the 8th and 9th.
+  schedule = Schedule { ..samples.parents.schedule, weeks: :only_first }
+  visit = Commitment { ..samples.parents, schedule }.bent([:without_doctor, :extra_nights(9)])
+  nights = nights_away(plan(visit, :winter, :wild), :partner)
+  expect dates(nights, :planned) == [6]
+  expect dates(nights, :timetable) == [5, 7]
+  expect dates(nights, :gale) == [8, 9]
+  expect nights.map(night => night.bed) == [Place.city, :city, :town, :port, :port]
+}
+
+test "a trip that isn't made takes no nights" {
+  expect nights_away(plan(samples.office, :winter), :partner) == []
+}
+
+test "a sitter is needed when the partner is away on a night on call" {
+  february = plan(samples.office.bent([:extra_nights(9)]), :winter, :mild)
+  expect sitter_nights(february, everyone).map(day => day + 1) == [1, 3, 8, 10, 15, 17, 22, 24]
+  expect sitter_nights(february, Household { has_partner: true }) == []
+}
+
+test "a doctor with no partner needs a sitter for every night on call" {
+  single = Household { has_children: true }
+  expect sitter_nights(plan_month(Answers { household: single }, :summer), single).size == 14
+}
+
+// A slow model, which knows nothing of hops. It rides every service in turn, in any direction, and
+// notes how soon each place can be reached.
+fn soonest(in_order: [Leg], start: Place, ready: Int, end: Place) -> Int {
+  var reached = List.filled(Place.all.size, 1_000_000)
+  reached[Int(start)] = ready
+  for leg in in_order {
+    notice = if leg.hop.mode == :ferry { 20 } else { 10 }
+    if reached[Int(leg.hop.from())] + notice <= leg.departs {
+      reached[Int(leg.hop.to())] = min(reached[Int(leg.hop.to())], leg.arrives())
+    }
+  }
+
+  reached[Int(end)]
+}
+
+fn model_nights(legs: [Leg], place: Place, occasions: [Span]) -> Set<Int> {
+  in_order = legs.sorted_by(leg => leg.departs)
+  var nights = Set<Int>()
+  for occasion in occasions {
+    var leaves = day_of(occasion.from)
+    while soonest(in_order, :island, leaves * 1440, place) + 10 > occasion.from { leaves -= 1 }
+    for day in leaves..day_of(soonest(in_order, place, occasion.until, :island)) { nights.add(day) }
+  }
+
+  nights
+}
+
+test "the nights and their causes match the model" (
+  schedule: Schedule,
+  place: Destination,
+  season: Season,
+  weather: Weather,
+) {
+  set_time_limit(120s)
+  month = plan(
+    Commitment { ..samples.office, schedule, place }.bent([:extra_nights(99)]),
+    season,
+    weather,
+  )
+  nights = nights_away(month, :partner)
+  timetable = Timetable(season, weather)
+  expect month.misses == []
+  expect Set.of(nights.map(it => it.day))
+    == model_nights(timetable.running, place, schedule.occasions())
+  expect Set.of(nights.filter(it => it.cause != :gale).map(it => it.day))
+    == model_nights(timetable.printed, place, schedule.occasions())
+}
