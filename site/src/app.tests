@@ -23,3 +23,21 @@ test "an unknown address leads back to the start" {
   tab.click("Go back to the start")
   expect tab.is_visible("Begin the interview")
 }
+
+test "the timetables show each season's sailings, and the winter's cancellations" {
+  tab = open_tab("/")
+  tab.click("its timetables")
+  expect tab.texts(css("#ferry td"))[..3]
+    == ["Mon to Thu", "06:40, 10:00, 15:20", "08:10, 11:30, 17:00"]
+  expect tab.count(css("#cancellations")) == 0
+  tab.click("Winter")
+  expect tab.texts(css("#ferry td"))[..3] == ["Mon to Thu", "08:20, 13:50", "09:50, 15:20"]
+  expect tab.texts(css("#cancellations td")).chunks(3).map(cells => cells.join(" | ")) == [
+    "Thu 4 February | 13:50 | 15:20",
+    "Tue 9 February | 08:20, 13:50 | 09:50, 15:20",
+    "Wed 10 February | 08:20 | 09:50",
+    "Sun 14 February | 13:50 | 15:20",
+    "Fri 19 February | 15:20 | 17:00",
+    "Wed 24 February | 08:20 | 09:50",
+  ]
+}

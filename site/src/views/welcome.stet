@@ -42,7 +42,8 @@ view Welcome() at "/" in Frame {
         </Fact>
       </div>
       <p class="muted">
-        "Hallasay and its timetables are made up. Your answers stay in this browser."
+        "Hallasay and " <a href="/timetables">"its timetables"</a>
+        " are made up. Your answers stay in this browser."
       </p>
     </div>
   </main>
