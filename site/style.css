@@ -75,3 +75,17 @@ h2 { font-size: 1.5rem; line-height: 1.2 }
 
 .summer { --season: var(--summer) }
 .winter { --season: var(--winter) }
+
+/* The three fates differ in shape as well as in colour. */
+.mark { display: inline-block; flex: none; box-sizing: border-box; width: 14px; height: 14px; border-radius: 50% }
+.mark[data-fate="kept"] { background: var(--success-mark) }
+.mark[data-fate="online"] { border: 3px solid var(--winter) }
+
+.mark[data-fate="lost"] {
+  border-radius: 0;
+  background: var(--destructive);
+  clip-path: polygon(20% 4%, 50% 34%, 80% 4%, 96% 20%, 66% 50%, 96% 80%, 80% 96%, 50% 66%, 20% 96%, 4% 80%, 34% 50%, 4% 20%);
+}
+
+.bare-list { display: grid; grid-template-columns: minmax(0, 1fr); gap: 1rem; margin: 0; padding: 0; list-style: none }
+.bare-list > li { margin: 0 }

@@ -3,6 +3,7 @@ import calls { CallError }
 import ./views/frame { Frame }
 import ./views/household_step
 import ./views/timetables
+import ./views/topic_steps
 import ./views/welcome
 
 view NotFound(error: CallError) at else in Frame {

@@ -1,10 +1,25 @@
 // The applicant's answers, which are saved in the browser. Only the functions here change them.
 import storage
+import widgets/toasts
 import ./rules/answers { Answers }
+import ./rules/commitment { Commitment }
 import ./rules/household { Household }
+import ./rules/outlook { Outlook }
 
 live saved = storage.slot("answers", Answers {})
 
 pub live answers = @saved.value
+pub live outlook = Outlook(@answers)
 
 pub fn set_household(household: Household) { @saved.change(it => it.household = household) }
+
+pub fn add(commitment: Commitment) { @saved.change(it => it.add(commitment)) }
+
+pub action remove(id: Int) {
+  overlap if running
+
+  (position, commitment) = @saved.change(it => it.remove(id)) else return
+  if await toasts.show_with_button("Removed “{commitment.title}”.", "Undo") {
+    @saved.change(it => it.insert(position, commitment))
+  }
+}

@@ -15,9 +15,32 @@ pub data Answers is Json {
   commitments: List<Commitment> = [],
   weather: Weather = :ordinary,
   relief_limit: ReliefShifts = usual_relief,
+  next_id: Int = 1,
 }
 
 // The commitments that someone in the household is there to keep.
 pub fn Answers.current(self) -> List<Commitment> {
   @commitments.filter(commitment => commitment.applies_to(@household))
+}
+
+pub fn Answers.find(self, id: Int) -> read Commitment? {
+  @commitments.first_where(it => it.id == id)
+}
+
+pub fn Answers.title_of(self, id: Int) -> Text {
+  @find(id)?.title else panic("a trip is for a commitment that isn't there")
+}
+
+// An id is never used again, so a form that's open in another tab can't overwrite the wrong one.
+pub fn Answers.insert(edit self, position: Size, commitment: Commitment) {
+  @commitments.insert(min(position, @commitments.size), Commitment { ..commitment, id: @next_id })
+  @next_id += 1
+}
+
+pub fn Answers.add(edit self, commitment: Commitment) { @insert(@commitments.size, commitment) }
+
+// Returns the commitment and where it was, or none if it had already gone.
+pub fn Answers.remove(edit self, id: Int) -> (Size, Commitment)? {
+  position = try @commitments.find_where(it => it.id == id)
+  (position, @commitments.remove(position))
 }

@@ -6,8 +6,18 @@ import ./route { Destination }
 import ./schedule { Schedule, Weeks }
 import ./season { Season }
 
-pub type Topic = work | school | visits
+// Work is the partner's and school is the teenager's, but anyone can go on a visit.
+pub table Topic | traveller: Person? {
+  work          | :partner
+  school        | :teenager
+  visits        | none
+}
+
 pub Topic is Json
+
+pub fn Topic.applies_to(self, household: Household) -> Bool {
+  household.includes(@traveller else :doctor)
+}
 
 pub type Bend =
   | extra_nights(limit: Size)

@@ -1,6 +1,7 @@
 // Common commitments, which someone can start from and change.
 import ./clock { Weekday, time }
-import ./commitment { Commitment }
+import ./commitment { Commitment, Topic }
+import ./household { Household }
 import ./schedule { Schedule, StayNights, Weeks }
 
 fn on(
@@ -94,7 +95,7 @@ pub const swimming = Commitment {
   schedule: on([:saturday], :first_and_third, "11:00", "12:00"),
 }
 
-pub const all = [
+const all = [
   office,
   head_office,
   harbour_shifts,
@@ -105,3 +106,17 @@ pub const all = [
   training,
   swimming,
 ]
+
+// The samples on a topic, for the people that this household has. Without a partner, the doctor
+// makes the partner's visits.
+pub fn suggested(topic: Topic, household: Household) -> List<Commitment> {
+  suitable = all.filter(it => it.topic == topic and (it != swimming or household.has_children))
+  suitable.map(sample => {
+    needs_adult = sample.party.has(:partner) and not household.has_partner
+    party = household.people().filter(person => {
+      sample.party.has(person) or (person == :doctor and needs_adult)
+    })
+
+    Commitment { ..sample, party }
+  })
+}

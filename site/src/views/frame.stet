@@ -1,6 +1,8 @@
 // What's around every screen, and around each question.
 import icons { Icon }
 import router
+import widgets/toasts
+import ../interview
 import ../steps { Step }
 
 pub view Frame(children: view()) {
@@ -17,6 +19,7 @@ pub view Frame(children: view()) {
       </nav>
     </header>
     children()
+    <toasts.ToastList/>
   </div>
 }
 
@@ -27,4 +30,21 @@ pub view Question(step: Step, title: Str, children: view()) {
     <h1>{title}</h1>
     <p class="lede">children()</p>
   </header>
+}
+
+// Goes back or on, past any question that isn't for this household.
+pub view StepLinks(step: Step) {
+  live asked = Step.all.filter(it => it.is_asked_of(interview.answers.household))
+
+  <nav class="row" aria-label="Back and next">
+    if @asked.last_where(it => Int(it) < Int(step)) is some(previous) {
+      <a class="button ghost" href={previous.address}><Icon name={icons.arrow_left}/>"Back"</a>
+    }
+    if @asked.first_where(it => Int(it) > Int(step)) is some(next) {
+      <a class="button primary end" href={next.address}>
+        "Next: {next.lead_in}"
+        <Icon name={icons.arrow_right}/>
+      </a>
+    }
+  </nav>
 }

@@ -2,7 +2,7 @@
 import icons { Icon }
 import ../interview
 import ../rules/household { Household }
-import ./frame { Frame, Question }
+import ./frame { Frame, Question, StepLinks }
 
 view HouseholdStep() at "/household" in Frame {
   live home = interview.answers.household
@@ -37,6 +37,7 @@ view HouseholdStep() at "/household" in Frame {
         "The island has a primary school. Someone has to be with them when you're called out."
       </Member>
     </div>
+    <StepLinks step={:household}/>
   </main>
 }
 

@@ -1,0 +1,48 @@
+import test_tabs { css, open_tab }
+import ./helpers { open_with }
+import ./rules/household { Household }
+import ./rules/samples
+
+with test_tabs
+
+test "a commitment is tried as soon as it's added" {
+  tab = open_with("/work", [])
+  tab.click("Add Shifts at the port")
+  expect tab.texts(css(".summary"))
+    == ["Your partner in Ardvane · Monday, Wednesday and Friday, 10:00 to 15:00 · Every week"]
+
+  // Gales stop the first boat on the 10th and the 24th, and the boat home on the 19th.
+  expect tab.texts(css(".score")) == ["12 of 12 kept", "9 of 12 kept"]
+  expect tab.count(css(".mark[data-fate=lost]")) == 3
+  expect tab.texts(css(".reason"))
+    == ["A gale cancels the ferry, so it would take 2 extra nights away."]
+}
+
+test "a removed commitment can be put back in its place" {
+  tab = open_with("/work", [samples.office, samples.head_office])
+  tab.click("Remove Office days")
+  expect tab.texts(css(".commitment h2")) == ["Head office meeting"]
+  tab.click("Undo")
+  expect tab.texts(css(".commitment h2")) == ["Office days", "Head office meeting"]
+}
+
+test "a doctor who'd come alone isn't asked about work or school" {
+  tab = open_tab("/household")
+  tab.click("Next: regular visits")
+  expect tab.texts(css(".starters strong"))[..3]
+    == ["Weekend with parents", "Hospital appointment", "Training day"]
+  expect not tab.is_visible("Add Swimming lessons")
+  tab.click("Add Hospital appointment")
+  expect tab.texts(css(".summary"))[0].starts_with("You in Kinlorran")
+  tab.click("Back")
+  expect tab.address() == "/household"
+}
+
+test "a partner's work is set aside while there's no partner, and isn't lost" {
+  tab = open_with("/work", [samples.office], household: Household {})
+  expect tab.count(css(".commitment")) == 0
+  tab.click("Change who's coming")
+  tab.click("A partner")
+  tab.click("Next: your partner's work")
+  expect tab.texts(css(".commitment h2")) == ["Office days"]
+}

@@ -1,0 +1,64 @@
+// Says why an occasion can't be kept.
+import ../rules/answers { Answers }
+import ../rules/clock { day_of, weekday_of }
+import ../rules/diary { Booking, Refusal }
+import ../rules/month { Month }
+import ../rules/nights { nights_of }
+import ../rules/outlook { Outcome }
+import ../rules/rota { Shift }
+import ./commitments { party_text }
+import ./lists { capitalized, listed }
+
+// It's empty for an occasion that's kept.
+pub fn reason(outcome: Outcome, month: Month, answers: Answers) -> Text {
+  attempt = outcome.attempt
+  var sentences = List<Text>()
+  if attempt.is_too_long { sentences.push(too_long(attempt.booking, month)) }
+  if attempt.refusal is some(refusal) { sentences.push(refused(refusal, attempt.booking, answers)) }
+  sentences.join(" ")
+}
+
+fn too_long(booking: Booking, month: Month) -> Text {
+  nights = "{booking.extra_nights().with_noun("extra night", "extra nights")} away"
+  causes = nights_of(booking, month.timetable.printed).map(night => night.cause)
+  match (causes.has(:timetable), causes.has(:gale)) {
+    (_, false) => "{missing_connection(booking)}, so it would take {nights}."
+    (false, true) => "A gale cancels the ferry, so it would take {nights}."
+    (true, true) => "{missing_connection(booking)}. With a gale as well, it would take {nights}."
+  }
+}
+
+fn missing_connection(booking: Booking) -> Str {
+  if booking.occasions.size > 1 {
+    return "There's no getting home between one day and the next"
+  }
+
+  (away, stay) = (booking.trip.away(), booking.trip.stay)
+  match (day_of(away.from) < day_of(stay.from), day_of(away.until) > day_of(stay.until)) {
+    (true, true) => "There's no way there in time on the day, and no way home after it"
+    (true, false) => "There's no way there in time on the day"
+    (false, _) => "It ends too late for the last boat home"
+  }
+}
+
+fn refused(refusal: Refusal, booking: Booking, answers: Answers) -> Text {
+  match refusal {
+    :on_duty(shifts) => "You'd be away for {listed(shifts.map(shift_text))}, with no cover."
+    :relief_used_up(needed, left) => {
+      "It needs relief for {needed.with_noun("shift", "shifts")}, and the month has {left} left."
+    }
+    :clash(other) => {
+      who = party_text(booking.party.filter(person => other.party.has(person)))
+      "{capitalized(who)} would already be away for “{answers.title_of(other.commitment_id)}”."
+    }
+  }
+}
+
+pub fn shift_text(shift: Shift) -> Text {
+  day = weekday_of(shift.day).label
+  match shift.duty {
+    :surgery => "{day}'s surgery"
+    :night => "{day} night on call"
+    :weekend => "{day} on call"
+  }
+}
