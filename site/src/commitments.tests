@@ -8,6 +8,7 @@ with test_tabs
 test "a commitment is tried as soon as it's added" {
   tab = open_with("/work", [])
   tab.click("Add Shifts at the port")
+  tab.click("Save")
   expect tab.texts(css(".summary"))
     == ["Your partner in Ardvane · Monday, Wednesday and Friday, 10:00 to 15:00 · Every week"]
 
@@ -33,6 +34,7 @@ test "a doctor who'd come alone isn't asked about work or school" {
     == ["Weekend with parents", "Hospital appointment", "Training day"]
   expect not tab.is_visible("Add Swimming lessons")
   tab.click("Add Hospital appointment")
+  tab.click("Save")
   expect tab.texts(css(".summary"))[0].starts_with("You in Kinlorran")
   tab.click("Back")
   expect tab.address() == "/household"

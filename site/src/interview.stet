@@ -13,7 +13,7 @@ pub live outlook = Outlook(@answers)
 
 pub fn set_household(household: Household) { @saved.change(it => it.household = household) }
 
-pub fn add(commitment: Commitment) { @saved.change(it => it.add(commitment)) }
+pub fn save(commitment: Commitment) { @saved.change(it => it.save(commitment)) }
 
 pub action remove(id: Int) {
   overlap if running

@@ -44,3 +44,24 @@ pub fn Answers.remove(edit self, id: Int) -> (Size, Commitment)? {
   position = try @commitments.find_where(it => it.id == id)
   (position, @commitments.remove(position))
 }
+
+// Adds the commitment if it isn't there. The old bends were answers to the old question, so they
+// only outlast a change of name.
+pub fn Answers.save(edit self, changed: Commitment) {
+  position = @commitments.find_where(it => it.id == changed.id) else return @add(changed)
+  renamed = Commitment { ..@commitments[position], title: changed.title }
+  is_only_renamed = Commitment { ..changed, bends: renamed.bends } == renamed
+  @commitments[position] = if is_only_renamed {
+    renamed
+  } else {
+    Commitment { ..changed, bends: [] }
+  }
+}
+
+// What saving would give, and the commitment as it would be saved.
+pub fn Answers.after_saving(self, changed: Commitment) -> (Answers, Commitment) {
+  var answers = self
+  answers.save(changed)
+  saved = answers.find(changed.id) else answers.commitments[answers.commitments.size - 1]
+  (answers, saved)
+}

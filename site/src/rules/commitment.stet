@@ -30,6 +30,9 @@ pub type Bend =
 
 pub Bend is Json
 
+// The id of a commitment that hasn't been saved.
+pub const unsaved_id = 0
+
 // The bends are kept apart from what was first asked for, so that each can be taken back.
 pub data Commitment is Json {
   key id: Int,

@@ -1,6 +1,6 @@
 // Common commitments, which someone can start from and change.
 import ./clock { Weekday, time }
-import ./commitment { Commitment, Topic }
+import ./commitment { Commitment, Topic, unsaved_id }
 import ./household { Household }
 import ./schedule { Schedule, StayNights, Weeks }
 
@@ -117,6 +117,17 @@ pub fn suggested(topic: Topic, household: Household) -> List<Commitment> {
       sample.party.has(person) or (person == :doctor and needs_adult)
     })
 
-    Commitment { ..sample, party }
+    Commitment { ..sample, id: unsaved_id, party }
   })
+}
+
+pub fn blank(topic: Topic) -> Commitment {
+  Commitment {
+    id: unsaved_id,
+    topic,
+    title: "",
+    party: [topic.traveller else :doctor],
+    place: :town,
+    schedule: on([:friday], :all_four, "11:00", "13:00"),
+  }
 }

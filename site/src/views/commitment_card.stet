@@ -7,13 +7,16 @@ import ../words/commitments { summary }
 import ../words/reasons { reason }
 import ./marks { Marks }
 
-pub view CommitmentCard(commitment: Commitment) {
+pub view CommitmentCard(commitment: Commitment, on.change) {
   <li class="panel commitment">
     <header>
       <div>
         <h2>{commitment.title}</h2>
         <p class="muted summary">{summary(commitment, interview.answers.household)}</p>
       </div>
+      <button class="ghost icon" aria-label="Change {commitment.title}" on.click={on.change()}>
+        <Icon name={icons.pencil}/>
+      </button>
       <button
         class="ghost icon"
         aria-label="Remove {commitment.title}"

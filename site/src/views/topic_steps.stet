@@ -1,10 +1,11 @@
 // The three questions that gather commitments.
 import icons { Icon }
 import ../interview
-import ../rules/commitment { Topic }
+import ../rules/commitment { Commitment, Topic }
 import ../rules/samples
 import ../words/commitments { weekdays_text }
 import ./commitment_card { CommitmentCard }
+import ./commitment_form { CommitmentForm }
 import ./frame { Frame, Question, StepLinks }
 
 view WorkStep() at "/work" in Frame {
@@ -40,6 +41,7 @@ view VisitsStep() at "/visits" in Frame {
 }
 
 view Commitments(topic: Topic, missing: Str = "") {
+  var editing: Commitment? = none
   live household = interview.answers.household
   live listed = interview.answers.current().filter(it => it.topic == topic)
 
@@ -52,7 +54,9 @@ view Commitments(topic: Topic, missing: Str = "") {
 
   if not @listed.is_empty() {
     <ul class="bare-list">
-      for commitment in @listed { <CommitmentCard commitment={commitment}/> }
+      for commitment in @listed {
+        <CommitmentCard commitment={commitment} on.change={@editing = commitment}/>
+      }
     </ul>
   }
   <section class="stack">
@@ -60,13 +64,25 @@ view Commitments(topic: Topic, missing: Str = "") {
       if @listed.is_empty() { "Start from the nearest" } else { "Add another" }
     </h2>
     <div class="starters">
-      for sample in samples.suggested(topic, @household) {
-        <button class="plain" aria-label="Add {sample.title}" on.click={interview.add(sample)}>
+      for sample in samples.suggested(topic, @household) key sample.title {
+        <button class="plain" aria-label="Add {sample.title}" on.click={@editing = sample}>
           <Icon name={icons.plus}/>
           <strong>{sample.title}</strong>
           <small>"{sample.place.label}, {weekdays_text(sample.schedule.weekdays)}"</small>
         </button>
       }
+      <button
+        class="plain"
+        aria-label="Add something else"
+        on.click={@editing = samples.blank(topic)}
+      >
+        <Icon name={icons.plus}/>
+        <strong>"Something else"</strong>
+        <small>"Your own place, days and times"</small>
+      </button>
     </div>
   </section>
+  if @editing is some(original) {
+    <CommitmentForm key={original.id} original={original} on.close={@editing = none}/>
+  }
 }
