@@ -10,6 +10,12 @@
   --sheet: light-dark(#ffffff, #1d2427);
   --summer: light-dark(#96590a, #f0bb62);
   --winter: light-dark(#38588f, #9db9ec);
+  --daylight: light-dark(#fdfaf1, #242d31);
+  --dark: light-dark(#eee9dd, #161c20);
+  --gale: light-dark(#4f6fae45, #8fb0f040);
+  --duty: light-dark(#b4ada1, #646c70);
+  --relief: light-dark(#b0479c, #e08ad0);
+  --occasion: light-dark(#f5c761, #a87c22);
 }
 
 body { background: var(--paper) }
@@ -89,3 +95,10 @@ h2 { font-size: 1.5rem; line-height: 1.2 }
 
 .bare-list { display: grid; grid-template-columns: minmax(0, 1fr); gap: 1rem; margin: 0; padding: 0; list-style: none }
 .bare-list > li { margin: 0 }
+
+.legend { display: flex; flex-wrap: wrap; gap: 0.3rem 1rem; color: var(--muted-foreground); font-size: 0.82rem }
+.legend > span { display: inline-flex; align-items: center; gap: 0.4rem }
+.key { width: 1.1rem; height: 0.7rem; border-radius: 2px }
+.key.gale { background: var(--gale) }
+.key.duty { background: var(--duty) }
+.key.relief { background: var(--relief) }

@@ -53,9 +53,13 @@ pub fn gales(season: Season, weather: Weather) -> List<Span> {
   february_gales.filter(gale => Int(gale.comes_in) <= Int(weather)).map(gale => gale.span())
 }
 
-// A day's date, such as "9 February". Both months follow one of 31 days.
+// A day's number in its own month. Both sample months follow one of 31 days.
+pub fn Season.day_number(self, day: Int) -> Int {
+  if day < 0 { day + 32 } else { day % @days + 1 }
+}
+
+// A day's date, such as "9 February".
 pub fn Season.date(self, day: Int) -> Text {
-  if day < 0 { return "{day + 32} {@month_before}" }
-  if day >= @days { return "{day + 1 - @days} {@month_after}" }
-  "{day + 1} {@month}"
+  month = if day < 0 { @month_before } else if day >= @days { @month_after } else { @month }
+  "{@day_number(day)} {month}"
 }

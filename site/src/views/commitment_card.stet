@@ -2,10 +2,12 @@
 import icons { Icon }
 import ../interview
 import ../rules/commitment { Commitment }
+import ../rules/month { Month }
 import ../rules/outlook { outcomes }
 import ../words/commitments { summary }
 import ../words/reasons { reason }
 import ./marks { Marks }
+import ./trip_details
 
 pub view CommitmentCard(commitment: Commitment, on.change) {
   <li class="panel commitment">
@@ -26,12 +28,29 @@ pub view CommitmentCard(commitment: Commitment, on.change) {
       </button>
     </header>
     for month in interview.outlook.months key month.season {
-      <div class="month">
-        <Marks month={month} commitment={commitment}/>
-        if outcomes(month, commitment).first_where(it => it.fate == :lost) is some(lost) {
-          <p class="reason">{reason(lost, month, interview.answers)}</p>
-        }
-      </div>
+      <MonthRow month={month} commitment={commitment}/>
     }
   </li>
+}
+
+// It opens at the first occasion that can't be kept, if there is one.
+view MonthRow(month: Month, commitment: Commitment) {
+  live all = outcomes(month, commitment)
+  live first_lost = @all.find_where(outcome => outcome.fate == :lost)
+
+  <div class="month">
+    <div class="line">
+      <Marks month={month} commitment={commitment}/>
+      <button
+        class="small"
+        aria-label="Journeys for {commitment.title} in {month.season.month}"
+        on.click={trip_details.open(month.season, commitment.id, @first_lost else 0)}
+      >
+        "Journeys"
+      </button>
+    </div>
+    if @first_lost is some(position) {
+      <p class="reason">{reason(@all[position], month, interview.answers)}</p>
+    }
+  </div>
 }

@@ -4,6 +4,7 @@ import router
 import widgets/toasts
 import ../interview
 import ../steps { Step }
+import ./trip_details { TripDialog }
 
 pub view Frame(children: view()) {
   <div class="shell">
@@ -19,6 +20,7 @@ pub view Frame(children: view()) {
       </nav>
     </header>
     children()
+    <TripDialog/>
     <toasts.ToastList/>
   </div>
 }

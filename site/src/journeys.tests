@@ -1,0 +1,55 @@
+import test_tabs { css }
+import ./helpers { open_with }
+import ./rules/samples
+
+with test_tabs
+
+test "a trip's legs, nights and cover are listed" {
+  tab = open_with("/visits", [samples.parents.bent([:relief, :extra_nights(2)])])
+  tab.click("Journeys for Weekend with parents in February")
+  expect tab.texts(css("dialog .eyebrow")) == ["Sat 13 February"]
+  expect tab.texts(css(".finding")) == ["Kept."]
+  expect tab.texts(css(".leg")) == [
+    "Fri 15:20 ferry to Ardvane, in at 16:25",
+    "Fri 16:40 bus to Kinlorran, in at 17:15",
+    "Fri 17:30 coach to Glasgow, in at 20:00",
+    "Sun 17:00 coach to Kinlorran, in at 19:30",
+    "Mon 08:50 bus to Ardvane, in at 09:25",
+    "Mon 09:50 ferry to Hallasay, in at 10:55",
+  ]
+
+  expect tab.texts(css(".nights")) == [
+    "3 nights away: 1 planned and 2 forced by the timetable. Fri in Glasgow, Sat in Glasgow, Sun in Kinlorran.",
+  ]
+
+  expect tab.texts(css(".cover")) == ["A relief doctor takes Monday's surgery."]
+  expect tab.attribute(css("rect.relief"), "x") == "{14 * 1440 + 510}"
+}
+
+test "the chart draws the trip, the occasion and the gale at their minutes" {
+  tab = open_with("/work", [samples.harbour_shifts])
+  tab.click("Journeys for Shifts at the port in February")
+  expect tab.texts(css("dialog .eyebrow")) == ["Wed 10 February"]
+  expect tab.texts(css(".days span")) == ["Mon 8", "Tue 9", "Wed 10"]
+
+  // With a gale coming, they'd have to stay on after Monday's shift until Wednesday's was over.
+  (monday, tuesday, wednesday) = (7 * 1440, 8 * 1440, 9 * 1440)
+  expect tab.attribute(css("polyline"), "points")
+    == "{monday + 500},5 {monday + 565},15 {wednesday + 920},15 {wednesday + 985},5"
+  expect tab.count(css("rect.occasion[width='300']")) == 2
+  expect tab.attribute(css("rect.occasion + rect.occasion"), "x") == "{wednesday + 600}"
+  expect tab.count(css("rect.gale")) == 2
+  expect (tab.attribute(css("path.cancelled"), "d") else "").starts_with("M{tuesday + 500},5 ")
+}
+
+test "the dialog steps through the occasions, and wraps round" {
+  tab = open_with("/visits", [samples.swimming])
+  tab.click("Journeys for Swimming lessons in June")
+  expect tab.texts(css("dialog .eyebrow")) == ["Sat 6 June"]
+  tab.click("Earlier")
+  expect tab.texts(css("dialog .eyebrow")) == ["Sat 20 June"]
+  tab.click("Later")
+  expect tab.texts(css("dialog .eyebrow")) == ["Sat 6 June"]
+  tab.click("Close")
+  expect tab.count(css("dialog")) == 0
+}

@@ -1,0 +1,93 @@
+// A trip drawn as railway planners draw one: time runs across, the route runs down, and each
+// service is a sloping line. The drawing's x is in minutes, so nothing has to be scaled.
+import ../rules/clock { Span, day_of, minute_of, time, weekday_of }
+import ../rules/diary { Booking }
+import ../rules/month { Month }
+import ../rules/route { Leg, Place }
+import ../rules/trip { Trip }
+
+const row_height = 10
+
+fn y_of(place: Place) -> Int { Int(place) * row_height + row_height / 2 }
+
+pub view TripChart(month: Month, booking: Booking, is_made: Bool) {
+  trip = booking.trip
+  (first, last) = (day_of(trip.away().from), day_of(trip.away().until))
+  window = Span { from: minute_of(first, 0), until: minute_of(last + 1, 0) }
+  places = Place.all[..Int(trip.place) + 1]
+  height = places.size * row_height
+
+  <figure class.unmade={not is_made} class.long={last - first > 3}>
+    <div class="places" aria-hidden="true">
+      for place in places { <span>{place.label}</span> }
+    </div>
+    <svg
+      viewBox="{window.from} 0 {window.until - window.from} {height}"
+      preserveAspectRatio="none"
+      style.height="{places.size * 3}rem"
+      role="img"
+      aria-label="The trip among the other services. Its times are listed below."
+    >
+      for day in first - 1..=last {
+        night = Span {
+          from: minute_of(day, time("22:00")),
+          until: minute_of(day + 1, time("06:00")),
+        }
+        <Band kind="night" span={night} top={0} height={height}/>
+      }
+      for gale in month.timetable.gales if gale.overlaps(window) key gale.from {
+        <Band kind="gale" span={gale} top={y_of(:island)} height={row_height}/>
+      }
+      if booking.party.has(:doctor) {
+        for shift in month.diary.rota.value if shift.span.overlaps(window) key shift.span.from {
+          kind: Literal = if month.diary.covered.has(shift) { "relief" } else { "duty" }
+          <Band kind={kind} span={shift.span} top={1} height={2}/>
+        }
+      }
+      for place in places {
+        <path class="stop" d="M{window.from} {y_of(place)}H{window.until}"/>
+      }
+      <path class="service" d={lines(month.timetable.running, window, trip.place)}/>
+      <path class="cancelled" d={lines(month.timetable.cancelled(), window, trip.place)}/>
+      for occasion in booking.occasions key occasion.from {
+        <Band kind="occasion" span={occasion} top={y_of(trip.place) - 2} height={4}/>
+      }
+      <polyline class="journey" points={corners(trip)}/>
+    </svg>
+    <div class="days" aria-hidden="true">
+      for day in first..=last {
+        <span>"{weekday_of(day).short} " <b>"{month.season.day_number(day)}"</b></span>
+      }
+    </div>
+    <figcaption class="legend">
+      <span>
+        <i class="key journey"></i>if is_made { "The trip" } else { "The trip it would take" }
+      </span>
+      <span><i class="key occasion"></i>"Has to be there"</span>
+      <span><i class="key service"></i>"Other services"</span>
+      if month.timetable.gales.any(gale => gale.overlaps(window)) {
+        <span><i class="key gale"></i>"Gale"</span>
+      }
+      if booking.party.has(:doctor) {
+        <span><i class="key duty"></i>"On duty"</span>
+        <span><i class="key relief"></i>"Relief"</span>
+      }
+    </figcaption>
+  </figure>
+}
+
+view Band(kind: Literal, span: Span, top: Int, height: Int) {
+  <rect class={kind} x={span.from} y={top} width={span.until - span.from} height={height}/>
+}
+
+fn ends(leg: Leg) -> Text {
+  "{leg.departs},{y_of(leg.hop.from())} {leg.arrives()},{y_of(leg.hop.to())}"
+}
+
+fn corners(trip: Trip) -> Text { (trip.outward + trip.homeward).map(ends).join(" ") }
+
+fn lines(legs: [Leg], window: Span, furthest: Place) -> Text {
+  shown =
+    legs.filter(leg => window.includes(leg.departs) and Int(leg.hop.mode.outer) <= Int(furthest))
+  shown.map(leg => "M{ends(leg)}").join("")
+}
