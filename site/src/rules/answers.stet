@@ -1,6 +1,6 @@
 // Everything that the applicant has told us.
 import json { Json }
-import ./commitment { Commitment }
+import ./commitment { Bend, Commitment }
 import ./household { Household }
 import ./season { Weather }
 
@@ -64,4 +64,10 @@ pub fn Answers.after_saving(self, changed: Commitment) -> (Answers, Commitment) 
   answers.save(changed)
   saved = answers.find(changed.id) else answers.commitments[answers.commitments.size - 1]
   (answers, saved)
+}
+
+pub fn Answers.bend(edit self, id: Int, bends: [Bend]) {
+  for edit commitment in @commitments {
+    if commitment.id == id { commitment = commitment.bent(bends) }
+  }
 }

@@ -50,12 +50,12 @@ pub const high_school = Commitment {
   schedule: on([:monday, :tuesday, :wednesday, :thursday, :friday], :all_four, "08:50", "15:35"),
 }
 
-pub const music_school = Commitment {
+pub const football = Commitment {
   id: 5,
   topic: :school,
-  title: "Saturday music school",
+  title: "Saturday football",
   party: [:teenager],
-  place: :town,
+  place: :port,
   schedule: on([:saturday], :first_and_third, "10:30", "13:30"),
 }
 
@@ -100,7 +100,7 @@ const all = [
   head_office,
   harbour_shifts,
   high_school,
-  music_school,
+  football,
   parents,
   clinic,
   training,

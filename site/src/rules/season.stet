@@ -9,8 +9,10 @@ pub table Season | label: Str | month: Str | month_before: Str | month_after: St
 
 pub Season is Json
 
-// Each kind of winter has all the gales of the ones above it.
+// Each kind of winter has all the gales of the ones above it. A calm one has none, and is only used
+// to tell what the timetable does from what the gales do.
 pub table Weather | label: Str {
+  calm            | "Calm"
   mild            | "Mild"
   ordinary        | "Ordinary"
   wild            | "Wild"

@@ -21,7 +21,7 @@ test "a gale cancels the sailings in its part of the day" {
 }
 
 test "worse winters lose more sailings, and summer loses none" {
-  expect Weather.all.map(weather => Timetable(:winter, weather).cancelled().size) == [6, 14, 30]
+  expect Weather.all.map(weather => Timetable(:winter, weather).cancelled().size) == [0, 6, 14, 30]
   expect Timetable(:summer, :wild).cancelled().is_empty()
 }
 

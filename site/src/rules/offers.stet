@@ -1,0 +1,85 @@
+// Works out what could bend, by trying each idea and keeping those that help.
+import ./commitment { Bend, Commitment }
+import ./household { can_travel }
+import ./outlook { Outlook }
+import ./rescheduling { Fitting, easier_days, fitted_hours }
+import ./trial { Bench, Trial, any_nights }
+
+const most_ideas = 4
+
+// Some bends, and how both months would go with them.
+pub data Offer { bends: List<Bend>, outlook: Outlook }
+
+// The commitments that fail somewhere, and that the applicant hasn't finished with.
+pub fn unsettled(outlook: Outlook) -> List<Commitment> {
+  outlook.answers.current().filter(it => outlook.lost([it]) > 0 and not it.bends.has(:let_go))
+}
+
+// The most helpful come first, and the last is always to let it go.
+pub fn offers(outlook: Outlook, commitment: Commitment) -> List<Offer> {
+  var ideas = helpful(trials(outlook, commitment), outlook.lost([commitment]))
+
+  // The doctor would still need cover to be online, and the younger children can't join a call.
+  party = commitment.terms(outlook.answers.household, :summer).party
+  if not party.has(:doctor) and not party.has(:children) { ideas.push([:online]) }
+  ideas.push([:let_go])
+
+  ideas.map(bends => {
+    var answers = copy outlook.answers
+    answers.bend(commitment.id, bends)
+    Offer { bends, outlook: Outlook(answers) }
+  })
+}
+
+// Each change of plan is tried by itself, with relief, with more nights away, and with both.
+fn trials(outlook: Outlook, commitment: Commitment) -> List<Trial> {
+  bench = Bench(outlook.answers, commitment)
+  terms = commitment.terms(outlook.answers.household, :summer)
+  var plans = changes(outlook, commitment)
+  if terms.party.has(:doctor) and not terms.may_use_relief {
+    plans.append(plans.map(plan => plan + [Bend.relief]))
+    if can_travel(terms.party.filter(person => person != :doctor)) { plans.push([:without_doctor]) }
+  }
+
+  plans.flat_map(plan => [bench.try_with(plan)] + with_more_nights(bench, plan, terms.extra_nights))
+}
+
+// The first is no change at all. A school won't change its days or hours for one pupil.
+fn changes(outlook: Outlook, commitment: Commitment) -> List<List<Bend>> {
+  var plans = [List<Bend>()].list()
+  if commitment.topic == :school { return plans }
+  for fitting in Fitting.all {
+    plans.push_unique(fitted_hours(outlook, commitment, fitting))
+  }
+
+  if easier_days(outlook.answers, commitment) is some(move) { plans.push([move]) }
+  plans
+}
+
+// Tries the fewest nights that would add a trip, and the most that any trip needs.
+fn with_more_nights(bench: Bench, plan: [Bend], limit: Int) -> List<Trial> {
+  needed =
+    bench.try_with(plan + [Bend.extra_nights(any_nights)]).extra_nights.filter(it => it > limit)
+  var limits = List<Size>()
+  for nights in [needed.min(), needed.max()].filter_map(it => it) { limits.push_unique(nights) }
+  limits.map(nights => bench.try_with(plan + [Bend.extra_nights(nights)]))
+}
+
+fn helpful(trials: [Trial], missed_now: Int) -> List<List<Bend>> {
+  better = trials.filter(trial => trial.missed < missed_now)
+  var chosen = List<Trial>()
+  for trial in better.sorted_by(it => (it.missed, kinds(it).size, it.burden())) {
+    if not chosen.any(earlier => makes_pointless(earlier, trial)) { chosen.push(trial) }
+  }
+
+  chosen[..min(chosen.size, most_ideas)].map(trial => trial.bends)
+}
+
+// A trial is pointless if it bends all that a better one does. But a lower limit on nights is a
+// real choice, so that's offered too.
+fn makes_pointless(better: Trial, other: Trial) -> Bool {
+  if other.bends is [:extra_nights(_)] and better.missed < other.missed { return false }
+  kinds(other).has_all(kinds(better))
+}
+
+fn kinds(trial: Trial) -> Set<Text> { Set.of(trial.bends.map(bend => bend.name)) }

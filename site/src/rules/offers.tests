@@ -1,0 +1,82 @@
+import ./answers { Answers }
+import ./clock { time }
+import ./household { Household }
+import ./samples
+import ./schedule { Schedule }
+import ./route { Destination }
+import ../words/bends { bends_text }
+
+const everyone = Household { has_partner: true, has_teenager: true, has_children: true }
+
+// Each offer for the last of these commitments, with the number of occasions that it would lose.
+fn offered(commitments: [Commitment]) -> List<(Text, Int)> {
+  commitment = commitments[commitments.size - 1]
+  offers(Outlook(Answers { household: everyone, commitments }), commitment).map(offer => {
+    bent = offer.outlook.answers.find(commitment.id) else panic("it has gone")
+    (bends_text(offer.bends, commitment), offer.outlook.lost([bent]))
+  })
+}
+
+test "office days can be stayed over for, shortened or done online" {
+  // Even a short day is lost to the gales of 9, 10 and 24 February.
+  expect offered([samples.office]) == [
+    ("Stay over for up to 3 extra nights a trip", 0),
+    ("In February, be there by 10:25 and leave at 14:05", 3),
+    ("Do it online when the trip can't be made", 0),
+    ("Miss it when it can't be kept", 8),
+  ]
+}
+
+test "a pupil can board, with or without allowing for gales, but school hours don't bend" {
+  expect offered([samples.high_school])[..3] == [
+    ("Stay over for up to 7 extra nights a trip", 0),
+    ("Stay over for up to 5 extra nights a trip", 1),
+    ("Do it online when the trip can't be made", 0),
+  ]
+}
+
+test "two bends are offered together where neither is enough" {
+  expect offered([samples.parents]) == [
+    ("Let the others go without you, and stay over for up to 2 extra nights a trip", 0),
+    ("Book a relief doctor, and stay over for up to 2 extra nights a trip", 0),
+    ("Miss it when it can't be kept", 1),
+  ]
+}
+
+test "an appointment that fits between the boats keeps its length" {
+  expect offered([samples.clinic])[0] == ("In February, be there by 10:25 and leave at 11:55", 0)
+}
+
+test "the doctor is offered a Friday that isn't followed by a night on call" {
+  expect offered([samples.training]) == [
+    ("Move it to Friday in the second week of the month", 0),
+    ("Book a relief doctor", 0),
+    ("Miss it when it can't be kept", 2),
+  ]
+}
+
+test "days aren't moved just to dodge our gales" {
+  schedule = Schedule { ..samples.harbour_shifts.schedule, weekdays: [:tuesday] }
+  expect offered([Commitment { ..samples.harbour_shifts, schedule }])
+    .all(it => not it.0.contains("Move"))
+}
+
+test "a clash is offered another day" {
+  schedule = Schedule { ..samples.clinic.schedule, from: time("11:00"), until: time("12:00") }
+  first = Commitment { ..samples.clinic, schedule }
+  expect offered([first, Commitment { ..first, id: 20 }])[0]
+    == ("Move it to Monday in the first week of the month", 0)
+}
+
+test "every offer but the last helps, so the questions come to an end" (
+  schedule: Schedule,
+  place: Destination,
+  is_doctor_going: Bool,
+) {
+  set_time_limit(120s)
+  sample = if is_doctor_going { samples.parents } else { samples.clinic }
+  commitment = Commitment { ..sample, schedule, place }
+  losses = offered([samples.office, commitment]).map(it => it.1)
+  lost_now = losses[losses.size - 1]
+  expect lost_now == 0 or losses[..losses.size - 1].all(lost => lost < lost_now)
+}

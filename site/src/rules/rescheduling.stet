@@ -1,0 +1,95 @@
+// Suggests other days and hours. Both go by the printed timetable, since dodging the dates of our
+// made-up gales would be no help in a real winter.
+import ./answers { Answers, max_relief }
+import ./clock { Span, TimeOfDay, Weekday, day_of, minute_of, minutes_a_day, weekday_of }
+import ./commitment { Bend, Commitment }
+import ./journey { earliest, latest }
+import ./month { Month }
+import ./outlook { Outlook }
+import ./route { Destination, Leg, hops_home, hops_to }
+import ./schedule { Schedule, Weeks }
+import ./trial { Bench, any_nights }
+import ./trip { walking_minutes }
+
+// The move to other days or weeks that most cuts the clashes, nights and relief, if any does.
+pub fn easier_days(answers: Answers, commitment: Commitment) -> Bend? {
+  bench = Bench(Answers { ..answers, weather: :calm, relief_limit: max_relief }, commitment)
+  schedule = commitment.terms(answers.household, :summer).schedule
+  best = try moves(schedule).min_by(move => difficulty(bench, [move]))
+  if difficulty(bench, [best]) < difficulty(bench, []) { best } else { none }
+}
+
+fn difficulty(bench: Bench, bends: [Bend]) -> (Int, Int) {
+  trial = bench.try_with(bends + [Bend.relief, :extra_nights(any_nights)])
+  (trial.missed, trial.burden())
+}
+
+// The smallest moves come first. Something that's on working days stays on them.
+fn moves(schedule: Schedule) -> List<Bend> {
+  other_weeks = Weeks.all.filter(it => it.gap == schedule.weeks.gap and it != schedule.weeks)
+  day_choices = [0, 1, -1, 2, -2, 3, -3]
+    .map(days => schedule.weekdays.map(weekday => weekday_of(Int(weekday) + days)))
+    .filter(days => has_weekend(days) == has_weekend(schedule.weekdays))
+  day_choices.flat_map(
+    days => ([schedule.weeks] + other_weeks).map(weeks => Bend.days(days, weeks))
+  )
+}
+
+fn has_weekend(days: [Weekday]) -> Bool { days.has(:saturday) or days.has(:sunday) }
+
+pub type Fitting = shift | start_later | leave_earlier | trim_both
+
+// Hours that fit the boats, for each month in which the commitment fails.
+pub fn fitted_hours(outlook: Outlook, commitment: Commitment, fitting: Fitting) -> List<Bend> {
+  outlook.months.filter_map(month => {
+    schedule = commitment.terms(outlook.answers.household, month.season).schedule
+    (from, until) = fit(schedule, try reach(month, commitment), fitting)
+    if not is_worth_going(commitment.schedule, from, until) { return none }
+    if (from, until) == (Int(schedule.from), Int(schedule.until)) { return none }
+    Bend.hours(month.season, try TimeOfDay.of(from), try TimeOfDay.of(until))
+  })
+}
+
+fn fit(schedule: Schedule, reach: Span, fitting: Fitting) -> (Int, Int) {
+  (from, until) = (Int(schedule.from), Int(schedule.until))
+  match fitting {
+    :shift => {
+      minutes = max(reach.from - from, 0) - max(until - reach.until, 0)
+      if schedule.nights > 0 { (from, until) } else { (from + minutes, until + minutes) }
+    }
+    :start_later => (max(from, reach.from), until)
+    :leave_earlier => (from, min(until, reach.until))
+    :trim_both => (max(from, reach.from), min(until, reach.until))
+  }
+}
+
+// We don't suggest going for less than half the time that was first asked for.
+fn is_worth_going(asked: Schedule, from: Int, until: Int) -> Bool {
+  overnight = asked.nights * minutes_a_day
+  2 * (overnight + until - from) >= overnight + asked.until - asked.from
+}
+
+// The times of day from which and until which someone could be there, on all the days that fail,
+// without travelling on another day.
+fn reach(month: Month, commitment: Commitment) -> Span? {
+  missed = month.misses_for(commitment.id).map(miss => miss.occasion)
+  printed = month.timetable.printed
+  Span {
+    from: try missed
+      .filter_map(it => first_arrival(printed, commitment.place, day_of(it.from)))
+      .max(),
+    until: try missed
+      .filter_map(it => last_start(printed, commitment.place, day_of(it.until)))
+      .min(),
+  }
+}
+
+fn first_arrival(legs: [Leg], place: Destination, day: Int) -> TimeOfDay? {
+  journey = try earliest(legs, hops_to(place), minute_of(day, 0))
+  TimeOfDay.of(journey[journey.size - 1].arrives() + walking_minutes - minute_of(day, 0))
+}
+
+fn last_start(legs: [Leg], place: Destination, day: Int) -> TimeOfDay? {
+  journey = try latest(legs, hops_home(place), minute_of(day + 1, 0))
+  TimeOfDay.of(journey[0].boards() - minute_of(day, 0))
+}

@@ -1,0 +1,28 @@
+// Puts a bend into words.
+import unicode
+import ../rules/clock { time_text }
+import ../rules/commitment { Bend, Commitment }
+import ./commitments { weekdays_text }
+import ./lists { capitalized }
+
+pub fn bend_text(bend: Bend, commitment: Commitment) -> Text {
+  match bend {
+    :extra_nights(limit) =>
+      "stay over for up to {limit.with_noun("extra night", "extra nights")} a trip"
+    :relief => "book a relief doctor"
+    :hours(season, from, until) => {
+      "in {season.month}, be there by {time_text(from)} and leave at {time_text(until)}"
+    }
+    :days(weekdays, weeks) => {
+      if weeks == commitment.schedule.weeks { return "move it to {weekdays_text(weekdays)}" }
+      "move it to {weekdays_text(weekdays)} in the {unicode.lower(weeks.label)}"
+    }
+    :without_doctor => "let the others go without you"
+    :online => "do it online when the trip can't be made"
+    :let_go => "miss it when it can't be kept"
+  }
+}
+
+pub fn bends_text(bends: [Bend], commitment: Commitment) -> Text {
+  capitalized(bends.map(bend => bend_text(bend, commitment)).join(", and "))
+}
