@@ -1,5 +1,6 @@
 // An interview for doctors who are thinking of taking a post on the island of Hallasay.
 import calls { CallError }
+import ./views/bend_step
 import ./views/frame { Frame }
 import ./views/household_step
 import ./views/timetables

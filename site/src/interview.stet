@@ -2,7 +2,7 @@
 import storage
 import widgets/toasts
 import ./rules/answers { Answers }
-import ./rules/commitment { Commitment }
+import ./rules/commitment { Bend, Commitment }
 import ./rules/household { Household }
 import ./rules/outlook { Outlook }
 
@@ -23,3 +23,7 @@ pub action remove(id: Int) {
     @saved.change(it => it.insert(position, commitment))
   }
 }
+
+pub fn agree(id: Int, bends: [Bend]) { @saved.change(it => it.bend(id, bends)) }
+
+pub fn take_back(id: Int, bend: Bend) { @saved.change(it => it.unbend(id, bend)) }

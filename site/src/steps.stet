@@ -8,6 +8,7 @@ pub table Step | label: Str  | lead_in: Str          | address: Href | topic: To
   work         | "Work"      | "your partner's work" | "/work"       | :work         | icons.briefcase
   school       | "School"    | "schooling"           | "/school"     | :school       | icons.graduation_cap
   visits       | "Visits"    | "regular visits"      | "/visits"     | :visits       | icons.map_pin
+  bend         | "Bend"      | "what could bend"     | "/bend"       | none          | icons.spline
 }
 
 pub fn Step.is_asked_of(self, household: Household) -> Bool {

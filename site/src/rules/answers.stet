@@ -71,3 +71,9 @@ pub fn Answers.bend(edit self, id: Int, bends: [Bend]) {
     if commitment.id == id { commitment = commitment.bent(bends) }
   }
 }
+
+pub fn Answers.unbend(edit self, id: Int, bend: Bend) {
+  for edit commitment in @commitments {
+    if commitment.id == id { commitment.bends.retain(other => other != bend) }
+  }
+}

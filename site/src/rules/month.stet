@@ -38,3 +38,13 @@ pub fn Month.kept(self, id: Int) -> Int { @bookings_for(id).sum(booking => booki
 pub fn Month.relief(self) -> List<Shift> {
   @diary.rota.value.filter(shift => @diary.covered.has(shift))
 }
+
+// The nights that a commitment's travellers spend away.
+pub fn Month.nights_for(self, id: Int) -> Int {
+  @bookings_for(id).sum(booking => booking.trip.away().nights().size)
+}
+
+pub fn Month.relief_for(self, id: Int) -> Int {
+  bookings = @bookings_for(id)
+  @relief().count(shift => bookings.any(booking => booking.takes_doctor_from(shift)))
+}

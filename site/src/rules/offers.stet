@@ -7,8 +7,14 @@ import ./trial { Bench, Trial, any_nights }
 
 const most_ideas = 4
 
-// Some bends, and how both months would go with them.
-pub data Offer { bends: List<Bend>, outlook: Outlook }
+// Some bends, the commitment with them, and how both months would then go.
+pub data Offer { bends: List<Bend>, commitment: Commitment, outlook: Outlook }
+
+// The other commitments that an offer would squeeze out, by a clash or by taking their relief.
+pub fn Offer.harms(self, now: Outlook) -> List<Commitment> {
+  others = now.answers.current().filter(it => it.id != @commitment.id)
+  others.filter(other => @outlook.lost([other]) > now.lost([other]))
+}
 
 // The commitments that fail somewhere, and that the applicant hasn't finished with.
 pub fn unsettled(outlook: Outlook) -> List<Commitment> {
@@ -27,7 +33,7 @@ pub fn offers(outlook: Outlook, commitment: Commitment) -> List<Offer> {
   ideas.map(bends => {
     var answers = copy outlook.answers
     answers.bend(commitment.id, bends)
-    Offer { bends, outlook: Outlook(answers) }
+    Offer { bends, commitment: commitment.bent(bends), outlook: Outlook(answers) }
   })
 }
 

@@ -12,8 +12,7 @@ const everyone = Household { has_partner: true, has_teenager: true, has_children
 fn offered(commitments: [Commitment]) -> List<(Text, Int)> {
   commitment = commitments[commitments.size - 1]
   offers(Outlook(Answers { household: everyone, commitments }), commitment).map(offer => {
-    bent = offer.outlook.answers.find(commitment.id) else panic("it has gone")
-    (bends_text(offer.bends, commitment), offer.outlook.lost([bent]))
+    (bends_text(offer.bends, commitment), offer.outlook.lost([offer.commitment]))
   })
 }
 

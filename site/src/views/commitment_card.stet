@@ -6,6 +6,7 @@ import ../rules/month { Month }
 import ../rules/outlook { outcomes }
 import ../words/commitments { summary }
 import ../words/reasons { reason }
+import ./agreed { AgreedBends }
 import ./marks { Marks }
 import ./trip_details
 
@@ -27,6 +28,7 @@ pub view CommitmentCard(commitment: Commitment, on.change) {
         <Icon name={icons.trash_2}/>
       </button>
     </header>
+    <AgreedBends commitment={commitment}/>
     for month in interview.outlook.months key month.season {
       <MonthRow month={month} commitment={commitment}/>
     }

@@ -1,0 +1,66 @@
+import test_tabs { css }
+import ./helpers { open_with }
+import ./rules/commitment { Commitment }
+import ./rules/samples
+import ./rules/schedule { Schedule }
+
+with test_tabs
+
+test "each offer says what it would keep and cost, and agreeing brings that about" {
+  tab = open_with("/bend", [samples.swimming, samples.office, samples.training])
+  expect tab.is_visible("2 commitments don't fit the island yet. We'll take them one at a time.")
+  expect tab.texts(css(".dilemma h2")) == ["Office days"]
+  expect tab.texts(css(".dilemma .eyebrow")) == ["Take Tue 2 February"]
+
+  // Staying over means Monday to Thursday each week.
+  expect tab.texts(css(".cost")).chunks(2).map(it => it.join(" / ")) == [
+    "8 of 8 kept / 8 of 8 kept, 12 nights away",
+    "8 of 8 kept / 5 of 8 kept",
+    "8 of 8 kept / 0 of 8 kept, 8 online",
+    "8 of 8 kept / 0 of 8 kept",
+  ]
+
+  expect tab.is_disabled("Agree to this")
+  tab.click(css("strong", text: "Stay over for up to 3 extra nights a trip"))
+  tab.click("Agree to this")
+  expect tab.texts(css(".dilemma h2")) == ["Training day"]
+  expect tab.is_disabled("Agree to this")
+  tab.click(css("strong", text: "Book a relief doctor"))
+  expect tab.texts(css(".choice:has(:checked) .cost"))
+    == ["1 of 1 kept, 2 relief shifts", "1 of 1 kept, 2 relief shifts"]
+  tab.click("Agree to this")
+  expect tab.is_visible("Every commitment now has a way through, in June and in February.")
+  tab.click("Work")
+  expect tab.texts(css(".score")) == ["8 of 8 kept", "8 of 8 kept"]
+}
+
+test "a bend that only partly helps leads to another question, until the rest is let go" {
+  tab = open_with("/bend", [samples.office])
+  tab.click(css("strong", text: "In February, be there by 10:25 and leave at 14:05"))
+  tab.click("Agree to this")
+  expect tab.texts(css(".dilemma .eyebrow")) == ["Take Tue 9 February"]
+  expect tab.is_disabled("Agree to this")
+  tab.click(css("strong", text: "Miss it when it can't be kept"))
+  tab.click("Agree to this")
+  expect tab.is_visible(
+    "You've bent what you can. The verdict lists what's left that can't be kept."
+  )
+}
+
+test "taking a bend back reopens its question" {
+  tab = open_with("/bend", [samples.training.bent([:relief])])
+  expect tab.count(css(".dilemma")) == 0
+  tab.click("Take back for Training day: Book a relief doctor")
+  expect tab.texts(css(".dilemma h2")) == ["Training day"] and tab.count(css(".agreed")) == 0
+}
+
+test "an offer warns of what it would squeeze out" {
+  schedule = Schedule { ..samples.swimming.schedule, weekdays: [:monday] }
+  tab = open_with("/bend", [samples.office, Commitment { ..samples.swimming, schedule }])
+  expect tab.texts(css(".harm")) == ["You'd keep less of “Swimming lessons”."]
+}
+
+test "with no commitments, nothing has to bend" {
+  expect open_with("/bend", [])
+    .is_visible("You haven't told us of anything on the mainland, so nothing has to bend.")
+}
