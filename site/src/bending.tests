@@ -64,3 +64,29 @@ test "with no commitments, nothing has to bend" {
   expect open_with("/bend", [])
     .is_visible("You haven't told us of anything on the mainland, so nothing has to bend.")
 }
+
+test "a wilder winter reopens a question that was settled" {
+  tab = open_with("/bend", [samples.high_school.bent([:extra_nights(7)])])
+  expect tab.is_visible("14 sailings") and tab.count(css(".dilemma")) == 0
+  tab.click("Wild")
+  expect tab.is_visible("30 sailings") and tab.texts(css(".dilemma h2")) == ["High school"]
+}
+
+test "a choice can't be agreed to once it's no longer on offer" {
+  tab = open_with("/bend", [samples.training])
+  tab.click(css("strong", text: "Book a relief doctor"))
+  expect not tab.is_disabled("Agree to this")
+  tab.type("Relief shifts a month", "0")
+  expect not tab.is_visible("Book a relief doctor") and tab.is_disabled("Agree to this")
+}
+
+test "moving a commitment up gives it the first call on relief" {
+  schedule = Schedule { ..samples.training.schedule, weeks: :only_fourth }
+  training = samples.training.bent([:relief])
+  tab = open_with("/bend", [training, Commitment { ..training, title: "Appraisal", schedule }])
+  tab.type("Relief shifts a month", "2")
+  expect tab.texts(css(".dilemma h2")) == ["Appraisal"]
+  tab.drag(css(".priority", text: "Appraisal"), css(".priority", text: "Training day"))
+  expect tab.texts(css(".priority")) == ["Appraisal", "Training day"]
+  expect tab.texts(css(".dilemma h2")) == ["Training day"]
+}

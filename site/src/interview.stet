@@ -1,10 +1,12 @@
 // The applicant's answers, which are saved in the browser. Only the functions here change them.
 import storage
+import extra/sortable
 import widgets/toasts
-import ./rules/answers { Answers }
+import ./rules/answers { Answers, ReliefShifts }
 import ./rules/commitment { Bend, Commitment }
 import ./rules/household { Household }
 import ./rules/outlook { Outlook }
+import ./rules/season { Weather }
 
 live saved = storage.slot("answers", Answers {})
 
@@ -27,3 +29,11 @@ pub action remove(id: Int) {
 pub fn agree(id: Int, bends: [Bend]) { @saved.change(it => it.bend(id, bends)) }
 
 pub fn take_back(id: Int, bend: Bend) { @saved.change(it => it.unbend(id, bend)) }
+
+pub fn set_weather(weather: Weather) { @saved.change(it => it.weather = weather) }
+
+pub fn set_relief_limit(shifts: ReliefShifts) { @saved.change(it => it.relief_limit = shifts) }
+
+pub fn reorder(move: sortable.Move<Int>) {
+  @saved.change(it => move.apply(edit it.commitments, commitment => commitment.id))
+}

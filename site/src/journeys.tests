@@ -38,6 +38,7 @@ test "the chart draws the trip, the occasion and the gale at their minutes" {
     == "{monday + 500},5 {monday + 565},15 {wednesday + 920},15 {wednesday + 985},5"
   expect tab.count(css("rect.occasion[width='300']")) == 2
   expect tab.attribute(css("rect.occasion + rect.occasion"), "x") == "{wednesday + 600}"
+  expect tab.is_visible("Would be away from Mon 08:20 to Wed 16:25")
   expect tab.count(css("rect.gale")) == 2
   expect (tab.attribute(css("path.cancelled"), "d") else "").starts_with("M{tuesday + 500},5 ")
 }

@@ -10,6 +10,7 @@ import ../words/lists { listed }
 import ../words/scores { cost_text }
 import ../words/times { day_text }
 import ./agreed { AgreedBends }
+import ./assumptions { Assumptions, Priorities }
 import ./frame { Frame, Question, StepLinks }
 import ./marks { SeasonName }
 import ./trip_chart { TripChart }
@@ -37,7 +38,11 @@ view BendStep() at "/bend" in Frame {
         }
         <StepLinks step={:bend}/>
       </div>
-      <aside class="stack"><AgreedSoFar/></aside>
+      <aside class="stack">
+        <AgreedSoFar/>
+        <section class="panel"><h2>"What if…"</h2><Assumptions/></section>
+        <Priorities/>
+      </aside>
     </div>
   </main>
 }

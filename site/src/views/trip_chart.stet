@@ -5,6 +5,7 @@ import ../rules/diary { Booking }
 import ../rules/month { Month }
 import ../rules/route { Leg, Place }
 import ../rules/trip { Trip }
+import ../words/times { moment_text }
 
 const row_height = 10
 
@@ -26,7 +27,7 @@ pub view TripChart(month: Month, booking: Booking, is_made: Bool) {
       preserveAspectRatio="none"
       style.height="{places.size * 3}rem"
       role="img"
-      aria-label="The trip among the other services. Its times are listed below."
+      aria-label="A chart of the trip among the other services"
     >
       for day in first - 1..=last {
         night = Span {
@@ -61,7 +62,9 @@ pub view TripChart(month: Month, booking: Booking, is_made: Bool) {
     </div>
     <figcaption class="legend">
       <span>
-        <i class="key journey"></i>if is_made { "The trip" } else { "The trip it would take" }
+        <i class="key journey"></i>
+        "{if is_made { "Away" } else { "Would be away" }} from {moment_text(trip.away().from)} to "
+        {moment_text(trip.away().until)}
       </span>
       <span><i class="key occasion"></i>"Has to be there"</span>
       <span><i class="key service"></i>"Other services"</span>

@@ -3,7 +3,7 @@ import icons { Icon }
 import widgets/dialog
 import ../interview
 import ../rules/answers { Answers }
-import ../rules/clock { day_of, time_text, weekday_of }
+import ../rules/clock { day_of, time_text }
 import ../rules/month { Month }
 import ../rules/nights { nights_of }
 import ../rules/outlook { Outcome, outcomes }
@@ -11,7 +11,7 @@ import ../rules/route { Leg, Mode }
 import ../rules/season { Season }
 import ../words/lists { capitalized, listed }
 import ../words/reasons { reason, shift_text }
-import ../words/times { day_text }
+import ../words/times { day_text, moment_text }
 import ../words/trips { beds_text, nights_text }
 import ./trip_chart { TripChart }
 
@@ -106,7 +106,7 @@ view Journey(title: Str, legs: [Leg]) {
       for leg in legs key leg.departs {
         <li class="leg">
           <Icon name={icon_for(leg.hop.mode)}/>
-          <b>"{weekday_of(day_of(leg.departs)).short} {time_text(leg.departs)} "</b>
+          <b>"{moment_text(leg.departs)} "</b>
           <span>
             "{leg.hop.mode.name} to {leg.hop.to().label}, in at {time_text(leg.arrives())}"
           </span>

@@ -35,7 +35,7 @@ fn missing_connection(booking: Booking) -> Str {
 
   (away, stay) = (booking.trip.away(), booking.trip.stay)
   match (day_of(away.from) < day_of(stay.from), day_of(away.until) > day_of(stay.until)) {
-    (true, true) => "There's no way there in time on the day, and no way home after it"
+    (true, true) => "There's no way there in time on the day, and no way home by night"
     (true, false) => "There's no way there in time on the day"
     (false, _) => "It ends too late for the last boat home"
   }
