@@ -13,6 +13,7 @@
   --daylight: light-dark(#fdfaf1, #242d31);
   --dark: light-dark(#eee9dd, #161c20);
   --gale: light-dark(#4f6fae45, #8fb0f040);
+  --stranded: light-dark(#2563d9, #7fb0ff);
   --duty: light-dark(#b4ada1, #646c70);
   --relief: light-dark(#b0479c, #e08ad0);
   --occasion: light-dark(#f5c761, #a87c22);
@@ -102,3 +103,9 @@ h2 { font-size: 1.5rem; line-height: 1.2 }
 .key.gale { background: var(--gale) }
 .key.duty { background: var(--duty) }
 .key.relief { background: var(--relief) }
+
+/* A bead is one night away. */
+.bead { flex: none; box-sizing: border-box; width: 10px; height: 10px; border-radius: 50% }
+.bead[data-cause="planned"] { border: 2px solid var(--foreground); background: var(--sheet) }
+.bead[data-cause="timetable"] { background: var(--foreground) }
+.bead[data-cause="gale"] { border-radius: 1px; background: var(--stranded); rotate: 45deg }

@@ -5,6 +5,7 @@ import ./views/frame { Frame }
 import ./views/household_step
 import ./views/timetables
 import ./views/topic_steps
+import ./views/verdict_step
 import ./views/welcome
 
 view NotFound(error: CallError) at else in Frame {

@@ -9,6 +9,7 @@ pub table Step | label: Str  | lead_in: Str          | address: Href | topic: To
   school       | "School"    | "schooling"           | "/school"     | :school       | icons.graduation_cap
   visits       | "Visits"    | "regular visits"      | "/visits"     | :visits       | icons.map_pin
   bend         | "Bend"      | "what could bend"     | "/bend"       | none          | icons.spline
+  verdict      | "Verdict"   | "the verdict"         | "/verdict"    | none          | icons.scale
 }
 
 pub fn Step.is_asked_of(self, household: Household) -> Bool {

@@ -90,7 +90,7 @@ pub fn Commitment.applies_to(self, household: Household) -> Bool {
 // Adds these bends, each in place of any that it overrules.
 pub fn Commitment.bent(self, bends: [Bend]) -> Commitment {
   kept = @bends.filter(earlier => not bends.any(bend => bend.overrules(earlier)))
-  Commitment { ..self, bends: kept + bends }
+  Commitment { ..copy self, bends: kept + bends }
 }
 
 fn Bend.overrules(self, earlier: Bend) -> Bool {

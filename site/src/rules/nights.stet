@@ -75,3 +75,8 @@ pub fn sitter_nights(month: Month, household: Household) -> List<Int> {
       and (is_on_call or diary.is_away(:doctor, day))
   })
 }
+
+// How many nights have at least one of the household away.
+pub fn nights_with_anyone_away(month: Month) -> Int {
+  Set.of(Person.all.flat_map(person => month.diary.nights_away(person).keys())).size
+}

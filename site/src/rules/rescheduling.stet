@@ -26,13 +26,12 @@ fn difficulty(bench: Bench, bends: [Bend]) -> (Int, Int) {
 
 // The smallest moves come first. Something that's on working days stays on them.
 fn moves(schedule: Schedule) -> List<Bend> {
-  other_weeks = Weeks.all.filter(it => it.gap == schedule.weeks.gap and it != schedule.weeks)
+  as_often = Weeks.all.filter(it => it.gap == schedule.weeks.gap)
+  week_choices = as_often.sorted_by(it => it != schedule.weeks)
   day_choices = [0, 1, -1, 2, -2, 3, -3]
     .map(days => schedule.weekdays.map(weekday => weekday_of(Int(weekday) + days)))
     .filter(days => has_weekend(days) == has_weekend(schedule.weekdays))
-  day_choices.flat_map(
-    days => ([schedule.weeks] + other_weeks).map(weeks => Bend.days(days, weeks))
-  )
+  day_choices.flat_map(days => week_choices.map(weeks => Bend.days(days, weeks)))
 }
 
 fn has_weekend(days: [Weekday]) -> Bool { days.has(:saturday) or days.has(:sunday) }

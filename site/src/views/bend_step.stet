@@ -3,7 +3,7 @@ import ../interview
 import ../rules/clock { day_of }
 import ../rules/commitment { Bend, Commitment }
 import ../rules/offers { Offer, offers, unsettled }
-import ../rules/outlook { outcomes, score }
+import ../rules/outlook { outcomes }
 import ../words/bends { bends_text }
 import ../words/commitments { summary }
 import ../words/lists { listed }
@@ -78,7 +78,8 @@ view Dilemma(commitment: Commitment) {
 }
 
 view FirstFailure(commitment: Commitment) {
-  month = interview.outlook.months.first_where(it => score(it, [commitment]).lost > 0) else return
+  month = interview.outlook.months.first_where(it => not it.misses_for(commitment.id).is_empty())
+    else return
   outcome = outcomes(month, commitment).first_where(it => it.fate == :lost) else return
 
   <p class="eyebrow">"Take {day_text(month.season, day_of(outcome.occasion.from))}"</p>

@@ -1,0 +1,83 @@
+import test_tabs { BrowserTab, css }
+import ./helpers { open_with }
+import ./rules/commitment { Commitment }
+import ./rules/household { Household }
+import ./rules/samples
+
+with test_tabs
+
+fn headline(commitments: [Commitment]) -> List<Text> {
+  open_with("/verdict", commitments).texts(css("h1"))
+}
+
+test "the headline follows what's lost and what's bent" {
+  expect headline([]) == ["Nothing ties you to the mainland."]
+  expect headline([samples.swimming]) == ["Yes, just as you live now."]
+  expect headline([samples.office.bent([:online])]) == ["Yes, if you bend as you've said."]
+  expect headline([samples.office.bent([:let_go])]) == ["In summer, yes. Winter would cost you."]
+  expect headline([samples.training]) == ["Not without giving something up."]
+}
+
+fn open_busy_household() -> BrowserTab {
+  open_with("/verdict", [
+    samples.office.bent([:extra_nights(3)]),
+    samples.high_school.bent([:extra_nights(7)]),
+    samples.parents.bent([:relief, :extra_nights(2)]),
+    samples.training.bent([:let_go]),
+  ])
+}
+
+test "June's figures" {
+  tab = open_busy_household()
+  expect tab.texts(css("#summer dd")) == ["1", "0", "1"]
+  expect tab.texts(css("#summer .sleeper b")) == ["1", "1", "0", "1"]
+  expect tab.texts(css("#summer .story")) == [
+    "Every boat sails. Of 30 dates on the mainland, you'd keep 29 and miss 1. You, your partner and the younger children would sleep off the island for 1 night.",
+  ]
+
+  expect tab.texts(css("#summer .losses li")) == [
+    "Training day, 18 June. You'd be away for Wednesday night on call and Thursday's surgery, with no cover.",
+  ]
+}
+
+// The partner is away from Monday to Thursday each week. The weekend in Glasgow runs from Friday 12
+// to Monday 15, and they're home for three hours before leaving for work. The teenager boards from
+// Sunday to Friday, and gales add Saturday 13 and Friday 19. So everyone is home on just the 5th,
+// 6th, 20th and the last three nights, and the teenager's first night is 31 January.
+test "February's figures" {
+  tab = open_busy_household()
+  expect tab.texts(css("#winter dd")) == ["23", "1", "1"]
+  expect tab.texts(css("#winter .sleeper b")) == ["3", "15", "22", "3"]
+  expect tab.texts(css("#winter .sleeper small")) == [
+    "1 planned and 2 forced by the timetable",
+    "1 planned and 14 forced by the timetable",
+    "20 forced by the timetable and 2 forced by cancellations",
+    "1 planned and 2 forced by the timetable",
+  ]
+
+  expect tab.texts(css("#winter .shifts li")) == ["Mon 15 February: Surgery"]
+  expect tab.texts(css("#winter .story")) == [
+    "The days are short, and gales cancel 14 sailings. Of 30 dates on the mainland, you'd keep 29 and miss 1. Your teenager would sleep off the island for 22 nights. On 8 nights the younger children would need a sitter, with every adult away or on call.",
+  ]
+}
+
+test "without relief the doctor stays on the island, and the visit is lost" {
+  tab = open_busy_household()
+  tab.type("Relief shifts a month", "0")
+  expect tab.texts(css("#winter .sleeper b")) == ["0", "12", "22", "0"]
+  expect tab.texts(css("#winter .shifts li")) == []
+  expect tab.texts(css("#winter .losses li"))[0]
+    == "Weekend with parents, 13 February. It needs relief for 1 shift, and the month has 0 left."
+  tab.click("See what could bend for 1 commitment")
+  expect tab.texts(css(".dilemma h2")) == ["Weekend with parents"]
+}
+
+test "losses with the same reason are listed together" {
+  tab = open_with("/verdict", [samples.harbour_shifts], household: Household { has_partner: true })
+  expect tab.texts(css("#winter .losses li")) == [
+    "Shifts at the port, 10 February. A gale cancels the ferry, so it would take 2 extra nights away.",
+    "Shifts at the port, 19 and 24 February. A gale cancels the ferry, so it would take 1 extra night away.",
+  ]
+
+  expect tab.count(css("#winter .sleeper")) == 2
+}
