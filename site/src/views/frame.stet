@@ -2,6 +2,7 @@
 import icons { Icon }
 import router
 import widgets/toasts
+import widgets/tooltips
 import ../interview
 import ../steps { Step }
 import ./trip_details { TripDialog }
@@ -21,6 +22,7 @@ pub view Frame(children: view()) {
     </header>
     children()
     <TripDialog/>
+    <tooltips.Tooltips/>
     <toasts.ToastList/>
   </div>
 }

@@ -7,6 +7,7 @@ import ../rules/outlook { score }
 import ../words/story { dates_text, losses, story }
 import ../words/times { day_text }
 import ../words/trips { causes_text }
+import ./calendar { Calendar }
 import ./marks { SeasonName }
 
 pub view MonthReport(month: Month) {
@@ -24,6 +25,7 @@ pub view MonthReport(month: Month) {
         <dt>"Dates that can't be kept"</dt><dd class.danger={@tally.lost > 0}>"{@tally.lost}"</dd>
       </div>
     </dl>
+    <Calendar month={month}/>
     <section class="part">
       <h3>"Nights away"</h3>
       for person in interview.answers.household.people() {
