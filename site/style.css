@@ -8,6 +8,7 @@
   --radius: 10px;
   --paper: light-dark(#faf7f0, #151a1c);
   --sheet: light-dark(#ffffff, #1d2427);
+  --well: light-dark(#f5f2ea, #262f33);
   --summer: light-dark(#96590a, #f0bb62);
   --winter: light-dark(#38588f, #9db9ec);
   --daylight: light-dark(#fdfaf1, #242d31);
@@ -51,6 +52,7 @@ h2 { font-size: 1.5rem; line-height: 1.2 }
 .lede { max-width: 44rem; color: var(--muted-foreground); font-size: 1.125rem; line-height: 1.55 }
 
 .panel {
+  --background: var(--sheet);
   display: grid;
   grid-template-columns: minmax(0, 1fr);
   align-content: start;
@@ -86,7 +88,7 @@ h2 { font-size: 1.5rem; line-height: 1.2 }
 /* The three fates differ in shape as well as in colour. */
 .mark { display: inline-block; flex: none; box-sizing: border-box; width: 14px; height: 14px; border-radius: 50% }
 .mark[data-fate="kept"] { background: var(--success-mark) }
-.mark[data-fate="online"] { border: 3px solid var(--winter) }
+.mark[data-fate="online"] { border: 2px solid var(--winter); border-bottom-width: 5px; border-radius: 2px }
 
 .mark[data-fate="lost"] {
   border-radius: 0;

@@ -41,3 +41,26 @@ test "the timetables show each season's sailings, and the winter's cancellations
     "Wed 24 February | 08:20 | 09:50",
   ]
 }
+
+test "the example can be seen, and left behind without a question" {
+  tab = open_tab("/")
+  tab.click("See an example")
+  expect tab.texts(css("h1")) == ["In summer, yes. Winter would cost you."]
+  tab.click("Could We Live There")
+  tab.click("Begin the interview")
+  expect tab.address() == "/household" and not tab.is_checked("A partner")
+}
+
+test "one's own answers are only replaced or cleared after a question" {
+  tab = open_tab("/household")
+  tab.click("A teenager")
+  tab.click("Could We Live There")
+  tab.click("See an example")
+  tab.press("escape")
+  tab.click("Carry on")
+  expect tab.is_checked("A teenager") and not tab.is_checked("A partner")
+  tab.click("Verdict")
+  tab.click("Start again")
+  tab.click("Clear them")
+  expect tab.address() == "/household" and not tab.is_checked("A teenager")
+}

@@ -1,9 +1,12 @@
 // The applicant's answers, which are saved in the browser. Only the functions here change them.
+import router
 import storage
 import extra/sortable
+import widgets/dialog
 import widgets/toasts
 import ./rules/answers { Answers, ReliefShifts }
 import ./rules/commitment { Bend, Commitment }
+import ./rules/example { example }
 import ./rules/household { Household }
 import ./rules/outlook { Outlook }
 import ./rules/season { Weather }
@@ -11,6 +14,7 @@ import ./rules/season { Weather }
 live saved = storage.slot("answers", Answers {})
 
 pub live answers = @saved.value
+pub live is_example = @answers.commitments == example().commitments
 pub live outlook = Outlook(@answers)
 
 pub fn set_household(household: Household) { @saved.change(it => it.household = household) }
@@ -36,4 +40,26 @@ pub fn set_relief_limit(shifts: ReliefShifts) { @saved.change(it => it.relief_li
 
 pub fn reorder(move: sortable.Move<Int>) {
   @saved.change(it => move.apply(edit it.commitments, commitment => commitment.id))
+}
+
+pub action show_example() {
+  skip if running
+
+  if not await may_replace("Replace your answers with the example?", "Replace them") { return }
+  @saved.set(example())
+  router.push("/verdict")
+}
+
+pub action start_again() {
+  skip if running
+
+  if not await may_replace("Clear your answers and start again?", "Clear them") { return }
+  @saved.set(Answers {})
+  router.push("/household")
+}
+
+// There's no need to ask if the person hasn't given any answers of their own.
+fn may_replace(question: Str, accept: Str) -> Bool {
+  if @answers == Answers {} or @is_example { return true }
+  await dialog.confirm(question, accept: accept, is_destructive: true)
 }

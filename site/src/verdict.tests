@@ -3,6 +3,7 @@ import ./helpers { open_with }
 import ./rules/commitment { Commitment }
 import ./rules/household { Household }
 import ./rules/samples
+import ./rules/schedule { Schedule }
 
 with test_tabs
 
@@ -80,4 +81,23 @@ test "losses with the same reason are listed together" {
   ]
 
   expect tab.count(css("#winter .sleeper")) == 2
+}
+
+test "the ledger has a line for each commitment" {
+  tab = open_busy_household()
+  expect tab.texts(css("#ledger td")).chunks(4).map(cells => cells.join(" | ")) == [
+    "Office days | Stay over for up to 3 extra nights a trip | 8 of 8 kept | 8 of 8 kept, 12 nights away",
+    "High school | Stay over for up to 7 extra nights a trip | 20 of 20 kept | 20 of 20 kept, 22 nights away",
+    "Weekend with parents | Book a relief doctor, and stay over for up to 2 extra nights a trip | 1 of 1 kept, 1 night away | 1 of 1 kept, 3 nights away, 1 relief shift",
+    "Training day | Miss it when it can't be kept | 0 of 1 kept | 0 of 1 kept",
+  ]
+}
+
+test "a yes that takes more relief than the post offers says so" {
+  schedule = Schedule { ..samples.training.schedule, weeks: :all_four }
+  tab = open_with("/verdict", [Commitment { ..samples.training, schedule }.bent([:relief])])
+  expect tab.count(css(".lede strong")) == 0
+  tab.type("Relief shifts a month", "12")
+  expect tab.texts(css(".lede strong"))
+    == ["It takes 8 relief shifts a month, and the post only offers 4."]
 }

@@ -11,11 +11,11 @@ pub Season is Json
 
 // Each kind of winter has all the gales of the ones above it. A calm one has none, and is only used
 // to tell what the timetable does from what the gales do.
-pub table Weather | label: Str {
-  calm            | "Calm"
-  mild            | "Mild"
-  ordinary        | "Ordinary"
-  wild            | "Wild"
+pub table Weather | label: Str | phrase: Str {
+  calm            | "Calm"     | "a calm winter"
+  mild            | "Mild"     | "a mild winter"
+  ordinary        | "Ordinary" | "an ordinary winter"
+  wild            | "Wild"     | "a wild winter"
 }
 
 pub Weather is Json

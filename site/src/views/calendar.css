@@ -25,10 +25,17 @@
 
 button { position: absolute; min-width: 0; min-height: 0; padding: 0; cursor: pointer }
 button.trip { top: 50%; height: 0.85rem; border-radius: 1rem; background: var(--away); translate: 0 -50% }
+button.from-last-week { border-start-start-radius: 0; border-end-start-radius: 0 }
+button.into-next-week { border-start-end-radius: 0; border-end-end-radius: 0 }
 button.trip:hover { filter: brightness(0.88) }
 button.miss { z-index: 1; top: 0; display: grid; place-items: center; width: 1.2rem; height: 100%; translate: -0.2rem }
 button.miss:hover { scale: 1.25 }
 .mark { width: 12px; height: 12px }
 .lane .bead { position: absolute; top: 50%; width: 8px; height: 8px; translate: -50% -50%; pointer-events: none }
 
+.hint { margin-bottom: 0.6rem; font-size: 0.85rem }
 .legend { margin-top: 0.4rem; font-size: 0.78rem }
+
+@media print {
+  .hint { display: none }
+}

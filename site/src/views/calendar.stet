@@ -17,6 +17,7 @@ table lane_name(person: Person) -> Str {
 
 pub view Calendar(month: Month) {
   <div class="calendar" role="group" aria-label="Calendar for {month.season.month}">
+    <p class="muted hint">"Press a trip or a miss to see its journey."</p>
     <div class="days weekdays" aria-hidden="true">
       for weekday in Weekday.all { <span>{weekday.short}</span> }
     </div>
@@ -121,6 +122,8 @@ view Trips(month: Month, week: Span, person: Person) {
       } else if booking.occasions.first() == outcome.occasion and away.overlaps(week) {
         <button
           class="plain trip"
+          class.from-last-week={away.from < week.from}
+          class.into-next-week={away.until > week.until}
           style.left="{across(week, away.from)}%"
           style.width="{width(week, away)}%"
           aria-label="{person.label}: {label}"

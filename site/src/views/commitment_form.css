@@ -21,4 +21,4 @@ fieldset { margin: 0; padding: 0; border: 0 }
 .chips input { margin: 0 }
 .chips label:has(:checked) { border-color: var(--primary); background: var(--selected) }
 
-.preview { display: grid; align-content: center; gap: 0.5rem; min-height: 3.5rem; padding: 0.75rem 1rem; border-radius: 10px; background: var(--muted) }
+.preview { display: grid; align-content: center; gap: 0.5rem; min-height: 3.5rem; padding: 0.75rem 1rem; border-radius: 10px; background: var(--well) }

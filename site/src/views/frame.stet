@@ -1,6 +1,7 @@
 // What's around every screen, and around each question.
 import icons { Icon }
 import router
+import widgets/dialog
 import widgets/toasts
 import widgets/tooltips
 import ../interview
@@ -23,6 +24,7 @@ pub view Frame(children: view()) {
     children()
     <TripDialog/>
     <tooltips.Tooltips/>
+    <dialog.ConfirmDialog/>
     <toasts.ToastList/>
   </div>
 }

@@ -8,7 +8,7 @@ b { font-weight: 600 }
 .story { font-family: var(--font-heading); font-size: 1.2rem; line-height: 1.45 }
 
 .figures { display: grid; grid-template-columns: repeat(3, 1fr); gap: 0.5rem }
-.figures div { display: flex; flex-direction: column-reverse; justify-content: start; padding: 0.75rem; border-radius: 10px; background: var(--muted) }
+.figures div { display: flex; flex-direction: column-reverse; justify-content: start; padding: 0.75rem; border-radius: 10px; background: var(--well) }
 dt { color: var(--muted-foreground); font-size: 0.85rem; line-height: 1.3 }
 dd { font-family: var(--font-heading); font-size: 2.3rem; font-weight: 600; line-height: 1.15 }
 

@@ -8,8 +8,9 @@ pub view PlainTable<T: Fields + Owned + Copy>(
   id_of: fn(T) -> Text,
   headings: [(Text, Text)],
 ) {
-  live columns =
-    headings.map(((field, heading)) => data_table.column(field, heading, sortable: false))
+  live columns = headings.map(
+    ((field, heading)) => data_table.column(field, heading, sortable: false, cell_class: "wrap")
+  )
   live table = data_table.table(rows, id_of, @columns)
 
   <data_table.Table table={@table} label={label}/>

@@ -73,7 +73,7 @@ view Cancellations() {
 
   <section class="panel" id="cancellations">
     <h2>"Cancelled in February"</h2>
-    <p class="muted">"These are the sailings that gales stop in our {@weather.name} winter."</p>
+    <p class="muted">"These are the sailings that gales stop in {@weather.phrase}."</p>
     <PlainTable
       label="Cancelled sailings"
       rows={@rows}

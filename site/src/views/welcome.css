@@ -11,6 +11,8 @@
 h1 { max-width: 22ch; font-size: clamp(2.2rem, 6vw, 3.9rem); line-height: 1.05 }
 .pitch .lede { color: var(--foreground) }
 .pitch .row { justify-content: center }
+.pitch :is(button, .button) { height: auto; padding: 0.65rem 1.2rem; font-weight: 600 }
+.pitch button:not(.primary) { background: var(--sheet) }
 
 .fact { gap: 0.5rem }
 .fact h2 { font-size: 1.25rem }

@@ -1,6 +1,7 @@
 // The first screen, which says what the post is.
 import icons { Icon }
-import ../rules/answers { usual_relief }
+import ../interview
+import ../rules/answers { Answers, usual_relief }
 import ../rules/route { Mode, Place }
 import ../words/times { duration_text }
 import ./frame { Frame }
@@ -18,10 +19,16 @@ view Welcome() at "/" in Frame {
           "the rota and the gales, and show you a June and a February of the life you'd have."
         </p>
         <div class="row">
-          <a class="button primary" href="/household">
-            "Begin the interview"
-            <Icon name={icons.arrow_right}/>
-          </a>
+          if interview.is_example {
+            <button class="primary" on.click={interview.start_again()}>
+              "Begin the interview"
+            </button>
+          } else {
+            <a class="button primary" href="/household">
+              if interview.answers == Answers {} { "Begin the interview" } else { "Carry on" }
+            </a>
+          }
+          <button on.click={interview.show_example()}>"See an example"</button>
         </div>
       </div>
       <Scene/>
