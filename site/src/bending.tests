@@ -90,3 +90,10 @@ test "moving a commitment up gives it the first call on relief" {
   expect tab.texts(css(".priority")) == ["Appraisal", "Training day"]
   expect tab.texts(css(".dilemma h2")) == ["Training day"]
 }
+
+test "online stops counting if the doctor is put back on the trip" {
+  both = Commitment { ..samples.training, party: [:doctor, :partner] }
+  tab = open_with("/visits", [both.bent([:without_doctor, :online])])
+  tab.click("Take back for Training day: Let the others go without you")
+  expect tab.texts(css(".score")) == ["0 of 1 kept", "0 of 1 kept"]
+}

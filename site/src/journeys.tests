@@ -54,3 +54,12 @@ test "the dialog steps through the occasions, and wraps round" {
   tab.click("Close")
   expect tab.count(css("dialog")) == 0
 }
+
+test "going back closes the dialog" {
+  tab = open_with("/work", [samples.swimming])
+  tab.click("Visits")
+  tab.click("Journeys for Swimming lessons in June")
+  expect tab.count(css("dialog")) == 1
+  tab.back()
+  expect tab.count(css("dialog")) == 0
+}

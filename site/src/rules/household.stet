@@ -33,3 +33,8 @@ pub fn can_travel(party: [Person]) -> Bool {
   has_adult = party.has(:doctor) or party.has(:partner)
   not party.is_empty() and (has_adult or not party.has(:children))
 }
+
+// The doctor would still need cover to be online, and the younger children can't join a call.
+pub fn can_go_online(party: [Person]) -> Bool {
+  not party.has(:doctor) and not party.has(:children)
+}

@@ -1,6 +1,6 @@
 // Works out what could bend, by trying each idea and keeping those that help.
 import ./commitment { Bend, Commitment }
-import ./household { can_travel }
+import ./household { can_go_online, can_travel }
 import ./outlook { Outlook }
 import ./rescheduling { Fitting, easier_days, fitted_hours }
 import ./trial { Bench, Trial, any_nights }
@@ -25,9 +25,8 @@ pub fn unsettled(outlook: Outlook) -> List<Commitment> {
 pub fn offers(outlook: Outlook, commitment: Commitment) -> List<Offer> {
   var ideas = helpful(trials(outlook, commitment), outlook.lost([commitment]))
 
-  // The doctor would still need cover to be online, and the younger children can't join a call.
   party = commitment.terms(outlook.answers.household, :summer).party
-  if not party.has(:doctor) and not party.has(:children) { ideas.push([:online]) }
+  if can_go_online(party) { ideas.push([:online]) }
   ideas.push([:let_go])
 
   ideas.map(bends => {

@@ -2,6 +2,7 @@
 import ./answers { Answers }
 import ./clock { Span }
 import ./commitment { Commitment }
+import ./household { can_go_online }
 import ./month { Month, plan_month }
 import ./planner { Attempt }
 import ./season { Season }
@@ -31,9 +32,14 @@ pub fn outcomes(month: Month, commitment: Commitment) -> List<Outcome> {
     booking.occasions.map(occasion => Outcome { occasion, fate: :kept, attempt })
   })
 
-  fate = if commitment.bends.has(:online) { Fate.online } else { Fate.lost }
-  missed = month.misses_for(commitment.id)
-    .map(miss => Outcome { occasion: miss.occasion, fate, attempt: miss.attempt })
+  missed = month.misses_for(commitment.id).map(miss => {
+    is_online = commitment.bends.has(:online) and can_go_online(miss.attempt.booking.party)
+    Outcome {
+      occasion: miss.occasion,
+      fate: if is_online { :online } else { :lost },
+      attempt: miss.attempt,
+    }
+  })
 
   (kept + missed).sorted_by(outcome => outcome.occasion.from)
 }

@@ -4,6 +4,10 @@ fieldset { margin: 0; padding: 0; border: 0 }
 
 .fields { display: grid; grid-template-columns: repeat(auto-fit, minmax(8.5rem, 1fr)); gap: 0.75rem }
 .fields :is(input, select) { width: 100% }
+@media (width < 40rem) {
+  .fields:has(> :nth-child(2):last-child) { grid-template-columns: 1fr }
+}
+
 .chips { display: flex; flex-wrap: wrap; gap: 0.4rem }
 
 .chips label {

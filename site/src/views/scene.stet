@@ -4,7 +4,7 @@ pub view Scene() {
     <circle class="sun" cx="735" cy="118" r="44"/>
     <path class="far" d="M790 212l70-44 44 14 72-62 50 36 46-22 70 42 58-20v56z"/>
     <path class="near" d="M930 214l60-20 70 4 60-22 80 10v28z"/>
-    <path class="far" d="M0 212l60-52 70 10 96-110 58 52 44-30 102 96 70 34z"/>
+    <path class="far" d="M0 212l70-30 60-12 96-110 58 52 44-30 102 96 70 34z"/>
     <path class="snow" d="M226 60l27 24-17-2-11 13-9-10-20 9z"/>
     <path class="near" d="M0 214v-34l90-26 70 14 90-36 90 34 90 16 70 12 50 20z"/>
     for x in [322, 354, 386, 418] {

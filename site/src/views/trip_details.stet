@@ -1,5 +1,6 @@
 // Everything about one occasion: whether it's kept, and the trip that it takes or would take.
 import icons { Icon }
+import router
 import widgets/dialog
 import ../interview
 import ../rules/answers { Answers }
@@ -19,6 +20,13 @@ import ./trip_chart { TripChart }
 data Opened { season: Season, commitment_id: Int, position: Int }
 
 var opened: Opened? = none
+
+// The dialog belongs to the screen that opened it, so Back closes it.
+task close_on_leaving {
+  restart on router.url
+
+  @opened = none
+}
 
 pub fn open(season: Season, commitment_id: Int, position: Int) {
   @opened = Opened { season, commitment_id, position }

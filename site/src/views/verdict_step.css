@@ -4,6 +4,7 @@
   .months { grid-template-columns: repeat(2, minmax(0, 1fr)) }
 }
 
+.what-if { padding-block: 1rem }
 .example { padding: 0.6rem 1rem; border-radius: 10px; background: var(--selected) }
 
 .small-print { display: grid; gap: 0.4rem; max-width: 48rem; color: var(--muted-foreground); font-size: 0.92rem }

@@ -18,10 +18,10 @@ view VerdictStep() at "/verdict" in Frame {
       </p>
     }
     <Question step={:verdict} title={verdict(interview.outlook).headline}><Provisos/></Question>
+    <section class="panel what-if" aria-label="What if"><Assumptions/></section>
     <div class="months">
       for month in interview.outlook.months key month.season { <MonthReport month={month}/> }
     </div>
-    <section class="panel what-if"><h2>"What if…"</h2><Assumptions/></section>
     <Ledger/>
     <SmallPrint/>
     <div class="row actions">
