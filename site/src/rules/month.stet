@@ -36,6 +36,8 @@ pub fn Month.kept(self, id: Int) -> Int { @bookings_for(id).sum(booking => booki
 
 // The shifts that need a relief doctor, in order.
 pub fn Month.relief(self) -> List<Shift> {
+  claim every shift: Shift { result.has(shift) == @diary.covered.has(shift) }
+
   @diary.rota.value.filter(shift => @diary.covered.has(shift))
 }
 
