@@ -5,7 +5,10 @@ import ./rules/samples
 with test_tabs
 
 test "a trip's legs, nights and cover are listed" {
-  tab = open_with("/visits", [samples.parents.bent([:relief, :extra_nights(2)])])
+  tab = open_with("/visits", [
+    samples.parents.bent([:relief, :extra_nights(2)]),
+    samples.training.bent([:relief]),
+  ])
   tab.click("Journeys for Weekend with parents in February")
   expect tab.texts(css("dialog .eyebrow")) == ["Sat 13 February"]
   expect tab.texts(css(".finding")) == ["Kept."]
@@ -40,6 +43,8 @@ test "the chart draws the trip, the occasion and the gale at their minutes" {
   expect tab.attribute(css("rect.occasion + rect.occasion"), "x") == "{wednesday + 600}"
   expect tab.is_visible("Would be away from Mon 08:20 to Wed 16:25")
   expect tab.count(css("rect.gale")) == 2
+  services = tab.attribute(css("path.service"), "d") else ""
+  expect services.contains("M{monday + 830},5 ") and not services.contains("M{tuesday + 500},5 ")
   expect (tab.attribute(css("path.cancelled"), "d") else "").starts_with("M{tuesday + 500},5 ")
 }
 

@@ -56,6 +56,8 @@ test "February's figures" {
     "1 planned and 2 forced by the timetable",
   ]
 
+  expect tab.count(css("#winter .sleeper .bead[data-cause=timetable]")) == 2 + 14 + 20 + 2
+  expect tab.count(css("#winter .sleeper .bead[data-cause=gale]")) == 2
   expect tab.texts(css("#winter .shifts li")) == ["Mon 15 February: Surgery"]
   expect tab.texts(css("#winter .story")) == [
     "The days are short, and gales cancel 14 sailings. Of 30 dates on the mainland, you'd keep 29 and miss 1. Your teenager would sleep off the island for 22 nights. On 8 nights the younger children would need a sitter, with every adult away or on call.",
@@ -100,4 +102,16 @@ test "a yes that takes more relief than the post offers says so" {
   tab.type("Relief shifts a month", "12")
   expect tab.texts(css(".lede strong"))
     == ["It takes 8 relief shifts a month, and the post only offers 4."]
+}
+
+test "dates done online are told apart from those that are missed" {
+  tab = open_with("/verdict", [samples.harbour_shifts.bent([:online]), samples.training])
+  expect tab.texts(css("#winter .story")) == [
+    "The days are short, and gales cancel 14 sailings. Of 13 dates on the mainland, you'd keep 9, do 3 online and miss 1. Every night is spent at home.",
+  ]
+}
+
+test "the commitments of someone who isn't coming don't count" {
+  tab = open_with("/verdict", [samples.office, samples.high_school], household: Household {})
+  expect tab.texts(css("h1")) == ["Nothing ties you to the mainland."]
 }

@@ -91,3 +91,19 @@ test "the nights and their causes match the model" (
   expect Set.of(nights.filter(it => it.cause != :gale).map(it => it.day))
     == model_nights(timetable.printed, place, schedule.occasions())
 }
+
+test "relief frees a night on call, but only if the doctor is still on the island" {
+  single = Household { has_children: true }
+  sitter_dates = [
+    samples.training.schedule,
+    Schedule { ..samples.training.schedule, from: 480 },
+  ].map(schedule => {
+    training = Commitment { ..samples.training, schedule }.bent([:relief, :extra_nights(1)])
+    june = plan_month(Answers { household: single, commitments: [training] }, :summer)
+    sitter_nights(june, single).map(day => day + 1)
+  })
+
+  // Wednesday 17 is covered both times. For a start at 08:00, the doctor sleeps on the mainland.
+  expect not sitter_dates[0].has(17) and sitter_dates[0].size == 13
+  expect sitter_dates[1].has(17) and sitter_dates[1].size == 14
+}

@@ -79,3 +79,10 @@ test "every offer but the last helps, so the questions come to an end" (
   lost_now = losses[losses.size - 1]
   expect lost_now == 0 or losses[..losses.size - 1].all(lost => lost < lost_now)
 }
+
+test "we don't suggest going for less than half the time" {
+  // The winter boats allow 10:25 to 14:05, which is under half of this day.
+  schedule = Schedule { ..samples.clinic.schedule, from: time("08:45"), until: time("16:30") }
+  offers = offered([Commitment { ..samples.clinic, schedule }])
+  expect offers.all(it => not it.0.contains("by 10:25 and leave at 14:05"))
+}
