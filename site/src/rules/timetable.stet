@@ -21,12 +21,20 @@ pub fn Timetable.new(season: Season, weather: Weather) -> Timetable {
 }
 
 pub fn Timetable.of(printed: [Leg], gales: [Span]) -> Timetable {
+  claim result.printed == printed and result.gales == gales
+
   Timetable { printed, gales, running: printed.filter(leg => not is_cancelled(leg, gales)) }
 }
 
 pub fn Timetable.cancelled(self) -> List<Leg> { @printed.filter(leg => is_cancelled(leg, @gales)) }
 
 fn is_cancelled(leg: Leg, gales: [Span]) -> Bool {
+  claim if leg.hop.mode == :ferry and not result {
+    every gale in gales {
+      every minute in leg.departs..leg.arrives() { not gale.includes(minute) }
+    }
+  }
+
   leg.hop.mode == :ferry and gales.any(gale => gale.overlaps(leg.span()))
 }
 

@@ -12,5 +12,6 @@
 
 @media print {
   .what-if, .actions, .example button { display: none }
-  .months { grid-template-columns: repeat(2, minmax(0, 1fr)); zoom: 0.62; print-color-adjust: exact }
+  main { zoom: 0.62; print-color-adjust: exact }
+  .months { grid-template-columns: repeat(2, minmax(0, 1fr)) }
 }
