@@ -23,6 +23,7 @@ pub fn earliest(running: [Leg], hops: [Hop], ready: Int) -> List<Leg>? {
 
   var legs = List<Leg>(), free_at = ready
   for at, hop in hops {
+    // The legs so far are workable, and no rival has got this far any sooner.
     invariant is_workable(legs, hops[..at], running)
     invariant if at == 0 {
       free_at == ready
