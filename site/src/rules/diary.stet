@@ -132,3 +132,15 @@ pub proof fn the_island_always_has_a_doctor(diary: Diary, minute: Int) {
     if is_away and shift.span.from <= minute < shift.span.until { diary.covered.has(shift) }
   }
 }
+
+// Another harm: being told that you can get home, and missing the boat. The minutes are those that
+// the timetables screen promises, written out so that a slip in the rules can't change them too.
+pub proof fn nobody_misses_the_way_home(diary: Diary) {
+  claim every booking in diary.bookings {
+    every occasion in booking.occasions {
+      at_the_stop = occasion.until + 10
+      notice = if booking.trip.place == :port { 20 } else { 10 }
+      at_the_stop + notice <= booking.trip.homeward[0].departs
+    }
+  }
+}

@@ -65,7 +65,8 @@ fn model_nights(legs: [Leg], place: Place, occasions: [Span]) -> Set<Int> {
   for occasion in occasions {
     var leaves = day_of(occasion.from)
     while soonest(in_order, :island, leaves * 1440, place) + 10 > occasion.from { leaves -= 1 }
-    for day in leaves..day_of(soonest(in_order, place, occasion.until, :island)) { nights.add(day) }
+    home = soonest(in_order, place, occasion.until + 10, :island)
+    for day in leaves..day_of(home) { nights.add(day) }
   }
 
   nights

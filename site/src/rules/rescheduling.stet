@@ -3,7 +3,7 @@
 import ./answers { Answers, max_relief }
 import ./clock { Span, TimeOfDay, Weekday, day_of, minute_of, minutes_a_day, weekday_of }
 import ./commitment { Bend, Commitment }
-import ./journey { earliest, latest }
+import ./journey { earliest, is_workable, latest }
 import ./month { Month }
 import ./outlook { Outlook }
 import ./route { Destination, Leg, hops_home, hops_to }
@@ -84,11 +84,29 @@ fn reach(month: Month, commitment: Commitment) -> Span? {
 }
 
 fn first_arrival(legs: [Leg], place: Destination, day: Int) -> TimeOfDay? {
+  // Some way there sets out that day, and leaves time to walk to the door.
+  claim if result is some(from) {
+    any way: List<Leg> {
+      is_workable(way, hops_to(place), legs)
+        and minute_of(day, 0) <= way[0].boards()
+        and way[way.size - 1].arrives() + walking_minutes <= minute_of(day, from)
+    }
+  }
+
   journey = try earliest(legs, hops_to(place), minute_of(day, 0))
   TimeOfDay.of(journey[journey.size - 1].arrives() + walking_minutes - minute_of(day, 0))
 }
 
 fn last_start(legs: [Leg], place: Destination, day: Int) -> TimeOfDay? {
+  // Some way home leaves time to walk to the stop, and gets in that day.
+  claim if result is some(until) {
+    any way: List<Leg> {
+      is_workable(way, hops_home(place), legs)
+        and minute_of(day, until) + walking_minutes <= way[0].boards()
+        and way[way.size - 1].arrives() <= minute_of(day + 1, 0)
+    }
+  }
+
   journey = try latest(legs, hops_home(place), minute_of(day + 1, 0))
   TimeOfDay.of(journey[0].boards() - minute_of(day, 0))
 }

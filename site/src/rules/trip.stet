@@ -3,7 +3,7 @@ import ./clock { Span, day_of }
 import ./journey { earliest, is_workable, latest }
 import ./route { Destination, Leg, Place, hops_home, hops_to }
 
-// It takes this long to get from the stop to the door.
+// It takes this long to get from the stop to the door, and as long again to get back.
 pub const walking_minutes = 10
 
 // `stay` is the time that has to be spent at the place.
@@ -21,7 +21,7 @@ pub spec fn Trip.is_possible(self, running: [Leg]) -> Bool {
   is_workable(@outward, hops_to(@place), running)
     and is_workable(@homeward, hops_home(@place), running)
     and @arrives() + walking_minutes <= @stay.from
-    and @stay.until <= @homeward[0].boards()
+    and @stay.until + walking_minutes <= @homeward[0].boards()
 }
 
 // Any other trip for this stay leaves at least as early and is home at least as late. So whatever
