@@ -16,6 +16,14 @@ the calendar for its connections. Answers are saved in the browser, and sent now
 
 It's written in Stet, whose pages are experimental. It has only been tried in Chromium.
 
+## Walking and boarding
+
+The walk between stop and door takes 10 minutes in both directions, in Ardvane, Kinlorran and
+Glasgow. The boarding time comes on top: 20 minutes for the ferry, and 10 for the bus or the coach.
+Reaching the stop exactly at boarding time is soon enough, so the 15:20 ferry means leaving the door
+by 14:50. A change between services takes only the boarding time. Dates kept, nights, relief,
+reasons and suggested hours all go by this, and so do hours that were agreed and saved earlier.
+
 ## What the brief left open
 
 - **Each trip serves one commitment,** from home and back. Two commitments that need the same person
@@ -40,9 +48,10 @@ them. Proofs are about calls that return.
 
 1. **Every trip called possible has a way there and a way back.** It's proved that each date called
    kept has a trip from the island to the place and home, on services in that season's timetable,
-   with time to board at each change, arriving before it starts and leaving after it ends. No such
-   ferry is at sea in a gale. It's also proved that no other way along the route leaves later or
-   gets home sooner, and that the search finds a trip whenever there is one.
+   with time to board at each change. There's time to walk to the door before it starts, and to
+   leave when it ends, walk to the stop and be there by boarding time. No such ferry is at sea in a
+   gale. It's also proved that no other such trip leaves later or gets home sooner, and that the
+   search finds a trip whenever there is one.
 2. **The doctor is never off the island on duty without cover.** It's proved that every shift with a
    minute of the doctor's absence in it has relief, that no other shift has, and that the relief is
    within the month's limit. Nobody is on two trips at once.

@@ -42,6 +42,19 @@ test "the timetables show each season's sailings, and the winter's cancellations
   ]
 }
 
+test "the timetables say how long the walk takes" {
+  expect open_tab("/timetables").texts(css(".lede")) == [
+    "Nothing waits for a connection. We allow 10 minutes to walk from the last stop to the door, and 10 to walk back, in Ardvane, Kinlorran and Glasgow alike. The boarding time comes on top, and reaching the stop just at boarding time is soon enough.",
+  ]
+}
+
+test "the example has nothing left to ask" {
+  tab = open_tab("/")
+  tab.click("See an example")
+  tab.click("Bend")
+  expect tab.is_visible("There's nothing left to ask.") and tab.count(css(".dilemma")) == 0
+}
+
 test "the example can be seen, and left behind without a question" {
   tab = open_tab("/")
   tab.click("See an example")

@@ -1,5 +1,5 @@
 import test_tabs { css }
-import ./helpers { open_with }
+import ./helpers { open_with, short_training }
 import ./rules/commitment { Commitment }
 import ./rules/samples
 import ./rules/schedule { Schedule }
@@ -25,9 +25,11 @@ test "each offer says what it would keep and cost, and agreeing brings that abou
   tab.click("Agree to this")
   expect tab.texts(css(".dilemma h2")) == ["Training day"]
   expect tab.is_disabled("Agree to this")
-  tab.click(css("strong", text: "Book a relief doctor"))
+  tab.click(
+    css("strong", text: "Book a relief doctor, and stay over for up to 1 extra night a trip")
+  )
   expect tab.texts(css(".choice:has(:checked) .cost"))
-    == ["1 of 1 kept, 2 relief shifts", "1 of 1 kept, 2 relief shifts"]
+    == ["1 of 1 kept, 2 relief shifts", "1 of 1 kept, 1 night away, 2 relief shifts"]
   tab.click("Agree to this")
   expect tab.is_visible("Every commitment now has a way through, in June and in February.")
   tab.click("Work")
@@ -36,7 +38,7 @@ test "each offer says what it would keep and cost, and agreeing brings that abou
 
 test "a bend that only partly helps leads to another question, until the rest is let go" {
   tab = open_with("/bend", [samples.office])
-  tab.click(css("strong", text: "In February, be there by 10:25 and leave at 14:05"))
+  tab.click(css("strong", text: "In February, be there by 10:25 and leave at 13:55"))
   tab.click("Agree to this")
   expect tab.texts(css(".dilemma .eyebrow")) == ["Take Tue 9 February"]
   expect tab.is_disabled("Agree to this")
@@ -48,7 +50,7 @@ test "a bend that only partly helps leads to another question, until the rest is
 }
 
 test "taking a bend back reopens its question" {
-  tab = open_with("/bend", [samples.training.bent([:relief])])
+  tab = open_with("/bend", [short_training.bent([:relief])])
   expect tab.count(css(".dilemma")) == 0
   tab.click("Take back for Training day: Book a relief doctor")
   expect tab.texts(css(".dilemma h2")) == ["Training day"] and tab.count(css(".agreed")) == 0
@@ -81,8 +83,8 @@ test "a choice can't be agreed to once it's no longer on offer" {
 }
 
 test "moving a commitment up gives it the first call on relief" {
-  schedule = Schedule { ..samples.training.schedule, weeks: :only_fourth }
-  training = samples.training.bent([:relief])
+  schedule = Schedule { ..short_training.schedule, weeks: :only_fourth }
+  training = short_training.bent([:relief])
   tab = open_with("/bend", [training, Commitment { ..training, title: "Appraisal", schedule }])
   tab.type("Relief shifts a month", "2")
   expect tab.texts(css(".dilemma h2")) == ["Appraisal"]

@@ -44,7 +44,7 @@ test "the week before is shown only when a trip begins in it" {
 
 test "a trip or a miss opens its own occasion" {
   tab = open_with("/verdict", [samples.harbour_shifts])
-  expect tab.count(css("#winter .miss")) == 3
+  expect tab.count(css("#winter .miss")) == 9
   tab.click("Your partner: Shifts at the port, Fri 19 February, can't be kept")
   expect tab.texts(css("dialog .eyebrow")) == ["Fri 19 February"]
   tab.click("Close")

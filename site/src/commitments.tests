@@ -12,11 +12,11 @@ test "a commitment is tried as soon as it's added" {
   expect tab.texts(css(".summary"))
     == ["Your partner in Ardvane · Monday, Wednesday and Friday, 10:00 to 15:00 · Every week"]
 
-  // Gales stop the first boat on the 10th and the 24th, and the boat home on the 19th.
-  expect tab.texts(css(".score")) == ["12 of 12 kept", "9 of 12 kept"]
-  expect tab.count(css(".mark[data-fate=lost]")) == 3
+  // In February only Friday's boat home is late enough, and a gale stops that on the 19th.
+  expect tab.texts(css(".score")) == ["12 of 12 kept", "3 of 12 kept"]
+  expect tab.count(css(".mark[data-fate=lost]")) == 9
   expect tab.texts(css(".reason"))
-    == ["A gale cancels the ferry, so it would take 2 extra nights away."]
+    == ["It ends too late for the last boat home, so it would take 1 extra night away."]
 }
 
 test "a removed commitment can be put back in its place" {

@@ -11,14 +11,14 @@ test "a commitment of one's own is tried while it's typed, and saved once" {
   tab.type("Where?", "Ardvane, the ferry port")
   tab.type("How often?", "Second and fourth weeks")
   tab.type("Be there by", "17:00")
-  tab.type("Free to leave at", "20:00")
+  tab.type("Free to leave at", "19:50")
 
   // Only the summer has a late boat on Fridays.
   expect tab.texts(css(".preview .score")) == ["2 of 2 kept", "0 of 2 kept"]
   tab.double_click("Save")
   expect tab.texts(css(".commitment h2")) == ["Choir"]
   expect tab.texts(css(".summary"))
-    == ["You in Ardvane · Friday, 17:00 to 20:00 · Second and fourth weeks"]
+    == ["You in Ardvane · Friday, 17:00 to 19:50 · Second and fourth weeks"]
 }
 
 test "each mistake is explained, and stops the form from being saved" {

@@ -2,10 +2,25 @@
 import json
 import test_tabs { BrowserTab, open_tab }
 import ./rules/answers { Answers }
+import ./rules/clock { time }
 import ./rules/commitment { Commitment }
 import ./rules/household { Household }
+import ./rules/samples
+import ./rules/schedule { Schedule }
 
 pub const everyone = Household { has_partner: true, has_teenager: true, has_children: true }
+
+// It ends in time for February's last bus, so relief is all that it needs.
+pub const short_training = Commitment {
+  ..samples.training,
+  schedule: Schedule { ..samples.training.schedule, until: time("13:55") },
+}
+
+// They end in time for February's last boat, so only gales get in their way.
+pub const short_shifts = Commitment {
+  ..samples.harbour_shifts,
+  schedule: Schedule { ..samples.harbour_shifts.schedule, until: time("14:50") },
+}
 
 pub fn open_with(
   address: Str,

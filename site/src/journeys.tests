@@ -1,5 +1,5 @@
 import test_tabs { css }
-import ./helpers { open_with }
+import ./helpers { open_with, short_shifts }
 import ./rules/samples
 
 with test_tabs
@@ -30,7 +30,7 @@ test "a trip's legs, nights and cover are listed" {
 }
 
 test "the chart draws the trip, the occasion and the gale at their minutes" {
-  tab = open_with("/work", [samples.harbour_shifts])
+  tab = open_with("/work", [short_shifts])
   tab.click("Journeys for Shifts at the port in February")
   expect tab.texts(css("dialog .eyebrow")) == ["Wed 10 February"]
   expect tab.texts(css(".days span")) == ["Mon 8", "Tue 9", "Wed 10"]
@@ -39,7 +39,7 @@ test "the chart draws the trip, the occasion and the gale at their minutes" {
   (monday, tuesday, wednesday) = (7 * 1440, 8 * 1440, 9 * 1440)
   expect tab.attribute(css("polyline"), "points")
     == "{monday + 500},5 {monday + 565},15 {wednesday + 920},15 {wednesday + 985},5"
-  expect tab.count(css("rect.occasion[width='300']")) == 2
+  expect tab.count(css("rect.occasion[width='290']")) == 2
   expect tab.attribute(css("rect.occasion + rect.occasion"), "x") == "{wednesday + 600}"
   expect tab.is_visible("Would be away from Mon 08:20 to Wed 16:25")
   expect tab.count(css("rect.gale")) == 2

@@ -1,5 +1,5 @@
 import test_tabs { css, open_tab }
-import ./helpers { open_with }
+import ./helpers { open_with, short_training }
 import ./rules/commitment { Commitment }
 import ./rules/example { example }
 import ./rules/samples
@@ -27,7 +27,7 @@ test "saved answers that can't be read give a fresh interview" {
 }
 
 test "two tabs that answer the same question agree to it once" {
-  tab = open_with("/bend", [samples.training])
+  tab = open_with("/bend", [short_training])
   other = open_tab("/bend")
   tab.click(css("strong", text: "Book a relief doctor"))
   other.click(css("strong", text: "Book a relief doctor"))

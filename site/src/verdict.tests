@@ -78,8 +78,11 @@ test "without relief the doctor stays on the island, and the visit is lost" {
 test "losses with the same reason are listed together" {
   tab = open_with("/verdict", [samples.harbour_shifts], household: Household { has_partner: true })
   expect tab.texts(css("#winter .losses li")) == [
-    "Shifts at the port, 10 February. A gale cancels the ferry, so it would take 2 extra nights away.",
-    "Shifts at the port, 19 and 24 February. A gale cancels the ferry, so it would take 1 extra night away.",
+    "Shifts at the port, 1, 3, 15, 17 and 22 February. It ends too late for the last boat home, so it would take 1 extra night away.",
+    "Shifts at the port, 8 February. It ends too late for the last boat home. With a gale as well, it would take 2 extra nights away.",
+    "Shifts at the port, 10 February. There's no way there in time on the day, and no way home by night. With a gale as well, it would take 3 extra nights away.",
+    "Shifts at the port, 19 February. A gale cancels the ferry, so it would take 1 extra night away.",
+    "Shifts at the port, 24 February. There's no way there in time on the day, and no way home by night. With a gale as well, it would take 2 extra nights away.",
   ]
 
   expect tab.count(css("#winter .sleeper")) == 2
@@ -107,7 +110,7 @@ test "a yes that takes more relief than the post offers says so" {
 test "dates done online are told apart from those that are missed" {
   tab = open_with("/verdict", [samples.harbour_shifts.bent([:online]), samples.training])
   expect tab.texts(css("#winter .story")) == [
-    "The days are short, and gales cancel 14 sailings. Of 13 dates on the mainland, you'd keep 9, do 3 online and miss 1. Every night is spent at home.",
+    "The days are short, and gales cancel 14 sailings. Of 13 dates on the mainland, you'd keep 3, do 9 online and miss 1. Every night is spent at home.",
   ]
 }
 

@@ -20,7 +20,7 @@ test "office days can be stayed over for, shortened or done online" {
   // Even a short day is lost to the gales of 9, 10 and 24 February.
   expect offered([samples.office]) == [
     ("Stay over for up to 3 extra nights a trip", 0),
-    ("In February, be there by 10:25 and leave at 14:05", 3),
+    ("In February, be there by 10:25 and leave at 13:55", 3),
     ("Do it online when the trip can't be made", 0),
     ("Miss it when it can't be kept", 8),
   ]
@@ -49,13 +49,20 @@ test "an appointment that fits between the boats keeps its length" {
 test "the doctor is offered a Friday that isn't followed by a night on call" {
   expect offered([samples.training]) == [
     ("Move it to Friday in the second week of the month", 0),
-    ("Book a relief doctor", 0),
+    ("In February, be there by 10:25 and leave at 13:55, and book a relief doctor", 0),
+    ("Book a relief doctor, and stay over for up to 1 extra night a trip", 0),
+    ("Book a relief doctor", 1),
     ("Miss it when it can't be kept", 2),
   ]
 }
 
 test "days aren't moved just to dodge our gales" {
-  schedule = Schedule { ..samples.harbour_shifts.schedule, weekdays: [:tuesday] }
+  schedule = Schedule {
+    ..samples.harbour_shifts.schedule,
+    weekdays: [:tuesday],
+    until: time("14:50"),
+  }
+
   expect offered([Commitment { ..samples.harbour_shifts, schedule }])
     .all(it => not it.0.contains("Move"))
 }
@@ -81,8 +88,8 @@ test "every offer but the last helps, so the questions come to an end" (
 }
 
 test "we don't suggest going for less than half the time" {
-  // The winter boats allow 10:25 to 14:05, which is under half of this day.
+  // The winter boats allow 10:25 to 13:55, which is under half of this day.
   schedule = Schedule { ..samples.clinic.schedule, from: time("08:45"), until: time("16:30") }
   offers = offered([Commitment { ..samples.clinic, schedule }])
-  expect offers.all(it => not it.0.contains("by 10:25 and leave at 14:05"))
+  expect offers.all(it => not it.0.contains("by 10:25 and leave at 13:55"))
 }

@@ -108,5 +108,5 @@ fn last_start(legs: [Leg], place: Destination, day: Int) -> TimeOfDay? {
   }
 
   journey = try latest(legs, hops_home(place), minute_of(day + 1, 0))
-  TimeOfDay.of(journey[0].boards() - minute_of(day, 0))
+  TimeOfDay.of(journey[0].boards() - walking_minutes - minute_of(day, 0))
 }

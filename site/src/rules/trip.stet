@@ -40,7 +40,7 @@ pub fn shortest_trip(running: [Leg], place: Destination, stay: Span) -> Trip? {
   }
 
   outward = try latest(running, hops_to(place), stay.from - walking_minutes)
-  homeward = try earliest(running, hops_home(place), stay.until)
+  homeward = try earliest(running, hops_home(place), stay.until + walking_minutes)
   Trip { place, stay, outward, homeward }
 }
 

@@ -31,7 +31,8 @@ test "the reason names the connection that's missing" {
 }
 
 test "a gale is blamed only when the printed timetable would have done better" {
-  expect reasons([samples.harbour_shifts], :winter)[3..6]
+  schedule = Schedule { ..samples.harbour_shifts.schedule, until: time("14:50") }
+  expect reasons([Commitment { ..samples.harbour_shifts, schedule }], :winter)[3..6]
     == ["", "A gale cancels the ferry, so it would take 2 extra nights away.", ""]
   expect reasons([samples.office], :winter)[3]
     .ends_with("With a gale as well, it would take 3 extra nights away.")
