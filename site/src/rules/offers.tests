@@ -93,3 +93,16 @@ test "we don't suggest going for less than half the time" {
   offers = offered([Commitment { ..samples.clinic, schedule }])
   expect offers.all(it => not it.0.contains("by 10:25 and leave at 13:55"))
 }
+
+test "February's hours aren't suggested just because June's would help" {
+  // The winter bus gets in at 10:15, and the one back has to be boarded by 14:05.
+  expect hours_offered("06:55", "14:05") == ["In June, be there by 08:40 and leave at 14:05"]
+  expect hours_offered("12:20", "16:00") == ["In June, be there by 11:55 and leave at 15:35"]
+}
+
+// The offers that would change the hours of these office days.
+fn hours_offered(from: Str, until: Str) -> List<Text> {
+  schedule = Schedule { ..samples.office.schedule, from: time(from), until: time(until) }
+  texts = offered([Commitment { ..samples.office, schedule }]).map(it => it.0)
+  texts.filter(text => text.contains("be there by"))
+}
