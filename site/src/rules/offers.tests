@@ -106,3 +106,19 @@ fn hours_offered(from: Str, until: Str) -> List<Text> {
   texts = offered([Commitment { ..samples.office, schedule }]).map(it => it.0)
   texts.filter(text => text.contains("be there by"))
 }
+
+// With no gales, duty or clashes, only the timetable can lose a date. A date that's kept is proved
+// to leave time for the walk both ways.
+test "any hours that are suggested can be kept in their own month" (
+  schedule: Schedule,
+  place: Destination,
+) {
+  set_time_limit(120s)
+  commitment = Commitment { ..samples.office, schedule, place }
+  answers = Answers { household: everyone, commitments: [commitment], weather: :calm }
+  for offer in offers(Outlook(answers), commitment) {
+    for bend in offer.bends {
+      if bend is :hours(season, _, _) { expect offer.outlook.month(season).kept(commitment.id) > 0 }
+    }
+  }
+}
