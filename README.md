@@ -24,6 +24,10 @@ Reaching the stop exactly at boarding time is soon enough, so the 15:20 ferry me
 by 14:50. A change between services takes only the boarding time. Dates kept, nights, relief,
 reasons and suggested hours all go by this, and so do hours that were agreed and saved earlier.
 
+Hours are suggested for a month only if its printed timetable serves them on at least one of the
+commitment's dates, with the walk both ways and no more nights away than the offer allows. The offer
+shows how many dates they'd keep.
+
 ## What the brief left open
 
 - **Each trip serves one commitment,** from home and back. Two commitments that need the same person
@@ -67,6 +71,8 @@ them. Proofs are about calls that return.
   slow model, which finds its journeys another way.
 - Which bends are offered, the reasons given, the sitter nights, and the totals across people and
   commitments. The headline is proved not to say yes while those totals show a loss.
+- Suggested hours. A day's earliest start and latest end are proved to leave time for the walk.
+  Fitting hours to them is only tested, on generated schedules, where they have to keep a date.
 - All that's drawn. Page tests read back the figures, lists, chart and calendar against answers
   worked out by hand, and try a half-filled form, two tabs, a phone and random clicks. The printout
   and dark mode have only been looked at.

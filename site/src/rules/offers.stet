@@ -2,7 +2,7 @@
 import ./commitment { Bend, Commitment }
 import ./household { can_go_online, can_travel }
 import ./outlook { Outlook }
-import ./rescheduling { Fitting, easier_days, fitted_hours }
+import ./rescheduling { Fitting, easier_days, fitted_hours, without_unreachable_hours }
 import ./trial { Bench, Trial, any_nights }
 
 const most_ideas = 4
@@ -24,6 +24,7 @@ pub fn unsettled(outlook: Outlook) -> List<Commitment> {
 // The most helpful come first, and the last is always to let it go.
 pub fn offers(outlook: Outlook, commitment: Commitment) -> List<Offer> {
   var ideas = helpful(trials(outlook, commitment), outlook.lost([commitment]))
+    .map(bends => without_unreachable_hours(outlook, commitment, bends))
 
   party = commitment.terms(outlook.answers.household, :summer).party
   if can_go_online(party) { ideas.push([:online]) }

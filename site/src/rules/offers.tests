@@ -107,6 +107,18 @@ fn hours_offered(from: Str, until: Str) -> List<Text> {
   texts.filter(text => text.contains("be there by"))
 }
 
+test "hours that the printed boats serve are suggested, even for a date with a gale" {
+  schedule = Schedule {
+    weekdays: [:tuesday],
+    weeks: :only_second,
+    from: time("13:00"),
+    until: time("16:00"),
+  }
+
+  both = "In June, be there by 12:35 and leave at 15:35, and in February, be there by 10:55 and leave at 13:55"
+  expect offered([Commitment { ..samples.office, schedule }]).has((both, 1))
+}
+
 // With no gales, duty or clashes, only the timetable can lose a date. A date that's kept is proved
 // to leave time for the walk both ways.
 test "any hours that are suggested can be kept in their own month" (

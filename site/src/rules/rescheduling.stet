@@ -9,7 +9,7 @@ import ./outlook { Outlook }
 import ./route { Destination, Leg, hops_home, hops_to }
 import ./schedule { Schedule, Weeks }
 import ./trial { Bench, any_nights }
-import ./trip { walking_minutes }
+import ./trip { shortest_trip, walking_minutes }
 
 // The move to other days or weeks that most cuts the clashes, nights and relief, if any does.
 pub fn easier_days(answers: Answers, commitment: Commitment) -> Bend? {
@@ -46,6 +46,19 @@ pub fn fitted_hours(outlook: Outlook, commitment: Commitment, fitting: Fitting) 
     if not is_worth_going(commitment.schedule, from, until) { return none }
     if (from, until) == (Int(schedule.from), Int(schedule.until)) { return none }
     Bend.hours(month.season, try TimeOfDay.of(from), try TimeOfDay.of(until))
+  })
+}
+
+// Bends are judged by both months together, so hours that help in one month can bring along hours
+// for the other that no trip serves, even with the nights on offer.
+pub fn without_unreachable_hours(outlook: Outlook, commitment: Commitment, bends: [Bend]) -> List<Bend> {
+  bends.filter(bend => {
+    :hours(season, _, _) = bend else return true
+    terms = commitment.bent(bends).terms(outlook.answers.household, season)
+    terms.schedule.occasions().any(occasion => {
+      shortest_trip(outlook.month(season).timetable.printed, terms.place, occasion) is some(trip)
+        and trip.away().nights().size <= terms.schedule.nights + terms.extra_nights
+    })
   })
 }
 
