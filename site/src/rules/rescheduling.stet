@@ -51,7 +51,11 @@ pub fn fitted_hours(outlook: Outlook, commitment: Commitment, fitting: Fitting) 
 
 // Bends are judged by both months together, so hours that help in one month can bring along hours
 // for the other that no trip serves, even with the nights on offer.
-pub fn without_unreachable_hours(outlook: Outlook, commitment: Commitment, bends: [Bend]) -> List<Bend> {
+pub fn without_unreachable_hours(
+  outlook: Outlook,
+  commitment: Commitment,
+  bends: [Bend],
+) -> List<Bend> {
   bends.filter(bend => {
     :hours(season, _, _) = bend else return true
     terms = commitment.bent(bends).terms(outlook.answers.household, season)

@@ -23,8 +23,9 @@ view Timetables(edit season: Season = :summer) at "/timetables" in Frame {
       <h1>"The timetables"</h1>
       <p class="lede">
         "Nothing waits for a connection. We allow {walking_minutes} minutes to walk from the last "
-        "stop to the door, and {walking_minutes} to walk back, in Ardvane, Kinlorran and Glasgow alike. "
-        "The boarding time comes on top, and reaching the stop just at boarding time is soon enough."
+        "stop to the door, and {walking_minutes} to walk back, in Ardvane, Kinlorran and Glasgow "
+        "alike. The boarding time comes on top, and reaching the stop just at boarding time is "
+        "soon enough."
       </p>
     </header>
     <tabs.Tabs
