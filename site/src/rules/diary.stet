@@ -3,7 +3,7 @@
 import ./clock { Span }
 import ./household { Person }
 import ./rota { Shift }
-import ./route { Leg }
+import ./route { Hop, Leg, Mode }
 import ./trip { Trip }
 
 // A trip, who's on it, and what it's for. It serves several of a commitment's occasions if there's
@@ -142,5 +142,50 @@ pub proof fn nobody_misses_the_way_home(diary: Diary) {
       notice = if booking.trip.place == :port { 20 } else { 10 }
       at_the_stop + notice <= booking.trip.homeward[0].departs
     }
+  }
+}
+
+// The timetables screen's own minutes, for the harms below.
+table minutes_on_board(mode: Mode) -> Int {
+  :ferry => 65
+  :bus   => 35
+  :coach => 150
+}
+
+// Being late, or finding that the journey leads somewhere else.
+pub proof fn nobody_is_late(diary: Diary) {
+  claim every booking in diary.bookings {
+    (first, last) = (booking.trip.outward[0], booking.trip.outward[booking.trip.outward.size - 1])
+    at_the_door = last.departs + minutes_on_board(last.hop.mode) + 10
+    first.hop.from() == :island
+      and last.hop.to() == booking.trip.place
+      and every occasion in booking.occasions { at_the_door <= occasion.from }
+  }
+}
+
+spec fn makes_every_change(legs: [Leg]) -> Bool {
+  every i in 1..legs.size {
+    at_the_stop = legs[i - 1].departs + minutes_on_board(legs[i - 1].hop.mode)
+    notice = if legs[i].hop.mode == :ferry { 20 } else { 10 }
+    legs[i - 1].hop.to() == legs[i].hop.from() and at_the_stop + notice <= legs[i].departs
+  }
+}
+
+// Being stranded halfway, in either direction.
+pub proof fn nobody_misses_a_change(diary: Diary) {
+  claim every booking in diary.bookings {
+    makes_every_change(booking.trip.outward) and makes_every_change(booking.trip.homeward)
+  }
+}
+
+// The time away is what the nights and the cover go by, so it has to be the real one: from the
+// ferry's leaving the island until the one home has crossed.
+pub proof fn time_away_runs_from_ferry_to_ferry(diary: Diary) {
+  claim every booking in diary.bookings {
+    (out, home) = (booking.trip.outward[0], booking.trip.homeward[booking.trip.homeward.size - 1])
+    out.hop == Hop { mode: :ferry, direction: :outward }
+      and home.hop == Hop { mode: :ferry, direction: :homeward }
+      and booking.trip.away().from == out.departs
+      and booking.trip.away().until == home.departs + 65
   }
 }
