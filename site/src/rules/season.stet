@@ -49,8 +49,37 @@ fn Gale.span(self) -> Span {
   Span { from: minute_of(@date - 1, from), until: minute_of(@date - 1, until) }
 }
 
+// The gales in each kind of winter, by date. They're written out again, and in another way, so that
+// a slip in the list above or in reading it can't change these too.
+pub spec fn is_gale(season: Season, weather: Weather, minute: Int) -> Bool {
+  opaque
+
+  date = minute.floor_div(1440) + 1
+  is_morning = minute.floor_mod(1440) < 12 * 60
+  mild = date == 9 or (date == 24 and is_morning)
+  ordinary = mild or date == 14 or if is_morning { date == 10 } else { date == 4 or date == 19 }
+  wild = ordinary
+    or date == 8
+    or date == 18
+    or date == 20
+    or (not is_morning and (date == 2 or date == 26))
+
+  season == :winter and match weather {
+    :calm => false
+    :mild => mild
+    :ordinary => ordinary
+    :wild => wild
+  }
+}
+
 // The times at which no ferry sails.
 pub fn gales(season: Season, weather: Weather) -> List<Span> {
+  claim every minute: Int {
+    result.any(gale => gale.includes(minute)) == is_gale(season, weather, minute)
+  }
+
+  claim every gale in result { gale.from < gale.until }
+
   if season == :summer { return [] }
   february_gales.filter(gale => Int(gale.comes_in) <= Int(weather)).map(gale => gale.span())
 }

@@ -13,7 +13,19 @@ pub table Days       | label: Str   | first: Weekday | last: Weekday {
   sunday             | "Sunday"     | :sunday        | :sunday
 }
 
-pub fn Days.include(self, weekday: Weekday) -> Bool { Int(@first) <= Int(weekday) <= Int(@last) }
+pub fn Days.include(self, weekday: Weekday) -> Bool {
+  claim result == match self {
+    :daily => true
+    :monday_to_saturday => weekday != :sunday
+    :monday_to_friday => weekday is not :saturday | :sunday
+    :monday_to_thursday => weekday is not :friday | :saturday | :sunday
+    :friday => weekday == :friday
+    :saturday => weekday == :saturday
+    :sunday => weekday == :sunday
+  }
+
+  Int(@first) <= Int(weekday) <= Int(@last)
+}
 
 // One row of a timetable, with its departures in each direction.
 pub data Service { mode: Mode, days: Days, outward: Text, homeward: Text }
