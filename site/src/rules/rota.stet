@@ -2,10 +2,10 @@
 import ./clock { Span, Weekday, days_a_month, minute_of, time, weekday_of }
 import ./timetable { margin_days }
 
-pub table Duty | label: Str              | from: Str | until: Str | days_later: Int {
-  surgery      | "Surgery"               | "08:30"   | "17:30"    | 0
-  night        | "Night on call"         | "17:30"   | "08:30"    | 1
-  weekend      | "Day and night on call" | "08:30"   | "08:30"    | 1
+pub table Duty | label: Str              | from: Int     | until: Int    | days_later: Int {
+  surgery      | "Surgery"               | time("08:30") | time("17:30") | 0
+  night        | "Night on call"         | time("17:30") | time("08:30") | 1
+  weekend      | "Day and night on call" | time("08:30") | time("08:30") | 1
 }
 
 // A relief doctor is booked for whole shifts. `day` is the one that the shift begins on.
@@ -21,18 +21,82 @@ table duties(weekday: Weekday, has_weekend: Bool) -> List<Duty> {
   _                     | _    => []
 }
 
+// The rota as the first screen words it: "Surgery is Monday to Thursday. You're on call on Monday
+// and Wednesday nights, and every other weekend." A day's duty begins at 08:30, and its night at
+// 17:30. The numbers are written out, so that a slip in the tables above can't change them too.
+pub spec fn duty_due(minute: Int) -> Duty? {
+  since_opening = minute - (8 * 60 + 30)
+  is_night = since_opening.floor_mod(1440) >= 9 * 60
+  match since_opening.floor_div(1440).floor_mod(14) {
+    0 | 2 | 7 | 9 => if is_night { Duty.night } else { Duty.surgery }
+    1 | 3 | 8 | 10 => if is_night { none } else { Duty.surgery }
+    4 => if is_night { Duty.night } else { none }
+    5 | 6 => Duty.weekend
+    else => none
+  }
+}
+
+// Whether all of a shift is for the duty that's due, and it's dated by the day that it begins.
+pub spec fn Shift.is_due(self) -> Bool {
+  @day == @span.from.floor_div(1440)
+    and every minute in @span.from..@span.until { duty_due(minute) == @duty }
+}
+
 // Every shift for as long as there's a timetable, in order. The first and third weekends of the
 // month are on call.
 pub fn rota() -> List<Shift> {
+  claim every shift in result { shift.is_due() }
+
+  // No duty is left out, from the first day of the timetable until its last boat is in.
+  claim every minute in -margin_days * 1440..(days_a_month + margin_days) * 1440 + 65 {
+    duty_due(minute) is none or any shift in result { shift.span.includes(minute) }
+  }
+
+  claim are_in_order(result)
+
   var shifts = List<Shift>()
   for day in -margin_days - 1..days_a_month + margin_days {
-    has_weekend = day.floor_div(7).floor_mod(2) == 0
-    for duty in duties(weekday_of(day), has_weekend) {
-      from = minute_of(day, time(duty.from))
-      until = minute_of(day + duty.days_later, time(duty.until))
-      shifts.push(Shift { day, duty, span: Span { from, until } })
+    invariant every shift in shifts { shift.span.until <= day * 1440 + 510 }
+    invariant are_in_order(shifts)
+    invariant every shift in shifts { shift.is_due() }
+
+    invariant every minute in -margin_days * 1440..day * 1440 + 510 {
+      duty_due(minute) is none or any shift in shifts { shift.span.includes(minute) }
     }
+
+    shifts.append(shifts_on(day))
   }
 
   shifts
+}
+
+pub spec fn are_in_order(shifts: [Shift]) -> Bool {
+  every later in 0..shifts.size {
+    shifts[later].span.from < shifts[later].span.until
+      and every earlier in 0..later { shifts[earlier].span.until <= shifts[later].span.from }
+  }
+}
+
+fn shifts_on(day: Int) -> List<Shift> {
+  spec opening = day * 1440 + 510
+  claim are_in_order(result)
+  claim every shift in result {
+    opening <= shift.span.from and shift.span.until <= opening + 1440
+  }
+
+  claim every shift in result { shift.is_due() }
+
+  claim every minute in opening..opening + 1440 {
+    duty_due(minute) is none or any shift in result { shift.span.includes(minute) }
+  }
+
+  has_weekend = day.floor_div(7).floor_mod(2) == 0
+  duties(weekday_of(day), has_weekend).map(duty => {
+    span = Span {
+      from: minute_of(day, duty.from),
+      until: minute_of(day + duty.days_later, duty.until),
+    }
+
+    Shift { day, duty, span }
+  })
 }
