@@ -54,10 +54,70 @@ pub data Terms {
   may_use_relief: Bool = false,
 }
 
+// Everyone who's named and has come to the island goes. The doctor stays behind only if that was
+// agreed, and the partner goes, or else the teenager does without the younger children.
+pub spec fn Commitment.sends(self, person: Person, household: Household) -> Bool {
+  has_partner = @party.has(:partner) and household.has_partner
+  has_teenager = @party.has(:teenager) and household.has_teenager
+  has_children = @party.has(:children) and household.has_children
+  can_stay = @bends.has(:without_doctor) and (has_partner or (has_teenager and not has_children))
+  match person {
+    :doctor => @party.has(:doctor) and not can_stay
+    :partner => has_partner
+    :teenager => has_teenager
+    :children => has_children
+  }
+}
+
+// The last limit that was agreed. Until there is one, a trip may take no extra nights.
+pub spec fn nights_agreed(bends: [Bend]) -> Int {
+  last = bends.last() else return 0
+  if last is :extra_nights(limit) { limit } else { nights_agreed(bends[..bends.size - 1]) }
+}
+
+// The last hours that were agreed for this season, or else those that were asked for.
+pub spec fn hours_agreed(asked: Schedule, bends: [Bend], season: Season) -> (Int, Int) {
+  last = bends.last() else return (asked.from, asked.until)
+  match last {
+    :hours(its, from, until) if its == season and (asked.nights > 0 or from < until) =>
+      (from, until)
+    else => hours_agreed(asked, bends[..bends.size - 1], season)
+  }
+}
+
+// The last days that were agreed, or else those that were asked for.
+pub spec fn days_agreed(asked: Schedule, bends: [Bend]) -> (List<Weekday>, Weeks) {
+  last = bends.last() else return (asked.weekdays, asked.weeks)
+  match last {
+    :days(weekdays, weeks) if weekdays.size > 0 => (weekdays, weeks)
+    else => days_agreed(asked, bends[..bends.size - 1])
+  }
+}
+
+// Nothing bends unless the applicant has agreed, and all that they've agreed to does.
+pub spec fn Terms.follow(self, asked: Commitment, household: Household, season: Season) -> Bool {
+  @commitment_id == asked.id
+    and @place == asked.place
+    and every person: Person { @party.has(person) == asked.sends(person, household) }
+    and @may_use_relief == asked.bends.has(:relief)
+    and @extra_nights == nights_agreed(asked.bends)
+    and @schedule.nights == asked.schedule.nights
+    and (Int(@schedule.from), Int(@schedule.until))
+      == hours_agreed(asked.schedule, asked.bends, season)
+    and (@schedule.weekdays, @schedule.weeks) == days_agreed(asked.schedule, asked.bends)
+}
+
 pub fn Commitment.terms(self, household: Household, season: Season) -> Terms {
+  claim result.follow(self, household, season)
+
   party = household.people().filter(person => @party.has(person))
   var terms = Terms { commitment_id: @id, party, place: @place, schedule: @schedule }
-  for bend in @bends { terms.bend(bend, season) }
+  for at, bend in @bends {
+    invariant terms.follow(Commitment { ..self, bends: @bends[..at] }, household, season)
+
+    terms.bend(bend, season)
+  }
+
   terms
 }
 
@@ -84,6 +144,9 @@ fn Terms.bend(edit self, bend: Bend, season: Season) {
 
 // A commitment is set aside, and not deleted, while there's nobody in the household to keep it.
 pub fn Commitment.applies_to(self, household: Household) -> Bool {
+  spec has_adult = @sends(:doctor, household) or @sends(:partner, household)
+  claim result == (has_adult or (@sends(:teenager, household) and not @sends(:children, household)))
+
   can_travel(@party.filter(person => household.includes(person)))
 }
 

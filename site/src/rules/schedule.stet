@@ -28,14 +28,58 @@ pub data Schedule is Json {
   nights: StayNights = 0,
 } where weekdays.size > 0 and (nights > 0 or from < until)
 
+// The weeks that each label names, counting from 1.
+spec fn Weeks.include(self, week: Int) -> Bool {
+  match self {
+    :all_four => true
+    :first_and_third => week == 1 or week == 3
+    :second_and_fourth => week == 2 or week == 4
+    :only_first => week == 1
+    :only_second => week == 2
+    :only_third => week == 3
+    :only_fourth => week == 4
+  }
+}
+
+// Whether this is one of the dates that the form's answers describe. Day 0 is a Monday.
+pub spec fn Schedule.asks_for(self, occasion: Span) -> Bool {
+  day = occasion.from.floor_div(1440)
+  0 <= day < 28
+    and @weekdays.any(weekday => Int(weekday) == day % 7)
+    and @weeks.include(day / 7 + 1)
+    and occasion.from == day * 1440 + @from
+    and occasion.until == (day + @nights) * 1440 + @until
+}
+
+// Whether each occasion takes some time, and begins and ends later than those before it.
+pub spec fn are_in_turn(occasions: [Span]) -> Bool {
+  every later in 0..occasions.size {
+    occasions[later].from < occasions[later].until and every earlier in 0..later {
+      occasions[earlier].from < occasions[later].from
+        and occasions[earlier].until < occasions[later].until
+    }
+  }
+}
+
 // Each time that it comes round in the month, in order.
 pub fn Schedule.occasions(self) -> List<Span> {
+  claim every occasion: Span { result.has(occasion) == @asks_for(occasion) }
+  claim are_in_turn(result)
+
   days = List.filled_by(days_a_month, day => day)
-  days
-    .filter(day => @falls_on(day))
-    .map(day => Span { from: minute_of(day, @from), until: minute_of(day + @nights, @until) })
+  prove every day in 0..days_a_month { days[day] == day and days.has(day) }
+  chosen = days.filter(day => @falls_on(day))
+  prove every occasion: Span {
+    if @asks_for(occasion) { chosen.has(occasion.from.floor_div(1440)) }
+  }
+
+  chosen.map(day => Span { from: minute_of(day, @from), until: minute_of(day + @nights, @until) })
 }
 
 fn Schedule.falls_on(self, day: Int) -> Bool {
+  claim if 0 <= day < 28 {
+    result == (@weekdays.any(weekday => Int(weekday) == day % 7) and @weeks.include(day / 7 + 1))
+  }
+
   @weekdays.has(weekday_of(day)) and day / 7 % @weeks.gap == @weeks.first
 }
