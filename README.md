@@ -32,7 +32,8 @@ shows how many dates they'd keep.
 
 - **Each trip serves one commitment,** from home and back. Two commitments that need the same person
   at once clash, even where one clever trip could do both, so the page can be too gloomy. The days
-  of one commitment do share a trip when there's no getting home between them.
+  of one commitment do share a trip when there's no getting home between them. A night isn't an
+  extra one if a later date on the same trip takes it anyway, as with night shifts around a gale.
 - **Commitments are tried in the applicant's order,** and their dates from first to last. The page
   doesn't search for the best mix, and "can't be kept" means on those terms and the bends agreed.
 - **Gales are forecast in time** to leave early or stay at home. Nobody is stranded by surprise, and

@@ -1,5 +1,6 @@
 import test_tabs { BrowserTab, css }
 import ./helpers { open_with }
+import ./rules/clock { time }
 import ./rules/commitment { Commitment }
 import ./rules/household { Household }
 import ./rules/samples
@@ -117,4 +118,21 @@ test "dates done online are told apart from those that are missed" {
 test "the commitments of someone who isn't coming don't count" {
   tab = open_with("/verdict", [samples.office, samples.high_school], household: Household {})
   expect tab.texts(css("h1")) == ["Nothing ties you to the mainland."]
+}
+
+// They leave on Monday 8 February, no boat sails on Tuesday, and Wednesday's second boat is
+// running.
+test "night shifts on both sides of a gale are kept, and take only their own nights" {
+  schedule = Schedule {
+    weekdays: [:monday, :tuesday],
+    weeks: :only_second,
+    from: time("20:00"),
+    until: time("08:00"),
+    nights: 1,
+  }
+
+  tab = open_with("/verdict", [Commitment { ..samples.harbour_shifts, schedule }])
+  expect tab.texts(css("h1")) == ["Yes, just as you live now."]
+  expect tab.texts(css("#winter dd")) == ["2", "0", "0"]
+  expect tab.texts(css("#winter .sleeper small")) == ["2 planned"]
 }

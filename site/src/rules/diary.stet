@@ -21,6 +21,14 @@ pub fn Booking.extra_nights(self) -> Int {
   @trip.away().nights().count(night => not @occasions.any(it => it.includes_night(night)))
 }
 
+// The extra nights that none of these other occasions would take.
+pub fn Booking.extra_nights_besides(self, others: [Span]) -> Int {
+  @trip.away().nights().count(night => {
+    not @occasions.any(it => it.includes_night(night))
+      and not others.any(it => it.includes_night(night))
+  })
+}
+
 pub fn Booking.takes_doctor_from(self, shift: Shift) -> Bool {
   @party.has(:doctor) and @trip.away().overlaps(shift.span)
 }

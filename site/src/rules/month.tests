@@ -1,8 +1,8 @@
-import ./clock { day_of, time }
+import ./clock { Weekday, day_of, time }
 import ./commitment { Commitment }
 import ./household { Household, Person }
 import ./samples
-import ./schedule { Schedule }
+import ./schedule { Schedule, Weeks }
 import ./season { Weather }
 
 const everyone = Household { has_partner: true, has_teenager: true, has_children: true }
@@ -72,4 +72,32 @@ test "the timetable reaches the earliest and the latest stay" (season: Season, w
 
   long = Commitment { ..samples.head_office, schedule }.bent([:extra_nights(28)])
   expect plan([long], season, weather).kept(long.id) == 8
+}
+
+fn overnight(weekdays: [Weekday], weeks: Weeks, from: Str, until: Str) -> Commitment {
+  schedule = Schedule { weekdays, weeks, from: time(from), until: time(until), nights: 1 }
+  Commitment { ..samples.harbour_shifts, schedule }
+}
+
+// No boat sails on Tuesday 9 February. Either shift by itself would take the other's night as well.
+test "night shifts on both sides of a gale are kept by one trip, with no extra night" {
+  february = plan([overnight([:monday, :tuesday], :only_second, "20:00", "08:00")], :winter)
+  expect february.misses == [] and february.diary.bookings.size == 1
+  expect february.night_dates(:partner) == [8, 9]
+}
+
+// Only Friday has a boat home after 18:00.
+test "a stay that ends after the last boat is kept if the next stays take its nights" {
+  three =
+    plan([overnight([:tuesday, :wednesday, :thursday], :only_first, "12:00", "18:00")], :summer)
+  expect three.misses == [] and three.night_dates(:partner) == [2, 3, 4]
+
+  two = plan([overnight([:tuesday, :wednesday], :only_first, "12:00", "18:00")], :summer)
+  expect two.missed_dates() == [2, 3] and two.night_dates(:partner) == []
+}
+
+test "a trip doesn't stay on into a clash" {
+  meeting = Commitment { ..overnight([:friday], :only_first, "12:00", "10:00"), id: 20 }
+  stays = overnight([:wednesday, :thursday], :only_first, "12:00", "18:00")
+  expect plan([meeting, stays], :summer).missed_dates() == [3, 4]
 }

@@ -17,6 +17,20 @@ spec fn suits(booking: Booking, terms: Terms) -> Bool {
     and booking.trip.place == terms.place
 }
 
+spec fn Attempt.is_true_of(self, diary: Diary, terms: Terms) -> Bool {
+  @booking.is_possible(diary.running.value)
+    and suits(@booking, terms)
+    and @is_too_long == (@booking.extra_nights() > terms.extra_nights)
+    and @refusal == diary.refusal(@booking, terms.may_use_relief)
+}
+
+spec fn is_allowed(booking: Booking, diary: Diary, terms: Terms) -> Bool {
+  booking.is_possible(diary.running.value)
+    and suits(booking, terms)
+    and booking.extra_nights() <= terms.extra_nights
+    and diary.refusal(booking, terms.may_use_relief) is none
+}
+
 // Books what it can, and returns the rest.
 pub fn keep(edit diary: Diary, terms: Terms, occasions: [Span]) -> List<Miss> {
   claim diary.running == old diary.running and diary.rota == old diary.rota
@@ -31,29 +45,54 @@ pub fn keep(edit diary: Diary, terms: Terms, occasions: [Span]) -> List<Miss> {
   // No occasion is lost or counted twice.
   claim diary.occasions_kept() + result.size == old diary.occasions_kept() + occasions.size
 
-  var misses = List<Miss>()
+  var misses = List<Miss>(), at = 0
 
   // The latest trip isn't booked until we know that they can get home before the next occasion.
   var open: Booking? = none
-  for at, occasion in occasions {
+  while at < occasions.size {
     invariant diary.occasions_kept() + (open?.occasions.size else 0) + misses.size
       == old diary.occasions_kept() + at
+    invariant 0 <= at <= occasions.size
+    invariant if open is some(booking) { is_allowed(booking, diary, terms) }
 
+    occasion = occasions[at]
     if open is some(booking) and can_go_home_before(diary, booking, occasion) {
       diary.book(booking)
       open = none
     }
 
-    attempt = match open {
-      some(booking) => attempt_at(diary, terms, (copy booking.occasions) + [occasion])
-      none => attempt_at(diary, terms, [occasion])
+    so_far = open?.occasions else []
+    attempt = attempt_at(diary, terms, so_far + [occasion])
+    if staying_on(diary, terms, attempt, occasions[at + 1..]) is some(booking) {
+      at += booking.occasions.size - so_far.size
+      open = booking
+    } else {
+      misses.push(Miss { occasion, attempt })
+      at += 1
     }
-
-    if attempt.works() { open = attempt.booking } else { misses.push(Miss { occasion, attempt }) }
   }
 
   if open is some(booking) { diary.book(booking) }
   misses
+}
+
+// The attempt's trip, kept up for as few of the later occasions as make it work. A longer trip can
+// have fewer extra nights, since a night isn't extra if a later occasion takes it anyway.
+fn staying_on(diary: Diary, terms: Terms, attempt: Attempt, later: [Span]) -> Booking? {
+  proved require attempt.is_true_of(diary, terms)
+  claim if result is some(booking) {
+    added = booking.occasions.size - attempt.booking.occasions.size
+    is_allowed(booking, diary, terms)
+      and 0 <= added <= later.size
+      and booking.occasions == attempt.booking.occasions + later[..added]
+  }
+
+  if attempt.works() { return attempt.booking }
+  if attempt.refusal is not none { return none }
+  if attempt.booking.extra_nights_besides(later) > terms.extra_nights { return none }
+
+  longer = attempt_at(diary, terms, attempt.booking.occasions + [try later.first()])
+  staying_on(diary, terms, longer, later[1..])
 }
 
 fn can_go_home_before(diary: Diary, booking: Booking, next: Span) -> Bool {
@@ -63,10 +102,7 @@ fn can_go_home_before(diary: Diary, booking: Booking, next: Span) -> Bool {
 
 fn attempt_at(diary: Diary, terms: Terms, occasions: [Span]) -> Attempt {
   require occasions.size > 0
-  claim result.booking.is_possible(diary.running.value)
-  claim suits(result.booking, terms) and result.booking.occasions == occasions
-  claim result.is_too_long == (result.booking.extra_nights() > terms.extra_nights)
-  claim if result.refusal is none { diary.refusal(result.booking, may_use_relief: true) is none }
+  claim result.is_true_of(diary, terms) and result.booking.occasions == occasions
 
   stay = covering(occasions)
   trip = shortest_trip(diary.running.value, terms.place, stay) else off_the_timetable()
