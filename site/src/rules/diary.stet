@@ -101,6 +101,11 @@ pub fn Diary.book(edit self, booking: Booking) {
   proved require booking.is_possible(@running.value)
   require @refusal(booking, may_use_relief: true) is none
   claim @bookings == old @bookings + [booking]
+  claim every shift: Shift {
+    @covered.has(shift)
+      == (old @covered.has(shift) or (@rota.value.has(shift) and booking.takes_doctor_from(shift)))
+  }
+
   claim @running == old @running and @rota == old @rota and @relief_limit == old @relief_limit
 
   for shift in @uncovered(booking) { @covered.add(shift) }

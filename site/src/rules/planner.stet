@@ -42,8 +42,24 @@ pub fn keep(edit diary: Diary, terms: Terms, occasions: [Span]) -> List<Miss> {
       or (suits(booking, terms) and booking.extra_nights() <= terms.extra_nights)
   }
 
-  // No occasion is lost or counted twice.
   claim diary.occasions_kept() + result.size == old diary.occasions_kept() + occasions.size
+
+  // The trips that were there stay as they were, and each occasion is kept or missed exactly once.
+  spec before = old diary.bookings.size
+  claim before <= diary.bookings.size and diary.bookings[..before] == old diary.bookings
+  claim every booking in diary.bookings[before..] { suits(booking, terms) }
+  claim is_permutation(
+    diary.bookings[before..].flat_map(it => it.occasions) + result.map(it => it.occasion),
+    occasions,
+  )
+  claim every miss in result { suits(miss.attempt.booking, terms) }
+
+  // Relief is booked only if it was agreed, and only for these trips.
+  claim every shift in diary.covered {
+    old diary.covered.has(shift)
+      or (terms.may_use_relief
+        and any booking in diary.bookings[before..] { booking.takes_doctor_from(shift) })
+  }
 
   var misses = List<Miss>(), at = 0
 
@@ -53,6 +69,21 @@ pub fn keep(edit diary: Diary, terms: Terms, occasions: [Span]) -> List<Miss> {
     invariant diary.occasions_kept() + (open?.occasions.size else 0) + misses.size
       == old diary.occasions_kept() + at
     invariant 0 <= at <= occasions.size
+    invariant before <= diary.bookings.size and diary.bookings[..before] == old diary.bookings
+    invariant every booking in diary.bookings[before..] { suits(booking, terms) }
+    invariant is_permutation(
+      diary.bookings[before..].flat_map(it => it.occasions)
+        + (open?.occasions else [])
+        + misses.map(it => it.occasion),
+      occasions[..at],
+    )
+    invariant every miss in misses { suits(miss.attempt.booking, terms) }
+    invariant every shift in diary.covered {
+      old diary.covered.has(shift)
+        or (terms.may_use_relief
+          and any booking in diary.bookings[before..] { booking.takes_doctor_from(shift) })
+    }
+
     invariant if open is some(booking) { is_allowed(booking, diary, terms) }
 
     occasion = occasions[at]
