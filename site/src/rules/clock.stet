@@ -74,6 +74,7 @@ pub fn Span.includes_night(self, day: Int) -> Bool {
 pub fn Span.nights(self) -> List<Int> {
   claim every day: Int { result.has(day) == @reaches_midnight(day) }
   claim every i in 1..result.size { result[i] == result[i - 1] + 1 }
+  claim result == range_list(day_of(@from), day_of(@until))
 
   first = day_of(@from)
   nights = List.filled_by(max(day_of(@until) - first, 0), i => first + i)

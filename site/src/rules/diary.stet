@@ -16,13 +16,34 @@ pub spec fn Booking.is_possible(self, running: [Leg]) -> Bool {
   }
 }
 
+// The midnights of a trip that none of these occasions lasts until.
+pub spec fn midnights_outside(away: Span, occasions: [Span]) -> [Int] {
+  claim result.all_distinct(night => night)
+  claim every night: Int {
+    result.has(night)
+      == (away.reaches_midnight(night) and not occasions.any(it => it.reaches_midnight(night)))
+  }
+
+  first = away.from.floor_div(1440)
+  nights = range_list(first, away.until.floor_div(1440))
+  prove every night: Int {
+    if away.reaches_midnight(night) { nights[night - first] == night }
+  }
+
+  nights.filter(night => not occasions.any(it => it.reaches_midnight(night)))
+}
+
 // The nights away beyond those that the occasions themselves take.
 pub fn Booking.extra_nights(self) -> Int {
+  claim result == midnights_outside(@trip.away(), @occasions).size
+
   @trip.away().nights().count(night => not @occasions.any(it => it.includes_night(night)))
 }
 
 // The extra nights that none of these other occasions would take.
 pub fn Booking.extra_nights_besides(self, others: [Span]) -> Int {
+  claim result == midnights_outside(@trip.away(), @occasions + others).size
+
   @trip.away().nights().count(night => {
     not @occasions.any(it => it.includes_night(night))
       and not others.any(it => it.includes_night(night))
@@ -33,7 +54,7 @@ pub fn Booking.takes_doctor_from(self, shift: Shift) -> Bool {
   @party.has(:doctor) and @trip.away().overlaps(shift.span)
 }
 
-fn Booking.clashes_with(self, other: Booking) -> Bool {
+pub fn Booking.clashes_with(self, other: Booking) -> Bool {
   @party.any(person => other.party.has(person)) and @trip.away().overlaps(other.trip.away())
 }
 
@@ -77,6 +98,13 @@ pub fn Diary.new(running: [Leg], rota: [Shift], relief_limit: Size) -> Diary {
 // The shifts that a booking would need cover for, and that don't have it yet.
 pub fn Diary.uncovered(self, booking: Booking) -> List<Shift> {
   @rota.value.filter(shift => booking.takes_doctor_from(shift) and not @covered.has(shift))
+}
+
+// Whether a trip takes the doctor from no shift, or else relief was agreed and enough is left.
+pub spec fn Diary.could_cover(self, booking: Booking, may_use_relief: Bool) -> Bool {
+  needed = @rota.value.count(shift => @covered.has(shift) or booking.takes_doctor_from(shift))
+  not @rota.value.any(shift => booking.takes_doctor_from(shift))
+    or (may_use_relief and needed <= @relief_limit)
 }
 
 pub fn Diary.refusal(self, booking: Booking, may_use_relief: Bool) -> Refusal? {

@@ -1,8 +1,12 @@
 // Tries each occasion of a commitment against a diary, and books those that can be kept.
 import ./clock { Span }
 import ./commitment { Terms }
-import ./diary { Booking, Diary, Refusal }
-import ./trip { shortest_trip }
+import ./diary { Booking, Diary, Refusal, midnights_outside }
+import ./route { Leg }
+import ./schedule { are_in_turn }
+import ./trip { Trip, shortest_trip }
+
+part proofs/planner
 
 // The shortest trip that would keep some occasions, and whatever stands in its way.
 pub data Attempt { booking: Booking, is_too_long: Bool, refusal: Refusal? }
@@ -19,6 +23,7 @@ spec fn suits(booking: Booking, terms: Terms) -> Bool {
 
 spec fn Attempt.is_true_of(self, diary: Diary, terms: Terms) -> Bool {
   @booking.is_possible(diary.running.value)
+    and is_snug(@booking, diary.running.value)
     and suits(@booking, terms)
     and @is_too_long == (@booking.extra_nights() > terms.extra_nights)
     and @refusal == diary.refusal(@booking, terms.may_use_relief)
@@ -26,13 +31,37 @@ spec fn Attempt.is_true_of(self, diary: Diary, terms: Terms) -> Bool {
 
 spec fn is_allowed(booking: Booking, diary: Diary, terms: Terms) -> Bool {
   booking.is_possible(diary.running.value)
+    and is_snug(booking, diary.running.value)
     and suits(booking, terms)
     and booking.extra_nights() <= terms.extra_nights
     and diary.refusal(booking, terms.may_use_relief) is none
 }
 
+// Whether the services that run, the nights agreed and the relief agreed all allow a trip.
+pub spec fn is_within_terms(booking: Booking, diary: Diary, terms: Terms) -> Bool {
+  booking.is_possible(diary.running.value)
+    and suits(booking, terms)
+    and booking.extra_nights() <= terms.extra_nights
+    and diary.could_cover(booking, terms.may_use_relief)
+}
+
+// Whether `rival` clashes with a trip, other than by taking over all of that trip's occasions.
+pub spec fn would_cost(rival: Booking, kept: Booking) -> Bool {
+  takes_over = kept.commitment_id == rival.commitment_id
+    and every occasion in kept.occasions { rival.occasions.has(occasion) }
+  rival.clashes_with(kept) and not takes_over
+}
+
+// Whether a trip for any of the occasions asked for could go in the diary, at no cost to the rest.
+pub spec fn could_be_added(rival: Booking, diary: Diary, terms: Terms, asked: [Span]) -> Bool {
+  is_within_terms(rival, diary, terms)
+    and every occasion in rival.occasions { asked.has(occasion) }
+    and every kept in diary.bookings { not would_cost(rival, kept) }
+}
+
 // Books what it can, and returns the rest.
 pub fn keep(edit diary: Diary, terms: Terms, occasions: [Span]) -> List<Miss> {
+  proved require are_in_turn(occasions)
   claim diary.running == old diary.running and diary.rota == old diary.rota
   claim diary.relief_limit == old diary.relief_limit
 
@@ -61,6 +90,15 @@ pub fn keep(edit diary: Diary, terms: Terms, occasions: [Span]) -> List<Miss> {
         and any booking in diary.bookings[before..] { booking.takes_doctor_from(shift) })
   }
 
+  // No trip within the terms keeps an occasion that's missed, unless it costs one that's kept.
+  spec is_first_try = terms.party.size > 0
+    and every booking in old diary.bookings { booking.commitment_id != terms.commitment_id }
+  claim every rival: Booking {
+    if is_first_try and could_be_added(rival, diary, terms, occasions) {
+      every miss in result { not rival.occasions.has(miss.occasion) }
+    }
+  }
+
   var misses = List<Miss>(), at = 0
 
   // The latest trip isn't booked until we know that they can get home before the next occasion.
@@ -86,24 +124,46 @@ pub fn keep(edit diary: Diary, terms: Terms, occasions: [Span]) -> List<Miss> {
 
     invariant if open is some(booking) { is_allowed(booking, diary, terms) }
 
+    invariant if is_first_try { is_on_course(diary, terms, occasions, at, open, misses) }
+
     occasion = occasions[at]
     if open is some(booking) and can_go_home_before(diary, booking, occasion) {
+      spec unbooked = diary
       diary.book(booking)
+      proof if is_first_try {
+        booking_stays_on_course(unbooked, diary, terms, occasions, at, booking, misses)
+      }
+
       open = none
     }
 
     so_far = open?.occasions else []
     attempt = attempt_at(diary, terms, so_far + [occasion])
     if staying_on(diary, terms, attempt, occasions[at + 1..]) is some(booking) {
+      proof if is_first_try {
+        keeping_stays_on_course(diary, terms, occasions, at, open, misses, booking)
+      }
+
       at += booking.occasions.size - so_far.size
       open = booking
     } else {
+      proof if is_first_try {
+        missing_stays_on_course(diary, terms, occasions, at, open, misses, attempt)
+      }
+
       misses.push(Miss { occasion, attempt })
       at += 1
     }
   }
 
-  if open is some(booking) { diary.book(booking) }
+  if open is some(booking) {
+    spec unbooked = diary
+    diary.book(booking)
+    proof if is_first_try {
+      booking_stays_on_course(unbooked, diary, terms, occasions, at, booking, misses)
+    }
+  }
+
   misses
 }
 
@@ -118,15 +178,43 @@ fn staying_on(diary: Diary, terms: Terms, attempt: Attempt, later: [Span]) -> Bo
       and booking.occasions == attempt.booking.occasions + later[..added]
   }
 
+  claim if result is none
+      and are_in_turn(later)
+      and every next in later { attempt.booking.trip.stay.from <= next.from } {
+    every rival: Booking { not extends(rival, attempt.booking, later, diary, terms) }
+  }
+
+  prove every rival: Booking {
+    if extends(rival, attempt.booking, later, diary, terms) {
+      attempt.refusal is none
+        and attempt.booking.extra_nights_besides(later) <= terms.extra_nights
+        and (not attempt.is_too_long or any occasion in later { rival.occasions.has(occasion) })
+    }
+  } by {
+    longer_is_no_easier(rival, attempt, later, diary, terms)
+  }
+
   if attempt.works() { return attempt.booking }
   if attempt.refusal is not none { return none }
   if attempt.booking.extra_nights_besides(later) > terms.extra_nights { return none }
 
   longer = attempt_at(diary, terms, attempt.booking.occasions + [try later.first()])
+  prove if are_in_turn(later)
+      and every next in later { attempt.booking.trip.stay.from <= next.from } {
+    every rival: Booking {
+      if extends(rival, attempt.booking, later, diary, terms) {
+        extends(rival, longer.booking, later[1..], diary, terms)
+      }
+    }
+  }
+
   staying_on(diary, terms, longer, later[1..])
 }
 
 fn can_go_home_before(diary: Diary, booking: Booking, next: Span) -> Bool {
+  claim if result { is_home_before(booking, next, diary.running.value) }
+  claim if not result { is_still_away(booking, next, diary.running.value) }
+
   trip = shortest_trip(diary.running.value, booking.trip.place, next) else off_the_timetable()
   booking.trip.away().until <= trip.away().from
 }
@@ -148,6 +236,9 @@ fn attempt_at(diary: Diary, terms: Terms, occasions: [Span]) -> Attempt {
 fn covering(spans: [Span]) -> Span {
   require spans.size > 0
   claim every span in spans { result.from <= span.from and span.until <= result.until }
+
+  claim spans.any(span => span.from == result.from)
+    and spans.any(span => span.until == result.until)
 
   first = spans.min_by(span => span.from) else never
   last = spans.max_by(span => span.until) else never

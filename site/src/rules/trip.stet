@@ -24,6 +24,23 @@ pub spec fn Trip.is_possible(self, running: [Leg]) -> Bool {
     and @stay.until + walking_minutes <= @homeward[0].boards()
 }
 
+// Whether no trip that's there as early leaves later, and none that stays as late is home sooner.
+pub spec fn Trip.is_shortest(self, running: [Leg]) -> Bool {
+  every rival: Trip {
+    if rival.place == @place and rival.is_possible(running) {
+      (@stay.from < rival.stay.from or rival.away().from <= @away().from)
+        and (rival.stay.until < @stay.until or @away().until <= rival.away().until)
+    }
+  }
+}
+
+pub proof fn away_takes_in_the_stay(trip: Trip, running: [Leg]) {
+  about trip.is_possible(running)
+  claim if trip.is_possible(running) {
+    trip.away().from < trip.stay.from and trip.stay.until < trip.away().until
+  }
+}
+
 // Any other trip for this stay leaves at least as early and is home at least as late. So whatever
 // rules this one out, such as a shift or a night away, rules out the others too.
 pub fn shortest_trip(running: [Leg], place: Destination, stay: Span) -> Trip? {
@@ -38,6 +55,8 @@ pub fn shortest_trip(running: [Leg], place: Destination, stay: Span) -> Trip? {
         and trip.away().until <= rival.away().until
     }
   }
+
+  claim if result is some(trip) { trip.is_shortest(running) }
 
   outward = try latest(running, hops_to(place), stay.from - walking_minutes)
   homeward = try earliest(running, hops_home(place), stay.until + walking_minutes)
