@@ -17,6 +17,11 @@ pub live answers = @saved.value
 pub live is_example = @answers.commitments == example().commitments
 pub live outlook = Outlook(@answers)
 
+// The proofs about a month count on `Answers.is_numbered`. Its own methods are proved to keep
+// that, and these cover dragging, the example and starting again.
+tested claim Set.of(@answers.commitments.map(it => it.id)).size == @answers.commitments.size
+tested claim @answers.commitments.all(it => it.id < @answers.next_id)
+
 pub fn set_household(household: Household) { @saved.change(it => it.household = household) }
 
 pub fn save(commitment: Commitment) { @saved.change(it => it.save(commitment)) }

@@ -18,8 +18,20 @@ pub data Answers is Json {
   next_id: Int = 1,
 }
 
+// A trip names its commitment by id, so two with one id would be credited with each other's dates.
+// This isn't a claim on the type, as that would make saved answers that break it unreadable.
+pub spec fn Answers.is_numbered(self) -> Bool {
+  @commitments.all_distinct(it => it.id) and @commitments.all(it => it.id < @next_id)
+}
+
 // The commitments that someone in the household is there to keep.
 pub fn Answers.current(self) -> List<Commitment> {
+  claim every commitment: Commitment {
+    result.has(commitment) == (@commitments.has(commitment) and commitment.applies_to(@household))
+  }
+
+  claim if @is_numbered() { result.all_distinct(it => it.id) }
+
   @commitments.filter(commitment => commitment.applies_to(@household))
 }
 
@@ -33,14 +45,22 @@ pub fn Answers.title_of(self, id: Int) -> Text {
 
 // An id is never used again, so a form that's open in another tab can't overwrite the wrong one.
 pub fn Answers.insert(edit self, position: Size, commitment: Commitment) {
+  claim if old @is_numbered() { @is_numbered() }
+
   @commitments.insert(min(position, @commitments.size), Commitment { ..commitment, id: @next_id })
   @next_id += 1
 }
 
-pub fn Answers.add(edit self, commitment: Commitment) { @insert(@commitments.size, commitment) }
+pub fn Answers.add(edit self, commitment: Commitment) {
+  claim if old @is_numbered() { @is_numbered() }
+
+  @insert(@commitments.size, commitment)
+}
 
 // Returns the commitment and where it was, or none if it had already gone.
 pub fn Answers.remove(edit self, id: Int) -> (Size, Commitment)? {
+  claim if old @is_numbered() { @is_numbered() }
+
   position = try @commitments.find_where(it => it.id == id)
   (position, @commitments.remove(position))
 }
@@ -48,6 +68,8 @@ pub fn Answers.remove(edit self, id: Int) -> (Size, Commitment)? {
 // Adds the commitment if it isn't there. The old bends were answers to the old question, so they
 // only outlast a change of name.
 pub fn Answers.save(edit self, changed: Commitment) {
+  claim if old @is_numbered() { @is_numbered() }
+
   position = @commitments.find_where(it => it.id == changed.id) else return @add(changed)
   renamed = Commitment { ..@commitments[position], title: changed.title }
   is_only_renamed = Commitment { ..changed, bends: renamed.bends } == renamed
@@ -67,12 +89,26 @@ pub fn Answers.after_saving(self, changed: Commitment) -> (Answers, Commitment) 
 }
 
 pub fn Answers.bend(edit self, id: Int, bends: [Bend]) {
+  claim if old @is_numbered() { @is_numbered() }
+
+  // What's agreed for one commitment is never taken as agreed for another.
+  claim @commitments == (old @commitments).map(it => if it.id == id { it.bent(bends) } else { it })
+
   for edit commitment in @commitments {
     if commitment.id == id { commitment = commitment.bent(bends) }
   }
 }
 
 pub fn Answers.unbend(edit self, id: Int, bend: Bend) {
+  claim if old @is_numbered() { @is_numbered() }
+  claim every commitment in @commitments {
+    if commitment.id == id {
+      not commitment.bends.has(bend)
+    } else {
+      (old @commitments).has(commitment)
+    }
+  }
+
   for edit commitment in @commitments {
     if commitment.id == id { commitment.bends.retain(other => other != bend) }
   }

@@ -152,6 +152,10 @@ pub fn Commitment.applies_to(self, household: Household) -> Bool {
 
 // Adds these bends, each in place of any that it overrules.
 pub fn Commitment.bent(self, bends: [Bend]) -> Commitment {
+  claim result == Commitment { ..self, bends: result.bends }
+  claim every bend in bends { result.bends.has(bend) }
+  claim every bend in result.bends { bends.has(bend) or @bends.has(bend) }
+
   kept = @bends.filter(earlier => not bends.any(bend => bend.overrules(earlier)))
   Commitment { ..copy self, bends: kept + bends }
 }
