@@ -1,12 +1,42 @@
 // How the household's commitments would go in one sample month.
 import ./answers { Answers }
+import ./clock { Span }
+import ./commitment { Terms }
 import ./diary { Booking, Diary }
-import ./planner { Miss, keep }
+import ./planner { Miss, could_be_added, grows_into, keep, room_only_shrinks, suits }
 import ./rota { Shift, rota }
 import ./season { Season }
 import ./timetable { Timetable }
 
+part proofs/month
+
 pub data Month { season: Season, timetable: Frozen<Timetable>, diary: Diary, misses: List<Miss> }
+
+pub spec fn trips_of(bookings: [Booking], id: Int) -> [Booking] {
+  bookings.filter(it => it.commitment_id == id)
+}
+
+pub spec fn misses_of(misses: [Miss], id: Int) -> [Miss] {
+  misses.filter(it => it.attempt.booking.commitment_id == id)
+}
+
+// Whether these trips and misses are a true and fair answer to one commitment's terms.
+pub spec fn settles(diary: Diary, misses: [Miss], terms: Terms, asked: [Span]) -> Bool {
+  opaque
+
+  own_trips = trips_of(diary.bookings, terms.commitment_id)
+  own_misses = misses_of(misses, terms.commitment_id)
+  is_permutation(own_trips.flat_map(it => it.occasions) + own_misses.map(it => it.occasion), asked)
+    and every booking in own_trips {
+      suits(booking, terms) and booking.extra_nights() <= terms.extra_nights
+    }
+    and every miss in own_misses { suits(miss.attempt.booking, terms) }
+    and every rival: Booking {
+      if could_be_added(rival, diary, terms, asked) {
+        every miss in own_misses { not rival.occasions.has(miss.occasion) }
+      }
+    }
+}
 
 pub fn plan_month(answers: Answers, season: Season) -> Month {
   // The diary's rules are about this season's services, this rota and this much relief.
@@ -14,11 +44,89 @@ pub fn plan_month(answers: Answers, season: Season) -> Month {
   claim result.diary.rota.value == rota()
   claim result.diary.relief_limit == answers.relief_limit
 
+  claim result.season == season and result.timetable.value == Timetable(season, answers.weather)
+
+  // Every trip and every miss is for one of the household's commitments.
+  spec listed = answers.current()
+  claim every booking in result.diary.bookings { listed.any(it => it.id == booking.commitment_id) }
+  claim every miss in result.misses {
+    listed.any(it => it.id == miss.attempt.booking.commitment_id)
+  }
+
+  claim if answers.is_numbered() {
+    every commitment in listed {
+      terms = commitment.terms(answers.household, season)
+      settles(result.diary, result.misses, terms, terms.schedule.occasions())
+    }
+  }
+
+  // Each shift of relief is for a trip whose commitment has agreed to it.
+  claim every shift in result.diary.covered {
+    any booking in result.diary.bookings {
+      booking.takes_doctor_from(shift)
+        and listed.any(it => it.id == booking.commitment_id and it.bends.has(:relief))
+    }
+  }
+
   timetable = Timetable(season, answers.weather)
   var diary = Diary(timetable.running, rota(), answers.relief_limit), misses = List<Miss>()
-  for commitment in answers.current() {
+  for at, commitment in answers.current() {
+    invariant every booking in diary.bookings {
+      listed[..at].any(it => it.id == booking.commitment_id)
+    }
+
+    invariant every miss in misses {
+      listed[..at].any(it => it.id == miss.attempt.booking.commitment_id)
+    }
+
+    invariant if answers.is_numbered() {
+      every earlier in listed[..at] {
+        terms = earlier.terms(answers.household, season)
+        settles(diary, misses, terms, terms.schedule.occasions())
+      }
+    }
+
+    invariant every shift in diary.covered {
+      any booking in diary.bookings {
+        booking.takes_doctor_from(shift)
+          and listed.any(it => it.id == booking.commitment_id and it.bends.has(:relief))
+      }
+    }
+
     terms = commitment.terms(answers.household, season)
-    misses.append(keep(edit diary, terms, terms.schedule.occasions()))
+    asked = terms.schedule.occasions()
+    spec before = diary
+    missed = keep(edit diary, terms, asked)
+    prove is_turn_of(commitment.id, before, diary, missed)
+    prove if answers.is_numbered() { settles(diary, misses + missed, terms, asked) } by {
+      adds_only_its_own(commitment.id, before, diary, misses, missed, commitment.id)
+      prove every earlier in listed[..at] { earlier.id != commitment.id }
+      prove trips_of(before.bookings, commitment.id).size == 0
+      prove misses_of(misses, commitment.id).size == 0
+      prove terms.party.size > 0
+    }
+
+    prove every earlier in listed[..at] {
+      its_terms = earlier.terms(answers.household, season)
+      if answers.is_numbered() {
+        settles(diary, misses + missed, its_terms, its_terms.schedule.occasions())
+      }
+    } by {
+      its_terms = earlier.terms(answers.household, season)
+      if answers.is_numbered() {
+        stays_settled(
+          commitment.id,
+          before,
+          diary,
+          misses,
+          missed,
+          its_terms,
+          its_terms.schedule.occasions(),
+        )
+      }
+    }
+
+    misses.append(missed)
   }
 
   Month { season, timetable: Frozen.of(timetable), diary, misses }

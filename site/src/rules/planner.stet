@@ -15,7 +15,7 @@ fn Attempt.works(self) -> Bool { not @is_too_long and @refusal is none }
 
 pub data Miss { occasion: Span, attempt: Attempt }
 
-spec fn suits(booking: Booking, terms: Terms) -> Bool {
+pub spec fn suits(booking: Booking, terms: Terms) -> Bool {
   booking.commitment_id == terms.commitment_id
     and booking.party == terms.party
     and booking.trip.place == terms.place

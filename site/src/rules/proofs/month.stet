@@ -1,0 +1,49 @@
+// Why each commitment is still settled once the later ones have been planned. None of this runs.
+part of month
+
+// Whether `after` is `before` with some trips added, which like these misses are all for one id.
+spec fn is_turn_of(id: Int, before: Diary, after: Diary, missed: [Miss]) -> Bool {
+  grows_into(before, after)
+    and before.bookings.size <= after.bookings.size
+    and after.bookings[..before.bookings.size] == before.bookings
+    and every booking in after.bookings[before.bookings.size..] { booking.commitment_id == id }
+    and every miss in missed { miss.attempt.booking.commitment_id == id }
+}
+
+proof fn adds_only_its_own(
+  id: Int,
+  before: Diary,
+  after: Diary,
+  misses: [Miss],
+  missed: [Miss],
+  other: Int,
+) {
+  require is_turn_of(id, before, after, missed)
+
+  spec added = after.bookings[before.bookings.size..]
+  claim trips_of(after.bookings, other)
+    == trips_of(before.bookings, other) + if other == id { added } else { [] }
+  claim misses_of(misses + missed, other)
+    == misses_of(misses, other) + if other == id { missed } else { [] }
+
+  prove after.bookings == before.bookings + added
+  filter_join(before.bookings, added, it => it.commitment_id == other)
+  filter_join(misses, missed, it => it.attempt.booking.commitment_id == other)
+}
+
+proof fn stays_settled(
+  id: Int,
+  before: Diary,
+  after: Diary,
+  misses: [Miss],
+  missed: [Miss],
+  terms: Terms,
+  asked: [Span],
+) {
+  require is_turn_of(id, before, after, missed) and id != terms.commitment_id
+  require settles(before, misses, terms, asked)
+  claim settles(after, misses + missed, terms, asked)
+
+  adds_only_its_own(id, before, after, misses, missed, terms.commitment_id)
+  room_only_shrinks(before, after, terms, asked)
+}
