@@ -1,10 +1,11 @@
 // How the household's commitments would go in one sample month.
 import ./answers { Answers }
 import ./clock { Span }
-import ./commitment { Terms }
+import ./commitment { Commitment, Terms }
 import ./diary { Booking, Diary }
+import ./household { Household }
 import ./planner { Miss, could_be_added, grows_into, keep, room_only_shrinks, suits }
-import ./rota { Shift, rota }
+import ./rota { Shift, are_in_order, is_the_rota, rota }
 import ./season { Season }
 import ./timetable { Timetable }
 
@@ -38,60 +39,70 @@ pub spec fn settles(diary: Diary, misses: [Miss], terms: Terms, asked: [Span]) -
     }
 }
 
+pub spec fn settles_all(
+  listed: [Commitment],
+  diary: Diary,
+  misses: [Miss],
+  household: Household,
+  season: Season,
+) -> Bool {
+  every commitment in listed {
+    terms = commitment.terms(household, season)
+    settles(diary, misses, terms, terms.schedule.occasions())
+  }
+}
+
+// Whether every trip and every miss is for one of these commitments.
+pub spec fn are_all_for(listed: [Commitment], diary: Diary, misses: [Miss]) -> Bool {
+  every booking in diary.bookings { listed.any(it => it.id == booking.commitment_id) }
+    and every miss in misses {
+      listed.any(it => it.id == miss.attempt.booking.commitment_id)
+    }
+}
+
+// Whether each shift of relief is for a trip whose commitment has agreed to relief.
+pub spec fn is_relief_agreed(listed: [Commitment], diary: Diary) -> Bool {
+  every shift in diary.covered {
+    any booking in diary.bookings {
+      booking.takes_doctor_from(shift)
+        and listed.any(it => it.id == booking.commitment_id and it.bends.has(:relief))
+    }
+  }
+}
+
+// All that ties a month to the answers that it comes from.
+pub spec fn Month.is_plan_for(self, answers: Answers, season: Season) -> Bool {
+  listed = answers.current()
+  @season == season
+    and @timetable.value.is_for(season, answers.weather)
+    and @diary.running.value == @timetable.running
+    and is_the_rota(@diary.rota.value)
+    and @diary.relief_limit == answers.relief_limit
+    and are_all_for(listed, @diary, @misses)
+    and is_relief_agreed(listed, @diary)
+    and if answers.is_numbered() {
+      settles_all(listed, @diary, @misses, answers.household, season)
+    }
+}
+
 pub fn plan_month(answers: Answers, season: Season) -> Month {
   // The diary's rules are about this season's services, this rota and this much relief.
   claim result.diary.running.value == Timetable(season, answers.weather).running
   claim result.diary.rota.value == rota()
   claim result.diary.relief_limit == answers.relief_limit
 
-  claim result.season == season and result.timetable.value == Timetable(season, answers.weather)
+  claim result.is_plan_for(answers, season)
 
-  // Every trip and every miss is for one of the household's commitments.
   spec listed = answers.current()
-  claim every booking in result.diary.bookings { listed.any(it => it.id == booking.commitment_id) }
-  claim every miss in result.misses {
-    listed.any(it => it.id == miss.attempt.booking.commitment_id)
-  }
-
-  claim if answers.is_numbered() {
-    every commitment in listed {
-      terms = commitment.terms(answers.household, season)
-      settles(result.diary, result.misses, terms, terms.schedule.occasions())
-    }
-  }
-
-  // Each shift of relief is for a trip whose commitment has agreed to it.
-  claim every shift in result.diary.covered {
-    any booking in result.diary.bookings {
-      booking.takes_doctor_from(shift)
-        and listed.any(it => it.id == booking.commitment_id and it.bends.has(:relief))
-    }
-  }
-
   timetable = Timetable(season, answers.weather)
   var diary = Diary(timetable.running, rota(), answers.relief_limit), misses = List<Miss>()
   for at, commitment in answers.current() {
-    invariant every booking in diary.bookings {
-      listed[..at].any(it => it.id == booking.commitment_id)
-    }
-
-    invariant every miss in misses {
-      listed[..at].any(it => it.id == miss.attempt.booking.commitment_id)
-    }
-
+    invariant are_all_for(listed[..at], diary, misses)
     invariant if answers.is_numbered() {
-      every earlier in listed[..at] {
-        terms = earlier.terms(answers.household, season)
-        settles(diary, misses, terms, terms.schedule.occasions())
-      }
+      settles_all(listed[..at], diary, misses, answers.household, season)
     }
 
-    invariant every shift in diary.covered {
-      any booking in diary.bookings {
-        booking.takes_doctor_from(shift)
-          and listed.any(it => it.id == booking.commitment_id and it.bends.has(:relief))
-      }
-    }
+    invariant is_relief_agreed(listed, diary)
 
     terms = commitment.terms(answers.household, season)
     asked = terms.schedule.occasions()
@@ -145,8 +156,15 @@ pub fn Month.kept(self, id: Int) -> Int { @bookings_for(id).sum(booking => booki
 // The shifts that need a relief doctor, in order.
 pub fn Month.relief(self) -> List<Shift> {
   claim every shift: Shift { result.has(shift) == @diary.covered.has(shift) }
+  claim if are_in_order(@diary.rota.value) { result.size == @diary.covered.size }
 
-  @diary.rota.value.filter(shift => @diary.covered.has(shift))
+  relief = @diary.rota.value.filter(shift => @diary.covered.has(shift))
+  proof if are_in_order(@diary.rota.value) {
+    pigeonhole(relief, shift => shift, @diary.covered.keys())
+    pigeonhole(@diary.covered.keys(), shift => shift, relief)
+  }
+
+  relief
 }
 
 // The nights that a commitment's travellers spend away.

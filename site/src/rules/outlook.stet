@@ -2,8 +2,9 @@
 import ./answers { Answers }
 import ./clock { Span }
 import ./commitment { Commitment }
+import ./diary { Booking }
 import ./household { can_go_online }
-import ./month { Month, plan_month }
+import ./month { Month, misses_of, plan_month, trips_of }
 import ./planner { Attempt }
 import ./season { Season }
 
@@ -27,11 +28,30 @@ pub fn outcomes(month: Month, commitment: Commitment) -> List<Outcome> {
     }
   }
 
-  kept = month.bookings_for(commitment.id).flat_map(booking => {
-    attempt = Attempt { booking, is_too_long: false, refusal: none }
-    booking.occasions.map(occasion => Outcome { occasion, fate: :kept, attempt })
-  })
+  // The outcomes are the month's trips and misses for this commitment, all of them and no others.
+  spec own_trips = trips_of(month.diary.bookings, commitment.id)
+  spec own_misses = misses_of(month.misses, commitment.id)
+  claim is_permutation(
+    result.map(it => it.occasion),
+    own_trips.flat_map(it => it.occasions) + own_misses.map(it => it.occasion),
+  )
+  claim every i in 1..result.size { result[i - 1].occasion.from <= result[i].occasion.from }
+  claim every outcome in result {
+    if outcome.fate == :kept {
+      own_trips.has(outcome.attempt.booking)
+    } else {
+      own_misses.any(miss => miss.occasion == outcome.occasion and miss.attempt == outcome.attempt)
+    }
+  }
 
+  // A miss is done online only if that was agreed, and never by the doctor or the younger children.
+  claim every outcome in result {
+    party = outcome.attempt.booking.party
+    can_call = commitment.bends.has(:online) and not party.has(:doctor) and not party.has(:children)
+    outcome.fate == :kept or (outcome.fate == :online) == can_call
+  }
+
+  kept = kept_by(month.bookings_for(commitment.id))
   missed = month.misses_for(commitment.id).map(miss => {
     is_online = commitment.bends.has(:online) and can_go_online(miss.attempt.booking.party)
     Outcome {
@@ -41,7 +61,33 @@ pub fn outcomes(month: Month, commitment: Commitment) -> List<Outcome> {
     }
   })
 
-  (kept + missed).sorted_by(outcome => outcome.occasion.from)
+  prove missed.map(it => it.occasion) == own_misses.map(it => it.occasion)
+  prove (kept + missed).map(it => it.occasion)
+    == own_trips.flat_map(it => it.occasions) + own_misses.map(it => it.occasion)
+  spec all = kept + missed
+  in_order = (kept + missed).sorted_by(outcome => outcome.occasion.from)
+  proof permutation_map(in_order, all, it => it.occasion)
+  prove every outcome in in_order { all.has(outcome) }
+  in_order
+}
+
+fn kept_by(bookings: [Booking]) -> List<Outcome> {
+  claim result.map(it => it.occasion) == bookings.flat_map(it => it.occasions)
+  claim every outcome in result {
+    outcome.fate == :kept
+      and bookings.has(outcome.attempt.booking)
+      and outcome.attempt.booking.occasions.has(outcome.occasion)
+  }
+
+  var kept = List<Outcome>()
+  for at, booking in bookings {
+    invariant kept.map(it => it.occasion) == bookings[..at].flat_map(it => it.occasions)
+
+    attempt = Attempt { booking, is_too_long: false, refusal: none }
+    kept.append(booking.occasions.map(occasion => Outcome { occasion, fate: :kept, attempt }))
+  }
+
+  kept
 }
 
 pub data Score { kept: Int, online: Int, lost: Int }
@@ -58,10 +104,14 @@ pub fn score(month: Month, commitments: [Commitment]) -> Score {
 }
 
 // Both months, and the answers that they come from.
-pub data Outlook { answers: Answers, months: List<Month> }
+pub type Outlook { pub readonly answers: Answers, pub readonly months: List<Month> }
+  claim @months.size == 2
+  claim @months[0].is_plan_for(@answers, :summer) and @months[1].is_plan_for(@answers, :winter)
 
 pub fn Outlook.new(answers: Answers) -> Outlook {
-  Outlook { answers, months: Season.all.map(season => plan_month(answers, season)) }
+  claim result.answers == answers
+
+  Outlook { answers, months: [plan_month(answers, :summer), plan_month(answers, :winter)] }
 }
 
 pub fn Outlook.month(self, season: Season) -> read Month { @months[Int(season)] }

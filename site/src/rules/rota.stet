@@ -42,17 +42,20 @@ pub spec fn Shift.is_due(self) -> Bool {
     and every minute in @span.from..@span.until { duty_due(minute) == @duty }
 }
 
+// Whether these shifts are all due, and leave out no duty from the first day of the timetable until
+// its last boat is in.
+pub spec fn is_the_rota(shifts: [Shift]) -> Bool {
+  are_in_order(shifts)
+    and every shift in shifts { shift.is_due() }
+    and every minute in -margin_days * 1440..(days_a_month + margin_days) * 1440 + 65 {
+      duty_due(minute) is none or any shift in shifts { shift.span.includes(minute) }
+    }
+}
+
 // Every shift for as long as there's a timetable, in order. The first and third weekends of the
 // month are on call.
 pub fn rota() -> List<Shift> {
-  claim every shift in result { shift.is_due() }
-
-  // No duty is left out, from the first day of the timetable until its last boat is in.
-  claim every minute in -margin_days * 1440..(days_a_month + margin_days) * 1440 + 65 {
-    duty_due(minute) is none or any shift in result { shift.span.includes(minute) }
-  }
-
-  claim are_in_order(result)
+  claim is_the_rota(result)
 
   var shifts = List<Shift>()
   for day in -margin_days - 1..days_a_month + margin_days {

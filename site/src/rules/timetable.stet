@@ -28,11 +28,13 @@ pub spec fn meets_a_gale(leg: Leg, season: Season, weather: Weather) -> Bool {
     and any minute in leg.departs..leg.departs + 65 { is_gale(season, weather, minute) }
 }
 
+pub spec fn Timetable.is_for(self, season: Season, weather: Weather) -> Bool {
+  every leg: Leg { @printed.has(leg) == is_printed(leg, season) }
+    and every leg in @printed { @running.has(leg) == not meets_a_gale(leg, season, weather) }
+}
+
 pub fn Timetable.new(season: Season, weather: Weather) -> Timetable {
-  claim every leg: Leg { result.printed.has(leg) == is_printed(leg, season) }
-  claim every leg in result.printed {
-    result.running.has(leg) == not meets_a_gale(leg, season, weather)
-  }
+  claim result.is_for(season, weather)
 
   stormy = gales(season, weather)
   prove every leg: Leg {

@@ -1,0 +1,113 @@
+// What the page promises an applicant, from their answers to what the verdict shows. Nothing here
+// runs. README.md has each promise in plain words, and says where its proof stops.
+import ./commitment { Commitment, nights_agreed }
+import ./diary { Booking }
+import ./household { Person }
+import ./month { settles }
+import ./outlook { Outlook, outcomes, score }
+import ./planner { could_be_added, suits }
+import ./rota { duty_due }
+import ./route { Leg }
+import ./schedule { are_in_turn }
+import ./season { Season }
+import ./timetable { is_printed, meets_a_gale }
+
+pub proof fn every_date_is_answered_once(outlook: Outlook, season: Season, commitment: Commitment) {
+  require outlook.answers.is_numbered() and outlook.answers.current().has(commitment)
+
+  spec asked = commitment.terms(outlook.answers.household, season).schedule.occasions()
+  claim outcomes(outlook.month(season), commitment).map(it => it.occasion) == asked
+
+  month = outlook.month(season)
+  prove settles(
+    month.diary,
+    month.misses,
+    commitment.terms(outlook.answers.household, season),
+    asked,
+  )
+  answered = outcomes(month, commitment).map(it => it.occasion)
+  prove is_permutation(answered, asked)
+  prove are_in_turn(asked)
+  prove answered.sorted((a, b) => a.from < b.from)
+  permutation_sorted(answered, asked, (a, b) => a.from < b.from)
+}
+
+pub proof fn the_right_people_go_to_the_right_place(
+  outlook: Outlook,
+  season: Season,
+  commitment: Commitment,
+) {
+  require outlook.answers.is_numbered() and outlook.answers.current().has(commitment)
+  claim every outcome in outcomes(outlook.month(season), commitment) {
+    booking = outcome.attempt.booking
+    booking.trip.place == commitment.place
+      and every person: Person {
+        booking.party.has(person) == commitment.sends(person, outlook.answers.household)
+      }
+      and (outcome.fate != :kept or booking.extra_nights() <= nights_agreed(commitment.bends))
+  }
+
+  month = outlook.month(season)
+  terms = commitment.terms(outlook.answers.household, season)
+  prove settles(month.diary, month.misses, terms, terms.schedule.occasions())
+  prove every outcome in outcomes(month, commitment) {
+    suits(outcome.attempt.booking, terms)
+      and (outcome.fate != :kept or outcome.attempt.booking.extra_nights() <= terms.extra_nights)
+  }
+}
+
+pub proof fn no_date_is_given_up_needlessly(
+  outlook: Outlook,
+  season: Season,
+  commitment: Commitment,
+  rival: Booking,
+) {
+  require outlook.answers.is_numbered() and outlook.answers.current().has(commitment)
+
+  spec month = outlook.month(season)
+  spec terms = commitment.terms(outlook.answers.household, season)
+  claim if could_be_added(rival, month.diary, terms, terms.schedule.occasions()) {
+    every outcome in outcomes(month, commitment) {
+      outcome.fate == :kept or not rival.occasions.has(outcome.occasion)
+    }
+  }
+}
+
+// The trips above, and their rivals, go by just the services that the timetables screen shows.
+pub proof fn the_boats_are_those_that_sail(outlook: Outlook, season: Season, leg: Leg) {
+  claim outlook.month(season).diary.running.value.has(leg)
+    == (is_printed(leg, season) and not meets_a_gale(leg, season, outlook.answers.weather))
+}
+
+pub proof fn no_ferry_is_taken_in_a_gale(outlook: Outlook, season: Season) {
+  claim every booking in outlook.month(season).diary.bookings {
+    every leg in booking.trip.outward + booking.trip.homeward {
+      is_printed(leg, season) and not meets_a_gale(leg, season, outlook.answers.weather)
+    }
+  }
+
+  diary = outlook.month(season).diary
+  prove every leg in diary.running.value {
+    is_printed(leg, season) and not meets_a_gale(leg, season, outlook.answers.weather)
+  }
+
+  prove every booking in diary.bookings {
+    every leg in booking.trip.outward + booking.trip.homeward { diary.running.value.has(leg) }
+  }
+}
+
+// This goes by the first screen's rota, for any minute at all, and by the verdict's list of relief.
+pub proof fn no_duty_goes_uncovered(outlook: Outlook, season: Season, minute: Int) {
+  spec month = outlook.month(season)
+  spec is_away =
+    month.diary.bookings.any(it => it.party.has(:doctor) and it.trip.away().includes(minute))
+  claim if is_away and duty_due(minute) is not none {
+    month.relief().any(shift => shift.span.includes(minute))
+  }
+}
+
+pub proof fn relief_is_within_what_was_agreed(outlook: Outlook, season: Season) {
+  spec relief = outlook.month(season).relief()
+  claim relief.size <= outlook.answers.relief_limit
+  claim relief.size == 0 or outlook.answers.current().any(it => it.bends.has(:relief))
+}
