@@ -4,7 +4,7 @@ import ./clock { Span }
 import ./household { Person }
 import ./rota { Shift }
 import ./route { Hop, Leg, Mode }
-import ./trip { Trip }
+import ./trip { Trip, forces_night }
 
 // A trip, who's on it, and what it's for. It serves several of a commitment's occasions if there's
 // no getting home between them.
@@ -13,6 +13,15 @@ pub data Booking { commitment_id: Int, party: List<Person>, occasions: List<Span
 pub spec fn Booking.is_possible(self, running: [Leg]) -> Bool {
   @trip.is_possible(running) and every occasion in @occasions {
     @trip.stay.from <= occasion.from and occasion.until <= @trip.stay.until
+  }
+}
+
+// Whether each of a trip's nights is one that some occasion of it couldn't be kept without.
+pub spec fn Booking.needs_every_night(self, running: [Leg]) -> Bool {
+  every night: Int {
+    if @trip.away().reaches_midnight(night) {
+      any occasion in @occasions { forces_night(running, @trip.place, occasion, night) }
+    }
   }
 }
 

@@ -78,6 +78,7 @@ pub spec fn Month.is_plan_for(self, answers: Answers, season: Season) -> Bool {
     and @diary.running.value == @timetable.running
     and is_the_rota(@diary.rota.value)
     and @diary.relief_limit == answers.relief_limit
+    and every booking in @diary.bookings { booking.needs_every_night(@diary.running.value) }
     and are_all_for(listed, @diary, @misses)
     and is_relief_agreed(listed, @diary)
     and if answers.is_numbered() {
@@ -103,6 +104,7 @@ pub fn plan_month(answers: Answers, season: Season) -> Month {
     }
 
     invariant is_relief_agreed(listed, diary)
+    invariant every booking in diary.bookings { booking.needs_every_night(diary.running.value) }
 
     terms = commitment.terms(answers.household, season)
     asked = terms.schedule.occasions()

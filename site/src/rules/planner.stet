@@ -4,7 +4,7 @@ import ./commitment { Terms }
 import ./diary { Booking, Diary, Refusal, midnights_outside }
 import ./route { Leg }
 import ./schedule { are_in_turn }
-import ./trip { Trip, shortest_trip }
+import ./trip { Trip, forces_night, shortest_trip }
 
 part proofs/planner
 
@@ -83,6 +83,8 @@ pub fn keep(edit diary: Diary, terms: Terms, occasions: [Span]) -> List<Miss> {
   )
   claim every miss in result { suits(miss.attempt.booking, terms) }
 
+  claim every booking in diary.bookings[before..] { booking.needs_every_night(diary.running.value) }
+
   // Relief is booked only if it was agreed, and only for these trips.
   claim every shift in diary.covered {
     old diary.covered.has(shift)
@@ -122,7 +124,15 @@ pub fn keep(edit diary: Diary, terms: Terms, occasions: [Span]) -> List<Miss> {
           and any booking in diary.bookings[before..] { booking.takes_doctor_from(shift) })
     }
 
-    invariant if open is some(booking) { is_allowed(booking, diary, terms) }
+    invariant every booking in diary.bookings[before..] {
+      booking.needs_every_night(diary.running.value)
+    }
+
+    invariant if open is some(booking) {
+      is_allowed(booking, diary, terms)
+        and booking.needs_every_night(diary.running.value)
+        and every occasion in booking.occasions { occasions[..at].has(occasion) }
+    }
 
     invariant if is_first_try { is_on_course(diary, terms, occasions, at, open, misses) }
 
@@ -139,6 +149,7 @@ pub fn keep(edit diary: Diary, terms: Terms, occasions: [Span]) -> List<Miss> {
 
     so_far = open?.occasions else []
     attempt = attempt_at(diary, terms, so_far + [occasion])
+    proof joining_needs_every_night(open, occasion, attempt.booking, diary.running.value)
     if staying_on(diary, terms, attempt, occasions[at + 1..]) is some(booking) {
       proof if is_first_try {
         keeping_stays_on_course(diary, terms, occasions, at, open, misses, booking)
@@ -171,16 +182,17 @@ pub fn keep(edit diary: Diary, terms: Terms, occasions: [Span]) -> List<Miss> {
 // have fewer extra nights, since a night isn't extra if a later occasion takes it anyway.
 fn staying_on(diary: Diary, terms: Terms, attempt: Attempt, later: [Span]) -> Booking? {
   proved require attempt.is_true_of(diary, terms)
+  proved require attempt.booking.needs_every_night(diary.running.value)
+  proved require are_in_turn(later) and every next in later { comes_before(attempt.booking, next) }
   claim if result is some(booking) {
     added = booking.occasions.size - attempt.booking.occasions.size
     is_allowed(booking, diary, terms)
+      and booking.needs_every_night(diary.running.value)
       and 0 <= added <= later.size
       and booking.occasions == attempt.booking.occasions + later[..added]
   }
 
-  claim if result is none
-      and are_in_turn(later)
-      and every next in later { attempt.booking.trip.stay.from <= next.from } {
+  claim if result is none {
     every rival: Booking { not extends(rival, attempt.booking, later, diary, terms) }
   }
 
@@ -199,12 +211,11 @@ fn staying_on(diary: Diary, terms: Terms, attempt: Attempt, later: [Span]) -> Bo
   if attempt.booking.extra_nights_besides(later) > terms.extra_nights { return none }
 
   longer = attempt_at(diary, terms, attempt.booking.occasions + [try later.first()])
-  prove if are_in_turn(later)
-      and every next in later { attempt.booking.trip.stay.from <= next.from } {
-    every rival: Booking {
-      if extends(rival, attempt.booking, later, diary, terms) {
-        extends(rival, longer.booking, later[1..], diary, terms)
-      }
+  proof too_soon_to_go_home(attempt.booking, later, diary.running.value)
+  proof joining_needs_every_night(attempt.booking, later[0], longer.booking, diary.running.value)
+  prove every rival: Booking {
+    if extends(rival, attempt.booking, later, diary, terms) {
+      extends(rival, longer.booking, later[1..], diary, terms)
     }
   }
 

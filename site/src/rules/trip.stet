@@ -63,6 +63,15 @@ pub fn shortest_trip(running: [Leg], place: Destination, stay: Span) -> Trip? {
   Trip { place, stay, outward, homeward }
 }
 
+// Whether every trip that these services allow for a stay is away on this night.
+pub spec fn forces_night(legs: [Leg], place: Destination, stay: Span, night: Int) -> Bool {
+  every trip: Trip {
+    if trip.place == place and trip.stay == stay and trip.is_possible(legs) {
+      trip.away().reaches_midnight(night)
+    }
+  }
+}
+
 // Where the travellers sleep on one of the trip's nights.
 pub fn Trip.bed(self, night: Int) -> Place {
   legs = @outward + @homeward

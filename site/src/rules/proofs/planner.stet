@@ -316,3 +316,58 @@ proof fn missing_stays_on_course(
 
   prove has_no_rival(diary, terms, asked, open, more)
 }
+
+spec fn comes_before(booking: Booking, next: Span) -> Bool {
+  every occasion in booking.occasions { occasion.from < next.from and occasion.until < next.until }
+}
+
+// If a later occasion takes one of a trip's nights, the next one begins before that trip is home.
+proof fn too_soon_to_go_home(booking: Booking, later: [Span], running: [Leg]) {
+  require are_in_turn(later) and later.size > 0
+  require booking.extra_nights_besides(later) < booking.extra_nights()
+  claim is_still_away(booking, later[0], running)
+
+  if booking.trip.away().until <= later[0].from {
+    extra = midnights_outside(booking.trip.away(), booking.occasions)
+    left = midnights_outside(booking.trip.away(), booking.occasions + later)
+    prove every night in extra { left.has(night) }
+    pigeonhole(extra, night => night, left)
+  }
+}
+
+// With no getting home in between, each night of a joined trip is needed for one part or the other.
+proof fn joining_needs_every_night(open: Booking?, next: Span, joined: Booking, running: [Leg]) {
+  require joined.is_possible(running) and is_snug(joined, running)
+  require joined.occasions == (open?.occasions else []) + [next]
+  require if open is some(booking) {
+    booking.is_possible(running)
+      and is_snug(booking, running)
+      and booking.trip.place == joined.trip.place
+      and booking.needs_every_night(running)
+      and comes_before(booking, next)
+      and is_still_away(booking, next, running)
+  }
+
+  claim joined.needs_every_night(running)
+
+  prove joined.occasions.has(next) and joined.trip.stay.until == next.until
+
+  if open is some(booking) {
+    prove every occasion in booking.occasions { joined.occasions.has(occasion) }
+    prove booking.trip.stay.from <= joined.trip.stay.from
+    prove booking.trip.away().from <= joined.trip.away().from
+    prove every night: Int {
+      if joined.trip.away().reaches_midnight(night)
+          and not booking.trip.away().reaches_midnight(night) {
+        forces_night(running, joined.trip.place, next, night)
+      }
+    }
+  } else {
+    prove joined.trip.stay == next
+    prove every night: Int {
+      if joined.trip.away().reaches_midnight(night) {
+        forces_night(running, joined.trip.place, next, night)
+      }
+    }
+  }
+}
