@@ -4,7 +4,7 @@ import ./diary { Booking }
 import ./household { Household, Person }
 import ./month { Month }
 import ./route { Leg, Place }
-import ./trip { shortest_trip }
+import ./trip { Trip, forces_night, shortest_trip }
 
 pub table Cause | label: Str {
   planned       | "planned"
@@ -14,10 +14,26 @@ pub table Cause | label: Str {
 
 pub data Night { day: Int, cause: Cause, bed: Place }
 
+// A night is planned if an occasion lasts until its midnight, and otherwise it's the timetable's
+// doing if no printed service would have avoided it.
+pub spec fn cause_of(booking: Booking, printed: [Leg], day: Int) -> Cause {
+  if booking.occasions.any(occasion => occasion.reaches_midnight(day)) { return :planned }
+  is_forced = any occasion in booking.occasions {
+    forces_night(printed, booking.trip.place, occasion, day)
+  }
+
+  if is_forced { :timetable } else { :gale }
+}
+
 // The nights of one trip, in order.
 pub fn nights_of(booking: Booking, printed: [Leg]) -> List<Night> {
   claim every day: Int {
     result.any(night => night.day == day) == booking.trip.away().reaches_midnight(day)
+  }
+
+  claim result.map(night => night.day) == booking.trip.away().nights()
+  claim if booking.is_possible(printed) {
+    every night in result { night.cause == cause_of(booking, printed, night.day) }
   }
 
   booking.trip.away().nights().map(day => night_on(booking, printed, day))
@@ -30,8 +46,18 @@ pub fn nights_away(month: Month, person: Person) -> List<Night> {
   }
 
   claim result.size == month.diary.nights_away(person).size
+  claim every i in 1..result.size { result[i - 1].day < result[i].day }
+  claim every night in result {
+    month.diary.trip_on(person, night.day) is some(booking)
+      and if booking.is_possible(month.timetable.printed) {
+        night.cause == cause_of(booking, month.timetable.printed, night.day)
+      }
+  }
 
-  month.diary.nights_away(person).keys().sorted().map(day => {
+  days = month.diary.nights_away(person).keys().sorted()
+  prove days.all_distinct(day => day)
+  prove every i in 1..days.size { days[i - 1] < days[i] }
+  days.map(day => {
     booking = month.diary.trip_on(person, day) else never
     night_on(booking, month.timetable.printed, day)
   })
@@ -40,6 +66,7 @@ pub fn nights_away(month: Month, person: Person) -> List<Night> {
 // A night is put down to the gales only if the printed timetable wouldn't have forced it too.
 fn night_on(booking: Booking, printed: [Leg], day: Int) -> Night {
   claim result.day == day
+  claim if booking.is_possible(printed) { result.cause == cause_of(booking, printed, day) }
 
   cause = if booking.occasions.any(occasion => occasion.includes_night(day)) {
     Cause.planned
@@ -53,6 +80,16 @@ fn night_on(booking: Booking, printed: [Leg], day: Int) -> Night {
 }
 
 fn is_forced(booking: Booking, printed: [Leg], day: Int) -> Bool {
+  claim if booking.is_possible(printed) {
+    result == any occasion in booking.occasions {
+      forces_night(printed, booking.trip.place, occasion, day)
+    }
+  }
+
+  prove every occasion in booking.occasions {
+    if booking.is_possible(printed) { Trip { ..booking.trip, stay: occasion }.is_possible(printed) }
+  }
+
   booking.occasions.any(occasion => {
     shortest_trip(printed, booking.trip.place, occasion) is some(trip)
       and trip.away().includes_night(day)
@@ -62,6 +99,19 @@ fn is_forced(booking: Booking, printed: [Leg], day: Int) -> Bool {
 // The nights of the month when the younger children are at home, and each adult is either away or
 // liable to be called out.
 pub fn sitter_nights(month: Month, household: Household) -> List<Int> {
+  claim every day: Int {
+    has_adult = (household.has_partner and not month.diary.is_away(:partner, day))
+      or (not month.diary.is_away(:doctor, day) and every shift in month.diary.rota.value {
+        not shift.span.reaches_midnight(day) or month.diary.covered.has(shift)
+      })
+
+    result.has(day)
+      == (0 <= day < 28
+        and household.has_children
+        and not month.diary.is_away(:children, day)
+        and not has_adult)
+  }
+
   diary = month.diary
   List.filled_by(days_a_month, day => day).filter(day => {
     is_partner_home = household.has_partner and not diary.is_away(:partner, day)
@@ -76,7 +126,32 @@ pub fn sitter_nights(month: Month, household: Household) -> List<Int> {
   })
 }
 
+// Whether these are just the midnights at which somebody is on a trip.
+pub spec fn has_every_night_away(nights: Set<Int>, month: Month) -> Bool {
+  every night: Int {
+    nights.has(night) == any booking in month.diary.bookings {
+      booking.party.size > 0 and booking.trip.away().reaches_midnight(night)
+    }
+  }
+}
+
 // How many nights have at least one of the household away.
 pub fn nights_with_anyone_away(month: Month) -> Int {
-  Set.of(Person.all.flat_map(person => month.diary.nights_away(person).keys())).size
+  claim any nights: Set<Int> {
+    result == nights.size and has_every_night_away(nights, month)
+  }
+
+  nights = Set.of(Person.all.flat_map(person => month.diary.nights_away(person).keys()))
+  prove every booking in month.diary.bookings {
+    if booking.party.size > 0 {
+      Person.all.has(booking.party[0]) and booking.party.has(booking.party[0])
+    }
+  }
+
+  prove every person in Person.all {
+    every night in month.diary.nights_away(person) { nights.has(night) }
+  }
+
+  prove has_every_night_away(nights, month)
+  nights.size
 }

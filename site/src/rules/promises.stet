@@ -4,6 +4,7 @@ import ./commitment { Commitment, nights_agreed }
 import ./diary { Booking }
 import ./household { Person }
 import ./month { settles }
+import ./nights { cause_of, nights_away }
 import ./outlook { Outlook, outcomes, score }
 import ./planner { could_be_added, suits }
 import ./rota { duty_due }
@@ -11,6 +12,7 @@ import ./route { Leg }
 import ./schedule { are_in_turn }
 import ./season { Season }
 import ./timetable { is_printed, meets_a_gale }
+import ./trip { Trip, forces_night }
 
 pub proof fn every_date_is_answered_once(outlook: Outlook, season: Season, commitment: Commitment) {
   require outlook.answers.is_numbered() and outlook.answers.current().has(commitment)
@@ -110,4 +112,29 @@ pub proof fn relief_is_within_what_was_agreed(outlook: Outlook, season: Season) 
   spec relief = outlook.month(season).relief()
   claim relief.size <= outlook.answers.relief_limit
   claim relief.size == 0 or outlook.answers.current().any(it => it.bends.has(:relief))
+}
+
+// Each night in the verdict has its true cause, and couldn't have been spent at home.
+pub proof fn every_night_away_is_explained(outlook: Outlook, season: Season, person: Person) {
+  spec month = outlook.month(season)
+  claim every night in nights_away(month, person) {
+    month.diary.trip_on(person, night.day) is some(booking)
+      and night.cause == cause_of(booking, month.timetable.printed, night.day)
+      and any occasion in booking.occasions {
+        forces_night(month.diary.running.value, booking.trip.place, occasion, night.day)
+      }
+  }
+
+  prove every booking in month.diary.bookings { booking.is_possible(month.timetable.printed) }
+}
+
+pub proof fn no_gale_is_blamed_in_june(outlook: Outlook, person: Person) {
+  claim every night in nights_away(outlook.month(:summer), person) { night.cause != :gale }
+
+  month = outlook.month(:summer)
+  every_night_away_is_explained(outlook, :summer, person)
+  prove every leg in month.timetable.printed { month.diary.running.value.has(leg) }
+  prove every trip: Trip {
+    if trip.is_possible(month.timetable.printed) { trip.is_possible(month.diary.running.value) }
+  }
 }
