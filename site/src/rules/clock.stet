@@ -23,7 +23,11 @@ pub table Weekday | label: Str  | short: Str {
 
 pub Weekday is Json
 
-pub fn weekday_of(day: Int) -> Weekday { Weekday.all[day.floor_mod(7)] }
+pub fn weekday_of(day: Int) -> Weekday {
+  claim Int(result) == day.floor_mod(7) and (result == :monday) == (day.floor_mod(7) == 0)
+
+  Weekday.all[day.floor_mod(7)]
+}
 
 pub fn day_of(minute: Int) -> Int { minute.floor_div(minutes_a_day) }
 
@@ -55,6 +59,10 @@ pub fn Span.includes(self, minute: Int) -> Bool { @from <= minute < @until }
 pub fn Span.overlaps(self, other: Span) -> Bool {
   claim every minute: Int {
     if @includes(minute) and other.includes(minute) { result }
+  }
+
+  claim if result and @from < @until and other.from < other.until {
+    @includes(max(@from, other.from)) and other.includes(max(@from, other.from))
   }
 
   @from < other.until and other.from < @until

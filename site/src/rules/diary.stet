@@ -64,6 +64,9 @@ pub fn Booking.takes_doctor_from(self, shift: Shift) -> Bool {
 }
 
 pub fn Booking.clashes_with(self, other: Booking) -> Bool {
+  spec is_shared = any person: Person { @party.has(person) and other.party.has(person) }
+  claim result == (is_shared and @trip.away().overlaps(other.trip.away()))
+
   @party.any(person => other.party.has(person)) and @trip.away().overlaps(other.trip.away())
 }
 

@@ -94,7 +94,15 @@ pub data Score { kept: Int, online: Int, lost: Int }
 
 pub fn Score.total(self) -> Int { @kept + @online + @lost }
 
+pub spec fn tally(month: Month, commitments: [Commitment], fate: Fate) -> Int {
+  commitments.sum(commitment => outcomes(month, commitment).count(it => it.fate == fate))
+}
+
 pub fn score(month: Month, commitments: [Commitment]) -> Score {
+  claim result.kept == tally(month, commitments, :kept)
+  claim result.online == tally(month, commitments, :online)
+  claim result.lost == tally(month, commitments, :lost)
+
   fates = commitments.flat_map(commitment => outcomes(month, commitment).map(it => it.fate))
   Score {
     kept: fates.count(fate => fate == :kept),

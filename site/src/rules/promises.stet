@@ -5,7 +5,7 @@ import ./diary { Booking }
 import ./household { Person }
 import ./month { settles }
 import ./nights { cause_of, nights_away }
-import ./outlook { Outlook, outcomes, score }
+import ./outlook { Outlook, outcomes, score, tally }
 import ./planner { could_be_added, suits }
 import ./rota { duty_due }
 import ./route { Leg }
@@ -13,6 +13,7 @@ import ./schedule { are_in_turn }
 import ./season { Season }
 import ./timetable { is_printed, meets_a_gale }
 import ./trip { Trip, forces_night }
+import ./verdict { verdict }
 
 pub proof fn every_date_is_answered_once(outlook: Outlook, season: Season, commitment: Commitment) {
   require outlook.answers.is_numbered() and outlook.answers.current().has(commitment)
@@ -111,7 +112,16 @@ pub proof fn no_duty_goes_uncovered(outlook: Outlook, season: Season, minute: In
 pub proof fn relief_is_within_what_was_agreed(outlook: Outlook, season: Season) {
   spec relief = outlook.month(season).relief()
   claim relief.size <= outlook.answers.relief_limit
-  claim relief.size == 0 or outlook.answers.current().any(it => it.bends.has(:relief))
+  claim every shift in relief {
+    any booking in outlook.month(season).diary.bookings {
+      booking.party.has(:doctor)
+        and booking.trip.away().from < shift.span.until
+        and shift.span.from < booking.trip.away().until
+        and any commitment in outlook.answers.current() {
+          commitment.id == booking.commitment_id and commitment.bends.has(:relief)
+        }
+    }
+  }
 }
 
 // Each night in the verdict has its true cause, and couldn't have been spent at home.
@@ -137,4 +147,24 @@ pub proof fn no_gale_is_blamed_in_june(outlook: Outlook, person: Person) {
   prove every trip: Trip {
     if trip.is_possible(month.timetable.printed) { trip.is_possible(month.diary.running.value) }
   }
+}
+
+// The harm of a wrong yes, date by date, and without going by the totals.
+pub proof fn a_yes_loses_no_date(outlook: Outlook, season: Season, commitment: Commitment) {
+  require outlook.answers.current().has(commitment)
+
+  spec headline = verdict(outlook)
+  claim if headline is :yes | :yes_with_bends
+      or (headline == :only_in_summer and season == :summer) {
+    every outcome in outcomes(outlook.month(season), commitment) { outcome.fate != :lost }
+  }
+
+  month = outlook.month(season)
+  listed = outlook.answers.current()
+  prove every it in listed {
+    outcomes(month, it).count(outcome => outcome.fate == :lost) >= 0
+  }
+
+  prove outcomes(month, commitment).count(it => it.fate == :lost) <= tally(month, listed, :lost)
+  prove score(month, listed).lost == tally(month, listed, :lost)
 }

@@ -18,6 +18,17 @@ pub fn verdict(outlook: Outlook) -> Verdict {
   claim if result is :yes | :yes_with_bends { lost_in_summer == 0 and lost_in_winter == 0 }
   claim if result == :only_in_summer { lost_in_summer == 0 }
 
+  // Nor is anyone told that they'd lose or bend something when they wouldn't, or the other way
+  // about.
+  spec is_bent = listed.any(it => it.bends.any(bend => bend != :let_go))
+  claim match result {
+    :no_ties => listed.is_empty()
+    :yes => not listed.is_empty() and not is_bent
+    :yes_with_bends => is_bent
+    :only_in_summer => lost_in_winter > 0
+    :no => lost_in_summer > 0
+  }
+
   commitments = outlook.answers.current()
   if commitments.is_empty() { return :no_ties }
   if score(outlook.month(:summer), commitments).lost > 0 { return :no }
