@@ -17,10 +17,14 @@ data Wish {
   is_flexible: Bool,
 }
 
-fn answers_for(wishes: [Wish], weather: Weather, relief_limit: ReliefShifts) -> Answers {
-  household = Household { has_partner: true, has_teenager: true, has_children: true }
+fn answers_for(
+  household: Household,
+  wishes: [Wish],
+  weather: Weather,
+  relief_limit: ReliefShifts,
+) -> Answers {
   var answers = Answers { household, weather, relief_limit }
-  for wish in wishes[..min(wishes.size, 5)] {
+  for wish in wishes {
     Wish { party, place, schedule, bends, is_flexible } = wish
     commitment = Commitment { ..samples.parents, party, place, schedule, bends }
     answers.add(if is_flexible { commitment.bent([:relief, :extra_nights(9)]) } else { commitment })
@@ -62,12 +66,13 @@ fn absences(outlook: Outlook, month: Month, person: Person) -> List<Span> {
 }
 
 test "any household keeps to the rules" (
+  household: Household,
   wishes: List<Wish>,
   weather: Weather,
   relief: ReliefShifts,
 ) {
   set_time_limit(120s)
-  outlook = Outlook(answers_for(wishes, weather, relief))
+  outlook = Outlook(answers_for(household, wishes, weather, relief))
   for month in outlook.months {
     cover = month.relief()
     expect cover.size <= relief
@@ -82,6 +87,7 @@ test "any household keeps to the rules" (
         .sum(away => { away.until.floor_div(1440) - away.from.floor_div(1440) })
 
       expect nights_away(month, person).size == midnights
+      expect household.includes(person) or absences(outlook, month, person) == []
     }
 
     for commitment in outlook.answers.current() {
