@@ -77,3 +77,15 @@ test "one's own answers are only replaced or cleared after a question" {
   tab.click("Clear them")
   expect tab.address() == "/household" and not tab.is_checked("A teenager")
 }
+
+// The claims about harm have these minutes and this rota written out.
+test "the screens promise the minutes and the rota that the proofs go by" {
+  expect open_tab("/timetables").texts(css("section.panel > p.muted")) == [
+    "It takes 1 h 05. Be there 20 minutes before it leaves.",
+    "It takes 35 min. Be there 10 minutes before it leaves.",
+    "It takes 2 h 30. Be there 10 minutes before it leaves.",
+  ]
+
+  expect open_tab("/").texts(css(".fact p"))[0]
+    == "Surgery is Monday to Thursday. You're on call on Monday and Wednesday nights, and every other weekend."
+}

@@ -101,3 +101,19 @@ test "a trip doesn't stay on into a clash" {
   stays = overnight([:wednesday, :thursday], :only_first, "12:00", "18:00")
   expect plan([meeting, stays], :summer).missed_dates() == [3, 4]
 }
+
+fn at_the_port(id: Int, weekday: Weekday, weeks: Weeks, from: Str, until: Str) -> Commitment {
+  schedule = Schedule { weekdays: [weekday], weeks, from: time(from), until: time(until) }
+  Commitment { ..samples.training, id, place: :port, schedule }
+}
+
+// Monday's first boat leaves before the Sunday on call is over, so all of that shift has cover.
+test "a trip with no relief of its own can use a shift that's covered for one above it" {
+  monday = at_the_port(1, :monday, :only_second, "08:00", "10:00").bent([:relief])
+  sunday = at_the_port(2, :sunday, :only_first, "12:00", "14:00")
+  expect plan([monday, sunday], :summer).missed_dates() == []
+  expect plan([sunday, monday], :summer).missed_dates() == [7]
+  for commitments in [[monday, sunday], [sunday, monday]] {
+    expect plan(commitments, :summer).relief().map(shift => shift.day + 1) == [7, 8]
+  }
+}
