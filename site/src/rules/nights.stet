@@ -86,10 +86,6 @@ fn is_forced(booking: Booking, printed: [Leg], day: Int) -> Bool {
     }
   }
 
-  prove every occasion in booking.occasions {
-    if booking.is_possible(printed) { Trip { ..booking.trip, stay: occasion }.is_possible(printed) }
-  }
-
   booking.occasions.any(occasion => {
     shortest_trip(printed, booking.trip.place, occasion) is some(trip)
       and trip.away().includes_night(day)

@@ -62,11 +62,8 @@ pub fn outcomes(month: Month, commitment: Commitment) -> List<Outcome> {
   })
 
   prove missed.map(it => it.occasion) == own_misses.map(it => it.occasion)
-  prove (kept + missed).map(it => it.occasion)
-    == own_trips.flat_map(it => it.occasions) + own_misses.map(it => it.occasion)
   spec all = kept + missed
   in_order = (kept + missed).sorted_by(outcome => outcome.occasion.from)
-  proof permutation_map(in_order, all, it => it.occasion)
   prove every outcome in in_order { all.has(outcome) }
   in_order
 }
@@ -80,9 +77,7 @@ fn kept_by(bookings: [Booking]) -> List<Outcome> {
   }
 
   var kept = List<Outcome>()
-  for at, booking in bookings {
-    invariant kept.map(it => it.occasion) == bookings[..at].flat_map(it => it.occasions)
-
+  for booking in bookings {
     attempt = Attempt { booking, is_too_long: false, refusal: none }
     kept.append(booking.occasions.map(occasion => Outcome { occasion, fate: :kept, attempt }))
   }

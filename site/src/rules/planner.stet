@@ -213,11 +213,6 @@ fn staying_on(diary: Diary, terms: Terms, attempt: Attempt, later: [Span]) -> Bo
   longer = attempt_at(diary, terms, attempt.booking.occasions + [try later.first()])
   proof too_soon_to_go_home(attempt.booking, later, diary.running.value)
   proof joining_needs_every_night(attempt.booking, later[0], longer.booking, diary.running.value)
-  prove every rival: Booking {
-    if extends(rival, attempt.booking, later, diary, terms) {
-      extends(rival, longer.booking, later[1..], diary, terms)
-    }
-  }
 
   staying_on(diary, terms, longer, later[1..])
 }

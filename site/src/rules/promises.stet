@@ -9,7 +9,6 @@ import ./outlook { Outlook, outcomes, score, tally }
 import ./planner { could_be_added, suits }
 import ./rota { duty_due }
 import ./route { Leg }
-import ./schedule { are_in_turn }
 import ./season { Season }
 import ./timetable { is_printed, meets_a_gale }
 import ./trip { Trip, forces_night }
@@ -30,9 +29,7 @@ pub proof fn every_date_is_answered_once(outlook: Outlook, season: Season, commi
   )
   answered = outcomes(month, commitment).map(it => it.occasion)
   prove is_permutation(answered, asked)
-  prove are_in_turn(asked)
   prove answered.sorted((a, b) => a.from < b.from)
-  permutation_sorted(answered, asked, (a, b) => a.from < b.from)
 }
 
 pub proof fn the_right_people_go_to_the_right_place(

@@ -60,8 +60,6 @@ pub fn rota() -> List<Shift> {
   var shifts = List<Shift>()
   for day in -margin_days - 1..days_a_month + margin_days {
     invariant every shift in shifts { shift.span.until <= day * 1440 + 510 }
-    invariant are_in_order(shifts)
-    invariant every shift in shifts { shift.is_due() }
 
     invariant every minute in -margin_days * 1440..day * 1440 + 510 {
       duty_due(minute) is none or any shift in shifts { shift.span.includes(minute) }

@@ -80,7 +80,6 @@ fn printed_legs(season: Season) -> List<Leg> {
 
   rows = services(season)
   days = List.filled_by(days_a_month + 2 * margin_days, i => i - margin_days)
-  prove every day in -margin_days..days_a_month + margin_days { days[day + margin_days] == day }
   prove every day in -margin_days..days_a_month + margin_days { days.has(day) }
   days.flat_map(day => legs_that_day(rows, day))
 }

@@ -27,8 +27,6 @@ proof fn adds_only_its_own(
     == misses_of(misses, other) + if other == id { missed } else { [] }
 
   prove after.bookings == before.bookings + added
-  filter_join(before.bookings, added, it => it.commitment_id == other)
-  filter_join(misses, missed, it => it.attempt.booking.commitment_id == other)
 }
 
 proof fn stays_settled(

@@ -38,10 +38,7 @@ proof fn longer_is_no_easier(
   claim not attempt.is_too_long or any occasion in later { rival.occasions.has(occasion) }
 
   tried = attempt.booking
-  prove rival.trip.away().from <= tried.trip.away().from
-    and tried.trip.away().until <= rival.trip.away().until
   cover_for_longer_is_enough(diary, tried, rival, terms.may_use_relief)
-  prove every other in diary.bookings { not tried.clashes_with(other) }
   fewer_extra_nights(tried, rival, later)
   if not any occasion in later { rival.occasions.has(occasion) } {
     fewer_extra_nights(tried, rival, [])
@@ -59,8 +56,6 @@ proof fn fewer_extra_nights(tried: Booking, rival: Booking, later: [Span]) {
 
   own = midnights_outside(tried.trip.away(), tried.occasions + later)
   rivals = midnights_outside(rival.trip.away(), rival.occasions)
-  prove own.all_distinct(night => night)
-  prove every night in own { rivals.has(night) }
   pigeonhole(own, night => night, rivals)
 }
 
@@ -201,9 +196,6 @@ proof fn booking_stays_on_course(
   claim is_on_course(after, terms, asked, at, none, misses)
 
   room_only_shrinks(before, after, terms, asked)
-  prove is_settled(after, terms, asked[..at], none, misses)
-  prove is_home_in_time(after, terms, asked[at..], none)
-  prove has_no_rival(after, terms, asked, none, misses)
 }
 
 proof fn keeping_stays_on_course(
@@ -226,19 +218,8 @@ proof fn keeping_stays_on_course(
   claim is_on_course(diary, terms, asked, next, longer, misses)
 
   prove every occasion in so_far { longer.occasions.has(occasion) }
-  prove if open is some(booking) {
-    longer.trip.stay.from == booking.trip.stay.from
-      and booking.trip.stay.until <= longer.trip.stay.until
-  }
 
-  prove if open is some(booking) {
-    longer.trip.away().from == booking.trip.away().from
-      and booking.trip.away().until <= longer.trip.away().until
-  }
-
-  prove if open is none { asked[at].from <= longer.trip.stay.from }
   prove is_settled(diary, terms, asked[..next], longer, misses)
-  prove is_home_in_time(diary, terms, asked[next..], longer)
   prove has_no_rival(diary, terms, asked, longer, misses)
 }
 
@@ -275,7 +256,6 @@ proof fn missing_stays_on_course(
   tried = attempt.booking
   more = misses + [Miss { occasion: asked[at], attempt }]
   prove is_settled(diary, terms, asked[..at + 1], open, more)
-  prove is_home_in_time(diary, terms, asked[at + 1..], open)
   prove if open is some(booking) {
     booking.trip.stay.from <= tried.trip.stay.from
   } else {
@@ -295,26 +275,11 @@ proof fn missing_stays_on_course(
     }
   } by {
     if rival.occasions.has(asked[at]) {
-      if open is some(booking) {
-        prove rival.trip.away().from < booking.trip.away().until
-        prove booking.trip.stay.from < asked[at].until
-        prove booking.trip.away().from < rival.trip.away().until
-        prove booking.party.has(rival.party[0])
-        prove rival.clashes_with(booking)
-      }
-
-      prove every occasion in tried.occasions { rival.occasions.has(occasion) }
-      prove every occasion in rival.occasions {
-        tried.occasions.has(occasion)
-          or asked[at + 1..].has(occasion)
-          or occasion.until <= tried.trip.away().from
-      }
+      if open is some(booking) { prove booking.party.has(rival.party[0]) }
 
       prove extends(rival, tried, asked[at + 1..], diary, terms)
     }
   }
-
-  prove has_no_rival(diary, terms, asked, open, more)
 }
 
 spec fn comes_before(booking: Booking, next: Span) -> Bool {
@@ -330,7 +295,6 @@ proof fn too_soon_to_go_home(booking: Booking, later: [Span], running: [Leg]) {
   if booking.trip.away().until <= later[0].from {
     extra = midnights_outside(booking.trip.away(), booking.occasions)
     left = midnights_outside(booking.trip.away(), booking.occasions + later)
-    prove every night in extra { left.has(night) }
     pigeonhole(extra, night => night, left)
   }
 }
@@ -349,25 +313,4 @@ proof fn joining_needs_every_night(open: Booking?, next: Span, joined: Booking, 
   }
 
   claim joined.needs_every_night(running)
-
-  prove joined.occasions.has(next) and joined.trip.stay.until == next.until
-
-  if open is some(booking) {
-    prove every occasion in booking.occasions { joined.occasions.has(occasion) }
-    prove booking.trip.stay.from <= joined.trip.stay.from
-    prove booking.trip.away().from <= joined.trip.away().from
-    prove every night: Int {
-      if joined.trip.away().reaches_midnight(night)
-          and not booking.trip.away().reaches_midnight(night) {
-        forces_night(running, joined.trip.place, next, night)
-      }
-    }
-  } else {
-    prove joined.trip.stay == next
-    prove every night: Int {
-      if joined.trip.away().reaches_midnight(night) {
-        forces_night(running, joined.trip.place, next, night)
-      }
-    }
-  }
 }
