@@ -21,7 +21,8 @@ pub spec fn misses_of(misses: [Miss], id: Int) -> [Miss] {
   misses.filter(it => it.attempt.booking.commitment_id == id)
 }
 
-// Whether these trips and misses are a true and fair answer to one commitment's terms.
+// Whether each date asked for is kept or missed exactly once, by trips on the commitment's terms,
+// and no trip that could still be added would keep one that's missed.
 pub spec fn settles(diary: Diary, misses: [Miss], terms: Terms, asked: [Span]) -> Bool {
   opaque
 
@@ -91,7 +92,6 @@ pub fn plan_month(answers: Answers, season: Season) -> Month {
   claim result.diary.running.value == Timetable(season, answers.weather).running
   claim result.diary.rota.value == rota()
   claim result.diary.relief_limit == answers.relief_limit
-
   claim result.is_plan_for(answers, season)
 
   spec listed = answers.current()
@@ -119,24 +119,17 @@ pub fn plan_month(answers: Answers, season: Season) -> Month {
       prove terms.party.size > 0
     }
 
-    prove every earlier in listed[..at] {
-      its_terms = earlier.terms(answers.household, season)
-      if answers.is_numbered() {
-        settles(diary, misses + missed, its_terms, its_terms.schedule.occasions())
-      }
-    } by {
-      its_terms = earlier.terms(answers.household, season)
-      if answers.is_numbered() {
-        stays_settled(
-          commitment.id,
-          before,
-          diary,
-          misses,
-          missed,
-          its_terms,
-          its_terms.schedule.occasions(),
-        )
-      }
+    proof if answers.is_numbered() {
+      all_stay_settled(
+        listed[..at],
+        commitment.id,
+        before,
+        diary,
+        misses,
+        missed,
+        answers.household,
+        season,
+      )
     }
 
     misses.append(missed)

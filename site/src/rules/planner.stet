@@ -21,6 +21,7 @@ pub spec fn suits(booking: Booking, terms: Terms) -> Bool {
     and booking.trip.place == terms.place
 }
 
+// Whether an attempt is for the right trip, and gives the true reasons against it.
 spec fn Attempt.is_true_of(self, diary: Diary, terms: Terms) -> Bool {
   @booking.is_possible(diary.running.value)
     and is_snug(@booking, diary.running.value)
@@ -29,6 +30,7 @@ spec fn Attempt.is_true_of(self, diary: Diary, terms: Terms) -> Bool {
     and @refusal == diary.refusal(@booking, terms.may_use_relief)
 }
 
+// Whether a trip is the one to book, and the diary would take it.
 spec fn is_allowed(booking: Booking, diary: Diary, terms: Terms) -> Bool {
   booking.is_possible(diary.running.value)
     and is_snug(booking, diary.running.value)
@@ -71,6 +73,7 @@ pub fn keep(edit diary: Diary, terms: Terms, occasions: [Span]) -> List<Miss> {
       or (suits(booking, terms) and booking.extra_nights() <= terms.extra_nights)
   }
 
+  // No occasion is lost or counted twice.
   claim diary.occasions_kept() + result.size == old diary.occasions_kept() + occasions.size
 
   // The trips that were there stay as they were, and each occasion is kept or missed exactly once.
@@ -83,6 +86,7 @@ pub fn keep(edit diary: Diary, terms: Terms, occasions: [Span]) -> List<Miss> {
   )
   claim every miss in result { suits(miss.attempt.booking, terms) }
 
+  // No trip takes a night that its occasions could do without.
   claim every booking in diary.bookings[before..] { booking.needs_every_night(diary.running.value) }
 
   // Relief is booked only if it was agreed, and only for these trips.
@@ -242,7 +246,6 @@ fn attempt_at(diary: Diary, terms: Terms, occasions: [Span]) -> Attempt {
 fn covering(spans: [Span]) -> Span {
   require spans.size > 0
   claim every span in spans { result.from <= span.from and span.until <= result.until }
-
   claim spans.any(span => span.from == result.from)
     and spans.any(span => span.until == result.until)
 

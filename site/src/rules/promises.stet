@@ -14,6 +14,7 @@ import ./timetable { is_printed, meets_a_gale }
 import ./trip { Trip, forces_night }
 import ./verdict { verdict }
 
+// `Commitment.terms` and `Schedule.occasions` have claims that say which dates are asked for.
 pub proof fn every_date_is_answered_once(outlook: Outlook, season: Season, commitment: Commitment) {
   require outlook.answers.is_numbered() and outlook.answers.current().has(commitment)
 
@@ -56,6 +57,7 @@ pub proof fn the_right_people_go_to_the_right_place(
   }
 }
 
+// A planner that refused everything would keep the other promises, but not this one.
 pub proof fn no_date_is_given_up_needlessly(
   outlook: Outlook,
   season: Season,

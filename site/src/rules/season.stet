@@ -81,6 +81,24 @@ pub fn gales(season: Season, weather: Weather) -> List<Span> {
   claim every gale in result { gale.from < gale.until }
 
   if season == :summer { return [] }
+
+  // Taking one gale at a time keeps the proof short.
+  prove every gale in february_gales {
+    every minute: Int {
+      if Int(gale.comes_in) <= Int(weather) and gale.span().includes(minute) {
+        is_gale(season, weather, minute)
+      }
+    }
+  }
+
+  prove every minute: Int {
+    if is_gale(season, weather, minute) {
+      any gale in february_gales {
+        Int(gale.comes_in) <= Int(weather) and gale.span().includes(minute)
+      }
+    }
+  }
+
   february_gales.filter(gale => Int(gale.comes_in) <= Int(weather)).map(gale => gale.span())
 }
 

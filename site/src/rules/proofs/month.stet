@@ -45,3 +45,26 @@ proof fn stays_settled(
   adds_only_its_own(id, before, after, misses, missed, terms.commitment_id)
   room_only_shrinks(before, after, terms, asked)
 }
+
+proof fn all_stay_settled(
+  listed: [Commitment],
+  id: Int,
+  before: Diary,
+  after: Diary,
+  misses: [Miss],
+  missed: [Miss],
+  household: Household,
+  season: Season,
+) {
+  require is_turn_of(id, before, after, missed) and listed.all(it => it.id != id)
+  require settles_all(listed, before, misses, household, season)
+  claim settles_all(listed, after, misses + missed, household, season)
+
+  prove every commitment in listed {
+    terms = commitment.terms(household, season)
+    settles(after, misses + missed, terms, terms.schedule.occasions())
+  } by {
+    terms = commitment.terms(household, season)
+    stays_settled(id, before, after, misses, missed, terms, terms.schedule.occasions())
+  }
+}

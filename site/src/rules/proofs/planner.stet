@@ -119,6 +119,7 @@ spec fn is_on_course(
     and has_no_rival(diary, terms, asked, open, misses)
 }
 
+// Each occasion that's been tried is on the open trip, missed or booked.
 spec fn is_settled(
   diary: Diary,
   terms: Terms,
@@ -136,6 +137,7 @@ spec fn is_settled(
   }
 }
 
+// The trips that are booked get home before the open one, or any later one, sets out.
 spec fn is_home_in_time(diary: Diary, terms: Terms, untried: [Span], open: Booking?) -> Bool {
   every booked in diary.bookings {
     if booked.commitment_id == terms.commitment_id and untried.size > 0 {
@@ -148,6 +150,7 @@ spec fn is_home_in_time(diary: Diary, terms: Terms, untried: [Span], open: Booki
   }
 }
 
+// No trip that could still be added keeps an occasion that's been missed.
 spec fn has_no_rival(
   diary: Diary,
   terms: Terms,
@@ -223,6 +226,8 @@ proof fn keeping_stays_on_course(
   prove has_no_rival(diary, terms, asked, longer, misses)
 }
 
+// A rival that keeps this occasion keeps no earlier miss, and has to take over the open trip. So
+// it's a longer version of the attempt, and `staying_on` has ruled those out.
 proof fn missing_stays_on_course(
   diary: Diary,
   terms: Terms,
