@@ -21,6 +21,13 @@ pub spec fn suits(booking: Booking, terms: Terms) -> Bool {
     and booking.trip.place == terms.place
 }
 
+// Whether a trip is the shortest one for just its occasions.
+pub spec fn is_snug(booking: Booking, running: [Leg]) -> Bool {
+  booking.trip.is_shortest(running)
+    and booking.occasions.any(it => it.from == booking.trip.stay.from)
+    and booking.occasions.any(it => it.until == booking.trip.stay.until)
+}
+
 // Whether an attempt is for the right trip, and gives the true reasons against it.
 spec fn Attempt.is_true_of(self, diary: Diary, terms: Terms) -> Bool {
   @booking.is_possible(diary.running.value)
@@ -86,7 +93,8 @@ pub fn keep(edit diary: Diary, terms: Terms, occasions: [Span]) -> List<Miss> {
   )
   claim every miss in result { suits(miss.attempt.booking, terms) }
 
-  // No trip takes a night that its occasions could do without.
+  // No trip is longer than its occasions need, or takes a night that they could do without.
+  claim every booking in diary.bookings[before..] { is_snug(booking, diary.running.value) }
   claim every booking in diary.bookings[before..] { booking.needs_every_night(diary.running.value) }
 
   // Relief is booked only if it was agreed, and only for these trips.
@@ -129,7 +137,7 @@ pub fn keep(edit diary: Diary, terms: Terms, occasions: [Span]) -> List<Miss> {
     }
 
     invariant every booking in diary.bookings[before..] {
-      booking.needs_every_night(diary.running.value)
+      is_snug(booking, diary.running.value) and booking.needs_every_night(diary.running.value)
     }
 
     invariant if open is some(booking) {

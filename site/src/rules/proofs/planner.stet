@@ -1,13 +1,6 @@
 // Why the planner never gives up an occasion that it could have kept. None of this runs.
 part of planner
 
-// Whether a trip is the shortest one for just its occasions.
-spec fn is_snug(booking: Booking, running: [Leg]) -> Bool {
-  booking.trip.is_shortest(running)
-    and booking.occasions.any(it => it.from == booking.trip.stay.from)
-    and booking.occasions.any(it => it.until == booking.trip.stay.until)
-}
-
 // Whether a rival is `tried` or a longer trip, and the bends allow it. It may take in occasions and
 // trips from before `tried` sets out, but clashes with nothing else.
 spec fn extends(rival: Booking, tried: Booking, later: [Span], diary: Diary, terms: Terms) -> Bool {
