@@ -43,45 +43,75 @@ shows how many dates they'd keep.
 - **A night away** is one on which someone isn't on the island at midnight. All of a trip's nights
   and relief count toward its month, even those just before or after it.
 - **Nothing bends unless the applicant agrees.** Until then a trip may take no extra nights and no
-  relief. A date that's done online is counted apart from both those kept and those missed.
+  relief, though it may use a shift that's already covered for a commitment above it. A date that's
+  done online is counted apart from both those kept and those missed.
 - **Nights that need a sitter** are reported, and don't rule a trip out.
 
 ## The rules, and what's proved
 
-The first two are claims on the `Diary` type, in site/src/rules/diary.stet, so no planner can break
-them. Proofs are about calls that return.
+The first two rules are claims on the `Diary` type, in site/src/rules/diary.stet, so no planner can
+break them. The `Outlook` type ties both months to the answers, and site/src/rules/promises.stet
+follows the rules from there to what the verdict is given to draw.
 
-1. **Every trip called possible has a way there and a way back.** It's proved that each date called
-   kept has a trip from the island to the place and home, on services in that season's timetable,
-   with time to board at each change. There's time to walk to the door before it starts, and to
-   leave when it ends, walk to the stop and be there by boarding time. No such ferry is at sea in a
-   gale. It's also proved that no other such trip leaves later or gets home sooner, and that the
-   search finds a trip whenever there is one.
-2. **The doctor is never off the island on duty without cover.** It's proved that every shift with a
-   minute of the doctor's absence in it has relief, that no other shift has, and that the relief is
-   within the month's limit. Nobody is on two trips at once.
-3. **Nights away are counted exactly.** It's proved that a person's list of nights has each midnight
-   between the ferry out and the ferry home, once, and no others.
+1. **Every trip called possible has a way there and a way back.** Each date called kept has a trip
+   from the island to the place and home, on services in that season's printed timetable. There's
+   time to walk to the door before it starts, to board at each change, and to leave when it ends,
+   walk to the stop and be there by boarding time. No such ferry is at sea in one of the chosen
+   winter's gales. The claims have the screen's minutes and the gales' dates written out again, so a
+   slip in the rules can't change them too. No other trip for the same dates leaves later or gets
+   home sooner.
+2. **The doctor is never off the island on duty without cover.** Any minute at which the doctor is
+   away, and the first screen's rota has a duty, is in a shift on the verdict's list of relief. Each
+   shift on that list overlaps a trip of the doctor's whose commitment has agreed to relief, and the
+   list is within the month's limit. Nobody is on two trips at once.
+3. **Nights away are counted exactly.** A person's list of nights has each midnight between the
+   ferry out and the ferry home, once, and no others. The figure for nights with someone away counts
+   each such midnight once. No trip takes a night that its dates could do without. A night is called
+   planned if a date lasts until that midnight, forced by the timetable if no printed service would
+   have avoided it, and otherwise forced by cancellations, which never happens in June. A sitter is
+   needed on just the nights when the younger children are home, and no adult is home and off call.
+4. **Each date that's asked for is answered exactly once,** as kept, online or lost, and no other
+   is. Its days, hours, place and travellers are the commitment's, changed only by the bends agreed.
+   A kept trip is within the extra nights agreed. A date is only called online if that was agreed,
+   and neither the doctor nor the younger children have to be there.
+5. **No date is given up needlessly.** If a date isn't kept, then any trip that would keep it, alone
+   or with other dates of that commitment, breaks the timetable, the nights agreed or the relief
+   agreed, or needs more relief than is left, or costs a date that is kept.
+6. **The headline is true to the dates.** It doesn't say yes for a month with a lost date, or warn of
+   a loss when there's none. It says that something bends just when a bend other than missing it has
+   been agreed. The totals kept, online and lost are the sums of the dates.
+
+Where the proofs stop:
+
+- They're about calls that return. That the timetables reach far enough for every stay, so that the
+  planner never panics, is only tested.
+- They begin at the saved answers and the timetables' rows, and end before anything is worded or
+  drawn. Reading a time such as "08:30" is only tested.
+- Rules 4 and 5 suppose that no two commitments have the same id. Adding, changing, removing and
+  bending are proved to keep that. Dragging, the example and starting again are only tested, after
+  each event of every page test. Saved answers that were edited by hand aren't checked for it.
+- Rule 5 goes by the finished month. It doesn't say which of two commitments wins a clash or the
+  last relief, or that no other mix would keep more.
 
 ## What's only tested
 
-- Turning the printed timetables, gales and rota into dated services and shifts, and a commitment
-  and its bends into dates and travellers. Generated households are followed leg by leg, and checked
-  against a second statement of the rota.
-- Whether a night is planned, or forced by the timetable or by cancellations. That's compared with a
-  slow model, which finds its journeys another way.
-- Which bends are offered, the reasons given, the sitter nights, and the totals across people and
-  commitments. The headline is proved not to say yes while those totals show a loss.
+- That commitments are tried in the applicant's order and dates from first to last, where each shift
+  begins and ends, and the nights and relief in each line of the ledger. A slow planner with its own
+  journeys and rota has to give the same month, for households of all eight shapes with up to forty
+  commitments. Generated households are also followed leg by leg.
+- That there's time to board between one trip's ferry home and the next one's ferry out.
+- Turning the form into a commitment, which bends are offered, the reasons given, and where each
+  night is spent.
 - Suggested hours. A day's earliest start and latest end are proved to leave time for the walk.
   Fitting hours to them is only tested, on generated schedules, where they have to keep a date.
 - All that's drawn. Page tests read back the figures, lists, chart and calendar against answers
-  worked out by hand, and try a half-filled form, two tabs, a phone and random clicks. The printout
-  and dark mode have only been looked at.
+  worked out by hand, and the minutes and rota that the proofs go by. They try a half-filled form,
+  two tabs, a phone and random clicks. The printout and dark mode have only been looked at.
 
 ## The code
 
-In site/src, rules/ has the rules, with no vars or views. words/ puts their results into sentences,
-interview.stet keeps the answers, and views/ draws them.
+In site/src, rules/ has the rules, with no vars or views, and rules/proofs/ has their longer lemmas.
+words/ puts their results into sentences, interview.stet keeps the answers, and views/ draws them.
 
 The page uses Stet's look, icons, dialogs, toasts, tabs, tooltips, data table and sortable list. It
 leaves the range slider, since a stay that runs overnight can end at an earlier hour than it starts.
