@@ -77,9 +77,9 @@ follows the rules from there to what the verdict is given to draw.
 5. **No date is given up needlessly.** If a date isn't kept, then any trip that would keep it, alone
    or with other dates of that commitment, breaks the timetable, the nights agreed or the relief
    agreed, or needs more relief than is left, or costs a date that is kept.
-6. **The headline is true to the dates.** It doesn't say yes for a month with a lost date, or warn of
-   a loss when there's none. It says that something bends just when a bend other than missing it has
-   been agreed. The totals kept, online and lost are the sums of the dates.
+6. **The headline is true to the dates.** It doesn't say yes for a month with a lost date, or warn
+   of a loss when there's none. A yes mentions bends just when one has been agreed, other than
+   missing a date. The totals kept, online and lost are the sums of the dates.
 
 Where the proofs stop:
 
@@ -91,7 +91,8 @@ Where the proofs stop:
   bending are proved to keep that. Dragging, the example and starting again are only tested, after
   each event of every page test. Saved answers that were edited by hand aren't checked for it.
 - Rule 5 goes by the finished month. It doesn't say which of two commitments wins a clash or the
-  last relief, or that no other mix would keep more.
+  last relief, or that no other mix would keep more. That a trip with no relief of its own may use a
+  shift that's already covered is only tested.
 
 ## What's only tested
 
