@@ -136,3 +136,26 @@ test "night shifts on both sides of a gale are kept, and take only their own nig
   expect tab.texts(css("#winter dd")) == ["2", "0", "0"]
   expect tab.texts(css("#winter .sleeper small")) == ["2 planned"]
 }
+
+test "the children's visit isn't forgotten when the adult who'd take them isn't coming" {
+  tab = open_with("/household", [samples.swimming])
+  tab.click("A partner")
+  tab.click("Verdict")
+  expect tab.texts(css("h1")) == ["That depends on who takes the children."]
+
+  notice = "“Swimming lessons” hasn't been tried, since no adult who's coming would take the younger children. Say who would."
+  expect tab.texts(css(".unaccompanied")) == [notice]
+  tab.click("Bend")
+  expect tab.texts(css(".settled")) == [notice]
+
+  tab.click("Say who would")
+  expect tab.texts(css(".reason")) == ["The younger children can't go without an adult."]
+  tab.click("Change Swimming lessons")
+  tab.click("You")
+  tab.click("Save")
+  tab.click("Verdict")
+
+  // Both of its Saturdays are on call.
+  expect tab.texts(css("h1")) == ["Not without giving something up."]
+  expect tab.count(css(".unaccompanied")) == 0
+}
