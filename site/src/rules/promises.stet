@@ -167,3 +167,13 @@ pub proof fn a_yes_loses_no_date(outlook: Outlook, season: Season, commitment: C
   prove outcomes(month, commitment).count(it => it.fate == :lost) <= tally(month, listed, :lost)
   prove score(month, listed).lost == tally(month, listed, :lost)
 }
+
+// The promises above go by `Answers.current`. A yes would mean little if that left something out.
+pub proof fn a_yes_forgets_nobody(outlook: Outlook, commitment: Commitment, person: Person) {
+  require outlook.answers.commitments.has(commitment)
+  require commitment.party.has(person) and outlook.answers.household.includes(person)
+
+  claim if verdict(outlook) is :no_ties | :yes | :yes_with_bends | :only_in_summer {
+    outlook.answers.current().has(commitment)
+  }
+}
