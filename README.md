@@ -45,6 +45,9 @@ shows how many dates they'd keep.
 - **Nothing bends unless the applicant agrees.** Until then a trip may take no extra nights and no
   relief, though it may use a shift that's already covered for a commitment above it. A date that's
   done online is counted apart from both those kept and those missed.
+- **A commitment is set aside,** and not deleted, while nobody that it names is coming. If the younger
+  children are coming and the adult who'd take them isn't, their visit can't be tried, and the
+  verdict asks who'd take them in place of a yes or a no.
 - **Nights that need a sitter** are reported, and don't rule a trip out.
 
 ## The rules, and what's proved
@@ -78,8 +81,9 @@ follows the rules from there to what the verdict is given to draw.
    or with other dates of that commitment, breaks the timetable, the nights agreed or the relief
    agreed, or needs more relief than is left, or costs a date that is kept.
 6. **The headline is true to the dates.** It doesn't say yes for a month with a lost date, or warn
-   of a loss when there's none. A yes mentions bends just when one has been agreed, other than
-   missing a date. The totals kept, online and lost are the sums of the dates.
+   of a loss when there's none. Nor does it say yes, or that there are no ties, while a commitment
+   that names someone who's coming is untried. A yes mentions bends just when one has been agreed,
+   other than missing a date. The totals kept, online and lost are the sums of the dates.
 
 Where the proofs stop:
 

@@ -149,7 +149,7 @@ test "the children's visit isn't forgotten when the adult who'd take them isn't 
   expect tab.texts(css(".settled")) == [notice]
 
   tab.click("Say who would")
-  expect tab.texts(css(".reason")) == ["The younger children can't go without an adult."]
+  expect tab.texts(css(".problem")) == ["The younger children can't go without an adult."]
   tab.click("Change Swimming lessons")
   tab.click("You")
   tab.click("Save")

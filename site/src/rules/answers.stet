@@ -35,6 +35,10 @@ pub fn Answers.current(self) -> List<Commitment> {
   @commitments.filter(commitment => commitment.applies_to(@household))
 }
 
+pub fn Answers.unaccompanied(self) -> List<Commitment> {
+  @commitments.filter(commitment => commitment.is_unaccompanied(@household))
+}
+
 pub fn Answers.find(self, id: Int) -> read Commitment? {
   @commitments.first_where(it => it.id == id)
 }

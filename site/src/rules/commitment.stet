@@ -150,6 +150,12 @@ pub fn Commitment.applies_to(self, household: Household) -> Bool {
   can_travel(@party.filter(person => household.includes(person)))
 }
 
+// Someone who's named is coming but can't go. That only happens to the younger children, when the
+// adult who'd have taken them isn't coming.
+pub fn Commitment.is_unaccompanied(self, household: Household) -> Bool {
+  @party.any(person => household.includes(person)) and not @applies_to(household)
+}
+
 // Adds these bends, each in place of any that it overrules.
 pub fn Commitment.bent(self, bends: [Bend]) -> Commitment {
   claim result == Commitment { ..self, bends: result.bends }

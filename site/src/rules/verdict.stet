@@ -7,6 +7,7 @@ pub table Verdict | headline: Str {
   yes_with_bends  | "Yes, if you bend as you've said."
   only_in_summer  | "In summer, yes. Winter would cost you."
   no              | "Not without giving something up."
+  unaccompanied   | "That depends on who takes the children."
 }
 
 pub fn verdict(outlook: Outlook) -> Verdict {
@@ -27,7 +28,12 @@ pub fn verdict(outlook: Outlook) -> Verdict {
     :yes_with_bends => is_bent
     :only_in_summer => lost_in_winter > 0
     :no => lost_in_summer > 0
+    :unaccompanied => any commitment in outlook.answers.commitments {
+      commitment.sends(:children, outlook.answers.household) and not listed.has(commitment)
+    }
   }
+
+  if not outlook.answers.unaccompanied().is_empty() { return :unaccompanied }
 
   commitments = outlook.answers.current()
   if commitments.is_empty() { return :no_ties }

@@ -15,6 +15,7 @@ import ./frame { Frame, Question, StepLinks }
 import ./marks { SeasonName }
 import ./trip_chart { TripChart }
 import ./trip_details { Finding }
+import ./unaccompanied { Unaccompanied }
 
 view BendStep() at "/bend" in Frame {
   live waiting = unsettled(interview.outlook)
@@ -111,7 +112,9 @@ view Settled() {
   live current = interview.answers.current()
 
   <p class="panel settled">
-    if @current.is_empty() {
+    if not interview.answers.unaccompanied().is_empty() {
+      <Unaccompanied/>
+    } else if @current.is_empty() {
       "You haven't told us of anything on the mainland, so nothing has to bend."
     } else if interview.outlook.lost(@current) == 0 {
       "Every commitment now has a way through, in June and in February."

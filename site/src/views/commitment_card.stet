@@ -2,6 +2,7 @@
 import icons { Icon }
 import ../interview
 import ../rules/commitment { Commitment }
+import ../rules/entry { Problem }
 import ../rules/month { Month }
 import ../rules/outlook { outcomes }
 import ../words/commitments { summary }
@@ -29,8 +30,12 @@ pub view CommitmentCard(commitment: Commitment, on.change) {
       </button>
     </header>
     <AgreedBends commitment={commitment}/>
-    for month in interview.outlook.months key month.season {
-      <MonthRow month={month} commitment={commitment}/>
+    if commitment.is_unaccompanied(interview.answers.household) {
+      <p class="danger problem">{Problem.no_adult.message}</p>
+    } else {
+      for month in interview.outlook.months key month.season {
+        <MonthRow month={month} commitment={commitment}/>
+      }
     }
   </li>
 }

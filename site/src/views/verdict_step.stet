@@ -8,6 +8,7 @@ import ./assumptions { Assumptions }
 import ./frame { Frame, Question }
 import ./ledger { Ledger }
 import ./month_report { MonthReport }
+import ./unaccompanied { Unaccompanied }
 
 view VerdictStep() at "/verdict" in Frame {
   <main class="page">
@@ -37,12 +38,13 @@ view Provisos() {
   live waiting = unsettled(interview.outlook).size
   live relief = interview.outlook.months.map(month => month.relief().size).max() else 0
 
-  if interview.answers.current().is_empty() {
+  if verdict(interview.outlook) == :no_ties {
     "At least, nothing that you've told us. " <a href="/household">"Answer the questions"</a>
     " to see your own June and February."
     return
   }
 
+  <Unaccompanied/>
   "Here are four weeks of June on Hallasay, and four of February in {interview.answers.weather.phrase}. "
   if @relief > usual_relief {
     <strong>
