@@ -80,3 +80,31 @@ test "saving brings back a commitment that another tab removed, and overwrites n
   tab.click("Save")
   expect other.texts(css(".commitment h2")) == ["Head office meeting", "Office days"]
 }
+
+test "a form left open doesn't overwrite a commitment that was made after starting again" {
+  tab = open_with("/visits", [samples.clinic])
+  tab.click("Change Hospital appointment")
+  other = open_tab("/verdict")
+  other.click("Start again")
+  other.click("Clear them")
+  other.click("Visits")
+  other.click("Add Training day")
+  other.click("Save")
+  tab.click("You")
+  tab.click("Save")
+  expect other.texts(css(".commitment h2")) == ["Training day", "Hospital appointment"]
+}
+
+test "a form left open doesn't undo what another tab changed, and both are kept" {
+  tab = open_with("/work", [samples.office])
+  tab.click("Change Office days")
+  other = open_tab("/work")
+  other.click("Change Office days")
+  other.click("Friday")
+  other.click("Save")
+  tab.type("What is it?", "The council")
+  tab.click("Save")
+  expect other.texts(css(".commitment h2")) == ["Office days", "The council"]
+  expect other.texts(css(".summary"))[0].contains("Tuesday, Wednesday and Friday")
+  expect tab.is_visible("Another tab has changed your answers, so this was saved as a new one.")
+}
