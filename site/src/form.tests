@@ -1,5 +1,8 @@
+import json
 import test_tabs { css, open_tab }
-import ./helpers { open_with }
+import ./helpers { everyone, open_with }
+import ./rules/answers { Answers }
+import ./rules/commitment { Commitment }
 import ./rules/samples
 
 with test_tabs
@@ -107,4 +110,23 @@ test "a form left open doesn't undo what another tab changed, and both are kept"
   expect other.texts(css(".commitment h2")) == ["Office days", "The council"]
   expect other.texts(css(".summary"))[0].contains("Tuesday, Wednesday and Friday")
   expect tab.is_visible("Another tab has changed your answers, so this was saved as a new one.")
+}
+
+// Whatever another tab does, it leaves some answers in the browser's storage.
+test "saving a form replaces no commitment but the one that it showed" (others: List<Commitment>) {
+  set_time_limit(120s)
+  tab = open_with("/work", [samples.office])
+  tab.click("Change Office days")
+  tab.type("What is it?", "The council")
+
+  var theirs = Answers { household: everyone }
+  for other in others { theirs.add(other) }
+  tab.store(:local, "answers", json.encode(theirs))
+  tab.click("Save")
+
+  saved = json.decode<Answers>(tab.stored(:local, "answers") else "").commitments
+  expect saved.any(it => it.title == "The council")
+  expect theirs.commitments.all(
+    it => saved.has(it) or Commitment { ..it, bends: [] } == samples.office
+  )
 }
