@@ -48,6 +48,8 @@ shows how many dates they'd keep.
 - **A commitment is set aside,** and not deleted, while nobody that it names is coming. If the younger
   children are coming and the adult who'd take them isn't, their visit can't be tried, and the
   verdict asks who'd take them in place of a yes or a no.
+- **A form only replaces the commitment that it showed.** If another tab has changed or removed that
+  one in the meantime, the form's is saved as a new commitment, and the page says so.
 - **Nights that need a sitter** are reported, and don't rule a trip out.
 
 ## The rules, and what's proved

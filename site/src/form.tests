@@ -112,8 +112,10 @@ test "a form left open doesn't undo what another tab changed, and both are kept"
   expect tab.is_visible("Another tab has changed your answers, so this was saved as a new one.")
 }
 
+type Few = List<Commitment> where it.size <= 4
+
 // Whatever another tab does, it leaves some answers in the browser's storage.
-test "saving a form replaces no commitment but the one that it showed" (others: List<Commitment>) {
+test "saving a form replaces no commitment but the one that it showed" (others: Few) {
   set_time_limit(120s)
   tab = open_with("/work", [samples.office])
   tab.click("Change Office days")

@@ -5,7 +5,7 @@ import extra/sortable
 import widgets/dialog
 import widgets/toasts
 import ./rules/answers { Answers, ReliefShifts }
-import ./rules/commitment { Bend, Commitment }
+import ./rules/commitment { Bend, Commitment, unsaved_id }
 import ./rules/example { example }
 import ./rules/household { Household }
 import ./rules/outlook { Outlook }
@@ -24,7 +24,12 @@ tested claim @answers.commitments.all(it => it.id < @answers.next_id)
 
 pub fn set_household(household: Household) { @saved.change(it => it.household = household) }
 
-pub fn save(commitment: Commitment) { @saved.change(it => it.save(commitment)) }
+pub fn save(original: Commitment, changed: Commitment) {
+  id = @saved.change(it => it.save(original, changed)).id
+  if original.id != unsaved_id and id != original.id {
+    toasts.show("Another tab has changed your answers, so this was saved as a new one.")
+  }
+}
 
 pub action remove(id: Int) {
   overlap if running

@@ -47,7 +47,6 @@ pub fn Answers.title_of(self, id: Int) -> Text {
   @find(id)?.title else panic("a trip is for a commitment that isn't there")
 }
 
-// An id is never used again, so a form that's open in another tab can't overwrite the wrong one.
 pub fn Answers.insert(edit self, position: Size, commitment: Commitment) {
   claim if old @is_numbered() { @is_numbered() }
 
@@ -69,26 +68,37 @@ pub fn Answers.remove(edit self, id: Int) -> (Size, Commitment)? {
   (position, @commitments.remove(position))
 }
 
-// Adds the commitment if it isn't there. The old bends were answers to the old question, so they
-// only outlast a change of name.
-pub fn Answers.save(edit self, changed: Commitment) {
+// Saves a form that was opened on `original`, and returns the commitment as it's saved. If another
+// tab has since changed or removed the original, this is added as a new one, so neither is lost.
+pub fn Answers.save(edit self, original: Commitment, changed: Commitment) -> Commitment {
+  require changed.id == original.id
   claim if old @is_numbered() { @is_numbered() }
+  claim @commitments.has(result)
+  claim result == Commitment { ..changed, id: result.id, bends: result.bends }
+  claim every commitment in old @commitments {
+    @commitments.has(commitment) or Commitment { ..commitment, bends: original.bends } == original
+  }
 
-  position = @commitments.find_where(it => it.id == changed.id) else return @add(changed)
+  position = @commitments.find_where(it => it.unbent() == original.unbent()) else {
+    @add(changed)
+    return @commitments[@commitments.size - 1]
+  }
+
+  // The old bends were answers to the old question, so they only outlast a change of name.
   renamed = Commitment { ..@commitments[position], title: changed.title }
-  is_only_renamed = Commitment { ..changed, bends: renamed.bends } == renamed
-  @commitments[position] = if is_only_renamed {
+  @commitments[position] = if renamed.unbent() == changed.unbent() {
     renamed
   } else {
-    Commitment { ..changed, bends: [] }
+    changed.unbent()
   }
+
+  @commitments[position]
 }
 
 // What saving would give, and the commitment as it would be saved.
-pub fn Answers.after_saving(self, changed: Commitment) -> (Answers, Commitment) {
+pub fn Answers.after_saving(self, original: Commitment, changed: Commitment) -> (Answers, Commitment) {
   var answers = self
-  answers.save(changed)
-  saved = answers.find(changed.id) else answers.commitments[answers.commitments.size - 1]
+  saved = answers.save(original, changed)
   (answers, saved)
 }
 

@@ -166,6 +166,8 @@ pub fn Commitment.bent(self, bends: [Bend]) -> Commitment {
   Commitment { ..copy self, bends: kept + bends }
 }
 
+pub fn Commitment.unbent(self) -> Commitment { Commitment { ..self, bends: [] } }
+
 fn Bend.overrules(self, earlier: Bend) -> Bool {
   match (self, earlier) {
     (:extra_nights(_), :extra_nights(_)) | (:days(_, _), :days(_, _)) => true

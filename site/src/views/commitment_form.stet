@@ -16,7 +16,7 @@ pub view CommitmentForm(original: Commitment, on.close) {
 
   fn save() {
     :ready(commitment) = @reading else return
-    interview.save(commitment)
+    interview.save(original, commitment)
     on.close()
   }
 
@@ -45,7 +45,7 @@ pub view CommitmentForm(original: Commitment, on.close) {
       <Hours entry={edit @entry}/>
       <div class="preview" role="status">
         match @reading {
-          :ready(commitment) => <Preview commitment={commitment}/>
+          :ready(commitment) => <Preview original={original} changed={commitment}/>
           :unfinished(problem) => <p class="danger problem">{problem.message}</p>
         }
       </div>
@@ -116,8 +116,8 @@ view Hours(edit entry: Entry) {
   </div>
 }
 
-view Preview(commitment: Commitment) {
-  (answers, saved) = interview.answers.after_saving(commitment)
+view Preview(original: Commitment, changed: Commitment) {
+  (answers, saved) = interview.answers.after_saving(original, changed)
 
   for month in Outlook(answers).months key month.season {
     <Marks month={month} commitment={saved}/>
