@@ -2,6 +2,7 @@ import json
 import test_tabs { css, open_tab }
 import ./helpers { everyone, open_with }
 import ./rules/answers { Answers }
+import ./rules/clock { time }
 import ./rules/commitment { Commitment }
 import ./rules/samples
 
@@ -131,4 +132,26 @@ test "saving a form replaces no commitment but the one that it showed" (others: 
   expect theirs.commitments.all(
     it => saved.has(it) or Commitment { ..it, bends: [] } == samples.office
   )
+}
+
+test "new hours take back the old bends, even if another tab has removed the commitment" {
+  tab = open_with("/work", [samples.office.bent([:hours(:winter, time("10:25"), time("13:55"))])])
+  tab.click("Change Office days")
+  open_tab("/work").click("Remove Office days")
+  tab.type("Be there by", "17:00")
+  tab.type("Free to leave at", "19:00")
+  tab.click("Save")
+  expect tab.texts(css(".score")) == ["0 of 8 kept", "0 of 8 kept"]
+  expect tab.count(css(".agreed")) == 0
+}
+
+test "the form warns that it would take back a bend that's agreed while it's open" {
+  warning = "Changing more than its name takes back what you agreed to bend."
+  tab = open_with("/work", [samples.office])
+  tab.click("Change Office days")
+  expect not tab.is_visible(warning)
+  other = open_tab("/bend")
+  other.click(css("strong", text: "Do it online when the trip can't be made"))
+  other.click("Agree to this")
+  expect tab.is_visible(warning)
 }
