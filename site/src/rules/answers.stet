@@ -79,6 +79,16 @@ pub fn Answers.save(edit self, original: Commitment, changed: Commitment) -> Com
     @commitments.has(commitment) or Commitment { ..commitment, bends: original.bends } == original
   }
 
+  // Bends are answers to one question, so they outlast a change of name and nothing else.
+  spec is_same_question =
+    Commitment { ..original, title: changed.title, bends: changed.bends } == changed
+  claim is_same_question or result.bends.is_empty()
+  claim every commitment in old @commitments {
+    if is_same_question and old @is_numbered() and commitment.id == result.id {
+      result.bends == commitment.bends
+    }
+  }
+
   position = @commitments.find_where(it => it.unbent() == original.unbent()) else {
     @add(changed)
     return @commitments[@commitments.size - 1]
@@ -96,7 +106,11 @@ pub fn Answers.save(edit self, original: Commitment, changed: Commitment) -> Com
 }
 
 // What saving would give, and the commitment as it would be saved.
-pub fn Answers.after_saving(self, original: Commitment, changed: Commitment) -> (Answers, Commitment) {
+pub fn Answers.after_saving(
+  self,
+  original: Commitment,
+  changed: Commitment,
+) -> (Answers, Commitment) {
   var answers = self
   saved = answers.save(original, changed)
   (answers, saved)

@@ -43,8 +43,9 @@ view VisitsStep() at "/visits" in Frame {
 view Commitments(topic: Topic, missing: Str = "") {
   var editing: Commitment? = none
   live household = interview.answers.household
-  live listed = (interview.answers.current() + interview.answers.unaccompanied())
-    .filter(it => it.topic == topic)
+  live listed = (interview.answers.current() + interview.answers.unaccompanied()).filter(
+    it => it.topic == topic
+  )
 
   if not topic.applies_to(@household) {
     <p class="panel">
