@@ -89,20 +89,29 @@ pub fn Answers.save(edit self, original: Commitment, changed: Commitment) -> Com
     }
   }
 
-  position = @commitments.find_where(it => it.unbent() == original.unbent()) else {
-    @add(changed)
+  is_only_renamed = Commitment { ..original.unbent(), title: changed.title } == changed.unbent()
+  bends = if is_only_renamed { @bends_of(original) } else { [] }
+  position = @position_of(original) else {
+    @add(Commitment { ..changed, bends })
     return @commitments[@commitments.size - 1]
   }
 
-  // The old bends were answers to the old question, so they only outlast a change of name.
-  renamed = Commitment { ..@commitments[position], title: changed.title }
-  @commitments[position] = if renamed.unbent() == changed.unbent() {
-    renamed
-  } else {
-    changed.unbent()
-  }
-
+  @commitments[position] = Commitment { ..changed, bends }
   @commitments[position]
+}
+
+// Where a form's commitment is, unless more than its bends have changed since the form opened.
+fn Answers.position_of(self, original: Commitment) -> Size? {
+  @commitments.find_where(it => it.unbent() == original.unbent())
+}
+
+// The bends of a form's commitment, which another tab may have agreed since the form opened.
+pub fn Answers.bends_of(self, original: Commitment) -> List<Bend> {
+  if @position_of(original) is some(position) {
+    @commitments[position].bends
+  } else {
+    original.bends
+  }
 }
 
 // What saving would give, and the commitment as it would be saved.

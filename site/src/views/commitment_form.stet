@@ -49,7 +49,7 @@ pub view CommitmentForm(original: Commitment, on.close) {
           :unfinished(problem) => <p class="danger problem">{problem.message}</p>
         }
       </div>
-      if not original.bends.is_empty() {
+      if not interview.answers.bends_of(original).is_empty() {
         <p class="muted">"Changing more than its name takes back what you agreed to bend."</p>
       }
       <footer>
