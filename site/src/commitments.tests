@@ -1,4 +1,4 @@
-import test_tabs { css, open_tab }
+import test_tabs { BrowserTab, css, open_tab }
 import ./helpers { open_with }
 import ./rules/household { Household }
 import ./rules/samples
@@ -47,4 +47,30 @@ test "a partner's work is set aside while there's no partner, and isn't lost" {
   tab.click("A partner")
   tab.click("Next: your partner's work")
   expect tab.texts(css(".commitment h2")) == ["Office days"]
+}
+
+fn undo(tab: BrowserTab, title: Str) {
+  toast = tab.texts(css("[data-kind]")).find_where(it => it.contains(title)) else panic("no toast")
+  tab.click(css("[data-kind]:nth-child({toast + 1}) button", text: "Undo"))
+}
+
+test "two removals that are undone in the same order don't swap places" {
+  tab = open_with("/work", [samples.office, samples.head_office, samples.harbour_shifts])
+  tab.click("Remove Office days")
+  tab.click("Remove Head office meeting")
+  undo(tab, "Office days")
+  undo(tab, "Head office meeting")
+  expect tab.texts(css(".commitment h2"))
+    == ["Office days", "Head office meeting", "Shifts at the port"]
+}
+
+test "a form that's open through a removal and its undoing doesn't make a second copy" {
+  tab = open_with("/work", [samples.office])
+  tab.click("Change Office days")
+  other = open_tab("/work")
+  other.click("Remove Office days")
+  other.click("Undo")
+  tab.click("Friday")
+  tab.click("Save")
+  expect other.texts(css(".commitment h2")) == ["Office days"]
 }
