@@ -74,3 +74,24 @@ test "a form that's open through a removal and its undoing doesn't make a second
   tab.click("Save")
   expect other.texts(css(".commitment h2")) == ["Office days"]
 }
+
+type Pick = Int where 0 <= it < 3
+type Picks = List<Pick> where it.size <= 8
+
+// Each pick removes a commitment, or undoes its removal.
+test "undoing every removal, in any order, leaves the answers as they were" (picks: Picks) {
+  set_time_limit(120s)
+  work = [samples.office, samples.head_office, samples.harbour_shifts]
+  tab = open_with("/work", work)
+  before = tab.stored(:local, "answers")
+  for pick in picks {
+    title = work[pick].title
+    if tab.is_visible("Remove {title}") { tab.click("Remove {title}") } else { undo(tab, title) }
+  }
+
+  for commitment in work {
+    if not tab.is_visible("Remove {commitment.title}") { undo(tab, commitment.title) }
+  }
+
+  expect tab.stored(:local, "answers") == before
+}
