@@ -93,8 +93,8 @@ Where the proofs stop:
   planner never panics, is only tested.
 - They begin at the saved answers and the timetables' rows, and end before anything is worded or
   drawn. Reading a time such as "08:30" is only tested.
-- Rules 4 and 5 suppose that no two commitments have the same id. Adding, changing, removing and
-  bending are proved to keep that. Dragging, the example and starting again are only tested, after
+- Rules 4 and 5 suppose that no two commitments have the same id. Adding, changing, removing, undoing
+  and bending are proved to keep that. Dragging, the example and starting again are only tested, after
   each event of every page test. Saved answers that were edited by hand aren't checked for it.
 - Rule 5 goes by the finished month. It doesn't say which of two commitments wins a clash or the
   last relief, or that no other mix would keep more. That a trip with no relief of its own may use a

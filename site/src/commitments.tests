@@ -95,3 +95,17 @@ test "undoing every removal, in any order, leaves the answers as they were" (pic
 
   expect tab.stored(:local, "answers") == before
 }
+
+test "an Undo after starting again replaces nothing" {
+  tab = open_with("/visits", [samples.clinic])
+  tab.click("Remove Hospital appointment")
+  other = open_tab("/verdict")
+  other.click("Start again")
+  other.click("Clear them")
+  other.click("A partner")
+  other.click("Visits")
+  other.click("Add Training day")
+  other.click("Save")
+  tab.click("Undo")
+  expect tab.texts(css(".commitment h2")) == ["Training day", "Hospital appointment"]
+}

@@ -31,13 +31,27 @@ pub fn save(original: Commitment, changed: Commitment) {
   }
 }
 
+// The commitments' ids in order, with removed ones still in their places, so that several removals
+// can be undone in any order.
+var places = List<Int>()
+
 pub action remove(id: Int) {
   overlap if running
 
-  (position, commitment) = @saved.change(it => it.remove(id)) else return
+  ahead = ids_ahead_of(id)
+  commitment = @saved.change(it => it.remove(id)) else return
   if await toasts.show_with_button("Removed “{commitment.title}”.", "Undo") {
-    @saved.change(it => it.insert(position, commitment))
+    @saved.change(it => it.put_back(commitment, ahead))
   }
+}
+
+fn ids_ahead_of(id: Int) -> List<Int> {
+  ids = @answers.commitments.map(it => it.id)
+  for listed in ids { @places.push_unique(listed) }
+
+  is_reordered = @places.filter(it => ids.has(it)) != ids
+  if is_reordered { @places = ids }
+  @places[..(@places.find(id) else 0)]
 }
 
 pub fn agree(id: Int, bends: [Bend]) { @saved.change(it => it.bend(id, bends)) }

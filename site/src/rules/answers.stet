@@ -47,25 +47,31 @@ pub fn Answers.title_of(self, id: Int) -> Text {
   @find(id)?.title else panic("a trip is for a commitment that isn't there")
 }
 
-pub fn Answers.insert(edit self, position: Size, commitment: Commitment) {
-  claim if old @is_numbered() { @is_numbered() }
-
-  @commitments.insert(min(position, @commitments.size), Commitment { ..commitment, id: @next_id })
-  @next_id += 1
-}
-
 pub fn Answers.add(edit self, commitment: Commitment) {
   claim if old @is_numbered() { @is_numbered() }
 
-  @insert(@commitments.size, commitment)
+  @commitments.push(Commitment { ..commitment, id: @next_id })
+  @next_id += 1
 }
 
-// Returns the commitment and where it was, or none if it had already gone.
-pub fn Answers.remove(edit self, id: Int) -> (Size, Commitment)? {
+// Returns the commitment, or none if it had already gone.
+pub fn Answers.remove(edit self, id: Int) -> Commitment? {
   claim if old @is_numbered() { @is_numbered() }
+  claim every commitment in old @commitments { commitment.id == id or @commitments.has(commitment) }
 
   position = try @commitments.find_where(it => it.id == id)
-  (position, @commitments.remove(position))
+  @commitments.remove(position)
+}
+
+// Undoes a removal. `ahead` has the ids of the commitments that came before this one. If the
+// interview has been started again, its id may not be free, and it's added as a new one.
+pub fn Answers.put_back(edit self, removed: Commitment, ahead: [Int]) {
+  claim if old @is_numbered() { @is_numbered() }
+  claim every commitment in old @commitments { @commitments.has(commitment) }
+
+  if removed.id >= @next_id or @find(removed.id) is not none { return @add(removed) }
+  last_ahead = @commitments.find_last_where(it => ahead.has(it.id))
+  @commitments.insert(last_ahead.map(position => position + 1) else 0, removed)
 }
 
 // Saves a form that was opened on `original`, and returns the commitment as it's saved. If another
