@@ -78,6 +78,18 @@ test "one's own answers are only replaced or cleared after a question" {
   expect tab.address() == "/household" and not tab.is_checked("A teenager")
 }
 
+test "a household that was changed from the example's isn't cleared without a question" {
+  tab = open_tab("/")
+  tab.click("See an example")
+  tab.click("Household")
+  tab.click("A teenager")
+  tab.click("Verdict")
+  expect not tab.is_visible("Start with your own")
+  tab.click("Could We Live There")
+  tab.click("Carry on")
+  expect tab.is_checked("A partner") and not tab.is_checked("A teenager")
+}
+
 // The claims about harm have these minutes and this rota written out.
 test "the screens promise the minutes and the rota that the proofs go by" {
   expect open_tab("/timetables").texts(css("section.panel > p.muted")) == [
