@@ -1,4 +1,6 @@
 import test_tabs { css, open_tab }
+import ./helpers { open_with }
+import ./rules/example { example }
 
 with test_tabs
 
@@ -88,6 +90,23 @@ test "a household that was changed from the example's isn't cleared without a qu
   tab.click("Could We Live There")
   tab.click("Carry on")
   expect tab.is_checked("A partner") and not tab.is_checked("A teenager")
+}
+
+test "any answer that's given on top of the example is only replaced after a question" {
+  set_time_limit(120s)
+  (address, control) = each(
+    ("/household", "A partner"),
+    ("/household", "A teenager"),
+    ("/household", "Younger children"),
+    ("/work", "Remove Office days"),
+    ("/visits", "Take back for Training day: Book a relief doctor"),
+  )
+
+  tab = open_with(address, example().commitments)
+  tab.click(control)
+  tab.click("Could We Live There")
+  tab.click("See an example")
+  expect tab.is_visible("Replace your answers with the example?")
 }
 
 // The claims about harm have these minutes and this rota written out.
