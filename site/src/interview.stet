@@ -14,8 +14,11 @@ import ./rules/season { Weather }
 live saved = storage.slot("answers", Answers {})
 
 pub live answers = @saved.value
-pub live is_example = @answers.commitments == example().commitments
 pub live outlook = Outlook(@answers)
+
+// Trying another winter or more relief on the example doesn't make it the applicant's own.
+pub live is_example = @answers
+  == Answers { ..example(), weather: @answers.weather, relief_limit: @answers.relief_limit }
 
 // The proofs about a month count on `Answers.is_numbered`. Its own methods are proved to keep
 // that, and these cover dragging, the example and starting again.
