@@ -108,3 +108,23 @@ test "relief frees a night on call, but only if the doctor is still on the islan
   expect not sitter_dates[0].has(17) and sitter_dates[0].size == 13
   expect sitter_dates[1].has(17) and sitter_dates[1].size == 14
 }
+
+test "a sitter is needed on a trip's nights just before and just after the month" {
+  both =
+    Commitment { ..samples.clinic, party: [:doctor, :partner] }.bent([:relief, :extra_nights(1)])
+
+  // For Monday 1 February at 09:30, they have to leave on Sunday 31 January.
+  first = Commitment { ..both, schedule: Schedule { ..both.schedule, weeks: :only_first } }
+  expect sitter_nights(plan(first, :winter), everyone) == [-1]
+
+  // The partner is away from Sunday 28 June until Tuesday, and the doctor is on call on Monday.
+  schedule = Schedule {
+    ..samples.parents.schedule,
+    weekdays: [:sunday],
+    weeks: :only_fourth,
+    nights: 2,
+  }
+
+  last = Commitment { ..samples.harbour_shifts, schedule }
+  expect sitter_nights(plan(last, :summer), everyone) == [28]
+}
