@@ -4,7 +4,7 @@ import ./commitment { Commitment, nights_agreed }
 import ./diary { Booking }
 import ./household { Person }
 import ./month { settles }
-import ./nights { cause_of, nights_away }
+import ./nights { cause_of, nights_away, sitter_nights }
 import ./outlook { Outlook, outcomes, score, tally }
 import ./planner { could_be_added, suits }
 import ./rota { duty_due }
@@ -145,6 +145,16 @@ pub proof fn no_gale_is_blamed_in_june(outlook: Outlook, person: Person) {
   prove every leg in month.timetable.printed { month.diary.running.value.has(leg) }
   prove every trip: Trip {
     if trip.is_possible(month.timetable.printed) { trip.is_possible(month.diary.running.value) }
+  }
+}
+
+// The harm that a sitter prevents, for any midnight at all.
+pub proof fn the_children_are_never_left_alone(outlook: Outlook, season: Season, night: Int) {
+  spec month = outlook.month(season)
+  spec household = outlook.answers.household
+  spec is_partner_home = household.has_partner and not month.diary.is_away(:partner, night)
+  claim if household.has_children and month.diary.is_away(:doctor, night) and not is_partner_home {
+    month.diary.is_away(:children, night) or sitter_nights(month, household).has(night)
   }
 }
 
