@@ -75,6 +75,7 @@ follows the rules from there to what the verdict is given to draw.
    planned if a date lasts until that midnight, forced by the timetable if no printed service would
    have avoided it, and otherwise forced by cancellations, which never happens in June. A sitter is
    needed on just the nights when the younger children are home, and no adult is home and off call.
+   That covers the four weeks, and any night beside them on which an adult is away.
 4. **Each date that's asked for is answered exactly once,** as kept, online or lost, and no other
    is. Its days, hours, place and travellers are the commitment's, changed only by the bends agreed.
    A kept trip is within the extra nights agreed. A date is only called online if that was agreed,

@@ -1,6 +1,6 @@
 // Whose nights are spent away, and why.
 import ./clock { days_a_month }
-import ./diary { Booking }
+import ./diary { Booking, Diary }
 import ./household { Household, Person }
 import ./month { Month }
 import ./route { Leg, Place }
@@ -92,8 +92,8 @@ fn is_forced(booking: Booking, printed: [Leg], day: Int) -> Bool {
   })
 }
 
-// The nights of the month when the younger children are at home, and each adult is either away or
-// liable to be called out.
+// The nights when the younger children are at home, and each adult is either away or liable to be
+// called out. An adult's nights away count toward the month, even just before or after it.
 pub fn sitter_nights(month: Month, household: Household) -> List<Int> {
   claim every day: Int {
     has_adult = (household.has_partner and not month.diary.is_away(:partner, day))
@@ -101,15 +101,19 @@ pub fn sitter_nights(month: Month, household: Household) -> List<Int> {
         not shift.span.reaches_midnight(day) or month.diary.covered.has(shift)
       })
 
+    is_counted =
+      0 <= day < 28 or month.diary.is_away(:doctor, day) or month.diary.is_away(:partner, day)
     result.has(day)
-      == (0 <= day < 28
+      == (is_counted
         and household.has_children
         and not month.diary.is_away(:children, day)
         and not has_adult)
   }
 
+  claim result.all_distinct(day => day)
+
   diary = month.diary
-  List.filled_by(days_a_month, day => day).filter(day => {
+  nights_counted(diary).filter(day => {
     is_partner_home = household.has_partner and not diary.is_away(:partner, day)
     is_on_call = diary.rota.value.any(shift => {
       shift.span.includes_night(day) and not diary.covered.has(shift)
@@ -120,6 +124,19 @@ pub fn sitter_nights(month: Month, household: Household) -> List<Int> {
       and not is_partner_home
       and (is_on_call or diary.is_away(:doctor, day))
   })
+}
+
+fn nights_counted(diary: Diary) -> List<Int> {
+  claim result.all_distinct(day => day)
+  claim every day: Int {
+    result.has(day)
+      == (0 <= day < 28 or diary.is_away(:doctor, day) or diary.is_away(:partner, day))
+  }
+
+  days = List.filled_by(days_a_month, day => day)
+  prove every day in 0..days_a_month { days[day] == day and days.has(day) }
+  nights = Set.of(days + diary.nights_away(:doctor).keys() + diary.nights_away(:partner).keys())
+  nights.keys().sorted()
 }
 
 // Whether these are just the midnights at which somebody is on a trip.
