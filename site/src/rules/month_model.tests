@@ -1,17 +1,15 @@
 // A slow planner, written from README.md, and households of every shape and size to try it on. It
 // takes the services that run and each commitment's dates as given, since those are proved. It has
 // its own journeys, rota, clashes and counts, and tries every length of trip.
-import random
 import ./answers { Answers, ReliefShifts }
-import ./clock { Span, Weekday }
-import ./commitment { Bend, Commitment, Terms }
+import ./clock { Span }
+import ./commitment { Terms }
+import ./generated { crowded }
 import ./household { Household, Person }
 import ./month { Month, plan_month }
 import ./nights { nights_away, nights_with_anyone_away }
 import ./outlook { outcomes, score }
-import ./route { Destination, Leg, Place }
-import ./samples
-import ./schedule { Schedule, Weeks }
+import ./route { Leg, Place }
 import ./season { Season, Weather }
 import ./timetable { Timetable }
 
@@ -145,35 +143,6 @@ fn expect_agreement(answers: Answers, season: Season) {
     expect month.nights_for(commitment.id) == nights_of(own).size
     expect month.relief_for(commitment.id) == relief_for(own).size
   }
-}
-
-// Limits of a night or two, and stays on days in a row, are where the planner has choices to make.
-fn any_commitment(edit rng: random.Rng) -> Commitment {
-  (first, days) = (rng.below(7), [1, 1, 2, 3, 7][rng.below(5)])
-  nights = [0, 0, 0, 1, 1, 2, 4][rng.below(7)]
-  (one, other) = (5 * rng.below(287), 5 * rng.below(287))
-  (from, until) = if nights > 0 { (one, other) } else { (min(one, other), max(one, other) + 5) }
-  weekdays = List.filled_by(days, i => Weekday.all[(first + i) % 7])
-
-  var party = List<Person>(), bends = List<Bend>()
-  for _ in 0..=rng.below(3) { party.push_unique(Person.all[rng.below(4)]) }
-  for bend in [Bend.relief, :extra_nights(rng.below(4)), :without_doctor, :online] {
-    if rng.below(2) == 0 { bends.push(bend) }
-  }
-
-  Commitment {
-    ..samples.parents,
-    party,
-    place: Place.all[1 + rng.below(3)],
-    schedule: Schedule { weekdays, weeks: Weeks.all[rng.below(7)], from, until, nights },
-    bends,
-  }
-}
-
-fn crowded(take answers: Answers, count: Int, seed: u64) -> Answers {
-  var rng = random.new(seed)
-  for _ in 0..count { answers.add(any_commitment(edit rng)) }
-  answers
 }
 
 type Count = Int where 0 <= it <= 30
