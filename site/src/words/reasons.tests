@@ -1,9 +1,10 @@
-import ../rules/clock { time }
+import ../rules/answers { ReliefShifts }
+import ../rules/clock { Weekday, time }
 import ../rules/commitment { Commitment }
 import ../rules/household { Household }
 import ../rules/outlook { Outlook, outcomes }
 import ../rules/samples
-import ../rules/schedule { Schedule }
+import ../rules/schedule { Schedule, Weeks }
 import ../rules/season { Season }
 
 // The reasons for each occasion of the last of these commitments.
@@ -45,4 +46,35 @@ test "the reason names the shifts, the relief or the clash" {
     == ["It needs relief for 2 shifts, and the month has 1 left."]
   expect reasons([samples.clinic, Commitment { ..samples.clinic, id: 20 }], :summer)
     == ["Your partner would already be away for “Hospital appointment”."]
+}
+
+fn at_the_port(id: Int, weekday: Weekday, weeks: Weeks, from: Str, until: Str) -> Commitment {
+  schedule = Schedule { weekdays: [weekday], weeks, from: time(from), until: time(until) }
+  Commitment { ..samples.training, id, place: :port, schedule }
+}
+
+// The reason for the first date of the first commitment in June, once the second has its relief.
+fn reason_above(first: Commitment, second: Commitment, relief_limit: ReliefShifts) -> Text {
+  answers = Answers { commitments: [first, second.bent([:relief])], relief_limit }
+  june = Outlook(answers).month(:summer)
+  reason(outcomes(june, first)[0], june, answers)
+}
+
+test "a shift isn't said to have no cover when the verdict lists relief for it" {
+  // Monday's first boat leaves before the Sunday on call is over.
+  sunday = at_the_port(1, :sunday, :only_first, "12:00", "14:00")
+  monday = at_the_port(2, :monday, :only_second, "08:00", "10:00")
+  expect reason_above(sunday, monday, 4)
+    == "You'd be away for Sunday on call. That only has cover for a commitment that comes after this one."
+
+  // This one has cover for Thursday's surgery, but not for the night before.
+  lunch = at_the_port(2, :thursday, :only_third, "12:00", "14:00")
+  expect reason_above(samples.training, lunch, 4)
+    == "You'd be away for Wednesday night on call, with no cover."
+}
+
+test "relief isn't said to be left when a later commitment has taken it" {
+  other_week = at_the_port(2, :thursday, :only_first, "12:00", "14:00")
+  expect reason_above(samples.training.bent([:relief]), other_week, 1)
+    == "It needs relief for 2 shifts, and the month has 0 left."
 }
