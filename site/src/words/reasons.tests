@@ -1,8 +1,10 @@
 import ../rules/answers { ReliefShifts }
 import ../rules/clock { Weekday, time }
 import ../rules/commitment { Commitment }
+import ../rules/generated { crowded }
 import ../rules/household { Household }
 import ../rules/outlook { Outlook, outcomes }
+import ../rules/rota { rota }
 import ../rules/samples
 import ../rules/schedule { Schedule, Weeks }
 import ../rules/season { Season }
@@ -77,4 +79,31 @@ test "relief isn't said to be left when a later commitment has taken it" {
   other_week = at_the_port(2, :thursday, :only_first, "12:00", "14:00")
   expect reason_above(samples.training.bent([:relief]), other_week, 1)
     == "It needs relief for 2 shifts, and the month has 0 left."
+}
+
+type Count = Int where 0 <= it <= 8
+
+test "any reason agrees with the month's list of relief" (
+  relief_limit: ReliefShifts,
+  count: Count,
+  seed: u64,
+) {
+  set_time_limit(120s)
+  answers = crowded(Answers { relief_limit }, count, seed)
+  for month in Outlook(answers).months {
+    left = relief_limit - month.relief().size
+    for outcome in answers.current().flat_map(it => outcomes(month, it)) {
+      text = reason(outcome, month, answers)
+      away = outcome.attempt.booking.trip.away()
+      bare = rota().filter(shift => shift.span.overlaps(away) and not month.relief().has(shift))
+      if text.contains("no cover") {
+        expect text.ends_with("for {listed(bare.map(shift_text))}, with no cover.")
+      }
+
+      if text.contains("needs relief") {
+        expect text.contains("for {bare.size} shift") and text.ends_with("has {left} left.")
+        expect bare.size > left
+      }
+    }
+  }
 }
