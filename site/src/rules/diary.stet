@@ -70,10 +70,8 @@ pub fn Booking.clashes_with(self, other: Booking) -> Bool {
   @party.any(person => other.party.has(person)) and @trip.away().overlaps(other.trip.away())
 }
 
-pub type Refusal =
-  | clash(Booking)
-  | on_duty(shifts: List<Shift>)
-  | relief_used_up(needed: Int, left: Int)
+// It doesn't say which shifts lack cover or how much is left, since later trips change both.
+pub type Refusal = clash(Booking) | on_duty | relief_used_up
 
 pub type Diary {
   pub readonly running: Frozen<List<Leg>>,
@@ -112,6 +110,8 @@ pub fn Diary.uncovered(self, booking: Booking) -> List<Shift> {
   @rota.value.filter(shift => booking.takes_doctor_from(shift) and not @covered.has(shift))
 }
 
+pub fn Diary.relief_left(self) -> Int { @relief_limit - @covered.size }
+
 // Whether a trip takes the doctor from no shift, or else relief was agreed and enough is left.
 pub spec fn Diary.could_cover(self, booking: Booking, may_use_relief: Bool) -> Bool {
   needed = @rota.value.count(shift => @covered.has(shift) or booking.takes_doctor_from(shift))
@@ -130,10 +130,9 @@ pub fn Diary.refusal(self, booking: Booking, may_use_relief: Bool) -> Refusal? {
   }
 
   shifts = @uncovered(booking)
-  left = @relief_limit - @covered.size
   if shifts.is_empty() { return none }
-  if not may_use_relief { return :on_duty(shifts) }
-  if shifts.size > left { return :relief_used_up(needed: shifts.size, left) }
+  if not may_use_relief { return :on_duty }
+  if shifts.size > @relief_left() { return :relief_used_up }
   none
 }
 

@@ -18,9 +18,9 @@ test "the first boat on Tuesday leaves during Monday's night on call" {
   early = town_trip(diary, [:doctor], 1, "09:00", "12:00")
   expect diary.uncovered(early).map(shift => (shift.day, shift.duty.name))
     == [(0, "night"), (1, "surgery")]
-  expect diary.refusal(early, may_use_relief: false) is some(:on_duty(_))
+  expect diary.refusal(early, may_use_relief: false) == Refusal.on_duty
   expect diary.refusal(early, may_use_relief: true) is none
-  expect june(1).refusal(early, may_use_relief: true) == Refusal.relief_used_up(needed: 2, left: 1)
+  expect june(1).refusal(early, may_use_relief: true) == Refusal.relief_used_up
 }
 
 test "only the doctor needs cover" {

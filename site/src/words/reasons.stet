@@ -1,7 +1,7 @@
 // Says why an occasion can't be kept.
 import ../rules/answers { Answers }
 import ../rules/clock { day_of, weekday_of }
-import ../rules/diary { Booking, Refusal }
+import ../rules/diary { Booking, Diary, Refusal }
 import ../rules/month { Month }
 import ../rules/nights { nights_of }
 import ../rules/outlook { Outcome }
@@ -14,7 +14,10 @@ pub fn reason(outcome: Outcome, month: Month, answers: Answers) -> Text {
   attempt = outcome.attempt
   var sentences = List<Text>()
   if attempt.is_too_long { sentences.push(too_long(attempt.booking, month)) }
-  if attempt.refusal is some(refusal) { sentences.push(refused(refusal, attempt.booking, answers)) }
+  if attempt.refusal is some(refusal) {
+    sentences.push(refused(refusal, attempt.booking, month.diary, answers))
+  }
+
   sentences.join(" ")
 }
 
@@ -41,11 +44,18 @@ fn missing_connection(booking: Booking) -> Str {
   }
 }
 
-fn refused(refusal: Refusal, booking: Booking, answers: Answers) -> Text {
+// This goes by the finished diary, so that it agrees with the verdict's list of relief.
+fn refused(refusal: Refusal, booking: Booking, diary: Diary, answers: Answers) -> Text {
+  uncovered = diary.uncovered(booking)
   match refusal {
-    :on_duty(shifts) => "You'd be away for {listed(shifts.map(shift_text))}, with no cover."
-    :relief_used_up(needed, left) => {
-      "It needs relief for {needed.with_noun("shift", "shifts")}, and the month has {left} left."
+    :on_duty if uncovered.is_empty() => {
+      shifts = diary.rota.value.filter(shift => booking.takes_doctor_from(shift))
+      "You'd be away for {listed(shifts.map(shift_text))}, and can't share relief that's booked for a commitment lower in your order."
+    }
+    :on_duty => "You'd be away for {listed(uncovered.map(shift_text))}, with no cover."
+    :relief_used_up => {
+      needed = uncovered.size.with_noun("shift", "shifts")
+      "It needs relief for {needed}, and the month has {diary.relief_left()} left."
     }
     :clash(other) => {
       who = party_text(booking.party.filter(person => other.party.has(person)))

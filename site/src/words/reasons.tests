@@ -67,7 +67,7 @@ test "a shift isn't said to have no cover when the verdict lists relief for it" 
   sunday = at_the_port(1, :sunday, :only_first, "12:00", "14:00")
   monday = at_the_port(2, :monday, :only_second, "08:00", "10:00")
   expect reason_above(sunday, monday, 4)
-    == "You'd be away for Sunday on call. That only has cover for a commitment that comes after this one."
+    == "You'd be away for Sunday on call, and can't share relief that's booked for a commitment lower in your order."
 
   // This one has cover for Thursday's surgery, but not for the night before.
   lunch = at_the_port(2, :thursday, :only_third, "12:00", "14:00")
