@@ -134,3 +134,10 @@ test "any hours that are suggested can be kept in their own month" (
     }
   }
 }
+
+test "the others can still go without the doctor once the relief has run out" {
+  schedule = Schedule { ..samples.training.schedule, weeks: :all_four }
+  both = Commitment { ..samples.training, party: [:doctor, :partner], schedule }
+  expect offered([both.bent([:relief, :extra_nights(1)])])[0]
+    == ("Let the others go without you", 0)
+}
