@@ -1,5 +1,6 @@
 import ./answers { Answers }
 import ./clock { time }
+import ./generated { crowded }
 import ./household { Household }
 import ./samples
 import ./schedule { Schedule }
@@ -140,4 +141,23 @@ test "the others can still go without the doctor once the relief has run out" {
   both = Commitment { ..samples.training, party: [:doctor, :partner], schedule }
   expect offered([both.bent([:relief, :extra_nights(1)])])[0]
     == ("Let the others go without you", 0)
+}
+
+type Count = Int where 1 <= it <= 3
+
+test "no mix of relief, nights and staying behind beats the first offer" (count: Count, seed: u64) {
+  set_time_limit(120s)
+  outlook = Outlook(crowded(Answers { household: everyone }, count, seed))
+  for commitment in unsettled(outlook) {
+    first = offers(outlook, commitment)[0]
+    for who in [Bend.relief, :without_doctor] {
+      var answers = copy outlook.answers
+      answers.bend(commitment.id, [who, :extra_nights(28)])
+      expect missed(first.outlook, commitment) <= missed(Outlook(answers), commitment)
+    }
+  }
+}
+
+fn missed(outlook: Outlook, commitment: Commitment) -> Int {
+  outlook.months.sum(month => month.misses_for(commitment.id).size)
 }
