@@ -42,8 +42,8 @@ fn trials(outlook: Outlook, commitment: Commitment) -> List<Trial> {
   bench = Bench(outlook.answers, commitment)
   terms = commitment.terms(outlook.answers.household, :summer)
   var plans = changes(outlook, commitment)
-  if terms.party.has(:doctor) and not terms.may_use_relief {
-    plans.append(plans.map(plan => plan + [Bend.relief]))
+  if terms.party.has(:doctor) {
+    if not terms.may_use_relief { plans.append(plans.map(plan => plan + [Bend.relief])) }
     if can_travel(terms.party.filter(person => person != :doctor)) { plans.push([:without_doctor]) }
   }
 
