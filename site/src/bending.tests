@@ -62,6 +62,13 @@ test "an offer warns of what it would squeeze out" {
   expect tab.texts(css(".harm")) == ["You'd keep less of “Swimming lessons”."]
 }
 
+test "an offer warns of dates that it would push online" {
+  schedule = Schedule { ..samples.swimming.schedule, weekdays: [:monday] }
+  lessons = Commitment { ..samples.swimming, party: [:partner], schedule }.bent([:online])
+  tab = open_with("/bend", [samples.office, lessons])
+  expect tab.texts(css(".harm")) == ["You'd keep less of “Swimming lessons”."]
+}
+
 test "with no commitments, nothing has to bend" {
   expect open_with("/bend", [])
     .is_visible("You haven't told us of anything on the mainland, so nothing has to bend.")
