@@ -1,8 +1,9 @@
 // Works out what could bend, by trying each idea and keeping those that help.
 import ./commitment { Bend, Commitment }
 import ./household { can_go_online, can_travel }
-import ./outlook { Outlook }
+import ./outlook { Outlook, tally }
 import ./rescheduling { Fitting, easier_days, fitted_hours, without_unreachable_hours }
+import ./season { Season }
 import ./trial { Bench, Trial, any_nights }
 
 const most_ideas = 4
@@ -12,6 +13,15 @@ pub data Offer { bends: List<Bend>, commitment: Commitment, outlook: Outlook }
 
 // The other commitments that an offer would squeeze out, by a clash or by taking their relief.
 pub fn Offer.harms(self, now: Outlook) -> List<Commitment> {
+  // The applicant is warned of just those that would keep fewer dates, in either month.
+  claim every other in now.answers.current() {
+    keeps_less = any season: Season {
+      tally(@outlook.month(season), [other], :kept) < tally(now.month(season), [other], :kept)
+    }
+
+    result.has(other) == (other.id != @commitment.id and keeps_less)
+  }
+
   others = now.answers.current().filter(it => it.id != @commitment.id)
   others.filter(other => @outlook.lost([other]) > now.lost([other]))
 }
