@@ -1,7 +1,7 @@
 // Works out what could bend, by trying each idea and keeping those that help.
 import ./commitment { Bend, Commitment }
 import ./household { can_go_online, can_travel }
-import ./outlook { Outlook, tally }
+import ./outlook { Outlook, score, tally }
 import ./rescheduling { Fitting, easier_days, fitted_hours, without_unreachable_hours }
 import ./season { Season }
 import ./trial { Bench, Trial, any_nights }
@@ -23,7 +23,13 @@ pub fn Offer.harms(self, now: Outlook) -> List<Commitment> {
   }
 
   others = now.answers.current().filter(it => it.id != @commitment.id)
-  others.filter(other => @outlook.lost([other]) > now.lost([other]))
+  others.filter(other => is_less_kept([other], @outlook, now))
+}
+
+fn is_less_kept(commitments: [Commitment], after: Outlook, before: Outlook) -> Bool {
+  Season.all.any(season => {
+    score(after.month(season), commitments).kept < score(before.month(season), commitments).kept
+  })
 }
 
 // The commitments that fail somewhere, and that the applicant hasn't finished with.
