@@ -16,6 +16,23 @@ the calendar for its connections. Answers are saved in the browser, and sent now
 
 It's written in Stet, whose pages are experimental. It has only been tried in Chromium.
 
+## Questions for the owner
+
+SPEC.md doesn't settle these. The first three can change the headline.
+
+1. **Should one trip serve two commitments?** Today an errand in Kinlorran just after office hours
+   there "can't be kept", since the partner is already away for the office. Sharing trips would
+   keep it, but needs a new planner.
+2. **Should a trip share relief that it hasn't agreed to?** Today it may if the relief is booked for
+   a commitment above it, and not if it's for one below. The reason says so, and agreeing to relief
+   keeps the date. It could share either, or neither.
+3. **Should a gale ever come without warning?** Today everyone leaves early or stays at home, so
+   February shows the best that could be done. A surprise could strand the doctor on a day of duty.
+4. **Should a half-filled form be kept?** Today Escape, Back or a reload drops it without asking,
+   and so does unticking its partner or teenager in another tab.
+5. **Should a bend that no longer does anything be shown?** If the partner stops coming, the ledger
+   can still say "let the others go without you", and a yes still mentions bends.
+
 ## Walking and boarding
 
 The walk between stop and door takes 10 minutes in both directions, in Ardvane, Kinlorran and
@@ -26,7 +43,7 @@ reasons and suggested hours all go by this, and so do hours that were agreed and
 
 Hours are suggested for a month only if its printed timetable serves them on at least one of the
 commitment's dates, with the walk both ways and no more nights away than the offer allows. The offer
-shows how many dates they'd keep.
+shows how many dates they'd keep. It's judged by both months together, so it can keep fewer in one.
 
 ## What the brief left open
 
@@ -45,18 +62,19 @@ shows how many dates they'd keep.
 - **Nothing bends unless the applicant agrees.** Until then a trip may take no extra nights and no
   relief, though it may use a shift that's already covered for a commitment above it. A date that's
   done online is counted apart from both those kept and those missed.
-- **A commitment is set aside,** and not deleted, while nobody that it names is coming. If the younger
-  children are coming and the adult who'd take them isn't, their visit can't be tried, and the
-  verdict asks who'd take them in place of a yes or a no.
+- **A commitment is set aside,** and not deleted, while nobody that it names is coming. If the
+  younger children are coming and the adult who'd take them isn't, their visit can't be tried, and
+  the verdict asks who'd take them in place of a yes or a no.
 - **A form only replaces the commitment that it showed.** If another tab has changed or removed that
   one in the meantime, the form's is saved as a new commitment, and the page says so.
 - **Nights that need a sitter** are reported, and don't rule a trip out.
 
 ## The rules, and what's proved
 
-The first two rules are claims on the `Diary` type, in site/src/rules/diary.stet, so no planner can
-break them. The `Outlook` type ties both months to the answers, and site/src/rules/promises.stet
-follows the rules from there to what the verdict is given to draw.
+That each trip can be made, and that the doctor has cover, are claims on the `Diary` type, in
+site/src/rules/diary.stet, so no planner can break them. The `Outlook` type ties both months to the
+answers, and site/src/rules/promises.stet follows the rules from there to what the verdict is given
+to draw.
 
 1. **Every trip called possible has a way there and a way back.** Each date called kept has a trip
    from the island to the place and home, on services in that season's printed timetable. There's
@@ -87,6 +105,8 @@ follows the rules from there to what the verdict is given to draw.
    of a loss when there's none. Nor does it say yes, or that there are no ties, while a commitment
    that names someone who's coming is untried. A yes mentions bends just when one has been agreed,
    other than missing a date. The totals kept, online and lost are the sums of the dates.
+7. **Saving a form replaces no commitment but the one that it was opened on,** as it was then, apart
+   from its bends. Those outlast a new name, and no other change.
 
 Where the proofs stop:
 
@@ -94,9 +114,12 @@ Where the proofs stop:
   planner never panics, is only tested.
 - They begin at the saved answers and the timetables' rows, and end before anything is worded or
   drawn. Reading a time such as "08:30" is only tested.
-- Rules 4 and 5 suppose that no two commitments have the same id. Adding, changing, removing, undoing
-  and bending are proved to keep that. Dragging, the example and starting again are only tested, after
-  each event of every page test. Saved answers that were edited by hand aren't checked for it.
+- Rules 4 and 5 are about the commitments that are tried, and not one that's set aside or has no
+  adult to go with the younger children.
+- Rules 4 and 5 suppose that no two commitments have the same id. Adding, changing, removing,
+  undoing and bending are proved to keep that. Dragging, the example and starting again are only
+  tested, after each event of every page test. Saved answers that were edited by hand aren't checked
+  for it, and two with one id would each be shown the other's dates.
 - Rule 5 goes by the finished month. It doesn't say which of two commitments wins a clash or the
   last relief, or that no other mix would keep more. That a trip with no relief of its own may use a
   shift that's already covered is only tested.
@@ -108,8 +131,11 @@ Where the proofs stop:
   journeys and rota has to give the same month, for households of all eight shapes with up to forty
   commitments. Generated households are also followed leg by leg.
 - That there's time to board between one trip's ferry home and the next one's ferry out.
-- Turning the form into a commitment, which bends are offered, the reasons given, and where each
-  night is spent.
+- Turning the form into a commitment, the place that Undo puts one back in, and where each night is
+  spent.
+- Which bends are offered, and the months that each would give. Given those months, an offer is
+  proved to name just the other commitments that would keep fewer dates in either.
+- The reasons given. On generated households, they have to agree with the month's list of relief.
 - Suggested hours. A day's earliest start and latest end are proved to leave time for the walk.
   Fitting hours to them is only tested, on generated schedules, where they have to keep a date.
 - All that's drawn. Page tests read back the figures, lists, chart and calendar against answers
