@@ -16,22 +16,45 @@ the calendar for its connections. Answers are saved in the browser, and sent now
 
 It's written in Stet, whose pages are experimental. It has only been tried in Chromium.
 
-## Questions for the owner
+## Going on from one date to the next
 
-SPEC.md doesn't settle these. The first three can change the headline.
+Each person is followed separately. Where the trip for a date would overlap one that they already
+have, they go on from one date to the next, and two trips can become one. Whoever can get home
+between two dates still does. Each leaves by the latest services for their first date, and comes
+home by the earliest after their last, so a date's travellers needn't set out or return together.
 
-1. **Should one trip serve two commitments?** Today an errand in Kinlorran just after office hours
-   there "can't be kept", since the partner is already away for the office. Sharing trips would
-   keep it, but needs a new planner.
-2. **Should a trip share relief that it hasn't agreed to?** Today it may if the relief is booked for
-   a commitment above it, and not if it's for one below. The reason says so, and agreeing to relief
-   keeps the date. It could share either, or neither.
-3. **Should a gale ever come without warning?** Today everyone leaves early or stays at home, so
-   February shows the best that could be done. A surprise could strand the doctor on a day of duty.
-4. **Should a half-filled form be kept?** Today Escape, Back or a reload drops it without asking,
-   and so does unticking its partner or teenager in another tab.
-5. **Should a bend that no longer does anything be shown?** If the partner stops coming, the ledger
-   can still say "let the others go without you", and a yes still mentions bends.
+- **Time.** In one place, there are 10 minutes from the end of one commitment to the start of
+  another. Between places they take the first buses and coaches, with the walk at both ends and the
+  boarding times. Exactly enough time is enough. One commitment's own dates need no gap.
+- **The younger children.** On each of their trips, one adult takes all the same services, and no
+  others. A date that would break this isn't kept, whoever it's for, even if a later one would mend it.
+- **Extra nights** are counted on the trips that a commitment would make alone, leaving out any night
+  on which all its travellers are already away for commitments above it. Its nights in the ledger
+  leave those out too. Its relief there is every shift that those trips overlap, shared or not.
+- **A night's cause** goes by all of that person's dates on the trip. Relief and sitters go by where
+  each person really is.
+- **Opening a kept date** shows each traveller's whole trip, and people with the same services and
+  dates are shown together. A date that isn't kept shows the trip that it would make alone. The
+  calendar has one bar for each person's trip, and the trip lists its dates.
+- **A reason names the other commitment,** and says that the two are at the same time, that there's
+  too little time between them, or that the younger children would be left without an adult.
+
+## Limits
+
+The owner has settled that these stay as they are. The first two can change the headline.
+
+- **Relief is only shared downward.** A trip that hasn't agreed to relief may use a shift that's
+  booked for a commitment above it, and not for one below. Agreeing to relief keeps the date.
+- **No gale comes without warning.** Everyone leaves early or stays at home, so February shows the
+  best that could be done.
+- **A half-filled form isn't kept.** Escape, Back or a reload drops it without asking, and so does
+  unticking its partner or teenager in another tab.
+- **A bend that no longer does anything is still shown.** If the partner stops coming, the ledger can
+  still say "let the others go without you", and a yes still mentions bends.
+- **Suggested hours** don't steer around other commitments. They can gain overall and keep fewer
+  dates in one month, and for a stay of several days they don't repeat "2 days later".
+- **Saved answers that were edited by hand** aren't checked for a repeated id. Two commitments with
+  one id are each shown the other's dates.
 
 ## Walking and boarding
 
@@ -42,17 +65,16 @@ by 14:50. A change between services takes only the boarding time. Dates kept, ni
 reasons and suggested hours all go by this, and so do hours that were agreed and saved earlier.
 
 Hours are suggested for a month only if its printed timetable serves them on at least one of the
-commitment's dates, with the walk both ways and no more nights away than the offer allows. The offer
+commitment's dates, with the walk both ways and no more extra nights than the offer allows. The offer
 shows how many dates they'd keep. It's judged by both months together, so it can keep fewer in one.
 
 ## What the brief left open
 
-- **Each trip serves one commitment,** from home and back. Two commitments that need the same person
-  at once clash, even where one clever trip could do both, so the page can be too gloomy. The days
-  of one commitment do share a trip when there's no getting home between them. A night isn't an
-  extra one if a later date on the same trip takes it anyway, as with night shifts around a gale.
-- **Commitments are tried in the applicant's order,** and their dates from first to last. The page
-  doesn't search for the best mix, and "can't be kept" means on those terms and the bends agreed.
+- **The days of one commitment share a trip** when there's no getting home between them. A night
+  isn't an extra one if a later date on that trip takes it anyway, as with night shifts around a gale.
+- **Commitments are tried in the applicant's order,** and their dates from first to last. A kept date
+  is never given up for a later one. The page doesn't search for the best mix, and "can't be kept"
+  means on those terms and the bends agreed.
 - **Gales are forecast in time** to leave early or stay at home. Nobody is stranded by surprise, and
   June has no cancellations. Nobody takes a car.
 - **Relief is booked by the whole shift,** for surgeries as well as on call. The post pays for four a
