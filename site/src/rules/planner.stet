@@ -4,7 +4,7 @@ import ./commitment { Terms }
 import ./diary { Booking, Diary, Refusal, midnights_outside }
 import ./route { Leg }
 import ./schedule { are_in_turn }
-import ./trip { Trip, forces_night, shortest_trip }
+import ./trip { Trip, forces_night, off_the_timetable, shortest_trip }
 
 part proofs/planner
 
@@ -261,6 +261,3 @@ fn covering(spans: [Span]) -> Span {
   last = spans.max_by(span => span.until) else never
   Span { from: first.from, until: last.until }
 }
-
-// The timetables run for a week on each side of the month, which is longer than any stay or gale.
-fn off_the_timetable() -> never { panic("there's no journey within the timetable") }

@@ -64,3 +64,15 @@ pub fn hops_home(place: Destination) -> List<Hop> {
 
   List.filled_by(Int(place), i => Hop { mode: Mode.all[Int(place) - 1 - i], direction: :homeward })
 }
+
+// There are none from a place to itself.
+pub fn hops_between(start: Place, end: Place) -> List<Hop> {
+  claim if start == end { result.is_empty() } else { joins(result, start, end) }
+
+  (from, to) = (Int(start), Int(end))
+  if from <= to {
+    List.filled_by(to - from, i => Hop { mode: Mode.all[from + i], direction: :outward })
+  } else {
+    List.filled_by(from - to, i => Hop { mode: Mode.all[from - 1 - i], direction: :homeward })
+  }
+}

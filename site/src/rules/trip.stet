@@ -78,3 +78,6 @@ pub fn Trip.bed(self, night: Int) -> Place {
   leg = legs.last_where(leg => day_of(leg.departs) <= night) else return :island
   leg.hop.to()
 }
+
+// The timetables run for a week on each side of the month, which is longer than any stay or gale.
+pub fn off_the_timetable() -> never { panic("there's no journey within the timetable") }

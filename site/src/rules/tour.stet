@@ -1,0 +1,130 @@
+// A tour is the whole of one person's trip: out from the island, on from each date to the next, and
+// home after the last.
+import ./clock { Span, day_of }
+import ./household { Person }
+import ./journey { earliest, is_workable }
+import ./route { Destination, Leg, Place, hops_between, hops_home, hops_to }
+import ./trip { Trip, off_the_timetable, shortest_trip, walking_minutes }
+
+// It takes this long to get from one commitment to another in the same place.
+pub const changeover_minutes = 10
+
+// One date of a commitment.
+pub data Engagement { commitment_id: Int, place: Destination, occasion: Span }
+
+// Whether these legs get someone from one date to the next in time. The dates of one commitment
+// need no gap, and its stays may even overlap.
+pub spec fn leads_on(first: Engagement, legs: [Leg], next: Engagement, running: [Leg]) -> Bool {
+  if first.place == next.place {
+    is_same_stay = first.commitment_id == next.commitment_id
+      and first.occasion.from <= next.occasion.from
+      and first.occasion.until <= next.occasion.until
+    return legs.size == 0
+      and (is_same_stay or first.occasion.until + changeover_minutes <= next.occasion.from)
+  }
+
+  is_workable(legs, hops_between(first.place, next.place), running)
+    and first.occasion.until + walking_minutes <= legs[0].boards()
+    and legs[legs.size - 1].arrives() + walking_minutes <= next.occasion.from
+}
+
+pub spec fn can_go_on(first: Engagement, next: Engagement, running: [Leg]) -> Bool {
+  any legs: List<Leg> { leads_on(first, legs, next, running) }
+}
+
+// The first buses and coaches from one date to the next, or none if there's too little time.
+pub fn way_on(running: [Leg], first: Engagement, next: Engagement) -> List<Leg>? {
+  claim if result is some(legs) { leads_on(first, legs, next, running) }
+  claim every rival: List<Leg> {
+    if leads_on(first, rival, next, running) {
+      result is some(legs)
+        and (legs.size == 0 or legs[legs.size - 1].arrives() <= rival[rival.size - 1].arrives())
+    }
+  }
+
+  (ending, starting) = (first.occasion, next.occasion)
+  if first.place == next.place {
+    is_same_stay = first.commitment_id == next.commitment_id
+      and ending.from <= starting.from
+      and ending.until <= starting.until
+    if is_same_stay or ending.until + changeover_minutes <= starting.from { return [] }
+    return none
+  }
+
+  hops = hops_between(first.place, next.place)
+  legs = try earliest(running, hops, ending.until + walking_minutes)
+  if legs[legs.size - 1].arrives() + walking_minutes <= starting.from { legs } else { none }
+}
+
+// `between` has the legs from each date to the next, which are none within one place.
+pub data Tour {
+  person: Person,
+  engagements: List<Engagement>,
+  outward: List<Leg>,
+  between: List<List<Leg>>,
+  homeward: List<Leg>,
+} where outward.size > 0 and homeward.size > 0 and engagements.size == between.size + 1
+
+pub fn Tour.first(self) -> Engagement { @engagements[0] }
+
+pub fn Tour.last(self) -> Engagement { @engagements[@between.size] }
+
+// From the moment that the ferry leaves the island until the one home has berthed.
+pub fn Tour.away(self) -> Span {
+  Span { from: @outward[0].departs, until: @homeward[@homeward.size - 1].arrives() }
+}
+
+// Every service that's taken, in order.
+pub fn Tour.legs(self) -> List<Leg> { @outward + @between.flat_map(legs => legs) + @homeward }
+
+// Where the person sleeps on one of the tour's nights.
+pub fn Tour.bed(self, night: Int) -> Place {
+  leg = @legs().last_where(leg => day_of(leg.departs) <= night) else return :island
+  leg.hop.to()
+}
+
+pub spec fn Tour.is_possible(self, running: [Leg]) -> Bool {
+  is_workable(@outward, hops_to(@first().place), running)
+    and @outward[@outward.size - 1].arrives() + walking_minutes <= @first().occasion.from
+    and every engagement in @engagements { engagement.occasion.from < engagement.occasion.until }
+    and every i, legs in @between {
+      leads_on(@engagements[i], legs, @engagements[i + 1], running)
+    }
+    and is_workable(@homeward, hops_home(@last().place), running)
+    and @last().occasion.until + walking_minutes <= @homeward[0].boards()
+}
+
+pub spec fn serves(trip: Trip, engagement: Engagement, running: [Leg]) -> Bool {
+  trip.is_possible(running) and trip.place == engagement.place and trip.stay == engagement.occasion
+}
+
+// Whether no way to the first date leaves later, and none from the last is home sooner.
+pub spec fn Tour.is_shortest(self, running: [Leg]) -> Bool {
+  every rival: Trip {
+    (not serves(rival, @first(), running) or rival.away().from <= @away().from)
+      and (not serves(rival, @last(), running) or @away().until <= rival.away().until)
+  }
+}
+
+// The tour that keeps these dates, in whatever order they're given.
+pub fn tour_of(running: [Leg], person: Person, dates: [Engagement]) -> Tour {
+  require dates.size > 0
+  proved require every first in dates {
+    first.occasion.from < first.occasion.until and every next in dates {
+      next.occasion.from < first.occasion.from or can_go_on(first, next, running)
+    }
+  }
+
+  claim result.person == person and is_permutation(result.engagements, dates)
+  claim result.is_possible(running) and result.is_shortest(running)
+
+  engagements = dates.sorted_by(it => it.occasion.from)
+  (first, last) = (engagements[0], engagements[engagements.size - 1])
+  there = shortest_trip(running, first.place, first.occasion) else off_the_timetable()
+  back = shortest_trip(running, last.place, last.occasion) else off_the_timetable()
+  between = List.filled_by(engagements.size - 1, i => {
+    way_on(running, engagements[i], engagements[i + 1]) else never
+  })
+
+  Tour { person, engagements, outward: there.outward, between, homeward: back.homeward }
+}
