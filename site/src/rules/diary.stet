@@ -4,15 +4,42 @@ import ./clock { Span }
 import ./household { Person }
 import ./rota { Shift }
 import ./route { Hop, Leg, Mode }
+import ./schedule { are_in_turn }
+import ./tour { Engagement, Tour }
 import ./trip { Trip, forces_night }
 
-// A trip, who's on it, and what it's for. It serves several of a commitment's occasions if there's
-// no getting home between them.
+// The trip that a commitment would make alone, and who'd be on it. It serves several occasions if
+// there's no getting home between them. The services that each person really takes are in a Tour.
 pub data Booking { commitment_id: Int, party: List<Person>, occasions: List<Span>, trip: Trip }
 
 pub spec fn Booking.is_possible(self, running: [Leg]) -> Bool {
   @trip.is_possible(running) and every occasion in @occasions {
     @trip.stay.from <= occasion.from and occasion.until <= @trip.stay.until
+  }
+}
+
+// Whether a trip is the shortest one for just its occasions.
+pub spec fn Booking.is_snug(self, running: [Leg]) -> Bool {
+  @trip.is_shortest(running)
+    and are_in_turn(@occasions)
+    and @occasions.any(it => it.from == @trip.stay.from)
+    and @occasions.any(it => it.until == @trip.stay.until)
+}
+
+pub fn Booking.engagement(self, occasion: Span) -> Engagement {
+  Engagement { commitment_id: @commitment_id, place: @trip.place, occasion }
+}
+
+pub fn Booking.engagements(self) -> List<Engagement> { @occasions.map(it => @engagement(it)) }
+
+// The tour of a traveller who has nothing else on.
+pub fn Booking.alone(self, person: Person) -> Tour {
+  Tour {
+    person,
+    engagements: @engagements(),
+    outward: @trip.outward,
+    between: List.filled(@occasions.size - 1, List<Leg>()),
+    homeward: @trip.homeward,
   }
 }
 
@@ -70,6 +97,25 @@ pub fn Booking.clashes_with(self, other: Booking) -> Bool {
   @party.any(person => other.party.has(person)) and @trip.away().overlaps(other.trip.away())
 }
 
+pub spec fn carries_out(tour: Tour, booking: Booking) -> Bool {
+  tour.away().from <= booking.trip.away().from
+    and booking.trip.away().until <= tour.away().until
+    and every occasion in booking.occasions { tour.engagements.has(booking.engagement(occasion)) }
+}
+
+pub spec fn is_booked(tour: Tour, bookings: [Booking]) -> Bool {
+  every engagement in tour.engagements {
+    any booking in bookings {
+      booking.party.has(tour.person) and booking.engagements().has(engagement)
+    }
+  }
+    and every minute in tour.away().from..tour.away().until {
+      any booking in bookings {
+        booking.party.has(tour.person) and booking.trip.away().includes(minute)
+      }
+    }
+}
+
 // It doesn't say which shifts lack cover or how much is left, since later trips change both.
 pub type Refusal = clash(Booking) | on_duty | relief_used_up
 
@@ -78,10 +124,22 @@ pub type Diary {
   pub readonly rota: Frozen<List<Shift>>,
   pub readonly relief_limit: Size,
   pub readonly bookings: List<Booking> = [],
+  pub readonly tours: List<Tour> = [],
   pub readonly covered: Set<Shift> = Set(),
 }
   // Every trip has a way there in time, and a way back afterward.
   claim every booking in @bookings { booking.is_possible(@running.value) }
+  claim every tour in @tours {
+    tour.is_possible(@running.value) and tour.is_shortest(@running.value)
+  }
+  // Each traveller has a tour that keeps a booking's dates, and is away for all of its trip.
+  claim every booking in @bookings {
+    every person in booking.party {
+      any tour in @tours { tour.person == person and carries_out(tour, booking) }
+    }
+  }
+  // No tour has a date, or a minute away, that isn't a booking's.
+  claim every tour in @tours { is_booked(tour, @bookings) }
   // Every shift that the doctor is away for has cover.
   claim every booking in @bookings {
     every shift in @rota.value {
@@ -137,7 +195,7 @@ pub fn Diary.refusal(self, booking: Booking, may_use_relief: Bool) -> Refusal? {
 }
 
 pub fn Diary.book(edit self, booking: Booking) {
-  proved require booking.is_possible(@running.value)
+  proved require booking.is_possible(@running.value) and booking.is_snug(@running.value)
   require @refusal(booking, may_use_relief: true) is none
   claim @bookings == old @bookings + [booking]
   claim every shift: Shift {
@@ -148,36 +206,41 @@ pub fn Diary.book(edit self, booking: Booking) {
   claim @running == old @running and @rota == old @rota and @relief_limit == old @relief_limit
 
   for shift in @uncovered(booking) { @covered.add(shift) }
+  @tours.append(booking.party.map(person => booking.alone(person)))
   @bookings.push(booking)
 }
 
 pub spec fn Diary.occasions_kept(self) -> Int { @bookings.sum(booking => booking.occasions.size) }
 
-// The trip that has someone off the island at the midnight that ends this day.
-pub fn Diary.trip_on(self, person: Person, night: Int) -> read Booking? {
-  @bookings.first_where(it => it.party.has(person) and it.trip.away().includes_night(night))
+// The tour on which someone keeps a date.
+pub fn Diary.tour_for(self, person: Person, engagement: Engagement) -> read Tour? {
+  @tours.first_where(it => it.person == person and it.engagements.has(engagement))
+}
+
+// The tour that has someone off the island at the midnight that ends this day.
+pub fn Diary.tour_on(self, person: Person, night: Int) -> read Tour? {
+  @tours.first_where(it => it.person == person and it.away().includes_night(night))
 }
 
 pub fn Diary.is_away(self, person: Person, night: Int) -> Bool {
-  @trip_on(person, night) is not none
+  @tour_on(person, night) is not none
 }
 
 // The nights on which someone isn't on the island at midnight.
 pub fn Diary.nights_away(self, person: Person) -> Set<Int> {
   claim every night: Int {
-    result.has(night) == any booking in @bookings {
-      booking.party.has(person) and booking.trip.away().reaches_midnight(night)
+    result.has(night) == any tour in @tours {
+      tour.person == person and tour.away().reaches_midnight(night)
     }
   }
 
-  trips = @bookings.filter(booking => booking.party.has(person))
-  Set.of(trips.flat_map(booking => booking.trip.away().nights()))
+  Set.of(@tours.filter(tour => tour.person == person).flat_map(tour => tour.away().nights()))
 }
 
 // The harm that the rules are there to prevent, minute by minute: an island with no doctor.
 pub proof fn the_island_always_has_a_doctor(diary: Diary, minute: Int) {
-  spec is_away = any booking in diary.bookings {
-    booking.party.has(:doctor) and booking.trip.away().from <= minute < booking.trip.away().until
+  spec is_away = any tour in diary.tours {
+    tour.person == :doctor and tour.away().from <= minute < tour.away().until
   }
 
   claim every shift in diary.rota.value {
@@ -188,11 +251,11 @@ pub proof fn the_island_always_has_a_doctor(diary: Diary, minute: Int) {
 // Another harm: being told that you can get home, and missing the boat. The minutes are those that
 // the timetables screen promises, written out so that a slip in the rules can't change them too.
 pub proof fn nobody_misses_the_way_home(diary: Diary) {
-  claim every booking in diary.bookings {
-    every occasion in booking.occasions {
-      at_the_stop = occasion.until + 10
-      notice = if booking.trip.place == :port { 20 } else { 10 }
-      at_the_stop + notice <= booking.trip.homeward[0].departs
+  claim every tour in diary.tours {
+    every engagement in tour.engagements {
+      at_the_stop = engagement.occasion.until + 10
+      notice = if tour.last().place == :port { 20 } else { 10 }
+      at_the_stop + notice <= tour.homeward[0].departs
     }
   }
 }
@@ -206,12 +269,12 @@ table minutes_on_board(mode: Mode) -> Int {
 
 // Being late, or finding that the journey leads somewhere else.
 pub proof fn nobody_is_late(diary: Diary) {
-  claim every booking in diary.bookings {
-    (first, last) = (booking.trip.outward[0], booking.trip.outward[booking.trip.outward.size - 1])
+  claim every tour in diary.tours {
+    (first, last) = (tour.outward[0], tour.outward[tour.outward.size - 1])
     at_the_door = last.departs + minutes_on_board(last.hop.mode) + 10
     first.hop.from() == :island
-      and last.hop.to() == booking.trip.place
-      and every occasion in booking.occasions { at_the_door <= occasion.from }
+      and last.hop.to() == tour.first().place
+      and every engagement in tour.engagements { at_the_door <= engagement.occasion.from }
   }
 }
 
@@ -223,21 +286,23 @@ spec fn makes_every_change(legs: [Leg]) -> Bool {
   }
 }
 
-// Being stranded halfway, in either direction.
+// Being stranded halfway, on the way out, on or home.
 pub proof fn nobody_misses_a_change(diary: Diary) {
-  claim every booking in diary.bookings {
-    makes_every_change(booking.trip.outward) and makes_every_change(booking.trip.homeward)
+  claim every tour in diary.tours {
+    makes_every_change(tour.outward)
+      and makes_every_change(tour.homeward)
+      and every legs in tour.between { makes_every_change(legs) }
   }
 }
 
 // The time away is what the nights and the cover go by, so it has to be the real one: from the
 // ferry's leaving the island until the one home has crossed.
 pub proof fn time_away_runs_from_ferry_to_ferry(diary: Diary) {
-  claim every booking in diary.bookings {
-    (out, home) = (booking.trip.outward[0], booking.trip.homeward[booking.trip.homeward.size - 1])
+  claim every tour in diary.tours {
+    (out, home) = (tour.outward[0], tour.homeward[tour.homeward.size - 1])
     out.hop == Hop { mode: :ferry, direction: :outward }
       and home.hop == Hop { mode: :ferry, direction: :homeward }
-      and booking.trip.away().from == out.departs
-      and booking.trip.away().until == home.departs + 65
+      and tour.away().from == out.departs
+      and tour.away().until == home.departs + 65
   }
 }

@@ -4,7 +4,7 @@ import ./clock { Span }
 import ./commitment { Commitment, Terms }
 import ./diary { Booking, Diary }
 import ./household { Household }
-import ./planner { Miss, could_be_added, grows_into, is_snug, keep, room_only_shrinks, suits }
+import ./planner { Miss, could_be_added, grows_into, keep, room_only_shrinks, suits }
 import ./rota { Shift, are_in_order, is_the_rota, rota }
 import ./season { Season }
 import ./timetable { Timetable }
@@ -79,7 +79,7 @@ pub spec fn Month.is_plan_for(self, answers: Answers, season: Season) -> Bool {
     and @diary.running.value == @timetable.running
     and is_the_rota(@diary.rota.value)
     and @diary.relief_limit == answers.relief_limit
-    and every booking in @diary.bookings { is_snug(booking, @diary.running.value) }
+    and every booking in @diary.bookings { booking.is_snug(@diary.running.value) }
     and every booking in @diary.bookings { booking.needs_every_night(@diary.running.value) }
     and are_all_for(listed, @diary, @misses)
     and is_relief_agreed(listed, @diary)
@@ -105,7 +105,7 @@ pub fn plan_month(answers: Answers, season: Season) -> Month {
     }
 
     invariant is_relief_agreed(listed, diary)
-    invariant every booking in diary.bookings { is_snug(booking, diary.running.value) }
+    invariant every booking in diary.bookings { booking.is_snug(diary.running.value) }
     invariant every booking in diary.bookings { booking.needs_every_night(diary.running.value) }
 
     terms = commitment.terms(answers.household, season)

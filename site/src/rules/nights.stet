@@ -1,10 +1,11 @@
 // Whose nights are spent away, and why.
 import ./clock { days_a_month }
-import ./diary { Booking, Diary }
+import ./diary { Diary }
 import ./household { Household, Person }
 import ./month { Month }
 import ./route { Leg, Place }
-import ./trip { Trip, forces_night, shortest_trip }
+import ./tour { Engagement, Tour }
+import ./trip { forces_night, shortest_trip }
 
 pub table Cause | label: Str {
   planned       | "planned"
@@ -14,29 +15,24 @@ pub table Cause | label: Str {
 
 pub data Night { day: Int, cause: Cause, bed: Place }
 
-// A night is planned if an occasion lasts until its midnight, and otherwise it's the timetable's
-// doing if no printed service would have avoided it.
-pub spec fn cause_of(booking: Booking, printed: [Leg], day: Int) -> Cause {
-  if booking.occasions.any(occasion => occasion.reaches_midnight(day)) { return :planned }
-  is_forced = any occasion in booking.occasions {
-    forces_night(printed, booking.trip.place, occasion, day)
-  }
-
+// A night is planned if one of the tour's dates lasts until its midnight, and otherwise it's the
+// timetable's doing if no printed service would have avoided it.
+pub spec fn cause_of(tour: Tour, printed: [Leg], day: Int) -> Cause {
+  if tour.engagements.any(it => it.occasion.reaches_midnight(day)) { return :planned }
+  is_forced = any it in tour.engagements { forces_night(printed, it.place, it.occasion, day) }
   if is_forced { :timetable } else { :gale }
 }
 
-// The nights of one trip, in order.
-pub fn nights_of(booking: Booking, printed: [Leg]) -> List<Night> {
+// The nights of one tour, in order.
+pub fn nights_of(tour: Tour, printed: [Leg]) -> List<Night> {
   claim every day: Int {
-    result.any(night => night.day == day) == booking.trip.away().reaches_midnight(day)
+    result.any(night => night.day == day) == tour.away().reaches_midnight(day)
   }
 
-  claim result.map(night => night.day) == booking.trip.away().nights()
-  claim if booking.is_possible(printed) {
-    every night in result { night.cause == cause_of(booking, printed, night.day) }
-  }
+  claim result.map(night => night.day) == tour.away().nights()
+  claim every night in result { night.cause == cause_of(tour, printed, night.day) }
 
-  booking.trip.away().nights().map(day => night_on(booking, printed, day))
+  tour.away().nights().map(day => night_on(tour, printed, day))
 }
 
 // One person's nights away, in order, with each listed once.
@@ -48,48 +44,39 @@ pub fn nights_away(month: Month, person: Person) -> List<Night> {
   claim result.size == month.diary.nights_away(person).size
   claim every i in 1..result.size { result[i - 1].day < result[i].day }
   claim every night in result {
-    month.diary.trip_on(person, night.day) is some(booking)
-      and if booking.is_possible(month.timetable.printed) {
-        night.cause == cause_of(booking, month.timetable.printed, night.day)
-      }
+    month.diary.tour_on(person, night.day) is some(tour)
+      and night.cause == cause_of(tour, month.timetable.printed, night.day)
   }
 
   days = month.diary.nights_away(person).keys().sorted()
   prove days.all_distinct(day => day)
   prove every i in 1..days.size { days[i - 1] < days[i] }
   days.map(day => {
-    booking = month.diary.trip_on(person, day) else never
-    night_on(booking, month.timetable.printed, day)
+    tour = month.diary.tour_on(person, day) else never
+    night_on(tour, month.timetable.printed, day)
   })
 }
 
 // A night is put down to the gales only if the printed timetable wouldn't have forced it too.
-fn night_on(booking: Booking, printed: [Leg], day: Int) -> Night {
-  claim result.day == day
-  claim if booking.is_possible(printed) { result.cause == cause_of(booking, printed, day) }
+fn night_on(tour: Tour, printed: [Leg], day: Int) -> Night {
+  claim result.day == day and result.cause == cause_of(tour, printed, day)
 
-  cause = if booking.occasions.any(occasion => occasion.includes_night(day)) {
+  cause = if tour.engagements.any(it => it.occasion.includes_night(day)) {
     Cause.planned
-  } else if is_forced(booking, printed, day) {
+  } else if tour.engagements.any(it => is_forced(it, printed, day)) {
     Cause.timetable
   } else {
     Cause.gale
   }
 
-  Night { day, cause, bed: booking.trip.bed(day) }
+  Night { day, cause, bed: tour.bed(day) }
 }
 
-fn is_forced(booking: Booking, printed: [Leg], day: Int) -> Bool {
-  claim if booking.is_possible(printed) {
-    result == any occasion in booking.occasions {
-      forces_night(printed, booking.trip.place, occasion, day)
-    }
-  }
+fn is_forced(engagement: Engagement, printed: [Leg], day: Int) -> Bool {
+  claim result == forces_night(printed, engagement.place, engagement.occasion, day)
 
-  booking.occasions.any(occasion => {
-    shortest_trip(printed, booking.trip.place, occasion) is some(trip)
-      and trip.away().includes_night(day)
-  })
+  trip = shortest_trip(printed, engagement.place, engagement.occasion)
+  trip is none or (trip is some(shortest) and shortest.away().includes_night(day))
 }
 
 // The nights when the younger children are at home, and each adult is either away or liable to be
@@ -142,9 +129,7 @@ fn nights_counted(diary: Diary) -> List<Int> {
 // Whether these are just the midnights at which somebody is on a trip.
 pub spec fn has_every_night_away(nights: Set<Int>, month: Month) -> Bool {
   every night: Int {
-    nights.has(night) == any booking in month.diary.bookings {
-      booking.party.size > 0 and booking.trip.away().reaches_midnight(night)
-    }
+    nights.has(night) == any tour in month.diary.tours { tour.away().reaches_midnight(night) }
   }
 }
 
@@ -155,12 +140,7 @@ pub fn nights_with_anyone_away(month: Month) -> Int {
   }
 
   nights = Set.of(Person.all.flat_map(person => month.diary.nights_away(person).keys()))
-  prove every booking in month.diary.bookings {
-    if booking.party.size > 0 {
-      Person.all.has(booking.party[0]) and booking.party.has(booking.party[0])
-    }
-  }
-
+  prove every tour in month.diary.tours { Person.all.has(tour.person) }
   prove every person in Person.all {
     every night in month.diary.nights_away(person) { nights.has(night) }
   }

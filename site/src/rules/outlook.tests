@@ -50,8 +50,12 @@ fn is_on_duty(minute: Int) -> Bool {
 fn absences(outlook: Outlook, month: Month, person: Person) -> List<Span> {
   kept =
     outlook.answers.current().flat_map(it => outcomes(month, it)).filter(it => it.fate == :kept)
-  bookings = kept.map(it => it.attempt.booking).filter(it => it.party.has(person))
-  legs = Set.of(bookings.flat_map(it => it.trip.outward + it.trip.homeward)).keys()
+  tours = kept.filter(it => it.attempt.booking.party.has(person)).map(outcome => {
+    month.diary.tour_for(person, outcome.attempt.booking.engagement(outcome.occasion))
+      else panic("a kept date has no tour")
+  })
+
+  legs = Set.of(tours.flat_map(tour => tour.legs())).keys()
 
   var spans = List<Span>(), place = Place.island, left_at = 0, free_at = -1_000_000
   for leg in legs.sorted_by(it => it.departs) {

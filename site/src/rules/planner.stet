@@ -21,17 +21,10 @@ pub spec fn suits(booking: Booking, terms: Terms) -> Bool {
     and booking.trip.place == terms.place
 }
 
-// Whether a trip is the shortest one for just its occasions.
-pub spec fn is_snug(booking: Booking, running: [Leg]) -> Bool {
-  booking.trip.is_shortest(running)
-    and booking.occasions.any(it => it.from == booking.trip.stay.from)
-    and booking.occasions.any(it => it.until == booking.trip.stay.until)
-}
-
 // Whether an attempt is for the right trip, and gives the true reasons against it.
 spec fn Attempt.is_true_of(self, diary: Diary, terms: Terms) -> Bool {
   @booking.is_possible(diary.running.value)
-    and is_snug(@booking, diary.running.value)
+    and @booking.is_snug(diary.running.value)
     and suits(@booking, terms)
     and @is_too_long == (@booking.extra_nights() > terms.extra_nights)
     and @refusal == diary.refusal(@booking, terms.may_use_relief)
@@ -40,7 +33,7 @@ spec fn Attempt.is_true_of(self, diary: Diary, terms: Terms) -> Bool {
 // Whether a trip is the one to book, and the diary would take it.
 spec fn is_allowed(booking: Booking, diary: Diary, terms: Terms) -> Bool {
   booking.is_possible(diary.running.value)
-    and is_snug(booking, diary.running.value)
+    and booking.is_snug(diary.running.value)
     and suits(booking, terms)
     and booking.extra_nights() <= terms.extra_nights
     and diary.refusal(booking, terms.may_use_relief) is none
@@ -94,7 +87,7 @@ pub fn keep(edit diary: Diary, terms: Terms, occasions: [Span]) -> List<Miss> {
   claim every miss in result { suits(miss.attempt.booking, terms) }
 
   // No trip is longer than its occasions need, or takes a night that they could do without.
-  claim every booking in diary.bookings[before..] { is_snug(booking, diary.running.value) }
+  claim every booking in diary.bookings[before..] { booking.is_snug(diary.running.value) }
   claim every booking in diary.bookings[before..] { booking.needs_every_night(diary.running.value) }
 
   // Relief is booked only if it was agreed, and only for these trips.
@@ -137,7 +130,7 @@ pub fn keep(edit diary: Diary, terms: Terms, occasions: [Span]) -> List<Miss> {
     }
 
     invariant every booking in diary.bookings[before..] {
-      is_snug(booking, diary.running.value) and booking.needs_every_night(diary.running.value)
+      booking.is_snug(diary.running.value) and booking.needs_every_night(diary.running.value)
     }
 
     invariant if open is some(booking) {
@@ -239,6 +232,7 @@ fn can_go_home_before(diary: Diary, booking: Booking, next: Span) -> Bool {
 
 fn attempt_at(diary: Diary, terms: Terms, occasions: [Span]) -> Attempt {
   require occasions.size > 0
+  proved require are_in_turn(occasions)
   claim result.is_true_of(diary, terms) and result.booking.occasions == occasions
 
   stay = covering(occasions)

@@ -82,8 +82,8 @@ pub proof fn the_boats_are_those_that_sail(outlook: Outlook, season: Season, leg
 }
 
 pub proof fn no_ferry_is_taken_in_a_gale(outlook: Outlook, season: Season) {
-  claim every booking in outlook.month(season).diary.bookings {
-    every leg in booking.trip.outward + booking.trip.homeward {
+  claim every tour in outlook.month(season).diary.tours {
+    every leg in tour.legs() {
       is_printed(leg, season) and not meets_a_gale(leg, season, outlook.answers.weather)
     }
   }
@@ -93,8 +93,8 @@ pub proof fn no_ferry_is_taken_in_a_gale(outlook: Outlook, season: Season) {
     is_printed(leg, season) and not meets_a_gale(leg, season, outlook.answers.weather)
   }
 
-  prove every booking in diary.bookings {
-    every leg in booking.trip.outward + booking.trip.homeward { diary.running.value.has(leg) }
+  prove every tour in diary.tours {
+    every leg in tour.legs() { diary.running.value.has(leg) }
   }
 }
 
@@ -102,7 +102,7 @@ pub proof fn no_ferry_is_taken_in_a_gale(outlook: Outlook, season: Season) {
 pub proof fn no_duty_goes_uncovered(outlook: Outlook, season: Season, minute: Int) {
   spec month = outlook.month(season)
   spec is_away =
-    month.diary.bookings.any(it => it.party.has(:doctor) and it.trip.away().includes(minute))
+    month.diary.tours.any(it => it.person == :doctor and it.away().includes(minute))
   claim if is_away and duty_due(minute) is not none {
     month.relief().any(shift => shift.span.includes(minute))
   }
@@ -127,14 +127,12 @@ pub proof fn relief_is_within_what_was_agreed(outlook: Outlook, season: Season) 
 pub proof fn every_night_away_is_explained(outlook: Outlook, season: Season, person: Person) {
   spec month = outlook.month(season)
   claim every night in nights_away(month, person) {
-    month.diary.trip_on(person, night.day) is some(booking)
-      and night.cause == cause_of(booking, month.timetable.printed, night.day)
-      and any occasion in booking.occasions {
-        forces_night(month.diary.running.value, booking.trip.place, occasion, night.day)
+    month.diary.tour_on(person, night.day) is some(tour)
+      and night.cause == cause_of(tour, month.timetable.printed, night.day)
+      and any it in tour.engagements {
+        forces_night(month.diary.running.value, it.place, it.occasion, night.day)
       }
   }
-
-  prove every booking in month.diary.bookings { booking.is_possible(month.timetable.printed) }
 }
 
 pub proof fn no_gale_is_blamed_in_june(outlook: Outlook, person: Person) {

@@ -1,7 +1,7 @@
 // A trip goes from the island to one place, and comes home again.
-import ./clock { Span, day_of }
+import ./clock { Span }
 import ./journey { earliest, is_workable, latest }
-import ./route { Destination, Leg, Place, hops_home, hops_to }
+import ./route { Destination, Leg, hops_home, hops_to }
 
 // It takes this long to get from the stop to the door, and as long again to get back.
 pub const walking_minutes = 10
@@ -70,13 +70,6 @@ pub spec fn forces_night(legs: [Leg], place: Destination, stay: Span, night: Int
       trip.away().reaches_midnight(night)
     }
   }
-}
-
-// Where the travellers sleep on one of the trip's nights.
-pub fn Trip.bed(self, night: Int) -> Place {
-  legs = @outward + @homeward
-  leg = legs.last_where(leg => day_of(leg.departs) <= night) else return :island
-  leg.hop.to()
 }
 
 // The timetables run for a week on each side of the month, which is longer than any stay or gale.

@@ -85,7 +85,7 @@ pub view Finding(outcome: Outcome, month: Month, answers: Answers) {
 
 view Itinerary(outcome: Outcome, month: Month) {
   booking = outcome.attempt.booking
-  nights = nights_of(booking, month.timetable.printed)
+  nights = nights_of(booking.alone(booking.party[0]), month.timetable.printed)
   relief = month.relief().filter(shift => booking.takes_doctor_from(shift))
 
   <div class="itinerary">

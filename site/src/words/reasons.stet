@@ -23,7 +23,8 @@ pub fn reason(outcome: Outcome, month: Month, answers: Answers) -> Text {
 
 fn too_long(booking: Booking, month: Month) -> Text {
   nights = "{booking.extra_nights().with_noun("extra night", "extra nights")} away"
-  causes = nights_of(booking, month.timetable.printed).map(night => night.cause)
+  causes =
+    nights_of(booking.alone(booking.party[0]), month.timetable.printed).map(night => night.cause)
   match (causes.has(:timetable), causes.has(:gale)) {
     (_, false) => "{missing_connection(booking)}, so it would take {nights}."
     (false, true) => "A gale cancels the ferry, so it would take {nights}."

@@ -299,11 +299,11 @@ proof fn too_soon_to_go_home(booking: Booking, later: [Span], running: [Leg]) {
 
 // With no getting home in between, each night of a joined trip is needed for one part or the other.
 proof fn joining_needs_every_night(open: Booking?, next: Span, joined: Booking, running: [Leg]) {
-  require joined.is_possible(running) and is_snug(joined, running)
+  require joined.is_possible(running) and joined.is_snug(running)
   require joined.occasions == (open?.occasions else []) + [next]
   require if open is some(booking) {
     booking.is_possible(running)
-      and is_snug(booking, running)
+      and booking.is_snug(running)
       and booking.trip.place == joined.trip.place
       and booking.needs_every_night(running)
       and comes_before(booking, next)
