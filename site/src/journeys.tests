@@ -1,5 +1,6 @@
 import test_tabs { css }
 import ./helpers { open_with, short_shifts }
+import ./rules/commitment { Commitment }
 import ./rules/samples
 
 with test_tabs
@@ -25,6 +26,7 @@ test "a trip's legs, nights and cover are listed" {
     "3 nights away: 1 planned and 2 forced by the timetable. Fri in Glasgow, Sat in Glasgow, Sun in Kinlorran.",
   ]
 
+  expect tab.texts(css(".date small")) == ["Sat 13 February, 12:00 to Sun 12:00"]
   expect tab.texts(css(".cover")) == ["A relief doctor takes Monday's surgery."]
   expect tab.attribute(css("rect.relief"), "x") == "{14 * 1440 + 510}"
 }
@@ -58,6 +60,22 @@ test "the dialog steps through the occasions, and wraps round" {
   expect tab.texts(css("dialog .eyebrow")) == ["Sat 6 June"]
   tab.click("Close")
   expect tab.count(css("dialog")) == 0
+}
+
+test "a trip lists its travellers together, and each of its dates can be opened" {
+  both = Commitment { ..samples.office, party: [:partner, :teenager] }
+  tab = open_with("/work", [both.bent([:extra_nights(3)])])
+  tab.click("Journeys for Office days in February")
+  expect tab.texts(css(".tour h3")) == ["Your partner and your teenager"]
+  expect tab.texts(css(".date")) == [
+    "Office days in Kinlorran Tue 2 February, 09:00 to 15:30",
+    "Office days in Kinlorran Wed 3 February, 09:00 to 15:30",
+  ]
+
+  tab.click("Open Office days, Wed 3 February")
+  expect tab.texts(css("dialog .eyebrow")) == ["Wed 3 February"]
+  expect tab.texts(css(".date[aria-current] small")) == ["Wed 3 February, 09:00 to 15:30"]
+  expect tab.is_focused(css("#opened-date"))
 }
 
 test "going back closes the dialog" {

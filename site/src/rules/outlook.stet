@@ -3,10 +3,11 @@ import ./answers { Answers }
 import ./clock { Span }
 import ./commitment { Commitment }
 import ./diary { Booking }
-import ./household { can_go_online }
+import ./household { Person, can_go_online }
 import ./month { Month, misses_of, plan_month, trips_of }
 import ./planner { Attempt }
 import ./season { Season }
+import ./tour { Tour }
 
 pub table Fate | label: Str {
   kept         | "kept"
@@ -83,6 +84,30 @@ fn kept_by(bookings: [Booking]) -> List<Outcome> {
   }
 
   kept
+}
+
+// People who take the same services to the same dates, and the tour of the first of them.
+pub data Group { party: List<Person>, tour: Tour }
+
+// The whole trips of a date's travellers. If it isn't kept, that's the trip that it would make alone.
+pub fn groups(month: Month, outcome: Outcome) -> List<Group> {
+  booking = outcome.attempt.booking
+  var found = List<Group>()
+  for person in booking.party {
+    tour = if outcome.fate == :kept {
+      month.diary.tour_for(person, booking.engagement(outcome.occasion)) else panic("a kept date has no tour")
+    } else {
+      booking.alone(person)
+    }
+
+    if found.find_where(group => group.tour.engagements == tour.engagements) is some(position) {
+      found[position].party.push(person)
+    } else {
+      found.push(Group { party: [person], tour })
+    }
+  }
+
+  found
 }
 
 pub data Score { kept: Int, online: Int, lost: Int }

@@ -3,7 +3,7 @@ import ../interview
 import ../rules/clock { day_of }
 import ../rules/commitment { Bend, Commitment }
 import ../rules/offers { Offer, offers, unsettled }
-import ../rules/outlook { outcomes }
+import ../rules/outlook { groups, outcomes }
 import ../words/bends { bends_text }
 import ../words/commitments { summary }
 import ../words/lists { listed }
@@ -85,7 +85,7 @@ view FirstFailure(commitment: Commitment) {
 
   <p class="eyebrow">"Take {day_text(month.season, day_of(outcome.occasion.from))}"</p>
   <Finding outcome={outcome} month={month} answers={interview.answers}/>
-  <TripChart month={month} booking={outcome.attempt.booking} is_made={false}/>
+  <TripChart month={month} group={groups(month, outcome)[0]} is_made={false}/>
 }
 
 view Choice(offer: Offer, is_chosen: Bool, on.choose) {

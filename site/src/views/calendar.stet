@@ -5,6 +5,8 @@ import ../rules/household { Person }
 import ../rules/month { Month }
 import ../rules/nights { Cause, nights_away }
 import ../rules/outlook { outcomes }
+import ../rules/tour { Tour }
+import ../words/lists { listed }
 import ../words/times { day_text }
 import ./trip_details
 
@@ -30,8 +32,8 @@ fn is_in_month(week: Int) -> Bool { 0 <= week < weeks_a_month }
 
 // The weeks before and after the month only have lanes for people whose trips run into them.
 fn has_lane(month: Month, week: Int, person: Person) -> Bool {
-  is_in_month(week) or month.diary.bookings.any(booking => {
-    booking.party.has(person) and booking.trip.away().overlaps(span_of(week))
+  is_in_month(week) or month.diary.tours.any(tour => {
+    tour.person == person and tour.away().overlaps(span_of(week))
   })
 }
 
@@ -66,6 +68,7 @@ view Week(month: Month, week: Int) {
       <div class="lane" data-person={person.name}>
         if person == :doctor { <Shifts month={month} week={span}/> }
         <Trips month={month} week={span} person={person}/>
+        <Misses month={month} week={span} person={person}/>
         for night in nights_away(month, person) if night.day.floor_div(7) == week key night.day {
           <i
             class="bead"
@@ -99,38 +102,46 @@ view Shifts(month: Month, week: Span) {
   }
 }
 
-// A trip that serves several occasions is drawn once, for the first of them.
+fn titles(tour: Tour) -> Text {
+  ids = Set.of(tour.engagements.map(it => it.commitment_id)).keys()
+  listed(ids.map(id => interview.answers.title_of(id)))
+}
+
+// A bar opens the trip's first date, where all its dates are listed.
 view Trips(month: Month, week: Span, person: Person) {
+  tours = month.diary.tours.filter(tour => tour.person == person and tour.away().overlaps(week))
+  for tour in tours.sorted_by(it => it.away().from) key tour.away().from {
+    away = tour.away()
+    label = "{titles(tour)}, {day_text(month.season, day_of(tour.first().occasion.from))}"
+    <button
+      class="plain trip"
+      class.from-last-week={away.from < week.from}
+      class.into-next-week={away.until > week.until}
+      style.left="{across(week, away.from)}%"
+      style.width="{width(week, away)}%"
+      aria-label="{person.label}: {label}"
+      data-tip={label}
+      on.click={trip_details.open_date(month.season, tour.first())}
+    ></button>
+  }
+}
+
+view Misses(month: Month, week: Span, person: Person) {
   for commitment in interview.answers.current() {
     for position, outcome in outcomes(month, commitment) key position {
-      booking = outcome.attempt.booking
-      if not booking.party.has(person) { continue }
+      if outcome.fate == :kept or not outcome.attempt.booking.party.has(person) { continue }
+      if not week.includes(outcome.occasion.from) { continue }
 
-      away = booking.trip.away()
       label = "{commitment.title}, {day_text(month.season, day_of(outcome.occasion.from))}"
-      if outcome.fate != :kept {
-        if not week.includes(outcome.occasion.from) { continue }
-        <button
-          class="plain miss"
-          style.left="{across(week, outcome.occasion.from)}%"
-          aria-label="{person.label}: {label}, {outcome.fate.label}"
-          data-tip="{label}: {outcome.fate.label}"
-          on.click={trip_details.open(month.season, commitment.id, position)}
-        >
-          <i class="mark" data-fate={outcome.fate.name}></i>
-        </button>
-      } else if booking.occasions.first() == outcome.occasion and away.overlaps(week) {
-        <button
-          class="plain trip"
-          class.from-last-week={away.from < week.from}
-          class.into-next-week={away.until > week.until}
-          style.left="{across(week, away.from)}%"
-          style.width="{width(week, away)}%"
-          aria-label="{person.label}: {label}"
-          data-tip={label}
-          on.click={trip_details.open(month.season, commitment.id, position)}
-        ></button>
-      }
+      <button
+        class="plain miss"
+        style.left="{across(week, outcome.occasion.from)}%"
+        aria-label="{person.label}: {label}, {outcome.fate.label}"
+        data-tip="{label}: {outcome.fate.label}"
+        on.click={trip_details.open(month.season, commitment.id, position)}
+      >
+        <i class="mark" data-fate={outcome.fate.name}></i>
+      </button>
     }
   }
 }

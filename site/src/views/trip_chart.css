@@ -5,7 +5,7 @@ figure.unmade { --line: var(--destructive) }
 .days { display: flex; grid-column: 2; color: var(--muted-foreground); text-align: center }
 .days span { flex: 1; min-width: 0 }
 .days b { font-weight: inherit }
-.long .days b { display: block }
+.long .days span { display: flex; flex-direction: column; align-items: center }
 figcaption { grid-column: 1 / -1; margin-top: 0.4rem }
 
 svg { width: 100%; border-radius: 6px; background: var(--daylight); overflow: hidden }

@@ -1,21 +1,26 @@
 // A trip drawn as railway planners draw one: time runs across, the route runs down, and each
 // service is a sloping line. The drawing's x is in minutes, so nothing has to be scaled.
 import ../rules/clock { Span, day_of, minute_of, time, weekday_of }
-import ../rules/diary { Booking }
 import ../rules/month { Month }
+import ../rules/outlook { Group }
 import ../rules/route { Leg, Place }
-import ../rules/trip { Trip }
+import ../rules/tour { Tour }
 import ../words/times { moment_text }
 
 const row_height = 10
 
+// A phone has room to label this many days.
+const most_labels = 8
+
 fn y_of(place: Place) -> Int { Int(place) * row_height + row_height / 2 }
 
-pub view TripChart(month: Month, booking: Booking, is_made: Bool) {
-  trip = booking.trip
-  (first, last) = (day_of(trip.away().from), day_of(trip.away().until))
+pub view TripChart(month: Month, group: Group, is_made: Bool) {
+  tour = group.tour
+  (first, last) = (day_of(tour.away().from), day_of(tour.away().until))
   window = Span { from: minute_of(first, 0), until: minute_of(last + 1, 0) }
-  places = Place.all[..Int(trip.place) + 1]
+  furthest = tour.engagements.map(it => it.place).max_by(place => Int(place)) else never
+  places = Place.all[..Int(furthest) + 1]
+  days_a_label = (last - first + 1).ceil_div(most_labels)
   height = places.size * row_height
 
   <figure class.unmade={not is_made} class.long={last - first > 3}>
@@ -39,7 +44,7 @@ pub view TripChart(month: Month, booking: Booking, is_made: Bool) {
       for gale in month.timetable.gales if gale.overlaps(window) key gale.from {
         <Band kind="gale" span={gale} top={y_of(:island)} height={row_height}/>
       }
-      if booking.party.has(:doctor) {
+      if group.party.has(:doctor) {
         for shift in month.diary.rota.value if shift.span.overlaps(window) key shift.span.from {
           kind: Literal = if month.diary.covered.has(shift) { "relief" } else { "duty" }
           <Band kind={kind} span={shift.span} top={1} height={2}/>
@@ -48,30 +53,32 @@ pub view TripChart(month: Month, booking: Booking, is_made: Bool) {
       for place in places {
         <path class="stop" d="M{window.from} {y_of(place)}H{window.until}"/>
       }
-      <path class="service" d={lines(month.timetable.running, window, trip.place)}/>
-      <path class="cancelled" d={lines(month.timetable.cancelled(), window, trip.place)}/>
-      for occasion in booking.occasions key occasion.from {
-        <Band kind="occasion" span={occasion} top={y_of(trip.place) - 2} height={4}/>
+      <path class="service" d={lines(month.timetable.running, window, furthest)}/>
+      <path class="cancelled" d={lines(month.timetable.cancelled(), window, furthest)}/>
+      for date in tour.engagements key date.occasion.from {
+        <Band kind="occasion" span={date.occasion} top={y_of(date.place) - 2} height={4}/>
       }
-      <polyline class="journey" points={corners(trip)}/>
+      <polyline class="journey" points={corners(tour)}/>
     </svg>
     <div class="days" aria-hidden="true">
       for day in first..=last {
-        <span>"{weekday_of(day).short} " <b>"{month.season.day_number(day)}"</b></span>
+        <span>
+          if (day - first) % days_a_label == 0 { "{weekday_of(day).short} " <b>"{month.season.day_number(day)}"</b> }
+        </span>
       }
     </div>
     <figcaption class="legend">
       <span>
         <i class="key journey"></i>
-        "{if is_made { "Away" } else { "Would be away" }} from {moment_text(trip.away().from)} to "
-        {moment_text(trip.away().until)}
+        "{if is_made { "Away" } else { "Would be away" }} from {moment_text(tour.away().from)} to "
+        {moment_text(tour.away().until)}
       </span>
       <span><i class="key occasion"></i>"Has to be there"</span>
       <span><i class="key service"></i>"Other services"</span>
       if month.timetable.gales.any(gale => gale.overlaps(window)) {
         <span><i class="key gale"></i>"Gale"</span>
       }
-      if booking.party.has(:doctor) {
+      if group.party.has(:doctor) {
         <span><i class="key duty"></i>"On duty"</span>
         <span><i class="key relief"></i>"Relief"</span>
       }
@@ -87,7 +94,7 @@ fn ends(leg: Leg) -> Text {
   "{leg.departs},{y_of(leg.hop.from())} {leg.arrives()},{y_of(leg.hop.to())}"
 }
 
-fn corners(trip: Trip) -> Text { (trip.outward + trip.homeward).map(ends).join(" ") }
+fn corners(tour: Tour) -> Text { tour.legs().map(ends).join(" ") }
 
 fn lines(legs: [Leg], window: Span, furthest: Place) -> Text {
   shown =

@@ -1,4 +1,4 @@
-// Everything about one occasion: whether it's kept, and the trip that it takes or would take.
+// Everything about one occasion: whether it's kept, and its travellers' whole trips.
 import icons { Icon }
 import router
 import widgets/dialog
@@ -7,12 +7,14 @@ import ../rules/answers { Answers }
 import ../rules/clock { day_of, time_text }
 import ../rules/month { Month }
 import ../rules/nights { nights_of }
-import ../rules/outlook { Outcome, outcomes }
+import ../rules/outlook { Group, Outcome, groups, outcomes }
 import ../rules/route { Leg, Mode }
 import ../rules/season { Season }
+import ../rules/tour { Engagement }
+import ../words/commitments { party_text }
 import ../words/lists { capitalized, listed }
 import ../words/reasons { reason, shift_text }
-import ../words/times { day_text, moment_text }
+import ../words/times { day_text, moment_text, occasion_text }
 import ../words/trips { beds_text, nights_text }
 import ./trip_chart { TripChart }
 
@@ -32,6 +34,12 @@ pub fn open(season: Season, commitment_id: Int, position: Int) {
   @opened = Opened { season, commitment_id, position }
 }
 
+pub fn open_date(season: Season, date: Engagement) {
+  commitment = interview.answers.find(date.commitment_id) else return
+  all = outcomes(interview.outlook.month(season), commitment)
+  open(season, commitment.id, all.find_where(it => it.occasion == date.occasion) else return)
+}
+
 pub view TripDialog() {
   Opened { season, commitment_id, position } = @opened else return
   commitment = interview.answers.find(commitment_id) else return
@@ -41,7 +49,7 @@ pub view TripDialog() {
 
   <dialog.Dialog class="trip-dialog" aria-label={commitment.title} on.close={@opened = none}>
     <header>
-      <div>
+      <div id="opened-date" tabindex="-1">
         <p class="eyebrow">{day_text(season, day_of(outcome.occasion.from))}</p>
         <h2>{commitment.title}</h2>
       </div>
@@ -68,8 +76,9 @@ pub view TripDialog() {
     </header>
     <div class="stack">
       <Finding outcome={outcome} month={month} answers={interview.answers}/>
-      <TripChart month={month} booking={outcome.attempt.booking} is_made={outcome.fate == :kept}/>
-      <Itinerary outcome={outcome} month={month}/>
+      for group in groups(month, outcome) key group.tour.person {
+        <Itinerary outcome={outcome} group={group} month={month}/>
+      }
     </div>
   </dialog.Dialog>
 }
@@ -83,22 +92,68 @@ pub view Finding(outcome: Outcome, month: Month, answers: Answers) {
   </p>
 }
 
-view Itinerary(outcome: Outcome, month: Month) {
-  booking = outcome.attempt.booking
-  nights = nights_of(booking.alone(booking.party[0]), month.timetable.printed)
-  relief = month.relief().filter(shift => booking.takes_doctor_from(shift))
+view Itinerary(outcome: Outcome, group: Group, month: Month) {
+  (tour, is_made) = (group.tour, outcome.fate == :kept)
+  nights = nights_of(tour, month.timetable.printed)
+  relief = month.relief().filter(shift => shift.span.overlaps(tour.away()))
+  opened_date = outcome.attempt.booking.engagement(outcome.occasion)
 
-  <div class="itinerary">
-    <Journey title="There" legs={booking.trip.outward}/>
-    <Journey title="Home" legs={booking.trip.homeward}/>
-  </div>
-  <p class="nights">
-    <strong>"{nights_text(nights)}. "</strong>
-    if not nights.is_empty() { "{beds_text(nights)}." }
-  </p>
-  if outcome.fate == :kept and not relief.is_empty() {
-    <p class="cover">"A relief doctor takes {listed(relief.map(shift_text))}."</p>
+  <section class="stack tour">
+    <h3>
+      {capitalized(party_text(group.party))}
+      if not is_made { <span class="muted">", on a trip for this alone"</span> }
+    </h3>
+    <TripChart month={month} group={group} is_made={is_made}/>
+    <div class="itinerary">
+      <h4>"There"</h4>
+      <ol><Legs legs={tour.outward}/></ol>
+      <h4>"While away"</h4>
+      <ol>
+        for i, date in tour.engagements key date.occasion.from {
+          if i > 0 { <Legs legs={tour.between[i - 1]}/> }
+          <Date season={month.season} date={date} is_opened={date == opened_date}/>
+        }
+      </ol>
+      <h4>"Home"</h4>
+      <ol><Legs legs={tour.homeward}/></ol>
+    </div>
+    <p class="nights">
+      <strong>"{nights_text(nights)}. "</strong>
+      if not nights.is_empty() { "{beds_text(nights, month.season)}." }
+    </p>
+    if is_made and group.party.has(:doctor) and not relief.is_empty() {
+      <p class="cover">"A relief doctor takes {listed(relief.map(shift_text))}."</p>
+    }
+  </section>
+}
+
+view Date(season: Season, date: Engagement, is_opened: Bool) {
+  title = interview.answers.title_of(date.commitment_id)
+
+  // The list can be long, so this also brings the dialog's heading back into view.
+  fn show() {
+    open_date(season, date)
+    Window.focus("opened-date")
   }
+
+  <li class="date" aria-current={if is_opened { "date" } else { none }}>
+    <Icon name={icons.map_pin}/>
+    <div>
+      if is_opened {
+        <b>{title}</b>
+      } else {
+        <button
+          class="link"
+          aria-label="Open {title}, {day_text(season, day_of(date.occasion.from))}"
+          on.click={show()}
+        >
+          {title}
+        </button>
+      }
+      " in {date.place.label} "
+      <small class="muted">{occasion_text(season, date.occasion)}</small>
+    </div>
+  </li>
 }
 
 table icon_for(mode: Mode) -> icons.Drawing {
@@ -107,19 +162,12 @@ table icon_for(mode: Mode) -> icons.Drawing {
   :coach => icons.bus
 }
 
-view Journey(title: Str, legs: [Leg]) {
-  <section>
-    <h3>{title}</h3>
-    <ol>
-      for leg in legs key leg.departs {
-        <li class="leg">
-          <Icon name={icon_for(leg.hop.mode)}/>
-          <b>"{moment_text(leg.departs)} "</b>
-          <span>
-            "{leg.hop.mode.name} to {leg.hop.to().label}, in at {time_text(leg.arrives())}"
-          </span>
-        </li>
-      }
-    </ol>
-  </section>
+view Legs(legs: [Leg]) {
+  for leg in legs key leg.departs {
+    <li class="leg">
+      <Icon name={icon_for(leg.hop.mode)}/>
+      <b>"{moment_text(leg.departs)} "</b>
+      <span>"{leg.hop.mode.name} to {leg.hop.to().label}, in at {time_text(leg.arrives())}"</span>
+    </li>
+  }
 }

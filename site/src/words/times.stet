@@ -1,5 +1,5 @@
 // Days and times, as a person would say them.
-import ../rules/clock { day_of, time_text, weekday_of }
+import ../rules/clock { Span, day_of, time_text, weekday_of }
 import ../rules/season { Season }
 
 pub fn duration_text(minutes: Int) -> Text {
@@ -9,6 +9,12 @@ pub fn duration_text(minutes: Int) -> Text {
 pub fn day_text(season: Season, day: Int) -> Text { "{weekday_of(day).short} {season.date(day)}" }
 
 pub fn moment_text(minute: Int) -> Text { "{weekday_of(day_of(minute)).short} {time_text(minute)}" }
+
+pub fn occasion_text(season: Season, occasion: Span) -> Text {
+  is_overnight = day_of(occasion.from) != day_of(occasion.until)
+  until = if is_overnight { moment_text(occasion.until) } else { time_text(occasion.until) }
+  "{day_text(season, day_of(occasion.from))}, {time_text(occasion.from)} to {until}"
+}
 
 expect [35, 65, 150].map(duration_text) == ["35 min", "1 h 05", "2 h 30"]
 expect day_text(:winter, 8) == "Tue 9 February"

@@ -1,6 +1,7 @@
 // Describes a trip's nights and its cover.
 import ../rules/clock { weekday_of }
 import ../rules/nights { Cause, Night }
+import ../rules/season { Season }
 import ./lists { listed }
 
 // Such as "3 nights away: 1 planned and 2 forced by the timetable".
@@ -16,6 +17,12 @@ pub fn causes_text(nights: [Night]) -> Text {
   }))
 }
 
-pub fn beds_text(nights: [Night]) -> Text {
-  nights.map(night => "{weekday_of(night.day).short} in {night.bed.label}").join(", ")
+// On a trip of over a week, the day's name isn't enough to tell its nights apart.
+pub fn beds_text(nights: [Night], season: Season) -> Text {
+  beds = nights.map(night => {
+    number = if nights.size > 7 { " {season.day_number(night.day)}" } else { "" }
+    "{weekday_of(night.day).short}{number} in {night.bed.label}"
+  })
+
+  beds.join(", ")
 }
