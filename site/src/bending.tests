@@ -63,10 +63,18 @@ test "an offer warns of what it would squeeze out" {
 }
 
 test "an offer warns of dates that it would push online" {
-  schedule = Schedule { ..samples.swimming.schedule, weekdays: [:monday] }
+  schedule = Schedule { ..samples.swimming.schedule, weekdays: [:tuesday] }
   lessons = Commitment { ..samples.swimming, party: [:partner], schedule }.bent([:online])
   tab = open_with("/bend", [samples.office, lessons])
-  expect tab.texts(css(".harm")) == ["You'd keep less of “Swimming lessons”."]
+
+  // Staying over and shorter hours would both have the partner in the office for the lessons.
+  expect tab.texts(css(".harm")) == List.filled(2, "You'd keep less of “Swimming lessons”.")
+}
+
+test "an offer doesn't warn of a date that the partner could go on from" {
+  schedule = Schedule { ..samples.swimming.schedule, weekdays: [:monday] }
+  lessons = Commitment { ..samples.swimming, party: [:partner], schedule }
+  expect open_with("/bend", [samples.office, lessons]).texts(css(".harm")) == []
 }
 
 test "with no commitments, nothing has to bend" {

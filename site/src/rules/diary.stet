@@ -1,11 +1,13 @@
 // The household's trips in one month. The page's rules are claims on the Diary type, and other
 // files can only change one by calling `book`, so whatever plans the trips can't break them.
 import ./clock { Span }
-import ./household { Person }
+import ./household { Person, can_travel }
 import ./rota { Shift }
 import ./route { Hop, Leg, Mode }
 import ./schedule { are_in_turn }
-import ./tour { Engagement, Tour }
+import ./tour {
+  Engagement, Tour, are_children_accompanied, can_go_on, can_keep_all, tour_of, way_on,
+}
 import ./trip { Trip, forces_night }
 
 // The trip that a commitment would make alone, and who'd be on it. It serves several occasions if
@@ -90,11 +92,58 @@ pub fn Booking.takes_doctor_from(self, shift: Shift) -> Bool {
   @party.has(:doctor) and @trip.away().overlaps(shift.span)
 }
 
-pub fn Booking.clashes_with(self, other: Booking) -> Bool {
+// Whether someone would be on both trips at once, and so has to make one trip of them.
+pub fn Booking.meets(self, other: Booking) -> Bool {
   spec is_shared = any person: Person { @party.has(person) and other.party.has(person) }
   claim result == (is_shared and @trip.away().overlaps(other.trip.away()))
 
   @party.any(person => other.party.has(person)) and @trip.away().overlaps(other.trip.away())
+}
+
+fn Booking.joins(self, tour: Tour) -> Bool {
+  @party.has(tour.person) and @trip.away().overlaps(tour.away())
+}
+
+fn Booking.coincides_with(self, other: Booking) -> Bool {
+  @occasions.any(own => other.occasions.any(theirs => own.overlaps(theirs)))
+}
+
+// Whether there's a way from each of these dates to each of the other's that begins no earlier.
+pub spec fn Booking.leaves_time_for(self, other: Booking, running: [Leg]) -> Bool {
+  every first in @occasions {
+    every next in other.occasions {
+      next.from < first.from or can_go_on(@engagement(first), other.engagement(next), running)
+    }
+  }
+}
+
+fn Booking.is_too_close_to(self, other: Booking, running: [Leg]) -> Bool {
+  proved require are_in_turn(other.occasions)
+  claim result == not @leaves_time_for(other, running)
+
+  @occasions.any(first => {
+    other.occasions.first_where(it => first.from <= it.from) is some(next)
+      and way_on(running, @engagement(first), other.engagement(next)) is none
+  })
+}
+
+// Whether someone would have to keep a date of each, and couldn't.
+pub spec fn Booking.clashes_with(self, other: Booking, running: [Leg]) -> Bool {
+  @meets(other)
+    and (@coincides_with(other)
+      or not @leaves_time_for(other, running)
+      or not other.leaves_time_for(self, running))
+}
+
+// Someone's dates, in no particular order.
+pub fn dates_of(bookings: [Booking], person: Person) -> List<Engagement> {
+  claim every date: Engagement {
+    result.has(date) == any booking in bookings {
+      booking.party.has(person) and booking.engagements().has(date)
+    }
+  }
+
+  bookings.filter(it => it.party.has(person)).flat_map(it => it.engagements())
 }
 
 pub spec fn carries_out(tour: Tour, booking: Booking) -> Bool {
@@ -117,7 +166,13 @@ pub spec fn is_booked(tour: Tour, bookings: [Booking]) -> Bool {
 }
 
 // It doesn't say which shifts lack cover or how much is left, since later trips change both.
-pub type Refusal = clash(Booking) | on_duty | relief_used_up
+pub type Refusal =
+  | same_time(Booking)
+  | too_soon_after(Booking)
+  | too_soon_before(Booking)
+  | no_adult(Booking)
+  | on_duty
+  | relief_used_up
 
 pub type Diary {
   pub readonly running: Frozen<List<Leg>>,
@@ -151,10 +206,14 @@ pub type Diary {
     @rota.value.has(shift) and any booking in @bookings { booking.takes_doctor_from(shift) }
   }
   claim @covered.size <= @relief_limit
-  // Nobody is on two trips at once.
-  claim every later in 0..@bookings.size {
-    every earlier in 0..later { not @bookings[later].clashes_with(@bookings[earlier]) }
+  // Nobody is on two trips at once, or has a date that they can't get to from an earlier one.
+  claim every one in @tours {
+    every other in @tours {
+      one == other or one.person != other.person or not one.away().overlaps(other.away())
+    }
   }
+  claim every person: Person { can_keep_all(dates_of(@bookings, person), @running.value) }
+  claim are_children_accompanied(@tours)
 
 pub fn Diary.new(running: [Leg], rota: [Shift], relief_limit: Size) -> Diary {
   claim result.running.value == running and result.rota.value == rota
@@ -177,15 +236,27 @@ pub spec fn Diary.could_cover(self, booking: Booking, may_use_relief: Bool) -> B
     or (may_use_relief and needed <= @relief_limit)
 }
 
-pub fn Diary.refusal(self, booking: Booking, may_use_relief: Bool) -> Refusal? {
-  spec needed = @uncovered(booking).size
-  spec is_free = every other in @bookings { not booking.clashes_with(other) }
-  spec has_cover = needed == 0 or (may_use_relief and @covered.size + needed <= @relief_limit)
-  claim (result is none) == (is_free and has_cover)
+// Whether a trip changes a tour, while the younger children are on it or away at the same time.
+pub spec fn Diary.could_part_children(self, booking: Booking) -> Bool {
+  @bookings.any(other => booking.meets(other))
+    and (booking.party.has(:children)
+      or @bookings.any(
+        other => other.party.has(:children) and other.trip.away().overlaps(booking.trip.away())
+      ))
+}
 
-  if @bookings.first_where(other => booking.clashes_with(other)) is some(other) {
-    return :clash(other)
+pub fn Diary.refusal(self, booking: Booking, may_use_relief: Bool) -> Refusal? {
+  proved require booking.is_possible(@running.value) and booking.is_snug(@running.value)
+  spec needed = @uncovered(booking).size
+  spec is_free = every other in @bookings { not booking.clashes_with(other, @running.value) }
+  spec has_cover = needed == 0 or (may_use_relief and @covered.size + needed <= @relief_limit)
+  claim if result is none { is_free and has_cover }
+  claim if is_free and has_cover {
+    result is none or (result is some(:no_adult(_)) and @could_part_children(booking))
   }
+
+  if @clash(booking) is some(clash) { return clash }
+  if @parts_children(booking) is some(other) { return :no_adult(other) }
 
   shifts = @uncovered(booking)
   if shifts.is_empty() { return none }
@@ -194,8 +265,69 @@ pub fn Diary.refusal(self, booking: Booking, may_use_relief: Bool) -> Refusal? {
   none
 }
 
+fn Diary.clash(self, booking: Booking) -> Refusal? {
+  met = @bookings.filter(other => booking.meets(other))
+  if met.first_where(other => booking.coincides_with(other)) is some(other) {
+    return :same_time(other)
+  }
+
+  if met.first_where(other => other.is_too_close_to(booking, @running.value)) is some(other) {
+    return :too_soon_after(other)
+  }
+
+  :too_soon_before(try met.first_where(other => booking.is_too_close_to(other, @running.value)))
+}
+
+// If this trip would leave the younger children without an adult, another one that's to blame.
+fn Diary.parts_children(self, booking: Booking) -> Booking? {
+  if not @bookings.any(other => booking.meets(other)) { return none }
+
+  suspects = @bookings.filter(other => {
+    if booking.party.has(:children) {
+      booking.meets(other)
+    } else {
+      other.party.has(:children) and other.trip.away().overlaps(booking.trip.away())
+    }
+  })
+
+  if suspects.is_empty() or are_children_accompanied(@tours_with(booking)) { return none }
+
+  // It can take three trips to do it. Then the best to name is one that the children are on.
+  suspects.min_by(
+    other => (
+      @go_together(booking, other),
+      not other.party.has(:children),
+      other.party == [:teenager],
+    )
+  )
+}
+
+// Whether the younger children would have an adult, if there were just these two trips.
+fn Diary.go_together(self, booking: Booking, other: Booking) -> Bool {
+  pair = [booking, other]
+  tours = Person.all.filter_map(person => {
+    dates = dates_of(pair, person)
+    if dates.is_empty() { none } else { tour_of(@running.value, person, dates) }
+  })
+
+  are_children_accompanied(tours)
+}
+
+// A traveller's tour for this booking, which takes in any of theirs that its trip overlaps.
+fn Diary.tour_with(self, booking: Booking, person: Person) -> Tour {
+  joined = @tours.filter(tour => tour.person == person and booking.joins(tour))
+  if joined.is_empty() { return booking.alone(person) }
+  tour_of(@running.value, person, joined.flat_map(it => it.engagements) + booking.engagements())
+}
+
+fn Diary.tours_with(self, booking: Booking) -> List<Tour> {
+  @tours.filter(tour => not booking.joins(tour))
+    + booking.party.map(person => @tour_with(booking, person))
+}
+
 pub fn Diary.book(edit self, booking: Booking) {
   proved require booking.is_possible(@running.value) and booking.is_snug(@running.value)
+  require can_travel(booking.party)
   require @refusal(booking, may_use_relief: true) is none
   claim @bookings == old @bookings + [booking]
   claim every shift: Shift {
@@ -205,8 +337,9 @@ pub fn Diary.book(edit self, booking: Booking) {
 
   claim @running == old @running and @rota == old @rota and @relief_limit == old @relief_limit
 
+  tours = @tours_with(booking)
   for shift in @uncovered(booking) { @covered.add(shift) }
-  @tours.append(booking.party.map(person => booking.alone(person)))
+  @tours = tours
   @bookings.push(booking)
 }
 

@@ -35,11 +35,12 @@ test "two trips in one shift need only one relief doctor" {
   expect diary.uncovered(later).map(shift => shift.day) == [6]
 }
 
-test "nobody can be on two trips at once, but two people can" {
+test "nobody can be in two places at once, but two people can" {
   var diary = june(0)
   diary.book(town_trip(diary, [:partner, :children], 1, "09:00", "12:00"))
-  expect diary.refusal(town_trip(diary, [:partner], 1, "13:00", "15:00"), true) is some(:clash(_))
-  expect diary.refusal(town_trip(diary, [:teenager], 1, "13:00", "15:00"), true) is none
+  expect diary.refusal(town_trip(diary, [:partner], 1, "11:00", "15:00"), true)
+    is some(:same_time(_))
+  expect diary.refusal(town_trip(diary, [:teenager], 1, "11:00", "15:00"), true) is none
 }
 
 test "nights away are counted for each person" {

@@ -36,3 +36,22 @@ pub fn crowded(take answers: Answers, count: Int, seed: u64) -> Answers {
   for _ in 0..count { answers.add(any_commitment(edit rng)) }
   answers
 }
+
+// Short dates on the same few days are where people go on from one to the next, or just fail to.
+pub fn huddled(take answers: Answers, count: Int, seed: u64) -> Answers {
+  var rng = random.new(seed)
+  first = rng.below(7)
+  for _ in 0..count {
+    from = 8 * 60 + 5 * rng.below(130)
+    schedule = Schedule {
+      weekdays: List.filled_by(1 + rng.below(2), _ => Weekday.all[(first + rng.below(3)) % 7]),
+      weeks: [Weeks.all_four, :first_and_third][rng.below(2)],
+      from,
+      until: from + 5 + 5 * rng.below(24),
+    }
+
+    answers.add(Commitment { ..any_commitment(edit rng), schedule })
+  }
+
+  answers
+}

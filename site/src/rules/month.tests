@@ -1,6 +1,7 @@
 import ./clock { Weekday, day_of, time }
 import ./commitment { Commitment }
 import ./household { Household, Person }
+import ./route { Place }
 import ./samples
 import ./schedule { Schedule, Weeks }
 import ./season { Weather }
@@ -116,4 +117,57 @@ test "a trip with no relief of its own can use a shift that's covered for one ab
   for commitments in [[monday, sunday], [sunday, monday]] {
     expect plan(commitments, :summer).relief().map(shift => shift.day + 1) == [7, 8]
   }
+}
+
+fn visit(
+  id: Int,
+  party: [Person],
+  place: Place,
+  weekdays: [Weekday],
+  from: Str,
+  until: Str,
+) -> Commitment {
+  schedule = Schedule { weekdays, weeks: :only_first, from: time(from), until: time(until) }
+  Commitment { ..samples.clinic, id, party, place, schedule }.bent([:relief, :extra_nights(3)])
+}
+
+test "whoever can get home between two dates still does" {
+  morning = visit(1, [:partner], :port, [:tuesday], "08:00", "11:00")
+  june = plan([morning, visit(2, [:partner], :port, [:tuesday], "16:35", "17:00")], :summer)
+  expect june.misses == [] and june.diary.tours.size == 2
+}
+
+// February's ferries leave no way home between these two. They all take Monday's 13:50 out and
+// Wednesday's 09:50 home, and the partner could get to Kinlorran and back on Tuesday.
+test "the children's adult can't slip off to another place between the same two ferries" {
+  stay = [
+    visit(1, [:partner, :children], :port, [:tuesday], "08:00", "09:20"),
+    visit(2, [:partner, :children], :port, [:tuesday], "15:00", "16:00"),
+  ]
+
+  in_port = visit(3, [:partner], :port, [:tuesday], "11:00", "12:00")
+  expect plan(stay + [in_port], :winter).misses == []
+
+  misses = plan(stay + [Commitment { ..in_port, place: :town }], :winter).misses
+  expect misses.size == 1 and misses[0].attempt.refusal is some(:no_adult(_))
+}
+
+test "the children can stay with either adult" {
+  lessons = visit(1, [:doctor, :partner, :children], :port, [:saturday], "11:00", "12:00")
+  late = [Person.partner, :doctor].map(
+    it => visit(2 + Int(it), [it], :port, [:saturday], "17:00", "18:00")
+  )
+  expect plan([lessons, late[0]], :summer).misses == []
+  expect plan([lessons, late[1]], :summer).misses == []
+  expect plan([lessons] + late, :summer).kept(late[1].id) == 0
+}
+
+// In February, both of the children's dates together would have the services of the partner's one
+// trip, from Monday to Thursday. Either by itself would leave them a ferry to take alone.
+test "a date that leaves the children alone is lost, even though the next would mend it" {
+  lessons = visit(2, [:partner, :children], :town, [:tuesday, :wednesday], "09:00", "15:30")
+  expect plan([lessons], :winter).misses == []
+
+  errands = visit(1, [:partner], :town, [:tuesday, :wednesday], "08:45", "08:50")
+  expect plan([errands, lessons], :winter).missed_dates() == [2, 3]
 }

@@ -1,10 +1,11 @@
 // A slow planner, written from README.md, and households of every shape and size to try it on. It
 // takes the services that run and each commitment's dates as given, since those are proved. It has
-// its own journeys, rota, clashes and counts, and tries every length of trip.
+// its own journeys, rota, clashes and counts, tries every length of trip, and follows each person
+// through the month afresh for each try.
 import ./answers { Answers, ReliefShifts }
 import ./clock { Span }
 import ./commitment { Terms }
-import ./generated { crowded }
+import ./generated { crowded, huddled }
 import ./household { Household, Person }
 import ./month { Month, plan_month }
 import ./nights { nights_away, nights_with_anyone_away }
@@ -13,35 +14,55 @@ import ./route { Leg, Place }
 import ./season { Season, Weather }
 import ./timetable { Timetable }
 
-// Rides every service in turn, and notes how soon each place can be reached.
-fn soonest(in_order: [Leg], start: Place, ready: Int, end: Place) -> Int {
-  var reached = List.filled(Place.all.size, 1_000_000)
-  reached[Int(start)] = ready
-  for leg in in_order[in_order.partition_point(it => it.departs < ready)..] {
-    if leg.departs > reached[Int(end)] { break }
-    (notice, minutes) = match leg.hop.mode {
-      :ferry => (20, 65)
-      :bus => (10, 35)
-      :coach => (10, 150)
-    }
+fn timings(leg: Leg) -> (Int, Int) {
+  match leg.hop.mode {
+    :ferry => (20, 65)
+    :bus => (10, 35)
+    :coach => (10, 150)
+  }
+}
 
-    if reached[Int(leg.hop.from())] + notice <= leg.departs {
-      reached[Int(leg.hop.to())] = min(reached[Int(leg.hop.to())], leg.departs + minutes)
+fn arrival(legs: [Leg]) -> Int { legs[legs.size - 1].departs + timings(legs[legs.size - 1]).1 }
+
+// Waits at each stop, and takes whatever comes first that goes the right way.
+fn first_services(in_order: [Leg], start: Place, ready: Int, end: Place) -> List<Leg> {
+  var legs = List<Leg>(), place = start, free_at = ready
+  for leg in in_order[in_order.partition_point(it => it.departs < ready)..] {
+    if place == end { break }
+    is_nearer = (Int(leg.hop.to()) - Int(end)).abs() < (Int(place) - Int(end)).abs()
+    if leg.hop.from() == place and is_nearer and free_at + timings(leg).0 <= leg.departs {
+      legs.push(leg)
+      (place, free_at) = (leg.hop.to(), arrival(legs))
     }
   }
 
-  reached[Int(end)]
+  legs
 }
 
-// From the last ferry that gets there in time until the soonest that they can be home.
-fn absence_for(in_order: [Leg], place: Place, date: Span) -> Span {
-  ferry = in_order.last_where(leg => {
-    leg.departs < date.from
-      and leg.hop.from() == :island
-      and soonest(in_order, :island, leg.departs - 20, place) + 10 <= date.from
-  }) else panic("there's no way there")
+// Works back from the door to the island.
+fn last_services(in_order: [Leg], end: Place, due: Int) -> List<Leg> {
+  var legs = List<Leg>(), place = end, by = due
+  for leg in reverse in_order[..in_order.partition_point(it => it.departs < due)] {
+    if place == :island { break }
+    if leg.hop.to() == place and Int(leg.hop.from()) < Int(place) and arrival([leg]) <= by {
+      legs.insert(0, leg)
+      (place, by) = (leg.hop.from(), leg.departs - timings(leg).0)
+    }
+  }
 
-  Span { from: ferry.departs, until: soonest(in_order, place, date.until + 10, :island) }
+  legs
+}
+
+// A date, with the services that it would take by itself.
+data Date { id: Int, place: Place, hours: Span, out: List<Leg>, home: List<Leg> }
+
+fn date_at(in_order: [Leg], id: Int, place: Place, hours: Span) -> Date {
+  out = last_services(in_order, place, hours.from - 10)
+  Date { id, place, hours, out, home: first_services(in_order, place, hours.until + 10, :island) }
+}
+
+fn absence(first: Date, last: Date) -> Span {
+  Span { from: first.out[0].departs, until: arrival(last.home) }
 }
 
 // When each shift that falls in an absence begins. Surgery is Monday to Thursday. On call is Monday
@@ -62,53 +83,94 @@ fn shifts_during(away: Span) -> List<Int> {
   starts
 }
 
-data Outing { id: Int, party: List<Person>, dates: List<Span>, away: Span }
+data Outing { id: Int, party: List<Person>, dates: List<Date> }
+
+fn Outing.away(self) -> Span { absence(@dates[0], @dates[@dates.size - 1]) }
+
+// One person's time off the island. Each date is a commitment's id and its hours.
+data Spell { dates: List<(Int, Span)>, legs: List<Leg> }
+
+fn Spell.away(self) -> Span { Span { from: @legs[0].departs, until: arrival(@legs) } }
+
+// It's none if they can't get from some date to the next.
+fn spells(in_order: [Leg], outings: [Outing], person: Person) -> List<Spell>? {
+  dates = outings
+    .filter(it => it.party.has(person))
+    .flat_map(it => it.dates)
+    .sorted_by(it => it.hours.from)
+  var found = List<Spell>(), spell = Spell { dates: [], legs: [] }
+  for i, date in dates {
+    if spell.dates.is_empty() { spell.legs = date.out }
+    spell.dates.push((date.id, date.hours))
+    if dates.get(i + 1) is some(next) and next.out[0].departs < arrival(date.home) {
+      if next.place != date.place {
+        spell.legs.append(first_services(in_order, date.place, date.hours.until + 10, next.place))
+        if arrival(spell.legs) + 10 > next.hours.from { return none }
+      } else if next.id != date.id and date.hours.until + 10 > next.hours.from {
+        return none
+      }
+    } else {
+      spell.legs.extend(date.home)
+      found.push(replace(edit spell, Spell { dates: [], legs: [] }))
+    }
+  }
+
+  found
+}
 
 fn midnights(span: Span) -> List<Int> {
   first = span.from.floor_div(1440)
   List.filled_by(span.until.floor_div(1440) - first, i => first + i)
 }
 
-fn relief_for(outings: [Outing]) -> Set<Int> {
-  Set.of(outings.filter(it => it.party.has(:doctor)).flat_map(it => shifts_during(it.away)))
+fn relief_for(absences: [Span]) -> Set<Int> { Set.of(absences.flat_map(shifts_during)) }
+
+fn nights_of(absences: [Span]) -> List<Int> { Set.of(absences.flat_map(midnights)).keys().sorted() }
+
+fn absences(in_order: [Leg], outings: [Outing], person: Person) -> List<Span> {
+  (spells(in_order, outings, person) else panic("the month can't be lived")).map(it => it.away())
 }
 
-fn fits(outing: Outing, others: [Outing], terms: Terms, relief_limit: Int) -> Bool {
-  planned = Set.of(outing.dates.flat_map(midnights))
-  if midnights(outing.away).count(night => not planned.has(night)) > terms.extra_nights {
-    return false
-  }
+fn can_be_lived(in_order: [Leg], outings: [Outing]) -> Bool {
+  everyones = Person.all.filter_map(person => spells(in_order, outings, person))
+  [doctors, partners, _, childrens] = everyones else return false
+  childrens.all(theirs => (doctors + partners).any(adults => adults.legs == theirs.legs))
+}
 
-  for other in others {
-    is_shared = other.party.any(person => outing.party.has(person))
-    if is_shared and other.away.from < outing.away.until and outing.away.from < other.away.until {
-      return false
+fn extra_nights(outing: Outing) -> Int {
+  planned = nights_of(outing.dates.map(it => it.hours))
+  midnights(outing.away()).count(night => not planned.has(night))
+}
+
+fn has_relief(in_order: [Leg], outing: Outing, others: [Outing], terms: Terms, limit: Int) -> Bool {
+  relief_for(absences(in_order, others + [outing], :doctor)).size
+    <= if terms.may_use_relief {
+      limit
+    } else {
+      relief_for(absences(in_order, others, :doctor)).size
     }
-  }
-
-  relief_for(others + [outing]).size
-    <= if terms.may_use_relief { relief_limit } else { relief_for(others).size }
 }
 
-fn model_month(answers: Answers, season: Season) -> List<Outing> {
-  in_order = Timetable(season, answers.weather).running.sorted_by(leg => leg.departs)
+fn model_month(in_order: [Leg], answers: Answers, season: Season) -> List<Outing> {
   var outings = List<Outing>()
   for commitment in answers.commitments.filter(it => it.applies_to(answers.household)) {
     terms = commitment.terms(answers.household, season)
-    dates = terms.schedule.occasions()
-    absences = dates.map(date => absence_for(in_order, commitment.place, date))
+    dates =
+      terms.schedule.occasions().map(it => date_at(in_order, commitment.id, commitment.place, it))
     for first, date in dates {
       var others = copy outings
-      var start = Outing { id: commitment.id, party: terms.party, dates: [], away: absences[first] }
+      var outing = Outing { id: commitment.id, party: terms.party, dates: [] }
       if outings.last() is some(latest) and latest.id == commitment.id {
         if latest.dates.has(date) { continue }
-        if latest.away.until > absences[first].from { start = others.remove(others.size - 1) }
+        if latest.away().until > date.out[0].departs { outing = others.remove(others.size - 1) }
       }
 
-      for last in first..dates.size {
-        away = Span { from: start.away.from, until: absences[last].until }
-        outing = Outing { ..start, dates: start.dates + dates[first..=last], away }
-        if fits(outing, others, terms, answers.relief_limit) {
+      // A later date can take this one's extra nights, but can't bring the children an adult.
+      for last in dates[first..] {
+        outing.dates.push(last)
+        if not can_be_lived(in_order, others + [outing]) { break }
+        if extra_nights(outing) <= terms.extra_nights
+            and has_relief(in_order, outing, others, terms, answers.relief_limit) {
           outings = others + [outing]
           break
         }
@@ -119,29 +181,36 @@ fn model_month(answers: Answers, season: Season) -> List<Outing> {
   outings
 }
 
-fn nights_of(outings: [Outing]) -> List<Int> {
-  Set.of(outings.flat_map(it => midnights(it.away))).keys().sorted()
-}
-
 fn expect_agreement(answers: Answers, season: Season) {
   month = plan_month(answers, season)
-  outings = model_month(answers, season)
-  expect month.diary.bookings.map(it => {
-    Outing { id: it.commitment_id, party: it.party, dates: it.occasions, away: it.trip.away() }
-  }) == outings
+  in_order = Timetable(season, answers.weather).running.sorted_by(leg => leg.departs)
+  outings = model_month(in_order, answers, season)
+  expect month.diary.bookings.map(it => (it.commitment_id, it.party, it.occasions, it.trip.away()))
+    == outings.map(it => (it.id, it.party, it.dates.map(date => date.hours), it.away()))
 
-  expect month.relief().map(shift => shift.span.from) == relief_for(outings).keys().sorted()
-  expect nights_with_anyone_away(month) == nights_of(outings).size
+  expect month.relief().map(shift => shift.span.from)
+    == relief_for(absences(in_order, outings, :doctor)).keys().sorted()
+  expect nights_with_anyone_away(month)
+    == nights_of(Person.all.flat_map(person => absences(in_order, outings, person))).size
   for person in Person.all {
+    tours = month.diary.tours.filter(it => it.person == person).sorted_by(it => it.away().from)
+    expect spells(in_order, outings, person) == tours.map(tour => {
+      Spell {
+        dates: tour.engagements.map(it => (it.commitment_id, it.occasion)),
+        legs: tour.legs(),
+      }
+    })
+
     expect nights_away(month, person).map(night => night.day)
-      == nights_of(outings.filter(it => it.party.has(person)))
+      == nights_of(absences(in_order, outings, person))
   }
 
   for commitment in answers.current() {
     own = outings.filter(it => it.id == commitment.id)
     expect score(month, [commitment]).kept == own.sum(it => it.dates.size)
-    expect month.nights_for(commitment.id) == nights_of(own).size
-    expect month.relief_for(commitment.id) == relief_for(own).size
+    expect month.nights_for(commitment.id) == nights_of(own.map(it => it.away())).size
+    expect month.relief_for(commitment.id)
+      == relief_for(own.filter(it => it.party.has(:doctor)).map(it => it.away())).size
   }
 }
 
@@ -171,4 +240,15 @@ test "each of the eight households agrees with the model, with forty commitments
     answers = crowded(Answers { household }, 40, u64(shape))
     for season in Season.all { expect_agreement(answers, season) }
   }
+}
+
+test "short dates on the same few days agree with the model" (
+  weather: Weather,
+  count: Count,
+  seed: u64,
+) {
+  set_time_limit(120s)
+  household = Household { has_partner: true, has_teenager: true, has_children: true }
+  answers = huddled(Answers { household, weather }, count, seed)
+  for season in Season.all { expect_agreement(answers, season) }
 }

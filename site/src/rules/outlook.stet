@@ -89,13 +89,15 @@ fn kept_by(bookings: [Booking]) -> List<Outcome> {
 // People who take the same services to the same dates, and the tour of the first of them.
 pub data Group { party: List<Person>, tour: Tour }
 
-// The whole trips of a date's travellers. If it isn't kept, that's the trip that it would make alone.
+// The whole trips of a date's travellers. If it isn't kept, that's the trip that it would make
+// alone.
 pub fn groups(month: Month, outcome: Outcome) -> List<Group> {
   booking = outcome.attempt.booking
   var found = List<Group>()
   for person in booking.party {
     tour = if outcome.fate == :kept {
-      month.diary.tour_for(person, booking.engagement(outcome.occasion)) else panic("a kept date has no tour")
+      month.diary.tour_for(person, booking.engagement(outcome.occasion))
+        else panic("a kept date has no tour")
     } else {
       booking.alone(person)
     }

@@ -47,18 +47,18 @@ pub spec fn is_within_terms(booking: Booking, diary: Diary, terms: Terms) -> Boo
     and diary.could_cover(booking, terms.may_use_relief)
 }
 
-// Whether `rival` clashes with a trip, other than by taking over all of that trip's occasions.
-pub spec fn would_cost(rival: Booking, kept: Booking) -> Bool {
-  takes_over = kept.commitment_id == rival.commitment_id
-    and every occasion in kept.occasions { rival.occasions.has(occasion) }
-  rival.clashes_with(kept) and not takes_over
+// Whether `rival` clashes with another commitment's trip, or overlaps one of its own commitment's
+// without taking over all of that trip's occasions.
+pub spec fn would_cost(rival: Booking, kept: Booking, running: [Leg]) -> Bool {
+  if kept.commitment_id != rival.commitment_id { return rival.clashes_with(kept, running) }
+  rival.meets(kept) and not every occasion in kept.occasions { rival.occasions.has(occasion) }
 }
 
 // Whether a trip for any of the occasions asked for could go in the diary, at no cost to the rest.
 pub spec fn could_be_added(rival: Booking, diary: Diary, terms: Terms, asked: [Span]) -> Bool {
   is_within_terms(rival, diary, terms)
     and every occasion in rival.occasions { asked.has(occasion) }
-    and every kept in diary.bookings { not would_cost(rival, kept) }
+    and every kept in diary.bookings { not would_cost(rival, kept, diary.running.value) }
 }
 
 // Books what it can, and returns the rest.

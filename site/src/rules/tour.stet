@@ -32,6 +32,15 @@ pub spec fn can_go_on(first: Engagement, next: Engagement, running: [Leg]) -> Bo
   any legs: List<Leg> { leads_on(first, legs, next, running) }
 }
 
+// Whether each date takes some time, and someone could go on from it to any that's no earlier.
+pub spec fn can_keep_all(dates: [Engagement], running: [Leg]) -> Bool {
+  every first in dates {
+    first.occasion.from < first.occasion.until and every next in dates {
+      next.occasion.from < first.occasion.from or can_go_on(first, next, running)
+    }
+  }
+}
+
 // The first buses and coaches from one date to the next, or none if there's too little time.
 pub fn way_on(running: [Leg], first: Engagement, next: Engagement) -> List<Leg>? {
   claim if result is some(legs) { leads_on(first, legs, next, running) }
@@ -109,12 +118,7 @@ pub spec fn Tour.is_shortest(self, running: [Leg]) -> Bool {
 // The tour that keeps these dates, in whatever order they're given.
 pub fn tour_of(running: [Leg], person: Person, dates: [Engagement]) -> Tour {
   require dates.size > 0
-  proved require every first in dates {
-    first.occasion.from < first.occasion.until and every next in dates {
-      next.occasion.from < first.occasion.from or can_go_on(first, next, running)
-    }
-  }
-
+  proved require can_keep_all(dates, running)
   claim result.person == person and is_permutation(result.engagements, dates)
   claim result.is_possible(running) and result.is_shortest(running)
 
@@ -127,4 +131,16 @@ pub fn tour_of(running: [Leg], person: Person, dates: [Engagement]) -> Tour {
   })
 
   Tour { person, engagements, outward: there.outward, between, homeward: back.homeward }
+}
+
+// Whether, on each of the younger children's tours, one adult takes all the same services.
+pub fn are_children_accompanied(tours: [Tour]) -> Bool {
+  claim result == every theirs in tours {
+    theirs.person != :children or any adults in tours {
+      (adults.person == :doctor or adults.person == :partner) and adults.legs() == theirs.legs()
+    }
+  }
+
+  adults = tours.filter(tour => tour.person is :doctor | :partner).map(tour => tour.legs())
+  tours.all(tour => tour.person != :children or adults.has(tour.legs()))
 }

@@ -62,10 +62,11 @@ view SmallPrint() {
     <h2>"How this was worked out"</h2>
     <p>
       "Each trip is the shortest that " <a href="/timetables">"the timetables"</a>
-      " allow without a car, and serves one commitment. We assume that gales are forecast in time to leave "
-      "early or stay at home, and that a relief doctor can always be found. A night away is one when "
-      "someone isn't on the island at midnight, and a trip's nights all count, even if it runs over "
-      "the edge of the month."
+      " allow without a car. Anyone who can't get home between two dates goes on from one to the next, "
+      "with 10 minutes between commitments in the same place, and one adult takes all the same services "
+      "as the younger children. We assume that gales are forecast in time to leave early or stay at "
+      "home, and that a relief doctor can always be found. A night away is one when someone isn't on "
+      "the island at midnight, and a trip's nights all count, even if it runs over the edge of the month."
     </p>
   </section>
 }

@@ -58,11 +58,22 @@ fn refused(refusal: Refusal, booking: Booking, diary: Diary, answers: Answers) -
       needed = uncovered.size.with_noun("shift", "shifts")
       "It needs relief for {needed}, and the month has {diary.relief_left()} left."
     }
-    :clash(other) => {
-      who = party_text(booking.party.filter(person => other.party.has(person)))
-      "{capitalized(who)} would already be away for “{answers.title_of(other.commitment_id)}”."
-    }
+    :same_time(other) =>
+      "{who(booking, other)} would be needed for {named(other, answers)} at the same time."
+    :too_soon_after(other) =>
+      "{who(booking, other)} would have too little time to get there after {named(other, answers)}."
+    :too_soon_before(other) => "{who(booking, other)} would have too little time to get to {named(other, answers)} afterward."
+    :no_adult(other) =>
+      "With {named(other, answers)} as well, the younger children would be left without an adult."
   }
+}
+
+fn who(booking: Booking, other: Booking) -> Text {
+  capitalized(party_text(booking.party.filter(person => other.party.has(person))))
+}
+
+fn named(booking: Booking, answers: Answers) -> Text {
+  "“{answers.title_of(booking.commitment_id)}”"
 }
 
 pub fn shift_text(shift: Shift) -> Text {

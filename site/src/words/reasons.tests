@@ -47,7 +47,7 @@ test "the reason names the shifts, the relief or the clash" {
   expect reasons([samples.training.bent([:relief])], :summer)
     == ["It needs relief for 2 shifts, and the month has 1 left."]
   expect reasons([samples.clinic, Commitment { ..samples.clinic, id: 20 }], :summer)
-    == ["Your partner would already be away for “Hospital appointment”."]
+    == ["Your partner would be needed for “Hospital appointment” at the same time."]
 }
 
 fn at_the_port(id: Int, weekday: Weekday, weeks: Weeks, from: Str, until: Str) -> Commitment {

@@ -12,7 +12,7 @@ spec fn extends(rival: Booking, tried: Booking, later: [Span], diary: Diary, ter
       tried.occasions.has(occasion) or later.has(occasion) or occasion.until <= sets_out
     }
     and every other in diary.bookings {
-      not rival.clashes_with(other) or other.trip.away().until <= sets_out
+      not rival.clashes_with(other, diary.running.value) or other.trip.away().until <= sets_out
     }
 }
 
@@ -153,7 +153,7 @@ spec fn has_no_rival(
 ) -> Bool {
   every rival: Booking {
     if could_be_added(rival, diary, terms, asked)
-        and not (open is some(kept) and would_cost(rival, kept)) {
+        and not (open is some(kept) and would_cost(rival, kept, diary.running.value)) {
       every miss in misses { not rival.occasions.has(miss.occasion) }
     }
   }
@@ -268,7 +268,7 @@ proof fn missing_stays_on_course(
 
   prove every rival: Booking {
     if could_be_added(rival, diary, terms, asked)
-        and not (open is some(kept) and would_cost(rival, kept)) {
+        and not (open is some(kept) and would_cost(rival, kept, diary.running.value)) {
       not rival.occasions.has(asked[at])
     }
   } by {

@@ -1,0 +1,173 @@
+// People who can't get home between two dates go on from one to the next.
+import test_tabs { BrowserTab, css, open_tab }
+import ./helpers { open_with }
+import ./rules/clock { Weekday, time }
+import ./rules/commitment { Commitment }
+import ./rules/household { Person }
+import ./rules/route { Destination }
+import ./rules/samples
+import ./rules/schedule { Schedule }
+
+with test_tabs
+
+const office = samples.office.bent([:extra_nights(7)])
+const school = samples.high_school.bent([:extra_nights(7)])
+
+// Something in the first week.
+fn visit(
+  title: Str,
+  place: Destination,
+  weekday: Weekday,
+  from: Str,
+  until: Str,
+  party: [Person] = [:partner],
+) -> Commitment {
+  schedule = Schedule {
+    weekdays: [weekday],
+    weeks: :only_first,
+    from: time(from),
+    until: time(until),
+  }
+
+  Commitment { ..samples.clinic, title, party, place, schedule }
+}
+
+fn dentist(from: Str) -> Commitment { visit("Dentist", :town, :tuesday, from, "16:30") }
+
+// June's and February's cells in the ledger's last line.
+fn last_line(tab: BrowserTab) -> List<Text> {
+  cells = tab.texts(css("#ledger td"))
+  cells[cells.size - 2..]
+}
+
+// Each service and date in the dialog, without the times of arrival.
+fn itinerary(tab: BrowserTab) -> List<Text> {
+  tab.texts(css(".itinerary li")).map(line => line.cut(',').0)
+}
+
+test "a date between two day trips joins them, once its night is agreed" {
+  expect open_with("/verdict", [office, dentist("15:40")]).texts(css("#summer .losses li")) == [
+    "Dentist, 2 June. It ends too late for the last boat home, so it would take 1 extra night away.",
+  ]
+
+  tab = open_with("/verdict", [office, dentist("15:40").bent([:extra_nights(1)])])
+  expect last_line(tab)[0] == "1 of 1 kept, 1 night away"
+  expect tab.texts(css("#summer .sleeper b")) == ["0", "1", "0", "0"]
+  expect tab.count(css("#summer [data-week='0'] button.trip")) == 1
+  tab.click("Your partner: Office days and Dentist, Tue 2 June")
+  expect itinerary(tab) == [
+    "Tue 06:40 ferry to Ardvane",
+    "Tue 07:55 bus to Kinlorran",
+    "Office days in Kinlorran Tue 2 June",
+    "Dentist in Kinlorran Tue 2 June",
+    "Office days in Kinlorran Wed 3 June",
+    "Wed 15:55 bus to Ardvane",
+    "Wed 17:00 ferry to Hallasay",
+  ]
+
+  expect tab.texts(css(".nights")) == ["1 night away: 1 forced by the timetable. Tue in Kinlorran."]
+  tab.click("Open Dentist, Tue 2 June")
+  expect tab.texts(css("dialog h2")) == ["Dentist"] and tab.texts(css(".finding")) == ["Kept."]
+}
+
+test "a teenager whom a gale holds in Ardvane plays football there" {
+  tab = open_with("/verdict", [school, samples.football])
+  expect last_line(tab)[1] == "2 of 2 kept"
+  expect tab.texts(css("#winter .sleeper b")) == ["0", "0", "22", "0"]
+  tab.click(css("#winter [data-week='2'] button.trip.from-last-week"))
+  expect itinerary(tab)[6..] == [
+    "High school in Kinlorran Fri 19 February",
+    "Fri 15:55 bus to Ardvane",
+    "Saturday football in Ardvane Sat 20 February",
+    "Sat 15:20 ferry to Hallasay",
+  ]
+
+  expect tab.texts(css(".nights")) == [
+    "7 nights away: 5 forced by the timetable and 2 forced by cancellations. Sat in Ardvane, Sun in Ardvane, Mon in Kinlorran, Tue in Kinlorran, Wed in Kinlorran, Thu in Kinlorran, Fri in Ardvane.",
+  ]
+}
+
+test "the doctor joins the teenager for an appointment, and goes home alone" {
+  orthodontist =
+    visit("Orthodontist", :town, :tuesday, "16:00", "16:45", party: [:doctor, :teenager])
+  tab = open_with("/verdict", [school, orthodontist.bent([:relief, :extra_nights(1)])])
+  expect last_line(tab)[1] == "1 of 1 kept, 1 night away, 2 relief shifts"
+  expect tab.texts(css("#winter .shifts li"))
+    == ["Tue 2 February: Surgery", "Wed 3 February: Surgery"]
+  expect tab.texts(css("#winter .sleeper b")) == ["1", "0", "22", "0"]
+  expect tab.texts(css("#winter dd")) == ["22", "2", "0"]
+
+  tab.click("You: Orthodontist, Tue 2 February")
+  expect tab.texts(css(".tour h3")) == ["You", "Your teenager"]
+  expect tab.texts(css(".leg b")) == [
+    "Tue 13:50", "Tue 15:10", "Tue 17:45", "Wed 09:50", "Sun 13:50", "Mon 07:55", "Fri 15:55",
+    "Fri 17:00",
+  ]
+
+  expect tab.texts(css(".cover"))
+    == ["A relief doctor takes Tuesday's surgery and Wednesday's surgery."]
+
+  unrelieved = open_with("/verdict", [school, orthodontist.bent([:extra_nights(1)])])
+  expect unrelieved.texts(css("#winter .losses li")) == [
+    "Orthodontist, 2 February. You'd be away for Tuesday's surgery and Wednesday's surgery, with no cover.",
+  ]
+}
+
+test "an errand is kept if the children's adult still takes all their services" {
+  tab = open_with("/verdict", [
+    samples.swimming,
+    visit("Errand", :port, :saturday, "13:00", "14:00"),
+  ])
+  expect last_line(tab)[0] == "1 of 1 kept"
+  tab.click("Younger children: Swimming lessons, Sat 6 June")
+  expect tab.texts(css(".tour h3")) == ["Your partner", "The younger children"]
+  expect tab.texts(css(".leg b")) == ["Sat 06:40", "Sat 17:00", "Sat 06:40", "Sat 17:00"]
+}
+
+test "of two dates that would send the children home alone, the lower one is lost" {
+  errand = visit("Errand", :port, :saturday, "17:00", "18:00").bent([:extra_nights(1)])
+  expect open_with("/verdict", [samples.swimming, errand]).texts(css("#summer .losses li")) == [
+    "Errand, 6 June. With “Swimming lessons” as well, the younger children would be left without an adult.",
+  ]
+
+  expect open_with("/verdict", [errand, samples.swimming]).texts(css("#summer .losses li")) == [
+    "Swimming lessons, 6 June. With “Errand” as well, the younger children would be left without an adult.",
+  ]
+}
+
+fn open_two_places(leaving: Str, starting: Str) -> BrowserTab {
+  open_with("/verdict", [
+    visit("Bank", :town, :tuesday, "09:00", leaving),
+    visit("Harbour", :port, :tuesday, starting, "12:00"),
+  ])
+}
+
+test "exactly enough time between two places is enough, and a minute less isn't" {
+  tab = open_two_places("10:10", "11:15")
+  expect tab.texts(css("#summer .losses li")) == []
+  tab.click("Your partner: Bank and Harbour, Tue 2 June")
+  expect tab.texts(css(".leg b")) == ["Tue 06:40", "Tue 07:55", "Tue 10:30", "Tue 17:00"]
+
+  // The chart has the line through both places, and each date at its own.
+  tuesday = 1440
+  expect tab.attribute(css("polyline"), "points")
+    == [(400, 5), (465, 15), (475, 15), (510, 25), (630, 25), (665, 15), (1020, 15), (1085, 5)]
+      .map(((minute, y)) => "{tuesday + minute},{y}")
+      .join(" ")
+  expect tab.attribute(css("rect.occasion[width='70']"), "y") == "23"
+  expect tab.attribute(css("rect.occasion[width='45']"), "y") == "13"
+
+  for (leaving, starting) in [("10:11", "11:15"), ("10:10", "11:14")] {
+    expect open_two_places(leaving, starting).texts(css("#summer .losses li"))
+      == ["Harbour, 2 June. Your partner would have too little time to get there after “Bank”."]
+  }
+}
+
+test "the example's verdict doesn't depend on going on" {
+  tab = open_tab("/")
+  tab.click("See an example")
+  stories = tab.texts(css(".story"))
+  expect stories[0].contains("You'd keep every date on the mainland.")
+  expect stories[1].contains("you'd keep 29, do 3 online and miss 1.")
+  expect tab.texts(css("#winter .sleeper b"))[2] == "22"
+}
