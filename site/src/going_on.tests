@@ -45,6 +45,68 @@ fn itinerary(tab: BrowserTab) -> List<Text> {
   tab.texts(css(".itinerary li")).map(line => line.cut(',').0)
 }
 
+test "the dentist after the office takes no nights of its own in February" {
+  tab = open_with("/verdict", [office, dentist("15:40")])
+  expect last_line(tab)[1] == "1 of 1 kept"
+  expect tab.texts(css("#winter .sleeper b")) == ["0", "12", "0", "0"]
+
+  expect open_with("/verdict", [office, dentist("15:39")]).texts(css("#winter .losses li")) == [
+    "Dentist, 2 February. Your partner would have too little time to get there after “Office days”.",
+  ]
+
+  expect open_with("/verdict", [office, dentist("11:00")]).texts(css("#winter .losses li"))
+    == ["Dentist, 2 February. Your partner would be needed for “Office days” at the same time."]
+
+  early = visit("Dentist", :town, :tuesday, "08:45", "08:51")
+  expect open_with("/verdict", [office, early]).texts(css("#winter .losses li")) == [
+    "Dentist, 2 February. Your partner would have too little time to get to “Office days” afterward.",
+  ]
+}
+
+test "the partner goes on from the office to Glasgow, for one more night" {
+  tab = open_with("/verdict", [office, samples.head_office.bent([:extra_nights(1)])])
+  expect last_line(tab) == ["0 of 1 kept", "1 of 1 kept, 1 night away"]
+  expect tab.texts(css("#winter .sleeper b")) == ["0", "13", "0", "0"]
+  expect tab.texts(css("#summer .losses li"))[0].ends_with("it would take 2 extra nights away.")
+
+  tab.click("Your partner: Office days and Head office meeting, Tue 16 February")
+  tab.click("Open Head office meeting, Thu 18 February")
+  expect itinerary(tab) == [
+    "Mon 13:50 ferry to Ardvane",
+    "Tue 07:55 bus to Kinlorran",
+    "Office days in Kinlorran Tue 16 February",
+    "Office days in Kinlorran Wed 17 February",
+    "Wed 17:30 coach to Glasgow",
+    "Head office meeting in Glasgow Thu 18 February",
+    "Thu 17:00 coach to Kinlorran",
+    "Fri 08:50 bus to Ardvane",
+    "Fri 09:50 ferry to Hallasay",
+  ]
+
+  expect tab.texts(css(".nights")) == [
+    "4 nights away: 4 forced by the timetable. Mon in Ardvane, Tue in Kinlorran, Wed in Glasgow, Thu in Kinlorran.",
+  ]
+}
+
+test "a reason doesn't blame a night that they'd be away for anyway" {
+  tab = open_with("/work", [office, samples.head_office])
+  tab.click("Journeys for Head office meeting in February")
+  expect tab.texts(css(".finding")) == [
+    "Can't be kept. It ends too late for the last boat home, so it would take 1 extra night away.",
+  ]
+
+  expect tab.texts(css(".tour h3")) == ["Your partner, on a trip for this alone"]
+  expect tab.texts(css(".shared")) == ["Commitments above this one already take 1 of these nights."]
+}
+
+test "a night is still an extra one if any traveller would have been at home" {
+  both = Commitment { ..dentist("15:40"), party: [:partner, :teenager] }
+  expect last_line(open_with("/verdict", [office, both]))[1] == "0 of 1 kept"
+
+  late = Commitment { ..dentist("15:45"), party: [:partner, :teenager] }
+  expect last_line(open_with("/verdict", [office, school, late]))[1] == "1 of 1 kept"
+}
+
 test "a date between two day trips joins them, once its night is agreed" {
   expect open_with("/verdict", [office, dentist("15:40")]).texts(css("#summer .losses li")) == [
     "Dentist, 2 June. It ends too late for the last boat home, so it would take 1 extra night away.",

@@ -11,7 +11,14 @@ import ./timetable { Timetable }
 
 part proofs/month
 
-pub data Month { season: Season, timetable: Frozen<Timetable>, diary: Diary, misses: List<Miss> }
+// `order` has the ids of the commitments that were tried.
+pub data Month {
+  season: Season,
+  timetable: Frozen<Timetable>,
+  order: List<Int>,
+  diary: Diary,
+  misses: List<Miss>,
+}
 
 pub spec fn trips_of(bookings: [Booking], id: Int) -> [Booking] {
   bookings.filter(it => it.commitment_id == id)
@@ -21,20 +28,30 @@ pub spec fn misses_of(misses: [Miss], id: Int) -> [Miss] {
   misses.filter(it => it.attempt.booking.commitment_id == id)
 }
 
+pub spec fn trips_for(bookings: [Booking], commitments: [Commitment]) -> [Booking] {
+  bookings.filter(booking => commitments.any(it => it.id == booking.commitment_id))
+}
+
 // Whether each date asked for is kept or missed exactly once, by trips on the commitment's terms,
 // and no trip that could still be added would keep one that's missed.
-pub spec fn settles(diary: Diary, misses: [Miss], terms: Terms, asked: [Span]) -> Bool {
+pub spec fn settles(
+  diary: Diary,
+  misses: [Miss],
+  terms: Terms,
+  above: [Booking],
+  asked: [Span],
+) -> Bool {
   opaque
 
   own_trips = trips_of(diary.bookings, terms.commitment_id)
   own_misses = misses_of(misses, terms.commitment_id)
   is_permutation(own_trips.flat_map(it => it.occasions) + own_misses.map(it => it.occasion), asked)
     and every booking in own_trips {
-      suits(booking, terms) and booking.extra_nights() <= terms.extra_nights
+      suits(booking, terms) and booking.extra_nights(above) <= terms.extra_nights
     }
     and every miss in own_misses { suits(miss.attempt.booking, terms) }
     and every rival: Booking {
-      if could_be_added(rival, diary, terms, asked) {
+      if could_be_added(rival, diary, terms, above, asked) {
         every miss in own_misses { not rival.occasions.has(miss.occasion) }
       }
     }
@@ -47,9 +64,15 @@ pub spec fn settles_all(
   household: Household,
   season: Season,
 ) -> Bool {
-  every commitment in listed {
+  every at, commitment in listed {
     terms = commitment.terms(household, season)
-    settles(diary, misses, terms, terms.schedule.occasions())
+    settles(
+      diary,
+      misses,
+      terms,
+      trips_for(diary.bookings, listed[..at]),
+      terms.schedule.occasions(),
+    )
   }
 }
 
@@ -113,7 +136,9 @@ pub fn plan_month(answers: Answers, season: Season) -> Month {
     spec before = diary
     missed = keep(edit diary, terms, asked)
     prove is_turn_of(commitment.id, before, diary, missed)
-    prove if answers.is_numbered() { settles(diary, misses + missed, terms, asked) } by {
+    prove if answers.is_numbered() {
+      settles(diary, misses + missed, terms, before.bookings, asked)
+    } by {
       adds_only_its_own(commitment.id, before, diary, misses, missed, commitment.id)
       prove every earlier in listed[..at] { earlier.id != commitment.id }
       prove trips_of(before.bookings, commitment.id).size == 0
@@ -137,7 +162,8 @@ pub fn plan_month(answers: Answers, season: Season) -> Month {
     misses.append(missed)
   }
 
-  Month { season, timetable: Frozen.of(timetable), diary, misses }
+  order = answers.current().map(commitment => commitment.id)
+  Month { season, timetable: Frozen.of(timetable), order, diary, misses }
 }
 
 pub fn Month.bookings_for(self, id: Int) -> List<Booking> {
@@ -164,9 +190,16 @@ pub fn Month.relief(self) -> List<Shift> {
   relief
 }
 
-// The nights that a commitment's travellers spend away.
+// The bookings of the commitments above this one, which were made before any of its own was tried.
+pub fn Month.above(self, id: Int) -> List<Booking> {
+  ahead = @order[..(@order.find(id) else @order.size)]
+  @diary.bookings.filter(booking => ahead.has(booking.commitment_id))
+}
+
+// The nights that a commitment's travellers spend away, unless they'd all be away anyway.
 pub fn Month.nights_for(self, id: Int) -> Int {
-  @bookings_for(id).sum(booking => booking.trip.away().nights().size)
+  above = @above(id)
+  @bookings_for(id).sum(booking => booking.own_nights(above).size)
 }
 
 pub fn Month.relief_for(self, id: Int) -> Int {

@@ -29,7 +29,7 @@ test "days with no way home between them become one trip" {
   expect february.misses == []
 
   // The third week starts a day early and ends a day late, because of gales.
-  expect february.diary.bookings.map(booking => booking.extra_nights()) == [5, 5, 7, 5]
+  expect february.diary.bookings.map(booking => booking.extra_nights([])) == [5, 5, 7, 5]
 }
 
 test "a trip stops growing at the limit on nights" {

@@ -137,9 +137,15 @@ fn can_be_lived(in_order: [Leg], outings: [Outing]) -> Bool {
   childrens.all(theirs => (doctors + partners).any(adults => adults.legs == theirs.legs))
 }
 
-fn extra_nights(outing: Outing) -> Int {
+// The nights on which all of a party are away for these outings.
+fn nights_all_away(in_order: [Leg], outings: [Outing], party: [Person]) -> List<Int> {
+  nights = party.map(person => nights_of(absences(in_order, outings, person)))
+  nights[0].filter(night => nights.all(theirs => theirs.has(night)))
+}
+
+fn extra_nights(outing: Outing, shared: [Int]) -> Int {
   planned = nights_of(outing.dates.map(it => it.hours))
-  midnights(outing.away()).count(night => not planned.has(night))
+  midnights(outing.away()).count(night => not planned.has(night) and not shared.has(night))
 }
 
 fn has_relief(in_order: [Leg], outing: Outing, others: [Outing], terms: Terms, limit: Int) -> Bool {
@@ -157,6 +163,7 @@ fn model_month(in_order: [Leg], answers: Answers, season: Season) -> List<Outing
     terms = commitment.terms(answers.household, season)
     dates =
       terms.schedule.occasions().map(it => date_at(in_order, commitment.id, commitment.place, it))
+    shared = nights_all_away(in_order, outings, terms.party)
     for first, date in dates {
       var others = copy outings
       var outing = Outing { id: commitment.id, party: terms.party, dates: [] }
@@ -169,7 +176,7 @@ fn model_month(in_order: [Leg], answers: Answers, season: Season) -> List<Outing
       for last in dates[first..] {
         outing.dates.push(last)
         if not can_be_lived(in_order, others + [outing]) { break }
-        if extra_nights(outing) <= terms.extra_nights
+        if extra_nights(outing, shared) <= terms.extra_nights
             and has_relief(in_order, outing, others, terms, answers.relief_limit) {
           outings = others + [outing]
           break
@@ -205,10 +212,14 @@ fn expect_agreement(answers: Answers, season: Season) {
       == nights_of(absences(in_order, outings, person))
   }
 
-  for commitment in answers.current() {
+  listed = answers.current()
+  for position, commitment in listed {
+    above = outings.filter(outing => listed[..position].any(it => it.id == outing.id))
+    shared = nights_all_away(in_order, above, commitment.terms(answers.household, season).party)
     own = outings.filter(it => it.id == commitment.id)
     expect score(month, [commitment]).kept == own.sum(it => it.dates.size)
-    expect month.nights_for(commitment.id) == nights_of(own.map(it => it.away())).size
+    expect month.nights_for(commitment.id)
+      == nights_of(own.map(it => it.away())).count(night => not shared.has(night))
     expect month.relief_for(commitment.id)
       == relief_for(own.filter(it => it.party.has(:doctor)).map(it => it.away())).size
   }

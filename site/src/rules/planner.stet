@@ -1,7 +1,7 @@
 // Tries each occasion of a commitment against a diary, and books those that can be kept.
 import ./clock { Span }
 import ./commitment { Terms }
-import ./diary { Booking, Diary, Refusal, midnights_outside }
+import ./diary { Booking, Diary, Refusal }
 import ./route { Leg }
 import ./schedule { are_in_turn }
 import ./trip { Trip, forces_night, off_the_timetable, shortest_trip }
@@ -22,28 +22,28 @@ pub spec fn suits(booking: Booking, terms: Terms) -> Bool {
 }
 
 // Whether an attempt is for the right trip, and gives the true reasons against it.
-spec fn Attempt.is_true_of(self, diary: Diary, terms: Terms) -> Bool {
+spec fn Attempt.is_true_of(self, diary: Diary, terms: Terms, above: [Booking]) -> Bool {
   @booking.is_possible(diary.running.value)
     and @booking.is_snug(diary.running.value)
     and suits(@booking, terms)
-    and @is_too_long == (@booking.extra_nights() > terms.extra_nights)
+    and @is_too_long == (@booking.extra_nights(above) > terms.extra_nights)
     and @refusal == diary.refusal(@booking, terms.may_use_relief)
 }
 
 // Whether a trip is the one to book, and the diary would take it.
-spec fn is_allowed(booking: Booking, diary: Diary, terms: Terms) -> Bool {
+spec fn is_allowed(booking: Booking, diary: Diary, terms: Terms, above: [Booking]) -> Bool {
   booking.is_possible(diary.running.value)
     and booking.is_snug(diary.running.value)
     and suits(booking, terms)
-    and booking.extra_nights() <= terms.extra_nights
+    and booking.extra_nights(above) <= terms.extra_nights
     and diary.refusal(booking, terms.may_use_relief) is none
 }
 
 // Whether the services that run, the nights agreed and the relief agreed all allow a trip.
-pub spec fn is_within_terms(booking: Booking, diary: Diary, terms: Terms) -> Bool {
+pub spec fn is_within_terms(booking: Booking, diary: Diary, terms: Terms, above: [Booking]) -> Bool {
   booking.is_possible(diary.running.value)
     and suits(booking, terms)
-    and booking.extra_nights() <= terms.extra_nights
+    and booking.extra_nights(above) <= terms.extra_nights
     and diary.could_cover(booking, terms.may_use_relief)
 }
 
@@ -55,13 +55,13 @@ pub spec fn would_cost(rival: Booking, kept: Booking, running: [Leg]) -> Bool {
 }
 
 // Whether a trip for any of the occasions asked for could go in the diary, at no cost to the rest.
-pub spec fn could_be_added(rival: Booking, diary: Diary, terms: Terms, asked: [Span]) -> Bool {
-  is_within_terms(rival, diary, terms)
+pub spec fn could_be_added(rival: Booking, diary: Diary, terms: Terms, above: [Booking], asked: [Span]) -> Bool {
+  is_within_terms(rival, diary, terms, above)
     and every occasion in rival.occasions { asked.has(occasion) }
     and every kept in diary.bookings { not would_cost(rival, kept, diary.running.value) }
 }
 
-// Books what it can, and returns the rest.
+// Books what it can, and returns the rest. The diary has the commitments above this one.
 pub fn keep(edit diary: Diary, terms: Terms, occasions: [Span]) -> List<Miss> {
   proved require are_in_turn(occasions)
   claim diary.running == old diary.running and diary.rota == old diary.rota
@@ -70,7 +70,7 @@ pub fn keep(edit diary: Diary, terms: Terms, occasions: [Span]) -> List<Miss> {
   // Each new trip takes the right people to the right place, for no longer than they agreed to.
   claim every booking in diary.bookings {
     old diary.bookings.has(booking)
-      or (suits(booking, terms) and booking.extra_nights() <= terms.extra_nights)
+      or (suits(booking, terms) and booking.extra_nights(old diary.bookings) <= terms.extra_nights)
   }
 
   // No occasion is lost or counted twice.
@@ -101,11 +101,12 @@ pub fn keep(edit diary: Diary, terms: Terms, occasions: [Span]) -> List<Miss> {
   spec is_first_try = terms.party.size > 0
     and every booking in old diary.bookings { booking.commitment_id != terms.commitment_id }
   claim every rival: Booking {
-    if is_first_try and could_be_added(rival, diary, terms, occasions) {
+    if is_first_try and could_be_added(rival, diary, terms, old diary.bookings, occasions) {
       every miss in result { not rival.occasions.has(miss.occasion) }
     }
   }
 
+  above = copy diary.bookings
   var misses = List<Miss>(), at = 0
 
   // The latest trip isn't booked until we know that they can get home before the next occasion.
@@ -134,37 +135,37 @@ pub fn keep(edit diary: Diary, terms: Terms, occasions: [Span]) -> List<Miss> {
     }
 
     invariant if open is some(booking) {
-      is_allowed(booking, diary, terms)
+      is_allowed(booking, diary, terms, above)
         and booking.needs_every_night(diary.running.value)
         and every occasion in booking.occasions { occasions[..at].has(occasion) }
     }
 
-    invariant if is_first_try { is_on_course(diary, terms, occasions, at, open, misses) }
+    invariant if is_first_try { is_on_course(diary, terms, above, occasions, at, open, misses) }
 
     occasion = occasions[at]
     if open is some(booking) and can_go_home_before(diary, booking, occasion) {
       spec unbooked = diary
       diary.book(booking)
       proof if is_first_try {
-        booking_stays_on_course(unbooked, diary, terms, occasions, at, booking, misses)
+        booking_stays_on_course(unbooked, diary, terms, above, occasions, at, booking, misses)
       }
 
       open = none
     }
 
     so_far = open?.occasions else []
-    attempt = attempt_at(diary, terms, so_far + [occasion])
+    attempt = attempt_at(diary, terms, above, so_far + [occasion])
     proof joining_needs_every_night(open, occasion, attempt.booking, diary.running.value)
-    if staying_on(diary, terms, attempt, occasions[at + 1..]) is some(booking) {
+    if staying_on(diary, terms, above, attempt, occasions[at + 1..]) is some(booking) {
       proof if is_first_try {
-        keeping_stays_on_course(diary, terms, occasions, at, open, misses, booking)
+        keeping_stays_on_course(diary, terms, above, occasions, at, open, misses, booking)
       }
 
       at += booking.occasions.size - so_far.size
       open = booking
     } else {
       proof if is_first_try {
-        missing_stays_on_course(diary, terms, occasions, at, open, misses, attempt)
+        missing_stays_on_course(diary, terms, above, occasions, at, open, misses, attempt)
       }
 
       misses.push(Miss { occasion, attempt })
@@ -176,7 +177,7 @@ pub fn keep(edit diary: Diary, terms: Terms, occasions: [Span]) -> List<Miss> {
     spec unbooked = diary
     diary.book(booking)
     proof if is_first_try {
-      booking_stays_on_course(unbooked, diary, terms, occasions, at, booking, misses)
+      booking_stays_on_course(unbooked, diary, terms, above, occasions, at, booking, misses)
     }
   }
 
@@ -185,41 +186,41 @@ pub fn keep(edit diary: Diary, terms: Terms, occasions: [Span]) -> List<Miss> {
 
 // The attempt's trip, kept up for as few of the later occasions as make it work. A longer trip can
 // have fewer extra nights, since a night isn't extra if a later occasion takes it anyway.
-fn staying_on(diary: Diary, terms: Terms, attempt: Attempt, later: [Span]) -> Booking? {
-  proved require attempt.is_true_of(diary, terms)
+fn staying_on(diary: Diary, terms: Terms, above: [Booking], attempt: Attempt, later: [Span]) -> Booking? {
+  proved require attempt.is_true_of(diary, terms, above)
   proved require attempt.booking.needs_every_night(diary.running.value)
   proved require are_in_turn(later) and every next in later { comes_before(attempt.booking, next) }
   claim if result is some(booking) {
     added = booking.occasions.size - attempt.booking.occasions.size
-    is_allowed(booking, diary, terms)
+    is_allowed(booking, diary, terms, above)
       and booking.needs_every_night(diary.running.value)
       and 0 <= added <= later.size
       and booking.occasions == attempt.booking.occasions + later[..added]
   }
 
   claim if result is none {
-    every rival: Booking { not extends(rival, attempt.booking, later, diary, terms) }
+    every rival: Booking { not extends(rival, attempt.booking, later, diary, terms, above) }
   }
 
   prove every rival: Booking {
-    if extends(rival, attempt.booking, later, diary, terms) {
+    if extends(rival, attempt.booking, later, diary, terms, above) {
       attempt.refusal is none
-        and attempt.booking.extra_nights_besides(later) <= terms.extra_nights
+        and attempt.booking.extra_nights_besides(later, above) <= terms.extra_nights
         and (not attempt.is_too_long or any occasion in later { rival.occasions.has(occasion) })
     }
   } by {
-    longer_is_no_easier(rival, attempt, later, diary, terms)
+    longer_is_no_easier(rival, attempt, later, diary, terms, above)
   }
 
   if attempt.works() { return attempt.booking }
   if attempt.refusal is not none { return none }
-  if attempt.booking.extra_nights_besides(later) > terms.extra_nights { return none }
+  if attempt.booking.extra_nights_besides(later, above) > terms.extra_nights { return none }
 
-  longer = attempt_at(diary, terms, attempt.booking.occasions + [try later.first()])
-  proof too_soon_to_go_home(attempt.booking, later, diary.running.value)
+  longer = attempt_at(diary, terms, above, attempt.booking.occasions + [try later.first()])
+  proof too_soon_to_go_home(attempt.booking, later, above, diary.running.value)
   proof joining_needs_every_night(attempt.booking, later[0], longer.booking, diary.running.value)
 
-  staying_on(diary, terms, longer, later[1..])
+  staying_on(diary, terms, above, longer, later[1..])
 }
 
 fn can_go_home_before(diary: Diary, booking: Booking, next: Span) -> Bool {
@@ -230,17 +231,17 @@ fn can_go_home_before(diary: Diary, booking: Booking, next: Span) -> Bool {
   booking.trip.away().until <= trip.away().from
 }
 
-fn attempt_at(diary: Diary, terms: Terms, occasions: [Span]) -> Attempt {
+fn attempt_at(diary: Diary, terms: Terms, above: [Booking], occasions: [Span]) -> Attempt {
   require occasions.size > 0
   proved require are_in_turn(occasions)
-  claim result.is_true_of(diary, terms) and result.booking.occasions == occasions
+  claim result.is_true_of(diary, terms, above) and result.booking.occasions == occasions
 
   stay = covering(occasions)
   trip = shortest_trip(diary.running.value, terms.place, stay) else off_the_timetable()
   booking = Booking { commitment_id: terms.commitment_id, party: terms.party, occasions, trip }
   Attempt {
     booking,
-    is_too_long: booking.extra_nights() > terms.extra_nights,
+    is_too_long: booking.extra_nights(above) > terms.extra_nights,
     refusal: diary.refusal(booking, terms.may_use_relief),
   }
 }

@@ -3,7 +3,7 @@
 import ./commitment { Commitment, nights_agreed }
 import ./diary { Booking }
 import ./household { Person }
-import ./month { settles }
+import ./month { settles, trips_for }
 import ./nights { cause_of, nights_away, sitter_nights }
 import ./outlook { Outlook, outcomes, score, tally }
 import ./planner { could_be_added, suits }
@@ -13,6 +13,12 @@ import ./season { Season }
 import ./timetable { is_printed, meets_a_gale }
 import ./trip { Trip, forces_night }
 import ./verdict { verdict }
+
+// A month's trips for the commitments that the applicant has put above this one.
+pub spec fn trips_above(outlook: Outlook, season: Season, commitment: Commitment) -> [Booking] {
+  listed = outlook.answers.current()
+  trips_for(outlook.month(season).diary.bookings, listed[..(listed.find(commitment) else 0)])
+}
 
 // `Commitment.terms` and `Schedule.occasions` have claims that say which dates are asked for.
 pub proof fn every_date_is_answered_once(outlook: Outlook, season: Season, commitment: Commitment) {
@@ -26,6 +32,7 @@ pub proof fn every_date_is_answered_once(outlook: Outlook, season: Season, commi
     month.diary,
     month.misses,
     commitment.terms(outlook.answers.household, season),
+    trips_above(outlook, season, commitment),
     asked,
   )
   answered = outcomes(month, commitment).map(it => it.occasion)
@@ -39,21 +46,23 @@ pub proof fn the_right_people_go_to_the_right_place(
   commitment: Commitment,
 ) {
   require outlook.answers.is_numbered() and outlook.answers.current().has(commitment)
+
+  spec above = trips_above(outlook, season, commitment)
   claim every outcome in outcomes(outlook.month(season), commitment) {
     booking = outcome.attempt.booking
     booking.trip.place == commitment.place
       and every person: Person {
         booking.party.has(person) == commitment.sends(person, outlook.answers.household)
       }
-      and (outcome.fate != :kept or booking.extra_nights() <= nights_agreed(commitment.bends))
+      and (outcome.fate != :kept or booking.extra_nights(above) <= nights_agreed(commitment.bends))
   }
 
   month = outlook.month(season)
   terms = commitment.terms(outlook.answers.household, season)
-  prove settles(month.diary, month.misses, terms, terms.schedule.occasions())
+  prove settles(month.diary, month.misses, terms, above, terms.schedule.occasions())
   prove every outcome in outcomes(month, commitment) {
     suits(outcome.attempt.booking, terms)
-      and (outcome.fate != :kept or outcome.attempt.booking.extra_nights() <= terms.extra_nights)
+      and (outcome.fate != :kept or outcome.attempt.booking.extra_nights(above) <= terms.extra_nights)
   }
 }
 
@@ -68,7 +77,8 @@ pub proof fn no_date_is_given_up_needlessly(
 
   spec month = outlook.month(season)
   spec terms = commitment.terms(outlook.answers.household, season)
-  claim if could_be_added(rival, month.diary, terms, terms.schedule.occasions()) {
+  spec above = trips_above(outlook, season, commitment)
+  claim if could_be_added(rival, month.diary, terms, above, terms.schedule.occasions()) {
     every outcome in outcomes(month, commitment) {
       outcome.fate == :kept or not rival.occasions.has(outcome.occasion)
     }

@@ -32,7 +32,7 @@ pub fn Bench.try_with(self, bends: [Bend]) -> Trial {
     trial.missed += keep(edit diary, terms, terms.schedule.occasions()).size
     trial.relief += diary.covered.size - month.diary.covered.size
     trial.extra_nights.append(
-      diary.bookings[month.diary.bookings.size..].map(it => it.extra_nights())
+      diary.bookings[month.diary.bookings.size..].map(it => it.extra_nights(month.diary.bookings))
     )
   }
 

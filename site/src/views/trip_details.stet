@@ -5,6 +5,7 @@ import widgets/dialog
 import ../interview
 import ../rules/answers { Answers }
 import ../rules/clock { day_of, time_text }
+import ../rules/diary { Booking }
 import ../rules/month { Month }
 import ../rules/nights { nights_of }
 import ../rules/outlook { Group, Outcome, groups, outcomes }
@@ -121,10 +122,20 @@ view Itinerary(outcome: Outcome, group: Group, month: Month) {
       <strong>"{nights_text(nights)}. "</strong>
       if not nights.is_empty() { "{beds_text(nights, month.season)}." }
     </p>
+    if not is_made { <SharedNights booking={outcome.attempt.booking} month={month}/> }
     if is_made and group.party.has(:doctor) and not relief.is_empty() {
       <p class="cover">"A relief doctor takes {listed(relief.map(shift_text))}."</p>
     }
   </section>
+}
+
+// This explains why a reason can count fewer nights than the trip has.
+view SharedNights(booking: Booking, month: Month) {
+  own = booking.own_nights(month.above(booking.commitment_id))
+  shared = booking.trip.away().nights().size - own.size
+  if shared == 0 { return }
+
+  <p class="muted shared">"Commitments above this one already take {shared} of these nights."</p>
 }
 
 view Date(season: Season, date: Engagement, is_opened: Bool) {

@@ -66,7 +66,9 @@ view SmallPrint() {
       "with 10 minutes between commitments in the same place, and one adult takes all the same services "
       "as the younger children. We assume that gales are forecast in time to leave early or stay at "
       "home, and that a relief doctor can always be found. A night away is one when someone isn't on "
-      "the island at midnight, and a trip's nights all count, even if it runs over the edge of the month."
+      "the island at midnight, and a trip's nights all count, even if it runs over the edge of the month. "
+      "A commitment's nights, and its extra nights, leave out any on which all its travellers are "
+      "already away for commitments above it."
     </p>
   </section>
 }

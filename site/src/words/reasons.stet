@@ -21,24 +21,29 @@ pub fn reason(outcome: Outcome, month: Month, answers: Answers) -> Text {
   sentences.join(" ")
 }
 
+// It leaves out the nights on which they'd all be away anyway.
 fn too_long(booking: Booking, month: Month) -> Text {
-  nights = "{booking.extra_nights().with_noun("extra night", "extra nights")} away"
-  causes =
-    nights_of(booking.alone(booking.party[0]), month.timetable.printed).map(night => night.cause)
+  above = month.above(booking.commitment_id)
+  own = booking.own_nights(above)
+  nights = "{booking.extra_nights(above).with_noun("extra night", "extra nights")} away"
+  causes = nights_of(booking.alone(booking.party[0]), month.timetable.printed)
+    .filter(night => own.has(night.day))
+    .map(night => night.cause)
   match (causes.has(:timetable), causes.has(:gale)) {
-    (_, false) => "{missing_connection(booking)}, so it would take {nights}."
+    (_, false) => "{missing_connection(booking, own)}, so it would take {nights}."
     (false, true) => "A gale cancels the ferry, so it would take {nights}."
-    (true, true) => "{missing_connection(booking)}. With a gale as well, it would take {nights}."
+    (true, true) =>
+      "{missing_connection(booking, own)}. With a gale as well, it would take {nights}."
   }
 }
 
-fn missing_connection(booking: Booking) -> Str {
+fn missing_connection(booking: Booking, nights: [Int]) -> Str {
   if booking.occasions.size > 1 {
     return "There's no getting home between one day and the next"
   }
 
-  (away, stay) = (booking.trip.away(), booking.trip.stay)
-  match (day_of(away.from) < day_of(stay.from), day_of(away.until) > day_of(stay.until)) {
+  (first_day, last_day) = (day_of(booking.trip.stay.from), day_of(booking.trip.stay.until))
+  match (nights.any(night => night < first_day), nights.any(night => night >= last_day)) {
     (true, true) => "There's no way there in time on the day, and no way home by night"
     (true, false) => "There's no way there in time on the day"
     (false, _) => "It ends too late for the last boat home"

@@ -36,14 +36,15 @@ proof fn stays_settled(
   misses: [Miss],
   missed: [Miss],
   terms: Terms,
+  above: [Booking],
   asked: [Span],
 ) {
   require is_turn_of(id, before, after, missed) and id != terms.commitment_id
-  require settles(before, misses, terms, asked)
-  claim settles(after, misses + missed, terms, asked)
+  require settles(before, misses, terms, above, asked)
+  claim settles(after, misses + missed, terms, above, asked)
 
   adds_only_its_own(id, before, after, misses, missed, terms.commitment_id)
-  room_only_shrinks(before, after, terms, asked)
+  room_only_shrinks(before, after, terms, above, asked)
 }
 
 proof fn all_stay_settled(
@@ -60,11 +61,20 @@ proof fn all_stay_settled(
   require settles_all(listed, before, misses, household, season)
   claim settles_all(listed, after, misses + missed, household, season)
 
-  prove every commitment in listed {
+  prove every at, commitment in listed {
     terms = commitment.terms(household, season)
-    settles(after, misses + missed, terms, terms.schedule.occasions())
+    settles(
+      after,
+      misses + missed,
+      terms,
+      trips_for(after.bookings, listed[..at]),
+      terms.schedule.occasions(),
+    )
   } by {
     terms = commitment.terms(household, season)
-    stays_settled(id, before, after, misses, missed, terms, terms.schedule.occasions())
+    above = trips_for(before.bookings, listed[..at])
+    prove after.bookings == before.bookings + after.bookings[before.bookings.size..]
+    prove trips_for(after.bookings, listed[..at]) == above
+    stays_settled(id, before, after, misses, missed, terms, above, terms.schedule.occasions())
   }
 }

@@ -3,9 +3,9 @@ part of planner
 
 // Whether a rival is `tried` or a longer trip, and the bends allow it. It may take in occasions and
 // trips from before `tried` sets out, but clashes with nothing else.
-spec fn extends(rival: Booking, tried: Booking, later: [Span], diary: Diary, terms: Terms) -> Bool {
+spec fn extends(rival: Booking, tried: Booking, later: [Span], diary: Diary, terms: Terms, above: [Booking]) -> Bool {
   sets_out = tried.trip.away().from
-  is_within_terms(rival, diary, terms)
+  is_within_terms(rival, diary, terms, above)
     and rival.trip.stay.from <= tried.trip.stay.from
     and tried.trip.stay.until <= rival.trip.stay.until
     and every occasion in rival.occasions {
@@ -23,32 +23,34 @@ proof fn longer_is_no_easier(
   later: [Span],
   diary: Diary,
   terms: Terms,
+  above: [Booking],
 ) {
-  require attempt.is_true_of(diary, terms)
-  require extends(rival, attempt.booking, later, diary, terms)
+  require attempt.is_true_of(diary, terms, above)
+  require extends(rival, attempt.booking, later, diary, terms, above)
   claim attempt.refusal is none
-  claim attempt.booking.extra_nights_besides(later) <= terms.extra_nights
+  claim attempt.booking.extra_nights_besides(later, above) <= terms.extra_nights
   claim not attempt.is_too_long or any occasion in later { rival.occasions.has(occasion) }
 
   tried = attempt.booking
   cover_for_longer_is_enough(diary, tried, rival, terms.may_use_relief)
-  fewer_extra_nights(tried, rival, later)
+  fewer_extra_nights(tried, rival, later, above)
   if not any occasion in later { rival.occasions.has(occasion) } {
-    fewer_extra_nights(tried, rival, [])
+    fewer_extra_nights(tried, rival, [], above)
   }
 }
 
-proof fn fewer_extra_nights(tried: Booking, rival: Booking, later: [Span]) {
+proof fn fewer_extra_nights(tried: Booking, rival: Booking, later: [Span], above: [Booking]) {
+  require rival.party == tried.party
   require rival.trip.away().from <= tried.trip.away().from
   require tried.trip.away().until <= rival.trip.away().until
   require every occasion in rival.occasions {
     tried.occasions.has(occasion) or later.has(occasion) or occasion.until <= tried.trip.away().from
   }
 
-  claim tried.extra_nights_besides(later) <= rival.extra_nights()
+  claim tried.extra_nights_besides(later, above) <= rival.extra_nights(above)
 
-  own = midnights_outside(tried.trip.away(), tried.occasions + later)
-  rivals = midnights_outside(rival.trip.away(), rival.occasions)
+  own = tried.midnights_outside(tried.occasions + later, above)
+  rivals = rival.midnights_outside(rival.occasions, above)
   pigeonhole(own, night => night, rivals)
 }
 
@@ -99,6 +101,7 @@ spec fn is_still_away(booking: Booking, next: Span, running: [Leg]) -> Bool {
 spec fn is_on_course(
   diary: Diary,
   terms: Terms,
+  above: [Booking],
   asked: [Span],
   at: Int,
   open: Booking?,
@@ -109,7 +112,7 @@ spec fn is_on_course(
     and are_in_turn(asked)
     and is_settled(diary, terms, asked[..at], open, misses)
     and is_home_in_time(diary, terms, asked[at..], open)
-    and has_no_rival(diary, terms, asked, open, misses)
+    and has_no_rival(diary, terms, above, asked, open, misses)
 }
 
 // Each occasion that's been tried is on the open trip, missed or booked.
@@ -147,12 +150,13 @@ spec fn is_home_in_time(diary: Diary, terms: Terms, untried: [Span], open: Booki
 spec fn has_no_rival(
   diary: Diary,
   terms: Terms,
+  above: [Booking],
   asked: [Span],
   open: Booking?,
   misses: [Miss],
 ) -> Bool {
   every rival: Booking {
-    if could_be_added(rival, diary, terms, asked)
+    if could_be_added(rival, diary, terms, above, asked)
         and not (open is some(kept) and would_cost(rival, kept, diary.running.value)) {
       every miss in misses { not rival.occasions.has(miss.occasion) }
     }
@@ -169,10 +173,10 @@ pub spec fn grows_into(before: Diary, after: Diary) -> Bool {
 }
 
 // A fuller diary has no more room.
-pub proof fn room_only_shrinks(before: Diary, after: Diary, terms: Terms, asked: [Span]) {
+pub proof fn room_only_shrinks(before: Diary, after: Diary, terms: Terms, above: [Booking], asked: [Span]) {
   require grows_into(before, after)
   claim every rival: Booking {
-    if could_be_added(rival, after, terms, asked) { could_be_added(rival, before, terms, asked) }
+    if could_be_added(rival, after, terms, above, asked) { could_be_added(rival, before, terms, above, asked) }
   }
 }
 
@@ -180,23 +184,25 @@ proof fn booking_stays_on_course(
   before: Diary,
   after: Diary,
   terms: Terms,
+  above: [Booking],
   asked: [Span],
   at: Int,
   booking: Booking,
   misses: [Miss],
 ) {
-  require is_on_course(before, terms, asked, at, booking, misses)
+  require is_on_course(before, terms, above, asked, at, booking, misses)
   require grows_into(before, after) and after.bookings == before.bookings + [booking]
   require suits(booking, terms)
   require at == asked.size or is_home_before(booking, asked[at], before.running.value)
-  claim is_on_course(after, terms, asked, at, none, misses)
+  claim is_on_course(after, terms, above, asked, at, none, misses)
 
-  room_only_shrinks(before, after, terms, asked)
+  room_only_shrinks(before, after, terms, above, asked)
 }
 
 proof fn keeping_stays_on_course(
   diary: Diary,
   terms: Terms,
+  above: [Booking],
   asked: [Span],
   at: Int,
   open: Booking?,
@@ -206,17 +212,17 @@ proof fn keeping_stays_on_course(
   spec so_far = open?.occasions else []
   spec next = at + longer.occasions.size - so_far.size
 
-  require is_on_course(diary, terms, asked, at, open, misses)
-  require if open is some(booking) { is_allowed(booking, diary, terms) }
-  require is_allowed(longer, diary, terms)
+  require is_on_course(diary, terms, above, asked, at, open, misses)
+  require if open is some(booking) { is_allowed(booking, diary, terms, above) }
+  require is_allowed(longer, diary, terms, above)
   require at < next <= asked.size and longer.occasions == so_far + asked[at..next]
 
-  claim is_on_course(diary, terms, asked, next, longer, misses)
+  claim is_on_course(diary, terms, above, asked, next, longer, misses)
 
   prove every occasion in so_far { longer.occasions.has(occasion) }
 
   prove is_settled(diary, terms, asked[..next], longer, misses)
-  prove has_no_rival(diary, terms, asked, longer, misses)
+  prove has_no_rival(diary, terms, above, asked, longer, misses)
 }
 
 // A rival that keeps this occasion keeps no earlier miss, and has to take over the open trip. So
@@ -224,6 +230,7 @@ proof fn keeping_stays_on_course(
 proof fn missing_stays_on_course(
   diary: Diary,
   terms: Terms,
+  above: [Booking],
   asked: [Span],
   at: Int,
   open: Booking?,
@@ -232,19 +239,20 @@ proof fn missing_stays_on_course(
 ) {
   spec so_far = open?.occasions else []
 
-  require is_on_course(diary, terms, asked, at, open, misses) and at < asked.size
+  require is_on_course(diary, terms, above, asked, at, open, misses) and at < asked.size
   require if open is some(booking) {
-    is_allowed(booking, diary, terms) and is_still_away(booking, asked[at], diary.running.value)
+    is_allowed(booking, diary, terms, above) and is_still_away(booking, asked[at], diary.running.value)
   }
 
-  require attempt.is_true_of(diary, terms) and attempt.booking.occasions == so_far + [asked[at]]
+  require attempt.is_true_of(diary, terms, above) and attempt.booking.occasions == so_far + [asked[at]]
   require every rival: Booking {
-    not extends(rival, attempt.booking, asked[at + 1..], diary, terms)
+    not extends(rival, attempt.booking, asked[at + 1..], diary, terms, above)
   }
 
   claim is_on_course(
     diary,
     terms,
+    above,
     asked,
     at + 1,
     open,
@@ -267,7 +275,7 @@ proof fn missing_stays_on_course(
   }
 
   prove every rival: Booking {
-    if could_be_added(rival, diary, terms, asked)
+    if could_be_added(rival, diary, terms, above, asked)
         and not (open is some(kept) and would_cost(rival, kept, diary.running.value)) {
       not rival.occasions.has(asked[at])
     }
@@ -275,7 +283,7 @@ proof fn missing_stays_on_course(
     if rival.occasions.has(asked[at]) {
       if open is some(booking) { prove booking.party.has(rival.party[0]) }
 
-      prove extends(rival, tried, asked[at + 1..], diary, terms)
+      prove extends(rival, tried, asked[at + 1..], diary, terms, above)
     }
   }
 }
@@ -285,14 +293,14 @@ spec fn comes_before(booking: Booking, next: Span) -> Bool {
 }
 
 // If a later occasion takes one of a trip's nights, the next one begins before that trip is home.
-proof fn too_soon_to_go_home(booking: Booking, later: [Span], running: [Leg]) {
+proof fn too_soon_to_go_home(booking: Booking, later: [Span], above: [Booking], running: [Leg]) {
   require are_in_turn(later) and later.size > 0
-  require booking.extra_nights_besides(later) < booking.extra_nights()
+  require booking.extra_nights_besides(later, above) < booking.extra_nights(above)
   claim is_still_away(booking, later[0], running)
 
   if booking.trip.away().until <= later[0].from {
-    extra = midnights_outside(booking.trip.away(), booking.occasions)
-    left = midnights_outside(booking.trip.away(), booking.occasions + later)
+    extra = booking.midnights_outside(booking.occasions, above)
+    left = booking.midnights_outside(booking.occasions + later, above)
     pigeonhole(extra, night => night, left)
   }
 }
