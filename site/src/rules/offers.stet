@@ -11,7 +11,7 @@ const most_ideas = 4
 // Some bends, the commitment with them, and how both months would then go.
 pub data Offer { bends: List<Bend>, commitment: Commitment, outlook: Outlook }
 
-// The other commitments that an offer would squeeze out, by a clash or by taking their relief.
+// The other commitments that an offer would squeeze out, such as by a clash or by taking relief.
 pub fn Offer.harms(self, now: Outlook) -> List<Commitment> {
   // The applicant is warned of just those that would keep fewer dates, in either month.
   claim every other in now.answers.current() {

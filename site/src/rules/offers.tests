@@ -1,6 +1,6 @@
 import ./answers { Answers }
 import ./clock { time }
-import ./generated { crowded }
+import ./generated { crowded, huddled }
 import ./household { Household }
 import ./samples
 import ./schedule { Schedule }
@@ -160,4 +160,32 @@ test "no mix of relief, nights and staying behind beats the first offer" (count:
 
 fn missed(outlook: Outlook, commitment: Commitment) -> Int {
   outlook.months.sum(month => month.misses_for(commitment.id).size)
+}
+
+// The office keeps the partner on the mainland on Wednesday night in February.
+test "hours are suggested that rely on a night that's already spent away" {
+  schedule = Schedule {
+    weekdays: [:thursday],
+    weeks: :only_third,
+    from: time("08:00"),
+    until: time("16:00"),
+  }
+
+  harbour = Commitment { ..samples.harbour_shifts, schedule }
+  expect offered([samples.office.bent([:extra_nights(7)]), harbour])[..2] == [
+    ("In February, be there by 08:00 and leave at 14:50", 0),
+    ("Stay over for up to 1 extra night a trip", 0),
+  ]
+}
+
+type Few = Int where 2 <= it <= 5
+
+test "every offer but the last helps, among dates that share trips" (count: Few, seed: u64) {
+  set_time_limit(120s)
+  commitments = huddled(Answers { household: everyone }, count, seed).current()
+  if commitments.is_empty() { return }
+
+  losses = offered(commitments).map(it => it.1)
+  lost_now = losses[losses.size - 1]
+  expect lost_now == 0 or losses[..losses.size - 1].all(lost => lost < lost_now)
 }

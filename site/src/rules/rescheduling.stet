@@ -3,6 +3,7 @@
 import ./answers { Answers, max_relief }
 import ./clock { Span, TimeOfDay, Weekday, day_of, minute_of, minutes_a_day, weekday_of }
 import ./commitment { Bend, Commitment }
+import ./diary { Booking }
 import ./journey { earliest, is_workable, latest }
 import ./month { Month }
 import ./outlook { Outlook }
@@ -59,9 +60,12 @@ pub fn without_unreachable_hours(
   bends.filter(bend => {
     :hours(season, _, _) = bend else return true
     terms = commitment.bent(bends).terms(outlook.answers.household, season)
+    month = outlook.month(season)
+    above = month.above(commitment.id)
     terms.schedule.occasions().any(occasion => {
-      shortest_trip(outlook.month(season).timetable.printed, terms.place, occasion) is some(trip)
-        and trip.away().nights().size <= terms.schedule.nights + terms.extra_nights
+      trip = shortest_trip(month.timetable.printed, terms.place, occasion) else return false
+      booking = Booking { commitment_id: commitment.id, party: copy terms.party, occasions: [occasion], trip }
+      booking.extra_nights(above) <= terms.extra_nights
     })
   })
 }
