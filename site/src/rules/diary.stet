@@ -361,9 +361,10 @@ pub fn Diary.book(edit self, booking: Booking) {
 
   claim @running == old @running and @rota == old @rota and @relief_limit == old @relief_limit
 
-  tours = @tours_with(booking)
+  tours = booking.party.map(person => @tour_with(booking, person))
   for shift in @uncovered(booking) { @covered.add(shift) }
-  @tours = tours
+  @tours.retain(tour => not booking.joins(tour))
+  @tours.append(tours)
   @bookings.push(booking)
 }
 
