@@ -8,7 +8,7 @@ import ./commitment { Terms }
 import ./generated { crowded, huddled }
 import ./household { Household, Person }
 import ./month { Month, plan_month }
-import ./nights { nights_away, nights_with_anyone_away }
+import ./nights { Cause, nights_away, nights_with_anyone_away }
 import ./outlook { outcomes, score }
 import ./route { Leg, Place }
 import ./season { Season, Weather }
@@ -188,9 +188,24 @@ fn model_month(in_order: [Leg], answers: Answers, season: Season) -> List<Outing
   outings
 }
 
+fn causes(printed: [Leg], dates: [Date], nights: [Int]) -> List<Cause> {
+  planned = nights_of(dates.map(it => it.hours))
+  in_calm = dates.map(it => date_at(printed, it.id, it.place, it.hours))
+  forced = nights_of(in_calm.map(it => absence(it, it)))
+  nights.map(night => if planned.has(night) {
+    Cause.planned
+  } else if forced.has(night) {
+    Cause.timetable
+  } else {
+    Cause.gale
+  })
+}
+
 fn expect_agreement(answers: Answers, season: Season) {
   month = plan_month(answers, season)
-  in_order = Timetable(season, answers.weather).running.sorted_by(leg => leg.departs)
+  timetable = Timetable(season, answers.weather)
+  in_order = timetable.running.sorted_by(leg => leg.departs)
+  printed = timetable.printed.sorted_by(leg => leg.departs)
   outings = model_month(in_order, answers, season)
   expect month.diary.bookings.map(it => (it.commitment_id, it.party, it.occasions, it.trip.away()))
     == outings.map(it => (it.id, it.party, it.dates.map(date => date.hours), it.away()))
@@ -208,8 +223,10 @@ fn expect_agreement(answers: Answers, season: Season) {
       }
     })
 
-    expect nights_away(month, person).map(night => night.day)
-      == nights_of(absences(in_order, outings, person))
+    nights = nights_of(absences(in_order, outings, person))
+    dates = outings.filter(it => it.party.has(person)).flat_map(it => it.dates)
+    expect nights_away(month, person).map(night => night.day) == nights
+    expect nights_away(month, person).map(night => night.cause) == causes(printed, dates, nights)
   }
 
   listed = answers.current()

@@ -1,8 +1,8 @@
 import ../rules/answers { ReliefShifts }
 import ../rules/clock { Weekday, time }
 import ../rules/commitment { Commitment }
-import ../rules/generated { crowded }
-import ../rules/household { Household }
+import ../rules/generated { crowded, huddled }
+import ../rules/household { Household, Person }
 import ../rules/outlook { Outlook, outcomes }
 import ../rules/rota { rota }
 import ../rules/samples
@@ -103,6 +103,54 @@ test "any reason agrees with the month's list of relief" (
       if text.contains("needs relief") {
         expect text.contains("for {bare.size} shift") and text.ends_with("has {left} left.")
         expect bare.size > left
+      }
+    }
+  }
+}
+
+fn on_saturday(id: Int, title: Str, party: [Person], from: Str, until: Str) -> Commitment {
+  visit = at_the_port(id, :saturday, :only_second, from, until).bent([:extra_nights(1)])
+  Commitment { ..visit, title, party }
+}
+
+test "when the children would be left alone, a harmless errand isn't blamed" {
+  answers = Answers {
+    household: Household { has_partner: true, has_children: true },
+    commitments: [
+      on_saturday(1, "Shops", [:partner], "13:00", "14:00"),
+      on_saturday(2, "Choir", [:partner], "17:00", "18:00"),
+      on_saturday(3, "Swimming", [:partner, :children], "11:00", "12:00"),
+    ],
+  }
+
+  june = Outlook(answers).month(:summer)
+  expect reason(outcomes(june, answers.commitments[2])[0], june, answers)
+    == "With “Choir” as well, the younger children would be left without an adult."
+}
+
+test "any reason that names a commitment names one above, and is right about the hours" (
+  count: Count,
+  seed: u64,
+) {
+  set_time_limit(120s)
+  household = Household { has_partner: true, has_teenager: true, has_children: true }
+  var answers = huddled(Answers { household }, count, seed)
+  for edit commitment in answers.commitments { commitment.title = "{commitment.id}" }
+
+  for month in Outlook(answers).months {
+    for outcome in answers.current().flat_map(it => outcomes(month, it)) {
+      own = outcome.attempt.booking
+      text = reason(outcome, month, answers)
+      expect text.is_empty() == (outcome.fate == :kept)
+
+      is_taken = month.above(own.commitment_id).any(other => {
+        other.party.any(person => own.party.has(person))
+          and other.occasions.any(it => it.overlaps(outcome.occasion))
+      })
+
+      expect text.contains("at the same time") == is_taken
+      if text.contains("“") {
+        expect any id in 1..own.commitment_id { text.contains("“{id}”") }
       }
     }
   }
