@@ -5,7 +5,7 @@ import ../rules/month { Month }
 import ../rules/outlook { Group }
 import ../rules/route { Leg, Place }
 import ../rules/tour { Tour }
-import ../words/times { moment_text }
+import ../words/times { away_text }
 
 const row_height = 10
 
@@ -70,8 +70,7 @@ pub view TripChart(month: Month, group: Group, is_made: Bool) {
     <figcaption class="legend">
       <span>
         <i class="key journey"></i>
-        "{if is_made { "Away" } else { "Would be away" }} from {moment_text(tour.away().from)} to "
-        {moment_text(tour.away().until)}
+        "{if is_made { "Away" } else { "Would be away" }} {away_text(month.season, tour.away())}"
       </span>
       <span><i class="key occasion"></i>"Has to be there"</span>
       <span><i class="key service"></i>"Other services"</span>
