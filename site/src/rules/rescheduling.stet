@@ -64,7 +64,13 @@ pub fn without_unreachable_hours(
     above = month.above(commitment.id)
     terms.schedule.occasions().any(occasion => {
       trip = shortest_trip(month.timetable.printed, terms.place, occasion) else return false
-      booking = Booking { commitment_id: commitment.id, party: copy terms.party, occasions: [occasion], trip }
+      booking = Booking {
+        commitment_id: commitment.id,
+        party: copy terms.party,
+        occasions: [occasion],
+        trip,
+      }
+
       booking.extra_nights(above) <= terms.extra_nights
     })
   })

@@ -110,6 +110,7 @@ fn titles(tour: Tour) -> Text {
 // A bar opens the trip's first date, where all its dates are listed.
 view Trips(month: Month, week: Span, person: Person) {
   tours = month.diary.tours.filter(tour => tour.person == person and tour.away().overlaps(week))
+
   for tour in tours.sorted_by(it => it.away().from) key tour.away().from {
     away = tour.away()
     label = "{titles(tour)}, {day_text(month.season, day_of(tour.first().occasion.from))}"

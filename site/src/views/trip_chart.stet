@@ -63,7 +63,9 @@ pub view TripChart(month: Month, group: Group, is_made: Bool) {
     <div class="days" aria-hidden="true">
       for day in first..=last {
         <span>
-          if (day - first) % days_a_label == 0 { "{weekday_of(day).short} " <b>"{month.season.day_number(day)}"</b> }
+          if (day - first) % days_a_label == 0 {
+            "{weekday_of(day).short} " <b>"{month.season.day_number(day)}"</b>
+          }
         </span>
       }
     </div>

@@ -122,7 +122,9 @@ view Itinerary(outcome: Outcome, group: Group, month: Month) {
       <strong>"{nights_text(nights)}. "</strong>
       if not nights.is_empty() { "{beds_text(nights, month.season)}." }
     </p>
-    if not is_made { <SharedNights booking={outcome.attempt.booking} month={month}/> }
+    if not is_made {
+      <SharedNights booking={outcome.attempt.booking} month={month}/>
+    }
     if is_made and group.party.has(:doctor) and not relief.is_empty() {
       <p class="cover">"A relief doctor takes {listed(relief.map(shift_text))}."</p>
     }
@@ -133,6 +135,7 @@ view Itinerary(outcome: Outcome, group: Group, month: Month) {
 view SharedNights(booking: Booking, month: Month) {
   own = booking.own_nights(month.above(booking.commitment_id))
   shared = booking.trip.away().nights().size - own.size
+
   if shared == 0 { return }
 
   <p class="muted shared">"Commitments above this one already take {shared} of these nights."</p>

@@ -12,11 +12,16 @@ pub fn moment_text(minute: Int) -> Text { "{weekday_of(day_of(minute)).short} {t
 
 // After a week, the days' names would come round again.
 pub fn away_text(season: Season, away: Span) -> Text {
-  if away.nights().size < 7 { return "from {moment_text(away.from)} to {moment_text(away.until)}" }
+  if away.nights().size < 7 {
+    return "from {moment_text(away.from)} to {moment_text(away.until)}"
+  }
+
   "from {dated_text(season, away.from)} to {dated_text(season, away.until)}"
 }
 
-fn dated_text(season: Season, minute: Int) -> Text { "{day_text(season, day_of(minute))} at {time_text(minute)}" }
+fn dated_text(season: Season, minute: Int) -> Text {
+  "{day_text(season, day_of(minute))} at {time_text(minute)}"
+}
 
 pub fn occasion_text(season: Season, occasion: Span) -> Text {
   is_overnight = day_of(occasion.from) != day_of(occasion.until)
