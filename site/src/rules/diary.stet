@@ -289,7 +289,7 @@ pub fn Diary.refusal(self, booking: Booking, may_use_relief: Bool) -> Refusal? {
   none
 }
 
-fn Diary.clash(self, booking: Booking) -> Refusal? {
+pub fn Diary.clash(self, booking: Booking) -> Refusal? {
   met = @bookings.filter(other => booking.meets(other))
   if met.first_where(other => booking.coincides_with(other)) is some(other) {
     return :same_time(other)

@@ -12,7 +12,7 @@ fn plan(commitments: [Commitment], season: Season, weather: Weather = :ordinary)
   plan_month(Answers { household: everyone, commitments, weather }, season)
 }
 
-fn Month.missed_dates(self) -> List<Int> { @misses.map(miss => day_of(miss.occasion.from) + 1) }
+fn Month.missed_dates(self) -> List<Int> { @misses.map(miss => day_of(miss.occasion.from) + 1).sorted() }
 
 fn Month.night_dates(self, person: Person) -> List<Int> {
   @diary.nights_away(person).map(night => night + 1).sorted()
@@ -170,4 +170,15 @@ test "a date that leaves the children alone is lost, even though the next would 
 
   errands = visit(1, [:partner], :town, [:tuesday, :wednesday], "08:45", "08:50")
   expect plan([errands, lessons], :winter).missed_dates() == [2, 3]
+}
+
+// In a wild winter, no boat sails from Sunday 7 February until Wednesday afternoon. Sunday's shift
+// or Tuesday's would take two extra nights by itself, and the two together take only Monday's.
+test "a trip can stay on past a date that clashes, for a later one that takes its nights" {
+  choir = visit(20, [:partner], :port, [:monday], "21:00", "22:00")
+  second_week = Commitment { ..choir, schedule: Schedule { ..choir.schedule, weeks: :only_second } }
+  shifts =
+    overnight([:sunday, :monday, :tuesday], :all_four, "20:00", "08:00").bent([:extra_nights(1)])
+  both = Commitment { ..shifts, party: [:partner, :teenager] }
+  expect plan([second_week, both], :winter, :wild).missed_dates() == [8]
 }

@@ -175,6 +175,12 @@ fn model_month(in_order: [Leg], answers: Answers, season: Season) -> List<Outing
       // A later date can take this one's extra nights, but can't bring the children an adult.
       for last in dates[first..] {
         outing.dates.push(last)
+        if last != date
+            and outing.party.any(it => spells(in_order, others + [outing], it) is none) {
+          _ = outing.dates.pop()
+          continue
+        }
+
         if not can_be_lived(in_order, others + [outing]) { break }
         if extra_nights(outing, shared) <= terms.extra_nights
             and has_relief(in_order, outing, others, terms, answers.relief_limit) {

@@ -40,7 +40,12 @@ spec fn is_allowed(booking: Booking, diary: Diary, terms: Terms, above: [Booking
 }
 
 // Whether the services that run, the nights agreed and the relief agreed all allow a trip.
-pub spec fn is_within_terms(booking: Booking, diary: Diary, terms: Terms, above: [Booking]) -> Bool {
+pub spec fn is_within_terms(
+  booking: Booking,
+  diary: Diary,
+  terms: Terms,
+  above: [Booking],
+) -> Bool {
   booking.is_possible(diary.running.value)
     and suits(booking, terms)
     and booking.extra_nights(above) <= terms.extra_nights
@@ -55,7 +60,13 @@ pub spec fn would_cost(rival: Booking, kept: Booking, running: [Leg]) -> Bool {
 }
 
 // Whether a trip for any of the occasions asked for could go in the diary, at no cost to the rest.
-pub spec fn could_be_added(rival: Booking, diary: Diary, terms: Terms, above: [Booking], asked: [Span]) -> Bool {
+pub spec fn could_be_added(
+  rival: Booking,
+  diary: Diary,
+  terms: Terms,
+  above: [Booking],
+  asked: [Span],
+) -> Bool {
   is_within_terms(rival, diary, terms, above)
     and every occasion in rival.occasions { asked.has(occasion) }
     and every kept in diary.bookings { not would_cost(rival, kept, diary.running.value) }
@@ -107,21 +118,22 @@ pub fn keep(edit diary: Diary, terms: Terms, occasions: [Span]) -> List<Miss> {
   }
 
   above = copy diary.bookings
+  (clear, clashes) = set_clashes_aside(diary, terms, occasions)
   var misses = List<Miss>(), at = 0
 
   // The latest trip isn't booked until we know that they can get home before the next occasion.
   var open: Booking? = none
-  while at < occasions.size {
+  while at < clear.size {
     invariant diary.occasions_kept() + (open?.occasions.size else 0) + misses.size
       == old diary.occasions_kept() + at
-    invariant 0 <= at <= occasions.size
+    invariant 0 <= at <= clear.size
     invariant before <= diary.bookings.size and diary.bookings[..before] == old diary.bookings
     invariant every booking in diary.bookings[before..] { suits(booking, terms) }
     invariant is_permutation(
       diary.bookings[before..].flat_map(it => it.occasions)
         + (open?.occasions else [])
         + misses.map(it => it.occasion),
-      occasions[..at],
+      clear[..at],
     )
     invariant every miss in misses { suits(miss.attempt.booking, terms) }
     invariant every shift in diary.covered {
@@ -137,17 +149,17 @@ pub fn keep(edit diary: Diary, terms: Terms, occasions: [Span]) -> List<Miss> {
     invariant if open is some(booking) {
       is_allowed(booking, diary, terms, above)
         and booking.needs_every_night(diary.running.value)
-        and every occasion in booking.occasions { occasions[..at].has(occasion) }
+        and every occasion in booking.occasions { clear[..at].has(occasion) }
     }
 
-    invariant if is_first_try { is_on_course(diary, terms, above, occasions, at, open, misses) }
+    invariant if is_first_try { is_on_course(diary, terms, above, clear, at, open, misses) }
 
-    occasion = occasions[at]
+    occasion = clear[at]
     if open is some(booking) and can_go_home_before(diary, booking, occasion) {
       spec unbooked = diary
       diary.book(booking)
       proof if is_first_try {
-        booking_stays_on_course(unbooked, diary, terms, above, occasions, at, booking, misses)
+        booking_stays_on_course(unbooked, diary, terms, above, clear, at, booking, misses)
       }
 
       open = none
@@ -156,16 +168,16 @@ pub fn keep(edit diary: Diary, terms: Terms, occasions: [Span]) -> List<Miss> {
     so_far = open?.occasions else []
     attempt = attempt_at(diary, terms, above, so_far + [occasion])
     proof joining_needs_every_night(open, occasion, attempt.booking, diary.running.value)
-    if staying_on(diary, terms, above, attempt, occasions[at + 1..]) is some(booking) {
+    if staying_on(diary, terms, above, attempt, clear[at + 1..]) is some(booking) {
       proof if is_first_try {
-        keeping_stays_on_course(diary, terms, above, occasions, at, open, misses, booking)
+        keeping_stays_on_course(diary, terms, above, clear, at, open, misses, booking)
       }
 
       at += booking.occasions.size - so_far.size
       open = booking
     } else {
       proof if is_first_try {
-        missing_stays_on_course(diary, terms, above, occasions, at, open, misses, attempt)
+        missing_stays_on_course(diary, terms, above, clear, at, open, misses, attempt)
       }
 
       misses.push(Miss { occasion, attempt })
@@ -177,16 +189,37 @@ pub fn keep(edit diary: Diary, terms: Terms, occasions: [Span]) -> List<Miss> {
     spec unbooked = diary
     diary.book(booking)
     proof if is_first_try {
-      booking_stays_on_course(unbooked, diary, terms, above, occasions, at, booking, misses)
+      booking_stays_on_course(unbooked, diary, terms, above, clear, at, booking, misses)
     }
   }
 
-  misses
+  clashes + misses
+}
+
+// A date that clashes does so whichever others are kept. With those out of the way, a trip can stay
+// on past one for a later date.
+fn set_clashes_aside(diary: Diary, terms: Terms, occasions: [Span]) -> (List<Span>, List<Miss>) {
+  var clear = List<Span>(), clashes = List<Miss>()
+  for occasion in occasions {
+    if diary.clash(booking_for(diary, terms, [occasion])) is none {
+      clear.push(occasion)
+    } else {
+      clashes.push(Miss { occasion, attempt: attempt_at(diary, terms, diary.bookings, [occasion]) })
+    }
+  }
+
+  (clear, clashes)
 }
 
 // The attempt's trip, kept up for as few of the later occasions as make it work. A longer trip can
 // have fewer extra nights, since a night isn't extra if a later occasion takes it anyway.
-fn staying_on(diary: Diary, terms: Terms, above: [Booking], attempt: Attempt, later: [Span]) -> Booking? {
+fn staying_on(
+  diary: Diary,
+  terms: Terms,
+  above: [Booking],
+  attempt: Attempt,
+  later: [Span],
+) -> Booking? {
   proved require attempt.is_true_of(diary, terms, above)
   proved require attempt.booking.needs_every_night(diary.running.value)
   proved require are_in_turn(later) and every next in later { comes_before(attempt.booking, next) }
@@ -199,7 +232,9 @@ fn staying_on(diary: Diary, terms: Terms, above: [Booking], attempt: Attempt, la
   }
 
   claim if result is none {
-    every rival: Booking { not extends(rival, attempt.booking, later, diary, terms, above) }
+    every rival: Booking {
+      not extends(rival, attempt.booking, later, diary, terms, above)
+    }
   }
 
   prove every rival: Booking {
@@ -236,14 +271,18 @@ fn attempt_at(diary: Diary, terms: Terms, above: [Booking], occasions: [Span]) -
   proved require are_in_turn(occasions)
   claim result.is_true_of(diary, terms, above) and result.booking.occasions == occasions
 
-  stay = covering(occasions)
-  trip = shortest_trip(diary.running.value, terms.place, stay) else off_the_timetable()
-  booking = Booking { commitment_id: terms.commitment_id, party: terms.party, occasions, trip }
+  booking = booking_for(diary, terms, occasions)
   Attempt {
     booking,
     is_too_long: booking.extra_nights(above) > terms.extra_nights,
     refusal: diary.refusal(booking, terms.may_use_relief),
   }
+}
+
+fn booking_for(diary: Diary, terms: Terms, occasions: [Span]) -> Booking {
+  stay = covering(occasions)
+  trip = shortest_trip(diary.running.value, terms.place, stay) else off_the_timetable()
+  Booking { commitment_id: terms.commitment_id, party: terms.party, occasions, trip }
 }
 
 fn covering(spans: [Span]) -> Span {

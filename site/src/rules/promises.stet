@@ -62,7 +62,8 @@ pub proof fn the_right_people_go_to_the_right_place(
   prove settles(month.diary, month.misses, terms, above, terms.schedule.occasions())
   prove every outcome in outcomes(month, commitment) {
     suits(outcome.attempt.booking, terms)
-      and (outcome.fate != :kept or outcome.attempt.booking.extra_nights(above) <= terms.extra_nights)
+      and (outcome.fate != :kept
+        or outcome.attempt.booking.extra_nights(above) <= terms.extra_nights)
   }
 }
 
@@ -111,8 +112,7 @@ pub proof fn no_ferry_is_taken_in_a_gale(outlook: Outlook, season: Season) {
 // This goes by the first screen's rota, for any minute at all, and by the verdict's list of relief.
 pub proof fn no_duty_goes_uncovered(outlook: Outlook, season: Season, minute: Int) {
   spec month = outlook.month(season)
-  spec is_away =
-    month.diary.tours.any(it => it.person == :doctor and it.away().includes(minute))
+  spec is_away = month.diary.tours.any(it => it.person == :doctor and it.away().includes(minute))
   claim if is_away and duty_due(minute) is not none {
     month.relief().any(shift => shift.span.includes(minute))
   }

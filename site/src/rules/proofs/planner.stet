@@ -3,7 +3,14 @@ part of planner
 
 // Whether a rival is `tried` or a longer trip, and the bends allow it. It may take in occasions and
 // trips from before `tried` sets out, but clashes with nothing else.
-spec fn extends(rival: Booking, tried: Booking, later: [Span], diary: Diary, terms: Terms, above: [Booking]) -> Bool {
+spec fn extends(
+  rival: Booking,
+  tried: Booking,
+  later: [Span],
+  diary: Diary,
+  terms: Terms,
+  above: [Booking],
+) -> Bool {
   sets_out = tried.trip.away().from
   is_within_terms(rival, diary, terms, above)
     and rival.trip.stay.from <= tried.trip.stay.from
@@ -173,10 +180,18 @@ pub spec fn grows_into(before: Diary, after: Diary) -> Bool {
 }
 
 // A fuller diary has no more room.
-pub proof fn room_only_shrinks(before: Diary, after: Diary, terms: Terms, above: [Booking], asked: [Span]) {
+pub proof fn room_only_shrinks(
+  before: Diary,
+  after: Diary,
+  terms: Terms,
+  above: [Booking],
+  asked: [Span],
+) {
   require grows_into(before, after)
   claim every rival: Booking {
-    if could_be_added(rival, after, terms, above, asked) { could_be_added(rival, before, terms, above, asked) }
+    if could_be_added(rival, after, terms, above, asked) {
+      could_be_added(rival, before, terms, above, asked)
+    }
   }
 }
 
@@ -241,10 +256,12 @@ proof fn missing_stays_on_course(
 
   require is_on_course(diary, terms, above, asked, at, open, misses) and at < asked.size
   require if open is some(booking) {
-    is_allowed(booking, diary, terms, above) and is_still_away(booking, asked[at], diary.running.value)
+    is_allowed(booking, diary, terms, above)
+      and is_still_away(booking, asked[at], diary.running.value)
   }
 
-  require attempt.is_true_of(diary, terms, above) and attempt.booking.occasions == so_far + [asked[at]]
+  require attempt.is_true_of(diary, terms, above)
+    and attempt.booking.occasions == so_far + [asked[at]]
   require every rival: Booking {
     not extends(rival, attempt.booking, asked[at + 1..], diary, terms, above)
   }
