@@ -2,13 +2,17 @@
 // files can only change one by calling `book`, so whatever plans the trips can't break them.
 import ./clock { Span }
 import ./household { Person, can_travel }
+import ./journey { is_workable }
 import ./rota { Shift }
-import ./route { Hop, Leg, Mode }
+import ./route { Hop, Leg, Mode, hops_home, hops_to }
 import ./schedule { are_in_turn }
 import ./tour {
-  Engagement, Tour, are_children_accompanied, can_go_on, can_keep_all, tour_of, way_on,
+  Engagement, Tour, are_children_accompanied, can_go_on, can_keep_all, children_have_an_adult,
+  could_go_on, dates_are_in_order, is_away_as_long, leads_on, same_legs_same_time, tour_of, way_on,
 }
 import ./trip { Trip, forces_night }
+
+part proofs/diary
 
 // The trip that a commitment would make alone, and who'd be on it. It serves several occasions if
 // there's no getting home between them. The services that each person really takes are in a Tour.
@@ -32,10 +36,30 @@ pub fn Booking.engagement(self, occasion: Span) -> Engagement {
   Engagement { commitment_id: @commitment_id, place: @trip.place, occasion }
 }
 
-pub fn Booking.engagements(self) -> List<Engagement> { @occasions.map(it => @engagement(it)) }
+pub fn Booking.engagements(self) -> List<Engagement> {
+  claim result.size == @occasions.size
+    and every i, date in result { date == @engagement(@occasions[i]) }
+  claim every date: Engagement { result.has(date) == @is_for(date) }
+
+  @occasions.map(it => @engagement(it))
+}
+
+pub spec fn Booking.is_for(self, date: Engagement) -> Bool {
+  @occasions.has(date.occasion) and date == @engagement(date.occasion)
+}
+
+pub spec fn is_just(tour: Tour, booking: Booking) -> Bool {
+  tour.outward == booking.trip.outward
+    and tour.homeward == booking.trip.homeward
+    and every legs in tour.between { legs.size == 0 }
+    and tour.engagements.size == booking.occasions.size
+    and every i, date in tour.engagements { date == booking.engagement(booking.occasions[i]) }
+}
 
 // The tour of a traveller who has nothing else on.
 pub fn Booking.alone(self, person: Person) -> Tour {
+  claim result.person == person and is_just(result, self)
+
   Tour {
     person,
     engagements: @engagements(),
@@ -134,6 +158,8 @@ fn Booking.coincides_with(self, other: Booking) -> Bool {
 
 // Whether there's a way from each of these dates to each of the other's that begins no earlier.
 pub spec fn Booking.leaves_time_for(self, other: Booking, running: [Leg]) -> Bool {
+  opaque
+
   every first in @occasions {
     every next in other.occasions {
       next.from < first.from or can_go_on(@engagement(first), other.engagement(next), running)
@@ -159,15 +185,14 @@ pub spec fn Booking.clashes_with(self, other: Booking, running: [Leg]) -> Bool {
       or not other.leaves_time_for(self, running))
 }
 
-// Someone's dates, in no particular order.
-pub fn dates_of(bookings: [Booking], person: Person) -> List<Engagement> {
-  claim every date: Engagement {
-    result.has(date) == any booking in bookings {
-      booking.party.has(person) and booking.engagements().has(date)
-    }
-  }
+pub spec fn can_keep_both(one: Booking, other: Booking, running: [Leg]) -> Bool {
+  opaque
 
-  bookings.filter(it => it.party.has(person)).flat_map(it => it.engagements())
+  one.leaves_time_for(other, running) or every person in one.party { not other.party.has(person) }
+}
+
+pub spec fn Booking.takes(self, person: Person, date: Engagement) -> Bool {
+  @party.has(person) and @is_for(date)
 }
 
 pub spec fn carries_out(tour: Tour, booking: Booking) -> Bool {
@@ -176,17 +201,38 @@ pub spec fn carries_out(tour: Tour, booking: Booking) -> Bool {
     and every occasion in booking.occasions { tour.engagements.has(booking.engagement(occasion)) }
 }
 
+// Whether each traveller has a tour that keeps a booking's dates, and is away for all of its trip.
+pub spec fn is_carried_out(booking: Booking, tours: [Tour]) -> Bool {
+  opaque
+
+  every person in booking.party {
+    any tour in tours { tour.person == person and carries_out(tour, booking) }
+  }
+}
+
+// Whether each of a tour's dates, and each of its minutes away, is for one of these bookings.
 pub spec fn is_booked(tour: Tour, bookings: [Booking]) -> Bool {
-  every engagement in tour.engagements {
+  opaque
+
+  are_dates_booked = every date in tour.engagements {
+    any booking in bookings { booking.takes(tour.person, date) }
+  }
+
+  are_dates_booked and every minute in tour.away().from..tour.away().until {
     any booking in bookings {
-      booking.party.has(tour.person) and booking.engagements().has(engagement)
+      booking.party.has(tour.person) and booking.trip.away().includes(minute)
     }
   }
-    and every minute in tour.away().from..tour.away().until {
-      any booking in bookings {
-        booking.party.has(tour.person) and booking.trip.away().includes(minute)
-      }
+}
+
+pub spec fn are_apart(tours: [Tour]) -> Bool {
+  opaque
+
+  every one in tours {
+    every other in tours {
+      one == other or one.person != other.person or not one.away().overlaps(other.away())
     }
+  }
 }
 
 // It doesn't say which shifts lack cover or how much is left, since later trips change both.
@@ -207,17 +253,14 @@ pub type Diary {
   pub readonly covered: Set<Shift> = Set(),
 }
   // Every trip has a way there in time, and a way back afterward.
-  claim every booking in @bookings { booking.is_possible(@running.value) }
+  claim every booking in @bookings {
+    booking.is_possible(@running.value) and booking.is_snug(@running.value)
+  }
   claim every tour in @tours {
     tour.is_possible(@running.value) and tour.is_shortest(@running.value)
   }
-  // Each traveller has a tour that keeps a booking's dates, and is away for all of its trip.
-  claim every booking in @bookings {
-    every person in booking.party {
-      any tour in @tours { tour.person == person and carries_out(tour, booking) }
-    }
-  }
-  // No tour has a date, or a minute away, that isn't a booking's.
+  // A person's tours have just the dates, and just the time away, of the bookings that take them.
+  claim every booking in @bookings { is_carried_out(booking, @tours) }
   claim every tour in @tours { is_booked(tour, @bookings) }
   // Every shift that the doctor is away for has cover.
   claim every booking in @bookings {
@@ -231,13 +274,11 @@ pub type Diary {
   }
   claim @covered.size <= @relief_limit
   // Nobody is on two trips at once, or has a date that they can't get to from an earlier one.
-  claim every one in @tours {
-    every other in @tours {
-      one == other or one.person != other.person or not one.away().overlaps(other.away())
-    }
+  claim are_apart(@tours)
+  claim every one in @bookings {
+    every other in @bookings { can_keep_both(one, other, @running.value) }
   }
-  claim every person: Person { can_keep_all(dates_of(@bookings, person), @running.value) }
-  claim are_children_accompanied(@tours)
+  claim children_have_an_adult(@tours)
 
 pub fn Diary.new(running: [Leg], rota: [Shift], relief_limit: Size) -> Diary {
   claim result.running.value == running and result.rota.value == rota
@@ -269,15 +310,31 @@ pub spec fn Diary.could_part_children(self, booking: Booking) -> Bool {
       ))
 }
 
+// Whether a trip is one that a planner would book, and clashes with none that's here.
+pub spec fn Diary.has_time_for(self, booking: Booking) -> Bool {
+  booking.is_possible(@running.value)
+    and booking.is_snug(@running.value)
+    and every other in @bookings { not booking.clashes_with(other, @running.value) }
+}
+
+// Whether booking a trip would keep all the diary's rules.
+pub spec fn Diary.has_room_for(self, booking: Booking) -> Bool {
+  opaque
+
+  @has_time_for(booking)
+    and @covered.size + @uncovered(booking).size <= @relief_limit
+    and (not @could_part_children(booking) or children_have_an_adult(@tours_with(booking)))
+}
+
+// Whether a trip needs no more relief, or else relief was agreed and enough is left.
+pub spec fn Diary.has_cover_for(self, booking: Booking, may_use_relief: Bool) -> Bool {
+  needed = @uncovered(booking).size
+  needed == 0 or (may_use_relief and @covered.size + needed <= @relief_limit)
+}
+
 pub fn Diary.refusal(self, booking: Booking, may_use_relief: Bool) -> Refusal? {
   proved require booking.is_possible(@running.value) and booking.is_snug(@running.value)
-  spec needed = @uncovered(booking).size
-  spec is_free = every other in @bookings { not booking.clashes_with(other, @running.value) }
-  spec has_cover = needed == 0 or (may_use_relief and @covered.size + needed <= @relief_limit)
-  claim if result is none { is_free and has_cover }
-  claim if is_free and has_cover {
-    result is none or (result is some(:no_adult(_)) and @could_part_children(booking))
-  }
+  claim (result is none) == (@has_room_for(booking) and @has_cover_for(booking, may_use_relief))
 
   if @clash(booking) is some(clash) { return clash }
   if @parts_children(booking) is some(other) { return :no_adult(other) }
@@ -290,6 +347,9 @@ pub fn Diary.refusal(self, booking: Booking, may_use_relief: Bool) -> Refusal? {
 }
 
 pub fn Diary.clash(self, booking: Booking) -> Refusal? {
+  proved require booking.is_possible(@running.value) and booking.is_snug(@running.value)
+  claim (result is none) == @has_time_for(booking)
+
   met = @bookings.filter(other => booking.meets(other))
   if met.first_where(other => booking.coincides_with(other)) is some(other) {
     return :same_time(other)
@@ -304,6 +364,10 @@ pub fn Diary.clash(self, booking: Booking) -> Refusal? {
 
 // If this trip would leave the younger children without an adult, another one that's to blame.
 fn Diary.parts_children(self, booking: Booking) -> Booking? {
+  proved require @has_time_for(booking)
+  claim (result is none)
+    == (not @could_part_children(booking) or children_have_an_adult(@tours_with(booking)))
+
   if not @bookings.any(other => booking.meets(other)) { return none }
 
   suspects = @bookings.filter(other => {
@@ -328,9 +392,12 @@ fn Diary.parts_children(self, booking: Booking) -> Booking? {
 
 // Whether the younger children would have an adult, if there were just these two trips.
 fn Diary.go_together(self, booking: Booking, other: Booking) -> Bool {
+  proved require @has_time_for(booking) and @bookings.has(other)
+
   pair = [booking, other]
   tours = Person.all.filter_map(person => {
-    dates = dates_of(pair, person)
+    dates = pair.filter(it => it.party.has(person)).flat_map(it => it.engagements())
+    proof dates_can_be_kept(self, booking, person, dates)
     if dates.is_empty() { none } else { tour_of(@running.value, person, dates) }
   })
 
@@ -339,20 +406,65 @@ fn Diary.go_together(self, booking: Booking, other: Booking) -> Bool {
 
 // A traveller's tour for this booking, which takes in any of theirs that its trip overlaps.
 fn Diary.tour_with(self, booking: Booking, person: Person) -> Tour {
+  proved require @has_time_for(booking) and booking.party.has(person)
+  claim result.person == person and is_joined(result, booking, @tours)
+  claim result.is_possible(@running.value) and result.is_shortest(@running.value)
+  claim @tours.any(tour => booking.joins(tour))
+    or result.services() == booking.trip.outward + booking.trip.homeward
+
   joined = @tours.filter(tour => tour.person == person and booking.joins(tour))
-  if joined.is_empty() { return booking.alone(person) }
-  tour_of(@running.value, person, joined.flat_map(it => it.engagements) + booking.engagements())
+  alone = booking.alone(person)
+  proof alone_is_a_tour(alone, booking, @running.value)
+  if joined.is_empty() { return alone }
+
+  dates = joined.flat_map(it => it.engagements) + booking.engagements()
+  prove every date: Engagement {
+    dates.has(date)
+      == (alone.engagements.has(date) or any other in joined { other.engagements.has(date) })
+  }
+
+  proof dates_can_be_kept(self, booking, person, dates)
+  tour = tour_of(@running.value, person, dates)
+  prove every date: Engagement { tour.engagements.has(date) == dates.has(date) }
+  proof joining_adds_no_time(tour, alone, joined, @running.value)
+  prove every other in joined {
+    @tours.has(other) and other.person == person and booking.joins(other)
+  }
+
+  tour
 }
 
 fn Diary.tours_with(self, booking: Booking) -> List<Tour> {
-  @tours.filter(tour => not booking.joins(tour))
-    + booking.party.map(person => @tour_with(booking, person))
+  proved require @has_time_for(booking)
+  claim are_apart(result) and is_carried_out(booking, result)
+  claim every other in @bookings { is_carried_out(other, result) }
+  claim every tour in result {
+    tour.is_possible(@running.value) and tour.is_shortest(@running.value)
+  }
+
+  claim every tour in result { is_booked(tour, @bookings + [booking]) }
+  claim if can_travel(booking.party) and not @could_part_children(booking) {
+    children_have_an_adult(result)
+  }
+
+  joined = booking.party.map(person => @tour_with(booking, person))
+  spec made = joined
+  tours = @tours.filter(tour => not booking.joins(tour)) + joined
+  prove is_rejoined(tours, made, booking, self)
+  proof tours_stay_apart(tours, made, booking, self)
+  proof bookings_stay_carried_out(tours, made, booking, self)
+  proof tours_stay_booked(tours, made, booking, self, @bookings + [booking])
+  proof if can_travel(booking.party) and not @could_part_children(booking) {
+    prove booking.trip.away().from < booking.trip.away().until
+    children_stay_accompanied(tours, made, booking, self)
+  }
+
+  tours
 }
 
 pub fn Diary.book(edit self, booking: Booking) {
-  proved require booking.is_possible(@running.value) and booking.is_snug(@running.value)
+  proved require @has_room_for(booking)
   require can_travel(booking.party)
-  require @refusal(booking, may_use_relief: true) is none
   claim @bookings == old @bookings + [booking]
   claim every shift: Shift {
     @covered.has(shift)
@@ -361,10 +473,10 @@ pub fn Diary.book(edit self, booking: Booking) {
 
   claim @running == old @running and @rota == old @rota and @relief_limit == old @relief_limit
 
-  tours = booking.party.map(person => @tour_with(booking, person))
+  proof leaves_time_for_all(self, booking)
+  tours = @tours_with(booking)
   for shift in @uncovered(booking) { @covered.add(shift) }
-  @tours.retain(tour => not booking.joins(tour))
-  @tours.append(tours)
+  @tours = tours
   @bookings.push(booking)
 }
 
@@ -381,6 +493,10 @@ pub fn Diary.tour_on(self, person: Person, night: Int) -> read Tour? {
 }
 
 pub fn Diary.is_away(self, person: Person, night: Int) -> Bool {
+  claim result == any tour in @tours {
+    tour.person == person and tour.away().reaches_midnight(night)
+  }
+
   @tour_on(person, night) is not none
 }
 
@@ -404,6 +520,10 @@ pub proof fn the_island_always_has_a_doctor(diary: Diary, minute: Int) {
   claim every shift in diary.rota.value {
     if is_away and shift.span.from <= minute < shift.span.until { diary.covered.has(shift) }
   }
+
+  prove if is_away {
+    diary.bookings.any(it => it.party.has(:doctor) and it.trip.away().includes(minute))
+  }
 }
 
 // Another harm: being told that you can get home, and missing the boat. The minutes are those that
@@ -415,6 +535,8 @@ pub proof fn nobody_misses_the_way_home(diary: Diary) {
       notice = if tour.last().place == :port { 20 } else { 10 }
       at_the_stop + notice <= tour.homeward[0].departs
     }
+  } by {
+    dates_are_in_order(tour, diary.running.value)
   }
 }
 
@@ -433,6 +555,8 @@ pub proof fn nobody_is_late(diary: Diary) {
     first.hop.from() == :island
       and last.hop.to() == tour.first().place
       and every engagement in tour.engagements { at_the_door <= engagement.occasion.from }
+  } by {
+    dates_are_in_order(tour, diary.running.value)
   }
 }
 
@@ -450,6 +574,63 @@ pub proof fn nobody_misses_a_change(diary: Diary) {
     makes_every_change(tour.outward)
       and makes_every_change(tour.homeward)
       and every legs in tour.between { makes_every_change(legs) }
+  }
+}
+
+// Being expected at the next date with no way to get there, or at two at once.
+pub proof fn nobody_is_in_two_places(diary: Diary) {
+  claim every tour in diary.tours {
+    every i, legs in tour.between {
+      is_in_time(tour.engagements[i], legs, tour.engagements[i + 1])
+    }
+  } by {
+    prove leads_on(tour.engagements[i], legs, tour.engagements[i + 1], diary.running.value)
+  }
+
+  claim every one in diary.bookings {
+    every other in diary.bookings {
+      if one.commitment_id != other.commitment_id and one.party.any(it => other.party.has(it)) {
+        every first in one.occasions {
+          every next in other.occasions { next.from < first.from or first.until + 10 <= next.from }
+        }
+      }
+    }
+  }
+}
+
+spec fn is_in_time(first: Engagement, legs: [Leg], next: Engagement) -> Bool {
+  if legs.size == 0 {
+    return first.place == next.place
+      and (first.commitment_id == next.commitment_id
+        or first.occasion.until + 10 <= next.occasion.from)
+  }
+
+  last = legs[legs.size - 1]
+  legs[0].hop.from() == first.place
+    and first.occasion.until + 10 + 10 <= legs[0].departs
+    and last.hop.to() == next.place
+    and last.departs + minutes_on_board(last.hop.mode) + 10 <= next.occasion.from
+}
+
+// The younger children being off the island, for any minute at all, with no adult in the same
+// place.
+pub proof fn the_children_never_travel_alone(diary: Diary, minute: Int) {
+  claim every theirs in diary.tours {
+    if theirs.person == :children and theirs.away().includes(minute) {
+      any adults in diary.tours {
+        (adults.person == :doctor or adults.person == :partner)
+          and adults.away().includes(minute)
+          and adults.services() == theirs.services()
+      }
+    }
+  }
+
+  prove every one in diary.tours {
+    every other in diary.tours {
+      if one.services() == other.services() { one.away() == other.away() }
+    }
+  } by {
+    same_legs_same_time(one, other)
   }
 }
 

@@ -143,7 +143,15 @@ pub fn plan_month(answers: Answers, season: Season) -> Month {
       prove every earlier in listed[..at] { earlier.id != commitment.id }
       prove trips_of(before.bookings, commitment.id).size == 0
       prove misses_of(misses, commitment.id).size == 0
+      prove terms.party.has(:doctor) or terms.party.has(:partner) or terms.party.has(:teenager)
       prove terms.party.size > 0
+    }
+
+    prove if answers.is_numbered() {
+      trips_for(diary.bookings, listed[..at]) == before.bookings
+    } by {
+      prove every earlier in listed[..at] { earlier.id != commitment.id }
+      are_those_above(listed[..at], commitment.id, before, diary, misses, missed)
     }
 
     proof if answers.is_numbered() {
@@ -157,6 +165,10 @@ pub fn plan_month(answers: Answers, season: Season) -> Month {
         answers.household,
         season,
       )
+    }
+
+    proof if answers.is_numbered() {
+      one_more_is_settled(listed, at, diary, misses + missed, answers.household, season)
     }
 
     misses.append(missed)

@@ -12,7 +12,9 @@ fn plan(commitments: [Commitment], season: Season, weather: Weather = :ordinary)
   plan_month(Answers { household: everyone, commitments, weather }, season)
 }
 
-fn Month.missed_dates(self) -> List<Int> { @misses.map(miss => day_of(miss.occasion.from) + 1).sorted() }
+fn Month.missed_dates(self) -> List<Int> {
+  @misses.map(miss => day_of(miss.occasion.from) + 1).sorted()
+}
 
 fn Month.night_dates(self, person: Person) -> List<Int> {
   @diary.nights_away(person).map(night => night + 1).sorted()

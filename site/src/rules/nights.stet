@@ -123,6 +123,11 @@ fn nights_counted(diary: Diary) -> List<Int> {
   days = List.filled_by(days_a_month, day => day)
   prove every day in 0..days_a_month { days[day] == day and days.has(day) }
   nights = Set.of(days + diary.nights_away(:doctor).keys() + diary.nights_away(:partner).keys())
+  prove every day: Int {
+    diary.nights_away(:doctor).has(day) == diary.is_away(:doctor, day)
+      and diary.nights_away(:partner).has(day) == diary.is_away(:partner, day)
+  }
+
   nights.keys().sorted()
 }
 

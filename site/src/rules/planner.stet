@@ -1,9 +1,10 @@
 // Tries each occasion of a commitment against a diary, and books those that can be kept.
 import ./clock { Span }
 import ./commitment { Terms }
-import ./diary { Booking, Diary, Refusal }
+import ./diary { Booking, Diary, Refusal, leaves_time_for_all }
 import ./route { Leg }
 import ./schedule { are_in_turn }
+import ./tour { Engagement, can_go_on }
 import ./trip { Trip, forces_night, off_the_timetable, shortest_trip }
 
 part proofs/planner
@@ -21,13 +22,17 @@ pub spec fn suits(booking: Booking, terms: Terms) -> Bool {
     and booking.trip.place == terms.place
 }
 
+spec fn is_admitted(booking: Booking, diary: Diary, terms: Terms) -> Bool {
+  diary.has_room_for(booking) and diary.has_cover_for(booking, terms.may_use_relief)
+}
+
 // Whether an attempt is for the right trip, and gives the true reasons against it.
 spec fn Attempt.is_true_of(self, diary: Diary, terms: Terms, above: [Booking]) -> Bool {
   @booking.is_possible(diary.running.value)
     and @booking.is_snug(diary.running.value)
     and suits(@booking, terms)
     and @is_too_long == (@booking.extra_nights(above) > terms.extra_nights)
-    and @refusal == diary.refusal(@booking, terms.may_use_relief)
+    and (@refusal is none) == is_admitted(@booking, diary, terms)
 }
 
 // Whether a trip is the one to book, and the diary would take it.
@@ -36,7 +41,7 @@ spec fn is_allowed(booking: Booking, diary: Diary, terms: Terms, above: [Booking
     and booking.is_snug(diary.running.value)
     and suits(booking, terms)
     and booking.extra_nights(above) <= terms.extra_nights
-    and diary.refusal(booking, terms.may_use_relief) is none
+    and is_admitted(booking, diary, terms)
 }
 
 // Whether the services that run, the nights agreed and the relief agreed all allow a trip.
@@ -59,6 +64,15 @@ pub spec fn would_cost(rival: Booking, kept: Booking, running: [Leg]) -> Bool {
   rival.meets(kept) and not every occasion in kept.occasions { rival.occasions.has(occasion) }
 }
 
+// Whether `rival` would join another commitment's trip, while the younger children are on it or are
+// away at the same time. Then a date can be lost that a later one would have made possible.
+pub spec fn involves_the_children(rival: Booking, diary: Diary) -> Bool {
+  others = diary.bookings.filter(it => it.commitment_id != rival.commitment_id)
+  others.any(other => rival.meets(other))
+    and (rival.party.has(:children)
+      or others.any(it => it.party.has(:children) and it.trip.away().overlaps(rival.trip.away())))
+}
+
 // Whether a trip for any of the occasions asked for could go in the diary, at no cost to the rest.
 pub spec fn could_be_added(
   rival: Booking,
@@ -70,6 +84,7 @@ pub spec fn could_be_added(
   is_within_terms(rival, diary, terms, above)
     and every occasion in rival.occasions { asked.has(occasion) }
     and every kept in diary.bookings { not would_cost(rival, kept, diary.running.value) }
+    and not involves_the_children(rival, diary)
 }
 
 // Books what it can, and returns the rest. The diary has the commitments above this one.
@@ -129,19 +144,9 @@ pub fn keep(edit diary: Diary, terms: Terms, occasions: [Span]) -> List<Miss> {
     invariant 0 <= at <= clear.size
     invariant before <= diary.bookings.size and diary.bookings[..before] == old diary.bookings
     invariant every booking in diary.bookings[before..] { suits(booking, terms) }
-    invariant is_permutation(
-      diary.bookings[before..].flat_map(it => it.occasions)
-        + (open?.occasions else [])
-        + misses.map(it => it.occasion),
-      clear[..at],
-    )
+    invariant accounts_for(diary.bookings[before..], open?.occasions else [], misses, clear[..at])
     invariant every miss in misses { suits(miss.attempt.booking, terms) }
-    invariant every shift in diary.covered {
-      old diary.covered.has(shift)
-        or (terms.may_use_relief
-          and any booking in diary.bookings[before..] { booking.takes_doctor_from(shift) })
-    }
-
+    invariant has_only_agreed_relief(old diary, diary, terms)
     invariant every booking in diary.bookings[before..] {
       booking.is_snug(diary.running.value) and booking.needs_every_night(diary.running.value)
     }
@@ -158,6 +163,15 @@ pub fn keep(edit diary: Diary, terms: Terms, occasions: [Span]) -> List<Miss> {
     if open is some(booking) and can_go_home_before(diary, booking, occasion) {
       spec unbooked = diary
       diary.book(booking)
+      proof booking_is_accounted_for(
+        old diary,
+        unbooked,
+        diary,
+        terms,
+        booking,
+        misses,
+        clear[..at],
+      )
       proof if is_first_try {
         booking_stays_on_course(unbooked, diary, terms, above, clear, at, booking, misses)
       }
@@ -173,6 +187,16 @@ pub fn keep(edit diary: Diary, terms: Terms, occasions: [Span]) -> List<Miss> {
         keeping_stays_on_course(diary, terms, above, clear, at, open, misses, booking)
       }
 
+      spec next = at + booking.occasions.size - so_far.size
+      proof keeping_is_accounted_for(
+        diary.bookings[before..],
+        so_far,
+        booking.occasions,
+        misses,
+        clear,
+        at,
+        next,
+      )
       at += booking.occasions.size - so_far.size
       open = booking
     } else {
@@ -180,6 +204,7 @@ pub fn keep(edit diary: Diary, terms: Terms, occasions: [Span]) -> List<Miss> {
         missing_stays_on_course(diary, terms, above, clear, at, open, misses, attempt)
       }
 
+      proof missing_is_accounted_for(diary.bookings[before..], so_far, misses, attempt, clear, at)
       misses.push(Miss { occasion, attempt })
       at += 1
     }
@@ -188,9 +213,16 @@ pub fn keep(edit diary: Diary, terms: Terms, occasions: [Span]) -> List<Miss> {
   if open is some(booking) {
     spec unbooked = diary
     diary.book(booking)
+    proof booking_is_accounted_for(old diary, unbooked, diary, terms, booking, misses, clear[..at])
     proof if is_first_try {
       booking_stays_on_course(unbooked, diary, terms, above, clear, at, booking, misses)
     }
+  }
+
+  prove clear[..at] == clear
+  proof all_are_accounted_for(diary.bookings[before..], misses, clear, clashes, occasions)
+  proof if is_first_try {
+    clashes_have_no_rival(diary, terms, above, occasions, clear, clashes)
   }
 
   clashes + misses
@@ -199,9 +231,32 @@ pub fn keep(edit diary: Diary, terms: Terms, occasions: [Span]) -> List<Miss> {
 // A date that clashes does so whichever others are kept. With those out of the way, a trip can stay
 // on past one for a later date.
 fn set_clashes_aside(diary: Diary, terms: Terms, occasions: [Span]) -> (List<Span>, List<Miss>) {
+  proved require are_in_turn(occasions)
+  claim are_in_turn(result.0)
+  claim is_permutation(result.0 + result.1.map(it => it.occasion), occasions)
+  claim every occasion in result.0 {
+    is_clear(occasion, terms, diary.bookings, diary.running.value)
+  }
+
+  claim every miss in result.1 {
+    suits(miss.attempt.booking, terms)
+      and always_clashes(miss.occasion, terms, diary.bookings, diary.running.value)
+  }
+
+  spec running = diary.running.value
   var clear = List<Span>(), clashes = List<Miss>()
-  for occasion in occasions {
-    if diary.clash(booking_for(diary, terms, [occasion])) is none {
+  for at, occasion in occasions {
+    invariant are_in_turn(clear) and every earlier in clear { occasions[..at].has(earlier) }
+    invariant is_permutation(clear + clashes.map(it => it.occasion), occasions[..at])
+    invariant every earlier in clear { is_clear(earlier, terms, diary.bookings, running) }
+    invariant every miss in clashes {
+      suits(miss.attempt.booking, terms)
+        and always_clashes(miss.occasion, terms, diary.bookings, running)
+    }
+
+    alone = booking_for(diary, terms, [occasion])
+    proof one_date_decides(alone, occasion, terms, diary)
+    if diary.clash(alone) is none {
       clear.push(occasion)
     } else {
       clashes.push(Miss { occasion, attempt: attempt_at(diary, terms, diary.bookings, [occasion]) })
@@ -280,6 +335,10 @@ fn attempt_at(diary: Diary, terms: Terms, above: [Booking], occasions: [Span]) -
 }
 
 fn booking_for(diary: Diary, terms: Terms, occasions: [Span]) -> Booking {
+  proved require occasions.size > 0 and are_in_turn(occasions)
+  claim result.is_possible(diary.running.value) and result.is_snug(diary.running.value)
+  claim suits(result, terms) and result.occasions == occasions
+
   stay = covering(occasions)
   trip = shortest_trip(diary.running.value, terms.place, stay) else off_the_timetable()
   Booking { commitment_id: terms.commitment_id, party: terms.party, occasions, trip }

@@ -1,13 +1,13 @@
 // What the page promises an applicant, from their answers to what the verdict shows. Nothing here
 // runs. README.md has each promise in plain words, and says where its proof stops.
 import ./commitment { Commitment, nights_agreed }
-import ./diary { Booking }
+import ./diary { Booking, carries_out, is_away_for_a_booking, the_island_always_has_a_doctor }
 import ./household { Person }
 import ./month { settles, trips_for }
 import ./nights { cause_of, nights_away, sitter_nights }
 import ./outlook { Outlook, outcomes, score, tally }
 import ./planner { could_be_added, suits }
-import ./rota { duty_due }
+import ./rota { duty_due, is_the_rota }
 import ./route { Leg }
 import ./season { Season }
 import ./timetable { is_printed, meets_a_gale }
@@ -67,6 +67,19 @@ pub proof fn the_right_people_go_to_the_right_place(
   }
 }
 
+// Everyone who goes to a kept date has a whole trip to be shown for it, and can make that trip.
+pub proof fn every_traveller_has_a_tour(outlook: Outlook, season: Season, commitment: Commitment) {
+  spec month = outlook.month(season)
+  claim every outcome in outcomes(month, commitment) {
+    booking = outcome.attempt.booking
+    every person in booking.party {
+      outcome.fate != :kept
+        or (month.diary.tour_for(person, booking.engagement(outcome.occasion)) is some(tour)
+          and tour.is_possible(month.diary.running.value))
+    }
+  }
+}
+
 // A planner that refused everything would keep the other promises, but not this one.
 pub proof fn no_date_is_given_up_needlessly(
   outlook: Outlook,
@@ -94,7 +107,7 @@ pub proof fn the_boats_are_those_that_sail(outlook: Outlook, season: Season, leg
 
 pub proof fn no_ferry_is_taken_in_a_gale(outlook: Outlook, season: Season) {
   claim every tour in outlook.month(season).diary.tours {
-    every leg in tour.legs() {
+    every leg in tour.services() {
       is_printed(leg, season) and not meets_a_gale(leg, season, outlook.answers.weather)
     }
   }
@@ -105,7 +118,7 @@ pub proof fn no_ferry_is_taken_in_a_gale(outlook: Outlook, season: Season) {
   }
 
   prove every tour in diary.tours {
-    every leg in tour.legs() { diary.running.value.has(leg) }
+    every leg in tour.services() { diary.running.value.has(leg) }
   }
 }
 
@@ -115,6 +128,24 @@ pub proof fn no_duty_goes_uncovered(outlook: Outlook, season: Season, minute: In
   spec is_away = month.diary.tours.any(it => it.person == :doctor and it.away().includes(minute))
   claim if is_away and duty_due(minute) is not none {
     month.relief().any(shift => shift.span.includes(minute))
+  }
+
+  if month.diary.tours.first_where(it => it.person == :doctor and it.away().includes(minute))
+      is some(tour) {
+    (out, home) = (tour.outward[0], tour.homeward[tour.homeward.size - 1])
+    prove month.diary.running.value.has(out) and month.diary.running.value.has(home)
+    prove is_printed(out, season) and is_printed(home, season)
+    prove home.hop.mode == :ferry
+    prove -7 * 1440 <= minute < 35 * 1440 + 65
+    prove is_the_rota(month.diary.rota.value)
+    prove duty_due(minute) is none
+      or any shift in month.diary.rota.value { shift.span.includes(minute) }
+    the_island_always_has_a_doctor(month.diary, minute)
+    prove every shift in month.diary.rota.value {
+      if shift.span.includes(minute) {
+        month.diary.covered.has(shift) and month.relief().has(shift)
+      }
+    }
   }
 }
 
@@ -142,6 +173,21 @@ pub proof fn every_night_away_is_explained(outlook: Outlook, season: Season, per
       and any it in tour.engagements {
         forces_night(month.diary.running.value, it.place, it.occasion, night.day)
       }
+  }
+
+  prove every tour in month.diary.tours {
+    every night in tour.away().from.floor_div(1440)..tour.away().until.floor_div(1440) {
+      any it in tour.engagements {
+        forces_night(month.diary.running.value, it.place, it.occasion, night)
+      }
+    }
+  } by {
+    is_away_for_a_booking(month.diary, tour, night * 1440 + 1439)
+    prove any booking in month.diary.bookings {
+      booking.trip.away().reaches_midnight(night)
+        and carries_out(tour, booking)
+        and booking.needs_every_night(month.diary.running.value)
+    }
   }
 }
 

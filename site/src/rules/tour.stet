@@ -2,9 +2,11 @@
 // home after the last.
 import ./clock { Span, day_of }
 import ./household { Person }
-import ./journey { earliest, is_workable }
-import ./route { Destination, Leg, Place, hops_between, hops_home, hops_to }
-import ./trip { Trip, off_the_timetable, shortest_trip, walking_minutes }
+import ./journey { earliest, is_workable, latest }
+import ./route { Destination, Hop, Leg, Place, hops_between, hops_home, hops_to }
+import ./trip { off_the_timetable, walking_minutes }
+
+part proofs/tour
 
 // It takes this long to get from one commitment to another in the same place.
 pub const changeover_minutes = 10
@@ -84,7 +86,13 @@ pub fn Tour.away(self) -> Span {
 }
 
 // Every service that's taken, in order.
-pub fn Tour.legs(self) -> List<Leg> { @outward + @between.flat_map(legs => legs) + @homeward }
+pub spec fn Tour.services(self) -> [Leg] { @outward + @between.flat_map(legs => legs) + @homeward }
+
+pub fn Tour.legs(self) -> List<Leg> {
+  claim result == @services()
+
+  @outward + @between.flat_map(legs => legs) + @homeward
+}
 
 // Where the person sleeps on one of the tour's nights.
 pub fn Tour.bed(self, night: Int) -> Place {
@@ -93,6 +101,8 @@ pub fn Tour.bed(self, night: Int) -> Place {
 }
 
 pub spec fn Tour.is_possible(self, running: [Leg]) -> Bool {
+  opaque
+
   is_workable(@outward, hops_to(@first().place), running)
     and @outward[@outward.size - 1].arrives() + walking_minutes <= @first().occasion.from
     and every engagement in @engagements { engagement.occasion.from < engagement.occasion.until }
@@ -103,16 +113,22 @@ pub spec fn Tour.is_possible(self, running: [Leg]) -> Bool {
     and @last().occasion.until + walking_minutes <= @homeward[0].boards()
 }
 
-pub spec fn serves(trip: Trip, engagement: Engagement, running: [Leg]) -> Bool {
-  trip.is_possible(running) and trip.place == engagement.place and trip.stay == engagement.occasion
-}
-
 // Whether no way to the first date leaves later, and none from the last is home sooner.
 pub spec fn Tour.is_shortest(self, running: [Leg]) -> Bool {
-  every rival: Trip {
-    (not serves(rival, @first(), running) or rival.away().from <= @away().from)
-      and (not serves(rival, @last(), running) or @away().until <= rival.away().until)
+  opaque
+
+  every rival: List<Leg> {
+    if is_workable(rival, hops_to(@first().place), running)
+        and rival[rival.size - 1].arrives() + walking_minutes <= @first().occasion.from {
+      rival[0].departs <= @away().from
+    }
   }
+    and every rival: List<Leg> {
+      if is_workable(rival, hops_home(@last().place), running)
+          and @last().occasion.until + walking_minutes <= rival[0].boards() {
+        @away().until <= rival[rival.size - 1].arrives()
+      }
+    }
 }
 
 // The tour that keeps these dates, in whatever order they're given.
@@ -124,22 +140,31 @@ pub fn tour_of(running: [Leg], person: Person, dates: [Engagement]) -> Tour {
 
   engagements = dates.sorted_by(it => it.occasion.from)
   (first, last) = (engagements[0], engagements[engagements.size - 1])
-  there = shortest_trip(running, first.place, first.occasion) else off_the_timetable()
-  back = shortest_trip(running, last.place, last.occasion) else off_the_timetable()
+  outward = latest(running, hops_to(first.place), first.occasion.from - walking_minutes)
+    else off_the_timetable()
+  homeward = earliest(running, hops_home(last.place), last.occasion.until + walking_minutes)
+    else off_the_timetable()
   between = List.filled_by(engagements.size - 1, i => {
     way_on(running, engagements[i], engagements[i + 1]) else never
   })
 
-  Tour { person, engagements, outward: there.outward, between, homeward: back.homeward }
+  Tour { person, engagements, outward, between, homeward }
 }
 
 // Whether, on each of the younger children's tours, one adult takes all the same services.
-pub fn are_children_accompanied(tours: [Tour]) -> Bool {
-  claim result == every theirs in tours {
+pub spec fn children_have_an_adult(tours: [Tour]) -> Bool {
+  opaque
+
+  every theirs in tours {
     theirs.person != :children or any adults in tours {
-      (adults.person == :doctor or adults.person == :partner) and adults.legs() == theirs.legs()
+      (adults.person == :doctor or adults.person == :partner)
+        and adults.services() == theirs.services()
     }
   }
+}
+
+pub fn are_children_accompanied(tours: [Tour]) -> Bool {
+  claim result == children_have_an_adult(tours)
 
   adults = tours.filter(tour => tour.person is :doctor | :partner).map(tour => tour.legs())
   tours.all(tour => tour.person != :children or adults.has(tour.legs()))

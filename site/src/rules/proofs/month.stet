@@ -78,3 +78,47 @@ proof fn all_stay_settled(
     stays_settled(id, before, after, misses, missed, terms, above, terms.schedule.occasions())
   }
 }
+
+proof fn are_those_above(
+  listed: [Commitment],
+  id: Int,
+  before: Diary,
+  after: Diary,
+  misses: [Miss],
+  missed: [Miss],
+) {
+  require is_turn_of(id, before, after, missed) and listed.all(it => it.id != id)
+  require are_all_for(listed, before, misses)
+  claim trips_for(after.bookings, listed) == before.bookings
+
+  prove after.bookings == before.bookings + after.bookings[before.bookings.size..]
+}
+
+proof fn one_more_is_settled(
+  listed: [Commitment],
+  at: Int,
+  diary: Diary,
+  misses: [Miss],
+  household: Household,
+  season: Season,
+) {
+  require 0 <= at < listed.size and settles_all(listed[..at], diary, misses, household, season)
+
+  spec terms = listed[at].terms(household, season)
+
+  require settles(
+    diary,
+    misses,
+    terms,
+    trips_for(diary.bookings, listed[..at]),
+    terms.schedule.occasions(),
+  )
+
+  claim settles_all(listed[..at + 1], diary, misses, household, season)
+
+  prove every i in 0..at {
+    listed[..at + 1][..i] == listed[..at][..i] and listed[..at + 1][i] == listed[..at][i]
+  }
+
+  prove listed[..at + 1][..at] == listed[..at]
+}

@@ -1,8 +1,195 @@
 // Why the planner never gives up an occasion that it could have kept. None of this runs.
 part of planner
 
+// Whether a date leaves time for all of another trip's, wherever the same person needs both.
+spec fn is_clear_of(occasion: Span, terms: Terms, other: Booking, running: [Leg]) -> Bool {
+  own = Engagement { commitment_id: terms.commitment_id, place: terms.place, occasion }
+  not terms.party.any(person => other.party.has(person)) or every theirs in other.occasions {
+    not occasion.overlaps(theirs)
+      and (theirs.from < occasion.from or can_go_on(own, other.engagement(theirs), running))
+      and (occasion.from < theirs.from or can_go_on(other.engagement(theirs), own, running))
+  }
+}
+
+spec fn is_clear(occasion: Span, terms: Terms, above: [Booking], running: [Leg]) -> Bool {
+  opaque
+
+  every other in above { is_clear_of(occasion, terms, other, running) }
+}
+
+spec fn always_clashes(occasion: Span, terms: Terms, above: [Booking], running: [Leg]) -> Bool {
+  opaque
+
+  every rival: Booking {
+    if rival.is_possible(running) and suits(rival, terms) and rival.occasions.has(occasion) {
+      any other in above { rival.clashes_with(other, running) }
+    }
+  }
+}
+
+// Any trip for a date takes in its shortest one, so that's the only one to try for a clash.
+proof fn one_date_decides(alone: Booking, occasion: Span, terms: Terms, diary: Diary) {
+  spec running = diary.running.value
+
+  require alone.is_possible(running) and alone.is_snug(running)
+  require suits(alone, terms) and alone.occasions == [occasion]
+
+  claim if diary.has_time_for(alone) { is_clear(occasion, terms, diary.bookings, running) }
+  claim if not diary.has_time_for(alone) {
+    always_clashes(occasion, terms, diary.bookings, running)
+  }
+
+  prove alone.occasions.has(occasion) and alone.trip.stay == occasion
+  if diary.has_time_for(alone) {
+    leaves_time_for_all(diary, alone)
+    prove every other in diary.bookings { is_clear_of(occasion, terms, other, running) }
+  } else {
+    prove every rival: Booking {
+      every other in diary.bookings {
+        if rival.is_possible(running)
+            and suits(rival, terms)
+            and rival.occasions.has(occasion)
+            and alone.clashes_with(other, running) {
+          rival.clashes_with(other, running)
+        }
+      }
+    } by {
+      prove rival.trip.away().from <= alone.trip.away().from
+        and alone.trip.away().until <= rival.trip.away().until
+      prove rival.meets(other) and rival.engagement(occasion) == alone.engagement(occasion)
+    }
+  }
+}
+
+// Whether each occasion that's been tried is booked, on the open trip or missed, exactly once.
+spec fn accounts_for(booked: [Booking], open: [Span], misses: [Miss], tried: [Span]) -> Bool {
+  opaque
+
+  is_permutation(booked.flat_map(it => it.occasions) + open + misses.map(it => it.occasion), tried)
+}
+
+spec fn has_only_agreed_relief(start: Diary, diary: Diary, terms: Terms) -> Bool {
+  start.bookings.size <= diary.bookings.size and every shift in diary.covered {
+    start.covered.has(shift)
+      or (terms.may_use_relief and any booking in diary.bookings[start.bookings.size..] {
+        booking.takes_doctor_from(shift)
+      })
+  }
+}
+
+proof fn booking_is_accounted_for(
+  start: Diary,
+  before: Diary,
+  after: Diary,
+  terms: Terms,
+  booking: Booking,
+  misses: [Miss],
+  tried: [Span],
+) {
+  spec first = start.bookings.size
+
+  require has_only_agreed_relief(start, before, terms)
+    and before.has_cover_for(booking, terms.may_use_relief)
+  require accounts_for(before.bookings[first..], booking.occasions, misses, tried)
+  require after.bookings == before.bookings + [booking]
+  require every shift in after.covered {
+    before.covered.has(shift) or (before.rota.value.has(shift) and booking.takes_doctor_from(shift))
+  }
+
+  claim accounts_for(after.bookings[first..], [], misses, tried)
+  claim has_only_agreed_relief(start, after, terms)
+
+  prove after.bookings[first..] == before.bookings[first..] + [booking]
+  prove after.bookings[first..].flat_map(it => it.occasions)
+    == before.bookings[first..].flat_map(it => it.occasions) + booking.occasions
+}
+
+proof fn keeping_is_accounted_for(
+  booked: [Booking],
+  open: [Span],
+  longer: [Span],
+  misses: [Miss],
+  asked: [Span],
+  at: Int,
+  next: Int,
+) {
+  require 0 <= at <= next <= asked.size and longer == open + asked[at..next]
+  require accounts_for(booked, open, misses, asked[..at])
+  claim accounts_for(booked, longer, misses, asked[..next])
+
+  prove asked[..next] == asked[..at] + asked[at..next]
+}
+
+proof fn missing_is_accounted_for(
+  booked: [Booking],
+  open: [Span],
+  misses: [Miss],
+  attempt: Attempt,
+  asked: [Span],
+  at: Int,
+) {
+  require 0 <= at < asked.size and accounts_for(booked, open, misses, asked[..at])
+  claim accounts_for(
+    booked,
+    open,
+    misses + [Miss { occasion: asked[at], attempt }],
+    asked[..at + 1],
+  )
+
+  prove asked[..at + 1] == asked[..at] + [asked[at]]
+}
+
+proof fn all_are_accounted_for(
+  booked: [Booking],
+  misses: [Miss],
+  clear: [Span],
+  clashes: [Miss],
+  asked: [Span],
+) {
+  require accounts_for(booked, [], misses, clear)
+  require is_permutation(clear + clashes.map(it => it.occasion), asked)
+  claim is_permutation(
+    booked.flat_map(it => it.occasions) + (clashes + misses).map(it => it.occasion),
+    asked,
+  )
+
+  prove (clashes + misses).map(it => it.occasion)
+    == clashes.map(it => it.occasion) + misses.map(it => it.occasion)
+}
+
+// A trip that could be added keeps none of the dates that were set aside.
+proof fn clashes_have_no_rival(
+  diary: Diary,
+  terms: Terms,
+  above: [Booking],
+  asked: [Span],
+  clear: [Span],
+  clashes: [Miss],
+) {
+  require every other in above {
+    diary.bookings.has(other) and other.commitment_id != terms.commitment_id
+  }
+
+  require every miss in clashes {
+    always_clashes(miss.occasion, terms, above, diary.running.value)
+  }
+
+  require is_permutation(clear + clashes.map(it => it.occasion), asked)
+  claim every rival: Booking {
+    if could_be_added(rival, diary, terms, above, asked) {
+      could_be_added(rival, diary, terms, above, clear)
+        and every miss in clashes { not rival.occasions.has(miss.occasion) }
+    }
+  } by {
+    prove every other in above { not rival.clashes_with(other, diary.running.value) }
+    prove every miss in clashes { not rival.occasions.has(miss.occasion) }
+    prove every occasion in asked { (clear + clashes.map(it => it.occasion)).has(occasion) }
+    prove every occasion in rival.occasions { clear.has(occasion) }
+  }
+}
+
 // Whether a rival is `tried` or a longer trip, and the bends allow it. It may take in occasions and
-// trips from before `tried` sets out, but clashes with nothing else.
+// trips from before `tried` sets out. None of the dates in question clashes with anything else.
 spec fn extends(
   rival: Booking,
   tried: Booking,
@@ -18,8 +205,12 @@ spec fn extends(
     and every occasion in rival.occasions {
       tried.occasions.has(occasion) or later.has(occasion) or occasion.until <= sets_out
     }
+    and not involves_the_children(rival, diary)
+    and every occasion in tried.occasions { is_clear(occasion, terms, above, diary.running.value) }
+    and every occasion in later { is_clear(occasion, terms, above, diary.running.value) }
     and every other in diary.bookings {
-      not rival.clashes_with(other, diary.running.value) or other.trip.away().until <= sets_out
+      (above.has(other) and other.commitment_id != terms.commitment_id)
+        or other.trip.away().until <= sets_out
     }
 }
 
@@ -39,11 +230,34 @@ proof fn longer_is_no_easier(
   claim not attempt.is_too_long or any occasion in later { rival.occasions.has(occasion) }
 
   tried = attempt.booking
+  prove rival.trip.away().from <= tried.trip.away().from
+    and tried.trip.away().until <= rival.trip.away().until
+  prove every other in diary.bookings { not tried.clashes_with(other, diary.running.value) } by {
+    if above.has(other) {
+      clear_dates_never_clash(tried, terms, above, other, diary.running.value)
+    }
+  }
+
+  prove not diary.could_part_children(tried)
   cover_for_longer_is_enough(diary, tried, rival, terms.may_use_relief)
   fewer_extra_nights(tried, rival, later, above)
   if not any occasion in later { rival.occasions.has(occasion) } {
     fewer_extra_nights(tried, rival, [], above)
   }
+}
+
+proof fn clear_dates_never_clash(
+  tried: Booking,
+  terms: Terms,
+  above: [Booking],
+  other: Booking,
+  running: [Leg],
+) {
+  require suits(tried, terms) and above.has(other)
+  require every occasion in tried.occasions { is_clear(occasion, terms, above, running) }
+  claim not tried.clashes_with(other, running)
+
+  prove every occasion in tried.occasions { is_clear_of(occasion, terms, other, running) }
 }
 
 proof fn fewer_extra_nights(tried: Booking, rival: Booking, later: [Span], above: [Booking]) {
@@ -114,9 +328,15 @@ spec fn is_on_course(
   open: Booking?,
   misses: [Miss],
 ) -> Bool {
+  opaque
+
   0 <= at <= asked.size
     and terms.party.size > 0
     and are_in_turn(asked)
+    and every occasion in asked { is_clear(occasion, terms, above, diary.running.value) }
+    and every other in diary.bookings {
+      other.commitment_id == terms.commitment_id or above.has(other)
+    }
     and is_settled(diary, terms, asked[..at], open, misses)
     and is_home_in_time(diary, terms, asked[at..], open)
     and has_no_rival(diary, terms, above, asked, open, misses)
