@@ -8,7 +8,7 @@ import ./route { Hop, Leg, Mode, hops_home, hops_to }
 import ./schedule { are_in_turn }
 import ./tour {
   Engagement, Tour, are_children_accompanied, can_go_on, can_keep_all, children_have_an_adult,
-  could_go_on, dates_are_in_order, is_away_as_long, leads_on, same_legs_same_time, tour_of, way_on,
+  could_go_on, dates_are_in_order, is_away_as_long, leads_on, tour_of, way_on,
 }
 import ./trip { Trip, forces_night }
 
@@ -450,7 +450,6 @@ fn Diary.tours_with(self, booking: Booking) -> List<Tour> {
   joined = booking.party.map(person => @tour_with(booking, person))
   spec made = joined
   tours = @tours.filter(tour => not booking.joins(tour)) + joined
-  prove is_rejoined(tours, made, booking, self)
   proof tours_stay_apart(tours, made, booking, self)
   proof bookings_stay_carried_out(tours, made, booking, self)
   proof tours_stay_booked(tours, made, booking, self, @bookings + [booking])
@@ -595,6 +594,9 @@ pub proof fn nobody_is_in_two_places(diary: Diary) {
         }
       }
     }
+  } by {
+    prove can_keep_both(one, other, diary.running.value)
+    prove one.leaves_time_for(other, diary.running.value)
   }
 }
 
@@ -623,14 +625,6 @@ pub proof fn the_children_never_travel_alone(diary: Diary, minute: Int) {
           and adults.services() == theirs.services()
       }
     }
-  }
-
-  prove every one in diary.tours {
-    every other in diary.tours {
-      if one.services() == other.services() { one.away() == other.away() }
-    }
-  } by {
-    same_legs_same_time(one, other)
   }
 }
 

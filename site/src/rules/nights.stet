@@ -50,7 +50,6 @@ pub fn nights_away(month: Month, person: Person) -> List<Night> {
 
   days = month.diary.nights_away(person).keys().sorted()
   prove days.all_distinct(day => day)
-  prove every i in 1..days.size { days[i - 1] < days[i] }
   days.map(day => {
     tour = month.diary.tour_on(person, day) else never
     night_on(tour, month.timetable.printed, day)

@@ -141,12 +141,12 @@ pub fn keep(edit diary: Diary, terms: Terms, occasions: [Span]) -> List<Miss> {
   while at < clear.size {
     invariant diary.occasions_kept() + (open?.occasions.size else 0) + misses.size
       == old diary.occasions_kept() + at
-    invariant 0 <= at <= clear.size
+
+    // Only this commitment's trips are added, and they account for its occasions and its relief.
     invariant before <= diary.bookings.size and diary.bookings[..before] == old diary.bookings
-    invariant every booking in diary.bookings[before..] { suits(booking, terms) }
     invariant accounts_for(diary.bookings[before..], open?.occasions else [], misses, clear[..at])
-    invariant every miss in misses { suits(miss.attempt.booking, terms) }
     invariant has_only_agreed_relief(old diary, diary, terms)
+
     invariant every booking in diary.bookings[before..] {
       booking.is_snug(diary.running.value) and booking.needs_every_night(diary.running.value)
     }
@@ -219,7 +219,6 @@ pub fn keep(edit diary: Diary, terms: Terms, occasions: [Span]) -> List<Miss> {
     }
   }
 
-  prove clear[..at] == clear
   proof all_are_accounted_for(diary.bookings[before..], misses, clear, clashes, occasions)
   proof if is_first_try {
     clashes_have_no_rival(diary, terms, above, occasions, clear, clashes)
@@ -243,16 +242,10 @@ fn set_clashes_aside(diary: Diary, terms: Terms, occasions: [Span]) -> (List<Spa
       and always_clashes(miss.occasion, terms, diary.bookings, diary.running.value)
   }
 
-  spec running = diary.running.value
   var clear = List<Span>(), clashes = List<Miss>()
   for at, occasion in occasions {
     invariant are_in_turn(clear) and every earlier in clear { occasions[..at].has(earlier) }
     invariant is_permutation(clear + clashes.map(it => it.occasion), occasions[..at])
-    invariant every earlier in clear { is_clear(earlier, terms, diary.bookings, running) }
-    invariant every miss in clashes {
-      suits(miss.attempt.booking, terms)
-        and always_clashes(miss.occasion, terms, diary.bookings, running)
-    }
 
     alone = booking_for(diary, terms, [occasion])
     proof one_date_decides(alone, occasion, terms, diary)

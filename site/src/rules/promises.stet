@@ -134,7 +134,6 @@ pub proof fn no_duty_goes_uncovered(outlook: Outlook, season: Season, minute: In
       is some(tour) {
     (out, home) = (tour.outward[0], tour.homeward[tour.homeward.size - 1])
     prove month.diary.running.value.has(out) and month.diary.running.value.has(home)
-    prove is_printed(out, season) and is_printed(home, season)
     prove home.hop.mode == :ferry
     prove -7 * 1440 <= minute < 35 * 1440 + 65
     prove is_the_rota(month.diary.rota.value)
@@ -224,12 +223,8 @@ pub proof fn a_yes_loses_no_date(outlook: Outlook, season: Season, commitment: C
 
   month = outlook.month(season)
   listed = outlook.answers.current()
-  prove every it in listed {
-    outcomes(month, it).count(outcome => outcome.fate == :lost) >= 0
-  }
 
   prove outcomes(month, commitment).count(it => it.fate == :lost) <= tally(month, listed, :lost)
-  prove score(month, listed).lost == tally(month, listed, :lost)
 }
 
 // The promises above go by `Answers.current`. A yes would mean little if that left something out.

@@ -158,15 +158,11 @@ proof fn joining_adds_no_time(tour: Tour, alone: Tour, joined: [Tour], running: 
   }
 
   is_part(tour, alone, running)
+
+  // Each of the others is a part too.
   prove every other in joined { takes_in(tour, other) and shares_its_ends(tour, other) } by {
     is_part(tour, other, running)
   }
-
-  prove tour.engagements.has(tour.first()) and tour.engagements.has(tour.last())
-  prove alone.away().from <= tour.away().from
-    or any other in joined { other.away().from <= tour.away().from }
-  prove tour.away().until <= alone.away().until
-    or any other in joined { tour.away().until <= other.away().until }
 }
 
 // A tour sets out with whichever part has its first date, and comes home with that of its last.
@@ -180,8 +176,6 @@ proof fn is_part(tour: Tour, other: Tour, running: [Leg]) {
   require other.is_possible(running) and other.is_shortest(running)
   require every date in other.engagements { tour.engagements.has(date) }
   claim takes_in(tour, other) and shares_its_ends(tour, other)
-
-  prove other.engagements.has(other.first()) and other.engagements.has(other.last())
 
   is_away_as_long(tour, other, running)
   is_away_as_long(other, tour, running)
@@ -220,8 +214,6 @@ proof fn tours_stay_apart(after: [Tour], made: [Tour], booking: Booking, diary: 
     dates_are_in_order(other, diary.running.value)
     minute = max(tour.away().from, other.away().from)
     if tour.away().overlaps(other.away()) {
-      prove tour.away().includes(minute) and other.away().includes(minute)
-      prove not booking.trip.away().includes(minute)
       prove any it in diary.tours {
         it.person == tour.person and booking.joins(it) and it.away().includes(minute)
       }
@@ -297,8 +289,6 @@ proof fn children_stay_accompanied(after: [Tour], made: [Tour], booking: Booking
           not booking.joins(adults)
         }
       }
-    } by {
-      same_legs_same_time(adults, theirs)
     }
   } else {
     prove every tour in diary.tours { not booking.joins(tour) and after.has(tour) }
@@ -314,15 +304,11 @@ pub proof fn is_away_for_a_booking(diary: Diary, tour: Tour, minute: Int) {
       and carries_out(tour, booking)
   }
 
-  prove is_booked(tour, diary.bookings)
   prove every booking in diary.bookings {
     if booking.party.has(tour.person) and booking.trip.away().includes(minute) {
       carries_out(tour, booking)
     }
   } by {
     prove is_carried_out(booking, diary.tours)
-    prove every other in diary.tours {
-      if other.person == tour.person and carries_out(other, booking) { other == tour }
-    }
   }
 }

@@ -115,10 +115,4 @@ proof fn one_more_is_settled(
   )
 
   claim settles_all(listed[..at + 1], diary, misses, household, season)
-
-  prove every i in 0..at {
-    listed[..at + 1][..i] == listed[..at][..i] and listed[..at + 1][i] == listed[..at][i]
-  }
-
-  prove listed[..at + 1][..at] == listed[..at]
 }

@@ -56,7 +56,6 @@ proof fn one_date_decides(alone: Booking, occasion: Span, terms: Terms, diary: D
     } by {
       prove rival.trip.away().from <= alone.trip.away().from
         and alone.trip.away().until <= rival.trip.away().until
-      prove rival.meets(other) and rival.engagement(occasion) == alone.engagement(occasion)
     }
   }
 }
@@ -116,8 +115,6 @@ proof fn keeping_is_accounted_for(
   require 0 <= at <= next <= asked.size and longer == open + asked[at..next]
   require accounts_for(booked, open, misses, asked[..at])
   claim accounts_for(booked, longer, misses, asked[..next])
-
-  prove asked[..next] == asked[..at] + asked[at..next]
 }
 
 proof fn missing_is_accounted_for(
@@ -135,8 +132,6 @@ proof fn missing_is_accounted_for(
     misses + [Miss { occasion: asked[at], attempt }],
     asked[..at + 1],
   )
-
-  prove asked[..at + 1] == asked[..at] + [asked[at]]
 }
 
 proof fn all_are_accounted_for(
@@ -152,9 +147,6 @@ proof fn all_are_accounted_for(
     booked.flat_map(it => it.occasions) + (clashes + misses).map(it => it.occasion),
     asked,
   )
-
-  prove (clashes + misses).map(it => it.occasion)
-    == clashes.map(it => it.occasion) + misses.map(it => it.occasion)
 }
 
 // A trip that could be added keeps none of the dates that were set aside.
@@ -183,8 +175,6 @@ proof fn clashes_have_no_rival(
   } by {
     prove every other in above { not rival.clashes_with(other, diary.running.value) }
     prove every miss in clashes { not rival.occasions.has(miss.occasion) }
-    prove every occasion in asked { (clear + clashes.map(it => it.occasion)).has(occasion) }
-    prove every occasion in rival.occasions { clear.has(occasion) }
   }
 }
 
@@ -256,8 +246,6 @@ proof fn clear_dates_never_clash(
   require suits(tried, terms) and above.has(other)
   require every occasion in tried.occasions { is_clear(occasion, terms, above, running) }
   claim not tried.clashes_with(other, running)
-
-  prove every occasion in tried.occasions { is_clear_of(occasion, terms, other, running) }
 }
 
 proof fn fewer_extra_nights(tried: Booking, rival: Booking, later: [Span], above: [Booking]) {

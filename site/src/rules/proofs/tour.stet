@@ -116,9 +116,7 @@ proof fn reached_from_the_port(tour: Tour, at: Int, running: [Leg]) {
   } else {
     (before, legs) = (tour.engagements[at - 1], tour.between[at - 1])
     reached_from_the_port(tour, at - 1, running)
-    prove leads_on(before, legs, date, running) and before.occasion.from < before.occasion.until
     arrived = before.occasion.from - 10
-    by_way_of(legs, before.place, arrived, date.place, due, running)
     goes_through(:port, tour.lands(), before.place, arrived, arrived, date.place, due, running)
   }
 }
@@ -142,9 +140,7 @@ proof fn leaves_for_the_port(tour: Tour, at: Int, running: [Leg]) {
   } else {
     (legs, next) = (tour.between[at], tour.engagements[at + 1])
     leaves_for_the_port(tour, at + 1, running)
-    prove leads_on(date, legs, next, running) and next.occasion.from < next.occasion.until
     leaving = next.occasion.until + 10
-    by_way_of(legs, date.place, ready, next.place, leaving, running)
     goes_through(date.place, ready, next.place, leaving, leaving, :port, tour.sails(), running)
   }
 }
@@ -171,7 +167,6 @@ pub proof fn is_away_as_long(tour: Tour, other: Tour, running: [Leg]) {
       running,
     )
     prove hops_between(:island, date.place) == hops_to(date.place)
-    prove tour.away().from <= other.away().from
   }
 
   if tour.engagements.find(other.last()) is some(at) {
@@ -194,11 +189,6 @@ pub proof fn is_away_as_long(tour: Tour, other: Tour, running: [Leg]) {
   }
 }
 
-proof fn is_in_order(start: Place, ready: Int, end: Place, due: Int, running: [Leg]) {
-  require can_get(start, ready, end, due, running)
-  claim ready <= due
-}
-
 // Whoever has time to go home between two dates would have time to go on.
 pub proof fn could_go_on(
   earlier: Tour,
@@ -216,12 +206,6 @@ pub proof fn could_go_on(
   leaves_for_the_port(earlier, earlier.engagements.find(first) else 0, running)
   reached_from_the_port(later, later.engagements.find(next) else 0, running)
   goes_through(first.place, ready, :port, earlier.sails(), later.lands(), next.place, due, running)
-  is_in_order(first.place, ready, next.place, due, running)
-  prove every legs: List<Leg> {
-    if is_way(legs, first.place, ready, next.place, due, running) {
-      leads_on(first, legs, next, running)
-    }
-  }
 }
 
 // A tour's dates begin in order, and end in order.
@@ -240,22 +224,7 @@ pub proof fn dates_are_in_order(tour: Tour, running: [Leg]) {
       and dates[i].occasion.until <= dates[i + 1].occasion.until
   } by {
     prove leads_on(dates[i], tour.between[i], dates[i + 1], running)
-    prove dates[i].occasion.from < dates[i].occasion.until
-      and dates[i + 1].occasion.from < dates[i + 1].occasion.until
   }
 
   prove every i in 0..dates.size { dates[0].occasion.from <= dates[i].occasion.from }
-  prove every i in 0..dates.size {
-    dates[i].occasion.until <= dates[dates.size - 1].occasion.until
-  }
-}
-
-pub proof fn same_legs_same_time(one: Tour, other: Tour) {
-  require one.services() == other.services()
-  claim one.away() == other.away()
-
-  last = one.services().size - 1
-  prove one.services()[0] == one.outward[0] and other.services()[0] == other.outward[0]
-  prove one.services()[last] == one.homeward[one.homeward.size - 1]
-  prove other.services()[last] == other.homeward[other.homeward.size - 1]
 }
