@@ -242,6 +242,9 @@ fn set_clashes_aside(diary: Diary, terms: Terms, occasions: [Span]) -> (List<Spa
       and always_clashes(miss.occasion, terms, diary.bookings, diary.running.value)
   }
 
+  has_other_trips = diary.bookings.any(other => terms.party.any(person => other.party.has(person)))
+  if not has_other_trips { return (occasions, []) }
+
   var clear = List<Span>(), clashes = List<Miss>()
   for at, occasion in occasions {
     invariant are_in_turn(clear) and every earlier in clear { occasions[..at].has(earlier) }
