@@ -1,5 +1,5 @@
 // Whose nights are spent away, and why.
-import ./clock { days_a_month }
+import ./clock { day_of, days_a_month }
 import ./diary { Diary }
 import ./household { Household, Person }
 import ./month { Month }
@@ -60,9 +60,11 @@ pub fn nights_away(month: Month, person: Person) -> List<Night> {
 fn night_on(tour: Tour, printed: [Leg], day: Int) -> Night {
   claim result.day == day and result.cause == cause_of(tour, printed, day)
 
+  // A long tour has many dates, and it's those nearest to a night that force it.
+  nearest_first = tour.engagements.sorted_by(it => (day_of(it.occasion.from) - day).abs())
   cause = if tour.engagements.any(it => it.occasion.includes_night(day)) {
     Cause.planned
-  } else if tour.engagements.any(it => is_forced(it, printed, day)) {
+  } else if nearest_first.any(it => is_forced(it, printed, day)) {
     Cause.timetable
   } else {
     Cause.gale
