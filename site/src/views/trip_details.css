@@ -22,6 +22,8 @@ li b { font-weight: 600 }
 .date button { max-width: 100%; font: inherit; text-align: start; white-space: normal }
 
 @media (width < 40rem) {
+  header:has(> span) { flex-wrap: wrap-reverse; justify-content: end }
+  header:has(> span) > div { flex-basis: 100% }
   .itinerary { grid-template-columns: minmax(0, 1fr); gap: 0.3rem }
   ol + h4 { margin-top: 0.6rem }
 }
