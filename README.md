@@ -35,7 +35,8 @@ home by the earliest after their last, so a date's travellers needn't set out or
   each person really is.
 - **Opening a kept date** shows each traveller's whole trip, and people with the same services and
   dates are shown together. A date that isn't kept shows the trip that it would make alone. The
-  calendar has one bar for each person's trip, and the trip lists its dates.
+  calendar has one bar for each person's trip, and the trip lists its dates. The chart still draws
+  other services faintly behind those that are taken.
 - **A reason names the other commitment,** and says that the two are at the same time, that there's
   too little time between them, or that the younger children would be left without an adult.
 
@@ -72,6 +73,7 @@ shows how many dates they'd keep. It's judged by both months together, so it can
 
 - **The days of one commitment share a trip** when there's no getting home between them. A night
   isn't an extra one if a later date on that trip takes it anyway, as with night shifts around a gale.
+  A date that clashes with another commitment doesn't stop the trip from staying on for a later one.
 - **Commitments are tried in the applicant's order,** and their dates from first to last. A kept date
   is never given up for a later one. The page doesn't search for the best mix, and "can't be kept"
   means on those terms and the bends agreed.
@@ -93,36 +95,43 @@ shows how many dates they'd keep. It's judged by both months together, so it can
 
 ## The rules, and what's proved
 
-That each trip can be made, and that the doctor has cover, are claims on the `Diary` type, in
-site/src/rules/diary.stet, so no planner can break them. The `Outlook` type ties both months to the
-answers, and site/src/rules/promises.stet follows the rules from there to what the verdict is given
-to draw.
+That each trip can be made, that the doctor has cover and that the younger children have an adult
+are claims on the `Diary` type, in site/src/rules/diary.stet, so no planner can break them. The
+`Outlook` type ties both months to the answers, and site/src/rules/promises.stet follows the rules
+from there to what the verdict is given to draw.
 
-1. **Every trip called possible has a way there and a way back.** Each date called kept has a trip
-   from the island to the place and home, on services in that season's printed timetable. There's
-   time to walk to the door before it starts, to board at each change, and to leave when it ends,
-   walk to the stop and be there by boarding time. No such ferry is at sea in one of the chosen
-   winter's gales. The claims have the screen's minutes and the gales' dates written out again, so a
-   slip in the rules can't change them too. No other trip for the same dates leaves later or gets
-   home sooner.
-2. **The doctor is never off the island on duty without cover.** Any minute at which the doctor is
-   away, and the first screen's rota has a duty, is in a shift on the verdict's list of relief. Each
-   shift on that list overlaps a trip of the doctor's whose commitment has agreed to relief, and the
-   list is within the month's limit. Nobody is on two trips at once.
+1. **Every trip called possible has a way there, on and back.** Each traveller to a kept date has a
+   trip from the island, through each of its dates and home, on services in that season's printed
+   timetable. There's time to walk to the door before each date, to board at each change, and to
+   walk to the stop afterward and be there by boarding time. No such ferry is at sea in one of the
+   chosen winter's gales. No other way to the first date leaves later, and none from the last gets
+   home sooner. Nobody is on two trips at once, and one person's dates for different commitments are
+   at least 10 minutes apart. The claims have the screen's minutes and the gales' dates written out
+   again, so a slip in the rules can't change them too.
+2. **The doctor is never off the island on duty without cover,** nor the younger children without an
+   adult. Any minute at which the doctor is away, and the first screen's rota has a duty, is in a
+   shift on the verdict's list of relief. Each shift on that list overlaps a trip of the doctor's
+   whose commitment has agreed to relief, and the list is within the month's limit. On each of the
+   younger children's trips, one adult takes exactly the same services.
 3. **Nights away are counted exactly.** A person's list of nights has each midnight between the
-   ferry out and the ferry home, once, and no others. The figure for nights with someone away counts
-   each such midnight once. No trip takes a night that its dates could do without. A night is called
-   planned if a date lasts until that midnight, forced by the timetable if no printed service would
-   have avoided it, and otherwise forced by cancellations, which never happens in June. A sitter is
-   needed on just the nights when the younger children are home, and no adult is home and off call.
-   That covers the four weeks, and any night beside them on which an adult is away.
+   ferry out and the ferry home, once, however many commitments it serves, and no others. The figure
+   for nights with someone away counts each such midnight once. No trip takes a night that its dates
+   could do without. A night is called planned if one of the trip's dates lasts until that midnight,
+   forced by the timetable if one of them would take it on any printed services, and otherwise forced
+   by cancellations, which never happens in June. A sitter is needed on just the nights when the
+   younger children are home, and no adult is home and off call. That covers the four weeks, and any
+   night beside them on which an adult is away.
 4. **Each date that's asked for is answered exactly once,** as kept, online or lost, and no other
    is. Its days, hours, place and travellers are the commitment's, changed only by the bends agreed.
-   A kept trip is within the extra nights agreed. A date is only called online if that was agreed,
-   and neither the doctor nor the younger children have to be there.
+   The trip that it would make alone is within the extra nights agreed, leaving out those shared
+   with commitments above it. A date is only called online if that was agreed, and neither the doctor
+   nor the younger children have to be there.
 5. **No date is given up needlessly.** If a date isn't kept, then any trip that would keep it, alone
    or with other dates of that commitment, breaks the timetable, the nights agreed or the relief
-   agreed, or needs more relief than is left, or costs a date that is kept.
+   agreed, or needs more relief than is left, or costs a date that is kept. An overlap with another
+   commitment's trip only costs a date if the two are at the same time or there's no getting from one
+   to the other. This doesn't cover a trip that would join another while the younger children are on
+   it, or are away at the same time.
 6. **The headline is true to the dates.** It doesn't say yes for a month with a lost date, or warn
    of a loss when there's none. Nor does it say yes, or that there are no ties, while a commitment
    that names someone who's coming is untried. A yes mentions bends just when one has been agreed,
@@ -141,32 +150,37 @@ Where the proofs stop:
 - Rules 4 and 5 suppose that no two commitments have the same id. Adding, changing, removing,
   undoing and bending are proved to keep that. Dragging, the example and starting again are only
   tested, after each event of every page test. Saved answers that were edited by hand aren't checked
-  for it, and two with one id would each be shown the other's dates.
+  for it. Nor do rule 1's 10 minutes hold between two commitments with one id.
 - Rule 5 goes by the finished month. It doesn't say which of two commitments wins a clash or the
   last relief, or that no other mix would keep more. That a trip with no relief of its own may use a
-  shift that's already covered is only tested.
+  shift that's already covered is only tested, and so is keeping the joined trips that rule 5 leaves
+  out.
 
 ## What's only tested
 
-- That commitments are tried in the applicant's order and dates from first to last, where each shift
-  begins and ends, and the nights and relief in each line of the ledger. A slow planner with its own
-  journeys and rota has to give the same month, for households of all eight shapes with up to forty
+- That commitments are tried in the applicant's order and dates from first to last, that the services
+  between two dates are the first ones, where each shift begins and ends, and the nights and relief
+  in each line of the ledger. A slow planner with its own journeys and rota has to give the same
+  month, with the same services for each person, for households of all eight shapes with up to forty
   commitments. Generated households are also followed leg by leg.
 - That there's time to board between one trip's ferry home and the next one's ferry out.
 - Turning the form into a commitment, the place that Undo puts one back in, and where each night is
   spent.
 - Which bends are offered, and the months that each would give. Given those months, an offer is
   proved to name just the other commitments that would keep fewer dates in either.
-- The reasons given. On generated households, they have to agree with the month's list of relief.
+- The reasons given, and the commitment that they name. On generated households, they have to agree
+  with the month's list of relief, and name a commitment that's above their own.
 - Suggested hours. A day's earliest start and latest end are proved to leave time for the walk.
   Fitting hours to them is only tested, on generated schedules, where they have to keep a date.
-- All that's drawn. Page tests read back the figures, lists, chart and calendar against answers
+- All that's drawn, and who's shown together. Page tests read back the figures, lists, chart and calendar against answers
   worked out by hand, and the minutes and rota that the proofs go by. They try a half-filled form,
   two tabs, a phone and random clicks. The printout and dark mode have only been looked at.
 
 ## The code
 
 In site/src, rules/ has the rules, with no vars or views, and rules/proofs/ has their longer lemmas.
+A `Booking` is the trip that a commitment would make alone, and a `Tour` is the whole trip that one
+person really makes. A person's tours are proved to be away for just the minutes of their bookings.
 words/ puts their results into sentences, interview.stet keeps the answers, and views/ draws them.
 
 The page uses Stet's look, icons, dialogs, toasts, tabs, tooltips, data table and sortable list. It

@@ -247,6 +247,12 @@ test "a trip of over a week gives its dates, and fits a phone" {
   expect not tab.overflows_horizontally(css("dialog"))
 }
 
+test "the small print says that people go on, and how shared nights are counted" {
+  print = open_with("/verdict", [office]).texts(css(".small-print p"))[0]
+  expect print.contains("goes on from one to the next, with 10 minutes between commitments")
+  expect print.contains("all its travellers are already away for commitments above it")
+}
+
 test "the example's verdict doesn't depend on going on" {
   tab = open_tab("/")
   tab.click("See an example")

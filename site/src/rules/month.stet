@@ -202,7 +202,7 @@ pub fn Month.relief(self) -> List<Shift> {
   relief
 }
 
-// The bookings of the commitments above this one, which were made before any of its own was tried.
+// The bookings of the commitments above this one.
 pub fn Month.above(self, id: Int) -> List<Booking> {
   ahead = @order[..(@order.find(id) else @order.size)]
   @diary.bookings.filter(booking => ahead.has(booking.commitment_id))
