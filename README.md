@@ -172,9 +172,10 @@ Where the proofs stop:
   with the month's list of relief, and name a commitment that's above their own.
 - Suggested hours. A day's earliest start and latest end are proved to leave time for the walk.
   Fitting hours to them is only tested, on generated schedules, where they have to keep a date.
-- All that's drawn, and who's shown together. Page tests read back the figures, lists, chart and calendar against answers
-  worked out by hand, and the minutes and rota that the proofs go by. They try a half-filled form,
-  two tabs, a phone and random clicks. The printout and dark mode have only been looked at.
+- All that's drawn, and who's shown together. Page tests read back the figures, lists, chart and
+  calendar against answers worked out by hand, and the minutes and rota that the proofs go by. They
+  try a half-filled form, two tabs, a phone and random clicks. The printout and dark mode have only
+  been looked at.
 
 ## The code
 
