@@ -40,6 +40,26 @@ home by the earliest after their last, so a date's travellers needn't set out or
 - **A reason names the other commitment,** and says that the two are at the same time, that there's
   too little time between them, or that the younger children would be left without an adult.
 
+## Swapping a weekend on call
+
+The post's rota has the first and third weekends on call. A swap is a bend that names either or both,
+for June and February alike. The other doctor takes that weekend's three shifts, from Friday 17:30 to
+Monday 08:30, and the applicant takes theirs a week later. It uses no relief, and no other shift moves.
+
+- **A swap never changes how many weekends the applicant has in a month,** and no weekend is swapped
+  unless they've agreed to it.
+- **It lasts while its commitment is tried,** even if the doctor no longer goes to that one. The
+  weekend is then free for every commitment, above or below, and is swapped once however many name it.
+- **One swap is offered at most,** besides the other offers, where it would keep more dates of a
+  commitment that the doctor goes to. That may be by freeing relief that another commitment takes.
+- **The offer names only weekends that help,** and none that's already swapped. A weekend helps if
+  fewer dates would be kept without it, in the two months together, or if only the relief in the
+  offer would make them up. Saving relief isn't enough by itself.
+- **The offer has the nights and relief that the swap's own dates need.** It adds none for a date
+  away from those weekends that they'd keep without a swap, which is left to the next question. It's
+  never combined with other days or hours.
+- **A second swap for one commitment stands beside the first,** and each is taken back by itself.
+
 ## Limits
 
 The owner has settled that these stay as they are. The first two can change the headline.
