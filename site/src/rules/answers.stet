@@ -2,6 +2,7 @@
 import json { Json }
 import ./commitment { Bend, Commitment }
 import ./household { Household }
+import ./rota { Weekend }
 import ./season { Weather }
 
 pub const usual_relief = 4
@@ -33,6 +34,13 @@ pub fn Answers.current(self) -> List<Commitment> {
   claim if @is_numbered() { result.all_distinct(it => it.id) }
 
   @commitments.filter(commitment => commitment.applies_to(@household))
+}
+
+// A swap is agreed for one commitment, but changes the rota for all of them.
+pub fn Answers.swapped(self) -> List<Weekend> {
+  Weekend.all.filter(weekend => {
+    @commitments.any(it => it.swaps(weekend) and it.applies_to(@household))
+  })
 }
 
 pub fn Answers.unaccompanied(self) -> List<Commitment> {

@@ -2,6 +2,7 @@
 import json { Json }
 import ./clock { TimeOfDay, Weekday }
 import ./household { Household, Person, can_travel }
+import ./rota { Weekend }
 import ./route { Destination }
 import ./schedule { Schedule, Weeks }
 import ./season { Season }
@@ -27,6 +28,7 @@ pub type Bend =
   | without_doctor
   | online
   | let_go
+  | swap(weekends: List<Weekend>)
 
 pub Bend is Json
 
@@ -138,7 +140,7 @@ fn Terms.bend(edit self, bend: Bend, season: Season) {
       others = @party.filter(person => person != :doctor)
       if can_travel(others) { @party = others }
     }
-    :online | :let_go => {}
+    :online | :let_go | :swap(_) => {}
   }
 }
 
@@ -154,6 +156,10 @@ pub fn Commitment.applies_to(self, household: Household) -> Bool {
 // adult who'd have taken them isn't coming.
 pub fn Commitment.is_unaccompanied(self, household: Household) -> Bool {
   @party.any(person => household.includes(person)) and not @applies_to(household)
+}
+
+pub fn Commitment.swaps(self, weekend: Weekend) -> Bool {
+  @bends.any(bend => bend is :swap(weekends) and weekends.has(weekend))
 }
 
 // Adds these bends, each in place of any that it overrules.

@@ -4,7 +4,7 @@ import ./timetable { Timetable }
 import ./trip { shortest_trip }
 
 fn june(relief_limit: Size) -> Diary {
-  Diary(Timetable(:summer, :mild).running, rota.rota(), relief_limit)
+  Diary(Timetable(:summer, :mild).running, rota.rota([]), relief_limit)
 }
 
 fn town_trip(diary: Diary, party: [Person], day: Int, from: Str, until: Str) -> Booking {

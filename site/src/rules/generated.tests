@@ -22,6 +22,11 @@ fn any_commitment(edit rng: random.Rng) -> Commitment {
     if rng.below(2) == 0 { bends.push(bend) }
   }
 
+  // Swaps are rare, or every large household would have both.
+  if rng.below(12) == 0 {
+    bends.push([Bend.swap([:first]), :swap([:third]), :swap([:first, :third])][rng.below(3)])
+  }
+
   Commitment {
     ..samples.parents,
     party,

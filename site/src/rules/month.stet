@@ -5,7 +5,7 @@ import ./commitment { Commitment, Terms }
 import ./diary { Booking, Diary }
 import ./household { Household }
 import ./planner { Miss, could_be_added, grows_into, keep, room_only_shrinks, suits }
-import ./rota { Shift, are_in_order, is_the_rota, rota }
+import ./rota { Shift, Weekend, are_in_order, is_the_rota, rota }
 import ./season { Season }
 import ./timetable { Timetable }
 
@@ -94,13 +94,13 @@ pub spec fn is_relief_agreed(listed: [Commitment], diary: Diary) -> Bool {
   }
 }
 
-// All that ties a month to the answers that it comes from.
-pub spec fn Month.is_plan_for(self, answers: Answers, season: Season) -> Bool {
+// All that ties a month to the answers that it comes from, and to the weekends swapped.
+pub spec fn Month.is_plan_for(self, answers: Answers, season: Season, swapped: [Weekend]) -> Bool {
   listed = answers.current()
   @season == season
     and @timetable.value.is_for(season, answers.weather)
     and @diary.running.value == @timetable.running
-    and is_the_rota(@diary.rota.value)
+    and is_the_rota(@diary.rota.value, swapped)
     and @diary.relief_limit == answers.relief_limit
     and every booking in @diary.bookings { booking.is_snug(@diary.running.value) }
     and every booking in @diary.bookings { booking.needs_every_night(@diary.running.value) }
@@ -112,15 +112,22 @@ pub spec fn Month.is_plan_for(self, answers: Answers, season: Season) -> Bool {
 }
 
 pub fn plan_month(answers: Answers, season: Season) -> Month {
+  claim result.is_plan_for(answers, season, answers.swapped())
+
+  plan_with_swaps(answers, season, answers.swapped())
+}
+
+// A trial plans only some of the commitments, but on the rota that all of them give.
+pub fn plan_with_swaps(answers: Answers, season: Season, swapped: [Weekend]) -> Month {
   // The diary's rules are about this season's services, this rota and this much relief.
   claim result.diary.running.value == Timetable(season, answers.weather).running
-  claim result.diary.rota.value == rota()
+  claim result.diary.rota.value == rota(swapped)
   claim result.diary.relief_limit == answers.relief_limit
-  claim result.is_plan_for(answers, season)
+  claim result.is_plan_for(answers, season, swapped)
 
   spec listed = answers.current()
   timetable = Timetable(season, answers.weather)
-  var diary = Diary(timetable.running, rota(), answers.relief_limit), misses = List<Miss>()
+  var diary = Diary(timetable.running, rota(swapped), answers.relief_limit), misses = List<Miss>()
   for at, commitment in answers.current() {
     invariant are_all_for(listed[..at], diary, misses)
     invariant if answers.is_numbered() {

@@ -65,16 +65,33 @@ fn absence(first: Date, last: Date) -> Span {
   Span { from: first.out[0].departs, until: arrival(last.home) }
 }
 
+// The Saturdays on call, from the month before to the month after.
+fn saturdays_on_call(answers: Answers) -> List<Int> {
+  var saturdays: List<Int> = [-9, 5, 19, 33]
+  for commitment in answers.commitments.filter(it => it.applies_to(answers.household)) {
+    for bend in commitment.bends {
+      :swap(weekends) = bend else continue
+      if weekends.has(:first) { saturdays[1] = 12 }
+      if weekends.has(:third) { saturdays[2] = 26 }
+    }
+  }
+
+  saturdays
+}
+
 // When each shift that falls in an absence begins. Surgery is Monday to Thursday. On call is Monday
-// and Wednesday nights, and every other weekend.
-fn shifts_during(away: Span) -> List<Int> {
+// and Wednesday nights, and the weekends of these Saturdays.
+fn shifts_during(away: Span, saturdays: [Int]) -> List<Int> {
   var starts = List<Int>()
   for day in away.from.floor_div(1440) - 1..=away.until.floor_div(1440) {
     (opening, closing) = (day * 1440 + 510, day * 1440 + 1050)
     var shifts = List<(Int, Int)>()
     if day.floor_mod(7) < 4 { shifts.push((opening, closing)) }
-    if day.floor_mod(14) is 0 | 2 | 4 | 7 | 9 { shifts.push((closing, opening + 1440)) }
-    if day.floor_mod(14) is 5 | 6 { shifts.push((opening, opening + 1440)) }
+    if day.floor_mod(7) is 0 | 2 or saturdays.has(day + 1) {
+      shifts.push((closing, opening + 1440))
+    }
+
+    if saturdays.has(day) or saturdays.has(day - 1) { shifts.push((opening, opening + 1440)) }
     for (from, until) in shifts {
       if from < away.until and away.from < until { starts.push(from) }
     }
@@ -123,7 +140,10 @@ fn midnights(span: Span) -> List<Int> {
   List.filled_by(span.until.floor_div(1440) - first, i => first + i)
 }
 
-fn relief_for(absences: [Span]) -> Set<Int> { Set.of(absences.flat_map(shifts_during)) }
+fn relief_for(answers: Answers, absences: [Span]) -> Set<Int> {
+  saturdays = saturdays_on_call(answers)
+  Set.of(absences.flat_map(away => shifts_during(away, saturdays)))
+}
 
 fn nights_of(absences: [Span]) -> List<Int> { Set.of(absences.flat_map(midnights)).keys().sorted() }
 
@@ -148,12 +168,18 @@ fn extra_nights(outing: Outing, shared: [Int]) -> Int {
   midnights(outing.away()).count(night => not planned.has(night) and not shared.has(night))
 }
 
-fn has_relief(in_order: [Leg], outing: Outing, others: [Outing], terms: Terms, limit: Int) -> Bool {
-  relief_for(absences(in_order, others + [outing], :doctor)).size
+fn has_relief(
+  in_order: [Leg],
+  outing: Outing,
+  others: [Outing],
+  terms: Terms,
+  answers: Answers,
+) -> Bool {
+  relief_for(answers, absences(in_order, others + [outing], :doctor)).size
     <= if terms.may_use_relief {
-      limit
+      Int(answers.relief_limit)
     } else {
-      relief_for(absences(in_order, others, :doctor)).size
+      relief_for(answers, absences(in_order, others, :doctor)).size
     }
 }
 
@@ -183,7 +209,7 @@ fn model_month(in_order: [Leg], answers: Answers, season: Season) -> List<Outing
 
         if not can_be_lived(in_order, others + [outing]) { break }
         if extra_nights(outing, shared) <= terms.extra_nights
-            and has_relief(in_order, outing, others, terms, answers.relief_limit) {
+            and has_relief(in_order, outing, others, terms, answers) {
           outings = others + [outing]
           break
         }
@@ -217,7 +243,7 @@ fn expect_agreement(answers: Answers, season: Season) {
     == outings.map(it => (it.id, it.party, it.dates.map(date => date.hours), it.away()))
 
   expect month.relief().map(shift => shift.span.from)
-    == relief_for(absences(in_order, outings, :doctor)).keys().sorted()
+    == relief_for(answers, absences(in_order, outings, :doctor)).keys().sorted()
   expect nights_with_anyone_away(month)
     == nights_of(Person.all.flat_map(person => absences(in_order, outings, person))).size
   for person in Person.all {
@@ -244,7 +270,7 @@ fn expect_agreement(answers: Answers, season: Season) {
     expect month.nights_for(commitment.id)
       == nights_of(own.map(it => it.away())).count(night => not shared.has(night))
     expect month.relief_for(commitment.id)
-      == relief_for(own.filter(it => it.party.has(:doctor)).map(it => it.away())).size
+      == relief_for(answers, own.filter(it => it.party.has(:doctor)).map(it => it.away())).size
   }
 }
 

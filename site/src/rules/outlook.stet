@@ -136,7 +136,8 @@ pub fn score(month: Month, commitments: [Commitment]) -> Score {
 // Both months, and the answers that they come from.
 pub type Outlook { pub readonly answers: Answers, pub readonly months: List<Month> }
   claim @months.size == 2
-  claim @months[0].is_plan_for(@answers, :summer) and @months[1].is_plan_for(@answers, :winter)
+  claim @months[0].is_plan_for(@answers, :summer, @answers.swapped())
+    and @months[1].is_plan_for(@answers, :winter, @answers.swapped())
 
 pub fn Outlook.new(answers: Answers) -> Outlook {
   claim result.answers == answers

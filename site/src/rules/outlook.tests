@@ -3,6 +3,7 @@
 import ./commitment { Bend }
 import ./household { Household, Person }
 import ./nights { nights_away }
+import ./rota { Weekend }
 import ./route { Destination, Place }
 import ./samples
 import ./schedule { Schedule }
@@ -33,10 +34,21 @@ fn answers_for(
   answers
 }
 
+fn is_swapped(answers: Answers, weekend: Weekend) -> Bool {
+  answers.current().flat_map(it => it.bends).any(it => it is :swap(named) and named.has(weekend))
+}
+
 // Surgery is Monday to Thursday. On call is Monday and Wednesday nights, and every other weekend.
-fn is_on_duty(minute: Int) -> Bool {
+// A swap exchanges two weeks, which only differ in their weekends.
+fn is_on_duty(answers: Answers, minute: Int) -> Bool {
   since_opening = minute - (8 * 60 + 30)
-  day = since_opening.floor_div(1440).floor_mod(14)
+  is_exchanged = match since_opening.floor_div(14 * 1440) {
+    0 => is_swapped(answers, :first)
+    1 => is_swapped(answers, :third)
+    else => false
+  }
+
+  day = (since_opening.floor_div(1440) + if is_exchanged { 7 } else { 0 }).floor_mod(14)
   is_evening = since_opening.floor_mod(1440) >= 9 * 60
   match day {
     0 | 2 | 5 | 6 | 7 | 9 => true
@@ -82,7 +94,8 @@ test "any household keeps to the rules" (
     expect cover.size <= relief
     for away in absences(outlook, month, :doctor) {
       for minute in away.from..away.until by 5 {
-        expect not is_on_duty(minute) or cover.any(shift => shift.span.includes(minute))
+        expect not is_on_duty(outlook.answers, minute)
+          or cover.any(shift => shift.span.includes(minute))
       }
     }
 

@@ -122,11 +122,12 @@ pub proof fn no_ferry_is_taken_in_a_gale(outlook: Outlook, season: Season) {
   }
 }
 
-// This goes by the first screen's rota, for any minute at all, and by the verdict's list of relief.
+// This goes by the first screen's rota with the swaps agreed, for any minute at all, and by the
+// verdict's list of relief.
 pub proof fn no_duty_goes_uncovered(outlook: Outlook, season: Season, minute: Int) {
   spec month = outlook.month(season)
   spec is_away = month.diary.tours.any(it => it.person == :doctor and it.away().includes(minute))
-  claim if is_away and duty_due(minute) is not none {
+  claim if is_away and duty_due(minute, outlook.answers.swapped()) is not none {
     month.relief().any(shift => shift.span.includes(minute))
   }
 
@@ -136,8 +137,8 @@ pub proof fn no_duty_goes_uncovered(outlook: Outlook, season: Season, minute: In
     prove month.diary.running.value.has(out) and month.diary.running.value.has(home)
     prove home.hop.mode == :ferry
     prove -7 * 1440 <= minute < 35 * 1440 + 65
-    prove is_the_rota(month.diary.rota.value)
-    prove duty_due(minute) is none
+    prove is_the_rota(month.diary.rota.value, outlook.answers.swapped())
+    prove duty_due(minute, outlook.answers.swapped()) is none
       or any shift in month.diary.rota.value { shift.span.includes(minute) }
     the_island_always_has_a_doctor(month.diary, minute)
     prove every shift in month.diary.rota.value {

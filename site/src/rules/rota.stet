@@ -1,4 +1,5 @@
 // The doctor's duties. The island has two doctors, who take turns on call.
+import json { Json }
 import ./clock { Span, Weekday, days_a_month, minute_of, time, weekday_of }
 import ./timetable { margin_days }
 
@@ -13,6 +14,14 @@ pub data Shift { day: Int, duty: Duty, span: Span }
 
 pub fn Shift.is_on_call(self) -> Bool { @duty != :surgery }
 
+// The applicant's weekends on call in the post's own rota. Weeks are counted from 0.
+pub table Weekend | week: Int {
+  first           | 0
+  third           | 2
+}
+
+pub Weekend is Json
+
 table duties(weekday: Weekday, has_weekend: Bool) -> List<Duty> {
   :monday or :wednesday | _    => [:surgery, :night]
   :tuesday or :thursday | _    => [:surgery]
@@ -23,49 +32,52 @@ table duties(weekday: Weekday, has_weekend: Bool) -> List<Duty> {
 
 // The rota as the first screen words it: "Surgery is Monday to Thursday. You're on call on Monday
 // and Wednesday nights, and every other weekend." A day's duty begins at 08:30, and its night at
-// 17:30. The numbers are written out, so that a slip in the tables above can't change them too.
-pub spec fn duty_due(minute: Int) -> Duty? {
+// 17:30. A weekend that's swapped is worked a week later. The numbers are written out, so that a
+// slip in the tables above can't change them too.
+pub spec fn duty_due(minute: Int, swapped: [Weekend]) -> Duty? {
   since_opening = minute - (8 * 60 + 30)
   is_night = since_opening.floor_mod(1440) >= 9 * 60
-  match since_opening.floor_div(1440).floor_mod(14) {
-    0 | 2 | 7 | 9 => if is_night { Duty.night } else { Duty.surgery }
-    1 | 3 | 8 | 10 => if is_night { none } else { Duty.surgery }
-    4 => if is_night { Duty.night } else { none }
-    5 | 6 => Duty.weekend
-    else => none
+  day = since_opening.floor_div(1440)
+  is_swapped = (0 <= day < 14 and swapped.has(:first)) or (14 <= day < 28 and swapped.has(:third))
+  has_weekend = if is_swapped { day.floor_mod(14) >= 7 } else { day.floor_mod(14) < 7 }
+  match day.floor_mod(7) {
+    0 | 2 => if is_night { Duty.night } else { Duty.surgery }
+    1 | 3 => if is_night { none } else { Duty.surgery }
+    4 => if is_night and has_weekend { Duty.night } else { none }
+    else => if has_weekend { Duty.weekend } else { none }
   }
 }
 
 // Whether all of a shift is for the duty that's due, and it's dated by the day that it begins.
-pub spec fn Shift.is_due(self) -> Bool {
+pub spec fn Shift.is_due(self, swapped: [Weekend]) -> Bool {
   @day == @span.from.floor_div(1440)
-    and every minute in @span.from..@span.until { duty_due(minute) == @duty }
+    and every minute in @span.from..@span.until { duty_due(minute, swapped) == @duty }
 }
 
 // Whether these shifts are all due, and leave out no duty from the first day of the timetable until
 // its last boat is in.
-pub spec fn is_the_rota(shifts: [Shift]) -> Bool {
+pub spec fn is_the_rota(shifts: [Shift], swapped: [Weekend]) -> Bool {
   are_in_order(shifts)
-    and every shift in shifts { shift.is_due() }
+    and every shift in shifts { shift.is_due(swapped) }
     and every minute in -margin_days * 1440..(days_a_month + margin_days) * 1440 + 65 {
-      duty_due(minute) is none or any shift in shifts { shift.span.includes(minute) }
+      duty_due(minute, swapped) is none or any shift in shifts { shift.span.includes(minute) }
     }
 }
 
 // Every shift for as long as there's a timetable, in order. The first and third weekends of the
-// month are on call.
-pub fn rota() -> List<Shift> {
-  claim is_the_rota(result)
+// month are on call, unless they're swapped.
+pub fn rota(swapped: [Weekend]) -> List<Shift> {
+  claim is_the_rota(result, swapped)
 
   var shifts = List<Shift>()
   for day in -margin_days - 1..days_a_month + margin_days {
     invariant every shift in shifts { shift.span.until <= day * 1440 + 510 }
 
     invariant every minute in -margin_days * 1440..day * 1440 + 510 {
-      duty_due(minute) is none or any shift in shifts { shift.span.includes(minute) }
+      duty_due(minute, swapped) is none or any shift in shifts { shift.span.includes(minute) }
     }
 
-    shifts.append(shifts_on(day))
+    shifts.append(shifts_on(day, swapped))
   }
 
   shifts
@@ -78,20 +90,22 @@ pub spec fn are_in_order(shifts: [Shift]) -> Bool {
   }
 }
 
-fn shifts_on(day: Int) -> List<Shift> {
+fn shifts_on(day: Int, swapped: [Weekend]) -> List<Shift> {
   spec opening = day * 1440 + 510
   claim are_in_order(result)
   claim every shift in result {
     opening <= shift.span.from and shift.span.until <= opening + 1440
   }
 
-  claim every shift in result { shift.is_due() }
+  claim every shift in result { shift.is_due(swapped) }
 
   claim every minute in opening..opening + 1440 {
-    duty_due(minute) is none or any shift in result { shift.span.includes(minute) }
+    duty_due(minute, swapped) is none or any shift in result { shift.span.includes(minute) }
   }
 
-  has_weekend = day.floor_div(7).floor_mod(2) == 0
+  week = day.floor_div(7)
+  changes_hands = swapped.any(it => week == it.week or week == it.week + 1)
+  has_weekend = week.floor_mod(2) == if changes_hands { 1 } else { 0 }
   duties(weekday_of(day), has_weekend).map(duty => {
     span = Span {
       from: minute_of(day, duty.from),

@@ -3,7 +3,7 @@ import unicode
 import ../rules/clock { time_text }
 import ../rules/commitment { Bend, Commitment }
 import ./commitments { weekdays_text }
-import ./lists { capitalized }
+import ./lists { capitalized, listed }
 
 pub fn bend_text(bend: Bend, commitment: Commitment) -> Text {
   match bend {
@@ -20,6 +20,10 @@ pub fn bend_text(bend: Bend, commitment: Commitment) -> Text {
     :without_doctor => "let the others go without you"
     :online => "do it online when the trip can't be made"
     :let_go => "miss it when it can't be kept"
+    :swap(weekends) => {
+      noun = if weekends.size == 1 { "weekend" } else { "weekends" }
+      "swap the {listed(weekends.map(it => "{it.name}"))} {noun} with the other doctor"
+    }
   }
 }
 

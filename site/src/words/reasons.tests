@@ -95,7 +95,8 @@ test "any reason agrees with the month's list of relief" (
     for outcome in answers.current().flat_map(it => outcomes(month, it)) {
       text = reason(outcome, month, answers)
       away = outcome.attempt.booking.trip.away()
-      bare = rota().filter(shift => shift.span.overlaps(away) and not month.relief().has(shift))
+      bare = rota(answers.swapped())
+        .filter(shift => shift.span.overlaps(away) and not month.relief().has(shift))
       if text.contains("no cover") {
         expect text.ends_with("for {listed(bare.map(shift_text))}, with no cover.")
       }
