@@ -118,5 +118,5 @@ test "the screens promise the minutes and the rota that the proofs go by" {
   ]
 
   expect open_tab("/").texts(css(".fact p"))[0]
-    == "Surgery is Monday to Thursday. You're on call on Monday and Wednesday nights, and every other weekend."
+    == "Surgery is Monday to Thursday. You're on call on Monday and Wednesday nights, and every other weekend. Weekends can be swapped with the other doctor."
 }

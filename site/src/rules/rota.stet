@@ -22,6 +22,8 @@ pub table Weekend | week: Int {
 
 pub Weekend is Json
 
+pub fn Weekend.saturday(self) -> Int { 7 * @week + Int(Weekday.saturday) }
+
 table duties(weekday: Weekday, has_weekend: Bool) -> List<Duty> {
   :monday or :wednesday | _    => [:surgery, :night]
   :tuesday or :thursday | _    => [:surgery]

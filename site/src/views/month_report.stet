@@ -4,7 +4,7 @@ import ../rules/household { Person }
 import ../rules/month { Month }
 import ../rules/nights { Cause, nights_away, nights_with_anyone_away }
 import ../rules/outlook { score }
-import ../words/story { dates_text, losses, story }
+import ../words/story { dates_text, losses, story, swap_text }
 import ../words/times { day_text }
 import ../words/trips { causes_text }
 import ./calendar { Calendar }
@@ -66,6 +66,9 @@ view Relief(month: Month) {
   <ul class="shifts">
     for shift in month.relief() key shift.span.from {
       <li><b>"{day_text(month.season, shift.day)}: "</b>{shift.duty.label}</li>
+    }
+    for weekend in interview.answers.swapped() {
+      <li>{swap_text(month.season, weekend)}</li>
     }
   </ul>
 }

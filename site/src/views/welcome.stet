@@ -38,7 +38,7 @@ view Welcome() at "/" in Frame {
       <div class="columns">
         <Fact icon={icons.stethoscope} title="You'd be one of two doctors">
           "Surgery is Monday to Thursday. You're on call on Monday and Wednesday nights, and every "
-          "other weekend."
+          "other weekend. Weekends can be swapped with the other doctor."
         </Fact>
         <Fact icon={icons.life_buoy} title="Leaving on duty takes cover">
           "The post pays a relief doctor for {usual_relief} shifts a month. Without one, you stay on "

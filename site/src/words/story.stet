@@ -5,6 +5,7 @@ import ../rules/commitment { Commitment }
 import ../rules/month { Month }
 import ../rules/nights { nights_away, sitter_nights }
 import ../rules/outlook { outcomes, score }
+import ../rules/rota { Weekend }
 import ../rules/season { Season }
 import ./commitments { party_text }
 import ./lists { capitalized, listed }
@@ -50,6 +51,11 @@ fn sitting(month: Month, answers: Answers) -> Text {
   nights = sitter_nights(month, answers.household).size
   if nights == 0 { return "" }
   "On {nights.with_noun("night", "nights")} the younger children would need a sitter, with every adult away or on call."
+}
+
+pub fn swap_text(season: Season, weekend: Weekend) -> Text {
+  saturday = weekend.saturday()
+  "You swap the weekend of {season.date(saturday)} for that of {season.date(saturday + 7)}."
 }
 
 // Such as "2, 3 and 9 February". The days are all in the sample month.

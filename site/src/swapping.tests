@@ -1,0 +1,124 @@
+// The doctor can swap a weekend on call for the one after it.
+import test_tabs { BrowserTab, css, open_tab }
+import ./helpers { open_with }
+import ./rules/clock { time }
+import ./rules/commitment { Bend, Commitment }
+import ./rules/samples
+import ./rules/schedule { Schedule, Weeks }
+
+with test_tabs
+
+// The doctor alone, in Ardvane.
+fn on_saturday(title: Str, weeks: Weeks, from: Str, until: Str) -> Commitment {
+  schedule = Schedule { weekdays: [:saturday], weeks, from: time(from), until: time(until) }
+  Commitment { ..samples.training, title, place: :port, schedule }
+}
+
+const choir = on_saturday("Choir", :first_and_third, "11:00", "12:00")
+const errand = on_saturday("Errand", :only_first, "13:00", "14:00")
+
+const wedding = Commitment {
+  ..on_saturday("Wedding", :only_first, "11:00", "13:00"),
+  party: [:doctor, :partner],
+  place: :town,
+}
+
+const swap_both = Bend.swap([:first, :third])
+const first_in_june = "You swap the weekend of 6 June for that of 13 June."
+const third_in_june = "You swap the weekend of 20 June for that of 27 June."
+const first_in_february = "You swap the weekend of 6 February for that of 13 February."
+const third_in_february = "You swap the weekend of 20 February for that of 27 February."
+
+// The lines under "Relief cover", for June and then February.
+fn cover(tab: BrowserTab) -> List<Text> { tab.texts(css(".shifts li")) }
+
+// June's and February's cells in each line of the ledger.
+fn costs(tab: BrowserTab) -> List<Text> {
+  tab.texts(css("#ledger td")).chunks(4).map(cells => cells[2..].join(" / "))
+}
+
+// The shifts on call that are drawn in each week. There are two weeknights, and a weekend adds
+// three shifts, the last of which runs on into the next week.
+fn shifts_on_call(tab: BrowserTab, month: Literal) -> List<Int> {
+  [0, 1, 2, 3].map(week => tab.count(css("#{month} [data-week='{week}'] .duty")))
+}
+
+test "a swap leaves a weekend in Glasgow needing relief only for Monday's surgery" {
+  schedule = Schedule { ..samples.parents.schedule, weeks: :only_third }
+  stay = Commitment { ..samples.parents, schedule }.bent([:extra_nights(2)])
+  expect costs(open_with("/verdict", [stay.bent([:relief])]))
+    == ["1 of 1 kept, 1 night away, 3 relief shifts / 1 of 1 kept, 3 nights away, 4 relief shifts"]
+
+  tab = open_with("/verdict", [stay.bent([:relief, :swap([:third])])])
+  expect cover(tab) == [third_in_june, "Mon 22 February: Surgery", third_in_february]
+  expect shifts_on_call(tab, "winter") == [5, 3, 2, 5]
+
+  expect costs(open_with("/verdict", [stay.bent([:swap([:third])])]))
+    == ["1 of 1 kept, 1 night away / 0 of 1 kept"]
+}
+
+test "a swap frees the weekend for a commitment above, until its own is removed" {
+  with_relief = "1 of 1 kept, 1 relief shift / 1 of 1 kept, 2 relief shifts"
+  expect costs(open_with("/verdict", [errand.bent([:relief]), choir]))[0] == with_relief
+
+  tab = open_with("/verdict", [errand.bent([:relief]), choir.bent([swap_both])])
+  expect costs(tab) == ["1 of 1 kept / 1 of 1 kept", "2 of 2 kept / 2 of 2 kept"]
+  tab.click("Visits")
+  tab.click("Remove Choir")
+  tab.click("Verdict")
+  expect costs(tab) == [with_relief]
+}
+
+test "a weekend that two commitments name is swapped once, and stays so while either does" {
+  tab = open_with("/verdict", [errand.bent([:swap([:first])]), choir.bent([swap_both])])
+  expect cover(tab) == [first_in_june, third_in_june, first_in_february, third_in_february]
+  tab.click("Bend")
+  tab.click("Take back for Choir: Swap the first and third weekends with the other doctor")
+  tab.click("Verdict")
+  expect cover(tab) == [first_in_june, first_in_february]
+  expect costs(tab) == ["1 of 1 kept / 1 of 1 kept", "1 of 2 kept / 1 of 2 kept"]
+  expect tab.texts(css(".losses b")) == ["Choir, 20 June.", "Choir, 20 February."]
+}
+
+test "the weekend that's taken in return can need a sitter" {
+  away = Commitment { ..samples.parents, party: [:partner] }.bent([:extra_nights(2)])
+  expect not open_with("/verdict", [away, choir]).screen().contains("sitter")
+
+  stories = open_with("/verdict", [away, choir.bent([swap_both])]).texts(css(".story"))
+  expect stories[0].contains("On 1 night the younger children would need a sitter")
+  expect stories[1].contains("On 3 nights the younger children would need a sitter")
+}
+
+test "a swap lapses while its commitment is set aside" {
+  tab = open_with("/verdict", [Commitment { ..wedding, party: [:partner] }.bent([:swap([:first])])])
+  expect cover(tab) == [first_in_june, first_in_february]
+  tab.click("Household")
+  tab.click("A partner")
+  tab.click("Verdict")
+  expect cover(tab) == [] and shifts_on_call(tab, "summer") == [5, 3, 5, 3]
+}
+
+test "a trip's chart has no duty on a weekend that's swapped" {
+  for (commitment, bands) in [(errand, 2), (errand.bent([:swap([:first])]), 0)] {
+    tab = open_with("/visits", [commitment])
+    tab.click("Journeys for Errand in June")
+    expect tab.count(css("dialog rect.duty")) == bands
+  }
+}
+
+test "the example swaps nothing" {
+  tab = open_tab("/")
+  tab.click("See an example")
+  expect tab.count(css(".report")) == 2 and not tab.screen().contains("swap")
+}
+
+test "answers that were saved before there were swaps still open" {
+  tab = open_tab("/")
+  tab.store(
+    :local,
+    "answers",
+    `{"household":{"has_partner":true,"has_teenager":true,"has_children":true},"commitments":[{"id":3,"topic":"visits","title":"Weekend with parents","party":["doctor","partner","children"],"place":"city","schedule":{"weekdays":["saturday"],"weeks":"only_second","from":720,"until":720,"nights":1},"bends":["relief",{"extra_nights":2}]}],"weather":"ordinary","relief_limit":4,"next_id":7}`,
+  )
+  tab.visit("/verdict")
+  expect costs(tab) == ["1 of 1 kept, 1 night away / 1 of 1 kept, 3 nights away, 1 relief shift"]
+}
