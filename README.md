@@ -54,7 +54,8 @@ Monday 08:30, and the applicant takes theirs a week later. It uses no relief, an
   commitment that the doctor goes to. That may be by freeing relief that another commitment takes.
 - **The offer names only weekends that help,** and none that's already swapped. A weekend helps if
   fewer dates would be kept without it, in the two months together, or if only the relief in the
-  offer would make them up. Saving relief isn't enough by itself.
+  offer would make them up. Saving relief isn't enough by itself, and no swap is offered that
+  bending less would beat.
 - **The offer has the nights and relief that the swap's own dates need.** It adds none for a date
   away from those weekends that they'd keep without a swap, which is left to the next question. It's
   never combined with other days or hours.

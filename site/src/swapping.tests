@@ -43,6 +43,56 @@ fn shifts_on_call(tab: BrowserTab, month: Literal) -> List<Int> {
   [0, 1, 2, 3].map(week => tab.count(css("#{month} [data-week='{week}'] .duty")))
 }
 
+test "the choir is offered a swap of both weekends, which is saved and can be taken back" {
+  tab = open_with("/bend", [choir])
+  swap = "Swap the first and third weekends with the other doctor"
+  expect tab.texts(css(".choice strong")) == [
+    "Move it to Saturday in the second and fourth weeks",
+    swap,
+    "Book a relief doctor",
+    "Miss it when it can't be kept",
+  ]
+
+  tab.type("Relief shifts a month", "0")
+  tab.click(css("strong", text: swap))
+  expect tab.texts(css(".choice:has(:checked) .cost")) == ["2 of 2 kept", "2 of 2 kept"]
+  tab.click("Agree to this")
+  tab.click("Verdict")
+  for _ in 0..2 {
+    expect tab.texts(css("h1")) == ["Yes, if you bend as you've said."]
+    expect tab.texts(css("#ledger td")) == ["Choir", swap, "2 of 2 kept", "2 of 2 kept"]
+    expect cover(tab) == [first_in_june, third_in_june, first_in_february, third_in_february]
+    expect shifts_on_call(tab, "summer") == [2, 5, 3, 5]
+    tab.reload()
+  }
+
+  tab.click("Visits")
+  tab.click("Take back for Choir: {swap}")
+  expect tab.texts(css(".score")) == ["0 of 2 kept", "0 of 2 kept"]
+}
+
+test "the wedding is offered just its own weekend, with the night that February needs" {
+  tab = open_with("/bend", [wedding])
+  swap =
+    "Swap the first weekend with the other doctor, and stay over for up to 1 extra night a trip"
+  tab.click(css("strong", text: swap))
+  tab.click("Agree to this")
+  tab.click("Verdict")
+  expect costs(tab) == ["1 of 1 kept / 1 of 1 kept, 1 night away"]
+  expect cover(tab) == [first_in_june, first_in_february]
+  expect shifts_on_call(tab, "winter") == [2, 5, 6, 3]
+  expect tab.texts(css("#winter .story"))[0].contains("On 1 night the younger children would need")
+  tab.click("You: Wedding, Sat 6 February")
+  expect tab.texts(css(".leg"))[0] == "Fri 15:20 ferry to Ardvane, in at 16:25"
+}
+
+test "a swap's offer warns of what the weekend taken in return would cost" {
+  tab = open_with("/bend", [samples.parents.bent([:let_go]), choir])
+  tab.click(css("strong", text: "Swap the first and third weekends with the other doctor"))
+  expect tab.texts(css(".choice:has(:checked) .harm"))
+    == ["You'd keep less of “Weekend with parents”."]
+}
+
 test "a swap leaves a weekend in Glasgow needing relief only for Monday's surgery" {
   schedule = Schedule { ..samples.parents.schedule, weeks: :only_third }
   stay = Commitment { ..samples.parents, schedule }.bent([:extra_nights(2)])

@@ -4,6 +4,7 @@ import ./household { can_go_online, can_travel }
 import ./outlook { Outlook, score, tally }
 import ./rescheduling { Fitting, easier_days, fitted_hours, without_unreachable_hours }
 import ./season { Season }
+import ./swapping { best_swap }
 import ./trial { Bench, Trial, any_nights }
 
 const most_ideas = 4
@@ -39,8 +40,10 @@ pub fn unsettled(outlook: Outlook) -> List<Commitment> {
 
 // The most helpful come first, and the last is always to let it go.
 pub fn offers(outlook: Outlook, commitment: Commitment) -> List<Offer> {
-  var ideas = helpful(trials(outlook, commitment), outlook.lost([commitment]))
-    .map(bends => without_unreachable_hours(outlook, commitment, bends))
+  var chosen = helpful(trials(outlook, commitment), outlook.lost([commitment]))
+  if best_swap(outlook, commitment) is some(swap) { chosen.push(swap) }
+  var ideas =
+    chosen.sorted_by(rank).map(trial => without_unreachable_hours(outlook, commitment, trial.bends))
 
   party = commitment.terms(outlook.answers.household, :summer).party
   if can_go_online(party) { ideas.push([:online]) }
@@ -87,14 +90,16 @@ fn with_more_nights(bench: Bench, plan: [Bend], limit: Int) -> List<Trial> {
   limits.map(nights => bench.try_with(plan + [Bend.extra_nights(nights)]))
 }
 
-fn helpful(trials: [Trial], missed_now: Int) -> List<List<Bend>> {
+fn rank(trial: Trial) -> (Int, Int, Int) { (trial.missed, kinds(trial).size, trial.burden()) }
+
+fn helpful(trials: [Trial], missed_now: Int) -> List<Trial> {
   better = trials.filter(trial => trial.missed < missed_now)
   var chosen = List<Trial>()
-  for trial in better.sorted_by(it => (it.missed, kinds(it).size, it.burden())) {
+  for trial in better.sorted_by(rank) {
     if not chosen.any(earlier => makes_pointless(earlier, trial)) { chosen.push(trial) }
   }
 
-  chosen[..min(chosen.size, most_ideas)].map(trial => trial.bends)
+  chosen[..min(chosen.size, most_ideas)]
 }
 
 // A trial is pointless if it bends all that a better one does. But a lower limit on nights is a

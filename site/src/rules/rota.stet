@@ -24,6 +24,13 @@ pub Weekend is Json
 
 pub fn Weekend.saturday(self) -> Int { 7 * @week + Int(Weekday.saturday) }
 
+pub fn Weekend.span(self) -> Span {
+  Span {
+    from: minute_of(@saturday() - 1, Duty.night.from),
+    until: minute_of(@saturday() + 2, Duty.weekend.until),
+  }
+}
+
 table duties(weekday: Weekday, has_weekend: Bool) -> List<Duty> {
   :monday or :wednesday | _    => [:surgery, :night]
   :tuesday or :thursday | _    => [:surgery]

@@ -1,9 +1,11 @@
 // Tries one commitment with different bends, without planning the whole household each time.
 import ./answers { Answers }
+import ./clock { Span }
 import ./commitment { Bend, Commitment }
 import ./household { Household }
 import ./month { Month, plan_with_swaps }
 import ./planner { keep }
+import ./rota { Weekend }
 import ./season { Season }
 
 // More nights than any trip can take.
@@ -13,32 +15,52 @@ pub const any_nights = 99
 // only by their swaps.
 pub type Bench { commitment: Commitment, household: Household, before: List<Month> }
 
-pub fn Bench.new(answers: Answers, commitment: Commitment) -> Bench {
+pub fn Bench.new(answers: Answers, commitment: Commitment, also_swapped: [Weekend] = []) -> Bench {
   position =
     answers.commitments.find_where(it => it.id == commitment.id) else panic("it isn't saved")
   ahead = Answers { ..answers, commitments: answers.commitments[..position] }
+  swapped = answers.swapped() + also_swapped
   Bench {
     commitment,
     household: answers.household,
-    before: Season.all.map(season => plan_with_swaps(ahead, season, answers.swapped())),
+    before: Season.all.map(season => plan_with_swaps(ahead, season, swapped)),
   }
 }
 
+// `away` is the time that its trip takes.
+pub data KeptDate { season: Season, occasion: Span, away: Span }
+
 // The totals are for both months. `extra_nights` has a number for each trip.
-pub data Trial { bends: List<Bend>, missed: Int = 0, relief: Int = 0, extra_nights: List<Int> = [] }
+pub data Trial {
+  bends: List<Bend>,
+  missed: Int = 0,
+  relief: Int = 0,
+  extra_nights: List<Int> = [],
+  kept: List<KeptDate> = [],
+}
 
 pub fn Trial.burden(self) -> Int { @relief + @extra_nights.sum() }
 
+pub fn Trial.keeps(self, date: KeptDate) -> Bool {
+  @kept.any(it => it.season == date.season and it.occasion == date.occasion)
+}
+
 pub fn Bench.try_with(self, bends: [Bend]) -> Trial {
+  // The rota was settled when the bench was made.
+  require not bends.any(bend => bend is :swap(_))
+
   var trial = Trial { bends }
   for month in @before {
     terms = @commitment.bent(bends).terms(@household, month.season)
     var diary = copy month.diary
     trial.missed += keep(edit diary, terms, terms.schedule.occasions()).size
     trial.relief += diary.covered.size - month.diary.covered.size
-    trial.extra_nights.append(
-      diary.bookings[month.diary.bookings.size..].map(it => it.extra_nights(month.diary.bookings))
-    )
+    for booking in diary.bookings[month.diary.bookings.size..] {
+      trial.extra_nights.push(booking.extra_nights(month.diary.bookings))
+      for occasion in booking.occasions {
+        trial.kept.push(KeptDate { season: month.season, occasion, away: booking.trip.away() })
+      }
+    }
   }
 
   trial
