@@ -58,7 +58,7 @@ Monday 08:30, and the applicant takes theirs a week later. It uses no relief, an
   bending less would beat.
 - **The offer has the nights and relief that the swap's own dates need.** It adds none for a date
   away from those weekends that they'd keep without a swap, which is left to the next question. It's
-  never combined with other days or hours.
+  never combined with other days or hours, and takes its place among the offers by the dates it keeps.
 - **A second swap for one commitment stands beside the first,** and each is taken back by itself.
 
 ## Limits
@@ -130,10 +130,10 @@ from there to what the verdict is given to draw.
    at least 10 minutes apart. The claims have the screen's minutes and the gales' dates written out
    again, so a slip in the rules can't change them too.
 2. **The doctor is never off the island on duty without cover,** nor the younger children without an
-   adult. Any minute at which the doctor is away, and the first screen's rota has a duty, is in a
-   shift on the verdict's list of relief. Each shift on that list overlaps a trip of the doctor's
-   whose commitment has agreed to relief, and the list is within the month's limit. On each of the
-   younger children's trips, one adult takes exactly the same services.
+   adult. Any minute at which the doctor is away, and the first screen's rota with the swaps agreed
+   has a duty, is in a shift on the verdict's list of relief. Each shift on that list overlaps a trip
+   of the doctor's whose commitment has agreed to relief, and the list is within the month's limit.
+   On each of the younger children's trips, one adult takes exactly the same services.
 3. **Nights away are counted exactly.** A person's list of nights has each midnight between the
    ferry out and the ferry home, once, however many commitments it serves, and no others. The figure
    for nights with someone away counts each such midnight once. No trip takes a night that its dates
@@ -159,6 +159,11 @@ from there to what the verdict is given to draw.
    other than missing a date. The totals kept, online and lost are the sums of the dates.
 7. **Saving a form replaces no commitment but the one that it was opened on,** as it was then, apart
    from its bends. Those outlast a new name, and no other change.
+8. **Each month has two weekends on call, and none is swapped unless that was agreed.** The applicant
+   works all of the second weekend and none of the first just when a commitment that's tried has a
+   swap that names the first, and otherwise it's the other way about. The same goes for the fourth and
+   the third. At every other minute of the month, and of the week on each side, they're on duty just
+   when the post's own rota says so.
 
 Where the proofs stop:
 
@@ -188,7 +193,9 @@ Where the proofs stop:
 - Turning the form into a commitment, the place that Undo puts one back in, and where each night is
   spent.
 - Which bends are offered, and the months that each would give. Given those months, an offer is
-  proved to name just the other commitments that would keep fewer dates in either.
+  proved to name just the other commitments that would keep fewer dates in either. On generated
+  households, planned afresh for each try, a swap has to be offered if one gains a date, and to need
+  the nights and relief that come with it. Which weekends it names is tested on examples.
 - The reasons given, and the commitment that they name. On generated households, they have to agree
   with the month's list of relief, and name a commitment that's above their own.
 - Suggested hours. A day's earliest start and latest end are proved to leave time for the walk.

@@ -36,8 +36,19 @@ pub fn Answers.current(self) -> List<Commitment> {
   @commitments.filter(commitment => commitment.applies_to(@household))
 }
 
+// Whether a commitment that's being tried has a swap that names this weekend.
+pub spec fn Answers.has_agreed_to_swap(self, weekend: Weekend) -> Bool {
+  any commitment in @commitments {
+    commitment.applies_to(@household)
+      and any bend in commitment.bends { bend is :swap(named) and named.has(weekend) }
+  }
+}
+
 // A swap is agreed for one commitment, but changes the rota for all of them.
 pub fn Answers.swapped(self) -> List<Weekend> {
+  claim every weekend: Weekend { result.has(weekend) == @has_agreed_to_swap(weekend) }
+  claim result.all_distinct(weekend => weekend)
+
   Weekend.all.filter(weekend => {
     @commitments.any(it => it.swaps(weekend) and it.applies_to(@household))
   })

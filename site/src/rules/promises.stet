@@ -7,7 +7,7 @@ import ./month { settles, trips_for }
 import ./nights { cause_of, nights_away, sitter_nights }
 import ./outlook { Outlook, outcomes, score, tally }
 import ./planner { could_be_added, suits }
-import ./rota { duty_due, is_the_rota }
+import ./rota { Shift, duty_due, is_in_weekend, is_on_duty, is_on_duty_when_due, is_the_rota }
 import ./route { Leg }
 import ./season { Season }
 import ./timetable { is_printed, meets_a_gale }
@@ -147,6 +147,51 @@ pub proof fn no_duty_goes_uncovered(outlook: Outlook, season: Season, minute: In
       }
     }
   }
+}
+
+// Each of the month's weekends is worked whole or not at all, and as the applicant has agreed.
+pub proof fn weekends_are_swapped_just_as_agreed(outlook: Outlook, season: Season, minute: Int) {
+  spec is_working = is_on_duty(outlook.month(season).diary.rota.value, minute)
+  spec first = outlook.answers.has_agreed_to_swap(:first)
+  spec third = outlook.answers.has_agreed_to_swap(:third)
+  claim if is_in_weekend(minute, 0) { is_working == not first }
+  claim if is_in_weekend(minute, 1) { is_working == first }
+  claim if is_in_weekend(minute, 2) { is_working == not third }
+  claim if is_in_weekend(minute, 3) { is_working == third }
+
+  if 0 <= minute < 29 * 1440 {
+    is_on_duty_when_due(outlook.month(season).diary.rota.value, outlook.answers.swapped(), minute)
+  }
+}
+
+// In how many weeks, starting with this minute's, there's a duty at the same time of the week.
+pub spec fn weeks_on_duty(shifts: [Shift], minute: Int, weeks: Int) -> Int {
+  range_list(0, weeks).count(week => is_on_duty(shifts, minute + week * 7 * 1440))
+}
+
+// The harm of a swap: one doctor ending up with more weekends than the other.
+pub proof fn every_month_has_two_weekends_on_call(outlook: Outlook, season: Season, minute: Int) {
+  require is_in_weekend(minute, 0)
+
+  spec shifts = outlook.month(season).diary.rota.value
+  claim weeks_on_duty(shifts, minute, 4) == 2
+
+  weekends_are_swapped_just_as_agreed(outlook, season, minute)
+  weekends_are_swapped_just_as_agreed(outlook, season, minute + 7 * 1440)
+  weekends_are_swapped_just_as_agreed(outlook, season, minute + 14 * 1440)
+  weekends_are_swapped_just_as_agreed(outlook, season, minute + 21 * 1440)
+  prove range_list(0, 4) == [0, 1, 2, 3]
+}
+
+// Surgeries, weeknights and the weekends beside the month are those of the post's own rota.
+pub proof fn nothing_else_is_swapped(outlook: Outlook, season: Season, minute: Int) {
+  require -7 * 1440 <= minute < 35 * 1440
+  require every week in 0..4 { not is_in_weekend(minute, week) }
+
+  spec shifts = outlook.month(season).diary.rota.value
+  claim is_on_duty(shifts, minute) == (duty_due(minute, []) is not none)
+
+  is_on_duty_when_due(shifts, outlook.answers.swapped(), minute)
 }
 
 pub proof fn relief_is_within_what_was_agreed(outlook: Outlook, season: Season) {

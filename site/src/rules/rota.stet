@@ -92,6 +92,21 @@ pub fn rota(swapped: [Weekend]) -> List<Shift> {
   shifts
 }
 
+pub spec fn is_on_duty(shifts: [Shift], minute: Int) -> Bool {
+  any shift in shifts { shift.span.from <= minute < shift.span.until }
+}
+
+// From 17:30 on a week's Friday until 08:30 on the Monday after.
+pub spec fn is_in_weekend(minute: Int, week: Int) -> Bool {
+  (7 * week + 4) * 1440 + 1050 <= minute < (7 * week + 7) * 1440 + 510
+}
+
+// Between the timetable's ends, the rota has a shift for just the minutes when a duty is due.
+pub proof fn is_on_duty_when_due(shifts: [Shift], swapped: [Weekend], minute: Int) {
+  require is_the_rota(shifts, swapped) and -7 * 1440 <= minute < 35 * 1440
+  claim is_on_duty(shifts, minute) == (duty_due(minute, swapped) is not none)
+}
+
 pub spec fn are_in_order(shifts: [Shift]) -> Bool {
   every later in 0..shifts.size {
     shifts[later].span.from < shifts[later].span.until
