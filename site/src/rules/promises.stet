@@ -190,8 +190,6 @@ pub proof fn nothing_else_is_swapped(outlook: Outlook, season: Season, minute: I
 
   spec shifts = outlook.month(season).diary.rota.value
   claim is_on_duty(shifts, minute) == (duty_due(minute, []) is not none)
-
-  is_on_duty_when_due(shifts, outlook.answers.swapped(), minute)
 }
 
 pub proof fn relief_is_within_what_was_agreed(outlook: Outlook, season: Season) {
