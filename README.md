@@ -116,67 +116,70 @@ shows how many dates they'd keep. It's judged by both months together, so it can
 
 ## The rules, and what's proved
 
+1. **Every trip called possible has a way there, on and back.** Each traveller to a kept date has a
+   trip from the island, through each of its dates and home, on services in that season's printed
+   timetable. There's time for each walk and each boarding, and no ferry that's taken is at sea in one
+   of the chosen winter's gales. No other way to the first date leaves later, and none from the last
+   gets home sooner. Nobody is on two trips at once, and one person's dates for different commitments
+   are at least 10 minutes apart.
+2. **The doctor is never off the island on duty without cover.** Whenever the doctor is away and has
+   a duty, by the first screen's rota and the swaps agreed, that shift is on the verdict's list of
+   relief. Each shift on the list is needed for a commitment that has agreed to relief, and the list
+   is within the month's limit. **The younger children never travel without an adult:** on each of
+   their trips, one adult takes exactly the same services. That adult may have other dates, such as
+   work, while they're away.
+3. **Nights away are counted exactly.** A person's nights are the midnights between the ferry out and
+   the ferry home, each counted once. So are the nights with someone away. No trip takes a night that
+   its dates could do without. A night is called planned if one of the trip's dates lasts until that
+   midnight. If not, it's forced by the timetable when one of them would take it even with no gales,
+   and otherwise by cancellations, which never happens in June.
+
+   A sitter is needed just when the younger children are home at midnight, and no adult is home and
+   off call. That covers the four weeks, and any night beside them on which an adult is away. Care
+   by day isn't looked at.
+4. **Each date that's asked for is answered exactly once,** as kept, online or lost, and no other
+   is. Its days, hours, place and travellers are the commitment's, changed only by the bends agreed.
+   A kept date is within the extra nights agreed, counted as "Going on" says above, so a trip that
+   serves several commitments can take more. A date is only called online if that was agreed, and
+   neither the doctor nor the younger children have to be there.
+5. **No date is given up needlessly.** A date is kept if a trip could keep it, alone or with other
+   dates of that commitment, within the timetable, the nights and relief agreed and the relief that's
+   left, and without costing a date that is kept. It only costs another commitment's date if someone
+   is needed at both at once, or can't get from one to the other. The exception is a trip that would
+   join another while the younger children are on it, or are away at the same time. Then a date can
+   be lost that another order of the commitments would keep.
+6. **The headline is true to the dates.** It doesn't say yes for a month with a lost date, or warn
+   of a loss when there's none. Nor does it say yes, or that there are no ties, while a commitment
+   that names someone who's coming is untried. A yes mentions bends just when one has been agreed,
+   other than missing a date. The totals kept, online and lost are the sums of the dates.
+7. **Saving a form overwrites nothing but the commitment that it showed,** and not even that if
+   another tab has changed more than its bends. Changing more than its name takes back its bends.
+   That the form does replace it, with its bends if only the name is new, is only tested.
+8. **Each month has two weekends on call, and none is swapped unless that was agreed.** The applicant
+   is on call for the first weekend, or for the second instead if a commitment that's tried has
+   swapped it. The same goes for the third and the fourth. All their other duties, in the month and
+   the week on each side, are those of the post's own rota.
+
 That each trip can be made, that the doctor has cover and that the younger children have an adult
 are claims on the `Diary` type, in site/src/rules/diary.stet, so no planner can break them. The
 `Outlook` type ties both months to the answers, and site/src/rules/promises.stet follows the rules
 from there to what the verdict is given to draw.
 
-1. **Every trip called possible has a way there, on and back.** Each traveller to a kept date has a
-   trip from the island, through each of its dates and home, on services in that season's printed
-   timetable. There's time to walk to the door before each date, to board at each change, and to
-   walk to the stop afterward and be there by boarding time. No such ferry is at sea in one of the
-   chosen winter's gales. No other way to the first date leaves later, and none from the last gets
-   home sooner. Nobody is on two trips at once, and one person's dates for different commitments are
-   at least 10 minutes apart. The claims have the screen's minutes and the gales' dates written out
-   again, so a slip in the rules can't change them too.
-2. **The doctor is never off the island on duty without cover,** nor the younger children without an
-   adult. Any minute at which the doctor is away, and the first screen's rota with the swaps agreed
-   has a duty, is in a shift on the verdict's list of relief. Each shift on that list overlaps a trip
-   of the doctor's whose commitment has agreed to relief, and the list is within the month's limit.
-   On each of the younger children's trips, one adult takes exactly the same services.
-3. **Nights away are counted exactly.** A person's list of nights has each midnight between the
-   ferry out and the ferry home, once, however many commitments it serves, and no others. The figure
-   for nights with someone away counts each such midnight once. No trip takes a night that its dates
-   could do without. A night is called planned if one of the trip's dates lasts until that midnight,
-   forced by the timetable if one of them would take it on any printed services, and otherwise forced
-   by cancellations, which never happens in June. A sitter is needed on just the nights when the
-   younger children are home, and no adult is home and off call. That covers the four weeks, and any
-   night beside them on which an adult is away.
-4. **Each date that's asked for is answered exactly once,** as kept, online or lost, and no other
-   is. Its days, hours, place and travellers are the commitment's, changed only by the bends agreed.
-   The trip that it would make alone is within the extra nights agreed, leaving out those shared
-   with commitments above it. A date is only called online if that was agreed, and neither the doctor
-   nor the younger children have to be there.
-5. **No date is given up needlessly.** If a date isn't kept, then any trip that would keep it, alone
-   or with other dates of that commitment, breaks the timetable, the nights agreed or the relief
-   agreed, or needs more relief than is left, or costs a date that is kept. An overlap with another
-   commitment's trip only costs a date if the two are at the same time or there's no getting from one
-   to the other. This doesn't cover a trip that would join another while the younger children are on
-   it, or are away at the same time.
-6. **The headline is true to the dates.** It doesn't say yes for a month with a lost date, or warn
-   of a loss when there's none. Nor does it say yes, or that there are no ties, while a commitment
-   that names someone who's coming is untried. A yes mentions bends just when one has been agreed,
-   other than missing a date. The totals kept, online and lost are the sums of the dates.
-7. **Saving a form replaces no commitment but the one that it was opened on,** as it was then, apart
-   from its bends. Those outlast a new name, and no other change.
-8. **Each month has two weekends on call, and none is swapped unless that was agreed.** The applicant
-   works all of the second weekend and none of the first just when a commitment that's tried has a
-   swap that names the first, and otherwise it's the other way about. The same goes for the fourth and
-   the third. At every other minute of the month, and of the week on each side, they're on duty just
-   when the post's own rota says so.
-
 Where the proofs stop:
 
-- They're about calls that return. That the timetables reach far enough for every stay, so that the
-  planner never panics, is only tested.
 - They begin at the saved answers and the timetables' rows, and end before anything is worded or
   drawn. Reading a time such as "08:30" is only tested.
+- They don't rule out a crash. That the timetables reach far enough for every stay, so that the
+  planner never runs off their end, is only tested.
+- Each trip is proved to allow at least the minutes that the screens give for boarding, for the bus
+  and the coach, and between two commitments. That the planner asks for no more is only tested, and
+  "no other way", "could do without" and "needlessly" in rules 1, 3 and 5 depend on that.
 - Rules 4 and 5 are about the commitments that are tried, and not one that's set aside or has no
   adult to go with the younger children.
-- Rules 4 and 5 suppose that no two commitments have the same id. Adding, changing, removing,
-  undoing and bending are proved to keep that. Dragging, the example and starting again are only
-  tested, after each event of every page test. Saved answers that were edited by hand aren't checked
-  for it. Nor do rule 1's 10 minutes hold between two commitments with one id.
+- Rules 4 and 5, and rule 1's 10 minutes, suppose that no two commitments have the same id. Adding,
+  changing, removing, undoing and bending are proved to keep that. Dragging, the example and starting
+  again are only tested, after each event of every page test. Saved answers that were edited by hand
+  aren't checked for it.
 - Rule 5 goes by the finished month. It doesn't say which of two commitments wins a clash or the
   last relief, or that no other mix would keep more. That a trip with no relief of its own may use a
   shift that's already covered is only tested, and so is keeping the joined trips that rule 5 leaves
