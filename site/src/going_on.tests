@@ -1,10 +1,8 @@
 // People who can't get home between two dates go on from one to the next.
 import test_tabs { BrowserTab, css, open_tab }
-import ./helpers { open_with }
-import ./rules/clock { Weekday, time }
+import ./helpers { open_with, visit }
+import ./rules/clock { time }
 import ./rules/commitment { Commitment }
-import ./rules/household { Person }
-import ./rules/route { Destination }
 import ./rules/samples
 import ./rules/schedule { Schedule }
 
@@ -12,25 +10,6 @@ with test_tabs
 
 const office = samples.office.bent([:extra_nights(7)])
 const school = samples.high_school.bent([:extra_nights(7)])
-
-// Something in the first week.
-fn visit(
-  title: Str,
-  place: Destination,
-  weekday: Weekday,
-  from: Str,
-  until: Str,
-  party: [Person] = [:partner],
-) -> Commitment {
-  schedule = Schedule {
-    weekdays: [weekday],
-    weeks: :only_first,
-    from: time(from),
-    until: time(until),
-  }
-
-  Commitment { ..samples.clinic, title, party, place, schedule }
-}
 
 fn dentist(from: Str) -> Commitment { visit("Dentist", :town, :tuesday, from, "16:30") }
 

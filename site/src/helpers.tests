@@ -2,11 +2,12 @@
 import json
 import test_tabs { BrowserTab, open_tab }
 import ./rules/answers { Answers }
-import ./rules/clock { time }
+import ./rules/clock { Weekday, time }
 import ./rules/commitment { Commitment }
-import ./rules/household { Household }
+import ./rules/household { Household, Person }
+import ./rules/route { Destination }
 import ./rules/samples
-import ./rules/schedule { Schedule }
+import ./rules/schedule { Schedule, Weeks }
 
 pub const everyone = Household { has_partner: true, has_teenager: true, has_children: true }
 
@@ -20,6 +21,19 @@ pub const short_training = Commitment {
 pub const short_shifts = Commitment {
   ..samples.harbour_shifts,
   schedule: Schedule { ..samples.harbour_shifts.schedule, until: time("14:50") },
+}
+
+pub fn visit(
+  title: Str,
+  place: Destination,
+  weekday: Weekday,
+  from: Str,
+  until: Str,
+  party: [Person] = [:partner],
+  weeks: Weeks = :only_first,
+) -> Commitment {
+  schedule = Schedule { weekdays: [weekday], weeks, from: time(from), until: time(until) }
+  Commitment { ..samples.clinic, title, party, place, schedule }
 }
 
 pub fn open_with(

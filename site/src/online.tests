@@ -1,0 +1,75 @@
+// A date that's done online takes up its hours, for everyone it's for.
+import test_tabs { BrowserTab, css }
+import ./helpers { open_with, visit }
+import ./rules/commitment { Commitment }
+import ./rules/samples
+
+with test_tabs
+
+const office = samples.office.bent([:online])
+const hospital = visit("Hospital", :town, :tuesday, "11:00", "13:00", weeks: :only_fourth)
+const dentist = visit("Dentist", :town, :tuesday, "11:00", "13:00")
+
+fn meeting(from: Str) -> Commitment { visit("Meeting", :city, :tuesday, from, "14:00") }
+
+// June's and February's cells in each line of the ledger.
+fn costs(tab: BrowserTab) -> List<Text> {
+  tab.texts(css("#ledger td")).chunks(4).map(cells => cells[2..].join(" / "))
+}
+
+// For each date that's lost, in June and then February: its heading and the end of its reason.
+fn losses(tab: BrowserTab) -> List<(Text, Text)> {
+  tab.texts(css(".losses li")).map(line => {
+    sentences = line.split_text(". ").list()
+    (sentences[0], sentences[sentences.size - 1])
+  })
+}
+
+fn lost_to(title: Str, lost: Str) -> List<(Text, Text)> {
+  why = "Your partner would be needed for “{title}” at the same time."
+  [("{lost} June", why), ("{lost} February", why)]
+}
+
+test "an office day isn't done online during a hospital appointment above it" {
+  tab = open_with("/verdict", [hospital, office])
+  expect tab.texts(css("h1")) == ["Not without giving something up."]
+  expect costs(tab) == ["1 of 1 kept / 1 of 1 kept", "7 of 8 kept / 0 of 8 kept, 7 online"]
+  expect losses(tab) == lost_to("Hospital", "Office days, 23")
+  tab.click("See what could bend for 1 commitment")
+  expect tab.texts(css(".dilemma h2")) == ["Office days"]
+}
+
+test "an office day that's done online wins over an appointment below it" {
+  tab = open_with("/verdict", [office, hospital])
+  expect costs(tab) == ["8 of 8 kept / 0 of 8 kept, 8 online", "0 of 1 kept / 0 of 1 kept"]
+  expect losses(tab) == lost_to("Office days", "Hospital, 23")
+}
+
+test "online is no cure for a clash" {
+  offers = open_with("/bend", [dentist, meeting("12:55")]).texts(css(".choice strong"))
+  expect offers == [
+    "Move it to Friday, and stay over for up to 2 extra nights a trip",
+    "Move it to Friday",
+    "Miss it when it can't be kept",
+  ]
+
+  expect losses(open_with("/verdict", [dentist, meeting("12:55").bent([:online])]))
+    == lost_to("Dentist", "Meeting, 2")
+}
+
+test "online needs no gap or travelling time, and only takes up its own people" {
+  for free in [meeting("13:00"), Commitment { ..meeting("12:55"), party: [:teenager] }] {
+    tab = open_with("/bend", [dentist, free])
+    tab.click(css("strong", text: "Do it online when the trip can't be made"))
+    tab.click("Agree to this")
+    tab.click("Verdict")
+    expect costs(tab)
+      == ["1 of 1 kept / 1 of 1 kept", "0 of 1 kept, 1 online / 0 of 1 kept, 1 online"]
+  }
+}
+
+test "of two dates online at the same time, the lower is lost" {
+  call = visit("Call", :city, :tuesday, "13:30", "14:30").bent([:online])
+  expect losses(open_with("/verdict", [dentist, meeting("13:00").bent([:online]), call]))
+    == lost_to("Meeting", "Call, 2")
+}
