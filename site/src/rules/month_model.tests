@@ -183,12 +183,36 @@ fn has_relief(
     }
 }
 
-fn model_month(in_order: [Leg], answers: Answers, season: Season) -> List<Outing> {
-  var outings = List<Outing>()
+// Some hours that these people give to a commitment, in person or online.
+data Slot { id: Int, party: List<Person>, hours: Span }
+
+fn is_busy(slots: [Slot], party: [Person], hours: Span) -> Bool {
+  slots.any(slot => {
+    max(slot.hours.from, hours.from) < min(slot.hours.until, hours.until)
+      and party.any(person => slot.party.has(person))
+  })
+}
+
+// The dates that a commitment does online, once it has its outings.
+fn done_online(terms: Terms, outings: [Outing], online_above: [Slot]) -> List<Slot> {
+  if terms.party.has(:doctor) or terms.party.has(:children) { return [] }
+
+  (id, party) = (terms.commitment_id, terms.party)
+  kept = outings.flat_map(outing => {
+    outing.dates.map(date => Slot { id: outing.id, party: outing.party, hours: date.hours })
+  })
+
+  above = kept.filter(it => it.id != id) + online_above
+  asked = terms.schedule.occasions().map(hours => Slot { id, party, hours })
+  asked.filter(slot => not kept.has(slot) and not is_busy(above, party, slot.hours))
+}
+
+fn model_month(in_order: [Leg], answers: Answers, season: Season) -> (List<Outing>, List<Slot>) {
+  var outings = List<Outing>(), online = List<Slot>()
   for commitment in answers.commitments.filter(it => it.applies_to(answers.household)) {
     terms = commitment.terms(answers.household, season)
-    dates =
-      terms.schedule.occasions().map(it => date_at(in_order, commitment.id, commitment.place, it))
+    free = terms.schedule.occasions().filter(hours => not is_busy(online, terms.party, hours))
+    dates = free.map(it => date_at(in_order, commitment.id, commitment.place, it))
     shared = nights_all_away(in_order, outings, terms.party)
     for first, date in dates {
       var others = copy outings
@@ -215,9 +239,11 @@ fn model_month(in_order: [Leg], answers: Answers, season: Season) -> List<Outing
         }
       }
     }
+
+    if commitment.bends.has(:online) { online.append(done_online(terms, outings, online)) }
   }
 
-  outings
+  (outings, online)
 }
 
 fn causes(printed: [Leg], dates: [Date], nights: [Int]) -> List<Cause> {
@@ -238,7 +264,7 @@ fn expect_agreement(answers: Answers, season: Season) {
   timetable = Timetable(season, answers.weather)
   in_order = timetable.running.sorted_by(leg => leg.departs)
   printed = timetable.printed.sorted_by(leg => leg.departs)
-  outings = model_month(in_order, answers, season)
+  (outings, online) = model_month(in_order, answers, season)
   expect month.diary.bookings.map(it => (it.commitment_id, it.party, it.occasions, it.trip.away()))
     == outings.map(it => (it.id, it.party, it.dates.map(date => date.hours), it.away()))
 
@@ -267,6 +293,8 @@ fn expect_agreement(answers: Answers, season: Season) {
     shared = nights_all_away(in_order, above, commitment.terms(answers.household, season).party)
     own = outings.filter(it => it.id == commitment.id)
     expect score(month, [commitment]).kept == own.sum(it => it.dates.size)
+    expect outcomes(month, commitment).filter(it => it.fate == :online).map(it => it.occasion)
+      == online.filter(it => it.id == commitment.id).map(it => it.hours)
     expect month.nights_for(commitment.id)
       == nights_of(own.map(it => it.away())).count(night => not shared.has(night))
     expect month.relief_for(commitment.id)

@@ -5,7 +5,7 @@ import ./diary { Booking, carries_out, is_away_for_a_booking, the_island_always_
 import ./household { Person }
 import ./month { settles, trips_for }
 import ./nights { cause_of, nights_away, sitter_nights }
-import ./outlook { Outlook, outcomes, score, tally }
+import ./outlook { Outcome, Outlook, outcomes, score, tally }
 import ./planner { could_be_added, suits }
 import ./rota { Shift, duty_due, is_in_weekend, is_on_duty, is_on_duty_when_due, is_the_rota }
 import ./route { Leg }
@@ -78,6 +78,30 @@ pub proof fn every_traveller_has_a_tour(outlook: Outlook, season: Season, commit
           and tour.is_possible(month.diary.running.value))
     }
   }
+}
+
+// The harm of being expected at two things at once, whether in person or online.
+pub proof fn nobody_has_two_dates_at_once(
+  outlook: Outlook,
+  season: Season,
+  one: Commitment,
+  other: Commitment,
+  person: Person,
+) {
+  require one.id != other.id
+
+  spec month = outlook.month(season)
+  claim every first in outcomes(month, one) {
+    every second in outcomes(month, other) {
+      if takes_up(first, person) and takes_up(second, person) {
+        first.occasion.until <= second.occasion.from or second.occasion.until <= first.occasion.from
+      }
+    }
+  }
+}
+
+spec fn takes_up(outcome: Outcome, person: Person) -> Bool {
+  outcome.fate != :lost and outcome.attempt.booking.party.has(person)
 }
 
 // A planner that refused everything would keep the other promises, but not this one.
