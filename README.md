@@ -61,6 +61,16 @@ Monday 08:30, and the applicant takes theirs a week later. It uses no relief, an
   never combined with other days or hours, and takes its place among the offers by the dates it keeps.
 - **A second swap for one commitment stands beside the first,** and each is taken back by itself.
 
+## Doing a date online
+
+Once online is agreed, a date that no trip can keep is done online, unless its hours are taken.
+
+- **It takes up its hours, for everyone it's for.** It can't overlap their dates for another
+  commitment, kept or online. The higher commitment wins, and the other date is lost for being at the
+  same time.
+- **It needs no gap or travelling time,** and can be done from anywhere, even a ferry.
+- **It's only offered where it would save a date.**
+
 ## Limits
 
 The owner has settled that these stay as they are. The first two can change the headline.
@@ -121,7 +131,8 @@ shows how many dates they'd keep. It's judged by both months together, so it can
    timetable. There's time for each walk and each boarding, and no ferry that's taken is at sea in one
    of the chosen winter's gales. No other way to the first date leaves later, and none from the last
    gets home sooner. Nobody is on two trips at once, and one person's dates for different commitments
-   are at least 10 minutes apart.
+   are at least 10 minutes apart if both are kept. **Nobody has dates for two commitments at the same
+   time,** whether they're kept or done online.
 2. **The doctor is never off the island on duty without cover.** Whenever the doctor is away and has
    a duty, by the first screen's rota and the swaps agreed, that shift is on the verdict's list of
    relief. Each shift on the list is needed for a commitment that has agreed to relief, and the list
@@ -144,10 +155,12 @@ shows how many dates they'd keep. It's judged by both months together, so it can
    neither the doctor nor the younger children have to be there.
 5. **No date is given up needlessly.** A date is kept if a trip could keep it, alone or with other
    dates of that commitment, within the timetable, the nights and relief agreed and the relief that's
-   left, and without costing a date that is kept. It only costs another commitment's date if someone
-   is needed at both at once, or can't get from one to the other. The exception is a trip that would
-   join another while the younger children are on it, or are away at the same time. Then a date can
-   be lost that another order of the commitments would keep.
+   left, and without costing a date that is kept or another commitment's online one. It only costs
+   another commitment's date if someone is needed at both at once, or can't get from one kept date to
+   the other. The exception is a trip that would join another while the younger children are on it,
+   or are away at the same time. Then a date can be lost that another order of the commitments would
+   keep. Where rule 4 allows online, a date is only lost if one of its people has another
+   commitment's date in its hours, kept or online.
 6. **The headline is true to the dates.** It doesn't say yes for a month with a lost date, or warn
    of a loss when there's none. Nor does it say yes, or that there are no ties, while a commitment
    that names someone who's coming is untried. A yes mentions bends just when one has been agreed,
@@ -160,10 +173,10 @@ shows how many dates they'd keep. It's judged by both months together, so it can
    swapped it. The same goes for the third and the fourth. All their other duties, in the month and
    the week on each side, are those of the post's own rota.
 
-That each trip can be made, that the doctor has cover and that the younger children have an adult
-are claims on the `Diary` type, in site/src/rules/diary.stet, so no planner can break them. The
-`Outlook` type ties both months to the answers, and site/src/rules/promises.stet follows the rules
-from there to what the verdict is given to draw.
+That each trip can be made, that nobody has two dates at once, that the doctor has cover and that the
+younger children have an adult are claims on the `Diary` type, in site/src/rules/diary.stet, so no
+planner can break them. The `Outlook` type ties both months to the answers, and
+site/src/rules/promises.stet follows the rules from there to what the verdict is given to draw.
 
 Where the proofs stop:
 
@@ -176,7 +189,7 @@ Where the proofs stop:
   "no other way", "could do without" and "needlessly" in rules 1, 3 and 5 depend on that.
 - Rules 4 and 5 are about the commitments that are tried, and not one that's set aside or has no
   adult to go with the younger children.
-- Rules 4 and 5, and rule 1's 10 minutes, suppose that no two commitments have the same id. Adding,
+- Rules 4 and 5, and rule 1's 10 minutes and two commitments at once, suppose that no two commitments have the same id. Adding,
   changing, removing, undoing and bending are proved to keep that. Dragging, the example and starting
   again are only tested, after each event of every page test. Saved answers that were edited by hand
   aren't checked for it.
@@ -190,8 +203,8 @@ Where the proofs stop:
 - That commitments are tried in the applicant's order and dates from first to last, that the services
   between two dates are the first ones, where each shift begins and ends, and the nights and relief
   in each line of the ledger. A slow planner with its own journeys and rota has to give the same
-  month, with the same services for each person, for households of all eight shapes with up to forty
-  commitments. Generated households are also followed leg by leg.
+  month, with the same online dates and the same services for each person, for households of all eight
+  shapes with up to forty commitments. Generated households are also followed leg by leg.
 - That there's time to board between one trip's ferry home and the next one's ferry out.
 - Turning the form into a commitment, the place that Undo puts one back in, and where each night is
   spent.

@@ -1,5 +1,5 @@
 import test_tabs { css }
-import ./helpers { open_with, short_training }
+import ./helpers { open_with, short_training, visit }
 import ./rules/commitment { Commitment }
 import ./rules/samples
 import ./rules/schedule { Schedule }
@@ -62,13 +62,22 @@ test "an offer warns of what it would squeeze out" {
   expect tab.texts(css(".harm")) == ["You'd keep less of “Swimming lessons”."]
 }
 
-test "an offer warns of dates that it would push online" {
+test "an offer warns of dates whose hours it would take, or that it would push online" {
   schedule = Schedule { ..samples.swimming.schedule, weekdays: [:tuesday] }
   lessons = Commitment { ..samples.swimming, party: [:partner], schedule }.bent([:online])
   tab = open_with("/bend", [samples.office, lessons])
 
-  // Staying over and shorter hours would both have the partner in the office for the lessons.
-  expect tab.texts(css(".harm")) == List.filled(2, "You'd keep less of “Swimming lessons”.")
+  // Staying over, shorter hours and going online would all have the partner at work for the lessons.
+  expect tab.texts(css(".harm")) == List.filled(3, "You'd keep less of “Swimming lessons”.")
+
+  // The shorter hours end before this begins, but too late to get there.
+  later = visit("Lessons", :port, :tuesday, "14:00", "14:30").bent([:online])
+  other = open_with("/bend", [samples.office, later])
+  other.click(css("strong", text: "In February, be there by 10:25 and leave at 13:55"))
+  expect other.texts(css(".choice:has(:checked) .harm")) == ["You'd keep less of “Lessons”."]
+  other.click("Agree to this")
+  other.click("Visits")
+  expect other.texts(css(".score"))[1] == "0 of 1 kept, 1 online"
 }
 
 test "an offer doesn't warn of a date that the partner could go on from" {

@@ -1,7 +1,7 @@
 // Something on the mainland that the household would have to keep up, and how it may bend.
 import json { Json }
 import ./clock { TimeOfDay, Weekday }
-import ./household { Household, Person, can_travel }
+import ./household { Household, Person, can_go_online, can_travel }
 import ./rota { Weekend }
 import ./route { Destination }
 import ./schedule { Schedule, Weeks }
@@ -54,7 +54,10 @@ pub data Terms {
   schedule: Schedule,
   extra_nights: Size = 0,
   may_use_relief: Bool = false,
+  may_go_online: Bool = false,
 }
+
+pub fn Terms.goes_online(self) -> Bool { @may_go_online and can_go_online(@party) }
 
 // Everyone who's named and has come to the island goes. The doctor stays behind only if that was
 // agreed, and the partner goes, or else the teenager does without the younger children.
@@ -102,6 +105,7 @@ pub spec fn Terms.follow(self, asked: Commitment, household: Household, season: 
     and @place == asked.place
     and every person: Person { @party.has(person) == asked.sends(person, household) }
     and @may_use_relief == asked.bends.has(:relief)
+    and @may_go_online == asked.bends.has(:online)
     and @extra_nights == nights_agreed(asked.bends)
     and @schedule.nights == asked.schedule.nights
     and (Int(@schedule.from), Int(@schedule.until))
@@ -140,7 +144,8 @@ fn Terms.bend(edit self, bend: Bend, season: Season) {
       others = @party.filter(person => person != :doctor)
       if can_travel(others) { @party = others }
     }
-    :online | :let_go | :swap(_) => {}
+    :online => @may_go_online = true
+    :let_go | :swap(_) => {}
   }
 }
 

@@ -1,7 +1,8 @@
-// The household's trips in one month. The page's rules are claims on the Diary type, and other
-// files can only change one by calling `book`, so whatever plans the trips can't break them.
+// The household's trips and online dates in one month. The page's rules are claims on the Diary
+// type, and other files can only change one by booking, so whatever plans the month can't break
+// them.
 import ./clock { Span }
-import ./household { Person, can_travel }
+import ./household { Person, can_go_online, can_travel }
 import ./journey { is_workable }
 import ./rota { Shift }
 import ./route { Hop, Leg, Mode, hops_home, hops_to }
@@ -235,9 +236,25 @@ pub spec fn are_apart(tours: [Tour]) -> Bool {
   }
 }
 
+// It takes up its hours and no more, wherever its people are.
+pub data OnlineDate { commitment_id: Int, party: List<Person>, occasion: Span }
+
+pub fn OnlineDate.clashes_with(self, other: OnlineDate) -> Bool {
+  @occasion.overlaps(other.occasion)
+    and @commitment_id != other.commitment_id
+    and @party.any(person => other.party.has(person))
+}
+
+pub fn Booking.interrupts(self, date: OnlineDate) -> Bool {
+  @occasions.any(occasion => occasion.overlaps(date.occasion))
+    and @commitment_id != date.commitment_id
+    and @party.any(person => date.party.has(person))
+}
+
 // It doesn't say which shifts lack cover or how much is left, since later trips change both.
 pub type Refusal =
   | same_time(Booking)
+  | online_then(OnlineDate)
   | too_soon_after(Booking)
   | too_soon_before(Booking)
   | no_adult(Booking)
@@ -251,6 +268,7 @@ pub type Diary {
   pub readonly bookings: List<Booking> = [],
   pub readonly tours: List<Tour> = [],
   pub readonly covered: Set<Shift> = Set(),
+  pub readonly online: List<OnlineDate> = [],
 }
   // Every trip has a way there in time, and a way back afterward.
   claim every booking in @bookings {
@@ -279,10 +297,17 @@ pub type Diary {
     every other in @bookings { can_keep_both(one, other, @running.value) }
   }
   claim children_have_an_adult(@tours)
+  // Nobody is online for one commitment during a date of another.
+  claim every date in @online {
+    can_go_online(date.party)
+      and every booking in @bookings { not booking.interrupts(date) }
+      and every other in @online { not date.clashes_with(other) }
+  }
 
 pub fn Diary.new(running: [Leg], rota: [Shift], relief_limit: Size) -> Diary {
   claim result.running.value == running and result.rota.value == rota
   claim result.relief_limit == relief_limit and result.bookings.is_empty()
+  claim result.online.is_empty()
 
   Diary { running: Frozen.of(running), rota: Frozen.of(rota), relief_limit }
 }
@@ -310,11 +335,12 @@ pub spec fn Diary.could_part_children(self, booking: Booking) -> Bool {
       ))
 }
 
-// Whether a trip is one that a planner would book, and clashes with none that's here.
+// Whether a trip is one that a planner would book, and clashes with nothing that's here.
 pub spec fn Diary.has_time_for(self, booking: Booking) -> Bool {
   booking.is_possible(@running.value)
     and booking.is_snug(@running.value)
     and every other in @bookings { not booking.clashes_with(other, @running.value) }
+    and every date in @online { not booking.interrupts(date) }
 }
 
 // Whether booking a trip would keep all the diary's rules.
@@ -353,6 +379,10 @@ pub fn Diary.clash(self, booking: Booking) -> Refusal? {
   met = @bookings.filter(other => booking.meets(other))
   if met.first_where(other => booking.coincides_with(other)) is some(other) {
     return :same_time(other)
+  }
+
+  if @online.first_where(date => booking.interrupts(date)) is some(date) {
+    return :online_then(date)
   }
 
   if met.first_where(other => other.is_too_close_to(booking, @running.value)) is some(other) {
@@ -464,7 +494,7 @@ fn Diary.tours_with(self, booking: Booking) -> List<Tour> {
 pub fn Diary.book(edit self, booking: Booking) {
   proved require @has_room_for(booking)
   require can_travel(booking.party)
-  claim @bookings == old @bookings + [booking]
+  claim @bookings == old @bookings + [booking] and @online == old @online
   claim every shift: Shift {
     @covered.has(shift)
       == (old @covered.has(shift) or (@rota.value.has(shift) and booking.takes_doctor_from(shift)))
@@ -477,6 +507,19 @@ pub fn Diary.book(edit self, booking: Booking) {
   for shift in @uncovered(booking) { @covered.add(shift) }
   @tours = tours
   @bookings.push(booking)
+}
+
+// Whether none of a date's people has another commitment's date, kept or online, in its hours.
+pub fn Diary.is_free_for(self, date: OnlineDate) -> Bool {
+  not @bookings.any(it => it.interrupts(date)) and not @online.any(it => it.clashes_with(date))
+}
+
+pub fn Diary.book_online(edit self, date: OnlineDate) {
+  proved require @is_free_for(date) and can_go_online(date.party)
+  claim identical(self, Diary { ..old self, online: @online })
+  claim @online == old @online + [date]
+
+  @online.push(date)
 }
 
 pub spec fn Diary.occasions_kept(self) -> Int { @bookings.sum(booking => booking.occasions.size) }

@@ -4,7 +4,9 @@ import ./clock { Span }
 import ./commitment { Commitment, Terms }
 import ./diary { Booking, Diary }
 import ./household { Household }
-import ./planner { Miss, could_be_added, grows_into, keep, room_only_shrinks, suits }
+import ./planner {
+  Miss, could_be_added, go_online, grows_into, is_online_if_free, keep, room_only_shrinks, suits,
+}
 import ./rota { Shift, Weekend, are_in_order, is_the_rota, rota }
 import ./season { Season }
 import ./timetable { Timetable }
@@ -33,7 +35,8 @@ pub spec fn trips_for(bookings: [Booking], commitments: [Commitment]) -> [Bookin
 }
 
 // Whether each date asked for is kept or missed exactly once, by trips on the commitment's terms,
-// and no trip that could still be added would keep one that's missed.
+// and no trip that could still be added would keep one that's missed. If online was agreed, a miss
+// is done online unless its hours are taken.
 pub spec fn settles(
   diary: Diary,
   misses: [Miss],
@@ -50,6 +53,7 @@ pub spec fn settles(
       suits(booking, terms) and booking.extra_nights(above) <= terms.extra_nights
     }
     and every miss in own_misses { suits(miss.attempt.booking, terms) }
+    and every miss in own_misses { not terms.goes_online() or is_online_if_free(miss, diary) }
     and every rival: Booking {
       if could_be_added(rival, diary, terms, above, asked) {
         every miss in own_misses { not rival.occasions.has(miss.occasion) }
@@ -94,6 +98,14 @@ pub spec fn is_relief_agreed(listed: [Commitment], diary: Diary) -> Bool {
   }
 }
 
+// Whether each date that's online is a miss of a commitment that has agreed to that.
+pub spec fn is_online_agreed(listed: [Commitment], diary: Diary, misses: [Miss]) -> Bool {
+  every date in diary.online {
+    misses.any(miss => miss.online() == date)
+      and listed.any(it => it.id == date.commitment_id and it.bends.has(:online))
+  }
+}
+
 // All that ties a month to the answers that it comes from, and to the weekends swapped.
 pub spec fn Month.is_plan_for(self, answers: Answers, season: Season, swapped: [Weekend]) -> Bool {
   listed = answers.current()
@@ -106,6 +118,7 @@ pub spec fn Month.is_plan_for(self, answers: Answers, season: Season, swapped: [
     and every booking in @diary.bookings { booking.needs_every_night(@diary.running.value) }
     and are_all_for(listed, @diary, @misses)
     and is_relief_agreed(listed, @diary)
+    and is_online_agreed(listed, @diary, @misses)
     and if answers.is_numbered() {
       settles_all(listed, @diary, @misses, answers.household, season)
     }
@@ -135,6 +148,7 @@ pub fn plan_with_swaps(answers: Answers, season: Season, swapped: [Weekend]) -> 
     }
 
     invariant is_relief_agreed(listed, diary)
+    invariant is_online_agreed(listed, diary, misses)
     invariant every booking in diary.bookings { booking.is_snug(diary.running.value) }
     invariant every booking in diary.bookings { booking.needs_every_night(diary.running.value) }
 
@@ -142,6 +156,9 @@ pub fn plan_with_swaps(answers: Answers, season: Season, swapped: [Weekend]) -> 
     asked = terms.schedule.occasions()
     spec before = diary
     missed = keep(edit diary, terms, asked)
+    spec travelled = diary
+    go_online(edit diary, terms, missed)
+    proof room_only_shrinks(travelled, diary, terms, before.bookings, asked)
     prove is_turn_of(commitment.id, before, diary, missed)
     prove if answers.is_numbered() {
       settles(diary, misses + missed, terms, before.bookings, asked)

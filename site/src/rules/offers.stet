@@ -49,11 +49,16 @@ pub fn offers(outlook: Outlook, commitment: Commitment) -> List<Offer> {
   if can_go_online(party) { ideas.push([:online]) }
   ideas.push([:let_go])
 
-  ideas.map(bends => {
+  all = ideas.map(bends => {
     var answers = copy outlook.answers
     answers.bend(commitment.id, bends)
     Offer { bends, commitment: commitment.bent(bends), outlook: Outlook(answers) }
   })
+
+  lost_now = outlook.lost([commitment])
+  all.filter(
+    offer => offer.bends == [Bend.let_go] or offer.outlook.lost([offer.commitment]) < lost_now
+  )
 }
 
 // Each change of plan is tried by itself, with relief, with more nights away, and with both.

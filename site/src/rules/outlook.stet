@@ -3,9 +3,9 @@ import ./answers { Answers }
 import ./clock { Span }
 import ./commitment { Commitment }
 import ./diary { Booking }
-import ./household { Person, can_go_online }
+import ./household { Person }
 import ./month { Month, misses_of, plan_month, trips_of }
-import ./planner { Attempt }
+import ./planner { Attempt, Miss }
 import ./season { Season }
 import ./tour { Tour }
 
@@ -45,16 +45,30 @@ pub fn outcomes(month: Month, commitment: Commitment) -> List<Outcome> {
     }
   }
 
+  claim every miss in own_misses {
+    result.any(
+      it => it.fate != :kept and it.occasion == miss.occasion and it.attempt == miss.attempt
+    )
+  }
+
   // A miss is done online only if that was agreed, and never by the doctor or the younger children.
   claim every outcome in result {
     party = outcome.attempt.booking.party
     can_call = commitment.bends.has(:online) and not party.has(:doctor) and not party.has(:children)
-    outcome.fate == :kept or (outcome.fate == :online) == can_call
+    outcome.fate != :online or can_call
+  }
+
+  // It's done online just when the diary has set its hours aside.
+  claim every outcome in result {
+    date = Miss { occasion: outcome.occasion, attempt: outcome.attempt }.online()
+    outcome.fate == :kept
+      or (outcome.fate == :online)
+        == (commitment.bends.has(:online) and month.diary.online.has(date))
   }
 
   kept = kept_by(month.bookings_for(commitment.id))
   missed = month.misses_for(commitment.id).map(miss => {
-    is_online = commitment.bends.has(:online) and can_go_online(miss.attempt.booking.party)
+    is_online = commitment.bends.has(:online) and month.diary.online.has(miss.online())
     Outcome {
       occasion: miss.occasion,
       fate: if is_online { :online } else { :lost },

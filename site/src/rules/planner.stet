@@ -1,7 +1,7 @@
 // Tries each occasion of a commitment against a diary, and books those that can be kept.
 import ./clock { Span }
 import ./commitment { Terms }
-import ./diary { Booking, Diary, Refusal, leaves_time_for_all }
+import ./diary { Booking, Diary, OnlineDate, Refusal, leaves_time_for_all }
 import ./route { Leg }
 import ./schedule { are_in_turn }
 import ./tour { Engagement, can_go_on }
@@ -14,7 +14,13 @@ pub data Attempt { booking: Booking, is_too_long: Bool, refusal: Refusal? }
 
 fn Attempt.works(self) -> Bool { not @is_too_long and @refusal is none }
 
+// An occasion that no trip keeps. It may still be done online.
 pub data Miss { occasion: Span, attempt: Attempt }
+
+pub fn Miss.online(self) -> OnlineDate {
+  booking = @attempt.booking
+  OnlineDate { commitment_id: booking.commitment_id, party: booking.party, occasion: @occasion }
+}
 
 pub spec fn suits(booking: Booking, terms: Terms) -> Bool {
   booking.commitment_id == terms.commitment_id
@@ -84,6 +90,7 @@ pub spec fn could_be_added(
   is_within_terms(rival, diary, terms, above)
     and every occasion in rival.occasions { asked.has(occasion) }
     and every kept in diary.bookings { not would_cost(rival, kept, diary.running.value) }
+    and every date in diary.online { not rival.interrupts(date) }
     and not involves_the_children(rival, diary)
 }
 
@@ -91,7 +98,7 @@ pub spec fn could_be_added(
 pub fn keep(edit diary: Diary, terms: Terms, occasions: [Span]) -> List<Miss> {
   proved require are_in_turn(occasions)
   claim diary.running == old diary.running and diary.rota == old diary.rota
-  claim diary.relief_limit == old diary.relief_limit
+  claim diary.relief_limit == old diary.relief_limit and diary.online == old diary.online
 
   // Each new trip takes the right people to the right place, for no longer than they agreed to.
   claim every booking in diary.bookings {
@@ -227,6 +234,28 @@ pub fn keep(edit diary: Diary, terms: Terms, occasions: [Span]) -> List<Miss> {
   clashes + misses
 }
 
+pub spec fn is_online_if_free(miss: Miss, diary: Diary) -> Bool {
+  diary.online.has(miss.online()) or not diary.is_free_for(miss.online())
+}
+
+// Books online the misses that nothing else is in the way of, if that was agreed.
+pub fn go_online(edit diary: Diary, terms: Terms, misses: [Miss]) {
+  proved require every miss in misses { suits(miss.attempt.booking, terms) }
+  claim grows_into(old diary, diary)
+  claim diary.bookings == old diary.bookings and diary.covered == old diary.covered
+  claim every date in diary.online {
+    old diary.online.has(date) or (terms.goes_online() and misses.any(it => it.online() == date))
+  }
+
+  claim if terms.goes_online() { misses.all(miss => is_online_if_free(miss, diary)) }
+
+  if not terms.goes_online() { return }
+  for miss in misses {
+    date = miss.online()
+    if diary.is_free_for(date) { diary.book_online(date) }
+  }
+}
+
 // A date that clashes does so whichever others are kept. With those out of the way, a trip can stay
 // on past one for a later date.
 fn set_clashes_aside(diary: Diary, terms: Terms, occasions: [Span]) -> (List<Span>, List<Miss>) {
@@ -234,16 +263,19 @@ fn set_clashes_aside(diary: Diary, terms: Terms, occasions: [Span]) -> (List<Spa
   claim are_in_turn(result.0)
   claim is_permutation(result.0 + result.1.map(it => it.occasion), occasions)
   claim every occasion in result.0 {
-    is_clear(occasion, terms, diary.bookings, diary.running.value)
+    is_clear(occasion, terms, diary.bookings, diary.online, diary.running.value)
   }
 
   claim every miss in result.1 {
     suits(miss.attempt.booking, terms)
-      and always_clashes(miss.occasion, terms, diary.bookings, diary.running.value)
+      and always_clashes(miss.occasion, terms, diary.bookings, diary.online, diary.running.value)
   }
 
-  has_other_trips = diary.bookings.any(other => terms.party.any(person => other.party.has(person)))
-  if not has_other_trips { return (occasions, []) }
+  has_other_dates = terms.party.any(person => {
+    diary.bookings.any(it => it.party.has(person)) or diary.online.any(it => it.party.has(person))
+  })
+
+  if not has_other_dates { return (occasions, []) }
 
   var clear = List<Span>(), clashes = List<Miss>()
   for at, occasion in occasions {

@@ -1,12 +1,15 @@
 // What the page promises an applicant, from their answers to what the verdict shows. Nothing here
 // runs. README.md has each promise in plain words, and says where its proof stops.
 import ./commitment { Commitment, nights_agreed }
-import ./diary { Booking, carries_out, is_away_for_a_booking, the_island_always_has_a_doctor }
+import ./diary {
+  Booking, Diary, OnlineDate, nobody_is_in_two_places, carries_out, is_away_for_a_booking,
+  the_island_always_has_a_doctor,
+}
 import ./household { Person }
-import ./month { settles, trips_for }
+import ./month { misses_of, settles, trips_for }
 import ./nights { cause_of, nights_away, sitter_nights }
 import ./outlook { Outcome, Outlook, outcomes, score, tally }
-import ./planner { could_be_added, suits }
+import ./planner { Miss, could_be_added, suits }
 import ./rota { Shift, duty_due, is_in_weekend, is_on_duty, is_on_duty_when_due, is_the_rota }
 import ./route { Leg }
 import ./season { Season }
@@ -97,11 +100,32 @@ pub proof fn nobody_has_two_dates_at_once(
         first.occasion.until <= second.occasion.from or second.occasion.until <= first.occasion.from
       }
     }
+  } by {
+    if takes_up(first, person) and takes_up(second, person) {
+      prove is_in_diary(first, month.diary) and first.attempt.booking.commitment_id == one.id
+      prove is_in_diary(second, month.diary) and second.attempt.booking.commitment_id == other.id
+      diary_has_no_overlap(month.diary, first, second, person)
+    }
   }
 }
 
 spec fn takes_up(outcome: Outcome, person: Person) -> Bool {
   outcome.fate != :lost and outcome.attempt.booking.party.has(person)
+}
+
+spec fn is_in_diary(outcome: Outcome, diary: Diary) -> Bool {
+  booking = outcome.attempt.booking
+  (diary.bookings.has(booking) and booking.occasions.has(outcome.occasion))
+    or diary.online.has(Miss { occasion: outcome.occasion, attempt: outcome.attempt }.online())
+}
+
+proof fn diary_has_no_overlap(diary: Diary, first: Outcome, second: Outcome, person: Person) {
+  require is_in_diary(first, diary) and is_in_diary(second, diary)
+  require takes_up(first, person) and takes_up(second, person)
+  require first.attempt.booking.commitment_id != second.attempt.booking.commitment_id
+  claim not first.occasion.overlaps(second.occasion)
+
+  nobody_is_in_two_places(diary)
 }
 
 // A planner that refused everything would keep the other promises, but not this one.
@@ -121,6 +145,49 @@ pub proof fn no_date_is_given_up_needlessly(
       outcome.fate == :kept or not rival.occasions.has(outcome.occasion)
     }
   }
+}
+
+// Once online is agreed, a date is only lost if someone has another commitment in its hours.
+pub proof fn only_a_clash_stops_a_date_going_online(
+  outlook: Outlook,
+  season: Season,
+  commitment: Commitment,
+) {
+  require outlook.answers.is_numbered() and outlook.answers.current().has(commitment)
+  require commitment.bends.has(:online)
+
+  spec month = outlook.month(season)
+  claim every outcome in outcomes(month, commitment) {
+    party = outcome.attempt.booking.party
+    date = OnlineDate { commitment_id: commitment.id, party, occasion: outcome.occasion }
+    if outcome.fate == :lost {
+      party.has(:doctor) or party.has(:children) or not month.diary.is_free_for(date)
+    }
+  }
+
+  terms = commitment.terms(outlook.answers.household, season)
+  above = trips_above(outlook, season, commitment)
+  prove settles(month.diary, month.misses, terms, above, terms.schedule.occasions())
+}
+
+// The two promises above go by the diary, which sets no hours aside that the verdict doesn't show.
+pub proof fn every_online_date_is_shown(outlook: Outlook, season: Season, date: OnlineDate) {
+  spec month = outlook.month(season)
+  spec owner = outlook.answers.current()
+    .first_where(it => it.id == date.commitment_id and it.bends.has(:online))
+
+  require month.diary.online.has(date)
+
+  claim owner is not none
+  claim if owner is some(commitment) {
+    outcomes(month, commitment).any(it => {
+      it.fate == :online and it.occasion == date.occasion and it.attempt.booking.party == date.party
+    })
+  }
+
+  commitment = owner else never
+  miss = month.misses.first_where(it => it.online() == date) else never
+  prove misses_of(month.misses, commitment.id).has(miss)
 }
 
 // The trips above, and their rivals, go by just the services that the timetables screen shows.

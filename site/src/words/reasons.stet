@@ -2,6 +2,7 @@
 import ../rules/answers { Answers }
 import ../rules/clock { day_of, weekday_of }
 import ../rules/diary { Booking, Diary, Refusal }
+import ../rules/household { Person }
 import ../rules/month { Month }
 import ../rules/nights { nights_of }
 import ../rules/outlook { Outcome }
@@ -63,23 +64,23 @@ fn refused(refusal: Refusal, booking: Booking, diary: Diary, answers: Answers) -
       needed = uncovered.size.with_noun("shift", "shifts")
       "It needs relief for {needed}, and the month has {diary.relief_left()} left."
     }
-    :same_time(other) =>
-      "{who(booking, other)} would be needed for {named(other, answers)} at the same time."
-    :too_soon_after(other) =>
-      "{who(booking, other)} would have too little time to get there after {named(other, answers)}."
-    :too_soon_before(other) => "{who(booking, other)} would have too little time to get to {named(other, answers)} afterward."
-    :no_adult(other) =>
-      "With {named(other, answers)} as well, the younger children would be left without an adult."
+    :same_time(other) => needed_elsewhere(booking, other.party, other.commitment_id, answers)
+    :online_then(other) => needed_elsewhere(booking, other.party, other.commitment_id, answers)
+    :too_soon_after(other) => "{who(booking, other.party)} would have too little time to get there after {named(other.commitment_id, answers)}."
+    :too_soon_before(other) => "{who(booking, other.party)} would have too little time to get to {named(other.commitment_id, answers)} afterward."
+    :no_adult(other) => "With {named(other.commitment_id, answers)} as well, the younger children would be left without an adult."
   }
 }
 
-fn who(booking: Booking, other: Booking) -> Text {
-  capitalized(party_text(booking.party.filter(person => other.party.has(person))))
+fn needed_elsewhere(booking: Booking, party: [Person], id: Int, answers: Answers) -> Text {
+  "{who(booking, party)} would be needed for {named(id, answers)} at the same time."
 }
 
-fn named(booking: Booking, answers: Answers) -> Text {
-  "“{answers.title_of(booking.commitment_id)}”"
+fn who(booking: Booking, party: [Person]) -> Text {
+  capitalized(party_text(booking.party.filter(person => party.has(person))))
 }
+
+fn named(id: Int, answers: Answers) -> Text { "“{answers.title_of(id)}”" }
 
 pub fn shift_text(shift: Shift) -> Text {
   day = weekday_of(shift.day).label

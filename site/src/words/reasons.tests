@@ -139,17 +139,22 @@ test "any reason that names a commitment names one above, and is right about the
   for edit commitment in answers.commitments { commitment.title = "{commitment.id}" }
 
   for month in Outlook(answers).months {
-    for outcome in answers.current().flat_map(it => outcomes(month, it)) {
+    all = answers.current().flat_map(it => outcomes(month, it))
+    held = all.filter(it => it.fate != :lost)
+    for outcome in all {
       own = outcome.attempt.booking
       text = reason(outcome, month, answers)
       expect text.is_empty() == (outcome.fate == :kept)
 
-      is_taken = month.above(own.commitment_id).any(other => {
-        other.party.any(person => own.party.has(person))
-          and other.occasions.any(it => it.overlaps(outcome.occasion))
+      rivals = held.filter(other => {
+        other.attempt.booking.commitment_id < own.commitment_id
+          and other.attempt.booking.party.any(person => own.party.has(person))
+          and other.occasion.overlaps(outcome.occasion)
       })
 
-      expect text.contains("at the same time") == is_taken
+      expect text.contains("at the same time") == not rivals.is_empty()
+      expect rivals.is_empty()
+        or rivals.any(it => text.contains("“{it.attempt.booking.commitment_id}” at the same time"))
       if text.contains("“") {
         expect any id in 1..own.commitment_id { text.contains("“{id}”") }
       }

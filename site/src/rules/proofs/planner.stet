@@ -11,18 +11,33 @@ spec fn is_clear_of(occasion: Span, terms: Terms, other: Booking, running: [Leg]
   }
 }
 
-spec fn is_clear(occasion: Span, terms: Terms, above: [Booking], running: [Leg]) -> Bool {
+spec fn is_clear(
+  occasion: Span,
+  terms: Terms,
+  above: [Booking],
+  online: [OnlineDate],
+  running: [Leg],
+) -> Bool {
   opaque
 
+  own = OnlineDate { commitment_id: terms.commitment_id, party: terms.party, occasion }
   every other in above { is_clear_of(occasion, terms, other, running) }
+    and every date in online { not own.clashes_with(date) }
 }
 
-spec fn always_clashes(occasion: Span, terms: Terms, above: [Booking], running: [Leg]) -> Bool {
+spec fn always_clashes(
+  occasion: Span,
+  terms: Terms,
+  above: [Booking],
+  online: [OnlineDate],
+  running: [Leg],
+) -> Bool {
   opaque
 
   every rival: Booking {
     if rival.is_possible(running) and suits(rival, terms) and rival.occasions.has(occasion) {
       any other in above { rival.clashes_with(other, running) }
+        or any date in online { rival.interrupts(date) }
     }
   }
 }
@@ -34,9 +49,12 @@ proof fn one_date_decides(alone: Booking, occasion: Span, terms: Terms, diary: D
   require alone.is_possible(running) and alone.is_snug(running)
   require suits(alone, terms) and alone.occasions == [occasion]
 
-  claim if diary.has_time_for(alone) { is_clear(occasion, terms, diary.bookings, running) }
+  claim if diary.has_time_for(alone) {
+    is_clear(occasion, terms, diary.bookings, diary.online, running)
+  }
+
   claim if not diary.has_time_for(alone) {
-    always_clashes(occasion, terms, diary.bookings, running)
+    always_clashes(occasion, terms, diary.bookings, diary.online, running)
   }
 
   prove alone.occasions.has(occasion) and alone.trip.stay == occasion
@@ -163,7 +181,7 @@ proof fn clashes_have_no_rival(
   }
 
   require every miss in clashes {
-    always_clashes(miss.occasion, terms, above, diary.running.value)
+    always_clashes(miss.occasion, terms, above, diary.online, diary.running.value)
   }
 
   require is_permutation(clear + clashes.map(it => it.occasion), asked)
@@ -196,8 +214,12 @@ spec fn extends(
       tried.occasions.has(occasion) or later.has(occasion) or occasion.until <= sets_out
     }
     and not involves_the_children(rival, diary)
-    and every occasion in tried.occasions { is_clear(occasion, terms, above, diary.running.value) }
-    and every occasion in later { is_clear(occasion, terms, above, diary.running.value) }
+    and every occasion in tried.occasions {
+      is_clear(occasion, terms, above, diary.online, diary.running.value)
+    }
+    and every occasion in later {
+      is_clear(occasion, terms, above, diary.online, diary.running.value)
+    }
     and every other in diary.bookings {
       (above.has(other) and other.commitment_id != terms.commitment_id)
         or other.trip.away().until <= sets_out
@@ -224,10 +246,11 @@ proof fn longer_is_no_easier(
     and tried.trip.away().until <= rival.trip.away().until
   prove every other in diary.bookings { not tried.clashes_with(other, diary.running.value) } by {
     if above.has(other) {
-      clear_dates_never_clash(tried, terms, above, other, diary.running.value)
+      clear_dates_never_clash(tried, terms, above, diary.online, other, diary.running.value)
     }
   }
 
+  clear_dates_interrupt_nothing(tried, terms, above, diary.online, diary.running.value)
   prove not diary.could_part_children(tried)
   cover_for_longer_is_enough(diary, tried, rival, terms.may_use_relief)
   fewer_extra_nights(tried, rival, later, above)
@@ -240,12 +263,25 @@ proof fn clear_dates_never_clash(
   tried: Booking,
   terms: Terms,
   above: [Booking],
+  online: [OnlineDate],
   other: Booking,
   running: [Leg],
 ) {
   require suits(tried, terms) and above.has(other)
-  require every occasion in tried.occasions { is_clear(occasion, terms, above, running) }
+  require every occasion in tried.occasions { is_clear(occasion, terms, above, online, running) }
   claim not tried.clashes_with(other, running)
+}
+
+proof fn clear_dates_interrupt_nothing(
+  tried: Booking,
+  terms: Terms,
+  above: [Booking],
+  online: [OnlineDate],
+  running: [Leg],
+) {
+  require suits(tried, terms)
+  require every occasion in tried.occasions { is_clear(occasion, terms, above, online, running) }
+  claim every date in online { not tried.interrupts(date) }
 }
 
 proof fn fewer_extra_nights(tried: Booking, rival: Booking, later: [Span], above: [Booking]) {
@@ -321,7 +357,9 @@ spec fn is_on_course(
   0 <= at <= asked.size
     and terms.party.size > 0
     and are_in_turn(asked)
-    and every occasion in asked { is_clear(occasion, terms, above, diary.running.value) }
+    and every occasion in asked {
+      is_clear(occasion, terms, above, diary.online, diary.running.value)
+    }
     and every other in diary.bookings {
       other.commitment_id == terms.commitment_id or above.has(other)
     }
@@ -378,12 +416,13 @@ spec fn has_no_rival(
   }
 }
 
-// Whether `after` has all the trips and the cover that `before` has.
+// Whether `after` has all the trips, online dates and cover that `before` has.
 pub spec fn grows_into(before: Diary, after: Diary) -> Bool {
   after.running == before.running
     and after.rota == before.rota
     and after.relief_limit == before.relief_limit
     and every booking in before.bookings { after.bookings.has(booking) }
+    and every date in before.online { after.online.has(date) }
     and every shift in before.covered { after.covered.has(shift) }
 }
 
@@ -415,7 +454,7 @@ proof fn booking_stays_on_course(
 ) {
   require is_on_course(before, terms, above, asked, at, booking, misses)
   require grows_into(before, after) and after.bookings == before.bookings + [booking]
-  require suits(booking, terms)
+  require after.online == before.online and suits(booking, terms)
   require at == asked.size or is_home_before(booking, asked[at], before.running.value)
   claim is_on_course(after, terms, above, asked, at, none, misses)
 
