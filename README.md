@@ -69,7 +69,8 @@ Once online is agreed, a date that no trip can keep is done online, unless its h
   commitment, kept or online. The higher commitment wins, and the other date is lost for being at the
   same time.
 - **It needs no gap or travelling time,** and can be done from anywhere, even a ferry.
-- **It's only offered where it would save a date.**
+- **It's only offered where it would save a date.** Once it's agreed, other bends are offered for the
+  dates that are still lost. Any offer warns of another commitment's online date that it would cost.
 
 ## Limits
 
@@ -209,9 +210,10 @@ Where the proofs stop:
 - Turning the form into a commitment, the place that Undo puts one back in, and where each night is
   spent.
 - Which bends are offered, and the months that each would give. Given those months, an offer is
-  proved to name just the other commitments that would keep fewer dates in either. On generated
-  households, planned afresh for each try, a swap has to be offered if one gains a date, and to need
-  the nights and relief that come with it. Which weekends it names is tested on examples.
+  proved to name just the other commitments that would keep fewer dates or lose more in either. On
+  generated households, planned afresh for each try, online has to be offered just when it saves a
+  date. A swap has to be offered if one gains a date, and to need the nights and relief that come
+  with it. Which weekends it names is tested on examples.
 - The reasons given, and the commitment that they name. On generated households, they have to agree
   with the month's list of relief, and name a commitment that's above their own.
 - Suggested hours. A day's earliest start and latest end are proved to leave time for the walk.

@@ -67,7 +67,8 @@ test "an offer warns of dates whose hours it would take, or that it would push o
   lessons = Commitment { ..samples.swimming, party: [:partner], schedule }.bent([:online])
   tab = open_with("/bend", [samples.office, lessons])
 
-  // Staying over, shorter hours and going online would all have the partner at work for the lessons.
+  // Staying over, shorter hours and going online would all have the partner at work for the
+  // lessons.
   expect tab.texts(css(".harm")) == List.filled(3, "You'd keep less of “Swimming lessons”.")
 
   // The shorter hours end before this begins, but too late to get there.

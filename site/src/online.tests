@@ -1,7 +1,8 @@
 // A date that's done online takes up its hours, for everyone it's for.
 import test_tabs { BrowserTab, css }
 import ./helpers { open_with, visit }
-import ./rules/commitment { Commitment }
+import ./rules/clock { time }
+import ./rules/commitment { Bend, Commitment }
 import ./rules/samples
 
 with test_tabs
@@ -72,4 +73,28 @@ test "of two dates online at the same time, the lower is lost" {
   call = visit("Call", :city, :tuesday, "13:30", "14:30").bent([:online])
   expect losses(open_with("/verdict", [dentist, meeting("13:00").bent([:online]), call]))
     == lost_to("Meeting", "Call, 2")
+}
+
+test "a commitment that's mostly online is offered a move for the date that it loses" {
+  tab = open_with("/bend", [hospital, office])
+
+  // Friday's later boat makes this the move with the fewest nights.
+  move = "Move it to Thursday and Friday"
+  expect tab.texts(css(".choice strong")) == [move, "Miss it when it can't be kept"]
+  tab.click(css("strong", text: move))
+  tab.click("Agree to this")
+  expect tab.is_visible("Every commitment now has a way through, in June and in February.")
+}
+
+test "the question shows February's lost date, when June's is done online" {
+  hours = Bend.hours(:winter, time("11:30"), time("13:30"))
+  tab = open_with("/bend", [dentist.bent([hours]), meeting("13:00").bent([:online])])
+  expect tab.texts(css(".dilemma .eyebrow")) == ["Take Tue 2 February"]
+}
+
+test "an offer warns of a date that could no longer be done online" {
+  call = visit("Call", :city, :tuesday, "13:30", "14:30").bent([:online])
+  tab = open_with("/bend", [meeting("13:00"), call])
+  tab.click(css("strong", text: "Do it online when the trip can't be made"))
+  expect tab.texts(css(".choice:has(:checked) .harm")) == ["You'd keep less of “Call”."]
 }

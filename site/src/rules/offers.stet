@@ -14,10 +14,12 @@ pub data Offer { bends: List<Bend>, commitment: Commitment, outlook: Outlook }
 
 // The other commitments that an offer would squeeze out, such as by a clash or by taking relief.
 pub fn Offer.harms(self, now: Outlook) -> List<Commitment> {
-  // The applicant is warned of just those that would keep fewer dates, in either month.
+  // The applicant is warned of just those that would keep fewer dates or lose more, in either
+  // month.
   claim every other in now.answers.current() {
     keeps_less = any season: Season {
       tally(@outlook.month(season), [other], :kept) < tally(now.month(season), [other], :kept)
+        or tally(@outlook.month(season), [other], :lost) > tally(now.month(season), [other], :lost)
     }
 
     result.has(other) == (other.id != @commitment.id and keeps_less)
@@ -29,7 +31,9 @@ pub fn Offer.harms(self, now: Outlook) -> List<Commitment> {
 
 fn is_less_kept(commitments: [Commitment], after: Outlook, before: Outlook) -> Bool {
   Season.all.any(season => {
-    score(after.month(season), commitments).kept < score(before.month(season), commitments).kept
+    (then, now) =
+      (score(after.month(season), commitments), score(before.month(season), commitments))
+    then.kept < now.kept or then.lost > now.lost
   })
 }
 
@@ -40,7 +44,8 @@ pub fn unsettled(outlook: Outlook) -> List<Commitment> {
 
 // The most helpful come first, and the last is always to let it go.
 pub fn offers(outlook: Outlook, commitment: Commitment) -> List<Offer> {
-  var chosen = helpful(trials(outlook, commitment), outlook.lost([commitment]))
+  lost_now = outlook.lost([commitment])
+  var chosen = helpful(trials(outlook, commitment), lost_now)
   if best_swap(outlook, commitment) is some(swap) { chosen.push(swap) }
   var ideas =
     chosen.sorted_by(rank).map(trial => without_unreachable_hours(outlook, commitment, trial.bends))
@@ -55,7 +60,7 @@ pub fn offers(outlook: Outlook, commitment: Commitment) -> List<Offer> {
     Offer { bends, commitment: commitment.bent(bends), outlook: Outlook(answers) }
   })
 
-  lost_now = outlook.lost([commitment])
+  // Going online doesn't help a date whose hours are taken.
   all.filter(
     offer => offer.bends == [Bend.let_go] or offer.outlook.lost([offer.commitment]) < lost_now
   )
@@ -95,7 +100,9 @@ fn with_more_nights(bench: Bench, plan: [Bend], limit: Int) -> List<Trial> {
   limits.map(nights => bench.try_with(plan + [Bend.extra_nights(nights)]))
 }
 
-fn rank(trial: Trial) -> (Int, Int, Int) { (trial.missed, kinds(trial).size, trial.burden()) }
+fn rank(trial: Trial) -> (Int, Int, Int, Int) {
+  (trial.missed, kinds(trial).size, trial.online, trial.burden())
+}
 
 fn helpful(trials: [Trial], missed_now: Int) -> List<Trial> {
   better = trials.filter(trial => trial.missed < missed_now)

@@ -158,7 +158,9 @@ test "no mix of relief, nights and staying behind beats the first offer" (count:
   }
 }
 
+// Dates that a commitment does online aren't asked about.
 fn missed(outlook: Outlook, commitment: Commitment) -> Int {
+  if commitment.terms(everyone, :summer).goes_online() { return outlook.lost([commitment]) }
   outlook.months.sum(month => month.misses_for(commitment.id).size)
 }
 
@@ -179,6 +181,17 @@ test "hours are suggested that rely on a night that's already spent away" {
 }
 
 type Few = Int where 2 <= it <= 5
+
+test "online is offered just when it would save a date" (count: Few, seed: u64) {
+  set_time_limit(120s)
+  outlook = Outlook(huddled(Answers { household: everyone }, count, seed))
+  for commitment in unsettled(outlook) {
+    var answers = copy outlook.answers
+    answers.bend(commitment.id, [:online])
+    saves = Outlook(answers).lost([commitment.bent([:online])]) < outlook.lost([commitment])
+    expect offers(outlook, commitment).any(it => it.bends == [Bend.online]) == saves
+  }
+}
 
 test "every offer but the last helps, among dates that share trips" (count: Few, seed: u64) {
   set_time_limit(120s)

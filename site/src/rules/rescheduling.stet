@@ -20,9 +20,9 @@ pub fn easier_days(answers: Answers, commitment: Commitment) -> Bend? {
   if difficulty(bench, [best]) < difficulty(bench, []) { best } else { none }
 }
 
-fn difficulty(bench: Bench, bends: [Bend]) -> (Int, Int) {
+fn difficulty(bench: Bench, bends: [Bend]) -> (Int, Int, Int) {
   trial = bench.try_with(bends + [Bend.relief, :extra_nights(any_nights)])
-  (trial.missed, trial.burden())
+  (trial.missed, trial.online, trial.burden())
 }
 
 // The smallest moves come first. Something that's on working days stays on them.

@@ -4,7 +4,7 @@ import ./clock { Span }
 import ./commitment { Bend, Commitment }
 import ./household { Household }
 import ./month { Month, plan_with_swaps }
-import ./planner { keep }
+import ./planner { go_online, keep }
 import ./rota { Weekend }
 import ./season { Season }
 
@@ -30,10 +30,12 @@ pub fn Bench.new(answers: Answers, commitment: Commitment, also_swapped: [Weeken
 // `away` is the time that its trip takes.
 pub data KeptDate { season: Season, occasion: Span, away: Span }
 
-// The totals are for both months. `extra_nights` has a number for each trip.
+// The totals are for both months, and a date that's online isn't missed. `extra_nights` has a number
+// for each trip.
 pub data Trial {
   bends: List<Bend>,
   missed: Int = 0,
+  online: Int = 0,
   relief: Int = 0,
   extra_nights: List<Int> = [],
   kept: List<KeptDate> = [],
@@ -49,11 +51,17 @@ pub fn Bench.try_with(self, bends: [Bend]) -> Trial {
   // The rota was settled when the bench was made.
   require not bends.any(bend => bend is :swap(_))
 
+  // Going online is an offer of its own, so no other gets the credit for making that possible.
+  is_online = @commitment.terms(@household, :summer).goes_online()
   var trial = Trial { bends }
   for month in @before {
     terms = @commitment.bent(bends).terms(@household, month.season)
     var diary = copy month.diary
-    trial.missed += keep(edit diary, terms, terms.schedule.occasions()).size
+    misses = keep(edit diary, terms, terms.schedule.occasions())
+    if is_online { go_online(edit diary, terms, misses) }
+    online = diary.online.size - month.diary.online.size
+    trial.missed += misses.size - online
+    trial.online += online
     trial.relief += diary.covered.size - month.diary.covered.size
     for booking in diary.bookings[month.diary.bookings.size..] {
       trial.extra_nights.push(booking.extra_nights(month.diary.bookings))
