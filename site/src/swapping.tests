@@ -93,6 +93,24 @@ test "a swap's offer warns of what the weekend taken in return would cost" {
     == ["You'd keep less of “Weekend with parents”."]
 }
 
+test "a swap's offer warns of the relief that another commitment would take" {
+  swap = css("strong", text: "Swap the first and third weekends with the other doctor")
+  tab = open_with("/bend", [samples.parents.bent([:relief, :extra_nights(2)]), choir])
+  tab.click(swap)
+  expect tab.texts(css(".choice:has(:checked) .cost")) == ["2 of 2 kept", "2 of 2 kept"]
+  expect tab.texts(css(".choice:has(:checked) .harm")) == [
+    "“Weekend with parents” would go from 0 relief shifts to 3 in June, and from 1 to 4 in February.",
+  ]
+
+  tab.click("Agree to this")
+  tab.click("Verdict")
+  expect costs(tab)[0]
+    == "1 of 1 kept, 1 night away, 3 relief shifts / 1 of 1 kept, 3 nights away, 4 relief shifts"
+
+  alone = open_with("/bend", [choir])
+  expect alone.count(swap) == 1 and alone.count(css(".harm")) == 0
+}
+
 test "a swap leaves a weekend in Glasgow needing relief only for Monday's surgery" {
   schedule = Schedule { ..samples.parents.schedule, weeks: :only_third }
   stay = Commitment { ..samples.parents, schedule }.bent([:extra_nights(2)])
