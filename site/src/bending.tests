@@ -1,8 +1,13 @@
 import test_tabs { css }
-import ./helpers { open_with, short_training, visit }
-import ./rules/commitment { Commitment }
+import ./helpers { everyone, open_answers, open_with, short_training, visit }
+import ./rules/answers { Answers }
+import ./rules/commitment { Bend, Commitment }
+import ./rules/generated { crowded }
+import ./rules/offers { offers, unsettled }
+import ./rules/outlook { Outlook }
 import ./rules/samples
 import ./rules/schedule { Schedule }
+import ./rules/season { Season }
 
 with test_tabs
 
@@ -85,6 +90,53 @@ test "an offer doesn't warn of a date that the partner could go on from" {
   schedule = Schedule { ..samples.swimming.schedule, weekdays: [:monday] }
   lessons = Commitment { ..samples.swimming, party: [:partner], schedule }
   expect open_with("/bend", [samples.office, lessons]).texts(css(".harm")) == []
+}
+
+// What agreeing would do to the relief in the ledger's other lines, from a fresh plan.
+fn rises_in_relief(answers: Answers, id: Int, bends: [Bend]) -> List<Text> {
+  var bent = answers
+  bent.bend(id, bends)
+  (now, then) = (Outlook(answers), Outlook(bent))
+  answers.current().filter(it => it.id != id).filter_map(other => {
+    rises = Season.all.filter_map(season => {
+      (from, to) = (now.month(season).relief_for(other.id), then.month(season).relief_for(other.id))
+      if to > from { "from {from} to {to} in {season.month}" } else { none }
+    })
+
+    if rises.is_empty() { none } else { "“{other.title}” would go {rises.join(", and ")}." }
+  })
+}
+
+test "any offer gives each rise in another commitment's relief, and no other" {
+  set_time_limit(120s)
+  var shown = 0
+  for seed in 0..40 {
+    var answers = crowded(Answers { household: everyone, relief_limit: 12 }, 5, u64(seed))
+    for i, edit commitment in answers.commitments {
+      commitment.title = "Visit {i}"
+      commitment.party = [:doctor]
+      if i != seed % 5 {
+        commitment = commitment.bent([:relief, :extra_nights(9), :let_go])
+      }
+    }
+
+    outlook = Outlook(answers)
+    asked = unsettled(outlook).first() else continue
+    expected = offers(outlook, asked).map(offer => rises_in_relief(answers, asked.id, offer.bends))
+    if expected.all(it => it.is_empty()) { continue }
+
+    tab = open_answers("/bend", answers)
+    for i, rises in expected {
+      warnings = tab.texts(css(".choice:nth-of-type({i + 1}) .harm"))
+      figures = warnings.map(it => it.replace(" relief shifts", "").replace(" relief shift", ""))
+      expect figures.filter(it => it.contains("would go")) == rises
+    }
+
+    tab.close()
+    shown += 1
+  }
+
+  expect shown >= 5
 }
 
 test "with no commitments, nothing has to bend" {

@@ -43,6 +43,10 @@ pub fn open_with(
 ) -> BrowserTab {
   var answers = Answers { household }
   for commitment in commitments { answers.add(commitment) }
+  open_answers(address, answers)
+}
+
+pub fn open_answers(address: Str, answers: Answers) -> BrowserTab {
   tab = open_tab("/")
   tab.store(:local, "answers", json.encode(answers))
   tab.visit(address)
