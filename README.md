@@ -118,6 +118,9 @@ shows how many dates they'd keep. It's judged by both months together, so it can
 - **Nothing bends unless the applicant agrees.** Until then a trip may take no extra nights and no
   relief, though it may use a shift that's already covered for a commitment above it. A date that's
   done online is counted apart from both those kept and those missed.
+- **An offer warns of what it would cost another commitment:** dates, or more relief as the ledger
+  counts it, with the shifts before and after for each month in which they rise. A warning doesn't
+  change which offers are made, or their order.
 - **A commitment is set aside,** and not deleted, while nobody that it names is coming. If the
   younger children are coming and the adult who'd take them isn't, their visit can't be tried, and
   the verdict asks who'd take them in place of a yes or a no.
@@ -210,10 +213,11 @@ Where the proofs stop:
 - Turning the form into a commitment, the place that Undo puts one back in, and where each night is
   spent.
 - Which bends are offered, and the months that each would give. Given those months, an offer is
-  proved to name just the other commitments that would keep fewer dates or lose more in either. On
-  generated households, planned afresh for each try, online has to be offered just when it saves a
-  date. A swap has to be offered if one gains a date, and to need the nights and relief that come
-  with it. Which weekends it names is tested on examples.
+  proved to name just the other commitments that would keep fewer dates or lose more in either, and
+  to find just the rises in another's line of relief. On generated households, planned afresh for each
+  try, the page has to show those rises, and online has to be offered just when it saves a date. A swap
+  has to be offered if one gains a date, and to need the nights and relief that come with it. Which
+  weekends it names is tested on examples.
 - The reasons given, and the commitment that they name. On generated households, they have to agree
   with the month's list of relief, and name a commitment that's above their own.
 - Suggested hours. A day's earliest start and latest end are proved to leave time for the walk.

@@ -37,6 +37,29 @@ fn is_less_kept(commitments: [Commitment], after: Outlook, before: Outlook) -> B
   })
 }
 
+// A commitment's relief shifts in one month, as the ledger counts them.
+pub data ReliefRise { season: Season, before: Int, after: Int }
+
+// The months in which another commitment would take more relief.
+pub fn Offer.relief_rises(self, now: Outlook, id: Int) -> List<ReliefRise> {
+  claim every rise: ReliefRise {
+    result.has(rise)
+      == (id != @commitment.id
+        and rise.before == now.month(rise.season).relief_for(id)
+        and rise.after == @outlook.month(rise.season).relief_for(id)
+        and rise.before < rise.after)
+  }
+
+  if id == @commitment.id { return [] }
+  both = Season.all.map(season => ReliefRise {
+    season,
+    before: now.month(season).relief_for(id),
+    after: @outlook.month(season).relief_for(id),
+  })
+
+  both.filter(it => it.before < it.after)
+}
+
 // The commitments that fail somewhere, and that the applicant hasn't finished with.
 pub fn unsettled(outlook: Outlook) -> List<Commitment> {
   outlook.answers.current().filter(it => outlook.lost([it]) > 0 and not it.bends.has(:let_go))

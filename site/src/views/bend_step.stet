@@ -7,7 +7,7 @@ import ../rules/outlook { groups, outcomes, score }
 import ../words/bends { bends_text }
 import ../words/commitments { summary }
 import ../words/lists { listed }
-import ../words/scores { cost_text }
+import ../words/scores { cost_text, rises_text }
 import ../words/times { day_text }
 import ./agreed { AgreedBends }
 import ./assumptions { Assumptions, Priorities }
@@ -103,6 +103,12 @@ view Choice(offer: Offer, is_chosen: Bool, on.choose) {
       }
       if not @harmed.is_empty() {
         <span class="danger harm">"You'd keep less of {listed(@harmed)}."</span>
+      }
+      for other in interview.answers.current() {
+        rises = offer.relief_rises(interview.outlook, other.id)
+        if rises.is_empty() { continue }
+
+        <span class="danger harm">"“{other.title}” would go {rises_text(rises)}."</span>
       }
     </span>
   </label>
