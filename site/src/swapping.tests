@@ -111,6 +111,15 @@ test "a swap's offer warns of the relief that another commitment would take" {
   expect alone.count(swap) == 1 and alone.count(css(".harm")) == 0
 }
 
+test "a month with a swap doesn't say that the doctor works every shift" {
+  expect open_with("/verdict", [choir]).texts(css(".no-relief"))
+    == List.filled(2, "You'd work every shift yourself.")
+
+  tab = open_with("/verdict", [choir.bent([swap_both])])
+  expect tab.texts(css(".no-relief")) == List.filled(2, "No relief is needed.")
+  expect cover(tab) == [first_in_june, third_in_june, first_in_february, third_in_february]
+}
+
 test "a swap leaves a weekend in Glasgow needing relief only for Monday's surgery" {
   schedule = Schedule { ..samples.parents.schedule, weeks: :only_third }
   stay = Commitment { ..samples.parents, schedule }.bent([:extra_nights(2)])
@@ -119,6 +128,7 @@ test "a swap leaves a weekend in Glasgow needing relief only for Monday's surger
 
   tab = open_with("/verdict", [stay.bent([:relief, :swap([:third])])])
   expect cover(tab) == [third_in_june, "Mon 22 February: Surgery", third_in_february]
+  expect tab.texts(css(".no-relief")) == ["No relief is needed."]
   expect shifts_on_call(tab, "winter") == [5, 3, 2, 5]
 
   expect costs(open_with("/verdict", [stay.bent([:swap([:third])])]))

@@ -62,12 +62,18 @@ view NightsAway(month: Month, person: Person) {
 }
 
 view Relief(month: Month) {
-  if month.relief().is_empty() { <p class="muted">"You'd work every shift yourself."</p> }
+  live swapped = interview.answers.swapped()
+
+  if month.relief().is_empty() {
+    <p class="muted no-relief">
+      if @swapped.is_empty() { "You'd work every shift yourself." } else { "No relief is needed." }
+    </p>
+  }
   <ul class="shifts">
     for shift in month.relief() key shift.span.from {
       <li><b>"{day_text(month.season, shift.day)}: "</b>{shift.duty.label}</li>
     }
-    for weekend in interview.answers.swapped() {
+    for weekend in @swapped {
       <li>{swap_text(month.season, weekend)}</li>
     }
   </ul>
