@@ -184,6 +184,17 @@ test "a trip's chart has no duty on a weekend that's swapped" {
   }
 }
 
+test "the ledger shows a swap that comes after 25 other commitments" {
+  errands = List.filled(25, Commitment { ..errand, party: [:partner] })
+  tab = open_with("/verdict", errands + [choir.bent([swap_both])])
+  for is_printing in [false, true] {
+    tab.set_printing(is_printing)
+    lines = tab.texts(css("#ledger td")).chunks(4).map(cells => cells[..2].join(": "))
+    expect lines.size == 26
+    expect lines[25] == "Choir: Swap the first and third weekends with the other doctor"
+  }
+}
+
 test "the example swaps nothing" {
   tab = open_tab("/")
   tab.click("See an example")
