@@ -1,5 +1,6 @@
 import test_tabs { BrowserTab, css }
-import ./helpers { open_with }
+import ./helpers { open_answers, open_with }
+import ./rules/answers { Answers }
 import ./rules/clock { time }
 import ./rules/commitment { Commitment }
 import ./rules/household { Household }
@@ -97,6 +98,34 @@ test "the ledger has a line for each commitment" {
     "Weekend with parents | Book a relief doctor, and stay over for up to 2 extra nights a trip | 1 of 1 kept, 1 night away | 1 of 1 kept, 3 nights away, 1 relief shift",
     "Training day | Miss it when it can't be kept | 0 of 1 kept | 0 of 1 kept",
   ]
+}
+
+test "the ledger has every commitment that's tried, in order, however many there are" {
+  set_time_limit(120s)
+  household = Household { has_partner: true }
+  var answers = Answers { household }
+  count = each(1, 25, 26, 51, 130)
+
+  // Each is followed by one that's set aside.
+  titles = List.filled_by(count, i => "Errand {i}")
+  for title in titles {
+    answers.add(Commitment { ..samples.clinic, title })
+    answers.add(samples.football)
+  }
+
+  tab = open_answers("/verdict", answers)
+  for (width, is_printing) in [(1280, false), (320, false), (1280, true)] {
+    tab.resize(width, 800)
+    tab.set_printing(is_printing)
+    expect tab.texts(css("#ledger td:first-child")) == titles
+
+    // Nor is the last line hidden in a box that scrolls.
+    (last, panel) = (
+      tab.bounding_boxes(css("#ledger tbody tr")).last() else never,
+      tab.bounding_box(css("#ledger")),
+    )
+    expect last.y + last.height <= panel.y + panel.height
+  }
 }
 
 test "a yes that takes more relief than the post offers says so" {
