@@ -224,8 +224,9 @@ Where the proofs stop:
   Fitting hours to them is only tested, on generated schedules, where they have to keep a date.
 - All that's drawn, and who's shown together. Page tests read back the figures, lists, chart and
   calendar against answers worked out by hand, and the minutes and rota that the proofs go by. They
-  try a half-filled form, two tabs, a phone and random clicks. The printout and dark mode have only
-  been looked at.
+  try a half-filled form, two tabs, a phone and random clicks. Every commitment that's tried has to
+  have its line in the ledger, on screen and in print, with up to 130. The rest of the printout, and
+  dark mode, have only been looked at.
 
 ## The code
 

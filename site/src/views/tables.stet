@@ -1,4 +1,4 @@
-// Our tables are short and already in order, so they have no sorting, search or pages.
+// Our tables are already in order and are read whole, so they have no sorting, search or pages.
 import fields { Fields }
 import extra/data_table
 
@@ -11,7 +11,10 @@ pub view PlainTable<T: Fields + Owned + Copy>(
   live columns = headings.map(
     ((field, heading)) => data_table.column(field, heading, sortable: false, cell_class: "wrap")
   )
-  live table = data_table.table(rows, id_of, @columns)
+
+  // One page holds them all. A table without pages only draws the rows in view, so it can't be printed.
+  live query = data_table.Query { page_size: max(rows.size, 1) }
+  live table = data_table.table(rows, id_of, @columns, @query)
 
   <data_table.Table table={@table} label={label}/>
 }
