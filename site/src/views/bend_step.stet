@@ -3,7 +3,7 @@ import ../interview
 import ../rules/clock { day_of }
 import ../rules/commitment { Bend, Commitment }
 import ../rules/offers { Offer, offers, unsettled }
-import ../rules/outlook { groups, outcomes, score }
+import ../rules/outlook { groups, outcomes }
 import ../words/bends { bends_text }
 import ../words/commitments { summary }
 import ../words/lists { listed }
@@ -79,7 +79,7 @@ view Dilemma(commitment: Commitment) {
 }
 
 view FirstFailure(commitment: Commitment) {
-  month = interview.outlook.months.first_where(it => score(it, [commitment]).lost > 0)
+  month = interview.outlook.months.first_where(it => outcomes(it, commitment).any(date => date.fate == :lost))
     else return
   outcome = outcomes(month, commitment).first_where(it => it.fate == :lost) else return
 
