@@ -1,5 +1,5 @@
 import test_tabs { BrowserTab, css }
-import ./helpers { open_with }
+import ./helpers { open_with, visit }
 import ./rules/samples
 
 with test_tabs
@@ -50,4 +50,24 @@ test "a trip or a miss opens its own occasion" {
   tab.click("Close")
   tab.click("Your partner: Shifts at the port, Wed 17 June")
   expect tab.texts(css("dialog .eyebrow")) == ["Wed 17 June"]
+}
+
+test "a kept trip and the misses at the same hours can each be pressed" {
+  set_time_limit(120s)
+  titles: List<Text> = ["Dentist", "Meeting", "Second meeting"]
+  for count in [2, 3] {
+    tab = open_with(
+      "/verdict",
+      titles[..count].map(it => visit(it, :town, :tuesday, "10:30", "13:00")),
+    )
+    for width in [320, 390, 1280] {
+      tab.resize(width, 800)
+      for i, title in titles[..count] {
+        fate = if i == 0 { "" } else { ", can't be kept" }
+        tab.click("Your partner: {title}, Tue 2 February{fate}")
+        expect tab.texts(css("dialog h2")) == [title]
+        tab.click("Close")
+      }
+    }
+  }
 }
