@@ -1,5 +1,8 @@
 import test_tabs { BrowserTab, css }
-import ./helpers { open_with, visit }
+import ./helpers { everyone, open_answers, open_with, visit }
+import ./rules/answers { Answers }
+import ./rules/generated { crowded, huddled }
+import ./rules/outlook { Outlook }
 import ./rules/samples
 
 with test_tabs
@@ -69,5 +72,32 @@ test "a kept trip and the misses at the same hours can each be pressed" {
         tab.click("Close")
       }
     }
+  }
+}
+
+test "in any household's calendar, each trip, miss and online date has room of its own" {
+  set_time_limit(120s)
+  empty = Answers { household: everyone }
+  seed = u64(each(0..3))
+  for answers in [crowded(empty, 8, seed), huddled(empty, 10, seed)] {
+    tab = open_answers("/verdict", answers)
+    months = Outlook(answers).months
+    expect tab.count(css(".calendar .miss"))
+      == months.sum(month => month.misses.sum(miss => miss.attempt.booking.party.size))
+    expect tab.count(css(".calendar button.trip:not(.from-last-week)"))
+      == months.sum(month => month.diary.tours.size)
+
+    // The calendars are narrowest on a phone, and just as they come side by side.
+    for width in [320, 390, 959, 960, 1280] {
+      tab.resize(width, 800)
+      boxes = tab.bounding_boxes(css(".calendar button"))
+      for i, box in boxes {
+        expect box.width >= 2.0 and box.height >= 12.0
+        expect 0.0 <= box.x and box.x + box.width <= F64(width)
+        expect not boxes[..i].any(other => other.overlaps(box))
+      }
+    }
+
+    tab.close()
   }
 }
