@@ -30,8 +30,8 @@ pub fn Bench.new(answers: Answers, commitment: Commitment, also_swapped: [Weeken
 // `away` is the time that its trip takes.
 pub data KeptDate { season: Season, occasion: Span, away: Span }
 
-// The totals are for both months, and a date that's online isn't missed. `extra_nights` has a number
-// for each trip.
+// The totals are for both months, and a date that's online isn't missed. `extra_nights` has a
+// number for each trip.
 pub data Trial {
   bends: List<Bend>,
   missed: Int = 0,

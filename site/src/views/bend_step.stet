@@ -79,8 +79,9 @@ view Dilemma(commitment: Commitment) {
 }
 
 view FirstFailure(commitment: Commitment) {
-  month = interview.outlook.months.first_where(it => outcomes(it, commitment).any(date => date.fate == :lost))
-    else return
+  month = interview.outlook.months.first_where(
+    it => outcomes(it, commitment).any(date => date.fate == :lost)
+  ) else return
   outcome = outcomes(month, commitment).first_where(it => it.fate == :lost) else return
 
   <p class="eyebrow">"Take {day_text(month.season, day_of(outcome.occasion.from))}"</p>

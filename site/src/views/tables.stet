@@ -12,7 +12,8 @@ pub view PlainTable<T: Fields + Owned + Copy>(
     ((field, heading)) => data_table.column(field, heading, sortable: false, cell_class: "wrap")
   )
 
-  // One page holds them all. A table without pages only draws the rows in view, so it can't be printed.
+  // One page holds them all. A table without pages only draws the rows in view, so it can't be
+  // printed.
   live query = data_table.Query { page_size: max(rows.size, 1) }
   live table = data_table.table(rows, id_of, @columns, @query)
 
