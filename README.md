@@ -6,8 +6,9 @@ commitment is tried against the ferry, bus and coach timetables, the duty rota a
 gales. Where one fails, the page shows why and offers the bends that would help. The verdict
 describes four weeks of June and four of February: nights away, relief cover, and what can't be kept.
 
-Press **Begin the interview**, or **See an example** to go straight to a verdict. Press any trip in
-the calendar for its connections. Answers are saved in the browser, and sent nowhere.
+Press **Begin the interview**, or **See an example** to go straight to a verdict. Press any trip, miss
+or online date in the calendar for its connections. Where they're crowded, the marks are stacked
+under the trips. Answers are saved in the browser, and sent nowhere.
 
     stet run --watch    # serves it at http://127.0.0.1:8080
     stet test           # needs Node 22.15 or later, and Chromium
@@ -227,6 +228,9 @@ Where the proofs stop:
   try a half-filled form, two tabs, a phone and random clicks. Every commitment that's tried has to
   have its line in the ledger, on screen and in print, with up to 130. The rest of the printout, and
   dark mode, have only been looked at.
+- That everything in the calendar can be pressed. The stacking is proved to keep marks clear of each
+  other and of the trips. That the buttons as drawn don't overlap is tested on generated households,
+  from 320 to 1280 pixels wide.
 
 ## The code
 

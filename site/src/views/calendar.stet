@@ -1,13 +1,16 @@
 // A month drawn week by week, with a lane for each person and time running across.
 import ../interview
 import ../rules/clock { Span, Weekday, day_of, minute_of, weeks_a_month }
+import ../rules/commitment { Commitment }
 import ../rules/household { Person }
 import ../rules/month { Month }
 import ../rules/nights { Cause, nights_away }
-import ../rules/outlook { outcomes }
+import ../rules/outlook { Fate, outcomes }
+import ../rules/season { Season }
 import ../rules/tour { Tour }
 import ../words/lists { listed }
 import ../words/times { day_text }
+import ./stacking { rows_for }
 import ./trip_details
 
 table lane_name(person: Person) -> Str {
@@ -17,13 +20,56 @@ table lane_name(person: Person) -> Str {
   :children => "Children"
 }
 
+// A date that's missed or done online, in the lane of one of its people.
+data Mark {
+  commitment_id: Int,
+  position: Int,
+  title: Text,
+  person: Person,
+  begins: Int,
+  fate: Fate,
+}
+
+// A mark's button is never wider than this much of a week, which is about its full size on a phone.
+const mark_minutes = 16 * 60
+
+// It starts a little early, so that the mark in its middle is near the date's beginning.
+fn Mark.room(self, week: Span) -> Span {
+  from = max(@begins - 2 * 60, week.from)
+  Span { from, until: from + mark_minutes }
+}
+
+fn marks_in(month: Month, commitments: [Commitment]) -> List<Mark> {
+  var marks = List<Mark>()
+  for commitment in commitments {
+    for position, outcome in outcomes(month, commitment) {
+      if outcome.fate == :kept { continue }
+
+      for person in outcome.attempt.booking.party {
+        marks.push(Mark {
+          commitment_id: commitment.id,
+          position,
+          title: commitment.title,
+          person,
+          begins: outcome.occasion.from,
+          fate: outcome.fate,
+        })
+      }
+    }
+  }
+
+  marks
+}
+
 pub view Calendar(month: Month) {
+  live marks = marks_in(month, interview.answers.current())
+
   <div class="calendar" role="group" aria-label="Calendar for {month.season.month}">
     <p class="muted hint">"Press a trip or a miss to see its journey."</p>
     <div class="days weekdays" aria-hidden="true">
       for weekday in Weekday.all { <span>{weekday.short}</span> }
     </div>
-    for week in -1..=weeks_a_month { <Week month={month} week={week}/> }
+    for week in -1..=weeks_a_month { <Week month={month} week={week} marks={@marks}/> }
     <Key/>
   </div>
 }
@@ -48,7 +94,7 @@ fn across(week: Span, minute: Int) -> F64 {
 
 fn width(week: Span, span: Span) -> F64 { across(week, span.until) - across(week, span.from) }
 
-view Week(month: Month, week: Int) {
+view Week(month: Month, week: Int, marks: [Mark]) {
   span = span_of(week)
   people = interview.answers.household.people().filter(person => has_lane(month, week, person))
 
@@ -65,18 +111,33 @@ view Week(month: Month, week: Int) {
     </div>
     for person in people {
       <span class="name">{lane_name(person)}</span>
-      <div class="lane" data-person={person.name}>
-        if person == :doctor { <Shifts month={month} week={span}/> }
-        <Trips month={month} week={span} person={person}/>
-        <Misses month={month} week={span} person={person}/>
-        for night in nights_away(month, person) if night.day.floor_div(7) == week key night.day {
-          <i
-            class="bead"
-            data-cause={night.cause.name}
-            style.left="{across(span, minute_of(night.day + 1, 0))}%"
-          ></i>
-        }
-      </div>
+      <Lane month={month} week={week} person={person} marks={marks}/>
+    }
+  </div>
+}
+
+view Lane(month: Month, week: Int, person: Person, marks: [Mark]) {
+  span = span_of(week)
+  tours = month.diary.tours.filter(tour => tour.person == person and tour.away().overlaps(span))
+  own = marks.filter(mark => mark.person == person and span.includes(mark.begins))
+  rows = rows_for(tours.map(tour => tour.away()), own.map(mark => mark.room(span)))
+
+  <div
+    class="lane"
+    data-person={person.name}
+    style.height="calc({(rows.max() else 0) + 1} * var(--row))"
+  >
+    if person == :doctor { <Shifts month={month} week={span}/> }
+    <Trips month={month} week={span} tours={tours}/>
+    for i, mark in own key (mark.commitment_id, mark.position) {
+      <MarkButton season={month.season} week={span} mark={mark} row={rows[i]}/>
+    }
+    for night in nights_away(month, person) if night.day.floor_div(7) == week key night.day {
+      <i
+        class="bead"
+        data-cause={night.cause.name}
+        style.left="{across(span, minute_of(night.day + 1, 0))}%"
+      ></i>
     }
   </div>
 }
@@ -108,9 +169,7 @@ fn titles(tour: Tour) -> Text {
 }
 
 // A bar opens the trip's first date, where all its dates are listed.
-view Trips(month: Month, week: Span, person: Person) {
-  tours = month.diary.tours.filter(tour => tour.person == person and tour.away().overlaps(week))
-
+view Trips(month: Month, week: Span, tours: [Tour]) {
   for tour in tours.sorted_by(it => it.away().from) key tour.away().from {
     away = tour.away()
     label = "{titles(tour)}, {day_text(month.season, day_of(tour.first().occasion.from))}"
@@ -120,31 +179,27 @@ view Trips(month: Month, week: Span, person: Person) {
       class.into-next-week={away.until > week.until}
       style.left="{across(week, away.from)}%"
       style.width="{width(week, away)}%"
-      aria-label="{person.label}: {label}"
+      aria-label="{tour.person.label}: {label}"
       data-tip={label}
       on.click={trip_details.open_date(month.season, tour.first())}
     ></button>
   }
 }
 
-view Misses(month: Month, week: Span, person: Person) {
-  for commitment in interview.answers.current() {
-    for position, outcome in outcomes(month, commitment) key position {
-      if outcome.fate == :kept or not outcome.attempt.booking.party.has(person) { continue }
-      if not week.includes(outcome.occasion.from) { continue }
+view MarkButton(season: Season, week: Span, mark: Mark, row: Int) {
+  label = "{mark.title}, {day_text(season, day_of(mark.begins))}"
 
-      label = "{commitment.title}, {day_text(month.season, day_of(outcome.occasion.from))}"
-      <button
-        class="plain miss"
-        style.left="{across(week, outcome.occasion.from)}%"
-        aria-label="{person.label}: {label}, {outcome.fate.label}"
-        data-tip="{label}: {outcome.fate.label}"
-        on.click={trip_details.open(month.season, commitment.id, position)}
-      >
-        <i class="mark" data-fate={outcome.fate.name}></i>
-      </button>
-    }
-  }
+  <button
+    class="plain miss"
+    style.top="calc({row} * var(--row))"
+    style.left="{across(week, mark.room(week).from)}%"
+    style.max-width="{100.0 * F64(mark_minutes) / F64(week.until - week.from)}%"
+    aria-label="{mark.person.label}: {label}, {mark.fate.label}"
+    data-tip="{label}: {mark.fate.label}"
+    on.click={trip_details.open(season, mark.commitment_id, mark.position)}
+  >
+    <i class="mark" data-fate={mark.fate.name}></i>
+  </button>
 }
 
 view Key() {
