@@ -167,11 +167,21 @@ pub fn Commitment.swaps(self, weekend: Weekend) -> Bool {
   @bends.any(bend => bend is :swap(weekends) and weekends.has(weekend))
 }
 
+// Whether a bend would put it on just the days and weeks that were first asked for.
+pub fn Commitment.is_move_back(self, bend: Bend) -> Bool {
+  :days(weekdays, weeks) = bend else return false
+  weeks == @schedule.weeks
+    and Weekday.all.all(day => weekdays.has(day) == @schedule.weekdays.has(day))
+}
+
 // Adds these bends, each in place of any that it overrules.
 pub fn Commitment.bent(self, bends: [Bend]) -> Commitment {
   claim result == Commitment { ..self, bends: result.bends }
   claim every bend in bends { result.bends.has(bend) }
   claim every bend in result.bends { bends.has(bend) or @bends.has(bend) }
+
+  // A commitment that's where it was asked for never shows a move.
+  claim every bend in result.bends { not @is_move_back(bend) }
 
   kept = @bends.filter(earlier => not bends.any(bend => bend.overrules(earlier)))
   Commitment { ..copy self, bends: kept + bends }
