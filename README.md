@@ -122,6 +122,9 @@ shows how many dates they'd keep. It's judged by both months together, so it can
 - **An offer warns of what it would cost another commitment:** dates, or more relief as the ledger
   counts it, with the shifts before and after for each month in which they rise. A warning doesn't
   change which offers are made, or their order.
+- **An offered move names the week** unless that's both the one it's in now and the one first asked
+  for. A move back to the days and weeks first asked for says so. Agreeing to it leaves no move, and
+  keeps the other bends.
 - **A commitment is set aside,** and not deleted, while nobody that it names is coming. If the
   younger children are coming and the adult who'd take them isn't, their visit can't be tried, and
   the verdict asks who'd take them in place of a yes or a no.

@@ -174,17 +174,20 @@ pub fn Commitment.is_move_back(self, bend: Bend) -> Bool {
     and Weekday.all.all(day => weekdays.has(day) == @schedule.weekdays.has(day))
 }
 
-// Adds these bends, each in place of any that it overrules.
+// Adds these bends, each in place of any that it overrules. A move back only ends the earlier move.
 pub fn Commitment.bent(self, bends: [Bend]) -> Commitment {
   claim result == Commitment { ..self, bends: result.bends }
-  claim every bend in bends { result.bends.has(bend) }
+  claim every bend in bends { result.bends.has(bend) or @is_move_back(bend) }
   claim every bend in result.bends { bends.has(bend) or @bends.has(bend) }
 
   // A commitment that's where it was asked for never shows a move.
   claim every bend in result.bends { not @is_move_back(bend) }
+  claim if bends is [move] and @is_move_back(move) {
+    every bend in @bends { result.bends.has(bend) == (bend is not :days(_, _)) }
+  }
 
   kept = @bends.filter(earlier => not bends.any(bend => bend.overrules(earlier)))
-  Commitment { ..copy self, bends: kept + bends }
+  Commitment { ..copy self, bends: (kept + bends).filter(bend => not @is_move_back(bend)) }
 }
 
 pub fn Commitment.unbent(self) -> Commitment { Commitment { ..self, bends: [] } }

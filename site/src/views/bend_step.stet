@@ -69,7 +69,7 @@ view Dilemma(commitment: Commitment) {
     <fieldset>
       <legend>"Which of these could you live with?"</legend>
       for offer in @choices key bends_text(offer.bends, commitment) {
-        <Choice offer={offer} is_chosen={offer.bends == @chosen} on.choose={@chosen = offer.bends}/>
+        <Choice offer={offer} commitment={commitment} is_chosen={offer.bends == @chosen} on.choose={@chosen = offer.bends}/>
       }
     </fieldset>
     <div class="row">
@@ -89,13 +89,13 @@ view FirstFailure(commitment: Commitment) {
   <TripChart month={month} group={groups(month, outcome)[0]} is_made={false}/>
 }
 
-view Choice(offer: Offer, is_chosen: Bool, on.choose) {
+view Choice(offer: Offer, commitment: Commitment, is_chosen: Bool, on.choose) {
   live harmed = offer.harms(interview.outlook).map(other => "“{other.title}”")
 
   <label class="choice">
     <input type="radio" name="offer" checked={is_chosen} on.change={on.choose()}/>
     <span class="words">
-      <strong>{bends_text(offer.bends, offer.commitment)}</strong>
+      <strong>{bends_text(offer.bends, commitment)}</strong>
       for month in offer.outlook.months key month.season {
         <small class="effect">
           <SeasonName season={month.season}/>

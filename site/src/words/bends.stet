@@ -5,6 +5,7 @@ import ../rules/commitment { Bend, Commitment }
 import ./commitments { weekdays_text }
 import ./lists { capitalized, listed }
 
+// For an offer, the commitment is as it stands before agreeing.
 pub fn bend_text(bend: Bend, commitment: Commitment) -> Text {
   match bend {
     :extra_nights(limit) =>
@@ -14,8 +15,11 @@ pub fn bend_text(bend: Bend, commitment: Commitment) -> Text {
       "in {season.month}, be there by {time_text(from)} and leave at {time_text(until)}"
     }
     :days(weekdays, weeks) => {
-      if weeks == commitment.schedule.weeks { return "move it to {weekdays_text(weekdays)}" }
-      "move it to {weekdays_text(weekdays)} in the {unicode.lower(weeks.label)}"
+      verb = if commitment.is_move_back(bend) { "move it back" } else { "move it" }
+      move = "{verb} to {weekdays_text(weekdays)}"
+      is_in_other_weeks = commitment.bends.any(it => it is :days(_, now) and now != weeks)
+      if weeks == commitment.schedule.weeks and not is_in_other_weeks { return move }
+      "{move} in the {unicode.lower(weeks.label)}"
     }
     :without_doctor => "let the others go without you"
     :online => "do it online when the trip can't be made"
