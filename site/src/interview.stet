@@ -13,7 +13,7 @@ import ./rules/season { Weather }
 
 live saved = storage.slot("answers", Answers {})
 
-pub live answers = @saved.value
+pub live answers = @saved.value.without_moves_back()
 pub live outlook = Outlook(@answers)
 
 // Trying another winter or more relief on the example doesn't make it the applicant's own.

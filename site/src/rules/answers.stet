@@ -54,6 +54,13 @@ pub fn Answers.swapped(self) -> List<Weekend> {
   })
 }
 
+// Older saved answers can have a move to just where a commitment was asked for.
+pub fn Answers.without_moves_back(self) -> Answers {
+  claim if @is_numbered() { result.is_numbered() }
+
+  Answers { ..self, commitments: @commitments.map(it => it.bent([])) }
+}
+
 pub fn Answers.unaccompanied(self) -> List<Commitment> {
   @commitments.filter(commitment => commitment.is_unaccompanied(@household))
 }
