@@ -75,12 +75,18 @@ Once online is agreed, a date that no trip can keep is done online, unless its h
 
 ## Limits
 
-The owner has settled that these stay as they are. The first two can change the headline.
+The owner has settled that these stay as they are. The first four can change the headline.
 
 - **Relief is only shared downward.** A trip that hasn't agreed to relief may use a shift that's
   booked for a commitment above it, and not for one below. Agreeing to relief keeps the date.
 - **No gale comes without warning.** Everyone leaves early or stays at home, so February shows the
   best that could be done.
+- **The order of commitments can matter on the younger children's trips,** even where no dates clash.
+  A date can be lost for leaving them without an adult, though another order would keep it.
+- **A stay that runs past the 28th** isn't tried against dates beyond the four weeks.
+- **Sitters by day aren't looked at.** Only midnights are.
+- **An adult at work still counts as with the younger children,** if they take the same services.
+- **A reason doesn't point to an unused swap,** even where taking that back would keep the date.
 - **A half-filled form isn't kept.** Escape, Back or a reload drops it without asking, and so does
   unticking its partner or teenager in another tab.
 - **A bend that no longer does anything is still shown.** If the partner stops coming, the ledger can
@@ -145,8 +151,7 @@ shows how many dates they'd keep. It's judged by both months together, so it can
    a duty, by the first screen's rota and the swaps agreed, that shift is on the verdict's list of
    relief. Each shift on the list is needed for a commitment that has agreed to relief, and the list
    is within the month's limit. **The younger children never travel without an adult:** on each of
-   their trips, one adult takes exactly the same services. That adult may have other dates, such as
-   work, while they're away.
+   their trips, one adult takes exactly the same services.
 3. **Nights away are counted exactly.** A person's nights are the midnights between the ferry out and
    the ferry home, each counted once. So are the nights with someone away. No trip takes a night that
    its dates could do without. A night is called planned if one of the trip's dates lasts until that
@@ -154,8 +159,7 @@ shows how many dates they'd keep. It's judged by both months together, so it can
    and otherwise by cancellations, which never happens in June.
 
    A sitter is needed just when the younger children are home at midnight, and no adult is home and
-   off call. That covers the four weeks, and any night beside them on which an adult is away. Care
-   by day isn't looked at.
+   off call. That covers the four weeks, and any night beside them on which an adult is away.
 4. **Each date that's asked for is answered exactly once,** as kept, online or lost, and no other
    is. Its days, hours, place and travellers are the commitment's, changed only by the bends agreed.
    A kept date is within the extra nights agreed, counted as "Going on" says above, so a trip that
@@ -166,9 +170,8 @@ shows how many dates they'd keep. It's judged by both months together, so it can
    left, and without costing a date that is kept or another commitment's online one. It only costs
    another commitment's date if someone is needed at both at once, or can't get from one kept date to
    the other. The exception is a trip that would join another while the younger children are on it,
-   or are away at the same time. Then a date can be lost that another order of the commitments would
-   keep. Where rule 4 allows online, a date is only lost if one of its people has another
-   commitment's date in its hours, kept or online.
+   or are away at the same time. Where rule 4 allows online, a date is only lost if one of its
+   people has another commitment's date in its hours, kept or online.
 6. **The headline is true to the dates.** It doesn't say yes for a month with a lost date, or warn
    of a loss when there's none. Nor does it say yes, or that there are no ties, while a commitment
    that names someone who's coming is untried. A yes mentions bends just when one has been agreed,
@@ -197,10 +200,10 @@ Where the proofs stop:
   "no other way", "could do without" and "needlessly" in rules 1, 3 and 5 depend on that.
 - Rules 4 and 5 are about the commitments that are tried, and not one that's set aside or has no
   adult to go with the younger children.
-- Rules 4 and 5, and rule 1's 10 minutes and two commitments at once, suppose that no two commitments have the same id. Adding,
-  changing, removing, undoing and bending are proved to keep that. Dragging, the example and starting
-  again are only tested, after each event of every page test. Saved answers that were edited by hand
-  aren't checked for it.
+- Rules 4 and 5, and what rule 1 says of two commitments, suppose that no two have the same id.
+  Adding, changing, removing, undoing and bending are proved to keep that. Dragging, the example and
+  starting again are only tested, after each event of every page test. Saved answers that were edited
+  by hand aren't checked for it.
 - Rule 5 goes by the finished month. It doesn't say which of two commitments wins a clash or the
   last relief, or that no other mix would keep more. That a trip with no relief of its own may use a
   shift that's already covered is only tested, and so is keeping the joined trips that rule 5 leaves
@@ -224,6 +227,8 @@ Where the proofs stop:
   weekends it names is tested on examples.
 - The reasons given, and the commitment that they name. On generated households, they have to agree
   with the month's list of relief, and name a commitment that's above their own.
+- The words of a move, for every pair of weeks. That a move back leaves no move, and keeps the other
+  bends, is proved.
 - Suggested hours. A day's earliest start and latest end are proved to leave time for the walk.
   Fitting hours to them is only tested, on generated schedules, where they have to keep a date.
 - All that's drawn, and who's shown together. Page tests read back the figures, lists, chart and
@@ -240,6 +245,7 @@ Where the proofs stop:
 In site/src, rules/ has the rules, with no vars or views, and rules/proofs/ has their longer lemmas.
 A `Booking` is the trip that a commitment would make alone, and a `Tour` is the whole trip that one
 person really makes. A person's tours are proved to be away for just the minutes of their bookings.
+A `Miss` is a date that no trip keeps, and is lost unless the diary has an `OnlineDate` for it.
 words/ puts their results into sentences, interview.stet keeps the answers, and views/ draws them.
 
 The page uses Stet's look, icons, dialogs, toasts, tabs, tooltips, data table and sortable list. It

@@ -1,5 +1,8 @@
 # Reviews
 
+The four bugs below have since been fixed. So has the first review's third question, and the owner has
+settled the others as they stand, under "Limits" in README.md.
+
 ## 9 January 2027, at 22b6825
 
 ### What was tried
