@@ -102,8 +102,6 @@ pub proof fn nobody_has_two_dates_at_once(
     }
   } by {
     if takes_up(first, person) and takes_up(second, person) {
-      prove is_in_diary(first, month.diary) and first.attempt.booking.commitment_id == one.id
-      prove is_in_diary(second, month.diary) and second.attempt.booking.commitment_id == other.id
       diary_has_no_overlap(month.diary, first, second, person)
     }
   }

@@ -69,7 +69,12 @@ view Dilemma(commitment: Commitment) {
     <fieldset>
       <legend>"Which of these could you live with?"</legend>
       for offer in @choices key bends_text(offer.bends, commitment) {
-        <Choice offer={offer} commitment={commitment} is_chosen={offer.bends == @chosen} on.choose={@chosen = offer.bends}/>
+        <Choice
+          offer={offer}
+          commitment={commitment}
+          is_chosen={offer.bends == @chosen}
+          on.choose={@chosen = offer.bends}
+        />
       }
     </fieldset>
     <div class="row">

@@ -17,8 +17,6 @@ pub fn rows_for(bars: [Span], marks: [Span]) -> List<Int> {
 
   var rows = List<Int>()
   for at, mark in marks {
-    invariant are_clear(bars, marks[..at], rows)
-
     var taken = Set<Int>()
     for earlier in 0..at {
       invariant every i in 0..earlier { not marks[i].overlaps(mark) or taken.has(rows[i]) }
