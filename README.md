@@ -75,7 +75,7 @@ Once online is agreed, a date that no trip can keep is done online, unless its h
 
 ## Limits
 
-The owner has settled that these stay as they are. The first four can change the headline.
+The owner has settled that these stay as they are. Some of them can change the headline.
 
 - **Relief is only shared downward.** A trip that hasn't agreed to relief may use a shift that's
   booked for a commitment above it, and not for one below. Agreeing to relief keeps the date.

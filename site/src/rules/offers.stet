@@ -83,7 +83,8 @@ pub fn offers(outlook: Outlook, commitment: Commitment) -> List<Offer> {
     Offer { bends, commitment: commitment.bent(bends), outlook: Outlook(answers) }
   })
 
-  // Going online doesn't help a date whose hours are taken.
+  // Going online doesn't help a date whose hours are taken. Nor may an idea that has just lost its
+  // unreachable hours, if those would have let a date go online.
   all.filter(
     offer => offer.bends == [Bend.let_go] or offer.outlook.lost([offer.commitment]) < lost_now
   )
