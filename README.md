@@ -107,6 +107,7 @@ reasons and suggested hours all go by this, and so do hours that were agreed and
 Hours are suggested for a month only if its printed timetable serves them on at least one of the
 commitment's dates, with the walk both ways and no more extra nights than the offer allows. The offer
 shows how many dates they'd keep. It's judged by both months together, so it can keep fewer in one.
+Suggested hours are never under half of those first asked for.
 
 ## What the brief left open
 
