@@ -1,7 +1,8 @@
 import test_tabs { css }
-import ./helpers { everyone, open_answers, open_with, short_training, visit }
+import ./helpers { open_answers, open_with }
 import ./rules/answers { Answers }
 import ./rules/commitment { Bend, Commitment }
+import ./rules/fixtures { everyone, short_training, visit }
 import ./rules/generated { crowded }
 import ./rules/offers { offers, unsettled }
 import ./rules/outlook { Outlook }
@@ -77,7 +78,7 @@ test "an offer warns of dates whose hours it would take, or that it would push o
   expect tab.texts(css(".harm")) == List.filled(3, "You'd keep less of “Swimming lessons”.")
 
   // The shorter hours end before this begins, but too late to get there.
-  later = visit("Lessons", :port, :tuesday, "14:00", "14:30").bent([:online])
+  later = visit("Lessons", :port, [:tuesday], "14:00", "14:30").bent([:online])
   other = open_with("/bend", [samples.office, later])
   other.click(css("strong", text: "In February, be there by 10:25 and leave at 13:55"))
   expect other.texts(css(".choice:has(:checked) .harm")) == ["You'd keep less of “Lessons”."]

@@ -1,6 +1,7 @@
 import test_tabs { BrowserTab, css }
-import ./helpers { everyone, open_answers, open_with, visit }
+import ./helpers { open_answers, open_with }
 import ./rules/answers { Answers }
+import ./rules/fixtures { everyone, visit }
 import ./rules/generated { crowded, huddled }
 import ./rules/outlook { Outlook }
 import ./rules/samples
@@ -61,7 +62,7 @@ test "a kept trip and the misses at the same hours can each be pressed" {
   for count in [2, 3] {
     tab = open_with(
       "/verdict",
-      titles[..count].map(it => visit(it, :town, :tuesday, "10:30", "13:00")),
+      titles[..count].map(it => visit(it, :town, [:tuesday], "10:30", "13:00")),
     )
     for width in [320, 390, 1280] {
       tab.resize(width, 800)

@@ -1,9 +1,10 @@
 import json
 import test_tabs { css, open_tab }
-import ./helpers { everyone, open_with }
+import ./helpers { open_with }
 import ./rules/answers { Answers }
 import ./rules/clock { time }
 import ./rules/commitment { Commitment }
+import ./rules/fixtures { everyone }
 import ./rules/samples
 
 with test_tabs

@@ -1,8 +1,8 @@
 // People who can't get home between two dates go on from one to the next.
 import test_tabs { BrowserTab, css, open_tab }
-import ./helpers { open_with, visit }
-import ./rules/clock { time }
+import ./helpers { open_with }
 import ./rules/commitment { Commitment }
+import ./rules/fixtures { visit }
 import ./rules/samples
 import ./rules/schedule { Schedule }
 
@@ -11,7 +11,7 @@ with test_tabs
 const office = samples.office.bent([:extra_nights(7)])
 const school = samples.high_school.bent([:extra_nights(7)])
 
-fn dentist(from: Str) -> Commitment { visit("Dentist", :town, :tuesday, from, "16:30") }
+fn dentist_from(from: Str) -> Commitment { visit("Dentist", :town, [:tuesday], from, "16:30") }
 
 // June's and February's cells in the ledger's last line.
 fn last_line(tab: BrowserTab) -> List<Text> {
@@ -25,18 +25,19 @@ fn itinerary(tab: BrowserTab) -> List<Text> {
 }
 
 test "the dentist after the office takes no nights of its own in February" {
-  tab = open_with("/verdict", [office, dentist("15:40")])
+  tab = open_with("/verdict", [office, dentist_from("15:40")])
   expect last_line(tab)[1] == "1 of 1 kept"
   expect tab.texts(css("#winter .sleeper b")) == ["0", "12", "0", "0"]
 
-  expect open_with("/verdict", [office, dentist("15:39")]).texts(css("#winter .losses li")) == [
-    "Dentist, 2 February. Your partner would have too little time to get there after “Office days”.",
-  ]
+  expect open_with("/verdict", [office, dentist_from("15:39")]).texts(css("#winter .losses li"))
+    == [
+      "Dentist, 2 February. Your partner would have too little time to get there after “Office days”.",
+    ]
 
-  expect open_with("/verdict", [office, dentist("11:00")]).texts(css("#winter .losses li"))
+  expect open_with("/verdict", [office, dentist_from("11:00")]).texts(css("#winter .losses li"))
     == ["Dentist, 2 February. Your partner would be needed for “Office days” at the same time."]
 
-  early = visit("Dentist", :town, :tuesday, "08:45", "08:51")
+  early = visit("Dentist", :town, [:tuesday], "08:45", "08:51")
   expect open_with("/verdict", [office, early]).texts(css("#winter .losses li")) == [
     "Dentist, 2 February. Your partner would have too little time to get to “Office days” afterward.",
   ]
@@ -79,19 +80,20 @@ test "a reason doesn't blame a night that they'd be away for anyway" {
 }
 
 test "a night is still an extra one if any traveller would have been at home" {
-  both = Commitment { ..dentist("15:40"), party: [:partner, :teenager] }
+  both = Commitment { ..dentist_from("15:40"), party: [:partner, :teenager] }
   expect last_line(open_with("/verdict", [office, both]))[1] == "0 of 1 kept"
 
-  late = Commitment { ..dentist("15:45"), party: [:partner, :teenager] }
+  late = Commitment { ..dentist_from("15:45"), party: [:partner, :teenager] }
   expect last_line(open_with("/verdict", [office, school, late]))[1] == "1 of 1 kept"
 }
 
 test "a date between two day trips joins them, once its night is agreed" {
-  expect open_with("/verdict", [office, dentist("15:40")]).texts(css("#summer .losses li")) == [
-    "Dentist, 2 June. It ends too late for the last boat home, so it would take 1 extra night away.",
-  ]
+  expect open_with("/verdict", [office, dentist_from("15:40")]).texts(css("#summer .losses li"))
+    == [
+      "Dentist, 2 June. It ends too late for the last boat home, so it would take 1 extra night away.",
+    ]
 
-  tab = open_with("/verdict", [office, dentist("15:40").bent([:extra_nights(1)])])
+  tab = open_with("/verdict", [office, dentist_from("15:40").bent([:extra_nights(1)])])
   expect last_line(tab)[0] == "1 of 1 kept, 1 night away"
   expect tab.texts(css("#summer .sleeper b")) == ["0", "1", "0", "0"]
   expect tab.count(css("#summer [data-week='0'] button.trip")) == 1
@@ -130,7 +132,7 @@ test "a teenager whom a gale holds in Ardvane plays football there" {
 
 test "the doctor joins the teenager for an appointment, and goes home alone" {
   orthodontist =
-    visit("Orthodontist", :town, :tuesday, "16:00", "16:45", party: [:doctor, :teenager])
+    visit("Orthodontist", :town, [:tuesday], "16:00", "16:45", party: [:doctor, :teenager])
   tab = open_with("/verdict", [school, orthodontist.bent([:relief, :extra_nights(1)])])
   expect last_line(tab)[1] == "1 of 1 kept, 1 night away, 2 relief shifts"
   expect tab.texts(css("#winter .shifts li"))
@@ -157,7 +159,7 @@ test "the doctor joins the teenager for an appointment, and goes home alone" {
 test "an errand is kept if the children's adult still takes all their services" {
   tab = open_with("/verdict", [
     samples.swimming,
-    visit("Errand", :port, :saturday, "13:00", "14:00"),
+    visit("Errand", :port, [:saturday], "13:00", "14:00"),
   ])
   expect last_line(tab)[0] == "1 of 1 kept"
   tab.click("Younger children: Swimming lessons, Sat 6 June")
@@ -166,20 +168,20 @@ test "an errand is kept if the children's adult still takes all their services" 
 }
 
 test "of two dates that would send the children home alone, the lower one is lost" {
-  errand = visit("Errand", :port, :saturday, "17:00", "18:00").bent([:extra_nights(1)])
-  expect open_with("/verdict", [samples.swimming, errand]).texts(css("#summer .losses li")) == [
+  evening = visit("Errand", :port, [:saturday], "17:00", "18:00").bent([:extra_nights(1)])
+  expect open_with("/verdict", [samples.swimming, evening]).texts(css("#summer .losses li")) == [
     "Errand, 6 June. With “Swimming lessons” as well, the younger children would be left without an adult.",
   ]
 
-  expect open_with("/verdict", [errand, samples.swimming]).texts(css("#summer .losses li")) == [
+  expect open_with("/verdict", [evening, samples.swimming]).texts(css("#summer .losses li")) == [
     "Swimming lessons, 6 June. With “Errand” as well, the younger children would be left without an adult.",
   ]
 }
 
 fn open_two_places(leaving: Str, starting: Str) -> BrowserTab {
   open_with("/verdict", [
-    visit("Bank", :town, :tuesday, "09:00", leaving),
-    visit("Harbour", :port, :tuesday, starting, "12:00"),
+    visit("Bank", :town, [:tuesday], "09:00", leaving),
+    visit("Harbour", :port, [:tuesday], starting, "12:00"),
   ])
 }
 

@@ -1,6 +1,7 @@
 import test_tabs { css }
-import ./helpers { open_with, short_shifts }
+import ./helpers { open_with }
 import ./rules/commitment { Commitment }
+import ./rules/fixtures { short_shifts }
 import ./rules/samples
 
 with test_tabs

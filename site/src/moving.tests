@@ -1,20 +1,18 @@
 // Moving a commitment to other days or weeks, and back again.
 import test_tabs { css }
-import ./helpers { open_with, visit }
+import ./helpers { open_with }
 import ./rules/commitment { Bend, Commitment }
+import ./rules/fixtures { choir, errand }
 
 with test_tabs
 
-const errand = visit("Errand", :port, :saturday, "13:00", "14:00", [:doctor])
-
-const choir = visit("Choir", :port, :saturday, "11:00", "12:00", [:doctor], :first_and_third)
-  .bent([:swap([:first, :third])])
+const swapped_choir = choir.bent([:swap([:first, :third])])
 
 const to_second_week = Bend.days([:saturday], :only_second)
 const move_back = "Move it back to Saturday in the first week of the month"
 
 test "a move back says so, and leaves the commitment as it was asked for" {
-  tab = open_with("/bend", [errand.bent([to_second_week]), choir])
+  tab = open_with("/bend", [errand.bent([to_second_week]), swapped_choir])
   expect tab.texts(css(".choice strong"))[0] == move_back
   tab.click(css("strong", text: move_back))
   tab.click("Agree to this")

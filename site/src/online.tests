@@ -1,22 +1,16 @@
 // A date that's done online takes up its hours, for everyone it's for.
 import test_tabs { BrowserTab, css }
-import ./helpers { open_with, visit }
+import ./helpers { costs, open_with }
 import ./rules/clock { time }
 import ./rules/commitment { Bend, Commitment }
+import ./rules/fixtures { dentist, visit }
 import ./rules/samples
 
 with test_tabs
 
-const office = samples.office.bent([:online])
-const hospital = visit("Hospital", :town, :tuesday, "11:00", "13:00", weeks: :only_fourth)
-const dentist = visit("Dentist", :town, :tuesday, "11:00", "13:00")
-
-fn meeting(from: Str) -> Commitment { visit("Meeting", :city, :tuesday, from, "14:00") }
-
-// June's and February's cells in each line of the ledger.
-fn costs(tab: BrowserTab) -> List<Text> {
-  tab.texts(css("#ledger td")).chunks(4).map(cells => cells[2..].join(" / "))
-}
+const online_office = samples.office.bent([:online])
+const hospital = visit("Hospital", :town, [:tuesday], "11:00", "13:00", weeks: :only_fourth)
+fn meeting(from: Str) -> Commitment { visit("Meeting", :city, [:tuesday], from, "14:00") }
 
 // For each date that's lost, in June and then February: its heading and the end of its reason.
 fn losses(tab: BrowserTab) -> List<(Text, Text)> {
@@ -32,7 +26,7 @@ fn lost_to(title: Str, lost: Str) -> List<(Text, Text)> {
 }
 
 test "an office day isn't done online during a hospital appointment above it" {
-  tab = open_with("/verdict", [hospital, office])
+  tab = open_with("/verdict", [hospital, online_office])
   expect tab.texts(css("h1")) == ["Not without giving something up."]
   expect costs(tab) == ["1 of 1 kept / 1 of 1 kept", "7 of 8 kept / 0 of 8 kept, 7 online"]
   expect losses(tab) == lost_to("Hospital", "Office days, 23")
@@ -41,7 +35,7 @@ test "an office day isn't done online during a hospital appointment above it" {
 }
 
 test "an office day that's done online wins over an appointment below it" {
-  tab = open_with("/verdict", [office, hospital])
+  tab = open_with("/verdict", [online_office, hospital])
   expect costs(tab) == ["8 of 8 kept / 0 of 8 kept, 8 online", "0 of 1 kept / 0 of 1 kept"]
   expect losses(tab) == lost_to("Office days", "Hospital, 23")
 }
@@ -70,13 +64,13 @@ test "online needs no gap or travelling time, and only takes up its own people" 
 }
 
 test "of two dates online at the same time, the lower is lost" {
-  call = visit("Call", :city, :tuesday, "13:30", "14:30").bent([:online])
+  call = visit("Call", :city, [:tuesday], "13:30", "14:30").bent([:online])
   expect losses(open_with("/verdict", [dentist, meeting("13:00").bent([:online]), call]))
     == lost_to("Meeting", "Call, 2")
 }
 
 test "a commitment that's mostly online is offered a move for the date that it loses" {
-  tab = open_with("/bend", [hospital, office])
+  tab = open_with("/bend", [hospital, online_office])
 
   // Friday's later boat makes this the move with the fewest nights.
   move = "Move it to Thursday and Friday"
@@ -93,7 +87,7 @@ test "the question shows February's lost date, when June's is done online" {
 }
 
 test "an offer warns of a date that could no longer be done online" {
-  call = visit("Call", :city, :tuesday, "13:30", "14:30").bent([:online])
+  call = visit("Call", :city, [:tuesday], "13:30", "14:30").bent([:online])
   tab = open_with("/bend", [meeting("13:00"), call])
   tab.click(css("strong", text: "Do it online when the trip can't be made"))
   expect tab.texts(css(".choice:has(:checked) .harm")) == ["You'd keep less of “Call”."]

@@ -1,7 +1,8 @@
 import test_tabs { css, open_tab }
-import ./helpers { open_with, short_training }
+import ./helpers { open_with }
 import ./rules/commitment { Commitment }
 import ./rules/example { example }
+import ./rules/fixtures { short_training }
 import ./rules/samples
 
 with test_tabs

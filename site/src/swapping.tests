@@ -1,27 +1,14 @@
 // The doctor can swap a weekend on call for the one after it.
 import test_tabs { BrowserTab, css, open_tab }
-import ./helpers { open_with }
-import ./rules/clock { time }
+import ./helpers { costs, open_with }
 import ./rules/commitment { Bend, Commitment }
+import ./rules/fixtures { choir, errand, visit }
 import ./rules/samples
-import ./rules/schedule { Schedule, Weeks }
+import ./rules/schedule { Schedule }
 
 with test_tabs
 
-// The doctor alone, in Ardvane.
-fn on_saturday(title: Str, weeks: Weeks, from: Str, until: Str) -> Commitment {
-  schedule = Schedule { weekdays: [:saturday], weeks, from: time(from), until: time(until) }
-  Commitment { ..samples.training, title, place: :port, schedule }
-}
-
-const choir = on_saturday("Choir", :first_and_third, "11:00", "12:00")
-const errand = on_saturday("Errand", :only_first, "13:00", "14:00")
-
-const wedding = Commitment {
-  ..on_saturday("Wedding", :only_first, "11:00", "13:00"),
-  party: [:doctor, :partner],
-  place: :town,
-}
+const wedding = visit("Wedding", :town, [:saturday], "11:00", "13:00", [:doctor, :partner])
 
 const swap_both = Bend.swap([:first, :third])
 const first_in_june = "You swap the weekend of 6 June for that of 13 June."
@@ -31,11 +18,6 @@ const third_in_february = "You swap the weekend of 20 February for that of 27 Fe
 
 // The lines under "Relief cover", for June and then February.
 fn cover(tab: BrowserTab) -> List<Text> { tab.texts(css(".shifts li")) }
-
-// June's and February's cells in each line of the ledger.
-fn costs(tab: BrowserTab) -> List<Text> {
-  tab.texts(css("#ledger td")).chunks(4).map(cells => cells[2..].join(" / "))
-}
 
 // The shifts on call that are drawn in each week. There are two weeknights, and a weekend adds
 // three shifts, the last of which runs on into the next week.

@@ -1,8 +1,9 @@
 import test_tabs { BrowserTab, css }
 import ./helpers { open_answers, open_with }
 import ./rules/answers { Answers }
-import ./rules/clock { time }
+import ./rules/clock { Weekday }
 import ./rules/commitment { Commitment }
+import ./rules/fixtures { visit }
 import ./rules/household { Household }
 import ./rules/samples
 import ./rules/schedule { Schedule }
@@ -152,15 +153,9 @@ test "the commitments of someone who isn't coming don't count" {
 // They leave on Monday 8 February, no boat sails on Tuesday, and Wednesday's second boat is
 // running.
 test "night shifts on both sides of a gale are kept, and take only their own nights" {
-  schedule = Schedule {
-    weekdays: [:monday, :tuesday],
-    weeks: :only_second,
-    from: time("20:00"),
-    until: time("08:00"),
-    nights: 1,
-  }
-
-  tab = open_with("/verdict", [Commitment { ..samples.harbour_shifts, schedule }])
+  days: List<Weekday> = [:monday, :tuesday]
+  shifts = visit("Night shifts", :port, days, "20:00", "08:00", weeks: :only_second, nights: 1)
+  tab = open_with("/verdict", [shifts])
   expect tab.texts(css("h1")) == ["Yes, just as you live now."]
   expect tab.texts(css("#winter dd")) == ["2", "0", "0"]
   expect tab.texts(css("#winter .sleeper small")) == ["2 planned"]

@@ -2,23 +2,15 @@
 import test_tabs { BrowserTab, css }
 import ./helpers { open_with }
 import ./rules/clock { Weekday, time }
-import ./rules/commitment { Commitment }
+import ./rules/fixtures { visit }
 import ./rules/route { Destination }
 import ./rules/samples
-import ./rules/schedule { Schedule }
 
 with test_tabs
 
 // The partner has one meeting, in the first week.
 fn open_meeting(place: Destination, weekday: Weekday, from: Str, until: Str) -> BrowserTab {
-  schedule = Schedule {
-    weekdays: [weekday],
-    weeks: :only_first,
-    from: time(from),
-    until: time(until),
-  }
-
-  open_with("/work", [Commitment { ..samples.office, title: "Meeting", place, schedule }])
+  open_with("/visits", [visit("Meeting", place, [weekday], from, until)])
 }
 
 fn legs_in(tab: BrowserTab, month: Str) -> List<Text> {

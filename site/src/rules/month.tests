@@ -1,28 +1,22 @@
 import ./clock { Weekday, day_of, time }
-import ./commitment { Commitment }
-import ./household { Household, Person }
-import ./route { Place }
+import ./commitment { Bend, Commitment }
+import ./fixtures { monday_course, plan, sunday_lunch, visit }
+import ./household { Person }
 import ./samples
 import ./schedule { Schedule, Weeks }
 import ./season { Weather }
 
-const everyone = Household { has_partner: true, has_teenager: true, has_children: true }
-
-fn plan(commitments: [Commitment], season: Season, weather: Weather = :ordinary) -> Month {
-  plan_month(Answers { household: everyone, commitments, weather }, season)
-}
-
-fn Month.missed_dates(self) -> List<Int> {
+fn Month.missed_days(self) -> List<Int> {
   @misses.map(miss => day_of(miss.occasion.from) + 1).sorted()
 }
 
-fn Month.night_dates(self, person: Person) -> List<Int> {
+fn Month.night_days(self, person: Person) -> List<Int> {
   @diary.nights_away(person).map(night => night + 1).sorted()
 }
 
 test "a teenager can go to school daily in June, and not at all in February" {
   june = plan([samples.high_school], :summer)
-  expect june.diary.bookings.size == 20 and june.night_dates(:teenager) == []
+  expect june.diary.bookings.size == 20 and june.night_days(:teenager) == []
   expect plan([samples.high_school], :winter).misses.size == 20
 }
 
@@ -36,12 +30,12 @@ test "days with no way home between them become one trip" {
 
 test "a trip stops growing at the limit on nights" {
   february = plan([samples.office.bent([:extra_nights(2)])], :winter, :mild)
-  expect february.missed_dates() == [3, 10, 17, 24]
-  expect february.night_dates(:partner) == [1, 2, 8, 9, 15, 16, 22, 23]
+  expect february.missed_days() == [3, 10, 17, 24]
+  expect february.night_days(:partner) == [1, 2, 8, 9, 15, 16, 22, 23]
 }
 
 test "the doctor only leaves a shift if relief has been asked for" {
-  expect plan([samples.training], :summer).missed_dates() == [18]
+  expect plan([samples.training], :summer).missed_days() == [18]
 
   // The first boat leaves before Wednesday's night on call is over.
   relief = plan([samples.training.bent([:relief])], :summer).relief()
@@ -55,13 +49,12 @@ test "relief goes to the earliest occasions, until it's used up" {
   }
 
   june = plan([weekly.bent([:relief])], :summer)
-  expect june.missed_dates() == [18, 25] and june.relief().size == 4
+  expect june.missed_days() == [18, 25] and june.relief().size == 4
 }
 
 test "of two commitments that clash, the first is kept" {
-  meeting = Commitment { ..samples.clinic, id: 20 }
-  june = plan([meeting, samples.clinic], :summer)
-  expect june.kept(20) == 1 and june.kept(samples.clinic.id) == 0
+  june = plan([samples.clinic, samples.clinic], :summer)
+  expect june.kept(1) == 1 and june.kept(2) == 0
 }
 
 test "the timetable reaches the earliest and the latest stay" (season: Season, weather: Weather) {
@@ -74,68 +67,52 @@ test "the timetable reaches the earliest and the latest stay" (season: Season, w
   }
 
   long = Commitment { ..samples.head_office, schedule }.bent([:extra_nights(28)])
-  expect plan([long], season, weather).kept(long.id) == 8
+  expect plan([long], season, weather).kept(1) == 8
 }
 
 fn overnight(weekdays: [Weekday], weeks: Weeks, from: Str, until: Str) -> Commitment {
-  schedule = Schedule { weekdays, weeks, from: time(from), until: time(until), nights: 1 }
-  Commitment { ..samples.harbour_shifts, schedule }
+  visit("Night shift", :port, weekdays, from, until, weeks: weeks, nights: 1)
 }
 
 // No boat sails on Tuesday 9 February. Either shift by itself would take the other's night as well.
 test "night shifts on both sides of a gale are kept by one trip, with no extra night" {
   february = plan([overnight([:monday, :tuesday], :only_second, "20:00", "08:00")], :winter)
   expect february.misses == [] and february.diary.bookings.size == 1
-  expect february.night_dates(:partner) == [8, 9]
+  expect february.night_days(:partner) == [8, 9]
 }
 
 // Only Friday has a boat home after 18:00.
 test "a stay that ends after the last boat is kept if the next stays take its nights" {
   three =
     plan([overnight([:tuesday, :wednesday, :thursday], :only_first, "12:00", "18:00")], :summer)
-  expect three.misses == [] and three.night_dates(:partner) == [2, 3, 4]
+  expect three.misses == [] and three.night_days(:partner) == [2, 3, 4]
 
   two = plan([overnight([:tuesday, :wednesday], :only_first, "12:00", "18:00")], :summer)
-  expect two.missed_dates() == [2, 3] and two.night_dates(:partner) == []
+  expect two.missed_days() == [2, 3] and two.night_days(:partner) == []
 }
 
 test "a trip doesn't stay on into a clash" {
-  meeting = Commitment { ..overnight([:friday], :only_first, "12:00", "10:00"), id: 20 }
+  meeting = overnight([:friday], :only_first, "12:00", "10:00")
   stays = overnight([:wednesday, :thursday], :only_first, "12:00", "18:00")
-  expect plan([meeting, stays], :summer).missed_dates() == [3, 4]
+  expect plan([meeting, stays], :summer).missed_days() == [3, 4]
 }
 
-fn at_the_port(id: Int, weekday: Weekday, weeks: Weeks, from: Str, until: Str) -> Commitment {
-  schedule = Schedule { weekdays: [weekday], weeks, from: time(from), until: time(until) }
-  Commitment { ..samples.training, id, place: :port, schedule }
-}
-
-// Monday's first boat leaves before the Sunday on call is over, so all of that shift has cover.
 test "a trip with no relief of its own can use a shift that's covered for one above it" {
-  monday = at_the_port(1, :monday, :only_second, "08:00", "10:00").bent([:relief])
-  sunday = at_the_port(2, :sunday, :only_first, "12:00", "14:00")
-  expect plan([monday, sunday], :summer).missed_dates() == []
-  expect plan([sunday, monday], :summer).missed_dates() == [7]
+  (monday, sunday) = (monday_course.bent([:relief]), sunday_lunch)
+  expect plan([monday, sunday], :summer).missed_days() == []
+  expect plan([sunday, monday], :summer).missed_days() == [7]
   for commitments in [[monday, sunday], [sunday, monday]] {
     expect plan(commitments, :summer).relief().map(shift => shift.day + 1) == [7, 8]
   }
 }
 
-fn visit(
-  id: Int,
-  party: [Person],
-  place: Place,
-  weekdays: [Weekday],
-  from: Str,
-  until: Str,
-) -> Commitment {
-  schedule = Schedule { weekdays, weeks: :only_first, from: time(from), until: time(until) }
-  Commitment { ..samples.clinic, id, party, place, schedule }.bent([:relief, :extra_nights(3)])
-}
+// With these agreed, it's only the other commitments that can get in a date's way.
+const leeway: List<Bend> = [:relief, :extra_nights(3)]
 
 test "whoever can get home between two dates still does" {
-  morning = visit(1, [:partner], :port, [:tuesday], "08:00", "11:00")
-  june = plan([morning, visit(2, [:partner], :port, [:tuesday], "16:35", "17:00")], :summer)
+  morning = visit("Morning", :port, [:tuesday], "08:00", "11:00").bent(leeway)
+  june =
+    plan([morning, visit("Afternoon", :port, [:tuesday], "16:35", "17:00").bent(leeway)], :summer)
   expect june.misses == [] and june.diary.tours.size == 2
 }
 
@@ -143,11 +120,11 @@ test "whoever can get home between two dates still does" {
 // Wednesday's 09:50 home, and the partner could get to Kinlorran and back on Tuesday.
 test "the children's adult can't slip off to another place between the same two ferries" {
   stay = [
-    visit(1, [:partner, :children], :port, [:tuesday], "08:00", "09:20"),
-    visit(2, [:partner, :children], :port, [:tuesday], "15:00", "16:00"),
+    visit("Breakfast", :port, [:tuesday], "08:00", "09:20", [:partner, :children]).bent(leeway),
+    visit("Tea", :port, [:tuesday], "15:00", "16:00", [:partner, :children]).bent(leeway),
   ]
 
-  in_port = visit(3, [:partner], :port, [:tuesday], "11:00", "12:00")
+  in_port = visit("Errand", :port, [:tuesday], "11:00", "12:00").bent(leeway)
   expect plan(stay + [in_port], :winter).misses == []
 
   misses = plan(stay + [Commitment { ..in_port, place: :town }], :winter).misses
@@ -155,32 +132,33 @@ test "the children's adult can't slip off to another place between the same two 
 }
 
 test "the children can stay with either adult" {
-  lessons = visit(1, [:doctor, :partner, :children], :port, [:saturday], "11:00", "12:00")
+  lessons = visit("Lessons", :port, [:saturday], "11:00", "12:00", [:doctor, :partner, :children])
+    .bent(leeway)
   late = [Person.partner, :doctor].map(
-    it => visit(2 + Int(it), [it], :port, [:saturday], "17:00", "18:00")
+    it => visit("Evening", :port, [:saturday], "17:00", "18:00", [it]).bent(leeway)
   )
   expect plan([lessons, late[0]], :summer).misses == []
   expect plan([lessons, late[1]], :summer).misses == []
-  expect plan([lessons] + late, :summer).kept(late[1].id) == 0
+  expect plan([lessons] + late, :summer).kept(3) == 0
 }
 
 // In February, both of the children's dates together would have the services of the partner's one
 // trip, from Monday to Thursday. Either by itself would leave them a ferry to take alone.
 test "a date that leaves the children alone is lost, even though the next would mend it" {
-  lessons = visit(2, [:partner, :children], :town, [:tuesday, :wednesday], "09:00", "15:30")
+  lessons = visit("Lessons", :town, [:tuesday, :wednesday], "09:00", "15:30", [:partner, :children])
+    .bent(leeway)
   expect plan([lessons], :winter).misses == []
 
-  errands = visit(1, [:partner], :town, [:tuesday, :wednesday], "08:45", "08:50")
-  expect plan([errands, lessons], :winter).missed_dates() == [2, 3]
+  errands = visit("Errands", :town, [:tuesday, :wednesday], "08:45", "08:50").bent(leeway)
+  expect plan([errands, lessons], :winter).missed_days() == [2, 3]
 }
 
 // In a wild winter, no boat sails from Sunday 7 February until Wednesday afternoon. Sunday's shift
 // or Tuesday's would take two extra nights by itself, and the two together take only Monday's.
 test "a trip can stay on past a date that clashes, for a later one that takes its nights" {
-  choir = visit(20, [:partner], :port, [:monday], "21:00", "22:00")
-  second_week = Commitment { ..choir, schedule: Schedule { ..choir.schedule, weeks: :only_second } }
+  choir = visit("Choir", :port, [:monday], "21:00", "22:00", weeks: :only_second).bent(leeway)
   shifts =
     overnight([:sunday, :monday, :tuesday], :all_four, "20:00", "08:00").bent([:extra_nights(1)])
   both = Commitment { ..shifts, party: [:partner, :teenager] }
-  expect plan([second_week, both], :winter, :wild).missed_dates() == [8]
+  expect plan([choir, both], :winter, :wild).missed_days() == [8]
 }

@@ -5,9 +5,10 @@
 import ./answers { Answers, ReliefShifts }
 import ./clock { Span }
 import ./commitment { Terms }
+import ./fixtures { everyone }
 import ./generated { crowded, huddled }
 import ./household { Household, Person }
-import ./month { Month, plan_month }
+import ./month { plan_month }
 import ./nights { Cause, nights_away, nights_with_anyone_away }
 import ./outlook { outcomes, score }
 import ./route { Leg, Place }
@@ -302,13 +303,13 @@ fn expect_agreement(answers: Answers, season: Season) {
   }
 }
 
-type Count = Int where 0 <= it <= 30
+type UpToThirty = Int where 0 <= it <= 30
 
 test "any household's month is the one that the model plans" (
   household: Household,
   weather: Weather,
   relief_limit: ReliefShifts,
-  count: Count,
+  count: UpToThirty,
   seed: u64,
 ) {
   set_time_limit(120s)
@@ -332,11 +333,10 @@ test "each of the eight households agrees with the model, with forty commitments
 
 test "short dates on the same few days agree with the model" (
   weather: Weather,
-  count: Count,
+  count: UpToThirty,
   seed: u64,
 ) {
   set_time_limit(120s)
-  household = Household { has_partner: true, has_teenager: true, has_children: true }
-  answers = huddled(Answers { household, weather }, count, seed)
+  answers = huddled(Answers { household: everyone, weather }, count, seed)
   for season in Season.all { expect_agreement(answers, season) }
 }

@@ -1,6 +1,7 @@
 import ./answers { Answers }
 import ./clock { Span, day_of }
 import ./commitment { Commitment }
+import ./fixtures { everyone, plan }
 import ./month { plan_month }
 import ./route { Destination }
 import ./samples
@@ -8,33 +9,27 @@ import ./schedule { Schedule }
 import ./season { Season, Weather }
 import ./timetable { Timetable }
 
-const everyone = Household { has_partner: true, has_teenager: true, has_children: true }
-
-fn plan(commitment: Commitment, season: Season, weather: Weather = :ordinary) -> Month {
-  plan_month(Answers { household: everyone, commitments: [commitment], weather }, season)
-}
-
-fn dates(nights: [Night], cause: Cause) -> List<Int> {
+fn days_away(nights: [Night], cause: Cause) -> List<Int> {
   nights.filter(night => night.cause == cause).map(night => night.day + 1)
 }
 
 test "a winter weekend in Glasgow has nights of all three kinds" {
   // They'd come home on Monday 8 or 15 February, but a wild winter has a gale on the 8th and 9th.
   schedule = Schedule { ..samples.parents.schedule, weeks: :only_first }
-  visit = Commitment { ..samples.parents, schedule }.bent([:without_doctor, :extra_nights(9)])
-  nights = nights_away(plan(visit, :winter, :wild), :partner)
-  expect dates(nights, :planned) == [6]
-  expect dates(nights, :timetable) == [5, 7]
-  expect dates(nights, :gale) == [8, 9]
+  stay = Commitment { ..samples.parents, schedule }.bent([:without_doctor, :extra_nights(9)])
+  nights = nights_away(plan([stay], :winter, :wild), :partner)
+  expect days_away(nights, :planned) == [6]
+  expect days_away(nights, :timetable) == [5, 7]
+  expect days_away(nights, :gale) == [8, 9]
   expect nights.map(night => night.bed) == [Place.city, :city, :town, :port, :port]
 }
 
 test "a trip that isn't made takes no nights" {
-  expect nights_away(plan(samples.office, :winter), :partner) == []
+  expect nights_away(plan([samples.office], :winter), :partner) == []
 }
 
 test "a sitter is needed when the partner is away on a night on call" {
-  february = plan(samples.office.bent([:extra_nights(9)]), :winter, :mild)
+  february = plan([samples.office.bent([:extra_nights(9)])], :winter, :mild)
   expect sitter_nights(february, everyone).map(day => day + 1) == [1, 3, 8, 10, 15, 17, 22, 24]
   expect sitter_nights(february, Household { has_partner: true }) == []
 }
@@ -80,7 +75,7 @@ test "the nights and their causes match the model" (
 ) {
   set_time_limit(120s)
   month = plan(
-    Commitment { ..samples.office, schedule, place }.bent([:extra_nights(99)]),
+    [Commitment { ..samples.office, schedule, place }.bent([:extra_nights(99)])],
     season,
     weather,
   )
@@ -95,7 +90,7 @@ test "the nights and their causes match the model" (
 
 test "relief frees a night on call, but only if the doctor is still on the island" {
   single = Household { has_children: true }
-  sitter_dates = [
+  sitter_days = [
     samples.training.schedule,
     Schedule { ..samples.training.schedule, from: 480 },
   ].map(schedule => {
@@ -105,8 +100,8 @@ test "relief frees a night on call, but only if the doctor is still on the islan
   })
 
   // Wednesday 17 is covered both times. For a start at 08:00, the doctor sleeps on the mainland.
-  expect not sitter_dates[0].has(17) and sitter_dates[0].size == 13
-  expect sitter_dates[1].has(17) and sitter_dates[1].size == 14
+  expect not sitter_days[0].has(17) and sitter_days[0].size == 13
+  expect sitter_days[1].has(17) and sitter_days[1].size == 14
 }
 
 test "a sitter is needed on a trip's nights just before and just after the month" {
@@ -115,7 +110,7 @@ test "a sitter is needed on a trip's nights just before and just after the month
 
   // For Monday 1 February at 09:30, they have to leave on Sunday 31 January.
   first = Commitment { ..both, schedule: Schedule { ..both.schedule, weeks: :only_first } }
-  expect sitter_nights(plan(first, :winter), everyone) == [-1]
+  expect sitter_nights(plan([first], :winter), everyone) == [-1]
 
   // The partner is away from Sunday 28 June until Tuesday, and the doctor is on call on Monday.
   schedule = Schedule {
@@ -126,5 +121,5 @@ test "a sitter is needed on a trip's nights just before and just after the month
   }
 
   last = Commitment { ..samples.harbour_shifts, schedule }
-  expect sitter_nights(plan(last, :summer), everyone) == [28]
+  expect sitter_nights(plan([last], :summer), everyone) == [28]
 }

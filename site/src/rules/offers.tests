@@ -1,13 +1,11 @@
 import ./answers { Answers }
 import ./clock { time }
+import ./fixtures { everyone }
 import ./generated { crowded, huddled }
-import ./household { Household }
+import ./route { Destination }
 import ./samples
 import ./schedule { Schedule }
-import ./route { Destination }
 import ../words/bends { bends_text }
-
-const everyone = Household { has_partner: true, has_teenager: true, has_children: true }
 
 // Each offer for the last of these commitments, with the number of occasions that it would lose.
 fn offered(commitments: [Commitment]) -> List<(Text, Int)> {
@@ -143,9 +141,12 @@ test "the others can still go without the doctor once the relief has run out" {
     == ("Let the others go without you", 0)
 }
 
-type Count = Int where 1 <= it <= 3
+type OneToThree = Int where 1 <= it <= 3
 
-test "no mix of relief, nights and staying behind beats the first offer" (count: Count, seed: u64) {
+test "no mix of relief, nights and staying behind beats the first offer" (
+  count: OneToThree,
+  seed: u64,
+) {
   set_time_limit(120s)
   outlook = Outlook(crowded(Answers { household: everyone }, count, seed))
   for commitment in unsettled(outlook) {
@@ -180,9 +181,9 @@ test "hours are suggested that rely on a night that's already spent away" {
   ]
 }
 
-type Few = Int where 2 <= it <= 5
+type TwoToFive = Int where 2 <= it <= 5
 
-test "online is offered just when it would save a date" (count: Few, seed: u64) {
+test "online is offered just when it would save a date" (count: TwoToFive, seed: u64) {
   set_time_limit(120s)
   outlook = Outlook(huddled(Answers { household: everyone }, count, seed))
   for commitment in unsettled(outlook) {
@@ -193,7 +194,7 @@ test "online is offered just when it would save a date" (count: Few, seed: u64) 
   }
 }
 
-test "every offer but the last helps, among dates that share trips" (count: Few, seed: u64) {
+test "every offer but the last helps, among dates that share trips" (count: TwoToFive, seed: u64) {
   set_time_limit(120s)
   commitments = huddled(Answers { household: everyone }, count, seed).current()
   if commitments.is_empty() { return }

@@ -1,5 +1,6 @@
 // Whole households, checked against the page's rules as the first screen words them. This shares no
 // code with the rota or the diary.
+import ./answers { ReliefShifts }
 import ./commitment { Bend }
 import ./household { Household, Person }
 import ./nights { nights_away }
@@ -8,7 +9,6 @@ import ./route { Destination, Place }
 import ./samples
 import ./schedule { Schedule }
 import ./season { Weather }
-import ./answers { ReliefShifts }
 
 data Wish {
   party: List<Person>,
@@ -59,7 +59,7 @@ fn is_on_duty(answers: Answers, minute: Int) -> Bool {
 }
 
 // Follows someone through every leg of every kept date, and returns when they're off the island.
-fn absences(outlook: Outlook, month: Month, person: Person) -> List<Span> {
+fn times_away(outlook: Outlook, month: Month, person: Person) -> List<Span> {
   kept =
     outlook.answers.current().flat_map(it => outcomes(month, it)).filter(it => it.fate == :kept)
   tours = kept.filter(it => it.attempt.booking.party.has(person)).map(outcome => {
@@ -92,7 +92,7 @@ test "any household keeps to the rules" (
   for month in outlook.months {
     cover = month.relief()
     expect cover.size <= relief
-    for away in absences(outlook, month, :doctor) {
+    for away in times_away(outlook, month, :doctor) {
       for minute in away.from..away.until by 5 {
         expect not is_on_duty(outlook.answers, minute)
           or cover.any(shift => shift.span.includes(minute))
@@ -100,11 +100,11 @@ test "any household keeps to the rules" (
     }
 
     for person in Person.all {
-      midnights = absences(outlook, month, person)
+      midnights = times_away(outlook, month, person)
         .sum(away => { away.until.floor_div(1440) - away.from.floor_div(1440) })
 
       expect nights_away(month, person).size == midnights
-      expect household.includes(person) or absences(outlook, month, person) == []
+      expect household.includes(person) or times_away(outlook, month, person) == []
     }
 
     for commitment in outlook.answers.current() {

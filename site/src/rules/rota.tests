@@ -20,14 +20,14 @@ test "no two shifts overlap" (swapped: List<Weekend>) {
   expect every i in 1..shifts.size { shifts[i - 1].span.until <= shifts[i].span.from }
 }
 
-// The dates of the shifts that are in one rota and not in the other.
-fn dates_only_in(one: [Shift], other: [Shift]) -> List<Int> {
+// The days of the shifts that are in one rota and not in the other.
+fn days_only_in(one: [Shift], other: [Shift]) -> List<Int> {
   one.filter(shift => not other.has(shift)).map(shift => shift.day + 1)
 }
 
 test "a swap moves a weekend's three shifts a week later, and no others" {
   (own, first, both) = (rota([]), rota([:first]), rota([:first, :third]))
-  expect dates_only_in(own, first) == [5, 6, 7] and dates_only_in(first, own) == [12, 13, 14]
-  expect dates_only_in(own, both) == [5, 6, 7, 19, 20, 21]
-  expect dates_only_in(both, own) == [12, 13, 14, 26, 27, 28]
+  expect days_only_in(own, first) == [5, 6, 7] and days_only_in(first, own) == [12, 13, 14]
+  expect days_only_in(own, both) == [5, 6, 7, 19, 20, 21]
+  expect days_only_in(both, own) == [12, 13, 14, 26, 27, 28]
 }

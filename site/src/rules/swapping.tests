@@ -1,30 +1,24 @@
 import ./answers { Answers, ReliefShifts }
 import ./clock { Weekday, time }
+import ./fixtures { answers_with, choir, everyone }
 import ./generated { crowded, huddled }
-import ./household { Household }
 import ./samples
 import ./schedule { Schedule, Weeks }
 import ./season { Weather }
 
-const everyone = Household { has_partner: true, has_teenager: true, has_children: true }
-
-fn at_the_port(weekdays: [Weekday], weeks: Weeks) -> Commitment {
-  schedule = Schedule { weekdays, weeks, from: time("11:00"), until: time("12:00") }
-  Commitment { ..samples.training, place: :port, schedule }
+fn choir_on(weekdays: [Weekday], weeks: Weeks) -> Commitment {
+  Commitment { ..choir, schedule: Schedule { ..choir.schedule, weekdays, weeks } }
 }
-
-const choir = at_the_port([:saturday], :first_and_third)
 
 // What's suggested for the last of these commitments.
 fn suggested(commitments: [Commitment]) -> List<Bend> {
-  var answers = Answers { household: everyone }
-  for commitment in commitments { answers.add(commitment) }
+  answers = answers_with(commitments)
   best_swap(Outlook(answers), answers.commitments[commitments.size - 1])?.bends else []
 }
 
 test "no swap is suggested that gains nothing, or for a trip without the doctor" {
   expect suggested([samples.training]) == []
-  expect suggested([at_the_port([:saturday], :all_four)]) == []
+  expect suggested([choir_on([:saturday], :all_four)]) == []
   expect suggested([Commitment { ..choir, party: [:partner] }]) == []
 }
 
@@ -54,11 +48,11 @@ test "a swap comes with the nights and relief that its dates need" {
 }
 
 test "a swap brings no relief for dates that have nothing to do with it" {
-  expect suggested([at_the_port([:tuesday, :saturday], :only_first)]) == [Bend.swap([:first])]
+  expect suggested([choir_on([:tuesday, :saturday], :only_first)]) == [Bend.swap([:first])]
 }
 
 test "a swap is suggested that frees the relief of a commitment above" {
-  expect suggested([choir.bent([:relief]), at_the_port([:tuesday], :only_first)])
+  expect suggested([choir.bent([:relief]), choir_on([:tuesday], :only_first)])
     == [Bend.swap([:first]), :relief]
 }
 
@@ -110,12 +104,12 @@ fn expect_a_fair_suggestion(answers: Answers, commitment: Commitment) {
   }
 }
 
-type Count = Int where 1 <= it <= 4
+type OneToFour = Int where 1 <= it <= 4
 
 test "a swap is suggested whenever one gains a date, and needs all that comes with it" (
   weather: Weather,
   relief_limit: ReliefShifts,
-  count: Count,
+  count: OneToFour,
   seed: u64,
 ) {
   set_time_limit(120s)

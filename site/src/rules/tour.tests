@@ -10,12 +10,12 @@ fn date(id: Int, place: Destination, day: Int, from: Str, until: Str) -> Engagem
 
 fn running(season: Season) -> List<Leg> { Timetable(season, :ordinary).running }
 
-fn departures(legs: [Leg]) -> List<Text> {
+fn services_taken(legs: [Leg]) -> List<Text> {
   legs.map(leg => "{moment_text(leg.departs)} {leg.hop.mode.name}")
 }
 
 fn in_june(first: Engagement, next: Engagement) -> List<Text>? {
-  way_on(running(:summer), first, next).map(legs => departures(legs))
+  way_on(running(:summer), first, next).map(legs => services_taken(legs))
 }
 
 test "in one place, another commitment can start 10 minutes later, and no sooner" {
@@ -50,7 +50,7 @@ test "a tour goes out for its first date, on to the others, and home after its l
     date(1, :town, 16, "09:00", "15:30"),
   ])
 
-  expect departures(tour.legs()) == [
+  expect services_taken(tour.legs()) == [
     "Mon 13:50 ferry", "Tue 07:55 bus", "Wed 17:30 coach", "Thu 17:00 coach", "Fri 08:50 bus",
     "Fri 09:50 ferry",
   ]

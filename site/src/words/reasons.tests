@@ -1,12 +1,13 @@
 import ../rules/answers { ReliefShifts }
-import ../rules/clock { Weekday, time }
+import ../rules/clock { time }
 import ../rules/commitment { Commitment }
+import ../rules/fixtures { answers_with, everyone, monday_course, sunday_lunch, visit }
 import ../rules/generated { crowded, huddled }
-import ../rules/household { Household, Person }
+import ../rules/household { Household }
 import ../rules/outlook { Outlook, outcomes }
 import ../rules/rota { rota }
 import ../rules/samples
-import ../rules/schedule { Schedule, Weeks }
+import ../rules/schedule { Schedule }
 import ../rules/season { Season }
 
 // The reasons for each occasion of the last of these commitments.
@@ -50,42 +51,34 @@ test "the reason names the shifts, the relief or the clash" {
     == ["Your partner would be needed for “Hospital appointment” at the same time."]
 }
 
-fn at_the_port(id: Int, weekday: Weekday, weeks: Weeks, from: Str, until: Str) -> Commitment {
-  schedule = Schedule { weekdays: [weekday], weeks, from: time(from), until: time(until) }
-  Commitment { ..samples.training, id, place: :port, schedule }
-}
-
 // The reason for the first date of the first commitment in June, once the second has its relief.
 fn reason_above(first: Commitment, second: Commitment, relief_limit: ReliefShifts) -> Text {
-  answers = Answers { commitments: [first, second.bent([:relief])], relief_limit }
+  answers = Answers { ..answers_with([first, second.bent([:relief])], Household {}), relief_limit }
   june = Outlook(answers).month(:summer)
-  reason(outcomes(june, first)[0], june, answers)
+  reason(outcomes(june, answers.commitments[0])[0], june, answers)
 }
 
 test "a shift isn't said to have no cover when the verdict lists relief for it" {
-  // Monday's first boat leaves before the Sunday on call is over.
-  sunday = at_the_port(1, :sunday, :only_first, "12:00", "14:00")
-  monday = at_the_port(2, :monday, :only_second, "08:00", "10:00")
-  expect reason_above(sunday, monday, 4)
+  expect reason_above(sunday_lunch, monday_course, 4)
     == "You'd be away for Sunday on call, and can't share relief that's booked for a commitment lower in your order."
 
   // This one has cover for Thursday's surgery, but not for the night before.
-  lunch = at_the_port(2, :thursday, :only_third, "12:00", "14:00")
+  lunch = visit("Lunch", :port, [:thursday], "12:00", "14:00", [:doctor], :only_third)
   expect reason_above(samples.training, lunch, 4)
     == "You'd be away for Wednesday night on call, with no cover."
 }
 
 test "relief isn't said to be left when a later commitment has taken it" {
-  other_week = at_the_port(2, :thursday, :only_first, "12:00", "14:00")
+  other_week = visit("Lunch", :port, [:thursday], "12:00", "14:00", [:doctor], :only_first)
   expect reason_above(samples.training.bent([:relief]), other_week, 1)
     == "It needs relief for 2 shifts, and the month has 0 left."
 }
 
-type Count = Int where 0 <= it <= 8
+type UpToEight = Int where 0 <= it <= 8
 
 test "any reason agrees with the month's list of relief" (
   relief_limit: ReliefShifts,
-  count: Count,
+  count: UpToEight,
   seed: u64,
 ) {
   set_time_limit(120s)
@@ -109,33 +102,26 @@ test "any reason agrees with the month's list of relief" (
   }
 }
 
-fn on_saturday(id: Int, title: Str, party: [Person], from: Str, until: Str) -> Commitment {
-  visit = at_the_port(id, :saturday, :only_second, from, until).bent([:extra_nights(1)])
-  Commitment { ..visit, title, party }
-}
-
 test "when the children would be left alone, a harmless errand isn't blamed" {
-  answers = Answers {
-    household: Household { has_partner: true, has_children: true },
-    commitments: [
-      on_saturday(1, "Shops", [:partner], "13:00", "14:00"),
-      on_saturday(2, "Choir", [:partner], "17:00", "18:00"),
-      on_saturday(3, "Swimming", [:partner, :children], "11:00", "12:00"),
-    ],
-  }
+  saturday = [
+    visit("Shops", :port, [:saturday], "13:00", "14:00", weeks: :only_second),
+    visit("Choir", :port, [:saturday], "17:00", "18:00", weeks: :only_second),
+    visit("Swimming", :port, [:saturday], "11:00", "12:00", [:partner, :children], :only_second),
+  ]
 
+  household = Household { has_partner: true, has_children: true }
+  answers = answers_with(saturday.map(it => it.bent([:extra_nights(1)])), household)
   june = Outlook(answers).month(:summer)
   expect reason(outcomes(june, answers.commitments[2])[0], june, answers)
     == "With “Choir” as well, the younger children would be left without an adult."
 }
 
 test "any reason that names a commitment names one above, and is right about the hours" (
-  count: Count,
+  count: UpToEight,
   seed: u64,
 ) {
   set_time_limit(120s)
-  household = Household { has_partner: true, has_teenager: true, has_children: true }
-  var answers = huddled(Answers { household }, count, seed)
+  var answers = huddled(Answers { household: everyone }, count, seed)
   for edit commitment in answers.commitments { commitment.title = "{commitment.id}" }
 
   for month in Outlook(answers).months {
