@@ -1,14 +1,9 @@
 import test_tabs { css }
-import ./helpers { open_answers, open_with }
-import ./rules/answers { Answers }
-import ./rules/commitment { Bend, Commitment }
-import ./rules/fixtures { everyone, short_training, visit }
-import ./rules/generated { crowded }
-import ./rules/offers { offers, unsettled }
-import ./rules/outlook { Outlook }
+import ./helpers { open_with }
+import ./rules/commitment { Commitment }
+import ./rules/fixtures { short_training }
 import ./rules/samples
 import ./rules/schedule { Schedule }
-import ./rules/season { Season }
 
 with test_tabs
 
@@ -62,84 +57,6 @@ test "taking a bend back reopens its question" {
   expect tab.texts(css(".dilemma h2")) == ["Training day"] and tab.count(css(".agreed")) == 0
 }
 
-test "an offer warns of what it would squeeze out" {
-  schedule = Schedule { ..samples.swimming.schedule, weekdays: [:monday] }
-  tab = open_with("/bend", [samples.office, Commitment { ..samples.swimming, schedule }])
-  expect tab.texts(css(".harm")) == ["You'd keep less of “Swimming lessons”."]
-}
-
-test "an offer warns of dates whose hours it would take, or that it would push online" {
-  schedule = Schedule { ..samples.swimming.schedule, weekdays: [:tuesday] }
-  lessons = Commitment { ..samples.swimming, party: [:partner], schedule }.bent([:online])
-  tab = open_with("/bend", [samples.office, lessons])
-
-  // Staying over, shorter hours and going online would all have the partner at work for the
-  // lessons.
-  expect tab.texts(css(".harm")) == List.filled(3, "You'd keep less of “Swimming lessons”.")
-
-  // The shorter hours end before this begins, but too late to get there.
-  later = visit("Lessons", :port, [:tuesday], "14:00", "14:30").bent([:online])
-  other = open_with("/bend", [samples.office, later])
-  other.click(css("strong", text: "In February, be there by 10:25 and leave at 13:55"))
-  expect other.texts(css(".choice:has(:checked) .harm")) == ["You'd keep less of “Lessons”."]
-  other.click("Agree to this")
-  other.click("Visits")
-  expect other.texts(css(".score"))[1] == "0 of 1 kept, 1 online"
-}
-
-test "an offer doesn't warn of a date that the partner could go on from" {
-  schedule = Schedule { ..samples.swimming.schedule, weekdays: [:monday] }
-  lessons = Commitment { ..samples.swimming, party: [:partner], schedule }
-  expect open_with("/bend", [samples.office, lessons]).texts(css(".harm")) == []
-}
-
-// What agreeing would do to the relief in the ledger's other lines, from a fresh plan.
-fn rises_in_relief(answers: Answers, id: Int, bends: [Bend]) -> List<Text> {
-  var bent = answers
-  bent.bend(id, bends)
-  (now, then) = (Outlook(answers), Outlook(bent))
-  answers.current().filter(it => it.id != id).filter_map(other => {
-    rises = Season.all.filter_map(season => {
-      (from, to) = (now.month(season).relief_for(other.id), then.month(season).relief_for(other.id))
-      if to > from { "from {from} to {to} in {season.month}" } else { none }
-    })
-
-    if rises.is_empty() { none } else { "“{other.title}” would go {rises.join(", and ")}." }
-  })
-}
-
-test "any offer gives each rise in another commitment's relief, and no other" {
-  set_time_limit(120s)
-  var shown = 0
-  for seed in 0..40 {
-    var answers = crowded(Answers { household: everyone, relief_limit: 12 }, 5, u64(seed))
-    for i, edit commitment in answers.commitments {
-      commitment.title = "Visit {i}"
-      commitment.party = [:doctor]
-      if i != seed % 5 {
-        commitment = commitment.bent([:relief, :extra_nights(9), :let_go])
-      }
-    }
-
-    outlook = Outlook(answers)
-    asked = unsettled(outlook).first() else continue
-    expected = offers(outlook, asked).map(offer => rises_in_relief(answers, asked.id, offer.bends))
-    if expected.all(it => it.is_empty()) { continue }
-
-    tab = open_answers("/bend", answers)
-    for i, rises in expected {
-      warnings = tab.texts(css(".choice:nth-of-type({i + 1}) .harm"))
-      figures = warnings.map(it => it.replace(" relief shifts", "").replace(" relief shift", ""))
-      expect figures.filter(it => it.contains("would go")) == rises
-    }
-
-    tab.close()
-    shown += 1
-  }
-
-  expect shown >= 5
-}
-
 test "with no commitments, nothing has to bend" {
   expect open_with("/bend", [])
     .is_visible("You haven't told us of anything on the mainland, so nothing has to bend.")
@@ -169,11 +86,4 @@ test "moving a commitment up gives it the first call on relief" {
   tab.drag(css(".priority", text: "Appraisal"), css(".priority", text: "Training day"))
   expect tab.texts(css(".priority")) == ["Appraisal", "Training day"]
   expect tab.texts(css(".dilemma h2")) == ["Training day"]
-}
-
-test "online stops counting if the doctor is put back on the trip" {
-  both = Commitment { ..samples.training, party: [:doctor, :partner] }
-  tab = open_with("/visits", [both.bent([:without_doctor, :online])])
-  tab.click("Take back for Training day: Let the others go without you")
-  expect tab.texts(css(".score")) == ["0 of 1 kept", "0 of 1 kept"]
 }

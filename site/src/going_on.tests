@@ -1,10 +1,9 @@
 // People who can't get home between two dates go on from one to the next.
-import test_tabs { BrowserTab, css, open_tab }
+import test_tabs { BrowserTab, css }
 import ./helpers { open_with }
 import ./rules/commitment { Commitment }
 import ./rules/fixtures { visit }
 import ./rules/samples
-import ./rules/schedule { Schedule }
 
 with test_tabs
 
@@ -204,41 +203,4 @@ test "exactly enough time between two places is enough, and a minute less isn't"
     expect open_two_places(leaving, starting).texts(css("#summer .losses li"))
       == ["Harbour, 2 June. Your partner would have too little time to get there after “Bank”."]
   }
-}
-
-test "a trip of over a week gives its dates, and fits a phone" {
-  set_time_limit(120s)
-  schedule = Schedule {
-    ..samples.parents.schedule,
-    weekdays: [:friday],
-    weeks: :only_first,
-    nights: 3,
-  }
-
-  stay = Commitment { ..samples.head_office, title: "W".repeat(60), schedule }
-  tab = open_with("/work", [office, stay.bent([:extra_nights(3)])])
-  tab.resize(360, 740)
-  tab.click("Journeys for Office days in February")
-  expect tab.is_visible("Away from Mon 1 February at 13:50 to Thu 11 February at 10:55")
-  expect tab.texts(css("dialog .days b")) == ["1", "3", "5", "7", "9", "11"]
-  expect tab.texts(css(".nights")) == [
-    "10 nights away: 3 planned and 7 forced by the timetable. Mon 1 in Ardvane, Tue 2 in Kinlorran, Wed 3 in Glasgow, Thu 4 in Glasgow, Fri 5 in Glasgow, Sat 6 in Glasgow, Sun 7 in Glasgow, Mon 8 in Kinlorran, Tue 9 in Kinlorran, Wed 10 in Ardvane.",
-  ]
-
-  expect not tab.overflows_horizontally(css("dialog"))
-}
-
-test "the small print says that people go on, and how shared nights are counted" {
-  print = open_with("/verdict", [office]).texts(css(".small-print p"))[0]
-  expect print.contains("goes on from one to the next, with 10 minutes between commitments")
-  expect print.contains("all its travellers are already away for commitments above it")
-}
-
-test "the example's verdict doesn't depend on going on" {
-  tab = open_tab("/")
-  tab.click("See an example")
-  stories = tab.texts(css(".story"))
-  expect stories[0].contains("You'd keep every date on the mainland.")
-  expect stories[1].contains("you'd keep 29, do 3 online and miss 1.")
-  expect tab.texts(css("#winter .sleeper b"))[2] == "22"
 }

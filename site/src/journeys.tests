@@ -3,6 +3,7 @@ import ./helpers { open_with }
 import ./rules/commitment { Commitment }
 import ./rules/fixtures { short_shifts }
 import ./rules/samples
+import ./rules/schedule { Schedule }
 
 with test_tabs
 
@@ -86,4 +87,26 @@ test "going back closes the dialog" {
   expect tab.count(css("dialog")) == 1
   tab.back()
   expect tab.count(css("dialog")) == 0
+}
+
+test "a trip of over a week gives its dates, and fits a phone" {
+  set_time_limit(120s)
+  schedule = Schedule {
+    ..samples.parents.schedule,
+    weekdays: [:friday],
+    weeks: :only_first,
+    nights: 3,
+  }
+
+  stay = Commitment { ..samples.head_office, title: "W".repeat(60), schedule }
+  tab = open_with("/work", [samples.office.bent([:extra_nights(7)]), stay.bent([:extra_nights(3)])])
+  tab.resize(360, 740)
+  tab.click("Journeys for Office days in February")
+  expect tab.is_visible("Away from Mon 1 February at 13:50 to Thu 11 February at 10:55")
+  expect tab.texts(css("dialog .days b")) == ["1", "3", "5", "7", "9", "11"]
+  expect tab.texts(css(".nights")) == [
+    "10 nights away: 3 planned and 7 forced by the timetable. Mon 1 in Ardvane, Tue 2 in Kinlorran, Wed 3 in Glasgow, Thu 4 in Glasgow, Fri 5 in Glasgow, Sat 6 in Glasgow, Sun 7 in Glasgow, Mon 8 in Kinlorran, Tue 9 in Kinlorran, Wed 10 in Ardvane.",
+  ]
+
+  expect not tab.overflows_horizontally(css("dialog"))
 }

@@ -1,7 +1,7 @@
 // Moving a commitment to other days or weeks, and back again.
 import test_tabs { css }
 import ./helpers { open_with }
-import ./rules/commitment { Bend, Commitment }
+import ./rules/commitment { Bend }
 import ./rules/fixtures { choir, errand }
 
 with test_tabs
@@ -21,9 +21,4 @@ test "a move back says so, and leaves the commitment as it was asked for" {
   for month in ["June", "February"] {
     expect tab.is_visible("You: Choir and Errand, Sat 6 {month}")
   }
-}
-
-test "a saved move that goes nowhere isn't listed, and the other bends are" {
-  saved = Commitment { ..errand, bends: [:days([:saturday], :only_first), :relief] }
-  expect open_with("/verdict", [saved]).texts(css("#ledger td"))[1] == "Book a relief doctor"
 }

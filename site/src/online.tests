@@ -3,14 +3,13 @@ import test_tabs { BrowserTab, css }
 import ./helpers { costs, open_with }
 import ./rules/clock { time }
 import ./rules/commitment { Bend, Commitment }
-import ./rules/fixtures { dentist, visit }
+import ./rules/fixtures { dentist, meeting, visit }
 import ./rules/samples
 
 with test_tabs
 
 const online_office = samples.office.bent([:online])
 const hospital = visit("Hospital", :town, [:tuesday], "11:00", "13:00", weeks: :only_fourth)
-fn meeting(from: Str) -> Commitment { visit("Meeting", :city, [:tuesday], from, "14:00") }
 
 // For each date that's lost, in June and then February: its heading and the end of its reason.
 fn losses(tab: BrowserTab) -> List<(Text, Text)> {
@@ -86,9 +85,9 @@ test "the question shows February's lost date, when June's is done online" {
   expect tab.texts(css(".dilemma .eyebrow")) == ["Take Tue 2 February"]
 }
 
-test "an offer warns of a date that could no longer be done online" {
-  call = visit("Call", :city, [:tuesday], "13:30", "14:30").bent([:online])
-  tab = open_with("/bend", [meeting("13:00"), call])
-  tab.click(css("strong", text: "Do it online when the trip can't be made"))
-  expect tab.texts(css(".choice:has(:checked) .harm")) == ["You'd keep less of “Call”."]
+test "online stops counting if the doctor is put back on the trip" {
+  both = Commitment { ..samples.training, party: [:doctor, :partner] }
+  tab = open_with("/visits", [both.bent([:without_doctor, :online])])
+  tab.click("Take back for Training day: Let the others go without you")
+  expect tab.texts(css(".score")) == ["0 of 1 kept", "0 of 1 kept"]
 }

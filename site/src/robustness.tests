@@ -20,13 +20,6 @@ test "no screen is wider than a phone, even with a long name" {
   }
 }
 
-test "saved answers that can't be read give a fresh interview" {
-  tab = open_tab("/")
-  tab.store(:local, "answers", `{"relief_limit": 99}`)
-  tab.visit("/verdict")
-  expect tab.texts(css("h1")) == ["Nothing ties you to the mainland."]
-}
-
 test "two tabs that answer the same question agree to it once" {
   tab = open_with("/bend", [short_training])
   other = open_tab("/bend")

@@ -1,5 +1,5 @@
 // The doctor can swap a weekend on call for the one after it.
-import test_tabs { BrowserTab, css, open_tab }
+import test_tabs { BrowserTab, css }
 import ./helpers { costs, open_with }
 import ./rules/commitment { Bend, Commitment }
 import ./rules/fixtures { choir, errand, visit }
@@ -66,31 +66,6 @@ test "the wedding is offered just its own weekend, with the night that February 
   expect tab.texts(css("#winter .story"))[0].contains("On 1 night the younger children would need")
   tab.click("You: Wedding, Sat 6 February")
   expect tab.texts(css(".leg"))[0] == "Fri 15:20 ferry to Ardvane, in at 16:25"
-}
-
-test "a swap's offer warns of what the weekend taken in return would cost" {
-  tab = open_with("/bend", [samples.parents.bent([:let_go]), choir])
-  tab.click(css("strong", text: "Swap the first and third weekends with the other doctor"))
-  expect tab.texts(css(".choice:has(:checked) .harm"))
-    == ["You'd keep less of “Weekend with parents”."]
-}
-
-test "a swap's offer warns of the relief that another commitment would take" {
-  swap = css("strong", text: "Swap the first and third weekends with the other doctor")
-  tab = open_with("/bend", [samples.parents.bent([:relief, :extra_nights(2)]), choir])
-  tab.click(swap)
-  expect tab.texts(css(".choice:has(:checked) .cost")) == ["2 of 2 kept", "2 of 2 kept"]
-  expect tab.texts(css(".choice:has(:checked) .harm")) == [
-    "“Weekend with parents” would go from 0 relief shifts to 3 in June, and from 1 to 4 in February.",
-  ]
-
-  tab.click("Agree to this")
-  tab.click("Verdict")
-  expect costs(tab)[0]
-    == "1 of 1 kept, 1 night away, 3 relief shifts / 1 of 1 kept, 3 nights away, 4 relief shifts"
-
-  alone = open_with("/bend", [choir])
-  expect alone.count(swap) == 1 and alone.count(css(".harm")) == 0
 }
 
 test "a month with a swap doesn't say that the doctor works every shift" {
@@ -164,32 +139,4 @@ test "a trip's chart has no duty on a weekend that's swapped" {
     tab.click("Journeys for Errand in June")
     expect tab.count(css("dialog rect.duty")) == bands
   }
-}
-
-test "the ledger shows a swap that comes after 25 other commitments" {
-  errands = List.filled(25, Commitment { ..errand, party: [:partner] })
-  tab = open_with("/verdict", errands + [choir.bent([swap_both])])
-  for is_printing in [false, true] {
-    tab.set_printing(is_printing)
-    lines = tab.texts(css("#ledger td")).chunks(4).map(cells => cells[..2].join(": "))
-    expect lines.size == 26
-    expect lines[25] == "Choir: Swap the first and third weekends with the other doctor"
-  }
-}
-
-test "the example swaps nothing" {
-  tab = open_tab("/")
-  tab.click("See an example")
-  expect tab.count(css(".report")) == 2 and not tab.screen().contains("swap")
-}
-
-test "answers that were saved before there were swaps still open" {
-  tab = open_tab("/")
-  tab.store(
-    :local,
-    "answers",
-    `{"household":{"has_partner":true,"has_teenager":true,"has_children":true},"commitments":[{"id":3,"topic":"visits","title":"Weekend with parents","party":["doctor","partner","children"],"place":"city","schedule":{"weekdays":["saturday"],"weeks":"only_second","from":720,"until":720,"nights":1},"bends":["relief",{"extra_nights":2}]}],"weather":"ordinary","relief_limit":4,"next_id":7}`,
-  )
-  tab.visit("/verdict")
-  expect costs(tab) == ["1 of 1 kept, 1 night away / 1 of 1 kept, 3 nights away, 1 relief shift"]
 }

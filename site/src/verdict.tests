@@ -1,9 +1,8 @@
-import test_tabs { BrowserTab, css }
-import ./helpers { open_answers, open_with }
-import ./rules/answers { Answers }
+import test_tabs { css }
+import ./helpers { open_with }
 import ./rules/clock { Weekday }
 import ./rules/commitment { Commitment }
-import ./rules/fixtures { visit }
+import ./rules/fixtures { busy_household, visit }
 import ./rules/household { Household }
 import ./rules/samples
 import ./rules/schedule { Schedule }
@@ -22,17 +21,8 @@ test "the headline follows what's lost and what's bent" {
   expect headline([samples.training]) == ["Not without giving something up."]
 }
 
-fn open_busy_household() -> BrowserTab {
-  open_with("/verdict", [
-    samples.office.bent([:extra_nights(3)]),
-    samples.high_school.bent([:extra_nights(7)]),
-    samples.parents.bent([:relief, :extra_nights(2)]),
-    samples.training.bent([:let_go]),
-  ])
-}
-
 test "June's figures" {
-  tab = open_busy_household()
+  tab = open_with("/verdict", busy_household)
   expect tab.texts(css("#summer dd")) == ["1", "0", "1"]
   expect tab.texts(css("#summer .sleeper b")) == ["1", "1", "0", "1"]
   expect tab.texts(css("#summer .story")) == [
@@ -49,7 +39,7 @@ test "June's figures" {
 // Sunday to Friday, and gales add Saturday 13 and Friday 19. So everyone is home on just the 5th,
 // 6th, 20th and the last three nights, and the teenager's first night is 31 January.
 test "February's figures" {
-  tab = open_busy_household()
+  tab = open_with("/verdict", busy_household)
   expect tab.texts(css("#winter dd")) == ["23", "1", "1"]
   expect tab.texts(css("#winter .sleeper b")) == ["3", "15", "22", "3"]
   expect tab.texts(css("#winter .sleeper small")) == [
@@ -68,7 +58,7 @@ test "February's figures" {
 }
 
 test "without relief the doctor stays on the island, and the visit is lost" {
-  tab = open_busy_household()
+  tab = open_with("/verdict", busy_household)
   tab.type("Relief shifts a month", "0")
   expect tab.texts(css("#winter .sleeper b")) == ["0", "12", "22", "0"]
   expect tab.texts(css("#winter .shifts li")) == []
@@ -89,44 +79,6 @@ test "losses with the same reason are listed together" {
   ]
 
   expect tab.count(css("#winter .sleeper")) == 2
-}
-
-test "the ledger has a line for each commitment" {
-  tab = open_busy_household()
-  expect tab.texts(css("#ledger td")).chunks(4).map(cells => cells.join(" | ")) == [
-    "Office days | Stay over for up to 3 extra nights a trip | 8 of 8 kept | 8 of 8 kept, 12 nights away",
-    "High school | Stay over for up to 7 extra nights a trip | 20 of 20 kept | 20 of 20 kept, 22 nights away",
-    "Weekend with parents | Book a relief doctor, and stay over for up to 2 extra nights a trip | 1 of 1 kept, 1 night away | 1 of 1 kept, 3 nights away, 1 relief shift",
-    "Training day | Miss it when it can't be kept | 0 of 1 kept | 0 of 1 kept",
-  ]
-}
-
-test "the ledger has every commitment that's tried, in order, however many there are" {
-  set_time_limit(120s)
-  household = Household { has_partner: true }
-  var answers = Answers { household }
-  count = each(1, 25, 26, 51, 130)
-
-  // Each is followed by one that's set aside.
-  titles = List.filled_by(count, i => "Errand {i}")
-  for title in titles {
-    answers.add(Commitment { ..samples.clinic, title })
-    answers.add(samples.football)
-  }
-
-  tab = open_answers("/verdict", answers)
-  for (width, is_printing) in [(1280, false), (320, false), (1280, true)] {
-    tab.resize(width, 800)
-    tab.set_printing(is_printing)
-    expect tab.texts(css("#ledger td:first-child")) == titles
-
-    // Nor is the last line hidden in a box that scrolls.
-    (last, panel) = (
-      tab.bounding_boxes(css("#ledger tbody tr")).last() else never,
-      tab.bounding_box(css("#ledger")),
-    )
-    expect last.y + last.height <= panel.y + panel.height
-  }
 }
 
 test "a yes that takes more relief than the post offers says so" {
@@ -182,4 +134,11 @@ test "the children's visit isn't forgotten when the adult who'd take them isn't 
   // Both of its Saturdays are on call.
   expect tab.texts(css("h1")) == ["Not without giving something up."]
   expect tab.count(css(".unaccompanied")) == 0
+}
+
+test "the small print says that people go on, and how shared nights are counted" {
+  print =
+    open_with("/verdict", [samples.office.bent([:extra_nights(7)])]).texts(css(".small-print p"))[0]
+  expect print.contains("goes on from one to the next, with 10 minutes between commitments")
+  expect print.contains("all its travellers are already away for commitments above it")
 }

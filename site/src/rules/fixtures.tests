@@ -38,6 +38,9 @@ pub const monday_course =
 
 pub const dentist = visit("Dentist", :town, [:tuesday], "11:00", "13:00")
 
+// It's on the dentist's day, and too far away to get to from there.
+pub fn meeting(from: Str) -> Commitment { visit("Meeting", :city, [:tuesday], from, "14:00") }
+
 // It ends in time for February's last bus, so relief is all that it needs.
 pub const short_training = Commitment {
   ..samples.training,
@@ -49,6 +52,13 @@ pub const short_shifts = Commitment {
   ..samples.harbour_shifts,
   schedule: Schedule { ..samples.harbour_shifts.schedule, until: time("14:50") },
 }
+
+pub const busy_household = [
+  samples.office.bent([:extra_nights(3)]),
+  samples.high_school.bent([:extra_nights(7)]),
+  samples.parents.bent([:relief, :extra_nights(2)]),
+  samples.training.bent([:let_go]),
+]
 
 // The commitments are given the ids 1, 2, 3 and so on, as they are when they're added on the page.
 pub fn answers_with(commitments: [Commitment], household: Household = everyone) -> Answers {
