@@ -23,6 +23,34 @@ test "the example keeps every date in June, and misses one in February" {
   expect tab.texts(css("#winter .sleeper b"))[2] == "22"
 }
 
+test "the example can be tried in a mild winter and a wild one, and is still the example" {
+  tab = open_tab("/")
+  tab.click("See an example")
+  june = tab.texts(css("#summer"))
+
+  tab.click("Mild")
+  mild = tab.texts(css("#winter .story"))[0]
+  expect mild.contains("gales cancel 6 sailings.")
+  expect mild.contains("you'd keep 30, do 2 online and miss 1.")
+  expect tab.texts(css("#winter .sleeper b"))[2] == "20"
+  expect tab.texts(css("#summer")) == june
+
+  tab.click("Wild")
+  wild = tab.texts(css("#winter .story"))[0]
+  expect wild.contains("gales cancel 30 sailings.")
+  expect wild.contains("you'd keep 25, do 4 online and miss 4.")
+  expect tab.texts(css("#winter .losses b")) == [
+    "High school, 19 February.",
+    "Training day, 18 February.",
+    "Hospital appointment, 22 February.",
+    "Swimming lessons, 20 February.",
+  ]
+
+  expect tab.texts(css("#winter dd"))[1] == "1"
+  expect tab.texts(css("#summer")) == june
+  expect tab.texts(css(".example")) == ["This is an example household. Start with your own"]
+}
+
 test "the example swaps nothing" {
   tab = open_tab("/")
   tab.click("See an example")

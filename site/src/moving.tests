@@ -22,3 +22,12 @@ test "a move back says so, and leaves the commitment as it was asked for" {
     expect tab.is_visible("You: Choir and Errand, Sat 6 {month}")
   }
 }
+
+test "a move back keeps the other bends" {
+  tab = open_with("/bend", [errand.bent([to_second_week, :extra_nights(1)]), swapped_choir])
+  tab.click(css("strong", text: move_back))
+  tab.click("Agree to this")
+  tab.click("Verdict")
+  expect tab.texts(css("#ledger td"))[..4]
+    == ["Errand", "Stay over for up to 1 extra night a trip", "1 of 1 kept", "1 of 1 kept"]
+}

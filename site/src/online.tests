@@ -62,6 +62,22 @@ test "online needs no gap or travelling time, and only takes up its own people" 
   }
 }
 
+test "a date can be done online from the ferry home" {
+  call = visit("Call", :city, [:tuesday], "15:30", "16:00").bent([:online])
+  tab = open_with("/verdict", [dentist, call])
+  expect costs(tab)
+    == ["1 of 1 kept / 1 of 1 kept", "0 of 1 kept, 1 online / 0 of 1 kept, 1 online"]
+  tab.click("Your partner: Dentist, Tue 2 February")
+  expect tab.texts(css(".leg")).last() == "Tue 15:20 ferry to Hallasay, in at 16:25"
+}
+
+test "a date isn't done online if just one of its people is busy" {
+  call = visit("Family call", :city, [:tuesday], "12:30", "13:30", [:partner, :teenager])
+  tab = open_with("/verdict", [Commitment { ..dentist, party: [:teenager] }, call.bent([:online])])
+  why = "Your teenager would be needed for “Dentist” at the same time."
+  expect losses(tab) == [("Family call, 2 June", why), ("Family call, 2 February", why)]
+}
+
 test "of two dates online at the same time, the lower is lost" {
   call = visit("Call", :city, [:tuesday], "13:30", "14:30").bent([:online])
   expect losses(open_with("/verdict", [dentist, meeting("13:00").bent([:online]), call]))

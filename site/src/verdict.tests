@@ -1,5 +1,5 @@
 import test_tabs { css }
-import ./helpers { open_with }
+import ./helpers { costs, open_with }
 import ./rules/clock { Weekday }
 import ./rules/commitment { Commitment }
 import ./rules/fixtures { busy_household, visit }
@@ -134,6 +134,31 @@ test "the children's visit isn't forgotten when the adult who'd take them isn't 
   // Both of its Saturdays are on call.
   expect tab.texts(css("h1")) == ["Not without giving something up."]
   expect tab.count(css(".unaccompanied")) == 0
+}
+
+test "two visits that lack an adult are both named, and there's no ledger" {
+  dance = Commitment { ..samples.swimming, title: "Dance" }
+  household = Household { has_teenager: true, has_children: true }
+  tab = open_with("/verdict", [samples.swimming, dance], household: household)
+  expect tab.texts(css("h1")) == ["That depends on who takes the children."]
+  expect tab.texts(css(".unaccompanied")) == [
+    "“Swimming lessons” and “Dance” haven't been tried, since no adult who's coming would take the younger children. Say who would.",
+  ]
+
+  expect tab.count(css("#ledger")) == 0
+}
+
+test "a stay that runs past the 28th counts all its nights and relief, and is drawn to its end" {
+  stay = visit("Stay", :city, [:sunday], "16:00", "10:00", [:doctor], :only_fourth, nights: 2)
+  tab = open_with("/verdict", [stay.bent([:relief, :extra_nights(3)])])
+  expect costs(tab)
+    == ["1 of 1 kept, 2 nights away, 3 relief shifts / 1 of 1 kept, 3 nights away, 3 relief shifts"]
+  expect tab.texts(css("#summer .shifts li"))
+    == ["Mon 29 June: Surgery", "Mon 29 June: Night on call", "Tue 30 June: Surgery"]
+  expect tab.texts(css("#winter .shifts li"))
+    == ["Mon 1 March: Surgery", "Mon 1 March: Night on call", "Tue 2 March: Surgery"]
+  expect tab.texts(css("#winter .outside .days span")) == ["1", "2", "3", "4", "5", "6", "7"]
+  expect tab.texts(css("#winter .outside .name")) == ["You"]
 }
 
 test "the small print says that people go on, and how shared nights are counted" {

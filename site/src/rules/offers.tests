@@ -93,6 +93,15 @@ test "we don't suggest going for less than half the time" {
   expect offers.all(it => not it.0.contains("by 10:25 and leave at 13:55"))
 }
 
+test "exactly half the time is still suggested, and a minute under isn't" {
+  june = "In June, be there by 09:00 and leave at 15:35"
+  expect hours_offered("09:00", "16:00")
+    .has("{june}, and in February, be there by 10:25 and leave at 13:55")
+
+  longer = hours_offered("09:00", "16:01")
+  expect longer.has(june) and not longer.any(text => text.contains("February"))
+}
+
 test "February's hours aren't suggested just because June's would help" {
   // The winter bus gets in at 10:15, and the one back has to be boarded by 14:05.
   expect hours_offered("06:55", "14:05") == ["In June, be there by 08:40 and leave at 14:05"]
