@@ -37,3 +37,12 @@ test "a saved move that goes nowhere isn't listed, and the other bends are" {
   saved = Commitment { ..errand, bends: [:days([:saturday], :only_first), :relief] }
   expect open_with("/verdict", [saved]).texts(css("#ledger td"))[1] == "Book a relief doctor"
 }
+
+test "a bend that's saved twice is listed twice, and both are taken back together" {
+  twice = Commitment { ..errand, bends: [:relief, :let_go, :relief] }
+  tab = open_with("/visits", [twice])
+  (relief, let_go) = ("Book a relief doctor", "Miss it when it can't be kept")
+  expect tab.texts(css(".agreed span")) == [relief, let_go, relief]
+  tab.click(css(".agreed:last-child button"))
+  expect tab.texts(css(".agreed span")) == [let_go]
+}

@@ -7,16 +7,18 @@ import ../words/bends { bends_text }
 pub view AgreedBends(commitment: Commitment) {
   if commitment.bends.is_empty() { return }
 
+  texts = commitment.bends.map(bend => bends_text([bend], commitment))
+
   <ul>
-    for bend in commitment.bends key bends_text([bend], commitment) {
-      text = bends_text([bend], commitment)
+    // Saved answers that were edited by hand can repeat a bend, so the key counts the repeats.
+    for i, text in texts key (text, texts[..i].count(earlier => earlier == text)) {
       <li class="agreed">
         <Icon name={icons.spline}/>
         <span>{text}</span>
         <button
           class="link"
           aria-label="Take back for {commitment.title}: {text}"
-          on.click={interview.take_back(commitment.id, bend)}
+          on.click={interview.take_back(commitment.id, commitment.bends[i])}
         >
           "Take back"
         </button>
