@@ -1,4 +1,5 @@
-import ./clock { minute_of, time }
+import ./clock { Span, minute_of, time }
+import ./refusal { Refusal, refusal_of }
 import ./rota
 import ./timetable { Timetable }
 import ./trip { shortest_trip }
@@ -18,14 +19,14 @@ test "the first boat on Tuesday leaves during Monday's night on call" {
   early = town_trip(diary, [:doctor], 1, "09:00", "12:00")
   expect diary.uncovered(early).map(shift => (shift.day, shift.duty.name))
     == [(0, "night"), (1, "surgery")]
-  expect diary.refusal(early, may_use_relief: false) == Refusal.on_duty
-  expect diary.refusal(early, may_use_relief: true) is none
-  expect june(1).refusal(early, may_use_relief: true) == Refusal.relief_used_up
+  expect refusal_of(diary, early, may_use_relief: false) == Refusal.on_duty
+  expect refusal_of(diary, early, may_use_relief: true) is none
+  expect refusal_of(june(1), early, may_use_relief: true) == Refusal.relief_used_up
 }
 
 test "only the doctor needs cover" {
   diary = june(0)
-  expect diary.refusal(town_trip(diary, [:partner], 1, "09:00", "12:00"), false) is none
+  expect refusal_of(diary, town_trip(diary, [:partner], 1, "09:00", "12:00"), false) is none
 }
 
 test "two trips in one shift need only one relief doctor" {
@@ -38,9 +39,9 @@ test "two trips in one shift need only one relief doctor" {
 test "nobody can be in two places at once, but two people can" {
   var diary = june(0)
   diary.book(town_trip(diary, [:partner, :children], 1, "09:00", "12:00"))
-  expect diary.refusal(town_trip(diary, [:partner], 1, "11:00", "15:00"), true)
+  expect refusal_of(diary, town_trip(diary, [:partner], 1, "11:00", "15:00"), true)
     is some(:same_time(_))
-  expect diary.refusal(town_trip(diary, [:teenager], 1, "11:00", "15:00"), true) is none
+  expect refusal_of(diary, town_trip(diary, [:teenager], 1, "11:00", "15:00"), true) is none
 }
 
 test "nights away are counted for each person" {

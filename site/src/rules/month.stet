@@ -1,8 +1,9 @@
 // How the household's commitments would go in one sample month.
 import ./answers { Answers }
+import ./booking { Booking }
 import ./clock { Span }
 import ./commitment { Commitment, Terms }
-import ./diary { Booking, Diary }
+import ./diary { Diary }
 import ./household { Household }
 import ./planner {
   Miss, could_be_added, go_online, grows_into, is_online_if_free, keep, room_only_shrinks, suits,

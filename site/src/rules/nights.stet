@@ -1,10 +1,11 @@
 // Whose nights are spent away, and why.
 import ./clock { day_of, days_a_month }
+import ./date { Engagement }
 import ./diary { Diary }
 import ./household { Household, Person }
 import ./month { Month }
 import ./route { Leg, Place }
-import ./tour { Engagement, Tour }
+import ./tour { Tour }
 import ./trip { forces_night, shortest_trip }
 
 pub table Cause | label: Str {

@@ -1,8 +1,8 @@
 // What becomes of each commitment in the two months.
 import ./answers { Answers }
+import ./booking { Booking }
 import ./clock { Span }
 import ./commitment { Commitment }
-import ./diary { Booking }
 import ./household { Person }
 import ./month { Month, misses_of, plan_month, trips_of }
 import ./planner { Attempt, Miss }

@@ -1,11 +1,14 @@
 // Tries each occasion of a commitment against a diary, and books those that can be kept.
+import ./booking { Booking }
 import ./clock { Span }
 import ./commitment { Terms }
-import ./diary { Booking, Diary, OnlineDate, Refusal, leaves_time_for_all }
+import ./date { Engagement, OnlineDate }
+import ./diary { Diary, leaves_time_for_all }
+import ./refusal { Refusal, clash_of, refusal_of }
 import ./route { Leg }
 import ./schedule { are_in_turn }
-import ./tour { Engagement, can_go_on }
-import ./trip { Trip, forces_night, off_the_timetable, shortest_trip }
+import ./tour { can_go_on }
+import ./trip { Trip, off_the_timetable, shortest_trip }
 
 part proofs/planner
 
@@ -284,7 +287,7 @@ fn set_clashes_aside(diary: Diary, terms: Terms, occasions: [Span]) -> (List<Spa
 
     alone = booking_for(diary, terms, [occasion])
     proof one_date_decides(alone, occasion, terms, diary)
-    if diary.clash(alone) is none {
+    if clash_of(diary, alone) is none {
       clear.push(occasion)
     } else {
       clashes.push(Miss { occasion, attempt: attempt_at(diary, terms, diary.bookings, [occasion]) })
@@ -358,7 +361,7 @@ fn attempt_at(diary: Diary, terms: Terms, above: [Booking], occasions: [Span]) -
   Attempt {
     booking,
     is_too_long: booking.extra_nights(above) > terms.extra_nights,
-    refusal: diary.refusal(booking, terms.may_use_relief),
+    refusal: refusal_of(diary, booking, terms.may_use_relief),
   }
 }
 

@@ -1,21 +1,152 @@
-// What the page promises an applicant, from their answers to what the verdict shows. Nothing here
-// runs. README.md has each promise in plain words, and says where its proof stops.
+// What the page promises an applicant. The first promises are about any diary, and the rest lead
+// from the answers to what the verdict shows. Nothing here runs. README.md has each promise in
+// plain words, and says where its proof stops.
+import ./booking { Booking, can_keep_both, carries_out }
 import ./commitment { Commitment, nights_agreed }
-import ./diary {
-  Booking, Diary, OnlineDate, nobody_is_in_two_places, carries_out, is_away_for_a_booking,
-  the_island_always_has_a_doctor,
-}
+import ./date { Engagement, OnlineDate }
+import ./diary { Diary, is_away_for_a_booking }
 import ./household { Person }
 import ./month { misses_of, settles, trips_for }
 import ./nights { cause_of, nights_away, sitter_nights }
-import ./outlook { Outcome, Outlook, outcomes, score, tally }
+import ./outlook { Outcome, Outlook, outcomes, tally }
 import ./planner { Miss, could_be_added, suits }
 import ./rota { Shift, duty_due, is_in_weekend, is_on_duty, is_on_duty_when_due, is_the_rota }
-import ./route { Leg }
+import ./route { Hop, Leg, Mode }
 import ./season { Season }
 import ./timetable { is_printed, meets_a_gale }
+import ./tour { dates_are_in_order, leads_on }
 import ./trip { Trip, forces_night }
 import ./verdict { verdict }
+
+// The harm that the rules are there to prevent, minute by minute: an island with no doctor.
+pub proof fn the_island_always_has_a_doctor(diary: Diary, minute: Int) {
+  spec is_away = any tour in diary.tours {
+    tour.person == :doctor and tour.away().from <= minute < tour.away().until
+  }
+
+  claim every shift in diary.rota.value {
+    if is_away and shift.span.from <= minute < shift.span.until { diary.covered.has(shift) }
+  }
+
+  prove if is_away {
+    diary.bookings.any(it => it.party.has(:doctor) and it.trip.away().includes(minute))
+  }
+}
+
+// Another harm: being told that you can get home, and missing the boat. The minutes are those that
+// the timetables screen promises, written out so that a slip in the rules can't change them too.
+pub proof fn nobody_misses_the_way_home(diary: Diary) {
+  claim every tour in diary.tours {
+    every engagement in tour.engagements {
+      at_the_stop = engagement.occasion.until + 10
+      notice = if tour.last().place == :port { 20 } else { 10 }
+      at_the_stop + notice <= tour.homeward[0].departs
+    }
+  } by {
+    dates_are_in_order(tour, diary.running.value)
+  }
+}
+
+// The timetables screen's own minutes, for the harms below.
+table minutes_on_board(mode: Mode) -> Int {
+  :ferry => 65
+  :bus   => 35
+  :coach => 150
+}
+
+// Being late, or finding that the journey leads somewhere else.
+pub proof fn nobody_is_late(diary: Diary) {
+  claim every tour in diary.tours {
+    (first, last) = (tour.outward[0], tour.outward[tour.outward.size - 1])
+    at_the_door = last.departs + minutes_on_board(last.hop.mode) + 10
+    first.hop.from() == :island
+      and last.hop.to() == tour.first().place
+      and every engagement in tour.engagements { at_the_door <= engagement.occasion.from }
+  } by {
+    dates_are_in_order(tour, diary.running.value)
+  }
+}
+
+spec fn makes_every_change(legs: [Leg]) -> Bool {
+  every i in 1..legs.size {
+    at_the_stop = legs[i - 1].departs + minutes_on_board(legs[i - 1].hop.mode)
+    notice = if legs[i].hop.mode == :ferry { 20 } else { 10 }
+    legs[i - 1].hop.to() == legs[i].hop.from() and at_the_stop + notice <= legs[i].departs
+  }
+}
+
+// Being stranded halfway, on the way out, on or home.
+pub proof fn nobody_misses_a_change(diary: Diary) {
+  claim every tour in diary.tours {
+    makes_every_change(tour.outward)
+      and makes_every_change(tour.homeward)
+      and every legs in tour.between { makes_every_change(legs) }
+  }
+}
+
+// Being expected at the next date with no way to get there, or at two at once.
+pub proof fn nobody_is_in_two_places(diary: Diary) {
+  claim every tour in diary.tours {
+    every i, legs in tour.between {
+      is_in_time(tour.engagements[i], legs, tour.engagements[i + 1])
+    }
+  } by {
+    prove leads_on(tour.engagements[i], legs, tour.engagements[i + 1], diary.running.value)
+  }
+
+  claim every one in diary.bookings {
+    every other in diary.bookings {
+      if one.commitment_id != other.commitment_id and one.party.any(it => other.party.has(it)) {
+        every first in one.occasions {
+          every next in other.occasions { next.from < first.from or first.until + 10 <= next.from }
+        }
+      }
+    }
+  } by {
+    prove can_keep_both(one, other, diary.running.value)
+    prove one.leaves_time_for(other, diary.running.value)
+  }
+}
+
+spec fn is_in_time(first: Engagement, legs: [Leg], next: Engagement) -> Bool {
+  if legs.size == 0 {
+    return first.place == next.place
+      and (first.commitment_id == next.commitment_id
+        or first.occasion.until + 10 <= next.occasion.from)
+  }
+
+  last = legs[legs.size - 1]
+  legs[0].hop.from() == first.place
+    and first.occasion.until + 10 + 10 <= legs[0].departs
+    and last.hop.to() == next.place
+    and last.departs + minutes_on_board(last.hop.mode) + 10 <= next.occasion.from
+}
+
+// The younger children being off the island, for any minute at all, with no adult in the same
+// place.
+pub proof fn the_children_never_travel_alone(diary: Diary, minute: Int) {
+  claim every theirs in diary.tours {
+    if theirs.person == :children and theirs.away().includes(minute) {
+      any adults in diary.tours {
+        (adults.person == :doctor or adults.person == :partner)
+          and adults.away().includes(minute)
+          and adults.services() == theirs.services()
+      }
+    }
+  }
+}
+
+// The time away is what the nights and the cover go by, so it has to be the real one: from the
+// ferry's leaving the island until the one home has crossed.
+pub proof fn time_away_runs_from_ferry_to_ferry(diary: Diary) {
+  claim every tour in diary.tours {
+    (out, home) = (tour.outward[0], tour.homeward[tour.homeward.size - 1])
+    out.hop == Hop { mode: :ferry, direction: :outward }
+      and home.hop == Hop { mode: :ferry, direction: :homeward }
+      and tour.away().from == out.departs
+      and tour.away().until == home.departs + 65
+  }
+}
 
 // A month's trips for the commitments that the applicant has put above this one.
 pub spec fn trips_above(outlook: Outlook, season: Season, commitment: Commitment) -> [Booking] {

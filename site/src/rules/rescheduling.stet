@@ -1,9 +1,9 @@
 // Suggests other days and hours. Both go by the printed timetable, since dodging the dates of our
 // made-up gales would be no help in a real winter.
 import ./answers { Answers, max_relief }
+import ./booking { Booking }
 import ./clock { Span, TimeOfDay, Weekday, day_of, minute_of, minutes_a_day, weekday_of }
 import ./commitment { Bend, Commitment }
-import ./diary { Booking }
 import ./journey { earliest, is_workable, latest }
 import ./month { Month }
 import ./outlook { Outlook }

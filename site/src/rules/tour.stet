@@ -1,18 +1,16 @@
 // A tour is the whole of one person's trip: out from the island, on from each date to the next, and
 // home after the last.
 import ./clock { Span, day_of }
+import ./date { Engagement }
 import ./household { Person }
 import ./journey { earliest, is_workable, latest }
-import ./route { Destination, Hop, Leg, Place, hops_between, hops_home, hops_to }
+import ./route { Hop, Leg, Place, hops_between, hops_home, hops_to }
 import ./trip { off_the_timetable, walking_minutes }
 
 part proofs/tour
 
 // It takes this long to get from one commitment to another in the same place.
 pub const changeover_minutes = 10
-
-// One date of a commitment.
-pub data Engagement { commitment_id: Int, place: Destination, occasion: Span }
 
 // Whether these legs get someone from one date to the next in time. The dates of one commitment
 // need no gap, and its stays may even overlap.
@@ -168,4 +166,14 @@ pub fn are_children_accompanied(tours: [Tour]) -> Bool {
 
   adults = tours.filter(tour => tour.person is :doctor | :partner).map(tour => tour.legs())
   tours.all(tour => tour.person != :children or adults.has(tour.legs()))
+}
+
+pub spec fn are_apart(tours: [Tour]) -> Bool {
+  opaque
+
+  every one in tours {
+    every other in tours {
+      one == other or one.person != other.person or not one.away().overlaps(other.away())
+    }
+  }
 }

@@ -1,4 +1,6 @@
 import ./clock { minute_of, time }
+import ./date { Engagement }
+import ./route { Destination, Place }
 import ./season { Season }
 import ./timetable { Timetable }
 import ../words/times { moment_text }

@@ -1,5 +1,5 @@
+import ./booking { Booking }
 import ./clock { minute_of, time }
-import ./diary { Booking }
 import ./route { Place }
 import ./season { Season }
 import ./timetable { Timetable }

@@ -4,14 +4,14 @@ import router
 import widgets/dialog
 import ../interview
 import ../rules/answers { Answers }
+import ../rules/booking { Booking }
 import ../rules/clock { day_of, time_text }
-import ../rules/diary { Booking }
+import ../rules/date { Engagement }
 import ../rules/month { Month }
 import ../rules/nights { nights_of }
 import ../rules/outlook { Group, Outcome, groups, outcomes }
 import ../rules/route { Leg, Mode }
 import ../rules/season { Season }
-import ../rules/tour { Engagement }
 import ../words/commitments { party_text }
 import ../words/lists { capitalized, listed }
 import ../words/reasons { reason, shift_text }

@@ -1,11 +1,13 @@
 // Says why an occasion can't be kept.
 import ../rules/answers { Answers }
+import ../rules/booking { Booking }
 import ../rules/clock { day_of, weekday_of }
-import ../rules/diary { Booking, Diary, Refusal }
+import ../rules/diary { Diary }
 import ../rules/household { Person }
 import ../rules/month { Month }
 import ../rules/nights { nights_of }
 import ../rules/outlook { Outcome }
+import ../rules/refusal { Refusal }
 import ../rules/rota { Shift }
 import ./commitments { party_text }
 import ./lists { capitalized, listed }

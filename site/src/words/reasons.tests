@@ -3,7 +3,7 @@ import ../rules/clock { time }
 import ../rules/commitment { Commitment }
 import ../rules/fixtures { answers_with, everyone, monday_course, sunday_lunch, visit }
 import ../rules/generated { crowded, huddled }
-import ../rules/household { Household }
+import ../rules/household { Household, Person }
 import ../rules/outlook { Outlook, outcomes }
 import ../rules/rota { rota }
 import ../rules/samples
@@ -113,6 +113,22 @@ test "when the children would be left alone, a harmless errand isn't blamed" {
   answers = answers_with(saturday.map(it => it.bent([:extra_nights(1)])), household)
   june = Outlook(answers).month(:summer)
   expect reason(outcomes(june, answers.commitments[2])[0], june, answers)
+    == "With “Choir” as well, the younger children would be left without an adult."
+}
+
+// Either adult could stay late by themselves, so each of the three is harmless without the others.
+test "when it takes three trips to leave the children alone, the teenager's isn't blamed" {
+  party: List<Person> = [:doctor, :partner, :teenager, :children]
+  saturday = [
+    visit("Football", :port, [:saturday], "13:00", "14:00", [:teenager], :only_second),
+    visit("Choir", :port, [:saturday], "17:00", "18:00", [:partner], :only_second),
+    visit("Dinner", :port, [:saturday], "17:00", "18:00", [:doctor], :only_second),
+    visit("Swimming", :port, [:saturday], "11:00", "12:00", party, :only_second),
+  ]
+
+  answers = answers_with(saturday.map(it => it.bent([:extra_nights(1)])))
+  june = Outlook(answers).month(:summer)
+  expect reason(outcomes(june, answers.commitments[3])[0], june, answers)
     == "With “Choir” as well, the younger children would be left without an adult."
 }
 

@@ -102,7 +102,12 @@ pub proof fn leaves_time_for_all(diary: Diary, booking: Booking) {
   }
 }
 
-proof fn dates_can_be_kept(diary: Diary, booking: Booking, person: Person, dates: [Engagement]) {
+pub proof fn dates_can_be_kept(
+  diary: Diary,
+  booking: Booking,
+  person: Person,
+  dates: [Engagement],
+) {
   require diary.has_time_for(booking)
   require every date in dates {
     booking.takes(person, date) or any other in diary.bookings { other.takes(person, date) }
