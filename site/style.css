@@ -17,7 +17,7 @@
   --stranded: light-dark(#2563d9, #7fb0ff);
   --duty: light-dark(#b4ada1, #646c70);
   --relief: light-dark(#b0479c, #e08ad0);
-  --occasion: light-dark(#f5c761, #a87c22);
+  --date-span: light-dark(#f5c761, #a87c22);
 }
 
 body { background: var(--paper) }

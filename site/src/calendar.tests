@@ -46,7 +46,7 @@ test "the week before is shown only when a trip begins in it" {
   expect tab.count(css("#winter .lane .bead")) == 22
 }
 
-test "a trip or a miss opens its own occasion" {
+test "a trip or a miss opens its own date" {
   tab = open_with("/verdict", [samples.harbour_shifts])
   expect tab.count(css("#winter .miss")) == 9
   tab.click("Your partner: Shifts at the port, Fri 19 February, can't be kept")

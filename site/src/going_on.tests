@@ -196,8 +196,8 @@ test "exactly enough time between two places is enough, and a minute less isn't"
     == [(400, 5), (465, 15), (475, 15), (510, 25), (630, 25), (665, 15), (1020, 15), (1085, 5)]
       .map(((minute, y)) => "{tuesday + minute},{y}")
       .join(" ")
-  expect tab.attribute(css("rect.occasion[width='70']"), "y") == "23"
-  expect tab.attribute(css("rect.occasion[width='45']"), "y") == "13"
+  expect tab.attribute(css("rect.date-span[width='70']"), "y") == "23"
+  expect tab.attribute(css("rect.date-span[width='45']"), "y") == "13"
 
   for (leaving, starting) in [("10:11", "11:15"), ("10:10", "11:14")] {
     expect open_two_places(leaving, starting).texts(css("#summer .losses li"))

@@ -33,7 +33,7 @@ test "a trip's legs, nights and cover are listed" {
   expect tab.attribute(css("rect.relief"), "x") == "{14 * 1440 + 510}"
 }
 
-test "the chart draws the trip, the occasion and the gale at their minutes" {
+test "the chart draws the trip, the date and the gale at their minutes" {
   tab = open_with("/work", [short_shifts])
   tab.click("Journeys for Shifts at the port in February")
   expect tab.texts(css("dialog .eyebrow")) == ["Wed 10 February"]
@@ -43,8 +43,8 @@ test "the chart draws the trip, the occasion and the gale at their minutes" {
   (monday, tuesday, wednesday) = (7 * 1440, 8 * 1440, 9 * 1440)
   expect tab.attribute(css("polyline"), "points")
     == "{monday + 500},5 {monday + 565},15 {wednesday + 920},15 {wednesday + 985},5"
-  expect tab.count(css("rect.occasion[width='290']")) == 2
-  expect tab.attribute(css("rect.occasion + rect.occasion"), "x") == "{wednesday + 600}"
+  expect tab.count(css("rect.date-span[width='290']")) == 2
+  expect tab.attribute(css("rect.date-span + rect.date-span"), "x") == "{wednesday + 600}"
   expect tab.is_visible("Would be away from Mon 08:20 to Wed 16:25")
   expect tab.count(css("rect.gale")) == 2
   services = tab.attribute(css("path.service"), "d") else ""
@@ -52,7 +52,7 @@ test "the chart draws the trip, the occasion and the gale at their minutes" {
   expect (tab.attribute(css("path.cancelled"), "d") else "").starts_with("M{tuesday + 500},5 ")
 }
 
-test "the dialog steps through the occasions, and wraps round" {
+test "the dialog steps through the dates, and wraps round" {
   tab = open_with("/visits", [samples.swimming])
   tab.click("Journeys for Swimming lessons in June")
   expect tab.texts(css("dialog .eyebrow")) == ["Sat 6 June"]

@@ -1,7 +1,7 @@
 // A booking is the trip that a commitment would make alone. The services that each person really
 // takes are in a Tour, which can join several bookings.
 import ./clock { Span }
-import ./date { Engagement, OnlineDate }
+import ./date { Date }
 import ./household { Person }
 import ./rota { Shift }
 import ./route { Leg }
@@ -11,45 +11,44 @@ import ./trip { Trip, forces_night }
 
 part extra_nights
 
-// It serves several occasions if there's no getting home between them.
-pub data Booking { commitment_id: Int, party: List<Person>, occasions: List<Span>, trip: Trip }
+// It serves several dates if there's no getting home between them.
+pub data Booking { commitment_id: Int, party: List<Person>, spans: List<Span>, trip: Trip }
 
 pub spec fn Booking.is_possible(self, running: [Leg]) -> Bool {
-  @trip.is_possible(running) and every occasion in @occasions {
-    @trip.stay.from <= occasion.from and occasion.until <= @trip.stay.until
+  @trip.is_possible(running) and every span in @spans {
+    @trip.stay.from <= span.from and span.until <= @trip.stay.until
   }
 }
 
-// Whether a trip is the shortest one for just its occasions.
+// Whether a trip is the shortest one for just its dates.
 pub spec fn Booking.is_snug(self, running: [Leg]) -> Bool {
   @trip.is_shortest(running)
-    and are_in_turn(@occasions)
-    and @occasions.any(it => it.from == @trip.stay.from)
-    and @occasions.any(it => it.until == @trip.stay.until)
+    and are_in_turn(@spans)
+    and @spans.any(it => it.from == @trip.stay.from)
+    and @spans.any(it => it.until == @trip.stay.until)
 }
 
-pub fn Booking.engagement(self, occasion: Span) -> Engagement {
-  Engagement { commitment_id: @commitment_id, place: @trip.place, occasion }
+pub fn Booking.date(self, span: Span) -> Date {
+  Date { commitment_id: @commitment_id, party: @party, place: @trip.place, span }
 }
 
-pub fn Booking.engagements(self) -> List<Engagement> {
-  claim result.size == @occasions.size
-    and every i, date in result { date == @engagement(@occasions[i]) }
-  claim every date: Engagement { result.has(date) == @is_for(date) }
+pub fn Booking.dates(self) -> List<Date> {
+  claim result.size == @spans.size and every i, date in result { date == @date(@spans[i]) }
+  claim every date: Date { result.has(date) == @is_for(date) }
 
-  @occasions.map(it => @engagement(it))
+  @spans.map(it => @date(it))
 }
 
-pub spec fn Booking.is_for(self, date: Engagement) -> Bool {
-  @occasions.has(date.occasion) and date == @engagement(date.occasion)
+pub spec fn Booking.is_for(self, date: Date) -> Bool {
+  @spans.has(date.span) and date == @date(date.span)
 }
 
 pub spec fn is_just(tour: Tour, booking: Booking) -> Bool {
   tour.outward == booking.trip.outward
     and tour.homeward == booking.trip.homeward
     and every legs in tour.between { legs.size == 0 }
-    and tour.engagements.size == booking.occasions.size
-    and every i, date in tour.engagements { date == booking.engagement(booking.occasions[i]) }
+    and tour.dates.size == booking.spans.size
+    and every i, date in tour.dates { date == booking.date(booking.spans[i]) }
 }
 
 // The tour of a traveller who has nothing else on.
@@ -58,18 +57,18 @@ pub fn Booking.alone(self, person: Person) -> Tour {
 
   Tour {
     person,
-    engagements: @engagements(),
+    dates: @dates(),
     outward: @trip.outward,
-    between: List.filled(@occasions.size - 1, List<Leg>()),
+    between: List.filled(@spans.size - 1, List<Leg>()),
     homeward: @trip.homeward,
   }
 }
 
-// Whether each of a trip's nights is one that some occasion of it couldn't be kept without.
+// Whether each of a trip's nights is one that some date of it couldn't be kept without.
 pub spec fn Booking.needs_every_night(self, running: [Leg]) -> Bool {
   every night: Int {
     if @trip.away().reaches_midnight(night) {
-      any occasion in @occasions { forces_night(running, @trip.place, occasion, night) }
+      any span in @spans { forces_night(running, @trip.place, span, night) }
     }
   }
 }
@@ -91,27 +90,27 @@ pub fn Booking.joins(self, tour: Tour) -> Bool {
 }
 
 pub fn Booking.coincides_with(self, other: Booking) -> Bool {
-  @occasions.any(own => other.occasions.any(theirs => own.overlaps(theirs)))
+  @spans.any(own => other.spans.any(theirs => own.overlaps(theirs)))
 }
 
 // Whether there's a way from each of these dates to each of the other's that begins no earlier.
 pub spec fn Booking.leaves_time_for(self, other: Booking, running: [Leg]) -> Bool {
   opaque
 
-  every first in @occasions {
-    every next in other.occasions {
-      next.from < first.from or can_go_on(@engagement(first), other.engagement(next), running)
+  every first in @spans {
+    every next in other.spans {
+      next.from < first.from or can_go_on(@date(first), other.date(next), running)
     }
   }
 }
 
 pub fn Booking.is_too_close_to(self, other: Booking, running: [Leg]) -> Bool {
-  proved require are_in_turn(other.occasions)
+  proved require are_in_turn(other.spans)
   claim result == not @leaves_time_for(other, running)
 
-  @occasions.any(first => {
-    other.occasions.first_where(it => first.from <= it.from) is some(next)
-      and way_on(running, @engagement(first), other.engagement(next)) is none
+  @spans.any(first => {
+    other.spans.first_where(it => first.from <= it.from) is some(next)
+      and way_on(running, @date(first), other.date(next)) is none
   })
 }
 
@@ -129,14 +128,14 @@ pub spec fn can_keep_both(one: Booking, other: Booking, running: [Leg]) -> Bool 
   one.leaves_time_for(other, running) or every person in one.party { not other.party.has(person) }
 }
 
-pub spec fn Booking.takes(self, person: Person, date: Engagement) -> Bool {
+pub spec fn Booking.takes(self, person: Person, date: Date) -> Bool {
   @party.has(person) and @is_for(date)
 }
 
 pub spec fn carries_out(tour: Tour, booking: Booking) -> Bool {
   tour.away().from <= booking.trip.away().from
     and booking.trip.away().until <= tour.away().until
-    and every occasion in booking.occasions { tour.engagements.has(booking.engagement(occasion)) }
+    and every span in booking.spans { tour.dates.has(booking.date(span)) }
 }
 
 // Whether each traveller has a tour that keeps a booking's dates, and is away for all of its trip.
@@ -152,7 +151,7 @@ pub spec fn is_carried_out(booking: Booking, tours: [Tour]) -> Bool {
 pub spec fn is_booked(tour: Tour, bookings: [Booking]) -> Bool {
   opaque
 
-  are_dates_booked = every date in tour.engagements {
+  are_dates_booked = every date in tour.dates {
     any booking in bookings { booking.takes(tour.person, date) }
   }
 
@@ -163,8 +162,8 @@ pub spec fn is_booked(tour: Tour, bookings: [Booking]) -> Bool {
   }
 }
 
-pub fn Booking.interrupts(self, date: OnlineDate) -> Bool {
-  @occasions.any(occasion => occasion.overlaps(date.occasion))
+pub fn Booking.interrupts(self, date: Date) -> Bool {
+  @spans.any(span => span.overlaps(date.span))
     and @commitment_id != date.commitment_id
     and @party.any(person => date.party.has(person))
 }

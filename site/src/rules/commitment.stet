@@ -1,6 +1,7 @@
 // Something on the mainland that the household would have to keep up, and how it may bend.
 import json { Json }
-import ./clock { TimeOfDay, Weekday }
+import ./clock { Span, TimeOfDay, Weekday }
+import ./date { Date }
 import ./household { Household, Person, can_go_online, can_travel }
 import ./rota { Weekend }
 import ./route { Destination }
@@ -55,6 +56,10 @@ pub data Terms {
   extra_nights: Size = 0,
   may_use_relief: Bool = false,
   may_go_online: Bool = false,
+}
+
+pub fn Terms.date(self, span: Span) -> Date {
+  Date { commitment_id: @commitment_id, party: @party, place: @place, span }
 }
 
 pub fn Terms.goes_online(self) -> Bool { @may_go_online and can_go_online(@party) }

@@ -4,14 +4,14 @@ import ./samples
 const family = Household { has_partner: true, has_children: true }
 
 fn days_of_month(schedule: Schedule) -> List<Int> {
-  schedule.occasions().map(it => day_of(it.from) + 1)
+  schedule.spans().map(it => day_of(it.from) + 1)
 }
 
 test "a schedule falls on its weekdays, in its weeks" {
   expect days_of_month(samples.office.schedule) == [2, 3, 9, 10, 16, 17, 23, 24]
   expect days_of_month(samples.swimming.schedule) == [6, 20]
   expect days_of_month(samples.clinic.schedule) == [22]
-  expect samples.parents.schedule.occasions().flat_map(it => it.nights()) == [12]
+  expect samples.parents.schedule.spans().flat_map(it => it.nights()) == [12]
 }
 
 test "new hours hold in their own season only" {

@@ -2,7 +2,7 @@
 // type, and other files can only change one by booking, so whatever plans the month can't break
 // them.
 import ./booking { Booking, can_keep_both, carries_out, is_booked, is_carried_out, is_just }
-import ./date { Engagement, OnlineDate }
+import ./date { Date }
 import ./household { Person, can_go_online, can_travel }
 import ./journey { is_workable }
 import ./rota { Shift }
@@ -23,7 +23,7 @@ pub type Diary {
   pub readonly bookings: List<Booking> = [],
   pub readonly tours: List<Tour> = [],
   pub readonly covered: Set<Shift> = Set(),
-  pub readonly online: List<OnlineDate> = [],
+  pub readonly online: List<Date> = [],
 }
   // Every trip has a way there in time, and a way back afterward.
   claim every booking in @bookings {
@@ -126,15 +126,14 @@ fn Diary.tour_with(self, booking: Booking, person: Person) -> Tour {
   proof alone_is_a_tour(alone, booking, @running.value)
   if joined.is_empty() { return alone }
 
-  dates = joined.flat_map(it => it.engagements) + booking.engagements()
-  prove every date: Engagement {
-    dates.has(date)
-      == (alone.engagements.has(date) or any other in joined { other.engagements.has(date) })
+  dates = joined.flat_map(it => it.dates) + booking.dates()
+  prove every date: Date {
+    dates.has(date) == (alone.dates.has(date) or any other in joined { other.dates.has(date) })
   }
 
   proof dates_can_be_kept(self, booking, person, dates)
   tour = tour_of(@running.value, person, dates)
-  prove every date: Engagement { tour.engagements.has(date) == dates.has(date) }
+  prove every date: Date { tour.dates.has(date) == dates.has(date) }
   proof joining_adds_no_time(tour, alone, joined, @running.value)
   prove every other in joined {
     @tours.has(other) and other.person == person and booking.joins(other)
@@ -190,11 +189,11 @@ pub fn Diary.book(edit self, booking: Booking) {
 }
 
 // Whether none of a date's people has another commitment's date, kept or online, in its hours.
-pub fn Diary.is_free_for(self, date: OnlineDate) -> Bool {
+pub fn Diary.is_free_for(self, date: Date) -> Bool {
   not @bookings.any(it => it.interrupts(date)) and not @online.any(it => it.clashes_with(date))
 }
 
-pub fn Diary.book_online(edit self, date: OnlineDate) {
+pub fn Diary.book_online(edit self, date: Date) {
   proved require @is_free_for(date) and can_go_online(date.party)
   claim identical(self, Diary { ..old self, online: @online })
   claim @online == old @online + [date]
@@ -202,11 +201,13 @@ pub fn Diary.book_online(edit self, date: OnlineDate) {
   @online.push(date)
 }
 
-pub spec fn Diary.occasions_kept(self) -> Int { @bookings.sum(booking => booking.occasions.size) }
+pub spec fn Diary.dates_kept(self) -> Int { @bookings.sum(booking => booking.spans.size) }
 
 // The tour on which someone keeps a date.
-pub fn Diary.tour_for(self, person: Person, engagement: Engagement) -> read Tour? {
-  @tours.first_where(it => it.person == person and it.engagements.has(engagement))
+pub fn Diary.tour_for(self, person: Person, date: Date) -> read Tour? {
+  from self
+
+  @tours.first_where(it => it.person == person and it.dates.has(date))
 }
 
 // The tour that has someone off the island at the midnight that ends this day.

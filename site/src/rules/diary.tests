@@ -11,7 +11,7 @@ fn june(relief_limit: Size) -> Diary {
 fn town_trip(diary: Diary, party: [Person], day: Int, from: Str, until: Str) -> Booking {
   stay = Span { from: minute_of(day, time(from)), until: minute_of(day, time(until)) }
   trip = shortest_trip(diary.running.value, :town, stay) else panic("there's no trip")
-  Booking { commitment_id: 1, party, occasions: [stay], trip }
+  Booking { commitment_id: 1, party, spans: [stay], trip }
 }
 
 test "the first boat on Tuesday leaves during Monday's night on call" {

@@ -14,15 +14,15 @@ pub fn are_already_away(party: [Person], above: [Booking], night: Int) -> Bool {
   )
 }
 
-// The midnights of a trip that none of these occasions lasts until, and that someone on it would
+// The midnights of a trip that none of these dates lasts until, and that someone on it would
 // otherwise spend at home.
-pub spec fn Booking.midnights_outside(self, occasions: [Span], above: [Booking]) -> [Int] {
+pub spec fn Booking.midnights_outside(self, spans: [Span], above: [Booking]) -> [Int] {
   claim result.all_distinct(night => night)
   claim every night: Int {
     result.has(night)
       == (@trip.away().reaches_midnight(night)
         and not are_already_away(@party, above, night)
-        and not occasions.any(it => it.reaches_midnight(night)))
+        and not spans.any(it => it.reaches_midnight(night)))
   }
 
   away = @trip.away()
@@ -34,7 +34,7 @@ pub spec fn Booking.midnights_outside(self, occasions: [Span], above: [Booking])
 
   nights
     .filter(night => not are_already_away(@party, above, night))
-    .filter(night => not occasions.any(it => it.reaches_midnight(night)))
+    .filter(night => not spans.any(it => it.reaches_midnight(night)))
 }
 
 // The nights that this trip adds to those of the bookings above it.
@@ -42,19 +42,19 @@ pub fn Booking.own_nights(self, above: [Booking]) -> List<Int> {
   @trip.away().nights().filter(night => not are_already_away(@party, above, night))
 }
 
-// Its own nights, beyond those that the occasions themselves take.
+// Its own nights, beyond those that the dates themselves take.
 pub fn Booking.extra_nights(self, above: [Booking]) -> Int {
-  claim result == @midnights_outside(@occasions, above).size
+  claim result == @midnights_outside(@spans, above).size
 
-  @own_nights(above).count(night => not @occasions.any(it => it.includes_night(night)))
+  @own_nights(above).count(night => not @spans.any(it => it.includes_night(night)))
 }
 
-// The extra nights that none of these other occasions would take.
+// The extra nights that none of these other dates would take.
 pub fn Booking.extra_nights_besides(self, others: [Span], above: [Booking]) -> Int {
-  claim result == @midnights_outside(@occasions + others, above).size
+  claim result == @midnights_outside(@spans + others, above).size
 
   @own_nights(above).count(night => {
-    not @occasions.any(it => it.includes_night(night))
+    not @spans.any(it => it.includes_night(night))
       and not others.any(it => it.includes_night(night))
   })
 }

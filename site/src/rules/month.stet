@@ -49,7 +49,7 @@ pub spec fn settles(
 
   own_trips = trips_of(diary.bookings, terms.commitment_id)
   own_misses = misses_of(misses, terms.commitment_id)
-  is_permutation(own_trips.flat_map(it => it.occasions) + own_misses.map(it => it.occasion), asked)
+  is_permutation(own_trips.flat_map(it => it.spans) + own_misses.map(it => it.span), asked)
     and every booking in own_trips {
       suits(booking, terms) and booking.extra_nights(above) <= terms.extra_nights
     }
@@ -57,7 +57,7 @@ pub spec fn settles(
     and every miss in own_misses { not terms.goes_online() or is_online_if_free(miss, diary) }
     and every rival: Booking {
       if could_be_added(rival, diary, terms, above, asked) {
-        every miss in own_misses { not rival.occasions.has(miss.occasion) }
+        every miss in own_misses { not rival.spans.has(miss.span) }
       }
     }
 }
@@ -71,13 +71,7 @@ pub spec fn settles_all(
 ) -> Bool {
   every at, commitment in listed {
     terms = commitment.terms(household, season)
-    settles(
-      diary,
-      misses,
-      terms,
-      trips_for(diary.bookings, listed[..at]),
-      terms.schedule.occasions(),
-    )
+    settles(diary, misses, terms, trips_for(diary.bookings, listed[..at]), terms.schedule.spans())
   }
 }
 
@@ -154,7 +148,7 @@ pub fn plan_with_swaps(answers: Answers, season: Season, swapped: [Weekend]) -> 
     invariant every booking in diary.bookings { booking.needs_every_night(diary.running.value) }
 
     terms = commitment.terms(answers.household, season)
-    asked = terms.schedule.occasions()
+    asked = terms.schedule.spans()
     spec before = diary
     missed = keep(edit diary, terms, asked)
     spec travelled = diary
@@ -211,7 +205,7 @@ pub fn Month.misses_for(self, id: Int) -> List<Miss> {
   @misses.filter(miss => miss.attempt.booking.commitment_id == id)
 }
 
-pub fn Month.kept(self, id: Int) -> Int { @bookings_for(id).sum(booking => booking.occasions.size) }
+pub fn Month.kept(self, id: Int) -> Int { @bookings_for(id).sum(booking => booking.spans.size) }
 
 // The shifts that need a relief doctor, in order.
 pub fn Month.relief(self) -> List<Shift> {

@@ -6,9 +6,7 @@ import ./samples
 import ./schedule { Schedule, Weeks }
 import ./season { Weather }
 
-fn Month.missed_days(self) -> List<Int> {
-  @misses.map(miss => day_of(miss.occasion.from) + 1).sorted()
-}
+fn Month.missed_days(self) -> List<Int> { @misses.map(miss => day_of(miss.span.from) + 1).sorted() }
 
 fn Month.night_days(self, person: Person) -> List<Int> {
   @diary.nights_away(person).map(night => night + 1).sorted()
@@ -42,7 +40,7 @@ test "the doctor only leaves a shift if relief has been asked for" {
   expect relief.map(shift => (shift.day + 1, shift.duty.name)) == [(17, "night"), (18, "surgery")]
 }
 
-test "relief goes to the earliest occasions, until it's used up" {
+test "relief goes to the earliest dates, until it's used up" {
   weekly = Commitment {
     ..samples.training,
     schedule: Schedule { ..samples.training.schedule, weeks: :all_four },

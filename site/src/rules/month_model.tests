@@ -204,7 +204,7 @@ fn done_online(terms: Terms, outings: [Outing], online_above: [Slot]) -> List<Sl
   })
 
   above = kept.filter(it => it.id != id) + online_above
-  asked = terms.schedule.occasions().map(hours => Slot { id, party, hours })
+  asked = terms.schedule.spans().map(hours => Slot { id, party, hours })
   asked.filter(slot => not kept.has(slot) and not is_busy(above, party, slot.hours))
 }
 
@@ -212,7 +212,7 @@ fn model_month(in_order: [Leg], answers: Answers, season: Season) -> (List<Outin
   var outings = List<Outing>(), online = List<Slot>()
   for commitment in answers.commitments.filter(it => it.applies_to(answers.household)) {
     terms = commitment.terms(answers.household, season)
-    free = terms.schedule.occasions().filter(hours => not is_busy(online, terms.party, hours))
+    free = terms.schedule.spans().filter(hours => not is_busy(online, terms.party, hours))
     dates = free.map(it => date_at(in_order, commitment.id, commitment.place, it))
     shared = nights_all_away(in_order, outings, terms.party)
     for first, date in dates {
@@ -266,7 +266,7 @@ fn expect_agreement(answers: Answers, season: Season) {
   in_order = timetable.running.sorted_by(leg => leg.departs)
   printed = timetable.printed.sorted_by(leg => leg.departs)
   (outings, online) = model_month(in_order, answers, season)
-  expect month.diary.bookings.map(it => (it.commitment_id, it.party, it.occasions, it.trip.away()))
+  expect month.diary.bookings.map(it => (it.commitment_id, it.party, it.spans, it.trip.away()))
     == outings.map(it => (it.id, it.party, it.dates.map(date => date.hours), it.away()))
 
   expect month.relief().map(shift => shift.span.from)
@@ -276,10 +276,7 @@ fn expect_agreement(answers: Answers, season: Season) {
   for person in Person.all {
     tours = month.diary.tours.filter(it => it.person == person).sorted_by(it => it.away().from)
     expect spells(in_order, outings, person) == tours.map(tour => {
-      Spell {
-        dates: tour.engagements.map(it => (it.commitment_id, it.occasion)),
-        legs: tour.legs(),
-      }
+      Spell { dates: tour.dates.map(it => (it.commitment_id, it.span)), legs: tour.legs() }
     })
 
     nights = nights_of(absences(in_order, outings, person))
@@ -294,7 +291,7 @@ fn expect_agreement(answers: Answers, season: Season) {
     shared = nights_all_away(in_order, above, commitment.terms(answers.household, season).party)
     own = outings.filter(it => it.id == commitment.id)
     expect score(month, [commitment]).kept == own.sum(it => it.dates.size)
-    expect outcomes(month, commitment).filter(it => it.fate == :online).map(it => it.occasion)
+    expect outcomes(month, commitment).filter(it => it.fate == :online).map(it => it.span)
       == online.filter(it => it.id == commitment.id).map(it => it.hours)
     expect month.nights_for(commitment.id)
       == nights_of(own.map(it => it.away())).count(night => not shared.has(night))

@@ -1,6 +1,6 @@
 // Whose nights are spent away, and why.
 import ./clock { day_of, days_a_month }
-import ./date { Engagement }
+import ./date { Date }
 import ./diary { Diary }
 import ./household { Household, Person }
 import ./month { Month }
@@ -19,8 +19,8 @@ pub data Night { day: Int, cause: Cause, bed: Place }
 // A night is planned if one of the tour's dates lasts until its midnight, and otherwise it's the
 // timetable's doing if no printed service would have avoided it.
 pub spec fn cause_of(tour: Tour, printed: [Leg], day: Int) -> Cause {
-  if tour.engagements.any(it => it.occasion.reaches_midnight(day)) { return :planned }
-  is_forced = any it in tour.engagements { forces_night(printed, it.place, it.occasion, day) }
+  if tour.dates.any(it => it.span.reaches_midnight(day)) { return :planned }
+  is_forced = any it in tour.dates { forces_night(printed, it.place, it.span, day) }
   if is_forced { :timetable } else { :gale }
 }
 
@@ -62,8 +62,8 @@ fn night_on(tour: Tour, printed: [Leg], day: Int) -> Night {
   claim result.day == day and result.cause == cause_of(tour, printed, day)
 
   // A long tour has many dates, and it's those nearest to a night that force it.
-  nearest_first = tour.engagements.sorted_by(it => (day_of(it.occasion.from) - day).abs())
-  cause = if tour.engagements.any(it => it.occasion.includes_night(day)) {
+  nearest_first = tour.dates.sorted_by(it => (day_of(it.span.from) - day).abs())
+  cause = if tour.dates.any(it => it.span.includes_night(day)) {
     Cause.planned
   } else if nearest_first.any(it => is_forced(it, printed, day)) {
     Cause.timetable
@@ -74,10 +74,10 @@ fn night_on(tour: Tour, printed: [Leg], day: Int) -> Night {
   Night { day, cause, bed: tour.bed(day) }
 }
 
-fn is_forced(engagement: Engagement, printed: [Leg], day: Int) -> Bool {
-  claim result == forces_night(printed, engagement.place, engagement.occasion, day)
+fn is_forced(date: Date, printed: [Leg], day: Int) -> Bool {
+  claim result == forces_night(printed, date.place, date.span, day)
 
-  trip = shortest_trip(printed, engagement.place, engagement.occasion)
+  trip = shortest_trip(printed, date.place, date.span)
   trip is none or (trip is some(shortest) and shortest.away().includes_night(day))
 }
 

@@ -54,13 +54,13 @@ fn soonest(in_order: [Leg], start: Place, ready: Int, end: Place) -> Int {
   reached[Int(end)]
 }
 
-fn model_nights(legs: [Leg], place: Place, occasions: [Span]) -> Set<Int> {
+fn model_nights(legs: [Leg], place: Place, spans: [Span]) -> Set<Int> {
   in_order = legs.sorted_by(leg => leg.departs)
   var nights = Set<Int>()
-  for occasion in occasions {
-    var leaves = day_of(occasion.from)
-    while soonest(in_order, :island, leaves * 1440, place) + 10 > occasion.from { leaves -= 1 }
-    home = soonest(in_order, place, occasion.until + 10, :island)
+  for span in spans {
+    var leaves = day_of(span.from)
+    while soonest(in_order, :island, leaves * 1440, place) + 10 > span.from { leaves -= 1 }
+    home = soonest(in_order, place, span.until + 10, :island)
     for day in leaves..day_of(home) { nights.add(day) }
   }
 
@@ -83,9 +83,9 @@ test "the nights and their causes match the model" (
   timetable = Timetable(season, weather)
   expect month.misses == []
   expect Set.of(nights.map(it => it.day))
-    == model_nights(timetable.running, place, schedule.occasions())
+    == model_nights(timetable.running, place, schedule.spans())
   expect Set.of(nights.filter(it => it.cause != :gale).map(it => it.day))
-    == model_nights(timetable.printed, place, schedule.occasions())
+    == model_nights(timetable.printed, place, schedule.spans())
 }
 
 test "relief frees a night on call, but only if the doctor is still on the island" {

@@ -7,7 +7,7 @@ import ./samples
 import ./schedule { Schedule }
 import ../words/bends { bends_text }
 
-// Each offer for the last of these commitments, with the number of occasions that it would lose.
+// Each offer for the last of these commitments, with the number of dates that it would lose.
 fn offered(commitments: [Commitment]) -> List<(Text, Int)> {
   commitment = commitments[commitments.size - 1]
   offers(Outlook(Answers { household: everyone, commitments }), commitment).map(offer => {

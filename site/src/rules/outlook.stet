@@ -15,16 +15,16 @@ pub table Fate | label: Str {
   lost         | "can't be kept"
 }
 
-// One occasion, with the trip that keeps it or the one that it would have taken.
-pub data Outcome { occasion: Span, fate: Fate, attempt: Attempt }
+// One date, with the trip that keeps it or the one that it would have taken.
+pub data Outcome { span: Span, fate: Fate, attempt: Attempt }
 
-// A commitment's occasions, in order.
+// A commitment's dates, in order.
 pub fn outcomes(month: Month, commitment: Commitment) -> List<Outcome> {
-  // An occasion is only called kept if a trip in the diary is there for it.
+  // A date is only called kept if a trip in the diary is there for it.
   claim every outcome in result {
     if outcome.fate == :kept {
       month.diary.bookings.has(outcome.attempt.booking)
-        and outcome.attempt.booking.occasions.has(outcome.occasion)
+        and outcome.attempt.booking.spans.has(outcome.span)
         and outcome.attempt.booking.is_possible(month.diary.running.value)
     }
   }
@@ -33,22 +33,20 @@ pub fn outcomes(month: Month, commitment: Commitment) -> List<Outcome> {
   spec own_trips = trips_of(month.diary.bookings, commitment.id)
   spec own_misses = misses_of(month.misses, commitment.id)
   claim is_permutation(
-    result.map(it => it.occasion),
-    own_trips.flat_map(it => it.occasions) + own_misses.map(it => it.occasion),
+    result.map(it => it.span),
+    own_trips.flat_map(it => it.spans) + own_misses.map(it => it.span),
   )
-  claim every i in 1..result.size { result[i - 1].occasion.from <= result[i].occasion.from }
+  claim every i in 1..result.size { result[i - 1].span.from <= result[i].span.from }
   claim every outcome in result {
     if outcome.fate == :kept {
       own_trips.has(outcome.attempt.booking)
     } else {
-      own_misses.any(miss => miss.occasion == outcome.occasion and miss.attempt == outcome.attempt)
+      own_misses.any(miss => miss.span == outcome.span and miss.attempt == outcome.attempt)
     }
   }
 
   claim every miss in own_misses {
-    result.any(
-      it => it.fate != :kept and it.occasion == miss.occasion and it.attempt == miss.attempt
-    )
+    result.any(it => it.fate != :kept and it.span == miss.span and it.attempt == miss.attempt)
   }
 
   // A miss is done online only if that was agreed, and never by the doctor or the younger children.
@@ -60,7 +58,7 @@ pub fn outcomes(month: Month, commitment: Commitment) -> List<Outcome> {
 
   // It's done online just when the diary has set its hours aside.
   claim every outcome in result {
-    date = Miss { occasion: outcome.occasion, attempt: outcome.attempt }.online()
+    date = Miss { span: outcome.span, attempt: outcome.attempt }.online()
     outcome.fate == :kept
       or (outcome.fate == :online)
         == (commitment.bends.has(:online) and month.diary.online.has(date))
@@ -70,31 +68,31 @@ pub fn outcomes(month: Month, commitment: Commitment) -> List<Outcome> {
   missed = month.misses_for(commitment.id).map(miss => {
     is_online = commitment.bends.has(:online) and month.diary.online.has(miss.online())
     Outcome {
-      occasion: miss.occasion,
+      span: miss.span,
       fate: if is_online { :online } else { :lost },
       attempt: miss.attempt,
     }
   })
 
-  prove missed.map(it => it.occasion) == own_misses.map(it => it.occasion)
+  prove missed.map(it => it.span) == own_misses.map(it => it.span)
   spec all = kept + missed
-  in_order = (kept + missed).sorted_by(outcome => outcome.occasion.from)
+  in_order = (kept + missed).sorted_by(outcome => outcome.span.from)
   prove every outcome in in_order { all.has(outcome) }
   in_order
 }
 
 fn kept_by(bookings: [Booking]) -> List<Outcome> {
-  claim result.map(it => it.occasion) == bookings.flat_map(it => it.occasions)
+  claim result.map(it => it.span) == bookings.flat_map(it => it.spans)
   claim every outcome in result {
     outcome.fate == :kept
       and bookings.has(outcome.attempt.booking)
-      and outcome.attempt.booking.occasions.has(outcome.occasion)
+      and outcome.attempt.booking.spans.has(outcome.span)
   }
 
   var kept = List<Outcome>()
   for booking in bookings {
     attempt = Attempt { booking, is_too_long: false, refusal: none }
-    kept.append(booking.occasions.map(occasion => Outcome { occasion, fate: :kept, attempt }))
+    kept.append(booking.spans.map(span => Outcome { span, fate: :kept, attempt }))
   }
 
   kept
@@ -110,13 +108,12 @@ pub fn groups(month: Month, outcome: Outcome) -> List<Group> {
   var found = List<Group>()
   for person in booking.party {
     tour = if outcome.fate == :kept {
-      month.diary.tour_for(person, booking.engagement(outcome.occasion))
-        else panic("a kept date has no tour")
+      month.diary.tour_for(person, booking.date(outcome.span)) else panic("a kept date has no tour")
     } else {
       booking.alone(person)
     }
 
-    if found.find_where(group => group.tour.engagements == tour.engagements) is some(position) {
+    if found.find_where(group => group.tour.dates == tour.dates) is some(position) {
       found[position].party.push(person)
     } else {
       found.push(Group { party: [person], tour })
@@ -161,7 +158,7 @@ pub fn Outlook.new(answers: Answers) -> Outlook {
 
 pub fn Outlook.month(self, season: Season) -> read Month { @months[Int(season)] }
 
-// How many occasions of these commitments can't be kept, in the two months together.
+// How many dates of these commitments can't be kept, in the two months together.
 pub fn Outlook.lost(self, commitments: [Commitment]) -> Int {
   @months.sum(month => score(month, commitments).lost)
 }

@@ -63,7 +63,7 @@ fn times_away(outlook: Outlook, month: Month, person: Person) -> List<Span> {
   kept =
     outlook.answers.current().flat_map(it => outcomes(month, it)).filter(it => it.fate == :kept)
   tours = kept.filter(it => it.attempt.booking.party.has(person)).map(outcome => {
-    month.diary.tour_for(person, outcome.attempt.booking.engagement(outcome.occasion))
+    month.diary.tour_for(person, outcome.attempt.booking.date(outcome.span))
       else panic("a kept date has no tour")
   })
 
@@ -108,8 +108,8 @@ test "any household keeps to the rules" (
     }
 
     for commitment in outlook.answers.current() {
-      asked = commitment.terms(outlook.answers.household, month.season).schedule.occasions()
-      expect outcomes(month, commitment).map(it => it.occasion) == asked
+      asked = commitment.terms(outlook.answers.household, month.season).schedule.spans()
+      expect outcomes(month, commitment).map(it => it.span) == asked
     }
   }
 }

@@ -1,8 +1,8 @@
-// Tries each occasion of a commitment against a diary, and books those that can be kept.
+// Tries each date of a commitment against a diary, and books those that can be kept.
 import ./booking { Booking }
 import ./clock { Span }
 import ./commitment { Terms }
-import ./date { Engagement, OnlineDate }
+import ./date { Date }
 import ./diary { Diary, leaves_time_for_all }
 import ./refusal { Refusal, clash_of, refusal_of }
 import ./route { Leg }
@@ -12,18 +12,15 @@ import ./trip { Trip, off_the_timetable, shortest_trip }
 
 part proofs/planner
 
-// The shortest trip that would keep some occasions, and whatever stands in its way.
+// The shortest trip that would keep some dates, and whatever stands in its way.
 pub data Attempt { booking: Booking, is_too_long: Bool, refusal: Refusal? }
 
 fn Attempt.works(self) -> Bool { not @is_too_long and @refusal is none }
 
-// An occasion that no trip keeps. It may still be done online.
-pub data Miss { occasion: Span, attempt: Attempt }
+// A date that no trip keeps. It may still be done online.
+pub data Miss { span: Span, attempt: Attempt }
 
-pub fn Miss.online(self) -> OnlineDate {
-  booking = @attempt.booking
-  OnlineDate { commitment_id: booking.commitment_id, party: booking.party, occasion: @occasion }
-}
+pub fn Miss.online(self) -> Date { @attempt.booking.date(@span) }
 
 pub spec fn suits(booking: Booking, terms: Terms) -> Bool {
   booking.commitment_id == terms.commitment_id
@@ -67,10 +64,10 @@ pub spec fn is_within_terms(
 }
 
 // Whether `rival` clashes with another commitment's trip, or overlaps one of its own commitment's
-// without taking over all of that trip's occasions.
+// without taking over all of that trip's dates.
 pub spec fn would_cost(rival: Booking, kept: Booking, running: [Leg]) -> Bool {
   if kept.commitment_id != rival.commitment_id { return rival.clashes_with(kept, running) }
-  rival.meets(kept) and not every occasion in kept.occasions { rival.occasions.has(occasion) }
+  rival.meets(kept) and not every span in kept.spans { rival.spans.has(span) }
 }
 
 // Whether `rival` would join another commitment's trip, while the younger children are on it or are
@@ -82,7 +79,7 @@ pub spec fn involves_the_children(rival: Booking, diary: Diary) -> Bool {
       or others.any(it => it.party.has(:children) and it.trip.away().overlaps(rival.trip.away())))
 }
 
-// Whether a trip for any of the occasions asked for could go in the diary, at no cost to the rest.
+// Whether a trip for any of the dates asked for could go in the diary, at no cost to the rest.
 pub spec fn could_be_added(
   rival: Booking,
   diary: Diary,
@@ -91,15 +88,15 @@ pub spec fn could_be_added(
   asked: [Span],
 ) -> Bool {
   is_within_terms(rival, diary, terms, above)
-    and every occasion in rival.occasions { asked.has(occasion) }
+    and every span in rival.spans { asked.has(span) }
     and every kept in diary.bookings { not would_cost(rival, kept, diary.running.value) }
     and every date in diary.online { not rival.interrupts(date) }
     and not involves_the_children(rival, diary)
 }
 
 // Books what it can, and returns the rest. The diary has the commitments above this one.
-pub fn keep(edit diary: Diary, terms: Terms, occasions: [Span]) -> List<Miss> {
-  proved require are_in_turn(occasions)
+pub fn keep(edit diary: Diary, terms: Terms, spans: [Span]) -> List<Miss> {
+  proved require are_in_turn(spans)
   claim diary.running == old diary.running and diary.rota == old diary.rota
   claim diary.relief_limit == old diary.relief_limit and diary.online == old diary.online
 
@@ -109,20 +106,20 @@ pub fn keep(edit diary: Diary, terms: Terms, occasions: [Span]) -> List<Miss> {
       or (suits(booking, terms) and booking.extra_nights(old diary.bookings) <= terms.extra_nights)
   }
 
-  // No occasion is lost or counted twice.
-  claim diary.occasions_kept() + result.size == old diary.occasions_kept() + occasions.size
+  // No date is lost or counted twice.
+  claim diary.dates_kept() + result.size == old diary.dates_kept() + spans.size
 
-  // The trips that were there stay as they were, and each occasion is kept or missed exactly once.
+  // The trips that were there stay as they were, and each date is kept or missed exactly once.
   spec before = old diary.bookings.size
   claim before <= diary.bookings.size and diary.bookings[..before] == old diary.bookings
   claim every booking in diary.bookings[before..] { suits(booking, terms) }
   claim is_permutation(
-    diary.bookings[before..].flat_map(it => it.occasions) + result.map(it => it.occasion),
-    occasions,
+    diary.bookings[before..].flat_map(it => it.spans) + result.map(it => it.span),
+    spans,
   )
   claim every miss in result { suits(miss.attempt.booking, terms) }
 
-  // No trip is longer than its occasions need, or takes a night that they could do without.
+  // No trip is longer than its dates need, or takes a night that they could do without.
   claim every booking in diary.bookings[before..] { booking.is_snug(diary.running.value) }
   claim every booking in diary.bookings[before..] { booking.needs_every_night(diary.running.value) }
 
@@ -133,28 +130,28 @@ pub fn keep(edit diary: Diary, terms: Terms, occasions: [Span]) -> List<Miss> {
         and any booking in diary.bookings[before..] { booking.takes_doctor_from(shift) })
   }
 
-  // No trip within the terms keeps an occasion that's missed, unless it costs one that's kept.
+  // No trip within the terms keeps a date that's missed, unless it costs one that's kept.
   spec is_first_try = terms.party.size > 0
     and every booking in old diary.bookings { booking.commitment_id != terms.commitment_id }
   claim every rival: Booking {
-    if is_first_try and could_be_added(rival, diary, terms, old diary.bookings, occasions) {
-      every miss in result { not rival.occasions.has(miss.occasion) }
+    if is_first_try and could_be_added(rival, diary, terms, old diary.bookings, spans) {
+      every miss in result { not rival.spans.has(miss.span) }
     }
   }
 
   above = copy diary.bookings
-  (clear, clashes) = set_clashes_aside(diary, terms, occasions)
+  (clear, clashes) = set_clashes_aside(diary, terms, spans)
   var misses = List<Miss>(), at = 0
 
-  // The latest trip isn't booked until we know that they can get home before the next occasion.
+  // The latest trip isn't booked until we know that they can get home before the next date.
   var open: Booking? = none
   while at < clear.size {
-    invariant diary.occasions_kept() + (open?.occasions.size else 0) + misses.size
-      == old diary.occasions_kept() + at
+    invariant diary.dates_kept() + (open?.spans.size else 0) + misses.size
+      == old diary.dates_kept() + at
 
-    // Only this commitment's trips are added, and they account for its occasions and its relief.
+    // Only this commitment's trips are added, and they account for its dates and its relief.
     invariant before <= diary.bookings.size and diary.bookings[..before] == old diary.bookings
-    invariant accounts_for(diary.bookings[before..], open?.occasions else [], misses, clear[..at])
+    invariant accounts_for(diary.bookings[before..], open?.spans else [], misses, clear[..at])
     invariant has_only_agreed_relief(old diary, diary, terms)
 
     invariant every booking in diary.bookings[before..] {
@@ -164,13 +161,13 @@ pub fn keep(edit diary: Diary, terms: Terms, occasions: [Span]) -> List<Miss> {
     invariant if open is some(booking) {
       is_allowed(booking, diary, terms, above)
         and booking.needs_every_night(diary.running.value)
-        and every occasion in booking.occasions { clear[..at].has(occasion) }
+        and every span in booking.spans { clear[..at].has(span) }
     }
 
     invariant if is_first_try { is_on_course(diary, terms, above, clear, at, open, misses) }
 
-    occasion = clear[at]
-    if open is some(booking) and can_go_home_before(diary, booking, occasion) {
+    span = clear[at]
+    if open is some(booking) and can_go_home_before(diary, booking, span) {
       spec unbooked = diary
       diary.book(booking)
       proof booking_is_accounted_for(
@@ -189,25 +186,25 @@ pub fn keep(edit diary: Diary, terms: Terms, occasions: [Span]) -> List<Miss> {
       open = none
     }
 
-    so_far = open?.occasions else []
-    attempt = attempt_at(diary, terms, above, so_far + [occasion])
-    proof joining_needs_every_night(open, occasion, attempt.booking, diary.running.value)
+    so_far = open?.spans else []
+    attempt = attempt_at(diary, terms, above, so_far + [span])
+    proof joining_needs_every_night(open, span, attempt.booking, diary.running.value)
     if staying_on(diary, terms, above, attempt, clear[at + 1..]) is some(booking) {
       proof if is_first_try {
         keeping_stays_on_course(diary, terms, above, clear, at, open, misses, booking)
       }
 
-      spec next = at + booking.occasions.size - so_far.size
+      spec next = at + booking.spans.size - so_far.size
       proof keeping_is_accounted_for(
         diary.bookings[before..],
         so_far,
-        booking.occasions,
+        booking.spans,
         misses,
         clear,
         at,
         next,
       )
-      at += booking.occasions.size - so_far.size
+      at += booking.spans.size - so_far.size
       open = booking
     } else {
       proof if is_first_try {
@@ -215,7 +212,7 @@ pub fn keep(edit diary: Diary, terms: Terms, occasions: [Span]) -> List<Miss> {
       }
 
       proof missing_is_accounted_for(diary.bookings[before..], so_far, misses, attempt, clear, at)
-      misses.push(Miss { occasion, attempt })
+      misses.push(Miss { span, attempt })
       at += 1
     }
   }
@@ -229,9 +226,9 @@ pub fn keep(edit diary: Diary, terms: Terms, occasions: [Span]) -> List<Miss> {
     }
   }
 
-  proof all_are_accounted_for(diary.bookings[before..], misses, clear, clashes, occasions)
+  proof all_are_accounted_for(diary.bookings[before..], misses, clear, clashes, spans)
   proof if is_first_try {
-    clashes_have_no_rival(diary, terms, above, occasions, clear, clashes)
+    clashes_have_no_rival(diary, terms, above, spans, clear, clashes)
   }
 
   clashes + misses
@@ -261,44 +258,44 @@ pub fn go_online(edit diary: Diary, terms: Terms, misses: [Miss]) {
 
 // A date that clashes does so whichever others are kept. With those out of the way, a trip can stay
 // on past one for a later date.
-fn set_clashes_aside(diary: Diary, terms: Terms, occasions: [Span]) -> (List<Span>, List<Miss>) {
-  proved require are_in_turn(occasions)
+fn set_clashes_aside(diary: Diary, terms: Terms, spans: [Span]) -> (List<Span>, List<Miss>) {
+  proved require are_in_turn(spans)
   claim are_in_turn(result.0)
-  claim is_permutation(result.0 + result.1.map(it => it.occasion), occasions)
-  claim every occasion in result.0 {
-    is_clear(occasion, terms, diary.bookings, diary.online, diary.running.value)
+  claim is_permutation(result.0 + result.1.map(it => it.span), spans)
+  claim every span in result.0 {
+    is_clear(span, terms, diary.bookings, diary.online, diary.running.value)
   }
 
   claim every miss in result.1 {
     suits(miss.attempt.booking, terms)
-      and always_clashes(miss.occasion, terms, diary.bookings, diary.online, diary.running.value)
+      and always_clashes(miss.span, terms, diary.bookings, diary.online, diary.running.value)
   }
 
   has_other_dates = terms.party.any(person => {
     diary.bookings.any(it => it.party.has(person)) or diary.online.any(it => it.party.has(person))
   })
 
-  if not has_other_dates { return (occasions, []) }
+  if not has_other_dates { return (spans, []) }
 
   var clear = List<Span>(), clashes = List<Miss>()
-  for at, occasion in occasions {
-    invariant are_in_turn(clear) and every earlier in clear { occasions[..at].has(earlier) }
-    invariant is_permutation(clear + clashes.map(it => it.occasion), occasions[..at])
+  for at, span in spans {
+    invariant are_in_turn(clear) and every earlier in clear { spans[..at].has(earlier) }
+    invariant is_permutation(clear + clashes.map(it => it.span), spans[..at])
 
-    alone = booking_for(diary, terms, [occasion])
-    proof one_date_decides(alone, occasion, terms, diary)
+    alone = booking_for(diary, terms, [span])
+    proof one_date_decides(alone, span, terms, diary)
     if clash_of(diary, alone) is none {
-      clear.push(occasion)
+      clear.push(span)
     } else {
-      clashes.push(Miss { occasion, attempt: attempt_at(diary, terms, diary.bookings, [occasion]) })
+      clashes.push(Miss { span, attempt: attempt_at(diary, terms, diary.bookings, [span]) })
     }
   }
 
   (clear, clashes)
 }
 
-// The attempt's trip, kept up for as few of the later occasions as make it work. A longer trip can
-// have fewer extra nights, since a night isn't extra if a later occasion takes it anyway.
+// The attempt's trip, kept up for as few of the later dates as make it work. A longer trip can
+// have fewer extra nights, since a night isn't extra if a later date takes it anyway.
 fn staying_on(
   diary: Diary,
   terms: Terms,
@@ -310,11 +307,11 @@ fn staying_on(
   proved require attempt.booking.needs_every_night(diary.running.value)
   proved require are_in_turn(later) and every next in later { comes_before(attempt.booking, next) }
   claim if result is some(booking) {
-    added = booking.occasions.size - attempt.booking.occasions.size
+    added = booking.spans.size - attempt.booking.spans.size
     is_allowed(booking, diary, terms, above)
       and booking.needs_every_night(diary.running.value)
       and 0 <= added <= later.size
-      and booking.occasions == attempt.booking.occasions + later[..added]
+      and booking.spans == attempt.booking.spans + later[..added]
   }
 
   claim if result is none {
@@ -327,7 +324,7 @@ fn staying_on(
     if extends(rival, attempt.booking, later, diary, terms, above) {
       attempt.refusal is none
         and attempt.booking.extra_nights_besides(later, above) <= terms.extra_nights
-        and (not attempt.is_too_long or any occasion in later { rival.occasions.has(occasion) })
+        and (not attempt.is_too_long or any span in later { rival.spans.has(span) })
     }
   } by {
     longer_is_no_easier(rival, attempt, later, diary, terms, above)
@@ -337,7 +334,7 @@ fn staying_on(
   if attempt.refusal is not none { return none }
   if attempt.booking.extra_nights_besides(later, above) > terms.extra_nights { return none }
 
-  longer = attempt_at(diary, terms, above, attempt.booking.occasions + [try later.first()])
+  longer = attempt_at(diary, terms, above, attempt.booking.spans + [try later.first()])
   proof too_soon_to_go_home(attempt.booking, later, above, diary.running.value)
   proof joining_needs_every_night(attempt.booking, later[0], longer.booking, diary.running.value)
 
@@ -352,12 +349,12 @@ fn can_go_home_before(diary: Diary, booking: Booking, next: Span) -> Bool {
   booking.trip.away().until <= trip.away().from
 }
 
-fn attempt_at(diary: Diary, terms: Terms, above: [Booking], occasions: [Span]) -> Attempt {
-  require occasions.size > 0
-  proved require are_in_turn(occasions)
-  claim result.is_true_of(diary, terms, above) and result.booking.occasions == occasions
+fn attempt_at(diary: Diary, terms: Terms, above: [Booking], spans: [Span]) -> Attempt {
+  require spans.size > 0
+  proved require are_in_turn(spans)
+  claim result.is_true_of(diary, terms, above) and result.booking.spans == spans
 
-  booking = booking_for(diary, terms, occasions)
+  booking = booking_for(diary, terms, spans)
   Attempt {
     booking,
     is_too_long: booking.extra_nights(above) > terms.extra_nights,
@@ -365,14 +362,14 @@ fn attempt_at(diary: Diary, terms: Terms, above: [Booking], occasions: [Span]) -
   }
 }
 
-fn booking_for(diary: Diary, terms: Terms, occasions: [Span]) -> Booking {
-  proved require occasions.size > 0 and are_in_turn(occasions)
+fn booking_for(diary: Diary, terms: Terms, spans: [Span]) -> Booking {
+  proved require spans.size > 0 and are_in_turn(spans)
   claim result.is_possible(diary.running.value) and result.is_snug(diary.running.value)
-  claim suits(result, terms) and result.occasions == occasions
+  claim suits(result, terms) and result.spans == spans
 
-  stay = covering(occasions)
+  stay = covering(spans)
   trip = shortest_trip(diary.running.value, terms.place, stay) else off_the_timetable()
-  Booking { commitment_id: terms.commitment_id, party: terms.party, occasions, trip }
+  Booking { commitment_id: terms.commitment_id, party: terms.party, spans, trip }
 }
 
 fn covering(spans: [Span]) -> Span {

@@ -3,7 +3,7 @@
 // plain words, and says where its proof stops.
 import ./booking { Booking, can_keep_both, carries_out }
 import ./commitment { Commitment, nights_agreed }
-import ./date { Engagement, OnlineDate }
+import ./date { Date }
 import ./diary { Diary, is_away_for_a_booking }
 import ./household { Person }
 import ./month { misses_of, settles, trips_for }
@@ -37,8 +37,8 @@ pub proof fn the_island_always_has_a_doctor(diary: Diary, minute: Int) {
 // the timetables screen promises, written out so that a slip in the rules can't change them too.
 pub proof fn nobody_misses_the_way_home(diary: Diary) {
   claim every tour in diary.tours {
-    every engagement in tour.engagements {
-      at_the_stop = engagement.occasion.until + 10
+    every date in tour.dates {
+      at_the_stop = date.span.until + 10
       notice = if tour.last().place == :port { 20 } else { 10 }
       at_the_stop + notice <= tour.homeward[0].departs
     }
@@ -61,7 +61,7 @@ pub proof fn nobody_is_late(diary: Diary) {
     at_the_door = last.departs + minutes_on_board(last.hop.mode) + 10
     first.hop.from() == :island
       and last.hop.to() == tour.first().place
-      and every engagement in tour.engagements { at_the_door <= engagement.occasion.from }
+      and every date in tour.dates { at_the_door <= date.span.from }
   } by {
     dates_are_in_order(tour, diary.running.value)
   }
@@ -87,18 +87,16 @@ pub proof fn nobody_misses_a_change(diary: Diary) {
 // Being expected at the next date with no way to get there, or at two at once.
 pub proof fn nobody_is_in_two_places(diary: Diary) {
   claim every tour in diary.tours {
-    every i, legs in tour.between {
-      is_in_time(tour.engagements[i], legs, tour.engagements[i + 1])
-    }
+    every i, legs in tour.between { is_in_time(tour.dates[i], legs, tour.dates[i + 1]) }
   } by {
-    prove leads_on(tour.engagements[i], legs, tour.engagements[i + 1], diary.running.value)
+    prove leads_on(tour.dates[i], legs, tour.dates[i + 1], diary.running.value)
   }
 
   claim every one in diary.bookings {
     every other in diary.bookings {
       if one.commitment_id != other.commitment_id and one.party.any(it => other.party.has(it)) {
-        every first in one.occasions {
-          every next in other.occasions { next.from < first.from or first.until + 10 <= next.from }
+        every first in one.spans {
+          every next in other.spans { next.from < first.from or first.until + 10 <= next.from }
         }
       }
     }
@@ -108,18 +106,17 @@ pub proof fn nobody_is_in_two_places(diary: Diary) {
   }
 }
 
-spec fn is_in_time(first: Engagement, legs: [Leg], next: Engagement) -> Bool {
+spec fn is_in_time(first: Date, legs: [Leg], next: Date) -> Bool {
   if legs.size == 0 {
     return first.place == next.place
-      and (first.commitment_id == next.commitment_id
-        or first.occasion.until + 10 <= next.occasion.from)
+      and (first.commitment_id == next.commitment_id or first.span.until + 10 <= next.span.from)
   }
 
   last = legs[legs.size - 1]
   legs[0].hop.from() == first.place
-    and first.occasion.until + 10 + 10 <= legs[0].departs
+    and first.span.until + 10 + 10 <= legs[0].departs
     and last.hop.to() == next.place
-    and last.departs + minutes_on_board(last.hop.mode) + 10 <= next.occasion.from
+    and last.departs + minutes_on_board(last.hop.mode) + 10 <= next.span.from
 }
 
 // The younger children being off the island, for any minute at all, with no adult in the same
@@ -154,12 +151,12 @@ pub spec fn trips_above(outlook: Outlook, season: Season, commitment: Commitment
   trips_for(outlook.month(season).diary.bookings, listed[..(listed.find(commitment) else 0)])
 }
 
-// `Commitment.terms` and `Schedule.occasions` have claims that say which dates are asked for.
+// `Commitment.terms` and `Schedule.spans` have claims that say which dates are asked for.
 pub proof fn every_date_is_answered_once(outlook: Outlook, season: Season, commitment: Commitment) {
   require outlook.answers.is_numbered() and outlook.answers.current().has(commitment)
 
-  spec asked = commitment.terms(outlook.answers.household, season).schedule.occasions()
-  claim outcomes(outlook.month(season), commitment).map(it => it.occasion) == asked
+  spec asked = commitment.terms(outlook.answers.household, season).schedule.spans()
+  claim outcomes(outlook.month(season), commitment).map(it => it.span) == asked
 
   month = outlook.month(season)
   prove settles(
@@ -169,7 +166,7 @@ pub proof fn every_date_is_answered_once(outlook: Outlook, season: Season, commi
     trips_above(outlook, season, commitment),
     asked,
   )
-  answered = outcomes(month, commitment).map(it => it.occasion)
+  answered = outcomes(month, commitment).map(it => it.span)
   prove is_permutation(answered, asked)
   prove answered.sorted((a, b) => a.from < b.from)
 }
@@ -193,7 +190,7 @@ pub proof fn the_right_people_go_to_the_right_place(
 
   month = outlook.month(season)
   terms = commitment.terms(outlook.answers.household, season)
-  prove settles(month.diary, month.misses, terms, above, terms.schedule.occasions())
+  prove settles(month.diary, month.misses, terms, above, terms.schedule.spans())
   prove every outcome in outcomes(month, commitment) {
     suits(outcome.attempt.booking, terms)
       and (outcome.fate != :kept
@@ -208,7 +205,7 @@ pub proof fn every_traveller_has_a_tour(outlook: Outlook, season: Season, commit
     booking = outcome.attempt.booking
     every person in booking.party {
       outcome.fate != :kept
-        or (month.diary.tour_for(person, booking.engagement(outcome.occasion)) is some(tour)
+        or (month.diary.tour_for(person, booking.date(outcome.span)) is some(tour)
           and tour.is_possible(month.diary.running.value))
     }
   }
@@ -228,7 +225,7 @@ pub proof fn nobody_has_two_dates_at_once(
   claim every first in outcomes(month, one) {
     every second in outcomes(month, other) {
       if takes_up(first, person) and takes_up(second, person) {
-        first.occasion.until <= second.occasion.from or second.occasion.until <= first.occasion.from
+        first.span.until <= second.span.from or second.span.until <= first.span.from
       }
     }
   } by {
@@ -244,15 +241,15 @@ spec fn takes_up(outcome: Outcome, person: Person) -> Bool {
 
 spec fn is_in_diary(outcome: Outcome, diary: Diary) -> Bool {
   booking = outcome.attempt.booking
-  (diary.bookings.has(booking) and booking.occasions.has(outcome.occasion))
-    or diary.online.has(Miss { occasion: outcome.occasion, attempt: outcome.attempt }.online())
+  (diary.bookings.has(booking) and booking.spans.has(outcome.span))
+    or diary.online.has(Miss { span: outcome.span, attempt: outcome.attempt }.online())
 }
 
 proof fn diary_has_no_overlap(diary: Diary, first: Outcome, second: Outcome, person: Person) {
   require is_in_diary(first, diary) and is_in_diary(second, diary)
   require takes_up(first, person) and takes_up(second, person)
   require first.attempt.booking.commitment_id != second.attempt.booking.commitment_id
-  claim not first.occasion.overlaps(second.occasion)
+  claim not first.span.overlaps(second.span)
 
   nobody_is_in_two_places(diary)
 }
@@ -269,9 +266,9 @@ pub proof fn no_date_is_given_up_needlessly(
   spec month = outlook.month(season)
   spec terms = commitment.terms(outlook.answers.household, season)
   spec above = trips_above(outlook, season, commitment)
-  claim if could_be_added(rival, month.diary, terms, above, terms.schedule.occasions()) {
+  claim if could_be_added(rival, month.diary, terms, above, terms.schedule.spans()) {
     every outcome in outcomes(month, commitment) {
-      outcome.fate == :kept or not rival.occasions.has(outcome.occasion)
+      outcome.fate == :kept or not rival.spans.has(outcome.span)
     }
   }
 }
@@ -288,7 +285,7 @@ pub proof fn only_a_clash_stops_a_date_going_online(
   spec month = outlook.month(season)
   claim every outcome in outcomes(month, commitment) {
     party = outcome.attempt.booking.party
-    date = OnlineDate { commitment_id: commitment.id, party, occasion: outcome.occasion }
+    date = outcome.attempt.booking.date(outcome.span)
     if outcome.fate == :lost {
       party.has(:doctor) or party.has(:children) or not month.diary.is_free_for(date)
     }
@@ -296,11 +293,11 @@ pub proof fn only_a_clash_stops_a_date_going_online(
 
   terms = commitment.terms(outlook.answers.household, season)
   above = trips_above(outlook, season, commitment)
-  prove settles(month.diary, month.misses, terms, above, terms.schedule.occasions())
+  prove settles(month.diary, month.misses, terms, above, terms.schedule.spans())
 }
 
 // The two promises above go by the diary, which sets no hours aside that the verdict doesn't show.
-pub proof fn every_online_date_is_shown(outlook: Outlook, season: Season, date: OnlineDate) {
+pub proof fn every_online_date_is_shown(outlook: Outlook, season: Season, date: Date) {
   spec month = outlook.month(season)
   spec owner = outlook.answers.current()
     .first_where(it => it.id == date.commitment_id and it.bends.has(:online))
@@ -310,7 +307,7 @@ pub proof fn every_online_date_is_shown(outlook: Outlook, season: Season, date: 
   claim owner is not none
   claim if owner is some(commitment) {
     outcomes(month, commitment).any(it => {
-      it.fate == :online and it.occasion == date.occasion and it.attempt.booking.party == date.party
+      it.fate == :online and it.span == date.span and it.attempt.booking.party == date.party
     })
   }
 
@@ -433,15 +430,15 @@ pub proof fn every_night_away_is_explained(outlook: Outlook, season: Season, per
   claim every night in nights_away(month, person) {
     month.diary.tour_on(person, night.day) is some(tour)
       and night.cause == cause_of(tour, month.timetable.printed, night.day)
-      and any it in tour.engagements {
-        forces_night(month.diary.running.value, it.place, it.occasion, night.day)
+      and any it in tour.dates {
+        forces_night(month.diary.running.value, it.place, it.span, night.day)
       }
   }
 
   prove every tour in month.diary.tours {
     every night in tour.away().from.floor_div(1440)..tour.away().until.floor_div(1440) {
-      any it in tour.engagements {
-        forces_night(month.diary.running.value, it.place, it.occasion, night)
+      any it in tour.dates {
+        forces_night(month.diary.running.value, it.place, it.span, night)
       }
     }
   } by {

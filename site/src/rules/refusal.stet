@@ -1,6 +1,6 @@
 // Why a diary won't take a trip. Nothing here can change the diary.
 import ./booking { Booking }
-import ./date { OnlineDate }
+import ./date { Date }
 import ./diary { Diary, dates_can_be_kept }
 import ./household { Person }
 import ./tour { are_children_accompanied, children_have_an_adult, tour_of }
@@ -8,7 +8,7 @@ import ./tour { are_children_accompanied, children_have_an_adult, tour_of }
 // It doesn't say which shifts lack cover or how much is left, since later trips change both.
 pub type Refusal =
   | same_time(Booking)
-  | online_then(OnlineDate)
+  | online_then(Date)
   | too_soon_after(Booking)
   | too_soon_before(Booking)
   | no_adult(Booking)
@@ -94,7 +94,7 @@ fn go_together(diary: Diary, booking: Booking, other: Booking) -> Bool {
 
   pair = [booking, other]
   tours = Person.all.filter_map(person => {
-    dates = pair.filter(it => it.party.has(person)).flat_map(it => it.engagements())
+    dates = pair.filter(it => it.party.has(person)).flat_map(it => it.dates())
     proof dates_can_be_kept(diary, booking, person, dates)
     if dates.is_empty() { none } else { tour_of(diary.running.value, person, dates) }
   })

@@ -62,12 +62,12 @@ pub fn without_unreachable_hours(
     terms = commitment.bent(bends).terms(outlook.answers.household, season)
     month = outlook.month(season)
     above = month.above(commitment.id)
-    terms.schedule.occasions().any(occasion => {
-      trip = shortest_trip(month.timetable.printed, terms.place, occasion) else return false
+    terms.schedule.spans().any(span => {
+      trip = shortest_trip(month.timetable.printed, terms.place, span) else return false
       booking = Booking {
         commitment_id: commitment.id,
         party: copy terms.party,
-        occasions: [occasion],
+        spans: [span],
         trip,
       }
 
@@ -98,7 +98,7 @@ fn is_worth_going(asked: Schedule, from: Int, until: Int) -> Bool {
 // The times of day from which and until which someone could be there, on all the days that fail,
 // without travelling on another day.
 fn reach(month: Month, commitment: Commitment) -> Span? {
-  missed = month.misses_for(commitment.id).map(miss => miss.occasion)
+  missed = month.misses_for(commitment.id).map(miss => miss.span)
   printed = month.timetable.printed
   Span {
     from: try missed

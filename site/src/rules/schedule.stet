@@ -42,35 +42,34 @@ spec fn Weeks.include(self, week: Int) -> Bool {
 }
 
 // Whether this is one of the dates that the form's answers describe. Day 0 is a Monday.
-pub spec fn Schedule.asks_for(self, occasion: Span) -> Bool {
-  day = occasion.from.floor_div(1440)
+pub spec fn Schedule.asks_for(self, span: Span) -> Bool {
+  day = span.from.floor_div(1440)
   0 <= day < 28
     and @weekdays.any(weekday => Int(weekday) == day % 7)
     and @weeks.include(day / 7 + 1)
-    and occasion.from == day * 1440 + @from
-    and occasion.until == (day + @nights) * 1440 + @until
+    and span.from == day * 1440 + @from
+    and span.until == (day + @nights) * 1440 + @until
 }
 
-// Whether each occasion takes some time, and begins and ends later than those before it.
-pub spec fn are_in_turn(occasions: [Span]) -> Bool {
-  every later in 0..occasions.size {
-    occasions[later].from < occasions[later].until and every earlier in 0..later {
-      occasions[earlier].from < occasions[later].from
-        and occasions[earlier].until < occasions[later].until
+// Whether each date takes some time, and begins and ends later than those before it.
+pub spec fn are_in_turn(spans: [Span]) -> Bool {
+  every later in 0..spans.size {
+    spans[later].from < spans[later].until and every earlier in 0..later {
+      spans[earlier].from < spans[later].from and spans[earlier].until < spans[later].until
     }
   }
 }
 
 // Each time that it comes round in the month, in order.
-pub fn Schedule.occasions(self) -> List<Span> {
-  claim every occasion: Span { result.has(occasion) == @asks_for(occasion) }
+pub fn Schedule.spans(self) -> List<Span> {
+  claim every span: Span { result.has(span) == @asks_for(span) }
   claim are_in_turn(result)
 
   days = List.filled_by(days_a_month, day => day)
   prove every day in 0..days_a_month { days[day] == day and days.has(day) }
   chosen = days.filter(day => @falls_on(day))
-  prove every occasion: Span {
-    if @asks_for(occasion) { chosen.has(occasion.from.floor_div(1440)) }
+  prove every span: Span {
+    if @asks_for(span) { chosen.has(span.from.floor_div(1440)) }
   }
 
   chosen.map(day => Span { from: minute_of(day, @from), until: minute_of(day + @nights, @until) })

@@ -23,20 +23,20 @@ pub Weather is Json
 // A gale stops the boat for both halves of a round trip, so she's never left on the wrong side.
 type Part = morning | afternoon | all_day
 
-data Gale { date: Int, part: Part, comes_in: Weather }
+data Gale { day_number: Int, part: Part, comes_in: Weather }
 
 const february_gales = [
-  Gale { date: 2, part: :afternoon, comes_in: :wild },
-  Gale { date: 4, part: :afternoon, comes_in: :ordinary },
-  Gale { date: 8, part: :all_day, comes_in: :wild },
-  Gale { date: 9, part: :all_day, comes_in: :mild },
-  Gale { date: 10, part: :morning, comes_in: :ordinary },
-  Gale { date: 14, part: :all_day, comes_in: :ordinary },
-  Gale { date: 18, part: :all_day, comes_in: :wild },
-  Gale { date: 19, part: :afternoon, comes_in: :ordinary },
-  Gale { date: 20, part: :all_day, comes_in: :wild },
-  Gale { date: 24, part: :morning, comes_in: :mild },
-  Gale { date: 26, part: :afternoon, comes_in: :wild },
+  Gale { day_number: 2, part: :afternoon, comes_in: :wild },
+  Gale { day_number: 4, part: :afternoon, comes_in: :ordinary },
+  Gale { day_number: 8, part: :all_day, comes_in: :wild },
+  Gale { day_number: 9, part: :all_day, comes_in: :mild },
+  Gale { day_number: 10, part: :morning, comes_in: :ordinary },
+  Gale { day_number: 14, part: :all_day, comes_in: :ordinary },
+  Gale { day_number: 18, part: :all_day, comes_in: :wild },
+  Gale { day_number: 19, part: :afternoon, comes_in: :ordinary },
+  Gale { day_number: 20, part: :all_day, comes_in: :wild },
+  Gale { day_number: 24, part: :morning, comes_in: :mild },
+  Gale { day_number: 26, part: :afternoon, comes_in: :wild },
 ]
 
 fn Gale.span(self) -> Span {
@@ -46,23 +46,25 @@ fn Gale.span(self) -> Span {
     :all_day => (0, minutes_a_day)
   }
 
-  Span { from: minute_of(@date - 1, from), until: minute_of(@date - 1, until) }
+  Span { from: minute_of(@day_number - 1, from), until: minute_of(@day_number - 1, until) }
 }
 
-// The gales in each kind of winter, by date. They're written out again, and in another way, so that
+// The gales in each kind of winter, by day. They're written out again, and in another way, so that
 // a slip in the list above or in reading it can't change these too.
 pub spec fn is_gale(season: Season, weather: Weather, minute: Int) -> Bool {
   opaque
 
-  date = minute.floor_div(1440) + 1
+  number = minute.floor_div(1440) + 1
   is_morning = minute.floor_mod(1440) < 12 * 60
-  mild = date == 9 or (date == 24 and is_morning)
-  ordinary = mild or date == 14 or if is_morning { date == 10 } else { date == 4 or date == 19 }
+  mild = number == 9 or (number == 24 and is_morning)
+  ordinary = mild
+    or number == 14
+    or if is_morning { number == 10 } else { number == 4 or number == 19 }
   wild = ordinary
-    or date == 8
-    or date == 18
-    or date == 20
-    or (not is_morning and (date == 2 or date == 26))
+    or number == 8
+    or number == 18
+    or number == 20
+    or (not is_morning and (number == 2 or number == 26))
 
   season == :winter and match weather {
     :calm => false
@@ -107,8 +109,8 @@ pub fn Season.day_number(self, day: Int) -> Int {
   if day < 0 { day + 32 } else { day % @days + 1 }
 }
 
-// A day's date, such as "9 February".
-pub fn Season.date(self, day: Int) -> Text {
+// Such as "9 February".
+pub fn Season.day_and_month(self, day: Int) -> Text {
   month = if day < 0 { @month_before } else if day >= @days { @month_after } else { @month }
   "{@day_number(day)} {month}"
 }

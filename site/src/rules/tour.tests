@@ -1,13 +1,13 @@
 import ./clock { minute_of, time }
-import ./date { Engagement }
+import ./date { Date }
 import ./route { Destination, Place }
 import ./season { Season }
 import ./timetable { Timetable }
 import ../words/times { moment_text }
 
-fn date(id: Int, place: Destination, day: Int, from: Str, until: Str) -> Engagement {
-  occasion = Span { from: minute_of(day, time(from)), until: minute_of(day, time(until)) }
-  Engagement { commitment_id: id, place, occasion }
+fn date(id: Int, place: Destination, day: Int, from: Str, until: Str) -> Date {
+  span = Span { from: minute_of(day, time(from)), until: minute_of(day, time(until)) }
+  Date { commitment_id: id, party: [:partner], place, span }
 }
 
 fn running(season: Season) -> List<Leg> { Timetable(season, :ordinary).running }
@@ -16,7 +16,7 @@ fn services_taken(legs: [Leg]) -> List<Text> {
   legs.map(leg => "{moment_text(leg.departs)} {leg.hop.mode.name}")
 }
 
-fn in_june(first: Engagement, next: Engagement) -> List<Text>? {
+fn in_june(first: Date, next: Date) -> List<Text>? {
   way_on(running(:summer), first, next).map(legs => services_taken(legs))
 }
 

@@ -28,7 +28,7 @@ pub fn Bench.new(answers: Answers, commitment: Commitment, also_swapped: [Weeken
 }
 
 // `away` is the time that its trip takes.
-pub data KeptDate { season: Season, occasion: Span, away: Span }
+pub data KeptDate { season: Season, span: Span, away: Span }
 
 // The totals are for both months, and a date that's online isn't missed. `extra_nights` has a
 // number for each trip.
@@ -44,7 +44,7 @@ pub data Trial {
 pub fn Trial.burden(self) -> Int { @relief + @extra_nights.sum() }
 
 pub fn Trial.keeps(self, date: KeptDate) -> Bool {
-  @kept.any(it => it.season == date.season and it.occasion == date.occasion)
+  @kept.any(it => it.season == date.season and it.span == date.span)
 }
 
 pub fn Bench.try_with(self, bends: [Bend]) -> Trial {
@@ -57,7 +57,7 @@ pub fn Bench.try_with(self, bends: [Bend]) -> Trial {
   for month in @before {
     terms = @commitment.bent(bends).terms(@household, month.season)
     var diary = copy month.diary
-    misses = keep(edit diary, terms, terms.schedule.occasions())
+    misses = keep(edit diary, terms, terms.schedule.spans())
     if is_online { go_online(edit diary, terms, misses) }
     online = diary.online.size - month.diary.online.size
     trial.missed += misses.size - online
@@ -65,8 +65,8 @@ pub fn Bench.try_with(self, bends: [Bend]) -> Trial {
     trial.relief += diary.covered.size - month.diary.covered.size
     for booking in diary.bookings[month.diary.bookings.size..] {
       trial.extra_nights.push(booking.extra_nights(month.diary.bookings))
-      for occasion in booking.occasions {
-        trial.kept.push(KeptDate { season: month.season, occasion, away: booking.trip.away() })
+      for span in booking.spans {
+        trial.kept.push(KeptDate { season: month.season, span, away: booking.trip.away() })
       }
     }
   }

@@ -20,7 +20,7 @@ test "the same day takes a night on each side in winter, both at the port" {
   trip = trip_on(:winter, :town, 1, "08:50", "15:35")
   expect trip.away() == Span { from: time("13:50"), until: minute_of(2, time("10:55")) }
   expect trip.away().nights().size == 2
-  tour = Booking { commitment_id: 1, party: [], occasions: [trip.stay], trip }.alone(:teenager)
+  tour = Booking { commitment_id: 1, party: [], spans: [trip.stay], trip }.alone(:teenager)
   expect trip.away().nights().map(night => tour.bed(night)) == [Place.port, :port]
 }
 

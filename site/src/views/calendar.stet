@@ -51,7 +51,7 @@ fn marks_in(month: Month, commitments: [Commitment]) -> List<Mark> {
           position,
           title: commitment.title,
           person,
-          begins: outcome.occasion.from,
+          begins: outcome.span.from,
           fate: outcome.fate,
         })
       }
@@ -164,7 +164,7 @@ view Shifts(month: Month, week: Span) {
 }
 
 fn titles(tour: Tour) -> Text {
-  ids = Set.of(tour.engagements.map(it => it.commitment_id)).keys()
+  ids = Set.of(tour.dates.map(it => it.commitment_id)).keys()
   listed(ids.map(id => interview.answers.title_of(id)))
 }
 
@@ -172,7 +172,7 @@ fn titles(tour: Tour) -> Text {
 view Trips(month: Month, week: Span, tours: [Tour]) {
   for tour in tours.sorted_by(it => it.away().from) key tour.away().from {
     away = tour.away()
-    label = "{titles(tour)}, {day_text(month.season, day_of(tour.first().occasion.from))}"
+    label = "{titles(tour)}, {day_text(month.season, day_of(tour.first().span.from))}"
     <button
       class="plain trip"
       class.from-last-week={away.from < week.from}

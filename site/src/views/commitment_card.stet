@@ -40,7 +40,7 @@ pub view CommitmentCard(commitment: Commitment, on.change) {
   </li>
 }
 
-// It opens at the first occasion that can't be kept, if there is one.
+// It opens at the first date that can't be kept, if there is one.
 view MonthRow(month: Month, commitment: Commitment) {
   live all = outcomes(month, commitment)
   live first_lost = @all.find_where(outcome => outcome.fate == :lost)

@@ -1,4 +1,4 @@
-// A month of one commitment at a glance, with a mark for each occasion.
+// A month of one commitment at a glance, with a mark for each date.
 import icons { Icon }
 import ../rules/commitment { Commitment }
 import ../rules/month { Month }

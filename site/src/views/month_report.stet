@@ -4,7 +4,7 @@ import ../rules/household { Person }
 import ../rules/month { Month }
 import ../rules/nights { Cause, nights_away, nights_with_anyone_away }
 import ../rules/outlook { score }
-import ../words/story { dates_text, losses, story, swap_text }
+import ../words/story { days_text, losses, story, swap_text }
 import ../words/times { day_text }
 import ../words/trips { causes_text }
 import ./calendar { Calendar }
@@ -86,7 +86,7 @@ view Losses(month: Month) {
         <li>
           <i class="mark" data-fate="lost"></i>
           <p>
-            <b>"{commitment.title}, {dates_text(month.season, days)}. "</b>
+            <b>"{commitment.title}, {days_text(month.season, days)}. "</b>
             <span class="muted">{why}</span>
           </p>
         </li>

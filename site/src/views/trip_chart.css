@@ -15,7 +15,7 @@ rect.night { fill: var(--dark) }
 rect.gale { fill: var(--gale) }
 rect.duty { fill: var(--duty) }
 rect.relief { fill: var(--relief) }
-rect.occasion { fill: var(--occasion) }
+rect.date-span { fill: var(--date-span) }
 path.stop { stroke: var(--border) }
 path.service { stroke: var(--input); opacity: 0.6 }
 path.cancelled { stroke: var(--muted-foreground); stroke-dasharray: 2 4 }
@@ -23,4 +23,4 @@ polyline.journey { stroke: var(--line); stroke-width: 3; stroke-linejoin: round;
 
 .key.journey { height: 3px; background: var(--line) }
 .key.service { height: 1px; background: var(--input) }
-.key.occasion { background: var(--occasion) }
+.key.date-span { background: var(--date-span) }

@@ -18,7 +18,7 @@ pub view TripChart(month: Month, group: Group, is_made: Bool) {
   tour = group.tour
   (first, last) = (day_of(tour.away().from), day_of(tour.away().until))
   window = Span { from: minute_of(first, 0), until: minute_of(last + 1, 0) }
-  furthest = tour.engagements.map(it => it.place).max_by(place => Int(place)) else never
+  furthest = tour.dates.map(it => it.place).max_by(place => Int(place)) else never
   places = Place.all[..Int(furthest) + 1]
   days_a_label = (last - first + 1).ceil_div(most_labels)
   height = places.size * row_height
@@ -55,8 +55,8 @@ pub view TripChart(month: Month, group: Group, is_made: Bool) {
       }
       <path class="service" d={lines(month.timetable.running, window, furthest)}/>
       <path class="cancelled" d={lines(month.timetable.cancelled(), window, furthest)}/>
-      for date in tour.engagements key date.occasion.from {
-        <Band kind="occasion" span={date.occasion} top={y_of(date.place) - 2} height={4}/>
+      for date in tour.dates key date.span.from {
+        <Band kind="date-span" span={date.span} top={y_of(date.place) - 2} height={4}/>
       }
       <polyline class="journey" points={corners(tour)}/>
     </svg>
@@ -74,7 +74,7 @@ pub view TripChart(month: Month, group: Group, is_made: Bool) {
         <i class="key journey"></i>
         "{if is_made { "Away" } else { "Would be away" }} {away_text(month.season, tour.away())}"
       </span>
-      <span><i class="key occasion"></i>"Has to be there"</span>
+      <span><i class="key date-span"></i>"Has to be there"</span>
       <span><i class="key service"></i>"Other services"</span>
       if month.timetable.gales.any(gale => gale.overlaps(window)) {
         <span><i class="key gale"></i>"Gale"</span>

@@ -1,4 +1,4 @@
-// Everything about one occasion: whether it's kept, and its travellers' whole trips.
+// Everything about one date: whether it's kept, and its travellers' whole trips.
 import icons { Icon }
 import router
 import widgets/dialog
@@ -6,7 +6,7 @@ import ../interview
 import ../rules/answers { Answers }
 import ../rules/booking { Booking }
 import ../rules/clock { day_of, time_text }
-import ../rules/date { Engagement }
+import ../rules/date { Date }
 import ../rules/month { Month }
 import ../rules/nights { nights_of }
 import ../rules/outlook { Group, Outcome, groups, outcomes }
@@ -15,11 +15,11 @@ import ../rules/season { Season }
 import ../words/commitments { party_text }
 import ../words/lists { capitalized, listed }
 import ../words/reasons { reason, shift_text }
-import ../words/times { day_text, moment_text, occasion_text }
+import ../words/times { day_text, moment_text, span_text }
 import ../words/trips { beds_text, nights_text }
 import ./trip_chart { TripChart }
 
-// Which occasion is open. It's looked up afresh, since another tab may change the answers.
+// Which date is open. It's looked up afresh, since another tab may change the answers.
 data Opened { season: Season, commitment_id: Int, position: Int }
 
 var opened: Opened? = none
@@ -35,10 +35,10 @@ pub fn open(season: Season, commitment_id: Int, position: Int) {
   @opened = Opened { season, commitment_id, position }
 }
 
-pub fn open_date(season: Season, date: Engagement) {
+pub fn open_date(season: Season, date: Date) {
   commitment = interview.answers.find(date.commitment_id) else return
   all = outcomes(interview.outlook.month(season), commitment)
-  open(season, commitment.id, all.find_where(it => it.occasion == date.occasion) else return)
+  open(season, commitment.id, all.find_where(it => it.span == date.span) else return)
 }
 
 pub view TripDialog() {
@@ -51,7 +51,7 @@ pub view TripDialog() {
   <dialog.Dialog class="trip-dialog" aria-label={commitment.title} on.close={@opened = none}>
     <header>
       <div id="opened-date" tabindex="-1">
-        <p class="eyebrow">{day_text(season, day_of(outcome.occasion.from))}</p>
+        <p class="eyebrow">{day_text(season, day_of(outcome.span.from))}</p>
         <h2>{commitment.title}</h2>
       </div>
       if all.size > 1 {
@@ -97,7 +97,7 @@ view Itinerary(outcome: Outcome, group: Group, month: Month) {
   (tour, is_made) = (group.tour, outcome.fate == :kept)
   nights = nights_of(tour, month.timetable.printed)
   relief = month.relief().filter(shift => shift.span.overlaps(tour.away()))
-  opened_date = outcome.attempt.booking.engagement(outcome.occasion)
+  opened_date = outcome.attempt.booking.date(outcome.span)
 
   <section class="stack tour">
     <h3>
@@ -110,9 +110,9 @@ view Itinerary(outcome: Outcome, group: Group, month: Month) {
       <ol><Legs legs={tour.outward}/></ol>
       <h4>"While away"</h4>
       <ol>
-        for i, date in tour.engagements key date.occasion.from {
+        for i, date in tour.dates key date.span.from {
           if i > 0 { <Legs legs={tour.between[i - 1]}/> }
-          <Date season={month.season} date={date} is_opened={date == opened_date}/>
+          <DateLine season={month.season} date={date} is_opened={date == opened_date}/>
         }
       </ol>
       <h4>"Home"</h4>
@@ -141,7 +141,7 @@ view SharedNights(booking: Booking, month: Month) {
   <p class="muted shared">"Commitments above this one already take {shared} of these nights."</p>
 }
 
-view Date(season: Season, date: Engagement, is_opened: Bool) {
+view DateLine(season: Season, date: Date, is_opened: Bool) {
   title = interview.answers.title_of(date.commitment_id)
 
   // The list can be long, so this also brings the dialog's heading back into view.
@@ -158,14 +158,14 @@ view Date(season: Season, date: Engagement, is_opened: Bool) {
       } else {
         <button
           class="link"
-          aria-label="Open {title}, {day_text(season, day_of(date.occasion.from))}"
+          aria-label="Open {title}, {day_text(season, day_of(date.span.from))}"
           on.click={show()}
         >
           {title}
         </button>
       }
       " in {date.place.label} "
-      <small class="muted">{occasion_text(season, date.occasion)}</small>
+      <small class="muted">{span_text(season, date.span)}</small>
     </div>
   </li>
 }

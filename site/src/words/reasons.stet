@@ -1,4 +1,4 @@
-// Says why an occasion can't be kept.
+// Says why a date can't be kept.
 import ../rules/answers { Answers }
 import ../rules/booking { Booking }
 import ../rules/clock { day_of, weekday_of }
@@ -12,7 +12,7 @@ import ../rules/rota { Shift }
 import ./commitments { party_text }
 import ./lists { capitalized, listed }
 
-// It's empty for an occasion that's kept.
+// It's empty for a date that's kept.
 pub fn reason(outcome: Outcome, month: Month, answers: Answers) -> Text {
   attempt = outcome.attempt
   var sentences = List<Text>()
@@ -41,7 +41,7 @@ fn too_long(booking: Booking, month: Month) -> Text {
 }
 
 fn missing_connection(booking: Booking, nights: [Int]) -> Str {
-  if booking.occasions.size > 1 {
+  if booking.spans.size > 1 {
     return "There's no getting home between one day and the next"
   }
 

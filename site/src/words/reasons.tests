@@ -10,7 +10,7 @@ import ../rules/samples
 import ../rules/schedule { Schedule }
 import ../rules/season { Season }
 
-// The reasons for each occasion of the last of these commitments.
+// The reasons for each date of the last of these commitments.
 fn reasons(commitments: [Commitment], season: Season) -> List<Text> {
   answers = Answers { household: Household { has_partner: true }, commitments, relief_limit: 1 }
   month = Outlook(answers).month(season)
@@ -151,7 +151,7 @@ test "any reason that names a commitment names one above, and is right about the
       rivals = held.filter(other => {
         other.attempt.booking.commitment_id < own.commitment_id
           and other.attempt.booking.party.any(person => own.party.has(person))
-          and other.occasion.overlaps(outcome.occasion)
+          and other.span.overlaps(outcome.span)
       })
 
       expect text.contains("at the same time") == not rivals.is_empty()

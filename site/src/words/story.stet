@@ -55,11 +55,11 @@ fn sitting(month: Month, answers: Answers) -> Text {
 
 pub fn swap_text(season: Season, weekend: Weekend) -> Text {
   saturday = weekend.saturday()
-  "You swap the weekend of {season.date(saturday)} for that of {season.date(saturday + 7)}."
+  "You swap the weekend of {season.day_and_month(saturday)} for that of {season.day_and_month(saturday + 7)}."
 }
 
 // Such as "2, 3 and 9 February". The days are all in the sample month.
-pub fn dates_text(season: Season, days: [Int]) -> Text {
+pub fn days_text(season: Season, days: [Int]) -> Text {
   "{listed(days.map(day => "{season.day_number(day)}"))} {season.month}"
 }
 
@@ -67,7 +67,7 @@ pub fn dates_text(season: Season, days: [Int]) -> Text {
 pub fn losses(month: Month, commitment: Commitment, answers: Answers) -> Map<Text, List<Int>> {
   var days = Map<Text, List<Int>>()
   for outcome in outcomes(month, commitment).filter(it => it.fate == :lost) {
-    days.get_or_insert(reason(outcome, month, answers), []).push(day_of(outcome.occasion.from))
+    days.get_or_insert(reason(outcome, month, answers), []).push(day_of(outcome.span.from))
   }
 
   days

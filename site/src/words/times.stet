@@ -6,7 +6,9 @@ pub fn duration_text(minutes: Int) -> Text {
   if minutes < 60 { "{minutes} min" } else { "{minutes / 60} h {(minutes % 60).zero_pad(2)}" }
 }
 
-pub fn day_text(season: Season, day: Int) -> Text { "{weekday_of(day).short} {season.date(day)}" }
+pub fn day_text(season: Season, day: Int) -> Text {
+  "{weekday_of(day).short} {season.day_and_month(day)}"
+}
 
 pub fn moment_text(minute: Int) -> Text { "{weekday_of(day_of(minute)).short} {time_text(minute)}" }
 
@@ -23,10 +25,10 @@ fn dated_text(season: Season, minute: Int) -> Text {
   "{day_text(season, day_of(minute))} at {time_text(minute)}"
 }
 
-pub fn occasion_text(season: Season, occasion: Span) -> Text {
-  is_overnight = day_of(occasion.from) != day_of(occasion.until)
-  until = if is_overnight { moment_text(occasion.until) } else { time_text(occasion.until) }
-  "{day_text(season, day_of(occasion.from))}, {time_text(occasion.from)} to {until}"
+pub fn span_text(season: Season, span: Span) -> Text {
+  is_overnight = day_of(span.from) != day_of(span.until)
+  until = if is_overnight { moment_text(span.until) } else { time_text(span.until) }
+  "{day_text(season, day_of(span.from))}, {time_text(span.from)} to {until}"
 }
 
 expect [35, 65, 150].map(duration_text) == ["35 min", "1 h 05", "2 h 30"]

@@ -6,15 +6,13 @@ proof fn alone_is_a_tour(tour: Tour, booking: Booking, running: [Leg]) {
   claim tour.is_possible(running) and tour.is_shortest(running)
   claim tour.away() == booking.trip.away()
     and tour.services() == booking.trip.outward + booking.trip.homeward
-  claim every date: Engagement { tour.engagements.has(date) == booking.is_for(date) }
+  claim every date: Date { tour.dates.has(date) == booking.is_for(date) }
 
-  prove every i, occasion in booking.occasions {
-    tour.engagements[i] == booking.engagement(occasion)
-  }
+  prove every i, span in booking.spans { tour.dates[i] == booking.date(span) }
 
   trip = booking.trip
-  prove tour.first().occasion.from == trip.stay.from and tour.first().place == trip.place
-  prove tour.last().occasion.until == trip.stay.until and tour.last().place == trip.place
+  prove tour.first().span.from == trip.stay.from and tour.first().place == trip.place
+  prove tour.last().span.until == trip.stay.until and tour.last().place == trip.place
   prove every outward: List<Leg> {
     if is_workable(outward, hops_to(trip.place), running)
         and outward[outward.size - 1].arrives() + 10 <= trip.stay.from {
@@ -41,13 +39,12 @@ proof fn is_no_shorter(rival: Trip, trip: Trip, running: [Leg]) {
 }
 
 proof fn leaves_time_for_itself(booking: Booking, running: [Leg]) {
-  require are_in_turn(booking.occasions)
+  require are_in_turn(booking.spans)
   claim booking.leaves_time_for(booking, running)
 
-  prove every first in booking.occasions {
-    every next in booking.occasions {
-      next.from < first.from
-        or leads_on(booking.engagement(first), [], booking.engagement(next), running)
+  prove every first in booking.spans {
+    every next in booking.spans {
+      next.from < first.from or leads_on(booking.date(first), [], booking.date(next), running)
     }
   }
 }
@@ -58,21 +55,20 @@ proof fn apart_leaves_time(earlier: Booking, later: Booking, running: [Leg]) {
   require earlier.trip.away().until <= later.trip.away().from
   claim earlier.leaves_time_for(later, running) and later.leaves_time_for(earlier, running)
 
-  prove every first in earlier.occasions {
-    every next in later.occasions {
-      can_go_on(earlier.engagement(first), later.engagement(next), running)
-        and first.from < next.from
+  prove every first in earlier.spans {
+    every next in later.spans {
+      can_go_on(earlier.date(first), later.date(next), running) and first.from < next.from
     }
   } by {
-    (one, other) = (earlier.engagement(first), later.engagement(next))
+    (one, other) = (earlier.date(first), later.date(next))
     could_go_on(just_for(one, earlier.trip), one, just_for(other, later.trip), other, running)
   }
 }
 
-spec fn just_for(date: Engagement, trip: Trip) -> Tour {
+spec fn just_for(date: Date, trip: Trip) -> Tour {
   Tour {
     person: :doctor,
-    engagements: [date],
+    dates: [date],
     outward: trip.outward,
     between: [],
     homeward: trip.homeward,
@@ -102,12 +98,7 @@ pub proof fn leaves_time_for_all(diary: Diary, booking: Booking) {
   }
 }
 
-pub proof fn dates_can_be_kept(
-  diary: Diary,
-  booking: Booking,
-  person: Person,
-  dates: [Engagement],
-) {
+pub proof fn dates_can_be_kept(diary: Diary, booking: Booking, person: Person, dates: [Date]) {
   require diary.has_time_for(booking)
   require every date in dates {
     booking.takes(person, date) or any other in diary.bookings { other.takes(person, date) }
@@ -116,14 +107,14 @@ pub proof fn dates_can_be_kept(
   claim can_keep_all(dates, diary.running.value)
 
   leaves_time_for_all(diary, booking)
-  prove every first in dates { first.occasion.from < first.occasion.until }
+  prove every first in dates { first.span.from < first.span.until }
 }
 
 // Whether `tour` has all the dates of `other`, and all its time away.
 spec fn takes_in(tour: Tour, other: Tour) -> Bool {
   tour.away().from <= other.away().from
     and other.away().until <= tour.away().until
-    and every date in other.engagements { tour.engagements.has(date) }
+    and every date in other.dates { tour.dates.has(date) }
 }
 
 // Whether a tour is just a booking's trip and the person's tours that it overlaps, put together.
@@ -132,9 +123,9 @@ spec fn is_joined(tour: Tour, booking: Booking, tours: [Tour]) -> Bool {
     and every other in tours {
       if other.person == tour.person and booking.joins(other) { takes_in(tour, other) }
     }
-    and every date in tour.engagements {
+    and every date in tour.dates {
       booking.takes(tour.person, date)
-        or any other in tours { other.person == tour.person and other.engagements.has(date) }
+        or any other in tours { other.person == tour.person and other.dates.has(date) }
     }
     and every minute in tour.away().from..tour.away().until {
       booking.trip.away().includes(minute) or any other in tours {
@@ -152,9 +143,8 @@ proof fn joining_adds_no_time(tour: Tour, alone: Tour, joined: [Tour], running: 
       and alone.away().overlaps(other.away())
   }
 
-  require every date: Engagement {
-    tour.engagements.has(date)
-      == (alone.engagements.has(date) or any other in joined { other.engagements.has(date) })
+  require every date: Date {
+    tour.dates.has(date) == (alone.dates.has(date) or any other in joined { other.dates.has(date) })
   }
 
   claim takes_in(tour, alone) and every other in joined { takes_in(tour, other) }
@@ -172,14 +162,14 @@ proof fn joining_adds_no_time(tour: Tour, alone: Tour, joined: [Tour], running: 
 
 // A tour sets out with whichever part has its first date, and comes home with that of its last.
 spec fn shares_its_ends(tour: Tour, other: Tour) -> Bool {
-  (not other.engagements.has(tour.first()) or other.away().from <= tour.away().from)
-    and (not other.engagements.has(tour.last()) or tour.away().until <= other.away().until)
+  (not other.dates.has(tour.first()) or other.away().from <= tour.away().from)
+    and (not other.dates.has(tour.last()) or tour.away().until <= other.away().until)
 }
 
 proof fn is_part(tour: Tour, other: Tour, running: [Leg]) {
   require tour.is_possible(running) and tour.is_shortest(running)
   require other.is_possible(running) and other.is_shortest(running)
-  require every date in other.engagements { tour.engagements.has(date) }
+  require every date in other.dates { tour.dates.has(date) }
   claim takes_in(tour, other) and shares_its_ends(tour, other)
 
   is_away_as_long(tour, other, running)

@@ -68,14 +68,14 @@ proof fn all_stay_settled(
       misses + missed,
       terms,
       trips_for(after.bookings, listed[..at]),
-      terms.schedule.occasions(),
+      terms.schedule.spans(),
     )
   } by {
     terms = commitment.terms(household, season)
     above = trips_for(before.bookings, listed[..at])
     prove after.bookings == before.bookings + after.bookings[before.bookings.size..]
     prove trips_for(after.bookings, listed[..at]) == above
-    stays_settled(id, before, after, misses, missed, terms, above, terms.schedule.occasions())
+    stays_settled(id, before, after, misses, missed, terms, above, terms.schedule.spans())
   }
 }
 
@@ -111,7 +111,7 @@ proof fn one_more_is_settled(
     misses,
     terms,
     trips_for(diary.bookings, listed[..at]),
-    terms.schedule.occasions(),
+    terms.schedule.spans(),
   )
 
   claim settles_all(listed[..at + 1], diary, misses, household, season)

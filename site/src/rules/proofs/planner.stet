@@ -1,41 +1,41 @@
-// Why the planner never gives up an occasion that it could have kept. None of this runs.
+// Why the planner never gives up a date that it could have kept. None of this runs.
 part of planner
 
 // Whether a date leaves time for all of another trip's, wherever the same person needs both.
-spec fn is_clear_of(occasion: Span, terms: Terms, other: Booking, running: [Leg]) -> Bool {
-  own = Engagement { commitment_id: terms.commitment_id, place: terms.place, occasion }
-  not terms.party.any(person => other.party.has(person)) or every theirs in other.occasions {
-    not occasion.overlaps(theirs)
-      and (theirs.from < occasion.from or can_go_on(own, other.engagement(theirs), running))
-      and (occasion.from < theirs.from or can_go_on(other.engagement(theirs), own, running))
+spec fn is_clear_of(span: Span, terms: Terms, other: Booking, running: [Leg]) -> Bool {
+  own = terms.date(span)
+  not terms.party.any(person => other.party.has(person)) or every theirs in other.spans {
+    not span.overlaps(theirs)
+      and (theirs.from < span.from or can_go_on(own, other.date(theirs), running))
+      and (span.from < theirs.from or can_go_on(other.date(theirs), own, running))
   }
 }
 
 spec fn is_clear(
-  occasion: Span,
+  span: Span,
   terms: Terms,
   above: [Booking],
-  online: [OnlineDate],
+  online: [Date],
   running: [Leg],
 ) -> Bool {
   opaque
 
-  own = OnlineDate { commitment_id: terms.commitment_id, party: terms.party, occasion }
-  every other in above { is_clear_of(occasion, terms, other, running) }
+  own = terms.date(span)
+  every other in above { is_clear_of(span, terms, other, running) }
     and every date in online { not own.clashes_with(date) }
 }
 
 spec fn always_clashes(
-  occasion: Span,
+  span: Span,
   terms: Terms,
   above: [Booking],
-  online: [OnlineDate],
+  online: [Date],
   running: [Leg],
 ) -> Bool {
   opaque
 
   every rival: Booking {
-    if rival.is_possible(running) and suits(rival, terms) and rival.occasions.has(occasion) {
+    if rival.is_possible(running) and suits(rival, terms) and rival.spans.has(span) {
       any other in above { rival.clashes_with(other, running) }
         or any date in online { rival.interrupts(date) }
     }
@@ -43,30 +43,30 @@ spec fn always_clashes(
 }
 
 // Any trip for a date takes in its shortest one, so that's the only one to try for a clash.
-proof fn one_date_decides(alone: Booking, occasion: Span, terms: Terms, diary: Diary) {
+proof fn one_date_decides(alone: Booking, span: Span, terms: Terms, diary: Diary) {
   spec running = diary.running.value
 
   require alone.is_possible(running) and alone.is_snug(running)
-  require suits(alone, terms) and alone.occasions == [occasion]
+  require suits(alone, terms) and alone.spans == [span]
 
   claim if diary.has_time_for(alone) {
-    is_clear(occasion, terms, diary.bookings, diary.online, running)
+    is_clear(span, terms, diary.bookings, diary.online, running)
   }
 
   claim if not diary.has_time_for(alone) {
-    always_clashes(occasion, terms, diary.bookings, diary.online, running)
+    always_clashes(span, terms, diary.bookings, diary.online, running)
   }
 
-  prove alone.occasions.has(occasion) and alone.trip.stay == occasion
+  prove alone.spans.has(span) and alone.trip.stay == span
   if diary.has_time_for(alone) {
     leaves_time_for_all(diary, alone)
-    prove every other in diary.bookings { is_clear_of(occasion, terms, other, running) }
+    prove every other in diary.bookings { is_clear_of(span, terms, other, running) }
   } else {
     prove every rival: Booking {
       every other in diary.bookings {
         if rival.is_possible(running)
             and suits(rival, terms)
-            and rival.occasions.has(occasion)
+            and rival.spans.has(span)
             and alone.clashes_with(other, running) {
           rival.clashes_with(other, running)
         }
@@ -78,11 +78,11 @@ proof fn one_date_decides(alone: Booking, occasion: Span, terms: Terms, diary: D
   }
 }
 
-// Whether each occasion that's been tried is booked, on the open trip or missed, exactly once.
+// Whether each date that's been tried is booked, on the open trip or missed, exactly once.
 spec fn accounts_for(booked: [Booking], open: [Span], misses: [Miss], tried: [Span]) -> Bool {
   opaque
 
-  is_permutation(booked.flat_map(it => it.occasions) + open + misses.map(it => it.occasion), tried)
+  is_permutation(booked.flat_map(it => it.spans) + open + misses.map(it => it.span), tried)
 }
 
 spec fn has_only_agreed_relief(start: Diary, diary: Diary, terms: Terms) -> Bool {
@@ -107,7 +107,7 @@ proof fn booking_is_accounted_for(
 
   require has_only_agreed_relief(start, before, terms)
     and before.has_cover_for(booking, terms.may_use_relief)
-  require accounts_for(before.bookings[first..], booking.occasions, misses, tried)
+  require accounts_for(before.bookings[first..], booking.spans, misses, tried)
   require after.bookings == before.bookings + [booking]
   require every shift in after.covered {
     before.covered.has(shift) or (before.rota.value.has(shift) and booking.takes_doctor_from(shift))
@@ -117,8 +117,8 @@ proof fn booking_is_accounted_for(
   claim has_only_agreed_relief(start, after, terms)
 
   prove after.bookings[first..] == before.bookings[first..] + [booking]
-  prove after.bookings[first..].flat_map(it => it.occasions)
-    == before.bookings[first..].flat_map(it => it.occasions) + booking.occasions
+  prove after.bookings[first..].flat_map(it => it.spans)
+    == before.bookings[first..].flat_map(it => it.spans) + booking.spans
 }
 
 proof fn keeping_is_accounted_for(
@@ -144,12 +144,7 @@ proof fn missing_is_accounted_for(
   at: Int,
 ) {
   require 0 <= at < asked.size and accounts_for(booked, open, misses, asked[..at])
-  claim accounts_for(
-    booked,
-    open,
-    misses + [Miss { occasion: asked[at], attempt }],
-    asked[..at + 1],
-  )
+  claim accounts_for(booked, open, misses + [Miss { span: asked[at], attempt }], asked[..at + 1])
 }
 
 proof fn all_are_accounted_for(
@@ -160,9 +155,9 @@ proof fn all_are_accounted_for(
   asked: [Span],
 ) {
   require accounts_for(booked, [], misses, clear)
-  require is_permutation(clear + clashes.map(it => it.occasion), asked)
+  require is_permutation(clear + clashes.map(it => it.span), asked)
   claim is_permutation(
-    booked.flat_map(it => it.occasions) + (clashes + misses).map(it => it.occasion),
+    booked.flat_map(it => it.spans) + (clashes + misses).map(it => it.span),
     asked,
   )
 }
@@ -181,22 +176,22 @@ proof fn clashes_have_no_rival(
   }
 
   require every miss in clashes {
-    always_clashes(miss.occasion, terms, above, diary.online, diary.running.value)
+    always_clashes(miss.span, terms, above, diary.online, diary.running.value)
   }
 
-  require is_permutation(clear + clashes.map(it => it.occasion), asked)
+  require is_permutation(clear + clashes.map(it => it.span), asked)
   claim every rival: Booking {
     if could_be_added(rival, diary, terms, above, asked) {
       could_be_added(rival, diary, terms, above, clear)
-        and every miss in clashes { not rival.occasions.has(miss.occasion) }
+        and every miss in clashes { not rival.spans.has(miss.span) }
     }
   } by {
     prove every other in above { not rival.clashes_with(other, diary.running.value) }
-    prove every miss in clashes { not rival.occasions.has(miss.occasion) }
+    prove every miss in clashes { not rival.spans.has(miss.span) }
   }
 }
 
-// Whether a rival is `tried` or a longer trip, and the bends allow it. It may take in occasions and
+// Whether a rival is `tried` or a longer trip, and the bends allow it. It may take in dates and
 // trips from before `tried` sets out. None of the dates in question clashes with anything else.
 spec fn extends(
   rival: Booking,
@@ -210,15 +205,15 @@ spec fn extends(
   is_within_terms(rival, diary, terms, above)
     and rival.trip.stay.from <= tried.trip.stay.from
     and tried.trip.stay.until <= rival.trip.stay.until
-    and every occasion in rival.occasions {
-      tried.occasions.has(occasion) or later.has(occasion) or occasion.until <= sets_out
+    and every span in rival.spans {
+      tried.spans.has(span) or later.has(span) or span.until <= sets_out
     }
     and not involves_the_children(rival, diary)
-    and every occasion in tried.occasions {
-      is_clear(occasion, terms, above, diary.online, diary.running.value)
+    and every span in tried.spans {
+      is_clear(span, terms, above, diary.online, diary.running.value)
     }
-    and every occasion in later {
-      is_clear(occasion, terms, above, diary.online, diary.running.value)
+    and every span in later {
+      is_clear(span, terms, above, diary.online, diary.running.value)
     }
     and every other in diary.bookings {
       (above.has(other) and other.commitment_id != terms.commitment_id)
@@ -226,7 +221,7 @@ spec fn extends(
     }
 }
 
-// Whatever stops an attempt stops a longer trip, unless later occasions take its extra nights.
+// Whatever stops an attempt stops a longer trip, unless later dates take its extra nights.
 proof fn longer_is_no_easier(
   rival: Booking,
   attempt: Attempt,
@@ -239,7 +234,7 @@ proof fn longer_is_no_easier(
   require extends(rival, attempt.booking, later, diary, terms, above)
   claim attempt.refusal is none
   claim attempt.booking.extra_nights_besides(later, above) <= terms.extra_nights
-  claim not attempt.is_too_long or any occasion in later { rival.occasions.has(occasion) }
+  claim not attempt.is_too_long or any span in later { rival.spans.has(span) }
 
   tried = attempt.booking
   prove rival.trip.away().from <= tried.trip.away().from
@@ -254,21 +249,19 @@ proof fn longer_is_no_easier(
   prove not diary.could_part_children(tried)
   cover_for_longer_is_enough(diary, tried, rival, terms.may_use_relief)
   fewer_extra_nights(tried, rival, later, above)
-  if not any occasion in later { rival.occasions.has(occasion) } {
-    fewer_extra_nights(tried, rival, [], above)
-  }
+  if not any span in later { rival.spans.has(span) } { fewer_extra_nights(tried, rival, [], above) }
 }
 
 proof fn clear_dates_never_clash(
   tried: Booking,
   terms: Terms,
   above: [Booking],
-  online: [OnlineDate],
+  online: [Date],
   other: Booking,
   running: [Leg],
 ) {
   require suits(tried, terms) and above.has(other)
-  require every occasion in tried.occasions { is_clear(occasion, terms, above, online, running) }
+  require every span in tried.spans { is_clear(span, terms, above, online, running) }
   claim not tried.clashes_with(other, running)
 }
 
@@ -276,11 +269,11 @@ proof fn clear_dates_interrupt_nothing(
   tried: Booking,
   terms: Terms,
   above: [Booking],
-  online: [OnlineDate],
+  online: [Date],
   running: [Leg],
 ) {
   require suits(tried, terms)
-  require every occasion in tried.occasions { is_clear(occasion, terms, above, online, running) }
+  require every span in tried.spans { is_clear(span, terms, above, online, running) }
   claim every date in online { not tried.interrupts(date) }
 }
 
@@ -288,14 +281,14 @@ proof fn fewer_extra_nights(tried: Booking, rival: Booking, later: [Span], above
   require rival.party == tried.party
   require rival.trip.away().from <= tried.trip.away().from
   require tried.trip.away().until <= rival.trip.away().until
-  require every occasion in rival.occasions {
-    tried.occasions.has(occasion) or later.has(occasion) or occasion.until <= tried.trip.away().from
+  require every span in rival.spans {
+    tried.spans.has(span) or later.has(span) or span.until <= tried.trip.away().from
   }
 
   claim tried.extra_nights_besides(later, above) <= rival.extra_nights(above)
 
-  own = tried.midnights_outside(tried.occasions + later, above)
-  rivals = rival.midnights_outside(rival.occasions, above)
+  own = tried.midnights_outside(tried.spans + later, above)
+  rivals = rival.midnights_outside(rival.spans, above)
   pigeonhole(own, night => night, rivals)
 }
 
@@ -342,7 +335,7 @@ spec fn is_still_away(booking: Booking, next: Span, running: [Leg]) -> Bool {
   }
 }
 
-// What holds once the first `at` occasions have been tried.
+// What holds once the first `at` dates have been tried.
 spec fn is_on_course(
   diary: Diary,
   terms: Terms,
@@ -357,8 +350,8 @@ spec fn is_on_course(
   0 <= at <= asked.size
     and terms.party.size > 0
     and are_in_turn(asked)
-    and every occasion in asked {
-      is_clear(occasion, terms, above, diary.online, diary.running.value)
+    and every span in asked {
+      is_clear(span, terms, above, diary.online, diary.running.value)
     }
     and every other in diary.bookings {
       other.commitment_id == terms.commitment_id or above.has(other)
@@ -368,7 +361,7 @@ spec fn is_on_course(
     and has_no_rival(diary, terms, above, asked, open, misses)
 }
 
-// Each occasion that's been tried is on the open trip, missed or booked.
+// Each date that's been tried is on the open trip, missed or booked.
 spec fn is_settled(
   diary: Diary,
   terms: Terms,
@@ -376,13 +369,11 @@ spec fn is_settled(
   open: Booking?,
   misses: [Miss],
 ) -> Bool {
-  so_far = open?.occasions else []
-  every occasion in so_far { tried.has(occasion) } and every occasion in tried {
-    so_far.has(occasion)
-      or misses.any(miss => miss.occasion == occasion)
-      or diary.bookings.any(
-        it => it.commitment_id == terms.commitment_id and it.occasions.has(occasion)
-      )
+  so_far = open?.spans else []
+  every span in so_far { tried.has(span) } and every span in tried {
+    so_far.has(span)
+      or misses.any(miss => miss.span == span)
+      or diary.bookings.any(it => it.commitment_id == terms.commitment_id and it.spans.has(span))
   }
 }
 
@@ -399,7 +390,7 @@ spec fn is_home_in_time(diary: Diary, terms: Terms, untried: [Span], open: Booki
   }
 }
 
-// No trip that could still be added keeps an occasion that's been missed.
+// No trip that could still be added keeps a date that's been missed.
 spec fn has_no_rival(
   diary: Diary,
   terms: Terms,
@@ -411,7 +402,7 @@ spec fn has_no_rival(
   every rival: Booking {
     if could_be_added(rival, diary, terms, above, asked)
         and not (open is some(kept) and would_cost(rival, kept, diary.running.value)) {
-      every miss in misses { not rival.occasions.has(miss.occasion) }
+      every miss in misses { not rival.spans.has(miss.span) }
     }
   }
 }
@@ -471,23 +462,23 @@ proof fn keeping_stays_on_course(
   misses: [Miss],
   longer: Booking,
 ) {
-  spec so_far = open?.occasions else []
-  spec next = at + longer.occasions.size - so_far.size
+  spec so_far = open?.spans else []
+  spec next = at + longer.spans.size - so_far.size
 
   require is_on_course(diary, terms, above, asked, at, open, misses)
   require if open is some(booking) { is_allowed(booking, diary, terms, above) }
   require is_allowed(longer, diary, terms, above)
-  require at < next <= asked.size and longer.occasions == so_far + asked[at..next]
+  require at < next <= asked.size and longer.spans == so_far + asked[at..next]
 
   claim is_on_course(diary, terms, above, asked, next, longer, misses)
 
-  prove every occasion in so_far { longer.occasions.has(occasion) }
+  prove every span in so_far { longer.spans.has(span) }
 
   prove is_settled(diary, terms, asked[..next], longer, misses)
   prove has_no_rival(diary, terms, above, asked, longer, misses)
 }
 
-// A rival that keeps this occasion keeps no earlier miss, and has to take over the open trip. So
+// A rival that keeps this date keeps no earlier miss, and has to take over the open trip. So
 // it's a longer version of the attempt, and `staying_on` has ruled those out.
 proof fn missing_stays_on_course(
   diary: Diary,
@@ -499,7 +490,7 @@ proof fn missing_stays_on_course(
   misses: [Miss],
   attempt: Attempt,
 ) {
-  spec so_far = open?.occasions else []
+  spec so_far = open?.spans else []
 
   require is_on_course(diary, terms, above, asked, at, open, misses) and at < asked.size
   require if open is some(booking) {
@@ -507,8 +498,7 @@ proof fn missing_stays_on_course(
       and is_still_away(booking, asked[at], diary.running.value)
   }
 
-  require attempt.is_true_of(diary, terms, above)
-    and attempt.booking.occasions == so_far + [asked[at]]
+  require attempt.is_true_of(diary, terms, above) and attempt.booking.spans == so_far + [asked[at]]
   require every rival: Booking {
     not extends(rival, attempt.booking, asked[at + 1..], diary, terms, above)
   }
@@ -520,11 +510,11 @@ proof fn missing_stays_on_course(
     asked,
     at + 1,
     open,
-    misses + [Miss { occasion: asked[at], attempt }],
+    misses + [Miss { span: asked[at], attempt }],
   )
 
   tried = attempt.booking
-  more = misses + [Miss { occasion: asked[at], attempt }]
+  more = misses + [Miss { span: asked[at], attempt }]
   prove is_settled(diary, terms, asked[..at + 1], open, more)
   prove if open is some(booking) {
     booking.trip.stay.from <= tried.trip.stay.from
@@ -541,10 +531,10 @@ proof fn missing_stays_on_course(
   prove every rival: Booking {
     if could_be_added(rival, diary, terms, above, asked)
         and not (open is some(kept) and would_cost(rival, kept, diary.running.value)) {
-      not rival.occasions.has(asked[at])
+      not rival.spans.has(asked[at])
     }
   } by {
-    if rival.occasions.has(asked[at]) {
+    if rival.spans.has(asked[at]) {
       if open is some(booking) { prove booking.party.has(rival.party[0]) }
 
       prove extends(rival, tried, asked[at + 1..], diary, terms, above)
@@ -553,18 +543,18 @@ proof fn missing_stays_on_course(
 }
 
 spec fn comes_before(booking: Booking, next: Span) -> Bool {
-  every occasion in booking.occasions { occasion.from < next.from and occasion.until < next.until }
+  every span in booking.spans { span.from < next.from and span.until < next.until }
 }
 
-// If a later occasion takes one of a trip's nights, the next one begins before that trip is home.
+// If a later date takes one of a trip's nights, the next one begins before that trip is home.
 proof fn too_soon_to_go_home(booking: Booking, later: [Span], above: [Booking], running: [Leg]) {
   require are_in_turn(later) and later.size > 0
   require booking.extra_nights_besides(later, above) < booking.extra_nights(above)
   claim is_still_away(booking, later[0], running)
 
   if booking.trip.away().until <= later[0].from {
-    extra = booking.midnights_outside(booking.occasions, above)
-    left = booking.midnights_outside(booking.occasions + later, above)
+    extra = booking.midnights_outside(booking.spans, above)
+    left = booking.midnights_outside(booking.spans + later, above)
     pigeonhole(extra, night => night, left)
   }
 }
@@ -572,7 +562,7 @@ proof fn too_soon_to_go_home(booking: Booking, later: [Span], above: [Booking], 
 // With no getting home in between, each night of a joined trip is needed for one part or the other.
 proof fn joining_needs_every_night(open: Booking?, next: Span, joined: Booking, running: [Leg]) {
   require joined.is_possible(running) and joined.is_snug(running)
-  require joined.occasions == (open?.occasions else []) + [next]
+  require joined.spans == (open?.spans else []) + [next]
   require if open is some(booking) {
     booking.is_possible(running)
       and booking.is_snug(running)

@@ -105,29 +105,29 @@ spec fn Tour.lands(self) -> Int { @outward[0].arrives() }
 spec fn Tour.sails(self) -> Int { @homeward[@homeward.size - 1].boards() }
 
 proof fn reached_from_the_port(tour: Tour, at: Int, running: [Leg]) {
-  require tour.is_possible(running) and 0 <= at < tour.engagements.size
+  require tour.is_possible(running) and 0 <= at < tour.dates.size
 
-  spec date = tour.engagements[at]
-  claim can_get(:port, tour.lands(), date.place, date.occasion.from - 10, running)
+  spec date = tour.dates[at]
+  claim can_get(:port, tour.lands(), date.place, date.span.from - 10, running)
 
-  due = date.occasion.from - 10
+  due = date.span.from - 10
   if at == 0 {
     by_way_of(tour.outward[1..], :port, tour.lands(), date.place, due, running)
   } else {
-    (before, legs) = (tour.engagements[at - 1], tour.between[at - 1])
+    (before, legs) = (tour.dates[at - 1], tour.between[at - 1])
     reached_from_the_port(tour, at - 1, running)
-    arrived = before.occasion.from - 10
+    arrived = before.span.from - 10
     goes_through(:port, tour.lands(), before.place, arrived, arrived, date.place, due, running)
   }
 }
 
 proof fn leaves_for_the_port(tour: Tour, at: Int, running: [Leg]) {
-  require tour.is_possible(running) and 0 <= at < tour.engagements.size
+  require tour.is_possible(running) and 0 <= at < tour.dates.size
 
-  spec date = tour.engagements[at]
-  claim can_get(date.place, date.occasion.until + 10, :port, tour.sails(), running)
+  spec date = tour.dates[at]
+  claim can_get(date.place, date.span.until + 10, :port, tour.sails(), running)
 
-  ready = date.occasion.until + 10
+  ready = date.span.until + 10
   if at == tour.between.size {
     by_way_of(
       tour.homeward[..tour.homeward.size - 1],
@@ -138,9 +138,9 @@ proof fn leaves_for_the_port(tour: Tour, at: Int, running: [Leg]) {
       running,
     )
   } else {
-    (legs, next) = (tour.between[at], tour.engagements[at + 1])
+    (legs, next) = (tour.between[at], tour.dates[at + 1])
     leaves_for_the_port(tour, at + 1, running)
-    leaving = next.occasion.until + 10
+    leaving = next.span.until + 10
     goes_through(date.place, ready, next.place, leaving, leaving, :port, tour.sails(), running)
   }
 }
@@ -148,12 +148,12 @@ proof fn leaves_for_the_port(tour: Tour, at: Int, running: [Leg]) {
 // A tour that keeps another's first date sets out no later, and likewise for its last.
 pub proof fn is_away_as_long(tour: Tour, other: Tour, running: [Leg]) {
   require tour.is_possible(running) and other.is_shortest(running)
-  claim if tour.engagements.has(other.first()) { tour.away().from <= other.away().from }
-  claim if tour.engagements.has(other.last()) { other.away().until <= tour.away().until }
+  claim if tour.dates.has(other.first()) { tour.away().from <= other.away().from }
+  claim if tour.dates.has(other.last()) { other.away().until <= tour.away().until }
 
-  if tour.engagements.find(other.first()) is some(at) {
+  if tour.dates.find(other.first()) is some(at) {
     (date, ferry) = (other.first(), tour.outward[0])
-    due = date.occasion.from - 10
+    due = date.span.from - 10
     reached_from_the_port(tour, at, running)
     by_way_of([ferry], :island, ferry.boards(), :port, tour.lands(), running)
     goes_through(
@@ -169,9 +169,9 @@ pub proof fn is_away_as_long(tour: Tour, other: Tour, running: [Leg]) {
     prove hops_between(:island, date.place) == hops_to(date.place)
   }
 
-  if tour.engagements.find(other.last()) is some(at) {
+  if tour.dates.find(other.last()) is some(at) {
     (date, ferry) = (other.last(), tour.homeward[tour.homeward.size - 1])
-    ready = date.occasion.until + 10
+    ready = date.span.until + 10
     leaves_for_the_port(tour, at, running)
     by_way_of([ferry], :port, tour.sails(), :island, ferry.arrives(), running)
     goes_through(
@@ -190,41 +190,33 @@ pub proof fn is_away_as_long(tour: Tour, other: Tour, running: [Leg]) {
 }
 
 // Whoever has time to go home between two dates would have time to go on.
-pub proof fn could_go_on(
-  earlier: Tour,
-  first: Engagement,
-  later: Tour,
-  next: Engagement,
-  running: [Leg],
-) {
-  require earlier.is_possible(running) and earlier.engagements.has(first)
-  require later.is_possible(running) and later.engagements.has(next)
+pub proof fn could_go_on(earlier: Tour, first: Date, later: Tour, next: Date, running: [Leg]) {
+  require earlier.is_possible(running) and earlier.dates.has(first)
+  require later.is_possible(running) and later.dates.has(next)
   require earlier.away().until <= later.away().from
-  claim can_go_on(first, next, running) and first.occasion.until < next.occasion.from
+  claim can_go_on(first, next, running) and first.span.until < next.span.from
 
-  (ready, due) = (first.occasion.until + 10, next.occasion.from - 10)
-  leaves_for_the_port(earlier, earlier.engagements.find(first) else 0, running)
-  reached_from_the_port(later, later.engagements.find(next) else 0, running)
+  (ready, due) = (first.span.until + 10, next.span.from - 10)
+  leaves_for_the_port(earlier, earlier.dates.find(first) else 0, running)
+  reached_from_the_port(later, later.dates.find(next) else 0, running)
   goes_through(first.place, ready, :port, earlier.sails(), later.lands(), next.place, due, running)
 }
 
 // A tour's dates begin in order, and end in order.
 pub proof fn dates_are_in_order(tour: Tour, running: [Leg]) {
   require tour.is_possible(running)
-  claim every date in tour.engagements {
-    tour.first().occasion.from <= date.occasion.from
-      and date.occasion.until <= tour.last().occasion.until
+  claim every date in tour.dates {
+    tour.first().span.from <= date.span.from and date.span.until <= tour.last().span.until
   }
 
   claim tour.away().from < tour.away().until
 
-  dates = tour.engagements
+  dates = tour.dates
   prove every i in 0..tour.between.size {
-    dates[i].occasion.from <= dates[i + 1].occasion.from
-      and dates[i].occasion.until <= dates[i + 1].occasion.until
+    dates[i].span.from <= dates[i + 1].span.from and dates[i].span.until <= dates[i + 1].span.until
   } by {
     prove leads_on(dates[i], tour.between[i], dates[i + 1], running)
   }
 
-  prove every i in 0..dates.size { dates[0].occasion.from <= dates[i].occasion.from }
+  prove every i in 0..dates.size { dates[0].span.from <= dates[i].span.from }
 }
