@@ -84,7 +84,7 @@ test "in any household's calendar, each trip, miss and online date has room of i
     tab = open_answers("/verdict", answers)
     months = Outlook(answers).months
     expect tab.count(css(".calendar .miss"))
-      == months.sum(month => month.misses.sum(miss => miss.attempt.booking.party.size))
+      == months.sum(month => (month.diary.online + month.diary.lost).sum(it => it.date.party.size))
     expect tab.count(css(".calendar button.trip:not(.from-last-week)"))
       == months.sum(month => month.diary.tours.size)
 

@@ -89,8 +89,15 @@ pub fn Booking.joins(self, tour: Tour) -> Bool {
   @party.has(tour.person) and @trip.away().overlaps(tour.away())
 }
 
-pub fn Booking.coincides_with(self, other: Booking) -> Bool {
+spec fn Booking.coincides_with(self, other: Booking) -> Bool {
   @spans.any(own => other.spans.any(theirs => own.overlaps(theirs)))
+}
+
+// The first of these dates that overlaps one of the other's.
+pub fn Booking.date_during(self, other: Booking) -> Date? {
+  claim (result is not none) == other.coincides_with(self)
+
+  @date(try @spans.first_where(own => other.spans.any(theirs => own.overlaps(theirs))))
 }
 
 // Whether there's a way from each of these dates to each of the other's that begins no earlier.

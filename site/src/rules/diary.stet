@@ -1,6 +1,6 @@
-// The household's trips and online dates in one month. The page's rules are claims on the Diary
-// type, and other files can only change one by booking, so whatever plans the month can't break
-// them.
+// A diary has every date of one month in just one of three places: on a booking if a trip keeps it,
+// or else among those that are online or those that are lost. The page's rules are claims on this
+// type, and only the methods here can change it, so whatever plans the month can't break them.
 import ./booking { Booking, can_keep_both, carries_out, is_booked, is_carried_out, is_just }
 import ./date { Date }
 import ./household { Person, can_go_online, can_travel }
@@ -13,6 +13,7 @@ import ./tour {
   is_away_as_long, leads_on, tour_of,
 }
 import ./trip { Trip }
+import ./unkept { Unkept }
 
 part proofs/diary
 
@@ -23,7 +24,8 @@ pub type Diary {
   pub readonly bookings: List<Booking> = [],
   pub readonly tours: List<Tour> = [],
   pub readonly covered: Set<Shift> = Set(),
-  pub readonly online: List<Date> = [],
+  pub readonly online: List<Unkept> = [],
+  pub readonly lost: List<Unkept> = [],
 }
   // Every trip has a way there in time, and a way back afterward.
   claim every booking in @bookings {
@@ -53,16 +55,16 @@ pub type Diary {
   }
   claim children_have_an_adult(@tours)
   // Nobody is online for one commitment during a date of another.
-  claim every date in @online {
-    can_go_online(date.party)
-      and every booking in @bookings { not booking.interrupts(date) }
-      and every other in @online { not date.clashes_with(other) }
+  claim every one in @online {
+    can_go_online(one.date.party)
+      and every booking in @bookings { not booking.interrupts(one.date) }
+      and every other in @online { not one.date.clashes_with(other.date) }
   }
 
 pub fn Diary.new(running: [Leg], rota: [Shift], relief_limit: Size) -> Diary {
   claim result.running.value == running and result.rota.value == rota
   claim result.relief_limit == relief_limit and result.bookings.is_empty()
-  claim result.online.is_empty()
+  claim result.online.is_empty() and result.lost.is_empty()
 
   Diary { running: Frozen.of(running), rota: Frozen.of(rota), relief_limit }
 }
@@ -95,7 +97,7 @@ pub spec fn Diary.has_time_for(self, booking: Booking) -> Bool {
   booking.is_possible(@running.value)
     and booking.is_snug(@running.value)
     and every other in @bookings { not booking.clashes_with(other, @running.value) }
-    and every date in @online { not booking.interrupts(date) }
+    and every it in @online { not booking.interrupts(it.date) }
 }
 
 // Whether booking a trip would keep all the diary's rules.
@@ -173,7 +175,7 @@ pub fn Diary.tours_with(self, booking: Booking) -> List<Tour> {
 pub fn Diary.book(edit self, booking: Booking) {
   proved require @has_room_for(booking)
   require can_travel(booking.party)
-  claim @bookings == old @bookings + [booking] and @online == old @online
+  claim @bookings == old @bookings + [booking] and @online == old @online and @lost == old @lost
   claim every shift: Shift {
     @covered.has(shift)
       == (old @covered.has(shift) or (@rota.value.has(shift) and booking.takes_doctor_from(shift)))
@@ -190,15 +192,22 @@ pub fn Diary.book(edit self, booking: Booking) {
 
 // Whether none of a date's people has another commitment's date, kept or online, in its hours.
 pub fn Diary.is_free_for(self, date: Date) -> Bool {
-  not @bookings.any(it => it.interrupts(date)) and not @online.any(it => it.clashes_with(date))
+  not @bookings.any(it => it.interrupts(date)) and not @online.any(it => it.date.clashes_with(date))
 }
 
-pub fn Diary.book_online(edit self, date: Date) {
-  proved require @is_free_for(date) and can_go_online(date.party)
+pub fn Diary.book_online(edit self, unkept: Unkept) {
+  proved require @is_free_for(unkept.date) and can_go_online(unkept.date.party)
   claim identical(self, Diary { ..old self, online: @online })
-  claim @online == old @online + [date]
+  claim @online == old @online + [unkept]
 
-  @online.push(date)
+  @online.push(unkept)
+}
+
+pub fn Diary.lose(edit self, unkept: Unkept) {
+  claim identical(self, Diary { ..old self, lost: @lost })
+  claim @lost == old @lost + [unkept]
+
+  @lost.push(unkept)
 }
 
 pub spec fn Diary.dates_kept(self) -> Int { @bookings.sum(booking => booking.spans.size) }

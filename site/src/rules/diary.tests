@@ -1,8 +1,9 @@
 import ./clock { Span, minute_of, time }
-import ./refusal { Refusal, refusal_of }
+import ./refusal { refusal_of }
 import ./rota
 import ./timetable { Timetable }
 import ./trip { shortest_trip }
+import ./unkept { Refusal }
 
 fn june(relief_limit: Size) -> Diary {
   Diary(Timetable(:summer, :mild).running, rota.rota([]), relief_limit)

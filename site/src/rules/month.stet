@@ -6,58 +6,48 @@ import ./commitment { Commitment, Terms }
 import ./diary { Diary }
 import ./household { Household }
 import ./planner {
-  Miss, could_be_added, go_online, grows_into, is_online_if_free, keep, room_only_shrinks, suits,
+  could_be_added, go_online_or_lose, grows_into, is_for, keep, room_only_shrinks, suits,
 }
 import ./rota { Shift, Weekend, are_in_order, is_the_rota, rota }
 import ./season { Season }
 import ./timetable { Timetable }
+import ./unkept { Unkept }
 
 part proofs/month
 
 // `order` has the ids of the commitments that were tried.
-pub data Month {
-  season: Season,
-  timetable: Frozen<Timetable>,
-  order: List<Int>,
-  diary: Diary,
-  misses: List<Miss>,
-}
+pub data Month { season: Season, timetable: Frozen<Timetable>, order: List<Int>, diary: Diary }
 
 pub spec fn trips_of(bookings: [Booking], id: Int) -> [Booking] {
   bookings.filter(it => it.commitment_id == id)
 }
 
-pub spec fn misses_of(misses: [Miss], id: Int) -> [Miss] {
-  misses.filter(it => it.attempt.booking.commitment_id == id)
+pub spec fn unkept_of(unkept: [Unkept], id: Int) -> [Unkept] {
+  unkept.filter(it => it.date.commitment_id == id)
 }
 
 pub spec fn trips_for(bookings: [Booking], commitments: [Commitment]) -> [Booking] {
   bookings.filter(booking => commitments.any(it => it.id == booking.commitment_id))
 }
 
-// Whether each date asked for is kept or missed exactly once, by trips on the commitment's terms,
-// and no trip that could still be added would keep one that's missed. If online was agreed, a miss
-// is done online unless its hours are taken.
-pub spec fn settles(
-  diary: Diary,
-  misses: [Miss],
-  terms: Terms,
-  above: [Booking],
-  asked: [Span],
-) -> Bool {
+// Whether each date asked for is kept, online or lost exactly once, on the commitment's terms, and
+// no trip that could still be added would keep one that isn't kept. If online was agreed, a date is
+// only lost if its hours are taken.
+pub spec fn settles(diary: Diary, terms: Terms, above: [Booking], asked: [Span]) -> Bool {
   opaque
 
-  own_trips = trips_of(diary.bookings, terms.commitment_id)
-  own_misses = misses_of(misses, terms.commitment_id)
-  is_permutation(own_trips.flat_map(it => it.spans) + own_misses.map(it => it.span), asked)
-    and every booking in own_trips {
+  trips = trips_of(diary.bookings, terms.commitment_id)
+  online = unkept_of(diary.online, terms.commitment_id)
+  lost = unkept_of(diary.lost, terms.commitment_id)
+  is_permutation(trips.flat_map(it => it.spans) + (online + lost).map(it => it.date.span), asked)
+    and every booking in trips {
       suits(booking, terms) and booking.extra_nights(above) <= terms.extra_nights
     }
-    and every miss in own_misses { suits(miss.attempt.booking, terms) }
-    and every miss in own_misses { not terms.goes_online() or is_online_if_free(miss, diary) }
+    and every it in online + lost { is_for(it, terms) }
+    and every it in lost { not terms.goes_online() or not diary.is_free_for(it.date) }
     and every rival: Booking {
       if could_be_added(rival, diary, terms, above, asked) {
-        every miss in own_misses { not rival.spans.has(miss.span) }
+        every it in online + lost { not rival.spans.has(it.date.span) }
       }
     }
 }
@@ -65,22 +55,20 @@ pub spec fn settles(
 pub spec fn settles_all(
   listed: [Commitment],
   diary: Diary,
-  misses: [Miss],
   household: Household,
   season: Season,
 ) -> Bool {
   every at, commitment in listed {
     terms = commitment.terms(household, season)
-    settles(diary, misses, terms, trips_for(diary.bookings, listed[..at]), terms.schedule.spans())
+    settles(diary, terms, trips_for(diary.bookings, listed[..at]), terms.schedule.spans())
   }
 }
 
-// Whether every trip and every miss is for one of these commitments.
-pub spec fn are_all_for(listed: [Commitment], diary: Diary, misses: [Miss]) -> Bool {
+// Whether every date in a diary is for one of these commitments.
+pub spec fn are_all_for(listed: [Commitment], diary: Diary) -> Bool {
   every booking in diary.bookings { listed.any(it => it.id == booking.commitment_id) }
-    and every miss in misses {
-      listed.any(it => it.id == miss.attempt.booking.commitment_id)
-    }
+    and every online in diary.online { listed.any(it => it.id == online.date.commitment_id) }
+    and every lost in diary.lost { listed.any(it => it.id == lost.date.commitment_id) }
 }
 
 // Whether each shift of relief is for a trip whose commitment has agreed to relief.
@@ -93,11 +81,10 @@ pub spec fn is_relief_agreed(listed: [Commitment], diary: Diary) -> Bool {
   }
 }
 
-// Whether each date that's online is a miss of a commitment that has agreed to that.
-pub spec fn is_online_agreed(listed: [Commitment], diary: Diary, misses: [Miss]) -> Bool {
-  every date in diary.online {
-    misses.any(miss => miss.online() == date)
-      and listed.any(it => it.id == date.commitment_id and it.bends.has(:online))
+// Whether each date that's online is for a commitment that has agreed to that.
+pub spec fn is_online_agreed(listed: [Commitment], diary: Diary) -> Bool {
+  every online in diary.online {
+    listed.any(it => it.id == online.date.commitment_id and it.bends.has(:online))
   }
 }
 
@@ -111,12 +98,10 @@ pub spec fn Month.is_plan_for(self, answers: Answers, season: Season, swapped: [
     and @diary.relief_limit == answers.relief_limit
     and every booking in @diary.bookings { booking.is_snug(@diary.running.value) }
     and every booking in @diary.bookings { booking.needs_every_night(@diary.running.value) }
-    and are_all_for(listed, @diary, @misses)
+    and are_all_for(listed, @diary)
     and is_relief_agreed(listed, @diary)
-    and is_online_agreed(listed, @diary, @misses)
-    and if answers.is_numbered() {
-      settles_all(listed, @diary, @misses, answers.household, season)
-    }
+    and is_online_agreed(listed, @diary)
+    and if answers.is_numbered() { settles_all(listed, @diary, answers.household, season) }
 }
 
 pub fn plan_month(answers: Answers, season: Season) -> Month {
@@ -135,33 +120,31 @@ pub fn plan_with_swaps(answers: Answers, season: Season, swapped: [Weekend]) -> 
 
   spec listed = answers.current()
   timetable = Timetable(season, answers.weather)
-  var diary = Diary(timetable.running, rota(swapped), answers.relief_limit), misses = List<Miss>()
+  var diary = Diary(timetable.running, rota(swapped), answers.relief_limit)
   for at, commitment in answers.current() {
-    invariant are_all_for(listed[..at], diary, misses)
+    invariant are_all_for(listed[..at], diary)
     invariant if answers.is_numbered() {
-      settles_all(listed[..at], diary, misses, answers.household, season)
+      settles_all(listed[..at], diary, answers.household, season)
     }
 
     invariant is_relief_agreed(listed, diary)
-    invariant is_online_agreed(listed, diary, misses)
+    invariant is_online_agreed(listed, diary)
     invariant every booking in diary.bookings { booking.is_snug(diary.running.value) }
     invariant every booking in diary.bookings { booking.needs_every_night(diary.running.value) }
 
     terms = commitment.terms(answers.household, season)
     asked = terms.schedule.spans()
     spec before = diary
-    missed = keep(edit diary, terms, asked)
+    unkept = keep(edit diary, terms, asked)
     spec travelled = diary
-    go_online(edit diary, terms, missed)
+    go_online_or_lose(edit diary, terms, unkept)
     proof room_only_shrinks(travelled, diary, terms, before.bookings, asked)
-    prove is_turn_of(commitment.id, before, diary, missed)
-    prove if answers.is_numbered() {
-      settles(diary, misses + missed, terms, before.bookings, asked)
-    } by {
-      adds_only_its_own(commitment.id, before, diary, misses, missed, commitment.id)
+    prove is_turn_of(commitment.id, before, diary)
+    prove if answers.is_numbered() { settles(diary, terms, before.bookings, asked) } by {
+      adds_only_its_own(commitment.id, before, diary, commitment.id)
       prove every earlier in listed[..at] { earlier.id != commitment.id }
       prove trips_of(before.bookings, commitment.id).size == 0
-      prove misses_of(misses, commitment.id).size == 0
+      prove unkept_of(before.online + before.lost, commitment.id).size == 0
       prove terms.party.has(:doctor) or terms.party.has(:partner) or terms.party.has(:teenager)
       prove terms.party.size > 0
     }
@@ -170,42 +153,31 @@ pub fn plan_with_swaps(answers: Answers, season: Season, swapped: [Weekend]) -> 
       trips_for(diary.bookings, listed[..at]) == before.bookings
     } by {
       prove every earlier in listed[..at] { earlier.id != commitment.id }
-      are_those_above(listed[..at], commitment.id, before, diary, misses, missed)
+      are_those_above(listed[..at], commitment.id, before, diary)
     }
 
     proof if answers.is_numbered() {
-      all_stay_settled(
-        listed[..at],
-        commitment.id,
-        before,
-        diary,
-        misses,
-        missed,
-        answers.household,
-        season,
-      )
+      all_stay_settled(listed[..at], commitment.id, before, diary, answers.household, season)
     }
 
     proof if answers.is_numbered() {
-      one_more_is_settled(listed, at, diary, misses + missed, answers.household, season)
+      one_more_is_settled(listed, at, diary, answers.household, season)
     }
-
-    misses.append(missed)
   }
 
   order = answers.current().map(commitment => commitment.id)
-  Month { season, timetable: Frozen.of(timetable), order, diary, misses }
+  Month { season, timetable: Frozen.of(timetable), order, diary }
 }
 
 pub fn Month.bookings_for(self, id: Int) -> List<Booking> {
   @diary.bookings.filter(booking => booking.commitment_id == id)
 }
 
-pub fn Month.misses_for(self, id: Int) -> List<Miss> {
-  @misses.filter(miss => miss.attempt.booking.commitment_id == id)
+// A commitment's dates that are online, and then those that are lost.
+pub fn Month.unkept_for(self, id: Int) -> List<Unkept> {
+  @diary.online.filter(it => it.date.commitment_id == id)
+    + @diary.lost.filter(it => it.date.commitment_id == id)
 }
-
-pub fn Month.kept(self, id: Int) -> Int { @bookings_for(id).sum(booking => booking.spans.size) }
 
 // The shifts that need a relief doctor, in order.
 pub fn Month.relief(self) -> List<Shift> {

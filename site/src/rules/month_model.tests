@@ -291,7 +291,7 @@ fn expect_agreement(answers: Answers, season: Season) {
     shared = nights_all_away(in_order, above, commitment.terms(answers.household, season).party)
     own = outings.filter(it => it.id == commitment.id)
     expect score(month, [commitment]).kept == own.sum(it => it.dates.size)
-    expect outcomes(month, commitment).filter(it => it.fate == :online).map(it => it.span)
+    expect outcomes(month, commitment).filter(it => it.fate == :online).map(it => it.date.span)
       == online.filter(it => it.id == commitment.id).map(it => it.hours)
     expect month.nights_for(commitment.id)
       == nights_of(own.map(it => it.away())).count(night => not shared.has(night))

@@ -81,7 +81,7 @@ test "the nights and their causes match the model" (
   )
   nights = nights_away(month, :partner)
   timetable = Timetable(season, weather)
-  expect month.misses == []
+  expect month.diary.lost == []
   expect Set.of(nights.map(it => it.day))
     == model_nights(timetable.running, place, schedule.spans())
   expect Set.of(nights.filter(it => it.cause != :gale).map(it => it.day))

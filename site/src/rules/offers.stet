@@ -125,11 +125,11 @@ fn with_more_nights(bench: Bench, plan: [Bend], limit: Int) -> List<Trial> {
 }
 
 fn rank(trial: Trial) -> (Int, Int, Int, Int) {
-  (trial.missed, kinds(trial).size, trial.online, trial.burden())
+  (trial.lost, kinds(trial).size, trial.online, trial.burden())
 }
 
-fn helpful(trials: [Trial], missed_now: Int) -> List<Trial> {
-  better = trials.filter(trial => trial.missed < missed_now)
+fn helpful(trials: [Trial], lost_now: Int) -> List<Trial> {
+  better = trials.filter(trial => trial.lost < lost_now)
   var chosen = List<Trial>()
   for trial in better.sorted_by(rank) {
     if not chosen.any(earlier => makes_pointless(earlier, trial)) { chosen.push(trial) }
@@ -141,7 +141,7 @@ fn helpful(trials: [Trial], missed_now: Int) -> List<Trial> {
 // A trial is pointless if it bends all that a better one does. But a lower limit on nights is a
 // real choice, so that's offered too.
 fn makes_pointless(better: Trial, other: Trial) -> Bool {
-  if other.bends is [:extra_nights(_)] and better.missed < other.missed { return false }
+  if other.bends is [:extra_nights(_)] and better.lost < other.lost { return false }
   kinds(other).has_all(kinds(better))
 }
 

@@ -138,7 +138,9 @@ test "any hours that are suggested can be kept in their own month" (
   answers = Answers { household: everyone, commitments: [commitment], weather: :calm }
   for offer in offers(Outlook(answers), commitment) {
     for bend in offer.bends {
-      if bend is :hours(season, _, _) { expect offer.outlook.month(season).kept(commitment.id) > 0 }
+      if bend is :hours(season, _, _) {
+        expect score(offer.outlook.month(season), [commitment]).kept > 0
+      }
     }
   }
 }
@@ -163,15 +165,15 @@ test "no mix of relief, nights and staying behind beats the first offer" (
     for who in [Bend.relief, :without_doctor] {
       var answers = copy outlook.answers
       answers.bend(commitment.id, [who, :extra_nights(28)])
-      expect missed(first.outlook, commitment) <= missed(Outlook(answers), commitment)
+      expect left_to_ask(first.outlook, commitment) <= left_to_ask(Outlook(answers), commitment)
     }
   }
 }
 
 // Dates that a commitment does online aren't asked about.
-fn missed(outlook: Outlook, commitment: Commitment) -> Int {
+fn left_to_ask(outlook: Outlook, commitment: Commitment) -> Int {
   if commitment.terms(everyone, :summer).goes_online() { return outlook.lost([commitment]) }
-  outlook.months.sum(month => month.misses_for(commitment.id).size)
+  outlook.months.sum(month => month.unkept_for(commitment.id).size)
 }
 
 // The office keeps the partner on the mainland on Wednesday night in February.

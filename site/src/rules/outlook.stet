@@ -1,13 +1,13 @@
 // What becomes of each commitment in the two months.
 import ./answers { Answers }
-import ./booking { Booking }
-import ./clock { Span }
 import ./commitment { Commitment }
+import ./date { Date }
+import ./diary { Diary }
 import ./household { Person }
-import ./month { Month, misses_of, plan_month, trips_of }
-import ./planner { Attempt, Miss }
+import ./month { Month, plan_month, trips_of, unkept_of }
 import ./season { Season }
 import ./tour { Tour }
+import ./unkept { Attempt, Unkept }
 
 pub table Fate | label: Str {
   kept         | "kept"
@@ -15,87 +15,51 @@ pub table Fate | label: Str {
   lost         | "can't be kept"
 }
 
-// One date, with the trip that keeps it or the one that it would have taken.
-pub data Outcome { span: Span, fate: Fate, attempt: Attempt }
+// What became of a date. If it isn't kept, `attempt` says why not.
+pub data Outcome { date: Date, fate: Fate, attempt: Attempt? = none }
+  where (fate == :kept) == (attempt is none)
 
-// A commitment's dates, in order.
-pub fn outcomes(month: Month, commitment: Commitment) -> List<Outcome> {
-  // A date is only called kept if a trip in the diary is there for it.
-  claim every outcome in result {
-    if outcome.fate == :kept {
-      month.diary.bookings.has(outcome.attempt.booking)
-        and outcome.attempt.booking.spans.has(outcome.span)
-        and outcome.attempt.booking.is_possible(month.diary.running.value)
-    }
+// Whether the diary has this date where its fate says.
+pub spec fn Outcome.is_in(self, diary: Diary) -> Bool {
+  attempt = @attempt else return any booking in diary.bookings {
+    booking.is_for(@date) and booking.is_possible(diary.running.value)
   }
 
-  // The outcomes are the month's trips and misses for this commitment, all of them and no others.
-  spec own_trips = trips_of(month.diary.bookings, commitment.id)
-  spec own_misses = misses_of(month.misses, commitment.id)
-  claim is_permutation(
-    result.map(it => it.span),
-    own_trips.flat_map(it => it.spans) + own_misses.map(it => it.span),
-  )
-  claim every i in 1..result.size { result[i - 1].span.from <= result[i].span.from }
-  claim every outcome in result {
-    if outcome.fate == :kept {
-      own_trips.has(outcome.attempt.booking)
-    } else {
-      own_misses.any(miss => miss.span == outcome.span and miss.attempt == outcome.attempt)
-    }
-  }
-
-  claim every miss in own_misses {
-    result.any(it => it.fate != :kept and it.span == miss.span and it.attempt == miss.attempt)
-  }
-
-  // A miss is done online only if that was agreed, and never by the doctor or the younger children.
-  claim every outcome in result {
-    party = outcome.attempt.booking.party
-    can_call = commitment.bends.has(:online) and not party.has(:doctor) and not party.has(:children)
-    outcome.fate != :online or can_call
-  }
-
-  // It's done online just when the diary has set its hours aside.
-  claim every outcome in result {
-    date = Miss { span: outcome.span, attempt: outcome.attempt }.online()
-    outcome.fate == :kept
-      or (outcome.fate == :online)
-        == (commitment.bends.has(:online) and month.diary.online.has(date))
-  }
-
-  kept = kept_by(month.bookings_for(commitment.id))
-  missed = month.misses_for(commitment.id).map(miss => {
-    is_online = commitment.bends.has(:online) and month.diary.online.has(miss.online())
-    Outcome {
-      span: miss.span,
-      fate: if is_online { :online } else { :lost },
-      attempt: miss.attempt,
-    }
-  })
-
-  prove missed.map(it => it.span) == own_misses.map(it => it.span)
-  spec all = kept + missed
-  in_order = (kept + missed).sorted_by(outcome => outcome.span.from)
-  prove every outcome in in_order { all.has(outcome) }
-  in_order
+  unkept = Unkept { date: @date, attempt }
+  if @fate == :online { diary.online.has(unkept) } else { diary.lost.has(unkept) }
 }
 
-fn kept_by(bookings: [Booking]) -> List<Outcome> {
-  claim result.map(it => it.span) == bookings.flat_map(it => it.spans)
+// A commitment's dates in order, each with the fate that the diary gives it.
+pub fn outcomes(month: Month, commitment: Commitment) -> List<Outcome> {
   claim every outcome in result {
-    outcome.fate == :kept
-      and bookings.has(outcome.attempt.booking)
-      and outcome.attempt.booking.spans.has(outcome.span)
+    outcome.date.commitment_id == commitment.id and outcome.is_in(month.diary)
   }
 
-  var kept = List<Outcome>()
-  for booking in bookings {
-    attempt = Attempt { booking, is_too_long: false, refusal: none }
-    kept.append(booking.spans.map(span => Outcome { span, fate: :kept, attempt }))
-  }
+  claim every i in 1..result.size { result[i - 1].date.span.from <= result[i].date.span.from }
 
-  kept
+  // None of its dates is left out, or listed twice.
+  spec own_trips = trips_of(month.diary.bookings, commitment.id)
+  spec own_online = unkept_of(month.diary.online, commitment.id)
+  spec own_lost = unkept_of(month.diary.lost, commitment.id)
+  claim is_permutation(
+    result.map(it => it.date.span),
+    own_trips.flat_map(it => it.spans) + (own_online + own_lost).map(it => it.date.span),
+  )
+  claim every it in own_online { result.has(outcome_of(it, :online)) }
+  claim every it in own_lost { result.has(outcome_of(it, :lost)) }
+
+  (diary, id) = (month.diary, commitment.id)
+  kept =
+    month.bookings_for(id).flat_map(it => it.dates()).map(date => Outcome { date, fate: :kept })
+  online = diary.online.filter(it => it.date.commitment_id == id).map(it => outcome_of(it, :online))
+  lost = diary.lost.filter(it => it.date.commitment_id == id).map(it => outcome_of(it, :lost))
+  (kept + online + lost).sorted_by(outcome => outcome.date.span.from)
+}
+
+fn outcome_of(unkept: Unkept, fate: Fate) -> Outcome {
+  proved require fate != :kept
+
+  Outcome { date: unkept.date, fate, attempt: unkept.attempt }
 }
 
 // People who take the same services to the same dates, and the tour of the first of them.
@@ -104,13 +68,12 @@ pub data Group { party: List<Person>, tour: Tour }
 // The whole trips of a date's travellers. If it isn't kept, that's the trip that it would make
 // alone.
 pub fn groups(month: Month, outcome: Outcome) -> List<Group> {
-  booking = outcome.attempt.booking
   var found = List<Group>()
-  for person in booking.party {
-    tour = if outcome.fate == :kept {
-      month.diary.tour_for(person, booking.date(outcome.span)) else panic("a kept date has no tour")
+  for person in outcome.date.party {
+    tour = if outcome.attempt is some(attempt) {
+      attempt.booking.alone(person)
     } else {
-      booking.alone(person)
+      month.diary.tour_for(person, outcome.date) else panic("a kept date has no tour")
     }
 
     if found.find_where(group => group.tour.dates == tour.dates) is some(position) {

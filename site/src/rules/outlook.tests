@@ -1,6 +1,7 @@
 // Whole households, checked against the page's rules as the first screen words them. This shares no
 // code with the rota or the diary.
 import ./answers { ReliefShifts }
+import ./clock { Span }
 import ./commitment { Bend }
 import ./household { Household, Person }
 import ./nights { nights_away }
@@ -62,9 +63,8 @@ fn is_on_duty(answers: Answers, minute: Int) -> Bool {
 fn times_away(outlook: Outlook, month: Month, person: Person) -> List<Span> {
   kept =
     outlook.answers.current().flat_map(it => outcomes(month, it)).filter(it => it.fate == :kept)
-  tours = kept.filter(it => it.attempt.booking.party.has(person)).map(outcome => {
-    month.diary.tour_for(person, outcome.attempt.booking.date(outcome.span))
-      else panic("a kept date has no tour")
+  tours = kept.filter(it => it.date.party.has(person)).map(outcome => {
+    month.diary.tour_for(person, outcome.date) else panic("a kept date has no tour")
   })
 
   legs = Set.of(tours.flat_map(tour => tour.legs())).keys()
@@ -109,7 +109,7 @@ test "any household keeps to the rules" (
 
     for commitment in outlook.answers.current() {
       asked = commitment.terms(outlook.answers.household, month.season).schedule.spans()
-      expect outcomes(month, commitment).map(it => it.span) == asked
+      expect outcomes(month, commitment).map(it => it.date.span) == asked
     }
   }
 }

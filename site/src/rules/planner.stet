@@ -2,25 +2,15 @@
 import ./booking { Booking }
 import ./clock { Span }
 import ./commitment { Terms }
-import ./date { Date }
 import ./diary { Diary, leaves_time_for_all }
-import ./refusal { Refusal, clash_of, refusal_of }
+import ./refusal { clash_of, refusal_of }
 import ./route { Leg }
 import ./schedule { are_in_turn }
 import ./tour { can_go_on }
 import ./trip { Trip, off_the_timetable, shortest_trip }
+import ./unkept { Attempt, Unkept }
 
 part proofs/planner
-
-// The shortest trip that would keep some dates, and whatever stands in its way.
-pub data Attempt { booking: Booking, is_too_long: Bool, refusal: Refusal? }
-
-fn Attempt.works(self) -> Bool { not @is_too_long and @refusal is none }
-
-// A date that no trip keeps. It may still be done online.
-pub data Miss { span: Span, attempt: Attempt }
-
-pub fn Miss.online(self) -> Date { @attempt.booking.date(@span) }
 
 pub spec fn suits(booking: Booking, terms: Terms) -> Bool {
   booking.commitment_id == terms.commitment_id
@@ -28,17 +18,21 @@ pub spec fn suits(booking: Booking, terms: Terms) -> Bool {
     and booking.trip.place == terms.place
 }
 
+pub spec fn is_for(unkept: Unkept, terms: Terms) -> Bool {
+  unkept.date == terms.date(unkept.date.span) and suits(unkept.attempt.booking, terms)
+}
+
 spec fn is_admitted(booking: Booking, diary: Diary, terms: Terms) -> Bool {
   diary.has_room_for(booking) and diary.has_cover_for(booking, terms.may_use_relief)
 }
 
 // Whether an attempt is for the right trip, and gives the true reasons against it.
-spec fn Attempt.is_true_of(self, diary: Diary, terms: Terms, above: [Booking]) -> Bool {
-  @booking.is_possible(diary.running.value)
-    and @booking.is_snug(diary.running.value)
-    and suits(@booking, terms)
-    and @is_too_long == (@booking.extra_nights(above) > terms.extra_nights)
-    and (@refusal is none) == is_admitted(@booking, diary, terms)
+spec fn is_true(attempt: Attempt, diary: Diary, terms: Terms, above: [Booking]) -> Bool {
+  attempt.booking.is_possible(diary.running.value)
+    and attempt.booking.is_snug(diary.running.value)
+    and suits(attempt.booking, terms)
+    and attempt.is_too_long == (attempt.booking.extra_nights(above) > terms.extra_nights)
+    and (attempt.refusal is none) == is_admitted(attempt.booking, diary, terms)
 }
 
 // Whether a trip is the one to book, and the diary would take it.
@@ -90,15 +84,16 @@ pub spec fn could_be_added(
   is_within_terms(rival, diary, terms, above)
     and every span in rival.spans { asked.has(span) }
     and every kept in diary.bookings { not would_cost(rival, kept, diary.running.value) }
-    and every date in diary.online { not rival.interrupts(date) }
+    and every it in diary.online { not rival.interrupts(it.date) }
     and not involves_the_children(rival, diary)
 }
 
 // Books what it can, and returns the rest. The diary has the commitments above this one.
-pub fn keep(edit diary: Diary, terms: Terms, spans: [Span]) -> List<Miss> {
+pub fn keep(edit diary: Diary, terms: Terms, spans: [Span]) -> List<Unkept> {
   proved require are_in_turn(spans)
   claim diary.running == old diary.running and diary.rota == old diary.rota
-  claim diary.relief_limit == old diary.relief_limit and diary.online == old diary.online
+  claim diary.relief_limit == old diary.relief_limit
+  claim diary.online == old diary.online and diary.lost == old diary.lost
 
   // Each new trip takes the right people to the right place, for no longer than they agreed to.
   claim every booking in diary.bookings {
@@ -114,10 +109,10 @@ pub fn keep(edit diary: Diary, terms: Terms, spans: [Span]) -> List<Miss> {
   claim before <= diary.bookings.size and diary.bookings[..before] == old diary.bookings
   claim every booking in diary.bookings[before..] { suits(booking, terms) }
   claim is_permutation(
-    diary.bookings[before..].flat_map(it => it.spans) + result.map(it => it.span),
+    diary.bookings[before..].flat_map(it => it.spans) + result.map(it => it.date.span),
     spans,
   )
-  claim every miss in result { suits(miss.attempt.booking, terms) }
+  claim every it in result { is_for(it, terms) }
 
   // No trip is longer than its dates need, or takes a night that they could do without.
   claim every booking in diary.bookings[before..] { booking.is_snug(diary.running.value) }
@@ -135,23 +130,23 @@ pub fn keep(edit diary: Diary, terms: Terms, spans: [Span]) -> List<Miss> {
     and every booking in old diary.bookings { booking.commitment_id != terms.commitment_id }
   claim every rival: Booking {
     if is_first_try and could_be_added(rival, diary, terms, old diary.bookings, spans) {
-      every miss in result { not rival.spans.has(miss.span) }
+      every it in result { not rival.spans.has(it.date.span) }
     }
   }
 
   above = copy diary.bookings
   (clear, clashes) = set_clashes_aside(diary, terms, spans)
-  var misses = List<Miss>(), at = 0
+  var unkept = List<Unkept>(), at = 0
 
   // The latest trip isn't booked until we know that they can get home before the next date.
   var open: Booking? = none
   while at < clear.size {
-    invariant diary.dates_kept() + (open?.spans.size else 0) + misses.size
+    invariant diary.dates_kept() + (open?.spans.size else 0) + unkept.size
       == old diary.dates_kept() + at
 
     // Only this commitment's trips are added, and they account for its dates and its relief.
     invariant before <= diary.bookings.size and diary.bookings[..before] == old diary.bookings
-    invariant accounts_for(diary.bookings[before..], open?.spans else [], misses, clear[..at])
+    invariant accounts_for(diary.bookings[before..], open?.spans else [], unkept, clear[..at])
     invariant has_only_agreed_relief(old diary, diary, terms)
 
     invariant every booking in diary.bookings[before..] {
@@ -164,7 +159,7 @@ pub fn keep(edit diary: Diary, terms: Terms, spans: [Span]) -> List<Miss> {
         and every span in booking.spans { clear[..at].has(span) }
     }
 
-    invariant if is_first_try { is_on_course(diary, terms, above, clear, at, open, misses) }
+    invariant if is_first_try { is_on_course(diary, terms, above, clear, at, open, unkept) }
 
     span = clear[at]
     if open is some(booking) and can_go_home_before(diary, booking, span) {
@@ -176,11 +171,11 @@ pub fn keep(edit diary: Diary, terms: Terms, spans: [Span]) -> List<Miss> {
         diary,
         terms,
         booking,
-        misses,
+        unkept,
         clear[..at],
       )
       proof if is_first_try {
-        booking_stays_on_course(unbooked, diary, terms, above, clear, at, booking, misses)
+        booking_stays_on_course(unbooked, diary, terms, above, clear, at, booking, unkept)
       }
 
       open = none
@@ -191,7 +186,7 @@ pub fn keep(edit diary: Diary, terms: Terms, spans: [Span]) -> List<Miss> {
     proof joining_needs_every_night(open, span, attempt.booking, diary.running.value)
     if staying_on(diary, terms, above, attempt, clear[at + 1..]) is some(booking) {
       proof if is_first_try {
-        keeping_stays_on_course(diary, terms, above, clear, at, open, misses, booking)
+        keeping_stays_on_course(diary, terms, above, clear, at, open, unkept, booking)
       }
 
       spec next = at + booking.spans.size - so_far.size
@@ -199,7 +194,7 @@ pub fn keep(edit diary: Diary, terms: Terms, spans: [Span]) -> List<Miss> {
         diary.bookings[before..],
         so_far,
         booking.spans,
-        misses,
+        unkept,
         clear,
         at,
         next,
@@ -208,11 +203,19 @@ pub fn keep(edit diary: Diary, terms: Terms, spans: [Span]) -> List<Miss> {
       open = booking
     } else {
       proof if is_first_try {
-        missing_stays_on_course(diary, terms, above, clear, at, open, misses, attempt)
+        missing_stays_on_course(diary, terms, above, clear, at, open, unkept, attempt)
       }
 
-      proof missing_is_accounted_for(diary.bookings[before..], so_far, misses, attempt, clear, at)
-      misses.push(Miss { span, attempt })
+      proof missing_is_accounted_for(
+        diary.bookings[before..],
+        so_far,
+        unkept,
+        terms,
+        attempt,
+        clear,
+        at,
+      )
+      unkept.push(Unkept { date: terms.date(span), attempt })
       at += 1
     }
   }
@@ -220,74 +223,84 @@ pub fn keep(edit diary: Diary, terms: Terms, spans: [Span]) -> List<Miss> {
   if open is some(booking) {
     spec unbooked = diary
     diary.book(booking)
-    proof booking_is_accounted_for(old diary, unbooked, diary, terms, booking, misses, clear[..at])
+    proof booking_is_accounted_for(old diary, unbooked, diary, terms, booking, unkept, clear[..at])
     proof if is_first_try {
-      booking_stays_on_course(unbooked, diary, terms, above, clear, at, booking, misses)
+      booking_stays_on_course(unbooked, diary, terms, above, clear, at, booking, unkept)
     }
   }
 
-  proof all_are_accounted_for(diary.bookings[before..], misses, clear, clashes, spans)
+  proof all_are_accounted_for(diary.bookings[before..], unkept, clear, clashes, spans)
   proof if is_first_try {
     clashes_have_no_rival(diary, terms, above, spans, clear, clashes)
   }
 
-  clashes + misses
+  clashes + unkept
 }
 
-pub spec fn is_online_if_free(miss: Miss, diary: Diary) -> Bool {
-  diary.online.has(miss.online()) or not diary.is_free_for(miss.online())
+// Whether each of these dates has been added once, and is online just if it can be.
+pub spec fn has_filed(before: Diary, after: Diary, terms: Terms, unkept: [Unkept]) -> Bool {
+  if after.online.size < before.online.size or after.lost.size < before.lost.size { return false }
+  (online, lost) = (after.online[before.online.size..], after.lost[before.lost.size..])
+  after.online == before.online + online
+    and after.lost == before.lost + lost
+    and is_permutation(online + lost, unkept)
+    and (online.is_empty() or terms.goes_online())
+    and every it in lost { not terms.goes_online() or not after.is_free_for(it.date) }
 }
 
-// Books online the misses that nothing else is in the way of, if that was agreed.
-pub fn go_online(edit diary: Diary, terms: Terms, misses: [Miss]) {
-  proved require every miss in misses { suits(miss.attempt.booking, terms) }
+// If online was agreed, each of these dates is done online unless its hours are taken. The rest are
+// lost.
+pub fn go_online_or_lose(edit diary: Diary, terms: Terms, unkept: [Unkept]) {
+  proved require every it in unkept { is_for(it, terms) }
   claim grows_into(old diary, diary)
   claim diary.bookings == old diary.bookings and diary.covered == old diary.covered
-  claim every date in diary.online {
-    old diary.online.has(date) or (terms.goes_online() and misses.any(it => it.online() == date))
-  }
+  claim has_filed(old diary, diary, terms, unkept)
 
-  claim if terms.goes_online() { misses.all(miss => is_online_if_free(miss, diary)) }
-
-  if not terms.goes_online() { return }
-  for miss in misses {
-    date = miss.online()
-    if diary.is_free_for(date) { diary.book_online(date) }
+  for it in unkept {
+    if terms.goes_online() and diary.is_free_for(it.date) {
+      diary.book_online(it)
+    } else {
+      diary.lose(it)
+    }
   }
 }
 
 // A date that clashes does so whichever others are kept. With those out of the way, a trip can stay
 // on past one for a later date.
-fn set_clashes_aside(diary: Diary, terms: Terms, spans: [Span]) -> (List<Span>, List<Miss>) {
+fn set_clashes_aside(diary: Diary, terms: Terms, spans: [Span]) -> (List<Span>, List<Unkept>) {
   proved require are_in_turn(spans)
   claim are_in_turn(result.0)
-  claim is_permutation(result.0 + result.1.map(it => it.span), spans)
+  claim is_permutation(result.0 + result.1.map(it => it.date.span), spans)
   claim every span in result.0 {
     is_clear(span, terms, diary.bookings, diary.online, diary.running.value)
   }
 
-  claim every miss in result.1 {
-    suits(miss.attempt.booking, terms)
-      and always_clashes(miss.span, terms, diary.bookings, diary.online, diary.running.value)
+  claim every it in result.1 {
+    is_for(it, terms)
+      and always_clashes(it.date.span, terms, diary.bookings, diary.online, diary.running.value)
   }
 
   has_other_dates = terms.party.any(person => {
-    diary.bookings.any(it => it.party.has(person)) or diary.online.any(it => it.party.has(person))
+    diary.bookings.any(it => it.party.has(person))
+      or diary.online.any(it => it.date.party.has(person))
   })
 
   if not has_other_dates { return (spans, []) }
 
-  var clear = List<Span>(), clashes = List<Miss>()
+  var clear = List<Span>(), clashes = List<Unkept>()
   for at, span in spans {
     invariant are_in_turn(clear) and every earlier in clear { spans[..at].has(earlier) }
-    invariant is_permutation(clear + clashes.map(it => it.span), spans[..at])
+    invariant is_permutation(clear + clashes.map(it => it.date.span), spans[..at])
 
     alone = booking_for(diary, terms, [span])
     proof one_date_decides(alone, span, terms, diary)
     if clash_of(diary, alone) is none {
       clear.push(span)
     } else {
-      clashes.push(Miss { span, attempt: attempt_at(diary, terms, diary.bookings, [span]) })
+      clashes.push(Unkept {
+        date: terms.date(span),
+        attempt: attempt_at(diary, terms, diary.bookings, [span]),
+      })
     }
   }
 
@@ -303,7 +316,7 @@ fn staying_on(
   attempt: Attempt,
   later: [Span],
 ) -> Booking? {
-  proved require attempt.is_true_of(diary, terms, above)
+  proved require is_true(attempt, diary, terms, above)
   proved require attempt.booking.needs_every_night(diary.running.value)
   proved require are_in_turn(later) and every next in later { comes_before(attempt.booking, next) }
   claim if result is some(booking) {
@@ -352,7 +365,7 @@ fn can_go_home_before(diary: Diary, booking: Booking, next: Span) -> Bool {
 fn attempt_at(diary: Diary, terms: Terms, above: [Booking], spans: [Span]) -> Attempt {
   require spans.size > 0
   proved require are_in_turn(spans)
-  claim result.is_true_of(diary, terms, above) and result.booking.spans == spans
+  claim is_true(result, diary, terms, above) and result.booking.spans == spans
 
   booking = booking_for(diary, terms, spans)
   Attempt {

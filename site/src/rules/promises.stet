@@ -6,16 +6,17 @@ import ./commitment { Commitment, nights_agreed }
 import ./date { Date }
 import ./diary { Diary, is_away_for_a_booking }
 import ./household { Person }
-import ./month { misses_of, settles, trips_for }
+import ./month { settles, trips_for, unkept_of }
 import ./nights { cause_of, nights_away, sitter_nights }
 import ./outlook { Outcome, Outlook, outcomes, tally }
-import ./planner { Miss, could_be_added, suits }
+import ./planner { could_be_added }
 import ./rota { Shift, duty_due, is_in_weekend, is_on_duty, is_on_duty_when_due, is_the_rota }
 import ./route { Hop, Leg, Mode }
 import ./season { Season }
 import ./timetable { is_printed, meets_a_gale }
 import ./tour { dates_are_in_order, leads_on }
 import ./trip { Trip, forces_night }
+import ./unkept { Unkept }
 import ./verdict { verdict }
 
 // The harm that the rules are there to prevent, minute by minute: an island with no doctor.
@@ -156,17 +157,16 @@ pub proof fn every_date_is_answered_once(outlook: Outlook, season: Season, commi
   require outlook.answers.is_numbered() and outlook.answers.current().has(commitment)
 
   spec asked = commitment.terms(outlook.answers.household, season).schedule.spans()
-  claim outcomes(outlook.month(season), commitment).map(it => it.span) == asked
+  claim outcomes(outlook.month(season), commitment).map(it => it.date.span) == asked
 
   month = outlook.month(season)
   prove settles(
     month.diary,
-    month.misses,
     commitment.terms(outlook.answers.household, season),
     trips_above(outlook, season, commitment),
     asked,
   )
-  answered = outcomes(month, commitment).map(it => it.span)
+  answered = outcomes(month, commitment).map(it => it.date.span)
   prove is_permutation(answered, asked)
   prove answered.sorted((a, b) => a.from < b.from)
 }
@@ -178,23 +178,29 @@ pub proof fn the_right_people_go_to_the_right_place(
 ) {
   require outlook.answers.is_numbered() and outlook.answers.current().has(commitment)
 
+  spec month = outlook.month(season)
   spec above = trips_above(outlook, season, commitment)
-  claim every outcome in outcomes(outlook.month(season), commitment) {
-    booking = outcome.attempt.booking
-    booking.trip.place == commitment.place
-      and every person: Person {
-        booking.party.has(person) == commitment.sends(person, outlook.answers.household)
-      }
-      and (outcome.fate != :kept or booking.extra_nights(above) <= nights_agreed(commitment.bends))
+  claim every outcome in outcomes(month, commitment) {
+    outcome.date.place == commitment.place and every person: Person {
+      outcome.date.party.has(person) == commitment.sends(person, outlook.answers.household)
+    }
   }
 
-  month = outlook.month(season)
+  // So does the trip that's shown for a date that isn't kept.
+  claim every outcome in outcomes(month, commitment) {
+    if outcome.attempt is some(attempt) { attempt.booking.date(outcome.date.span) == outcome.date }
+  }
+
+  // No trip that keeps one of its dates takes more extra nights than were agreed.
+  claim every booking in month.diary.bookings {
+    booking.commitment_id != commitment.id
+      or booking.extra_nights(above) <= nights_agreed(commitment.bends)
+  }
+
   terms = commitment.terms(outlook.answers.household, season)
-  prove settles(month.diary, month.misses, terms, above, terms.schedule.spans())
+  prove settles(month.diary, terms, above, terms.schedule.spans())
   prove every outcome in outcomes(month, commitment) {
-    suits(outcome.attempt.booking, terms)
-      and (outcome.fate != :kept
-        or outcome.attempt.booking.extra_nights(above) <= terms.extra_nights)
+    outcome.date == terms.date(outcome.date.span)
   }
 }
 
@@ -202,10 +208,9 @@ pub proof fn the_right_people_go_to_the_right_place(
 pub proof fn every_traveller_has_a_tour(outlook: Outlook, season: Season, commitment: Commitment) {
   spec month = outlook.month(season)
   claim every outcome in outcomes(month, commitment) {
-    booking = outcome.attempt.booking
-    every person in booking.party {
+    every person in outcome.date.party {
       outcome.fate != :kept
-        or (month.diary.tour_for(person, booking.date(outcome.span)) is some(tour)
+        or (month.diary.tour_for(person, outcome.date) is some(tour)
           and tour.is_possible(month.diary.running.value))
     }
   }
@@ -225,7 +230,8 @@ pub proof fn nobody_has_two_dates_at_once(
   claim every first in outcomes(month, one) {
     every second in outcomes(month, other) {
       if takes_up(first, person) and takes_up(second, person) {
-        first.span.until <= second.span.from or second.span.until <= first.span.from
+        first.date.span.until <= second.date.span.from
+          or second.date.span.until <= first.date.span.from
       }
     }
   } by {
@@ -236,20 +242,14 @@ pub proof fn nobody_has_two_dates_at_once(
 }
 
 spec fn takes_up(outcome: Outcome, person: Person) -> Bool {
-  outcome.fate != :lost and outcome.attempt.booking.party.has(person)
-}
-
-spec fn is_in_diary(outcome: Outcome, diary: Diary) -> Bool {
-  booking = outcome.attempt.booking
-  (diary.bookings.has(booking) and booking.spans.has(outcome.span))
-    or diary.online.has(Miss { span: outcome.span, attempt: outcome.attempt }.online())
+  outcome.fate != :lost and outcome.date.party.has(person)
 }
 
 proof fn diary_has_no_overlap(diary: Diary, first: Outcome, second: Outcome, person: Person) {
-  require is_in_diary(first, diary) and is_in_diary(second, diary)
+  require first.is_in(diary) and second.is_in(diary)
   require takes_up(first, person) and takes_up(second, person)
-  require first.attempt.booking.commitment_id != second.attempt.booking.commitment_id
-  claim not first.span.overlaps(second.span)
+  require first.date.commitment_id != second.date.commitment_id
+  claim not first.date.span.overlaps(second.date.span)
 
   nobody_is_in_two_places(diary)
 }
@@ -268,7 +268,7 @@ pub proof fn no_date_is_given_up_needlessly(
   spec above = trips_above(outlook, season, commitment)
   claim if could_be_added(rival, month.diary, terms, above, terms.schedule.spans()) {
     every outcome in outcomes(month, commitment) {
-      outcome.fate == :kept or not rival.spans.has(outcome.span)
+      outcome.fate == :kept or not rival.spans.has(outcome.date.span)
     }
   }
 }
@@ -284,36 +284,52 @@ pub proof fn only_a_clash_stops_a_date_going_online(
 
   spec month = outlook.month(season)
   claim every outcome in outcomes(month, commitment) {
-    party = outcome.attempt.booking.party
-    date = outcome.attempt.booking.date(outcome.span)
+    party = outcome.date.party
     if outcome.fate == :lost {
-      party.has(:doctor) or party.has(:children) or not month.diary.is_free_for(date)
+      party.has(:doctor) or party.has(:children) or not month.diary.is_free_for(outcome.date)
     }
   }
 
   terms = commitment.terms(outlook.answers.household, season)
   above = trips_above(outlook, season, commitment)
-  prove settles(month.diary, month.misses, terms, above, terms.schedule.spans())
+  prove settles(month.diary, terms, above, terms.schedule.spans())
 }
 
-// The two promises above go by the diary, which sets no hours aside that the verdict doesn't show.
-pub proof fn every_online_date_is_shown(outlook: Outlook, season: Season, date: Date) {
+// A date is only called online if that was agreed, and never for the doctor or the younger
+// children.
+pub proof fn a_date_is_only_online_if_agreed(
+  outlook: Outlook,
+  season: Season,
+  commitment: Commitment,
+) {
+  spec listed = outlook.answers.current()
+  claim every outcome in outcomes(outlook.month(season), commitment) {
+    if outcome.fate == :online {
+      not outcome.date.party.has(:doctor)
+        and not outcome.date.party.has(:children)
+        and listed.any(it => it.id == commitment.id and it.bends.has(:online))
+        and if outlook.answers.is_numbered() and listed.has(commitment) {
+          commitment.bends.has(:online)
+        }
+    }
+  }
+}
+
+// The promises above go by the diary, which sets no hours aside that the verdict doesn't show.
+pub proof fn every_online_date_is_shown(outlook: Outlook, season: Season, online: Unkept) {
   spec month = outlook.month(season)
   spec owner = outlook.answers.current()
-    .first_where(it => it.id == date.commitment_id and it.bends.has(:online))
+    .first_where(it => it.id == online.date.commitment_id and it.bends.has(:online))
 
-  require month.diary.online.has(date)
+  require month.diary.online.has(online)
 
   claim owner is not none
   claim if owner is some(commitment) {
-    outcomes(month, commitment).any(it => {
-      it.fate == :online and it.span == date.span and it.attempt.booking.party == date.party
-    })
+    outcomes(month, commitment).any(it => it.fate == :online and it.date == online.date)
   }
 
   commitment = owner else never
-  miss = month.misses.first_where(it => it.online() == date) else never
-  prove misses_of(month.misses, commitment.id).has(miss)
+  prove unkept_of(month.diary.online, commitment.id).has(online)
 }
 
 // The trips above, and their rivals, go by just the services that the timetables screen shows.

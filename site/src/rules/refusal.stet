@@ -1,19 +1,9 @@
 // Why a diary won't take a trip. Nothing here can change the diary.
 import ./booking { Booking }
-import ./date { Date }
 import ./diary { Diary, dates_can_be_kept }
 import ./household { Person }
 import ./tour { are_children_accompanied, children_have_an_adult, tour_of }
-
-// It doesn't say which shifts lack cover or how much is left, since later trips change both.
-pub type Refusal =
-  | same_time(Booking)
-  | online_then(Date)
-  | too_soon_after(Booking)
-  | too_soon_before(Booking)
-  | no_adult(Booking)
-  | on_duty
-  | relief_used_up
+import ./unkept { Refusal }
 
 pub fn refusal_of(diary: Diary, booking: Booking, may_use_relief: Bool) -> Refusal? {
   proved require booking.is_possible(diary.running.value) and booking.is_snug(diary.running.value)
@@ -35,12 +25,12 @@ pub fn clash_of(diary: Diary, booking: Booking) -> Refusal? {
   claim (result is none) == diary.has_time_for(booking)
 
   met = diary.bookings.filter(other => booking.meets(other))
-  if met.first_where(other => booking.coincides_with(other)) is some(other) {
-    return :same_time(other)
+  for other in met {
+    if other.date_during(booking) is some(date) { return :same_time(date) }
   }
 
-  if diary.online.first_where(date => booking.interrupts(date)) is some(date) {
-    return :online_then(date)
+  if diary.online.first_where(it => booking.interrupts(it.date)) is some(online) {
+    return :same_time(online.date)
   }
 
   if met.first_where(other => other.is_too_close_to(booking, diary.running.value)) is some(other) {

@@ -22,7 +22,7 @@ pub fn easier_days(answers: Answers, commitment: Commitment) -> Bend? {
 
 fn difficulty(bench: Bench, bends: [Bend]) -> (Int, Int, Int) {
   trial = bench.try_with(bends + [Bend.relief, :extra_nights(any_nights)])
-  (trial.missed, trial.online, trial.burden())
+  (trial.lost, trial.online, trial.burden())
 }
 
 // The smallest moves come first. Something that's on working days stays on them.
@@ -98,13 +98,13 @@ fn is_worth_going(asked: Schedule, from: Int, until: Int) -> Bool {
 // The times of day from which and until which someone could be there, on all the days that fail,
 // without travelling on another day.
 fn reach(month: Month, commitment: Commitment) -> Span? {
-  missed = month.misses_for(commitment.id).map(miss => miss.span)
+  unkept = month.unkept_for(commitment.id).map(it => it.date.span)
   printed = month.timetable.printed
   Span {
-    from: try missed
+    from: try unkept
       .filter_map(it => first_arrival(printed, commitment.place, day_of(it.from)))
       .max(),
-    until: try missed
+    until: try unkept
       .filter_map(it => last_start(printed, commitment.place, day_of(it.until)))
       .min(),
   }

@@ -65,7 +65,7 @@ fn Comparison.of(self, plan: Plan) -> read Trial {
   @trials.get(tried) else never
 }
 
-fn Comparison.missed(self, plan: Plan) -> Int { @of(plan).missed }
+fn Comparison.lost(self, plan: Plan) -> Int { @of(plan).lost }
 
 fn Comparison.best(self) -> Plan? {
   plans = @trials.keys()
@@ -75,18 +75,17 @@ fn Comparison.best(self) -> Plan? {
   })
 
   worthwhile.min_by(
-    plan => (@missed(plan) + @incidental(plan), plan.extras().size, @of(plan).burden())
+    plan => (@lost(plan) + @incidental(plan), plan.extras().size, @of(plan).burden())
   )
 }
 
 // Whether a plan keeps more dates than one that bends less, or as many where the other is short of
 // a weekend, and only makes up for that with relief.
 fn Comparison.improves_on(self, plan: Plan, lesser: Plan) -> Bool {
-  if @missed(plan) != @missed(lesser) { return @missed(plan) < @missed(lesser) }
+  if @lost(plan) != @lost(lesser) { return @lost(plan) < @lost(lesser) }
 
   plan.extras() == lesser.extras()
-    and @missed(Plan { ..plan, adds_relief: false })
-      < @missed(Plan { ..lesser, adds_relief: false })
+    and @lost(Plan { ..plan, adds_relief: false }) < @lost(Plan { ..lesser, adds_relief: false })
 }
 
 // How many of the dates that a plan adds owe nothing to its swap. Those are no reason for an extra.

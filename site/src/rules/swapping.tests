@@ -70,9 +70,9 @@ test "no swap is suggested that fewer nights would beat" {
   expect best_swap(Outlook(answers), commitment) is none
 }
 
-fn missed_with(take answers: Answers, id: Int, bends: [Bend]) -> Int {
+fn unkept_with(take answers: Answers, id: Int, bends: [Bend]) -> Int {
   answers.bend(id, bends)
-  Outlook(answers).months.sum(month => month.misses_for(id).size)
+  Outlook(answers).months.sum(month => month.unkept_for(id).size)
 }
 
 // Each way of bending no more than this.
@@ -85,20 +85,20 @@ fn at_most(extras: [Bend]) -> List<List<Bend>> {
 // This plans the whole household for each try, and uses no bench.
 fn expect_a_fair_suggestion(answers: Answers, commitment: Commitment) {
   id = commitment.id
-  missed_now = missed_with(answers, id, [])
+  unkept_now = unkept_with(answers, id, [])
   if best_swap(Outlook(answers), commitment) is some(trial) {
-    expect trial.missed == missed_with(answers, id, trial.bends) and trial.missed < missed_now
+    expect trial.lost == unkept_with(answers, id, trial.bends) and trial.lost < unkept_now
     for extra in trial.bends[1..] {
       var less = trial.bends.filter(bend => bend != extra)
       if extra is :extra_nights(limit) { less.push(:extra_nights(limit - 1)) }
-      expect missed_with(answers, id, less) > trial.missed
+      expect unkept_with(answers, id, less) > trial.lost
     }
   } else if commitment.terms(answers.household, :summer).party.has(:doctor) {
     mixes: List<List<Bend>> = [[], [:relief], [:extra_nights(28)], [:relief, :extra_nights(28)]]
     for extras in mixes {
       for swap in [Bend.swap([:first]), :swap([:third]), :swap([:first, :third])] {
-        swapped = missed_with(answers, id, extras + [swap])
-        expect at_most(extras).any(less => missed_with(answers, id, less) <= swapped)
+        swapped = unkept_with(answers, id, extras + [swap])
+        expect at_most(extras).any(less => unkept_with(answers, id, less) <= swapped)
       }
     }
   }

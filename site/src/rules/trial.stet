@@ -4,7 +4,7 @@ import ./clock { Span }
 import ./commitment { Bend, Commitment }
 import ./household { Household }
 import ./month { Month, plan_with_swaps }
-import ./planner { go_online, keep }
+import ./planner { go_online_or_lose, keep }
 import ./rota { Weekend }
 import ./season { Season }
 
@@ -30,11 +30,10 @@ pub fn Bench.new(answers: Answers, commitment: Commitment, also_swapped: [Weeken
 // `away` is the time that its trip takes.
 pub data KeptDate { season: Season, span: Span, away: Span }
 
-// The totals are for both months, and a date that's online isn't missed. `extra_nights` has a
-// number for each trip.
+// The totals are for both months. `extra_nights` has a number for each trip.
 pub data Trial {
   bends: List<Bend>,
-  missed: Int = 0,
+  lost: Int = 0,
   online: Int = 0,
   relief: Int = 0,
   extra_nights: List<Int> = [],
@@ -55,13 +54,13 @@ pub fn Bench.try_with(self, bends: [Bend]) -> Trial {
   is_online = @commitment.terms(@household, :summer).goes_online()
   var trial = Trial { bends }
   for month in @before {
-    terms = @commitment.bent(bends).terms(@household, month.season)
+    var terms = @commitment.bent(bends).terms(@household, month.season)
+    terms.may_go_online = is_online
     var diary = copy month.diary
-    misses = keep(edit diary, terms, terms.schedule.spans())
-    if is_online { go_online(edit diary, terms, misses) }
-    online = diary.online.size - month.diary.online.size
-    trial.missed += misses.size - online
-    trial.online += online
+    unkept = keep(edit diary, terms, terms.schedule.spans())
+    go_online_or_lose(edit diary, terms, unkept)
+    trial.lost += diary.lost.size - month.diary.lost.size
+    trial.online += diary.online.size - month.diary.online.size
     trial.relief += diary.covered.size - month.diary.covered.size
     for booking in diary.bookings[month.diary.bookings.size..] {
       trial.extra_nights.push(booking.extra_nights(month.diary.bookings))

@@ -89,7 +89,7 @@ view FirstFailure(commitment: Commitment) {
   ) else return
   outcome = outcomes(month, commitment).first_where(it => it.fate == :lost) else return
 
-  <p class="eyebrow">"Take {day_text(month.season, day_of(outcome.span.from))}"</p>
+  <p class="eyebrow">"Take {day_text(month.season, day_of(outcome.date.span.from))}"</p>
   <Finding outcome={outcome} month={month} answers={interview.answers}/>
   <TripChart month={month} group={groups(month, outcome)[0]} is_made={false}/>
 }

@@ -20,7 +20,7 @@ table lane_name(person: Person) -> Str {
   :children => "Children"
 }
 
-// A date that's missed or done online, in the lane of one of its people.
+// A date that's lost or done online, in the lane of one of its people.
 data Mark {
   commitment_id: Int,
   position: Int,
@@ -45,13 +45,13 @@ fn marks_in(month: Month, commitments: [Commitment]) -> List<Mark> {
     for position, outcome in outcomes(month, commitment) {
       if outcome.fate == :kept { continue }
 
-      for person in outcome.attempt.booking.party {
+      for person in outcome.date.party {
         marks.push(Mark {
           commitment_id: commitment.id,
           position,
           title: commitment.title,
           person,
-          begins: outcome.span.from,
+          begins: outcome.date.span.from,
           fate: outcome.fate,
         })
       }

@@ -38,7 +38,7 @@ pub fn open(season: Season, commitment_id: Int, position: Int) {
 pub fn open_date(season: Season, date: Date) {
   commitment = interview.answers.find(date.commitment_id) else return
   all = outcomes(interview.outlook.month(season), commitment)
-  open(season, commitment.id, all.find_where(it => it.span == date.span) else return)
+  open(season, commitment.id, all.find_where(it => it.date.span == date.span) else return)
 }
 
 pub view TripDialog() {
@@ -51,7 +51,7 @@ pub view TripDialog() {
   <dialog.Dialog class="trip-dialog" aria-label={commitment.title} on.close={@opened = none}>
     <header>
       <div id="opened-date" tabindex="-1">
-        <p class="eyebrow">{day_text(season, day_of(outcome.span.from))}</p>
+        <p class="eyebrow">{day_text(season, day_of(outcome.date.span.from))}</p>
         <h2>{commitment.title}</h2>
       </div>
       if all.size > 1 {
@@ -97,7 +97,6 @@ view Itinerary(outcome: Outcome, group: Group, month: Month) {
   (tour, is_made) = (group.tour, outcome.fate == :kept)
   nights = nights_of(tour, month.timetable.printed)
   relief = month.relief().filter(shift => shift.span.overlaps(tour.away()))
-  opened_date = outcome.attempt.booking.date(outcome.span)
 
   <section class="stack tour">
     <h3>
@@ -112,7 +111,7 @@ view Itinerary(outcome: Outcome, group: Group, month: Month) {
       <ol>
         for i, date in tour.dates key date.span.from {
           if i > 0 { <Legs legs={tour.between[i - 1]}/> }
-          <DateLine season={month.season} date={date} is_opened={date == opened_date}/>
+          <DateLine season={month.season} date={date} is_opened={date == outcome.date}/>
         }
       </ol>
       <h4>"Home"</h4>
@@ -122,8 +121,8 @@ view Itinerary(outcome: Outcome, group: Group, month: Month) {
       <strong>"{nights_text(nights)}. "</strong>
       if not nights.is_empty() { "{beds_text(nights, month.season)}." }
     </p>
-    if not is_made {
-      <SharedNights booking={outcome.attempt.booking} month={month}/>
+    if outcome.attempt is some(attempt) {
+      <SharedNights booking={attempt.booking} month={month}/>
     }
     if is_made and group.party.has(:doctor) and not relief.is_empty() {
       <p class="cover">"A relief doctor takes {listed(relief.map(shift_text))}."</p>

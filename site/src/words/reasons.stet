@@ -7,14 +7,14 @@ import ../rules/household { Person }
 import ../rules/month { Month }
 import ../rules/nights { nights_of }
 import ../rules/outlook { Outcome }
-import ../rules/refusal { Refusal }
 import ../rules/rota { Shift }
+import ../rules/unkept { Refusal }
 import ./commitments { party_text }
 import ./lists { capitalized, listed }
 
 // It's empty for a date that's kept.
 pub fn reason(outcome: Outcome, month: Month, answers: Answers) -> Text {
-  attempt = outcome.attempt
+  attempt = outcome.attempt else return ""
   var sentences = List<Text>()
   if attempt.is_too_long { sentences.push(too_long(attempt.booking, month)) }
   if attempt.refusal is some(refusal) {
@@ -66,16 +66,11 @@ fn refused(refusal: Refusal, booking: Booking, diary: Diary, answers: Answers) -
       needed = uncovered.size.with_noun("shift", "shifts")
       "It needs relief for {needed}, and the month has {diary.relief_left()} left."
     }
-    :same_time(other) => needed_elsewhere(booking, other.party, other.commitment_id, answers)
-    :online_then(other) => needed_elsewhere(booking, other.party, other.commitment_id, answers)
+    :same_time(other) => "{who(booking, other.party)} would be needed for {named(other.commitment_id, answers)} at the same time."
     :too_soon_after(other) => "{who(booking, other.party)} would have too little time to get there after {named(other.commitment_id, answers)}."
     :too_soon_before(other) => "{who(booking, other.party)} would have too little time to get to {named(other.commitment_id, answers)} afterward."
     :no_adult(other) => "With {named(other.commitment_id, answers)} as well, the younger children would be left without an adult."
   }
-}
-
-fn needed_elsewhere(booking: Booking, party: [Person], id: Int, answers: Answers) -> Text {
-  "{who(booking, party)} would be needed for {named(id, answers)} at the same time."
 }
 
 fn who(booking: Booking, party: [Person]) -> Text {

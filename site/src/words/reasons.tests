@@ -87,7 +87,8 @@ test "any reason agrees with the month's list of relief" (
     left = relief_limit - month.relief().size
     for outcome in answers.current().flat_map(it => outcomes(month, it)) {
       text = reason(outcome, month, answers)
-      away = outcome.attempt.booking.trip.away()
+      attempt = outcome.attempt else continue
+      away = attempt.booking.trip.away()
       bare = rota(answers.swapped())
         .filter(shift => shift.span.overlaps(away) and not month.relief().has(shift))
       if text.contains("no cover") {
@@ -144,19 +145,19 @@ test "any reason that names a commitment names one above, and is right about the
     all = answers.current().flat_map(it => outcomes(month, it))
     held = all.filter(it => it.fate != :lost)
     for outcome in all {
-      own = outcome.attempt.booking
+      own = outcome.date
       text = reason(outcome, month, answers)
       expect text.is_empty() == (outcome.fate == :kept)
 
       rivals = held.filter(other => {
-        other.attempt.booking.commitment_id < own.commitment_id
-          and other.attempt.booking.party.any(person => own.party.has(person))
-          and other.span.overlaps(outcome.span)
+        other.date.commitment_id < own.commitment_id
+          and other.date.party.any(person => own.party.has(person))
+          and other.date.span.overlaps(own.span)
       })
 
       expect text.contains("at the same time") == not rivals.is_empty()
       expect rivals.is_empty()
-        or rivals.any(it => text.contains("“{it.attempt.booking.commitment_id}” at the same time"))
+        or rivals.any(it => text.contains("“{it.date.commitment_id}” at the same time"))
       if text.contains("“") {
         expect any id in 1..own.commitment_id { text.contains("“{id}”") }
       }

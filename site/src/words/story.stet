@@ -67,7 +67,7 @@ pub fn days_text(season: Season, days: [Int]) -> Text {
 pub fn losses(month: Month, commitment: Commitment, answers: Answers) -> Map<Text, List<Int>> {
   var days = Map<Text, List<Int>>()
   for outcome in outcomes(month, commitment).filter(it => it.fate == :lost) {
-    days.get_or_insert(reason(outcome, month, answers), []).push(day_of(outcome.span.from))
+    days.get_or_insert(reason(outcome, month, answers), []).push(day_of(outcome.date.span.from))
   }
 
   days

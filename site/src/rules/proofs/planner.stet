@@ -15,21 +15,21 @@ spec fn is_clear(
   span: Span,
   terms: Terms,
   above: [Booking],
-  online: [Date],
+  online: [Unkept],
   running: [Leg],
 ) -> Bool {
   opaque
 
   own = terms.date(span)
   every other in above { is_clear_of(span, terms, other, running) }
-    and every date in online { not own.clashes_with(date) }
+    and every it in online { not own.clashes_with(it.date) }
 }
 
 spec fn always_clashes(
   span: Span,
   terms: Terms,
   above: [Booking],
-  online: [Date],
+  online: [Unkept],
   running: [Leg],
 ) -> Bool {
   opaque
@@ -37,7 +37,7 @@ spec fn always_clashes(
   every rival: Booking {
     if rival.is_possible(running) and suits(rival, terms) and rival.spans.has(span) {
       any other in above { rival.clashes_with(other, running) }
-        or any date in online { rival.interrupts(date) }
+        or any it in online { rival.interrupts(it.date) }
     }
   }
 }
@@ -79,10 +79,10 @@ proof fn one_date_decides(alone: Booking, span: Span, terms: Terms, diary: Diary
 }
 
 // Whether each date that's been tried is booked, on the open trip or missed, exactly once.
-spec fn accounts_for(booked: [Booking], open: [Span], misses: [Miss], tried: [Span]) -> Bool {
+spec fn accounts_for(booked: [Booking], open: [Span], unkept: [Unkept], tried: [Span]) -> Bool {
   opaque
 
-  is_permutation(booked.flat_map(it => it.spans) + open + misses.map(it => it.span), tried)
+  is_permutation(booked.flat_map(it => it.spans) + open + unkept.map(it => it.date.span), tried)
 }
 
 spec fn has_only_agreed_relief(start: Diary, diary: Diary, terms: Terms) -> Bool {
@@ -100,20 +100,20 @@ proof fn booking_is_accounted_for(
   after: Diary,
   terms: Terms,
   booking: Booking,
-  misses: [Miss],
+  unkept: [Unkept],
   tried: [Span],
 ) {
   spec first = start.bookings.size
 
   require has_only_agreed_relief(start, before, terms)
     and before.has_cover_for(booking, terms.may_use_relief)
-  require accounts_for(before.bookings[first..], booking.spans, misses, tried)
+  require accounts_for(before.bookings[first..], booking.spans, unkept, tried)
   require after.bookings == before.bookings + [booking]
   require every shift in after.covered {
     before.covered.has(shift) or (before.rota.value.has(shift) and booking.takes_doctor_from(shift))
   }
 
-  claim accounts_for(after.bookings[first..], [], misses, tried)
+  claim accounts_for(after.bookings[first..], [], unkept, tried)
   claim has_only_agreed_relief(start, after, terms)
 
   prove after.bookings[first..] == before.bookings[first..] + [booking]
@@ -125,39 +125,45 @@ proof fn keeping_is_accounted_for(
   booked: [Booking],
   open: [Span],
   longer: [Span],
-  misses: [Miss],
+  unkept: [Unkept],
   asked: [Span],
   at: Int,
   next: Int,
 ) {
   require 0 <= at <= next <= asked.size and longer == open + asked[at..next]
-  require accounts_for(booked, open, misses, asked[..at])
-  claim accounts_for(booked, longer, misses, asked[..next])
+  require accounts_for(booked, open, unkept, asked[..at])
+  claim accounts_for(booked, longer, unkept, asked[..next])
 }
 
 proof fn missing_is_accounted_for(
   booked: [Booking],
   open: [Span],
-  misses: [Miss],
+  unkept: [Unkept],
+  terms: Terms,
   attempt: Attempt,
   asked: [Span],
   at: Int,
 ) {
-  require 0 <= at < asked.size and accounts_for(booked, open, misses, asked[..at])
-  claim accounts_for(booked, open, misses + [Miss { span: asked[at], attempt }], asked[..at + 1])
+  require 0 <= at < asked.size and accounts_for(booked, open, unkept, asked[..at])
+  claim accounts_for(
+    booked,
+    open,
+    unkept + [Unkept { date: terms.date(asked[at]), attempt }],
+    asked[..at + 1],
+  )
 }
 
 proof fn all_are_accounted_for(
   booked: [Booking],
-  misses: [Miss],
+  unkept: [Unkept],
   clear: [Span],
-  clashes: [Miss],
+  clashes: [Unkept],
   asked: [Span],
 ) {
-  require accounts_for(booked, [], misses, clear)
-  require is_permutation(clear + clashes.map(it => it.span), asked)
+  require accounts_for(booked, [], unkept, clear)
+  require is_permutation(clear + clashes.map(it => it.date.span), asked)
   claim is_permutation(
-    booked.flat_map(it => it.spans) + (clashes + misses).map(it => it.span),
+    booked.flat_map(it => it.spans) + (clashes + unkept).map(it => it.date.span),
     asked,
   )
 }
@@ -169,25 +175,25 @@ proof fn clashes_have_no_rival(
   above: [Booking],
   asked: [Span],
   clear: [Span],
-  clashes: [Miss],
+  clashes: [Unkept],
 ) {
   require every other in above {
     diary.bookings.has(other) and other.commitment_id != terms.commitment_id
   }
 
-  require every miss in clashes {
-    always_clashes(miss.span, terms, above, diary.online, diary.running.value)
+  require every it in clashes {
+    always_clashes(it.date.span, terms, above, diary.online, diary.running.value)
   }
 
-  require is_permutation(clear + clashes.map(it => it.span), asked)
+  require is_permutation(clear + clashes.map(it => it.date.span), asked)
   claim every rival: Booking {
     if could_be_added(rival, diary, terms, above, asked) {
       could_be_added(rival, diary, terms, above, clear)
-        and every miss in clashes { not rival.spans.has(miss.span) }
+        and every it in clashes { not rival.spans.has(it.date.span) }
     }
   } by {
     prove every other in above { not rival.clashes_with(other, diary.running.value) }
-    prove every miss in clashes { not rival.spans.has(miss.span) }
+    prove every it in clashes { not rival.spans.has(it.date.span) }
   }
 }
 
@@ -230,7 +236,7 @@ proof fn longer_is_no_easier(
   terms: Terms,
   above: [Booking],
 ) {
-  require attempt.is_true_of(diary, terms, above)
+  require is_true(attempt, diary, terms, above)
   require extends(rival, attempt.booking, later, diary, terms, above)
   claim attempt.refusal is none
   claim attempt.booking.extra_nights_besides(later, above) <= terms.extra_nights
@@ -256,7 +262,7 @@ proof fn clear_dates_never_clash(
   tried: Booking,
   terms: Terms,
   above: [Booking],
-  online: [Date],
+  online: [Unkept],
   other: Booking,
   running: [Leg],
 ) {
@@ -269,12 +275,12 @@ proof fn clear_dates_interrupt_nothing(
   tried: Booking,
   terms: Terms,
   above: [Booking],
-  online: [Date],
+  online: [Unkept],
   running: [Leg],
 ) {
   require suits(tried, terms)
   require every span in tried.spans { is_clear(span, terms, above, online, running) }
-  claim every date in online { not tried.interrupts(date) }
+  claim every it in online { not tried.interrupts(it.date) }
 }
 
 proof fn fewer_extra_nights(tried: Booking, rival: Booking, later: [Span], above: [Booking]) {
@@ -343,7 +349,7 @@ spec fn is_on_course(
   asked: [Span],
   at: Int,
   open: Booking?,
-  misses: [Miss],
+  unkept: [Unkept],
 ) -> Bool {
   opaque
 
@@ -356,9 +362,9 @@ spec fn is_on_course(
     and every other in diary.bookings {
       other.commitment_id == terms.commitment_id or above.has(other)
     }
-    and is_settled(diary, terms, asked[..at], open, misses)
+    and is_settled(diary, terms, asked[..at], open, unkept)
     and is_home_in_time(diary, terms, asked[at..], open)
-    and has_no_rival(diary, terms, above, asked, open, misses)
+    and has_no_rival(diary, terms, above, asked, open, unkept)
 }
 
 // Each date that's been tried is on the open trip, missed or booked.
@@ -367,12 +373,12 @@ spec fn is_settled(
   terms: Terms,
   tried: [Span],
   open: Booking?,
-  misses: [Miss],
+  unkept: [Unkept],
 ) -> Bool {
   so_far = open?.spans else []
   every span in so_far { tried.has(span) } and every span in tried {
     so_far.has(span)
-      or misses.any(miss => miss.span == span)
+      or unkept.any(it => it.date.span == span)
       or diary.bookings.any(it => it.commitment_id == terms.commitment_id and it.spans.has(span))
   }
 }
@@ -397,12 +403,12 @@ spec fn has_no_rival(
   above: [Booking],
   asked: [Span],
   open: Booking?,
-  misses: [Miss],
+  unkept: [Unkept],
 ) -> Bool {
   every rival: Booking {
     if could_be_added(rival, diary, terms, above, asked)
         and not (open is some(kept) and would_cost(rival, kept, diary.running.value)) {
-      every miss in misses { not rival.spans.has(miss.span) }
+      every it in unkept { not rival.spans.has(it.date.span) }
     }
   }
 }
@@ -413,7 +419,7 @@ pub spec fn grows_into(before: Diary, after: Diary) -> Bool {
     and after.rota == before.rota
     and after.relief_limit == before.relief_limit
     and every booking in before.bookings { after.bookings.has(booking) }
-    and every date in before.online { after.online.has(date) }
+    and every it in before.online { after.online.has(it) }
     and every shift in before.covered { after.covered.has(shift) }
 }
 
@@ -441,13 +447,13 @@ proof fn booking_stays_on_course(
   asked: [Span],
   at: Int,
   booking: Booking,
-  misses: [Miss],
+  unkept: [Unkept],
 ) {
-  require is_on_course(before, terms, above, asked, at, booking, misses)
+  require is_on_course(before, terms, above, asked, at, booking, unkept)
   require grows_into(before, after) and after.bookings == before.bookings + [booking]
   require after.online == before.online and suits(booking, terms)
   require at == asked.size or is_home_before(booking, asked[at], before.running.value)
-  claim is_on_course(after, terms, above, asked, at, none, misses)
+  claim is_on_course(after, terms, above, asked, at, none, unkept)
 
   room_only_shrinks(before, after, terms, above, asked)
 }
@@ -459,26 +465,26 @@ proof fn keeping_stays_on_course(
   asked: [Span],
   at: Int,
   open: Booking?,
-  misses: [Miss],
+  unkept: [Unkept],
   longer: Booking,
 ) {
   spec so_far = open?.spans else []
   spec next = at + longer.spans.size - so_far.size
 
-  require is_on_course(diary, terms, above, asked, at, open, misses)
+  require is_on_course(diary, terms, above, asked, at, open, unkept)
   require if open is some(booking) { is_allowed(booking, diary, terms, above) }
   require is_allowed(longer, diary, terms, above)
   require at < next <= asked.size and longer.spans == so_far + asked[at..next]
 
-  claim is_on_course(diary, terms, above, asked, next, longer, misses)
+  claim is_on_course(diary, terms, above, asked, next, longer, unkept)
 
   prove every span in so_far { longer.spans.has(span) }
 
-  prove is_settled(diary, terms, asked[..next], longer, misses)
-  prove has_no_rival(diary, terms, above, asked, longer, misses)
+  prove is_settled(diary, terms, asked[..next], longer, unkept)
+  prove has_no_rival(diary, terms, above, asked, longer, unkept)
 }
 
-// A rival that keeps this date keeps no earlier miss, and has to take over the open trip. So
+// A rival that keeps this date keeps no earlier it, and has to take over the open trip. So
 // it's a longer version of the attempt, and `staying_on` has ruled those out.
 proof fn missing_stays_on_course(
   diary: Diary,
@@ -487,18 +493,18 @@ proof fn missing_stays_on_course(
   asked: [Span],
   at: Int,
   open: Booking?,
-  misses: [Miss],
+  unkept: [Unkept],
   attempt: Attempt,
 ) {
   spec so_far = open?.spans else []
 
-  require is_on_course(diary, terms, above, asked, at, open, misses) and at < asked.size
+  require is_on_course(diary, terms, above, asked, at, open, unkept) and at < asked.size
   require if open is some(booking) {
     is_allowed(booking, diary, terms, above)
       and is_still_away(booking, asked[at], diary.running.value)
   }
 
-  require attempt.is_true_of(diary, terms, above) and attempt.booking.spans == so_far + [asked[at]]
+  require is_true(attempt, diary, terms, above) and attempt.booking.spans == so_far + [asked[at]]
   require every rival: Booking {
     not extends(rival, attempt.booking, asked[at + 1..], diary, terms, above)
   }
@@ -510,11 +516,11 @@ proof fn missing_stays_on_course(
     asked,
     at + 1,
     open,
-    misses + [Miss { span: asked[at], attempt }],
+    unkept + [Unkept { date: terms.date(asked[at]), attempt }],
   )
 
   tried = attempt.booking
-  more = misses + [Miss { span: asked[at], attempt }]
+  more = unkept + [Unkept { date: terms.date(asked[at]), attempt }]
   prove is_settled(diary, terms, asked[..at + 1], open, more)
   prove if open is some(booking) {
     booking.trip.stay.from <= tried.trip.stay.from
