@@ -210,8 +210,6 @@ pub fn Diary.lose(edit self, unkept: Unkept) {
   @lost.push(unkept)
 }
 
-pub spec fn Diary.dates_kept(self) -> Int { @bookings.sum(booking => booking.spans.size) }
-
 // The tour on which someone keeps a date.
 pub fn Diary.tour_for(self, person: Person, date: Date) -> read Tour? {
   from self

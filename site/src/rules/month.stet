@@ -5,11 +5,10 @@ import ./clock { Span }
 import ./commitment { Commitment, Terms }
 import ./diary { Diary }
 import ./household { Household }
-import ./planner {
-  could_be_added, go_online_or_lose, grows_into, is_for, keep, room_only_shrinks, suits,
-}
+import ./planner { room_only_shrinks, settle }
 import ./rota { Shift, Weekend, are_in_order, is_the_rota, rota }
 import ./season { Season }
+import ./settling { is_first_turn, is_turn_of, settles, trips_of, unkept_of }
 import ./timetable { Timetable }
 import ./unkept { Unkept }
 
@@ -18,38 +17,8 @@ part proofs/month
 // `order` has the ids of the commitments that were tried.
 pub data Month { season: Season, timetable: Frozen<Timetable>, order: List<Int>, diary: Diary }
 
-pub spec fn trips_of(bookings: [Booking], id: Int) -> [Booking] {
-  bookings.filter(it => it.commitment_id == id)
-}
-
-pub spec fn unkept_of(unkept: [Unkept], id: Int) -> [Unkept] {
-  unkept.filter(it => it.date.commitment_id == id)
-}
-
 pub spec fn trips_for(bookings: [Booking], commitments: [Commitment]) -> [Booking] {
   bookings.filter(booking => commitments.any(it => it.id == booking.commitment_id))
-}
-
-// Whether each date asked for is kept, online or lost exactly once, on the commitment's terms, and
-// no trip that could still be added would keep one that isn't kept. If online was agreed, a date is
-// only lost if its hours are taken.
-pub spec fn settles(diary: Diary, terms: Terms, above: [Booking], asked: [Span]) -> Bool {
-  opaque
-
-  trips = trips_of(diary.bookings, terms.commitment_id)
-  online = unkept_of(diary.online, terms.commitment_id)
-  lost = unkept_of(diary.lost, terms.commitment_id)
-  is_permutation(trips.flat_map(it => it.spans) + (online + lost).map(it => it.date.span), asked)
-    and every booking in trips {
-      suits(booking, terms) and booking.extra_nights(above) <= terms.extra_nights
-    }
-    and every it in online + lost { is_for(it, terms) }
-    and every it in lost { not terms.goes_online() or not diary.is_free_for(it.date) }
-    and every rival: Booking {
-      if could_be_added(rival, diary, terms, above, asked) {
-        every it in online + lost { not rival.spans.has(it.date.span) }
-      }
-    }
 }
 
 pub spec fn settles_all(
@@ -88,20 +57,30 @@ pub spec fn is_online_agreed(listed: [Commitment], diary: Diary) -> Bool {
   }
 }
 
+// Whether a diary is what comes of trying these commitments, in this order. Dates are told apart by
+// their commitment's id, so each is only known to be settled if no two have the same one.
+pub spec fn has_tried(
+  diary: Diary,
+  listed: [Commitment],
+  household: Household,
+  season: Season,
+) -> Bool {
+  every booking in diary.bookings { booking.is_snug(diary.running.value) }
+    and every booking in diary.bookings { booking.needs_every_night(diary.running.value) }
+    and are_all_for(listed, diary)
+    and is_relief_agreed(listed, diary)
+    and is_online_agreed(listed, diary)
+    and if listed.all_distinct(it => it.id) { settles_all(listed, diary, household, season) }
+}
+
 // All that ties a month to the answers that it comes from, and to the weekends swapped.
 pub spec fn Month.is_plan_for(self, answers: Answers, season: Season, swapped: [Weekend]) -> Bool {
-  listed = answers.current()
   @season == season
     and @timetable.value.is_for(season, answers.weather)
     and @diary.running.value == @timetable.running
     and is_the_rota(@diary.rota.value, swapped)
     and @diary.relief_limit == answers.relief_limit
-    and every booking in @diary.bookings { booking.is_snug(@diary.running.value) }
-    and every booking in @diary.bookings { booking.needs_every_night(@diary.running.value) }
-    and are_all_for(listed, @diary)
-    and is_relief_agreed(listed, @diary)
-    and is_online_agreed(listed, @diary)
-    and if answers.is_numbered() { settles_all(listed, @diary, answers.household, season) }
+    and has_tried(@diary, answers.current(), answers.household, season)
 }
 
 pub fn plan_month(answers: Answers, season: Season) -> Month {
@@ -110,7 +89,8 @@ pub fn plan_month(answers: Answers, season: Season) -> Month {
   plan_with_swaps(answers, season, answers.swapped())
 }
 
-// A trial plans only some of the commitments, but on the rota that all of them give.
+// Tries the commitments in the applicant's order, each against the diary that those above have
+// left. A trial plans only some of the commitments, but on the rota that all of them give.
 pub fn plan_with_swaps(answers: Answers, season: Season, swapped: [Weekend]) -> Month {
   // The diary's rules are about this season's services, this rota and this much relief.
   claim result.diary.running.value == Timetable(season, answers.weather).running
@@ -118,55 +98,18 @@ pub fn plan_with_swaps(answers: Answers, season: Season, swapped: [Weekend]) -> 
   claim result.diary.relief_limit == answers.relief_limit
   claim result.is_plan_for(answers, season, swapped)
 
-  spec listed = answers.current()
+  (listed, household) = (answers.current(), answers.household)
   timetable = Timetable(season, answers.weather)
   var diary = Diary(timetable.running, rota(swapped), answers.relief_limit)
-  for at, commitment in answers.current() {
-    invariant are_all_for(listed[..at], diary)
-    invariant if answers.is_numbered() {
-      settles_all(listed[..at], diary, answers.household, season)
-    }
+  for at, commitment in listed {
+    invariant has_tried(diary, listed[..at], household, season)
 
-    invariant is_relief_agreed(listed, diary)
-    invariant is_online_agreed(listed, diary)
-    invariant every booking in diary.bookings { booking.is_snug(diary.running.value) }
-    invariant every booking in diary.bookings { booking.needs_every_night(diary.running.value) }
-
-    terms = commitment.terms(answers.household, season)
-    asked = terms.schedule.spans()
     spec before = diary
-    unkept = keep(edit diary, terms, asked)
-    spec travelled = diary
-    go_online_or_lose(edit diary, terms, unkept)
-    proof room_only_shrinks(travelled, diary, terms, before.bookings, asked)
-    prove is_turn_of(commitment.id, before, diary)
-    prove if answers.is_numbered() { settles(diary, terms, before.bookings, asked) } by {
-      adds_only_its_own(commitment.id, before, diary, commitment.id)
-      prove every earlier in listed[..at] { earlier.id != commitment.id }
-      prove trips_of(before.bookings, commitment.id).size == 0
-      prove unkept_of(before.online + before.lost, commitment.id).size == 0
-      prove terms.party.has(:doctor) or terms.party.has(:partner) or terms.party.has(:teenager)
-      prove terms.party.size > 0
-    }
-
-    prove if answers.is_numbered() {
-      trips_for(diary.bookings, listed[..at]) == before.bookings
-    } by {
-      prove every earlier in listed[..at] { earlier.id != commitment.id }
-      are_those_above(listed[..at], commitment.id, before, diary)
-    }
-
-    proof if answers.is_numbered() {
-      all_stay_settled(listed[..at], commitment.id, before, diary, answers.household, season)
-    }
-
-    proof if answers.is_numbered() {
-      one_more_is_settled(listed, at, diary, answers.household, season)
-    }
+    settle(edit diary, commitment.terms(household, season))
+    proof one_more_is_tried(listed, at, before, diary, household, season)
   }
 
-  order = answers.current().map(commitment => commitment.id)
-  Month { season, timetable: Frozen.of(timetable), order, diary }
+  Month { season, timetable: Frozen.of(timetable), order: listed.map(it => it.id), diary }
 }
 
 pub fn Month.bookings_for(self, id: Int) -> List<Booking> {

@@ -4,8 +4,9 @@ import ./commitment { Commitment }
 import ./date { Date }
 import ./diary { Diary }
 import ./household { Person }
-import ./month { Month, plan_month, trips_of, unkept_of }
+import ./month { Month, plan_month }
 import ./season { Season }
+import ./settling { trips_of, unkept_of }
 import ./tour { Tour }
 import ./unkept { Attempt, Unkept }
 

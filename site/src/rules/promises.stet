@@ -6,13 +6,13 @@ import ./commitment { Commitment, nights_agreed }
 import ./date { Date }
 import ./diary { Diary, is_away_for_a_booking }
 import ./household { Person }
-import ./month { settles, trips_for, unkept_of }
+import ./month { trips_for }
 import ./nights { cause_of, nights_away, sitter_nights }
 import ./outlook { Outcome, Outlook, outcomes, tally }
-import ./planner { could_be_added }
 import ./rota { Shift, duty_due, is_in_weekend, is_on_duty, is_on_duty_when_due, is_the_rota }
 import ./route { Hop, Leg, Mode }
 import ./season { Season }
+import ./settling { could_be_added, settles, unkept_of }
 import ./timetable { is_printed, meets_a_gale }
 import ./tour { dates_are_in_order, leads_on }
 import ./trip { Trip, forces_night }

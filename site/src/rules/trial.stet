@@ -4,7 +4,7 @@ import ./clock { Span }
 import ./commitment { Bend, Commitment }
 import ./household { Household }
 import ./month { Month, plan_with_swaps }
-import ./planner { go_online_or_lose, keep }
+import ./planner { settle }
 import ./rota { Weekend }
 import ./season { Season }
 
@@ -57,8 +57,7 @@ pub fn Bench.try_with(self, bends: [Bend]) -> Trial {
     var terms = @commitment.bent(bends).terms(@household, month.season)
     terms.may_go_online = is_online
     var diary = copy month.diary
-    unkept = keep(edit diary, terms, terms.schedule.spans())
-    go_online_or_lose(edit diary, terms, unkept)
+    settle(edit diary, terms)
     trial.lost += diary.lost.size - month.diary.lost.size
     trial.online += diary.online.size - month.diary.online.size
     trial.relief += diary.covered.size - month.diary.covered.size

@@ -1,62 +1,68 @@
 // Why each commitment is still settled once the later ones have been planned. None of this runs.
 part of month
 
-// Whether `after` is `before` with some dates added, which are all for one id.
-spec fn is_turn_of(id: Int, before: Diary, after: Diary) -> Bool {
-  grows_into(before, after)
-    and before.bookings.size <= after.bookings.size
-    and after.bookings[..before.bookings.size] == before.bookings
-    and every booking in after.bookings[before.bookings.size..] { booking.commitment_id == id }
-    and adds_only(id, before.online, after.online)
-    and adds_only(id, before.lost, after.lost)
-}
+proof fn one_more_is_tried(
+  listed: [Commitment],
+  at: Int,
+  before: Diary,
+  after: Diary,
+  household: Household,
+  season: Season,
+) {
+  require 0 <= at < listed.size and listed[at].applies_to(household)
 
-spec fn adds_only(id: Int, before: [Unkept], after: [Unkept]) -> Bool {
-  before.size <= after.size
-    and after[..before.size] == before
-    and every it in after[before.size..] { it.date.commitment_id == id }
-}
+  spec terms = listed[at].terms(household, season)
 
-proof fn adds_only_its_own(id: Int, before: Diary, after: Diary, other: Int) {
-  require is_turn_of(id, before, after)
+  require has_tried(before, listed[..at], household, season) and is_turn_of(terms, before, after)
+  require if is_first_turn(terms, before) {
+    settles(after, terms, before.bookings, terms.schedule.spans())
+  }
 
-  spec added = after.bookings[before.bookings.size..]
-  claim trips_of(after.bookings, other)
-    == trips_of(before.bookings, other) + if other == id { added } else { [] }
-  claim unkept_of(after.online, other)
-    == unkept_of(before.online, other)
-      + if other == id { after.online[before.online.size..] } else { [] }
-  claim unkept_of(after.lost, other)
-    == unkept_of(before.lost, other) + if other == id { after.lost[before.lost.size..] } else { [] }
+  claim has_tried(after, listed[..at + 1], household, season)
 
-  prove after.bookings == before.bookings + added
+  prove after.bookings == before.bookings + after.bookings[before.bookings.size..]
+  if listed[..at + 1].all_distinct(it => it.id) {
+    prove listed[..at].all_distinct(it => it.id)
+    prove every earlier in listed[..at] { earlier.id != listed[at].id }
+    prove terms.party.has(:doctor) or terms.party.has(:partner) or terms.party.has(:teenager)
+    prove is_first_turn(terms, before)
+    prove trips_for(after.bookings, listed[..at]) == before.bookings
+    all_stay_settled(listed[..at], terms, before, after, household, season)
+    one_more_is_settled(listed, at, after, household, season)
+  }
 }
 
 proof fn stays_settled(
-  id: Int,
+  turn: Terms,
   before: Diary,
   after: Diary,
   terms: Terms,
   above: [Booking],
   asked: [Span],
 ) {
-  require is_turn_of(id, before, after) and id != terms.commitment_id
+  require is_turn_of(turn, before, after) and turn.commitment_id != terms.commitment_id
   require settles(before, terms, above, asked)
   claim settles(after, terms, above, asked)
 
-  adds_only_its_own(id, before, after, terms.commitment_id)
+  id = terms.commitment_id
+  prove after.bookings == before.bookings + after.bookings[before.bookings.size..]
+  prove after.online == before.online + after.online[before.online.size..]
+  prove after.lost == before.lost + after.lost[before.lost.size..]
+  prove trips_of(after.bookings, id) == trips_of(before.bookings, id)
+  prove unkept_of(after.online, id) == unkept_of(before.online, id)
+  prove unkept_of(after.lost, id) == unkept_of(before.lost, id)
   room_only_shrinks(before, after, terms, above, asked)
 }
 
 proof fn all_stay_settled(
   listed: [Commitment],
-  id: Int,
+  turn: Terms,
   before: Diary,
   after: Diary,
   household: Household,
   season: Season,
 ) {
-  require is_turn_of(id, before, after) and listed.all(it => it.id != id)
+  require is_turn_of(turn, before, after) and listed.all(it => it.id != turn.commitment_id)
   require settles_all(listed, before, household, season)
   claim settles_all(listed, after, household, season)
 
@@ -68,16 +74,8 @@ proof fn all_stay_settled(
     above = trips_for(before.bookings, listed[..at])
     prove after.bookings == before.bookings + after.bookings[before.bookings.size..]
     prove trips_for(after.bookings, listed[..at]) == above
-    stays_settled(id, before, after, terms, above, terms.schedule.spans())
+    stays_settled(turn, before, after, terms, above, terms.schedule.spans())
   }
-}
-
-proof fn are_those_above(listed: [Commitment], id: Int, before: Diary, after: Diary) {
-  require is_turn_of(id, before, after) and listed.all(it => it.id != id)
-  require are_all_for(listed, before)
-  claim trips_for(after.bookings, listed) == before.bookings
-
-  prove after.bookings == before.bookings + after.bookings[before.bookings.size..]
 }
 
 proof fn one_more_is_settled(

@@ -1,6 +1,274 @@
 // Why the planner never gives up a date that it could have kept. None of this runs.
 part of planner
 
+spec fn is_admitted(booking: Booking, diary: Diary, terms: Terms) -> Bool {
+  diary.has_room_for(booking) and diary.has_cover_for(booking, terms.may_use_relief)
+}
+
+// Whether an attempt is for the right trip, and gives the true reasons against it.
+spec fn is_true(attempt: Attempt, diary: Diary, terms: Terms, above: [Booking]) -> Bool {
+  attempt.booking.is_possible(diary.running.value)
+    and attempt.booking.is_snug(diary.running.value)
+    and suits(attempt.booking, terms)
+    and attempt.is_too_long == (attempt.booking.extra_nights(above) > terms.extra_nights)
+    and (attempt.refusal is none) == is_admitted(attempt.booking, diary, terms)
+}
+
+// Whether a trip is the one to book, and the diary would take it.
+spec fn is_allowed(booking: Booking, diary: Diary, terms: Terms, above: [Booking]) -> Bool {
+  booking.is_possible(diary.running.value)
+    and booking.is_snug(diary.running.value)
+    and suits(booking, terms)
+    and booking.extra_nights(above) <= terms.extra_nights
+    and is_admitted(booking, diary, terms)
+}
+
+// Whether `after` has trips for some of the dates asked for, and `unkept` has the rest, each
+// exactly once. No trip within the terms would keep one of the rest, unless it cost a date that is
+// kept.
+spec fn has_kept_all_it_can(
+  before: Diary,
+  after: Diary,
+  terms: Terms,
+  asked: [Span],
+  unkept: [Unkept],
+) -> Bool {
+  adds_only_its_trips(terms, before, after)
+    and after.online == before.online
+    and after.lost == before.lost
+    and is_permutation(
+      after.bookings[before.bookings.size..].flat_map(it => it.spans)
+        + unkept.map(it => it.date.span),
+      asked,
+    )
+    and every it in unkept { is_for(it, terms) }
+    and every rival: Booking {
+      if is_first_try(terms, before.bookings)
+          and could_be_added(rival, after, terms, before.bookings, asked) {
+        every it in unkept { not rival.spans.has(it.date.span) }
+      }
+    }
+}
+
+spec fn is_first_try(terms: Terms, above: [Booking]) -> Bool {
+  terms.party.size > 0 and every booking in above { booking.commitment_id != terms.commitment_id }
+}
+
+// Whether each of these dates has been added once, and is online just if it can be.
+spec fn has_filed(before: Diary, after: Diary, terms: Terms, unkept: [Unkept]) -> Bool {
+  if after.online.size < before.online.size or after.lost.size < before.lost.size { return false }
+  (online, lost) = (after.online[before.online.size..], after.lost[before.lost.size..])
+  grows_into(before, after)
+    and after.bookings == before.bookings
+    and after.covered == before.covered
+    and after.online == before.online + online
+    and after.lost == before.lost + lost
+    and is_permutation(online + lost, unkept)
+    and (online.is_empty() or terms.goes_online())
+    and every it in lost { not terms.goes_online() or not after.is_free_for(it.date) }
+}
+
+proof fn all_are_settled(
+  before: Diary,
+  travelled: Diary,
+  after: Diary,
+  terms: Terms,
+  asked: [Span],
+  unkept: [Unkept],
+) {
+  require has_kept_all_it_can(before, travelled, terms, asked, unkept)
+  require has_filed(travelled, after, terms, unkept)
+  claim is_turn_of(terms, before, after)
+  claim if is_first_turn(terms, before) { settles(after, terms, before.bookings, asked) }
+
+  room_only_shrinks(travelled, after, terms, before.bookings, asked)
+  trips = after.bookings[before.bookings.size..]
+  (online, lost) = (after.online[before.online.size..], after.lost[before.lost.size..])
+  prove every it in online + lost { unkept.has(it) }
+  if is_first_turn(terms, before) {
+    prove after.bookings == before.bookings + trips
+    prove trips_of(after.bookings, terms.commitment_id) == trips
+    prove unkept_of(after.online, terms.commitment_id) == online
+    prove unkept_of(after.lost, terms.commitment_id) == lost
+  }
+}
+
+// What holds of the planner's progress after each of its steps.
+spec fn Progress.is_sound(self, diary: Diary) -> Bool {
+  first = @above.size
+  0 <= @tried <= @spans.size
+    and are_in_turn(@spans)
+    and first <= diary.bookings.size
+    and diary.bookings[..first] == @above
+    and accounts_for(diary.bookings[first..], @open?.spans else [], @unkept, @spans[..@tried])
+    and every it in @unkept { is_for(it, @terms) }
+    and if @open is some(booking) {
+      is_allowed(booking, diary, @terms, @above)
+        and booking.needs_every_night(diary.running.value)
+        and every span in booking.spans { @spans[..@tried].has(span) }
+    }
+    and if is_first_try(@terms, @above) {
+      is_on_course(diary, @terms, @above, @spans, @tried, @open, @unkept)
+    }
+}
+
+// Whether a trip is only open because there's no getting home before the next date.
+spec fn Progress.cant_go_home(self, diary: Diary) -> Bool {
+  if @open is some(booking) {
+    0 <= @tried < @spans.size and is_still_away(booking, @spans[@tried], diary.running.value)
+  }
+}
+
+spec fn Progress.has_same_task(self, earlier: Progress) -> Bool {
+  @terms == earlier.terms and @above == earlier.above and @spans == earlier.spans
+}
+
+spec fn Progress.is_between_dates(
+  self,
+  start: Diary,
+  diary: Diary,
+  terms: Terms,
+  clear: [Span],
+) -> Bool {
+  @terms == terms
+    and @above == start.bookings
+    and @spans == clear
+    and @is_sound(diary)
+    and @cant_go_home(diary)
+    and adds_only_its_trips(terms, start, diary)
+    and diary.online == start.online
+    and diary.lost == start.lost
+}
+
+// Whether the diary is as it was, but for the open trip and the relief that was agreed for it.
+spec fn has_booked_at_most(progress: Progress, before: Diary, after: Diary) -> Bool {
+  identical(after, before)
+    or (progress.open is some(booking) and has_booked(booking, before, after))
+}
+
+spec fn has_booked(booking: Booking, before: Diary, after: Diary) -> Bool {
+  grows_into(before, after)
+    and after.bookings == before.bookings + [booking]
+    and after.online == before.online
+    and after.lost == before.lost
+    and every shift in after.covered {
+      before.covered.has(shift)
+        or (before.rota.value.has(shift) and booking.takes_doctor_from(shift))
+    }
+}
+
+proof fn starts_soundly(progress: Progress, diary: Diary) {
+  require progress.tried == 0 and progress.open is none and progress.unkept.is_empty()
+  require progress.above == diary.bookings and are_in_turn(progress.spans)
+  require every span in progress.spans {
+    is_clear(span, progress.terms, diary.bookings, diary.online, diary.running.value)
+  }
+
+  claim progress.is_sound(diary)
+}
+
+proof fn keeping_is_sound(progress: Progress, diary: Diary, longer: Booking) {
+  spec so_far = progress.open?.spans else []
+  spec next = progress.tried + longer.spans.size - so_far.size
+
+  require progress.is_sound(diary)
+  require is_allowed(longer, diary, progress.terms, progress.above)
+  require longer.needs_every_night(diary.running.value)
+  require progress.tried < next <= progress.spans.size
+  require longer.spans == so_far + progress.spans[progress.tried..next]
+
+  claim Progress { ..progress, tried: next, open: longer }.is_sound(diary)
+
+  Progress { terms, above, spans, tried, open, unkept } = progress
+  booked = diary.bookings[above.size..]
+  keeping_is_accounted_for(booked, so_far, longer.spans, unkept, spans, tried, next)
+  if is_first_try(terms, above) {
+    keeping_stays_on_course(diary, terms, above, spans, tried, open, unkept, longer)
+  }
+}
+
+proof fn passing_over_is_sound(progress: Progress, diary: Diary, attempt: Attempt) {
+  spec so_far = progress.open?.spans else []
+  spec at = progress.tried
+
+  require progress.is_sound(diary) and progress.cant_go_home(diary) and at < progress.spans.size
+  require is_true(attempt, diary, progress.terms, progress.above)
+  require attempt.booking.spans == so_far + [progress.spans[at]]
+  require every rival: Booking {
+    not extends(
+      rival,
+      attempt.booking,
+      progress.spans[at + 1..],
+      diary,
+      progress.terms,
+      progress.above,
+    )
+  }
+
+  spec passed = Unkept { date: progress.terms.date(progress.spans[at]), attempt }
+  claim Progress { ..progress, tried: at + 1, unkept: progress.unkept + [passed] }.is_sound(diary)
+
+  Progress { terms, above, spans, open, unkept, .. } = progress
+  passing_over_is_accounted_for(
+    diary.bookings[above.size..],
+    so_far,
+    unkept,
+    terms,
+    attempt,
+    spans,
+    at,
+  )
+  if is_first_try(terms, above) {
+    passing_over_stays_on_course(diary, terms, above, spans, at, open, unkept, attempt)
+  }
+}
+
+proof fn booking_is_sound(progress: Progress, before: Diary, after: Diary, booking: Booking) {
+  require progress.is_sound(before) and progress.open == booking
+  require has_booked(booking, before, after)
+  require progress.tried == progress.spans.size
+    or is_home_before(booking, progress.spans[progress.tried], before.running.value)
+  claim Progress { ..progress, open: none }.is_sound(after)
+
+  Progress { terms, above, spans, tried, unkept, .. } = progress
+  prove after.bookings[above.size..] == before.bookings[above.size..] + [booking]
+  prove after.bookings[above.size..].flat_map(it => it.spans)
+    == before.bookings[above.size..].flat_map(it => it.spans) + booking.spans
+  if is_first_try(terms, above) {
+    booking_stays_on_course(before, after, terms, above, spans, tried, booking, unkept)
+  }
+}
+
+proof fn ends_soundly(
+  progress: Progress,
+  start: Diary,
+  diary: Diary,
+  terms: Terms,
+  asked: [Span],
+  clear: [Span],
+  clashes: [Unkept],
+) {
+  require progress.is_between_dates(start, diary, terms, clear) and progress.tried == clear.size
+  require is_permutation(clear + clashes.map(it => it.date.span), asked)
+  require every it in clashes {
+    is_for(it, terms)
+      and always_clashes(it.date.span, terms, start.bookings, start.online, start.running.value)
+  }
+
+  claim has_kept_all_it_can(start, diary, terms, asked, clashes + progress.unkept)
+
+  all_are_accounted_for(
+    diary.bookings[start.bookings.size..],
+    progress.unkept,
+    clear,
+    clashes,
+    asked,
+  )
+  if is_first_try(terms, start.bookings) {
+    clashes_have_no_rival(diary, terms, start.bookings, asked, clear, clashes)
+  }
+}
+
 // Whether a date leaves time for all of another trip's, wherever the same person needs both.
 spec fn is_clear_of(span: Span, terms: Terms, other: Booking, running: [Leg]) -> Bool {
   own = terms.date(span)
@@ -78,47 +346,11 @@ proof fn one_date_decides(alone: Booking, span: Span, terms: Terms, diary: Diary
   }
 }
 
-// Whether each date that's been tried is booked, on the open trip or missed, exactly once.
+// Whether each date that's been tried is booked, on the open trip or unkept, exactly once.
 spec fn accounts_for(booked: [Booking], open: [Span], unkept: [Unkept], tried: [Span]) -> Bool {
   opaque
 
   is_permutation(booked.flat_map(it => it.spans) + open + unkept.map(it => it.date.span), tried)
-}
-
-spec fn has_only_agreed_relief(start: Diary, diary: Diary, terms: Terms) -> Bool {
-  start.bookings.size <= diary.bookings.size and every shift in diary.covered {
-    start.covered.has(shift)
-      or (terms.may_use_relief and any booking in diary.bookings[start.bookings.size..] {
-        booking.takes_doctor_from(shift)
-      })
-  }
-}
-
-proof fn booking_is_accounted_for(
-  start: Diary,
-  before: Diary,
-  after: Diary,
-  terms: Terms,
-  booking: Booking,
-  unkept: [Unkept],
-  tried: [Span],
-) {
-  spec first = start.bookings.size
-
-  require has_only_agreed_relief(start, before, terms)
-    and before.has_cover_for(booking, terms.may_use_relief)
-  require accounts_for(before.bookings[first..], booking.spans, unkept, tried)
-  require after.bookings == before.bookings + [booking]
-  require every shift in after.covered {
-    before.covered.has(shift) or (before.rota.value.has(shift) and booking.takes_doctor_from(shift))
-  }
-
-  claim accounts_for(after.bookings[first..], [], unkept, tried)
-  claim has_only_agreed_relief(start, after, terms)
-
-  prove after.bookings[first..] == before.bookings[first..] + [booking]
-  prove after.bookings[first..].flat_map(it => it.spans)
-    == before.bookings[first..].flat_map(it => it.spans) + booking.spans
 }
 
 proof fn keeping_is_accounted_for(
@@ -135,7 +367,7 @@ proof fn keeping_is_accounted_for(
   claim accounts_for(booked, longer, unkept, asked[..next])
 }
 
-proof fn missing_is_accounted_for(
+proof fn passing_over_is_accounted_for(
   booked: [Booking],
   open: [Span],
   unkept: [Unkept],
@@ -258,6 +490,25 @@ proof fn longer_is_no_easier(
   if not any span in later { rival.spans.has(span) } { fewer_extra_nights(tried, rival, [], above) }
 }
 
+proof fn no_longer_trip_is_easier(
+  attempt: Attempt,
+  later: [Span],
+  diary: Diary,
+  terms: Terms,
+  above: [Booking],
+) {
+  require is_true(attempt, diary, terms, above)
+  claim every rival: Booking {
+    if extends(rival, attempt.booking, later, diary, terms, above) {
+      attempt.refusal is none
+        and attempt.booking.extra_nights_besides(later, above) <= terms.extra_nights
+        and (not attempt.is_too_long or any span in later { rival.spans.has(span) })
+    }
+  } by {
+    longer_is_no_easier(rival, attempt, later, diary, terms, above)
+  }
+}
+
 proof fn clear_dates_never_clash(
   tried: Booking,
   terms: Terms,
@@ -367,7 +618,7 @@ spec fn is_on_course(
     and has_no_rival(diary, terms, above, asked, open, unkept)
 }
 
-// Each date that's been tried is on the open trip, missed or booked.
+// Each date that's been tried is on the open trip, unkept or booked.
 spec fn is_settled(
   diary: Diary,
   terms: Terms,
@@ -396,7 +647,7 @@ spec fn is_home_in_time(diary: Diary, terms: Terms, untried: [Span], open: Booki
   }
 }
 
-// No trip that could still be added keeps a date that's been missed.
+// No trip that could still be added keeps a date that's been passed over.
 spec fn has_no_rival(
   diary: Diary,
   terms: Terms,
@@ -411,16 +662,6 @@ spec fn has_no_rival(
       every it in unkept { not rival.spans.has(it.date.span) }
     }
   }
-}
-
-// Whether `after` has all the trips, online dates and cover that `before` has.
-pub spec fn grows_into(before: Diary, after: Diary) -> Bool {
-  after.running == before.running
-    and after.rota == before.rota
-    and after.relief_limit == before.relief_limit
-    and every booking in before.bookings { after.bookings.has(booking) }
-    and every it in before.online { after.online.has(it) }
-    and every shift in before.covered { after.covered.has(shift) }
 }
 
 // A fuller diary has no more room.
@@ -484,9 +725,9 @@ proof fn keeping_stays_on_course(
   prove has_no_rival(diary, terms, above, asked, longer, unkept)
 }
 
-// A rival that keeps this date keeps no earlier it, and has to take over the open trip. So
-// it's a longer version of the attempt, and `staying_on` has ruled those out.
-proof fn missing_stays_on_course(
+// A rival that keeps this date keeps none that was passed over, and has to take over the open trip.
+// So it's a longer version of the attempt, and `staying_on` has ruled those out.
+proof fn passing_over_stays_on_course(
   diary: Diary,
   terms: Terms,
   above: [Booking],
