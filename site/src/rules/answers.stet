@@ -58,7 +58,7 @@ pub fn Answers.swapped(self) -> List<Weekend> {
 pub fn Answers.without_moves_back(self) -> Answers {
   claim if @is_numbered() { result.is_numbered() }
 
-  Answers { ..self, commitments: @commitments.map(it => it.bent([])) }
+  Answers { ..self, commitments: @commitments.map(it => it.without_moves_back()) }
 }
 
 pub fn Answers.unaccompanied(self) -> List<Commitment> {

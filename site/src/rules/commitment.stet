@@ -132,6 +132,20 @@ pub fn Commitment.terms(self, household: Household, season: Season) -> Terms {
   terms
 }
 
+// For code that doesn't look at the hours, which are the only terms that differ between the months.
+pub fn Commitment.terms_in_either_month(self, household: Household) -> Terms {
+  claim every season: Season { result.differ_only_in_hours(@terms(household, season)) }
+
+  @terms(household, :summer)
+}
+
+pub spec fn Terms.differ_only_in_hours(self, other: Terms) -> Bool {
+  self == Terms { ..other, party: @party, schedule: @schedule }
+    and every person: Person { @party.has(person) == other.party.has(person) }
+    and (@schedule.weekdays, @schedule.weeks, @schedule.nights)
+      == (other.schedule.weekdays, other.schedule.weeks, other.schedule.nights)
+}
+
 // A bend that makes no sense is passed over. That can happen if the household has changed since.
 fn Terms.bend(edit self, bend: Bend, season: Season) {
   match bend {
@@ -192,7 +206,11 @@ pub fn Commitment.bent(self, bends: [Bend]) -> Commitment {
   }
 
   kept = @bends.filter(earlier => not bends.any(bend => bend.overrules(earlier)))
-  Commitment { ..copy self, bends: (kept + bends).filter(bend => not @is_move_back(bend)) }
+  Commitment { ..copy self, bends: kept + bends }.without_moves_back()
+}
+
+pub fn Commitment.without_moves_back(self) -> Commitment {
+  Commitment { ..self, bends: @bends.filter(bend => not @is_move_back(bend)) }
 }
 
 pub fn Commitment.unbent(self) -> Commitment { Commitment { ..self, bends: [] } }

@@ -73,7 +73,7 @@ pub fn offers(outlook: Outlook, commitment: Commitment) -> List<Offer> {
   var ideas =
     chosen.sorted_by(rank).map(trial => without_unreachable_hours(outlook, commitment, trial.bends))
 
-  party = commitment.terms(outlook.answers.household, :summer).party
+  party = commitment.terms_in_either_month(outlook.answers.household).party
   if can_go_online(party) { ideas.push([:online]) }
   ideas.push([:let_go])
 
@@ -93,7 +93,7 @@ pub fn offers(outlook: Outlook, commitment: Commitment) -> List<Offer> {
 // Each change of plan is tried by itself, with relief, with more nights away, and with both.
 fn trials(outlook: Outlook, commitment: Commitment) -> List<Trial> {
   bench = Bench(outlook.answers, commitment)
-  terms = commitment.terms(outlook.answers.household, :summer)
+  terms = commitment.terms_in_either_month(outlook.answers.household)
   var plans = changes(outlook, commitment)
   if terms.party.has(:doctor) {
     if not terms.may_use_relief { plans.append(plans.map(plan => plan + [Bend.relief])) }

@@ -172,7 +172,7 @@ test "no mix of relief, nights and staying behind beats the first offer" (
 
 // Dates that a commitment does online aren't asked about.
 fn left_to_ask(outlook: Outlook, commitment: Commitment) -> Int {
-  if commitment.terms(everyone, :summer).goes_online() { return outlook.lost([commitment]) }
+  if commitment.terms_in_either_month(everyone).goes_online() { return outlook.lost([commitment]) }
   outlook.months.sum(month => month.unkept_for(commitment.id).size)
 }
 

@@ -15,7 +15,7 @@ import ./trip { shortest_trip, walking_minutes }
 // The move to other days or weeks that most cuts the clashes, nights and relief, if any does.
 pub fn easier_days(answers: Answers, commitment: Commitment) -> Bend? {
   bench = Bench(Answers { ..answers, weather: :calm, relief_limit: max_relief }, commitment)
-  schedule = commitment.terms(answers.household, :summer).schedule
+  schedule = commitment.terms_in_either_month(answers.household).schedule
   best = try moves(schedule).min_by(move => difficulty(bench, [move]))
   if difficulty(bench, [best]) < difficulty(bench, []) { best } else { none }
 }

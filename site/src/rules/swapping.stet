@@ -7,28 +7,29 @@ import ./trial { Bench, Trial, any_nights }
 // The first is no swap at all, which the others are judged against.
 const choices: List<List<Weekend>> = [[], [:first], [:third], [:first, :third]]
 
-// What would be bent, beyond what's already agreed. `nights` is 0 if their limit stays as it is.
-data Plan { weekends: List<Weekend> = [], adds_relief: Bool = false, nights: Size = 0 }
+// A swap and all that would be bent with it, beyond what's already agreed. `nights` is 0 if their
+// limit stays as it is.
+data Deal { weekends: List<Weekend> = [], adds_relief: Bool = false, nights: Size = 0 }
 
-fn Plan.extras(self) -> List<Bend> {
+fn Deal.extras(self) -> List<Bend> {
   var bends = List<Bend>()
   if @adds_relief { bends.push(:relief) }
   if @nights > 0 { bends.push(:extra_nights(@nights)) }
   bends
 }
 
-fn Plan.bends_less_than(self, other: Plan) -> Bool {
+fn Deal.bends_less_than(self, other: Deal) -> Bool {
   self != other
     and @weekends.all(it => other.weekends.has(it))
     and (other.adds_relief or not @adds_relief)
     and @nights <= other.nights
 }
 
-type Comparison { trials: Map<Plan, Trial> = Map() }
+type Comparison { trials: Map<Deal, Trial> = Map() }
 
 // The swap that gains the most dates, with the least else bent, if any swap gains one.
 pub fn best_swap(outlook: Outlook, commitment: Commitment) -> Trial? {
-  terms = commitment.terms(outlook.answers.household, :summer)
+  terms = commitment.terms_in_either_month(outlook.answers.household)
   swapped = outlook.answers.swapped()
   if not terms.party.has(:doctor) or swapped == Weekend.all { return none }
 
@@ -47,52 +48,52 @@ fn Comparison.add(edit self, weekends: [Weekend], bench: Bench, terms: Terms) {
   for adds_relief in [false, true] {
     if adds_relief and terms.may_use_relief { continue }
 
-    unlimited = Plan { weekends: copy weekends, adds_relief, nights: any_nights }
+    unlimited = Deal { weekends: copy weekends, adds_relief, nights: any_nights }
     most = bench.try_with(unlimited.extras()).extra_nights.max() else 0
     for nights in 0..=most {
       if 0 < nights <= terms.extra_nights { continue }
 
-      plan = Plan { weekends: copy weekends, adds_relief, nights }
-      @trials[plan] = bench.try_with(plan.extras())
+      deal = Deal { weekends: copy weekends, adds_relief, nights }
+      @trials[deal] = bench.try_with(deal.extras())
     }
   }
 }
 
-// A plan with more nights than any of its trips can use goes just as one with fewer does.
-fn Comparison.of(self, plan: Plan) -> read Trial {
-  var tried = plan
+// A deal with more nights than any of its trips can use goes just as one with fewer does.
+fn Comparison.of(self, deal: Deal) -> read Trial {
+  var tried = deal
   while not @trials.has(tried) { tried.nights -= 1 }
   @trials.get(tried) else never
 }
 
-fn Comparison.lost(self, plan: Plan) -> Int { @of(plan).lost }
+fn Comparison.lost(self, deal: Deal) -> Int { @of(deal).lost }
 
-fn Comparison.best(self) -> Plan? {
-  plans = @trials.keys()
-  worthwhile = plans.filter(plan => {
-    not plan.weekends.is_empty()
-      and plans.all(other => not other.bends_less_than(plan) or @improves_on(plan, other))
+fn Comparison.best(self) -> Deal? {
+  deals = @trials.keys()
+  worthwhile = deals.filter(deal => {
+    not deal.weekends.is_empty()
+      and deals.all(other => not other.bends_less_than(deal) or @improves_on(deal, other))
   })
 
   worthwhile.min_by(
-    plan => (@lost(plan) + @incidental(plan), plan.extras().size, @of(plan).burden())
+    deal => (@lost(deal) + @incidental(deal), deal.extras().size, @of(deal).burden())
   )
 }
 
-// Whether a plan keeps more dates than one that bends less, or as many where the other is short of
+// Whether a deal keeps more dates than one that bends less, or as many where the other is short of
 // a weekend, and only makes up for that with relief.
-fn Comparison.improves_on(self, plan: Plan, lesser: Plan) -> Bool {
-  if @lost(plan) != @lost(lesser) { return @lost(plan) < @lost(lesser) }
+fn Comparison.improves_on(self, deal: Deal, lesser: Deal) -> Bool {
+  if @lost(deal) != @lost(lesser) { return @lost(deal) < @lost(lesser) }
 
-  plan.extras() == lesser.extras()
-    and @lost(Plan { ..plan, adds_relief: false }) < @lost(Plan { ..lesser, adds_relief: false })
+  deal.extras() == lesser.extras()
+    and @lost(Deal { ..deal, adds_relief: false }) < @lost(Deal { ..lesser, adds_relief: false })
 }
 
-// How many of the dates that a plan adds owe nothing to its swap. Those are no reason for an extra.
-fn Comparison.incidental(self, plan: Plan) -> Int {
-  (unbent, unswapped) = (Plan {}, Plan { ..plan, weekends: [] })
-  @of(plan).kept.count(date => {
-    not plan.weekends.any(it => it.span().overlaps(date.away))
+// How many of the dates that a deal adds owe nothing to its swap. Those are no reason for an extra.
+fn Comparison.incidental(self, deal: Deal) -> Int {
+  (unbent, unswapped) = (Deal {}, Deal { ..deal, weekends: [] })
+  @of(deal).kept.count(date => {
+    not deal.weekends.any(it => it.span().overlaps(date.away))
       and @of(unswapped).keeps(date)
       and not @of(unbent).keeps(date)
   })

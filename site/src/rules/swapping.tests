@@ -93,7 +93,7 @@ fn expect_a_fair_suggestion(answers: Answers, commitment: Commitment) {
       if extra is :extra_nights(limit) { less.push(:extra_nights(limit - 1)) }
       expect unkept_with(answers, id, less) > trial.lost
     }
-  } else if commitment.terms(answers.household, :summer).party.has(:doctor) {
+  } else if commitment.terms_in_either_month(answers.household).party.has(:doctor) {
     mixes: List<List<Bend>> = [[], [:relief], [:extra_nights(28)], [:relief, :extra_nights(28)]]
     for extras in mixes {
       for swap in [Bend.swap([:first]), :swap([:third]), :swap([:first, :third])] {

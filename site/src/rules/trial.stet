@@ -51,7 +51,7 @@ pub fn Bench.try_with(self, bends: [Bend]) -> Trial {
   require not bends.any(bend => bend is :swap(_))
 
   // Going online is an offer of its own, so no other gets the credit for making that possible.
-  is_online = @commitment.terms(@household, :summer).goes_online()
+  is_online = @commitment.terms_in_either_month(@household).goes_online()
   var trial = Trial { bends }
   for month in @before {
     var terms = @commitment.bent(bends).terms(@household, month.season)

@@ -27,7 +27,7 @@ test "a move's words say where it goes, and whether that's back where it began" 
 
   // The ledger is read against what was first asked for.
   after = before.bent([move])
-  terms = after.terms(Household { has_partner: true }, :summer)
+  terms = after.terms_in_either_month(Household { has_partner: true })
   expect (terms.schedule.weekdays, terms.schedule.weeks) == (days_next, next)
   moves: List<Bend> = if is_back { [] } else { [move] }
   expect after.bends == [Bend.relief, :let_go] + moves
