@@ -2,6 +2,7 @@ import ./answers { Answers }
 import ./clock { time }
 import ./fixtures { everyone }
 import ./generated { crowded, huddled }
+import ./outlook { Outlook, score }
 import ./route { Destination }
 import ./samples
 import ./schedule { Schedule }
@@ -81,9 +82,20 @@ test "every offer but the last helps, so the questions come to an end" (
   set_time_limit(120s)
   sample = if is_doctor_going { samples.parents } else { samples.clinic }
   commitment = Commitment { ..sample, schedule, place }
-  losses = offered([samples.office, commitment]).map(it => it.1)
-  lost_now = losses[losses.size - 1]
-  expect lost_now == 0 or losses[..losses.size - 1].all(lost => lost < lost_now)
+  expect_offers_to_help([samples.office, commitment])
+}
+
+// The offers are for the last of these commitments, and there are none if it loses nothing.
+fn expect_offers_to_help(commitments: [Commitment]) {
+  outlook = Outlook(Answers { household: everyone, commitments })
+  lost_now = outlook.lost([commitments[commitments.size - 1]])
+  all = offered(commitments)
+  if lost_now == 0 {
+    expect all.is_empty()
+  } else {
+    expect all.last() == ("Miss it when it can't be kept", lost_now)
+    expect all[..all.size - 1].all(((_, lost)) => lost < lost_now)
+  }
 }
 
 test "we don't suggest going for less than half the time" {
@@ -210,7 +222,5 @@ test "every offer but the last helps, among dates that share trips" (count: TwoT
   commitments = huddled(Answers { household: everyone }, count, seed).current()
   if commitments.is_empty() { return }
 
-  losses = offered(commitments).map(it => it.1)
-  lost_now = losses[losses.size - 1]
-  expect lost_now == 0 or losses[..losses.size - 1].all(lost => lost < lost_now)
+  expect_offers_to_help(commitments)
 }

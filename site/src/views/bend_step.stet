@@ -6,9 +6,9 @@ import ../rules/offers { Offer, offers, unsettled }
 import ../rules/outlook { groups, outcomes }
 import ../words/bends { bends_text }
 import ../words/commitments { summary }
-import ../words/lists { listed }
-import ../words/scores { cost_text, rises_text }
+import ../words/scores { cost_text }
 import ../words/times { day_text }
+import ../words/warnings { warnings }
 import ./agreed { AgreedBends }
 import ./assumptions { Assumptions, Priorities }
 import ./frame { Frame, Question, StepLinks }
@@ -95,7 +95,7 @@ view FirstFailure(commitment: Commitment) {
 }
 
 view Choice(offer: Offer, commitment: Commitment, is_chosen: Bool, on.choose) {
-  live harmed = offer.harms(interview.outlook).map(other => "“{other.title}”")
+  live harms = warnings(offer.side_effects(interview.outlook))
 
   <label class="choice">
     <input type="radio" name="offer" checked={is_chosen} on.change={on.choose()}/>
@@ -107,14 +107,8 @@ view Choice(offer: Offer, commitment: Commitment, is_chosen: Bool, on.choose) {
           <span class="cost">{cost_text(month, offer.commitment)}</span>
         </small>
       }
-      if not @harmed.is_empty() {
-        <span class="danger harm">"You'd keep less of {listed(@harmed)}."</span>
-      }
-      for other in interview.answers.current() {
-        rises = offer.relief_rises(interview.outlook, other.id)
-        if rises.is_empty() { continue }
-
-        <span class="danger harm">"“{other.title}” would go {rises_text(rises)}."</span>
+      for i, warning in @harms key i {
+        <span class="danger harm">{warning}</span>
       }
     </span>
   </label>

@@ -1,7 +1,6 @@
 // Says how much of something can be kept.
 import ../rules/commitment { Commitment }
 import ../rules/month { Month }
-import ../rules/offers { ReliefRise }
 import ../rules/outlook { Score, score }
 
 pub fn score_text(tally: Score) -> Text {
@@ -20,22 +19,3 @@ pub fn cost_text(month: Month, commitment: Commitment) -> Text {
 
   text
 }
-
-// Such as "from 0 relief shifts to 3 in June, and from 1 to 4 in February".
-pub fn rises_text(rises: [ReliefRise]) -> Text {
-  var parts = List<Text>()
-  for i, rise in rises {
-    before = if i == 0 {
-      rise.before.with_noun("relief shift", "relief shifts")
-    } else {
-      "{rise.before}"
-    }
-
-    parts.push("from {before} to {rise.after} in {rise.season.month}")
-  }
-
-  parts.join(", and ")
-}
-
-expect rises_text([ReliefRise { season: :winter, before: 1, after: 4 }])
-  == "from 1 relief shift to 4 in February"
