@@ -1,5 +1,6 @@
 // What becomes of each commitment in the two months.
 import ./answers { Answers }
+import ./booking { Booking }
 import ./commitment { Commitment }
 import ./date { Date }
 import ./diary { Diary }
@@ -50,11 +51,25 @@ pub fn outcomes(month: Month, commitment: Commitment) -> List<Outcome> {
   claim every it in own_lost { result.has(outcome_of(it, :lost)) }
 
   (diary, id) = (month.diary, commitment.id)
-  kept =
-    month.bookings_for(id).flat_map(it => it.dates()).map(date => Outcome { date, fate: :kept })
+  kept = kept_by(month.bookings_for(id))
   online = diary.online.filter(it => it.date.commitment_id == id).map(it => outcome_of(it, :online))
   lost = diary.lost.filter(it => it.date.commitment_id == id).map(it => outcome_of(it, :lost))
+  prove (online + lost).map(it => it.date.span) == (own_online + own_lost).map(it => it.date.span)
   (kept + online + lost).sorted_by(outcome => outcome.date.span.from)
+}
+
+fn kept_by(bookings: [Booking]) -> List<Outcome> {
+  claim result.map(it => it.date.span) == bookings.flat_map(it => it.spans)
+  claim every outcome in result {
+    outcome.fate == :kept and any booking in bookings { booking.is_for(outcome.date) }
+  }
+
+  var kept = List<Outcome>()
+  for booking in bookings {
+    kept.append(booking.spans.map(span => Outcome { date: booking.date(span), fate: :kept }))
+  }
+
+  kept
 }
 
 fn outcome_of(unkept: Unkept, fate: Fate) -> Outcome {

@@ -20,16 +20,49 @@ proof fn one_more_is_tried(
 
   claim has_tried(after, listed[..at + 1], household, season)
 
-  prove after.bookings == before.bookings + after.bookings[before.bookings.size..]
+  are_all_still_for(listed[..at + 1], terms, before, after)
+  bends_stay_agreed(listed[..at + 1], listed[at], terms, before, after)
   if listed[..at + 1].all_distinct(it => it.id) {
     prove listed[..at].all_distinct(it => it.id)
     prove every earlier in listed[..at] { earlier.id != listed[at].id }
     prove terms.party.has(:doctor) or terms.party.has(:partner) or terms.party.has(:teenager)
     prove is_first_turn(terms, before)
-    prove trips_for(after.bookings, listed[..at]) == before.bookings
+    adds_no_trip_for(listed[..at], terms, before, after)
+    prove trips_for(before.bookings, listed[..at]) == before.bookings
     all_stay_settled(listed[..at], terms, before, after, household, season)
     one_more_is_settled(listed, at, after, household, season)
   }
+}
+
+proof fn are_all_still_for(listed: [Commitment], turn: Terms, before: Diary, after: Diary) {
+  require is_turn_of(turn, before, after) and listed.any(it => it.id == turn.commitment_id)
+  require are_all_for(listed, before)
+  claim are_all_for(listed, after)
+}
+
+proof fn bends_stay_agreed(
+  listed: [Commitment],
+  commitment: Commitment,
+  turn: Terms,
+  before: Diary,
+  after: Diary,
+) {
+  require is_turn_of(turn, before, after)
+  require listed.has(commitment) and turn.commitment_id == commitment.id
+  require turn.may_use_relief == commitment.bends.has(:relief)
+  require turn.may_go_online == commitment.bends.has(:online)
+  require is_relief_agreed(listed, before) and is_online_agreed(listed, before)
+  claim is_relief_agreed(listed, after) and is_online_agreed(listed, after)
+}
+
+proof fn adds_no_trip_for(listed: [Commitment], turn: Terms, before: Diary, after: Diary) {
+  require is_turn_of(turn, before, after) and listed.all(it => it.id != turn.commitment_id)
+  claim trips_for(after.bookings, listed) == trips_for(before.bookings, listed)
+
+  added = after.bookings[before.bookings.size..]
+  prove after.bookings == before.bookings + added
+  prove every booking in added { booking.commitment_id == turn.commitment_id }
+  prove trips_for(added, listed).size == 0
 }
 
 proof fn stays_settled(
@@ -72,8 +105,7 @@ proof fn all_stay_settled(
   } by {
     terms = commitment.terms(household, season)
     above = trips_for(before.bookings, listed[..at])
-    prove after.bookings == before.bookings + after.bookings[before.bookings.size..]
-    prove trips_for(after.bookings, listed[..at]) == above
+    adds_no_trip_for(listed[..at], turn, before, after)
     stays_settled(turn, before, after, terms, above, terms.schedule.spans())
   }
 }
