@@ -17,72 +17,6 @@ part proofs/month
 // `order` has the ids of the commitments that were tried.
 pub data Month { season: Season, timetable: Frozen<Timetable>, order: List<Int>, diary: Diary }
 
-pub spec fn trips_for(bookings: [Booking], commitments: [Commitment]) -> [Booking] {
-  bookings.filter(booking => commitments.any(it => it.id == booking.commitment_id))
-}
-
-pub spec fn settles_all(
-  listed: [Commitment],
-  diary: Diary,
-  household: Household,
-  season: Season,
-) -> Bool {
-  every at, commitment in listed {
-    terms = commitment.terms(household, season)
-    settles(diary, terms, trips_for(diary.bookings, listed[..at]), terms.schedule.spans())
-  }
-}
-
-// Whether every date in a diary is for one of these commitments.
-pub spec fn are_all_for(listed: [Commitment], diary: Diary) -> Bool {
-  every booking in diary.bookings { listed.any(it => it.id == booking.commitment_id) }
-    and every online in diary.online { listed.any(it => it.id == online.date.commitment_id) }
-    and every lost in diary.lost { listed.any(it => it.id == lost.date.commitment_id) }
-}
-
-// Whether each shift of relief is for a trip whose commitment has agreed to relief.
-pub spec fn is_relief_agreed(listed: [Commitment], diary: Diary) -> Bool {
-  every shift in diary.covered {
-    any booking in diary.bookings {
-      booking.takes_doctor_from(shift)
-        and listed.any(it => it.id == booking.commitment_id and it.bends.has(:relief))
-    }
-  }
-}
-
-// Whether each date that's online is for a commitment that has agreed to that.
-pub spec fn is_online_agreed(listed: [Commitment], diary: Diary) -> Bool {
-  every online in diary.online {
-    listed.any(it => it.id == online.date.commitment_id and it.bends.has(:online))
-  }
-}
-
-// Whether a diary is what comes of trying these commitments, in this order. Dates are told apart by
-// their commitment's id, so each is only known to be settled if no two have the same one.
-pub spec fn has_tried(
-  diary: Diary,
-  listed: [Commitment],
-  household: Household,
-  season: Season,
-) -> Bool {
-  every booking in diary.bookings { booking.is_snug(diary.running.value) }
-    and every booking in diary.bookings { booking.needs_every_night(diary.running.value) }
-    and are_all_for(listed, diary)
-    and is_relief_agreed(listed, diary)
-    and is_online_agreed(listed, diary)
-    and if listed.all_distinct(it => it.id) { settles_all(listed, diary, household, season) }
-}
-
-// All that ties a month to the answers that it comes from, and to the weekends swapped.
-pub spec fn Month.is_plan_for(self, answers: Answers, season: Season, swapped: [Weekend]) -> Bool {
-  @season == season
-    and @timetable.value.is_for(season, answers.weather)
-    and @diary.running.value == @timetable.running
-    and is_the_rota(@diary.rota.value, swapped)
-    and @diary.relief_limit == answers.relief_limit
-    and has_tried(@diary, answers.current(), answers.household, season)
-}
-
 pub fn plan_month(answers: Answers, season: Season) -> Month {
   claim result.is_plan_for(answers, season, answers.swapped())
 
@@ -151,4 +85,70 @@ pub fn Month.nights_for(self, id: Int) -> Int {
 pub fn Month.relief_for(self, id: Int) -> Int {
   bookings = @bookings_for(id)
   @relief().count(shift => bookings.any(booking => booking.takes_doctor_from(shift)))
+}
+
+// All that ties a month to the answers that it comes from, and to the weekends swapped.
+pub spec fn Month.is_plan_for(self, answers: Answers, season: Season, swapped: [Weekend]) -> Bool {
+  @season == season
+    and @timetable.value.is_for(season, answers.weather)
+    and @diary.running.value == @timetable.running
+    and is_the_rota(@diary.rota.value, swapped)
+    and @diary.relief_limit == answers.relief_limit
+    and has_tried(@diary, answers.current(), answers.household, season)
+}
+
+// Whether a diary is what comes of trying these commitments, in this order. Dates are told apart by
+// their commitment's id, so each is only known to be settled if no two have the same one.
+pub spec fn has_tried(
+  diary: Diary,
+  listed: [Commitment],
+  household: Household,
+  season: Season,
+) -> Bool {
+  every booking in diary.bookings { booking.is_snug(diary.running.value) }
+    and every booking in diary.bookings { booking.needs_every_night(diary.running.value) }
+    and are_all_for(listed, diary)
+    and is_relief_agreed(listed, diary)
+    and is_online_agreed(listed, diary)
+    and if listed.all_distinct(it => it.id) { settles_all(listed, diary, household, season) }
+}
+
+// Whether every date in a diary is for one of these commitments.
+pub spec fn are_all_for(listed: [Commitment], diary: Diary) -> Bool {
+  every booking in diary.bookings { listed.any(it => it.id == booking.commitment_id) }
+    and every online in diary.online { listed.any(it => it.id == online.date.commitment_id) }
+    and every lost in diary.lost { listed.any(it => it.id == lost.date.commitment_id) }
+}
+
+// Whether each shift of relief is for a trip whose commitment has agreed to relief.
+pub spec fn is_relief_agreed(listed: [Commitment], diary: Diary) -> Bool {
+  every shift in diary.covered {
+    any booking in diary.bookings {
+      booking.takes_doctor_from(shift)
+        and listed.any(it => it.id == booking.commitment_id and it.bends.has(:relief))
+    }
+  }
+}
+
+// Whether each date that's online is for a commitment that has agreed to that.
+pub spec fn is_online_agreed(listed: [Commitment], diary: Diary) -> Bool {
+  every online in diary.online {
+    listed.any(it => it.id == online.date.commitment_id and it.bends.has(:online))
+  }
+}
+
+pub spec fn settles_all(
+  listed: [Commitment],
+  diary: Diary,
+  household: Household,
+  season: Season,
+) -> Bool {
+  every at, commitment in listed {
+    terms = commitment.terms(household, season)
+    settles(diary, terms, trips_for(diary.bookings, listed[..at]), terms.schedule.spans())
+  }
+}
+
+pub spec fn trips_for(bookings: [Booking], commitments: [Commitment]) -> [Booking] {
+  bookings.filter(booking => commitments.any(it => it.id == booking.commitment_id))
 }

@@ -51,14 +51,14 @@ pub fn outcomes(month: Month, commitment: Commitment) -> List<Outcome> {
   claim every it in own_lost { result.has(outcome_of(it, :lost)) }
 
   (diary, id) = (month.diary, commitment.id)
-  kept = kept_by(month.bookings_for(id))
+  kept = kept_outcomes(month.bookings_for(id))
   online = diary.online.filter(it => it.date.commitment_id == id).map(it => outcome_of(it, :online))
   lost = diary.lost.filter(it => it.date.commitment_id == id).map(it => outcome_of(it, :lost))
   prove (online + lost).map(it => it.date.span) == (own_online + own_lost).map(it => it.date.span)
   (kept + online + lost).sorted_by(outcome => outcome.date.span.from)
 }
 
-fn kept_by(bookings: [Booking]) -> List<Outcome> {
+fn kept_outcomes(bookings: [Booking]) -> List<Outcome> {
   claim result.map(it => it.date.span) == bookings.flat_map(it => it.spans)
   claim every outcome in result {
     outcome.fate == :kept and any booking in bookings { booking.is_for(outcome.date) }

@@ -8,7 +8,7 @@ import ./route { Leg }
 import ./schedule { are_in_turn }
 import ./settling {
   adds_only_its_trips, could_be_added, grows_into, involves_the_children, is_first_turn, is_for,
-  is_turn_of, is_within_terms, settles, suits, trips_of, unkept_of, would_cost,
+  is_turn_of, is_well_made, is_within_terms, settles, suits, trips_of, unkept_of, would_cost,
 }
 import ./tour { can_go_on }
 import ./trip { Trip, off_the_timetable, shortest_trip }
@@ -141,7 +141,7 @@ fn Progress.try_next_date(edit self, diary: Diary) {
 fn Progress.book_trip_if_over(edit self, edit diary: Diary) {
   proved require @is_sound(diary)
   claim @is_sound(diary) and @cant_go_home(diary) and @has_same_task(old self)
-  claim has_booked_at_most(old self, old diary, diary)
+  claim @stays_in_turn(old diary, diary)
 
   booking = @open else return
   if @spans.get(@tried) is some(next) and not can_go_home_before(diary, booking, next) { return }

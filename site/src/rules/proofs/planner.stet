@@ -140,10 +140,14 @@ spec fn Progress.is_between_dates(
     and diary.lost == start.lost
 }
 
-// Whether the diary is as it was, but for the open trip and the relief that was agreed for it.
-spec fn has_booked_at_most(progress: Progress, before: Diary, after: Diary) -> Bool {
-  identical(after, before)
-    or (progress.open is some(booking) and has_booked(booking, before, after))
+// Whether a step leaves a diary that still has only this commitment's trips added since its turn
+// began.
+spec fn Progress.stays_in_turn(self, before: Diary, after: Diary) -> Bool {
+  after.online == before.online and after.lost == before.lost and every start: Diary {
+    if start.bookings == @above and adds_only_its_trips(@terms, start, before) {
+      adds_only_its_trips(@terms, start, after)
+    }
+  }
 }
 
 spec fn has_booked(booking: Booking, before: Diary, after: Diary) -> Bool {
@@ -229,6 +233,15 @@ proof fn booking_is_sound(progress: Progress, before: Diary, after: Diary, booki
   require progress.tried == progress.spans.size
     or is_home_before(booking, progress.spans[progress.tried], before.running.value)
   claim Progress { ..progress, open: none }.is_sound(after)
+  claim progress.stays_in_turn(before, after) by {
+    prove every start: Diary {
+      if start.bookings == progress.above and adds_only_its_trips(progress.terms, start, before) {
+        adds_only_its_trips(progress.terms, start, after)
+      }
+    } by {
+      one_more_trip_is_its_own(progress.terms, start, before, after, booking)
+    }
+  }
 
   Progress { terms, above, spans, tried, unkept, .. } = progress
   prove after.bookings[above.size..] == before.bookings[above.size..] + [booking]
@@ -237,6 +250,22 @@ proof fn booking_is_sound(progress: Progress, before: Diary, after: Diary, booki
   if is_first_try(terms, above) {
     booking_stays_on_course(before, after, terms, above, spans, tried, booking, unkept)
   }
+}
+
+proof fn one_more_trip_is_its_own(
+  terms: Terms,
+  start: Diary,
+  before: Diary,
+  after: Diary,
+  booking: Booking,
+) {
+  require adds_only_its_trips(terms, start, before) and has_booked(booking, before, after)
+  require is_well_made(booking, terms, start.bookings, before.running.value)
+  require before.has_cover_for(booking, terms.may_use_relief)
+  claim adds_only_its_trips(terms, start, after)
+
+  first = start.bookings.size
+  prove after.bookings[first..] == before.bookings[first..] + [booking]
 }
 
 proof fn ends_soundly(
