@@ -36,6 +36,7 @@ pub fn plan_with_swaps(answers: Answers, season: Season, swapped: [Weekend]) -> 
   timetable = Timetable(season, answers.weather)
   var diary = Diary(timetable.running, rota(swapped), answers.relief_limit)
   for at, commitment in listed {
+    // The diary is already a whole plan for the commitments above this one.
     invariant has_tried(diary, listed[..at], household, season)
 
     spec before = diary

@@ -37,8 +37,8 @@ fn keep(edit diary: Diary, terms: Terms, spans: [Span]) -> List<Unkept> {
 
   (clear, clashes) = set_clashes_aside(diary, terms, spans)
   var progress = Progress { terms, above: diary.bookings, spans: clear }
-  proof starts_soundly(progress, diary)
   while progress.tried < clear.size {
+    // Each date that has been tried is booked, on the open trip or unkept, and none needlessly so.
     invariant progress.is_between_dates(old diary, diary, terms, clear)
 
     progress.try_next_date(diary)
@@ -88,7 +88,6 @@ fn set_clashes_aside(diary: Diary, terms: Terms, spans: [Span]) -> (List<Span>, 
 
   var clear = List<Span>(), clashes = List<Unkept>()
   for at, span in spans {
-    invariant are_in_turn(clear) and every earlier in clear { spans[..at].has(earlier) }
     invariant is_permutation(clear + clashes.map(it => it.date.span), spans[..at])
 
     alone = booking_for(diary, terms, [span])

@@ -214,6 +214,13 @@ pub proof fn every_traveller_has_a_tour(outlook: Outlook, season: Season, commit
           and tour.is_possible(month.diary.running.value))
     }
   }
+
+  // This step keeps the search short.
+  prove every booking in month.diary.bookings {
+    every person in booking.party {
+      every span in booking.spans { month.diary.tour_for(person, booking.date(span)) is not none }
+    }
+  }
 }
 
 // The harm of being expected at two things at once, whether in person or online.

@@ -23,14 +23,12 @@ proof fn one_more_is_tried(
   are_all_still_for(listed[..at + 1], terms, before, after)
   bends_stay_agreed(listed[..at + 1], listed[at], terms, before, after)
   if listed[..at + 1].all_distinct(it => it.id) {
-    prove listed[..at].all_distinct(it => it.id)
     prove every earlier in listed[..at] { earlier.id != listed[at].id }
     prove terms.party.has(:doctor) or terms.party.has(:partner) or terms.party.has(:teenager)
     prove is_first_turn(terms, before)
     adds_no_trip_for(listed[..at], terms, before, after)
     prove trips_for(before.bookings, listed[..at]) == before.bookings
     all_stay_settled(listed[..at], terms, before, after, household, season)
-    one_more_is_settled(listed, at, after, household, season)
   }
 }
 
@@ -60,9 +58,7 @@ proof fn adds_no_trip_for(listed: [Commitment], turn: Terms, before: Diary, afte
   claim trips_for(after.bookings, listed) == trips_for(before.bookings, listed)
 
   added = after.bookings[before.bookings.size..]
-  prove after.bookings == before.bookings + added
   prove every booking in added { booking.commitment_id == turn.commitment_id }
-  prove trips_for(added, listed).size == 0
 }
 
 proof fn stays_settled(
@@ -108,20 +104,4 @@ proof fn all_stay_settled(
     adds_no_trip_for(listed[..at], turn, before, after)
     stays_settled(turn, before, after, terms, above, terms.schedule.spans())
   }
-}
-
-proof fn one_more_is_settled(
-  listed: [Commitment],
-  at: Int,
-  diary: Diary,
-  household: Household,
-  season: Season,
-) {
-  require 0 <= at < listed.size and settles_all(listed[..at], diary, household, season)
-
-  spec terms = listed[at].terms(household, season)
-
-  require settles(diary, terms, trips_for(diary.bookings, listed[..at]), terms.schedule.spans())
-
-  claim settles_all(listed[..at + 1], diary, household, season)
 }

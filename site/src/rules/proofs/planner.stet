@@ -161,16 +161,6 @@ spec fn has_booked(booking: Booking, before: Diary, after: Diary) -> Bool {
     }
 }
 
-proof fn starts_soundly(progress: Progress, diary: Diary) {
-  require progress.tried == 0 and progress.open is none and progress.unkept.is_empty()
-  require progress.above == diary.bookings and are_in_turn(progress.spans)
-  require every span in progress.spans {
-    is_clear(span, progress.terms, diary.bookings, diary.online, diary.running.value)
-  }
-
-  claim progress.is_sound(diary)
-}
-
 proof fn keeping_is_sound(progress: Progress, diary: Diary, longer: Booking) {
   spec so_far = progress.open?.spans else []
   spec next = progress.tried + longer.spans.size - so_far.size
