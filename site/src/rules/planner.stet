@@ -12,7 +12,7 @@ import ./settling {
 }
 import ./tour { can_go_on }
 import ./trip { Trip, off_the_timetable, shortest_trip }
-import ./unkept { Attempt, Unkept }
+import ./unkept { Attempt, Refusal, Unkept }
 
 part proofs/planner
 
@@ -92,13 +92,11 @@ fn set_clashes_aside(diary: Diary, terms: Terms, spans: [Span]) -> (List<Span>, 
 
     alone = booking_for(diary, terms, [span])
     proof one_date_decides(alone, span, terms, diary)
-    if clash_of(diary, alone) is none {
-      clear.push(span)
+    if clash_of(diary, alone) is some(clash) {
+      attempt = attempt_with(alone, clash, terms, diary.bookings)
+      clashes.push(Unkept { date: terms.date(span), attempt })
     } else {
-      clashes.push(Unkept {
-        date: terms.date(span),
-        attempt: attempt_at(diary, terms, diary.bookings, [span]),
-      })
+      clear.push(span)
     }
   }
 
@@ -203,11 +201,17 @@ fn attempt_at(diary: Diary, terms: Terms, above: [Booking], spans: [Span]) -> At
   claim is_true(result, diary, terms, above) and result.booking.spans == spans
 
   booking = booking_for(diary, terms, spans)
-  Attempt {
-    booking,
-    is_too_long: booking.extra_nights(above) > terms.extra_nights,
-    refusal: refusal_of(diary, booking, terms.may_use_relief),
-  }
+  attempt_with(booking, refusal_of(diary, booking, terms.may_use_relief), terms, above)
+}
+
+fn attempt_with(
+  take booking: Booking,
+  take refusal: Refusal?,
+  terms: Terms,
+  above: [Booking],
+) -> Attempt {
+  is_too_long = booking.extra_nights(above) > terms.extra_nights
+  Attempt { booking, is_too_long, refusal }
 }
 
 fn booking_for(diary: Diary, terms: Terms, spans: [Span]) -> Booking {
