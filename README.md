@@ -27,7 +27,7 @@ browser, and are sent nowhere.
 - The **rota** is the doctor's duties, each of which is a **shift**. There's surgery from Monday to
   Thursday. The doctor is on call on Monday and Wednesday nights, and on the first and third
   weekends.
-- **Relief** is another doctor, who is booked to take a shift while this one is away.
+- **Relief** is a visiting doctor, who is booked to take a shift while this one is away.
 - A **sitter** looks after the younger children on a night when no adult can.
 - A **bend** is a change that the doctor agrees to for one commitment. It can allow extra nights,
   book relief, change the hours, move it to other days or weeks, let the others go without the

@@ -285,8 +285,18 @@ proof fn children_stay_accompanied(after: [Tour], made: [Tour], booking: Booking
         }
       }
     }
+
+    // This step and the last keep the search short.
+    prove every theirs in after { theirs.person != :children or diary.tours.has(theirs) }
   } else {
     prove every tour in diary.tours { not booking.joins(tour) and after.has(tour) }
+    prove every theirs in made {
+      theirs.person != :children or any adults in made {
+        (adults.person == :doctor or adults.person == :partner)
+          and adults.services() == theirs.services()
+          and after.has(adults)
+      }
+    }
   }
 }
 
